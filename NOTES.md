@@ -1,0 +1,28 @@
+# Notes
+
+## Open questions about the spec
+- **Is waiting part of a route's minutes?** Here it isn't. A route's minutes are its driving and its loading, from the depot back to the depot. If waiting counted, one late door would make every other drum look free. Waiting does count toward every deadline, and an offer says how long the wait at its door would be.
+- **How long does a stop take?** The spec doesn't say. The dispatcher sets one loading time, which starts at 10 minutes and may be 0. Loading has to begin and end while the door is open.
+- **What if a travel time changes after a drum is taken?** The change is saved, since the roads are what they are. A route that no longer works keeps its drums, and its driver and the dispatcher are warned.
+- **May hours run past midnight?** Here they can't, for a door or for a driver.
+
+## Rules that must always hold
+
+### Who may see and do what
+- Anyone can join, as a **restaurant**. A restaurant keeps its own details, and posts, edits and withdraws its own drums. It sees who is coming for them and when, and nothing of any other restaurant.
+- A **driver** is someone whom a dispatcher has invited or made one. They see the drums that nobody has taken, and their own route and collections. Only they can add a drum to their route, or collect it.
+- A **dispatcher** keeps the districts, the travel times, the loading time and the depot's time zone. They see every drum and route, and can put a driver's drums back on the board.
+- An **admin** is a dispatcher who can also appoint dispatchers and admins.
+- A restaurant's address, phone and directions to its back door are shown only to itself, to dispatchers, and to a driver who has one of its drums to collect.
+
+### Offers
+- A drum is offered, and can be taken, only if every stop still ahead stays within its door's hours, the tank never overfills, and the driver is back at the depot on time.
+- A drum that would work at any position still ahead is offered, at the position with the smallest detour.
+- The quoted detour is exactly the change in the route's minutes. If the quote has changed by the time the driver takes it, they're told, and nothing is taken.
+- Offers are listed by liters per extra minute, best first.
+- Nothing is planned for a time that has already passed.
+
+### Drums
+- When two drivers take the same drum, only one gets it, and the other is told.
+- A drum that's taken is on its driver's route, just as it was posted, and on nobody else's.
+- A collection is recorded once, and never changed.
