@@ -13,3 +13,4 @@ fieldset[name=code] { display: contents }
 
 .short-form { max-width: 32rem }
 .brand svg { color: var(--primary-text) }
+.fields { display: grid; grid-template-columns: repeat(auto-fit, minmax(8.5rem, 1fr)); gap: 1rem }

@@ -46,4 +46,12 @@ pub State is saved_state.Stored {
     tx.guard_rule("only a dispatcher sets someone else's name", only_own_name or is_dispatcher)
     tx.guard_rule("only a dispatcher changes the town", is_dispatcher or after.town == before.town)
   }
+
+  // These are true of all that's saved, and a new release tests them before it starts.
+  fn invariants(before: State, after: State, edit checks: saved_state.Checks) {
+    checks.guard_rule(
+      "every two districts have a travel time",
+      after.town == before.town or after.town.has_every_travel_time(),
+    )
+  }
 }

@@ -19,3 +19,9 @@ test "only a dispatcher changes the town" {
   expect is_allowed("dee", :dispatcher, db => { db.town.travel_times[(0, 1)] = 1 })
   expect not is_allowed("ann", :driver, db => { db.town.travel_times[(0, 1)] = 1 })
 }
+
+test "every two districts have a travel time" {
+  expect not is_allowed("dee", :dispatcher, db => {
+    db.town.districts.push(town.District { id: 9, name: "Nowhere" })
+  })
+}

@@ -15,5 +15,23 @@ pub data Town {
   districts: List<District> = [District { id: depot, name: "Depot" }],
 
   // By where a drive starts and ends. The way back may take longer than the way there.
-  travel_times: Map<(DistrictId, DistrictId), DriveMinutes> = Map(),
+  travel_times: Map<(DistrictId, DistrictId), DriveMinutes> = Map.of([depot], id => ((id, id), 0)),
+  next_id: DistrictId = 1,
+}
+
+pub fn Town.drive(self, from: DistrictId, to: DistrictId) -> DriveMinutes {
+  @travel_times.get((from, to)) else panic("every two districts have a travel time")
+}
+
+pub fn Town.has_every_travel_time(self) -> Bool {
+  @districts.all(from => @districts.all(to => @travel_times.has((from.id, to.id))))
+}
+
+// Whether a restaurant can be in it.
+pub fn Town.has_district(self, id: DistrictId) -> Bool {
+  id != depot and @districts.any(district => district.id == id)
+}
+
+pub fn Town.name_of(self, id: DistrictId) -> DistrictName {
+  @districts.first_where(it => it.id == id)?.name else panic("a district that's in use stays")
 }

@@ -54,6 +54,7 @@ view Links(role: Role) {
     :driver => <Link to=""><Icon name={icons.route}/>"Today"</Link>
     :dispatcher | :admin => {
       <Link to=""><Icon name={icons.truck}/>"Today"</Link>
+      <Link to="travel"><Icon name={icons.map}/>"Travel times"</Link>
       <Link to="people"><Icon name={icons.users}/>"People"</Link>
     }
   }

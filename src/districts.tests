@@ -1,0 +1,98 @@
+import test_tabs { css }
+import server/scenarios { TestClient }
+import ./account { signed_in }
+import ./main { play }
+
+// The ids that `open_town` gives its districts.
+pub const harbor = 1
+pub const market = 2
+pub const hills = 3
+
+// Returns the admin, who has entered these travel times. No two pairs share a time, and most differ
+// by direction, so that a wrong leg gives a wrong total.
+//
+//     from \ to  Depot  Harbor  Market  Hills
+//     Depot          0      20      10     40
+//     Harbor        22       4      15     35
+//     Market        11      14       5     30
+//     Hills         40      37      30      8
+pub fn open_town() -> TestClient {
+  admin = signed_in("admin")
+  _ = admin.send(Server.districts.add(district("Harbor", 4, [(22, 20)])))
+  _ = admin.send(Server.districts.add(district("Market", 5, [(11, 10), (14, 15)])))
+  _ = admin.send(Server.districts.add(district("Hills", 8, [(40, 40), (37, 35), (30, 30)])))
+  admin
+}
+
+// `times` are there and back, for the depot and then each district in turn.
+fn district(name: DistrictName, within: DriveMinutes, times: [(Int, Int)]) -> Details {
+  legs = List.filled_by(times.size, i => Leg { other: i, there: times[i].0, back: times[i].1 })
+  Details { name, within, legs }
+}
+
+fn saved_details(admin: TestClient, id: DistrictId) -> Details {
+  rows = admin.send(Server.districts.travel_times())
+  rows.first_where(row => row.district.id == id)?.details else panic("there's no such district")
+}
+
+test "a dispatcher adds districts, and the table shows each direction" with scenarios, test_tabs {
+  play(() => {
+    tab = signed_in("admin").open_tab("/travel")
+    expect tab.has_text(css(".empty"), "Add your first district")
+    tab.click("Add a district")
+    tab.type("Name", "Harbor")
+    tab.type("Minutes between its own stops", "4")
+    tab.type("Minutes to Depot", "22")
+    tab.type("Back from Depot", "20")
+    tab.click("Save district")
+
+    tab.click("Add a district")
+    tab.type("Name", " harbor")
+    tab.type("Minutes between its own stops", "5")
+    tab.type("Minutes to Depot", "10")
+    tab.type("Minutes to Harbor", "-3")
+    tab.click("Save district")
+    expect tab.is_visible("Enter whole minutes, from 0 to 1,440.")
+    tab.type("Minutes to Harbor", "15")
+    tab.click("Save district")
+    expect tab.is_visible("That name is already in use.")
+    tab.type("Name", "Market")
+    tab.click("Save district")
+
+    expect tab.texts(css("td b")) == ["Depot", "Harbor", "Market"]
+    expect tab.texts(css(".minutes")).join(" ") == "0 20 10 22 4 15 10 15 5"
+  })
+}
+
+test "a dispatcher edits one district and removes another" with scenarios, test_tabs {
+  play(() => {
+    tab = open_town().open_tab("/travel")
+    tab.click("Edit Hills")
+    expect tab.value("Minutes to Harbor") == "37" and tab.value("Back from Harbor") == "35"
+    tab.type("Name", "Heights")
+    tab.type("Minutes to Depot", "45")
+    tab.click("Save district")
+    tab.click("Edit Market")
+    tab.click("Remove")
+    tab.click("Remove it")
+
+    expect tab.texts(css("td b")) == ["Depot", "Harbor", "Heights"]
+    expect tab.texts(css(".minutes")).join(" ") == "0 20 45 22 4 35 45 37 8"
+  })
+}
+
+test "a form that's out of date can't leave a gap, or undo someone's change" with scenarios {
+  play(() => {
+    admin = open_town()
+    expect admin.send(Server.districts.add(district("Docks", 4, [(9, 9)]))) fails e
+      and e.message.contains("just added or removed a district")
+
+    seen = saved_details(admin, harbor)
+    _ = admin.send(Server.districts.update(harbor, Edit.of(seen, Details { ..seen, within: 6 })))
+    late_change = Server.districts.update(harbor, Edit.of(seen, Details { ..seen, within: 7 }))
+    expect admin.send(late_change) fails e and e.code == "changed_elsewhere"
+    admin.send(Server.districts.remove(harbor))
+    expect admin.send(late_change) fails e and e.message == "That district has been removed."
+    expect admin.send(Server.districts.remove(depot)) fails e and e.kind is :invalid
+  })
+}
