@@ -41,7 +41,11 @@ fn set_up_users(name: Str) -> Customer {
   Customer {
     people: [user],
     staff: [copy admin, clerk],  // They may see every user's data.
-    staff_only: ["/_calls/people/*", "/_calls/districts/* except /_calls/districts/list"],
+    staff_only: [
+      "/_calls/people/*",
+      "/_calls/depot/*",
+      "/_calls/districts/* except /_calls/districts/list",
+    ],
     refused: [(signed_out, "/_calls/account/me")],
     leavers: [(leaver, admin.new_call(Server.people.set_disabled(leaver_id, true)))],
   }

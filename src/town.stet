@@ -1,17 +1,26 @@
 // The places that a route can go, and how long it takes to drive between them.
+import time { Date }
+import tzdata
+import zone { Zone }
+import ../share/clock
+
 pub type DistrictId = Int
 
 pub type DistrictName = Text
   where not it.is_blank() and it.char_count() <= 40, "Enter a name of up to 40 characters."
 
 pub type DriveMinutes = Int where 0 <= it <= 1440, "Enter whole minutes, from 0 to 1,440."
+pub type LoadingMinutes = Int where 0 <= it <= 120, "Enter whole minutes, from 0 to 120."
 
 // The depot has travel times as a district does, but no restaurant is in it.
 pub const depot: DistrictId = 0
 
 pub data District { key id: DistrictId, name: DistrictName }
 
+pub data Settings { zone: Text = "UTC", loading_minutes: LoadingMinutes = 10 }
+
 pub data Town {
+  settings: Settings = Settings {},
   districts: List<District> = [District { id: depot, name: "Depot" }],
 
   // By where a drive starts and ends. The way back may take longer than the way there.
@@ -34,4 +43,16 @@ pub fn Town.has_district(self, id: DistrictId) -> Bool {
 
 pub fn Town.name_of(self, id: DistrictId) -> DistrictName {
   @districts.first_where(it => it.id == id)?.name else panic("a district that's in use stays")
+}
+
+// What the depot's calendar and clock show.
+pub data DepotTime { date: Date, minute: Int }
+
+pub fn Town.time_at(self, moment: Moment) -> DepotTime {
+  local = @zone().to_local(moment)
+  DepotTime { date: local.date, minute: clock.minute_of(local.time) }
+}
+
+fn Town.zone(self) -> Zone {
+  tzdata.load(@settings.zone) else panic("only a known zone is saved")
 }

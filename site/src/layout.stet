@@ -32,6 +32,14 @@ pub view Shell(children: view()) in Layout {
 
   task live { await Server.follow_changes() }
 
+  // Offers and arrival times move with the clock, even when nothing is saved.
+  task follow_clock {
+    loop {
+      await sleep(30s)
+      Server.refresh()
+    }
+  }
+
   <div class="shell">
     <header>
       <a class="brand" href="/"><Icon name={icons.droplets}/>"Oil on Your Way"</a>

@@ -1,13 +1,18 @@
-// The dispatcher's table of travel times.
+// The dispatcher's table of travel times, and the depot's settings.
 import fields
 import icons { Icon }
 import extra/data_table { column }
+import ../../share/clock { clock_text }
+import ../../src/depot
 import ../../src/districts { Row }
+import ./depot_form { DepotForm }
 import ./district_dialog { DistrictDialog }
 import ./layout { Shell }
 
 view TravelScreen() at "/travel" in Shell {
   live rows = await Server.districts.travel_times()
+  live settings = await Server.depot.settings()
+  live now = await Server.depot.time_now()
   live places = @rows.map(row => row.district)
   var is_adding = false
   var editing: Int? = none
@@ -25,6 +30,13 @@ view TravelScreen() at "/travel" in Shell {
   } else {
     <Matrix rows={@rows} on.edit={@editing = value}/>
   }
+  <section id="depot">
+    <hgroup>
+      <h2>"The depot"</h2>
+      <p>"It's {clock_text(@now.minute)} at the depot. Everyone's hours are on this clock."</p>
+    </hgroup>
+    <DepotForm settings={@settings}/>
+  </section>
 
   if @is_adding {
     <DistrictDialog places={@places} row={none} on.close={@is_adding = false}/>

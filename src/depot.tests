@@ -1,0 +1,23 @@
+import test_tabs { css }
+import server/scenarios
+import ./account { signed_in }
+import ./main { play }
+
+test "a dispatcher sets the depot's clock and the loading time" with scenarios, test_tabs {
+  play(() => {
+    admin = signed_in("admin")
+    tab = admin.open_tab("/travel")
+    expect tab.has_text(css("#depot"), "It's 09:00 at the depot")
+    tab.type("Time zone", "Atlantis")
+    tab.click("Save settings")
+    expect tab.is_visible("Choose a time zone from the list, such as Europe/Berlin.")
+
+    tab.type("Time zone", "honol")
+    tab.click("Pacific/Honolulu")
+    tab.type("Minutes to load a drum", "7")
+    tab.click("Save settings")
+    expect tab.has_text(css("#depot"), "It's 23:00 at the depot")
+    expect "{admin.send(Server.depot.time_now()).date}" == "2027-02-28"
+    expect admin.send(Server.depot.settings()).loading_minutes == 7
+  })
+}
