@@ -2,6 +2,7 @@
 
 /* The build works out the page's colors from this one. `stet doc PAGE-PARTS.look` has the other settings, and the classes. */
 @palette { color: #a16207; gray: warm }
+:root { --oil: #f59e0b }
 
 .sign-in { width: 100%; max-width: 24rem; margin-inline: auto }
 .signed-out { visibility: hidden }
@@ -14,3 +15,4 @@ fieldset[name=code] { display: contents }
 .short-form { max-width: 32rem }
 .brand svg { color: var(--primary-text) }
 .fields { display: grid; grid-template-columns: repeat(auto-fit, minmax(8.5rem, 1fr)); gap: 1rem }
+.grow { flex: 1 1 11rem; min-width: 0; overflow-wrap: anywhere }

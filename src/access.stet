@@ -1,8 +1,18 @@
 // Who may see and do what. Queries and mutations get their rows from these functions, and don't
 // test the user themselves.
 import calls
-import server/backend { Staff }
+import server/backend { Staff, User }
+import server/private_rows
 import ./roles { Role }
+import ./state { Drum, Entrance, State }
+
+// ## Roles
+
+pub fn check_restaurant(user: User) {
+  if user.role != Role.restaurant.rank() { fail calls.forbidden("That's only for restaurants.") }
+}
+
+fn is_dispatcher(user: User) -> Bool { user.role >= Role.dispatcher.rank() }
 
 // Dispatchers say who drives, but only an admin appoints dispatchers and admins.
 pub fn roles_to_give(staff: Staff) -> List<Role> {
@@ -13,4 +23,31 @@ pub fn check_may_give(staff: Staff, role: Role) {
   if not roles_to_give(staff).has(role) {
     fail calls.forbidden("Only an admin can appoint a dispatcher or an admin.")
   }
+}
+
+// ## Restaurants
+
+// This is the only way to read an entrance (main.stet). It's none if the user may not see it.
+pub fn entrance(db: State, user: User, restaurant_id: Str) -> Entrance? {
+  claim if result is not none {
+    user.id == restaurant_id or user.role >= Role.dispatcher.rank()
+  }
+
+  if not (user.id == restaurant_id or is_dispatcher(user)) { return none }
+  stored = try db.entrances.get(restaurant_id)
+  stored.read(private_rows.read_as(restaurant_id))
+}
+
+// ## Drums
+
+// With their ids, oldest first.
+pub fn own_drums(db: State, user: User) -> List<(Text, Drum)> {
+  check_restaurant(user)
+  db.drums.all_with_key(it => it.restaurant, user.id).to_list()
+}
+
+pub fn own_drum(db: State, user: User, id: Str) -> Drum {
+  check_restaurant(user)
+  if db.drums.get(id) is some(drum) and drum.restaurant_id == user.id { return drum }
+  fail calls.not_found("That drum is no longer on the board.")
 }

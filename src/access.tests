@@ -2,14 +2,17 @@ import server/access_test { Customer }
 import server/scenarios { anonymous }
 import server/two_worlds
 import ./account { joined, signed_in }
+import ./districts { harbor, open_town }
+import ./drums { post_drum }
 import ./main { play }
 import ./people { invited }
+import ./restaurants { restaurant }
 
 // This fails if a user can see or change what's another's, or use what's only for dispatchers. It
 // finds each export by itself.
 test "each route keeps users apart" with scenarios {
   set_time_limit(5m)
-  access_test.run(play, set_up_users, [
+  access_test.run(play_in_town, set_up_users, [
     :shared("/_calls/account/join"),
     :shared("/_calls/reset/*"),
     :shared("/_calls/districts/list"),
@@ -31,10 +34,18 @@ test "only dispatchers can tell what a member's email address is" with scenarios
   })
 }
 
+fn play_in_town(scene: fn()) {
+  play(() => {
+    _ = open_town()
+    scene()
+  })
+}
+
 // This is called for each of two users, on one server. If the test can't make an export work, it
 // prints a line to add here, and a release waits for that.
 fn set_up_users(name: Str) -> Customer {
-  (user, signed_out, admin) = (joined(name), joined("old-{name}"), signed_in("admin"))
+  (admin, user, signed_out) = (signed_in("admin"), restaurant(name, harbor), joined("old-{name}"))
+  _ = post_drum(user, 120)
   expect signed_out.post("/_calls/sign_out", "").status() == 204
   ((clerk, _), (leaver, leaver_id)) =
     (invited("clerk-{name}", :dispatcher), invited("left-{name}", :dispatcher))

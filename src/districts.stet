@@ -51,6 +51,10 @@ export mutation update(_: Staff, edit db: State, id: DistrictId, change: Edit<De
 
 export mutation remove(_: Staff, edit db: State, id: DistrictId) {
   if id == depot { fail calls.invalid("The depot can't be removed.") }
+  if db.restaurants.all().values().first_where(it => it.district == id) is some(restaurant) {
+    fail calls.invalid("That district can't be removed, since {restaurant.name} is in it.")
+  }
+
   db.town.districts.retain(district => district.id != id)
   db.town.travel_times.retain((ends, _) => ends.0 != id and ends.1 != id)
 }

@@ -1,19 +1,59 @@
 // What the server saves, and the rules that it follows. Rows are held in memory, and each change is
 // synced to a log on disk before the reply is sent.
+import json { Json }
 import server/members
+import server/private_rows { Private }
 import server/saved_state
 import server/store
+import ../share/clock { Hours }
 import ./roles { Role }
-import ./town { Town }
+import ./route { Liters }
+import ./town { DistrictId, Town }
 
 // A form shows the message that follows each `where`.
 pub type UserName = Text
   where not it.is_blank() and it.char_count() <= 100, "Enter a name of up to 100 characters."
 
+pub type Address = Text
+  where not it.is_blank() and it.char_count() <= 200, "Enter an address of up to 200 characters."
+
+pub type Phone = Text where it.char_count() <= 40, "Keep the number to 40 characters."
+pub type Directions = Text where it.char_count() <= 500, "Keep the directions to 500 characters."
+
+pub data Restaurant { name: UserName, district: DistrictId }
+
+// How to get to a restaurant's drums. Used oil gets stolen, and the directions may hold a gate's
+// code, so this is kept private.
+pub data Entrance { address: Address, phone: Phone = "", directions: Directions = "" }
+
+pub Entrance is Json
+
+// A drum that's on the board. `driver_id` is none until someone takes it.
+pub data Drum {
+  restaurant_id: Text,
+  district: DistrictId,
+  liters: Liters,
+  door: Hours,
+  posted_at: Moment,
+  driver_id: Text? = none,
+}
+
+pub data DrumIndexes { restaurant: store.Index<Text> }
+
+pub DrumIndexes is store.Indexes<Text, Drum> {
+  fn add_keys(edit self, _id: Text, drum: Drum) { @restaurant.add(drum.restaurant_id) }
+}
+
 pub type State {
   // By user id. Show these to others, and not email addresses.
   pub names: store.Table<Text, UserName> = store.Table(),
   pub town: Town = Town {},
+
+  // By the id of the restaurant's account.
+  pub restaurants: store.Table<Text, Restaurant> = store.Table(),
+  pub entrances: store.Table<Text, Private<Entrance>> = store.Table(),
+
+  pub drums: store.Table<Text, Drum, store.InMemory, DrumIndexes> = store.Table(),
 }
 
 pub State is store.Tables
@@ -39,12 +79,20 @@ pub State is saved_state.Stored {
   // This runs after every change, whichever mutation, job or sign-up made it. If a rule is broken,
   // nothing is saved.
   fn rules(before: State, after: State, edit tx: saved_state.Tx) {
-    State { names, town: _ } = after
+    State { names, town: _, restaurants, entrances, drums } = after
     is_dispatcher = tx.role >= Role.dispatcher.rank()
 
     only_own_name = names.all_changes(before.names, (id, _, _) => id == tx.user_id)
     tx.guard_rule("only a dispatcher sets someone else's name", only_own_name or is_dispatcher)
     tx.guard_rule("only a dispatcher changes the town", is_dispatcher or after.town == before.town)
+
+    only_own_details = restaurants.all_changes(before.restaurants, (id, _, _) => id == tx.user_id)
+      and entrances.all_changes(before.entrances, (id, _, _) => id == tx.user_id)
+    tx.guard_rule("only a restaurant changes its own details", only_own_details)
+
+    only_own_drums = drums.all_old_rows(before.drums, drum => drum.restaurant_id == tx.user_id)
+      and drums.all_new_values(before.drums, drum => drum.restaurant_id, id => id == tx.user_id)
+    tx.guard_rule("only its restaurant posts, edits or withdraws a drum", only_own_drums)
   }
 
   // These are true of all that's saved, and a new release tests them before it starts.

@@ -7,6 +7,8 @@ import ./account_screen
 import ./home_screen
 import ./people_screen
 import ./reset_screens
+import ./restaurant_board
+import ./restaurant_screen
 import ./travel_screen
 import ./welcome { Welcome }
 

@@ -1,9 +1,16 @@
-// The first screen, which is a different board for each role.
+// The site's root, which sends each person on to the board for their role.
+import router
 import ../../src/account
 import ./layout { Shell }
 
 view Home() at "/" in Shell {
   live me = await Server.account.me()
 
-  <h1>"Hello, {@me.name}"</h1>
+  task go_to_board {
+    match @me.role {
+      :restaurant => router.replace("/drums")
+      :driver => router.replace("/route")
+      :dispatcher | :admin => router.replace("/dispatch")
+    }
+  }
 }

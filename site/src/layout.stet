@@ -58,10 +58,13 @@ pub view Shell(children: view()) in Layout {
 
 view Links(role: Role) {
   match role {
-    :restaurant => <Link to=""><Icon name={icons.cylinder}/>"Drums"</Link>
-    :driver => <Link to=""><Icon name={icons.route}/>"Today"</Link>
+    :restaurant => {
+      <Link to="drums"><Icon name={icons.cylinder}/>"Drums"</Link>
+      <Link to="restaurant"><Icon name={icons.store}/>"Restaurant"</Link>
+    }
+    :driver => <Link to="route"><Icon name={icons.route}/>"Today"</Link>
     :dispatcher | :admin => {
-      <Link to=""><Icon name={icons.truck}/>"Today"</Link>
+      <Link to="dispatch"><Icon name={icons.truck}/>"Today"</Link>
       <Link to="travel"><Icon name={icons.map}/>"Travel times"</Link>
       <Link to="people"><Icon name={icons.users}/>"People"</Link>
     }

@@ -6,6 +6,6 @@
   min-width: 2.75rem;
   padding: .2rem .5rem;
   border-radius: calc(var(--radius) * .6);
-  background: color-mix(in oklab, #f59e0b var(--heat), transparent);
+  background: color-mix(in oklab, var(--oil) var(--heat), transparent);
   text-align: center;
 }

@@ -1,0 +1,87 @@
+import test_tabs { css }
+import server/scenarios { TestClient, wait }
+import ../share/clock { hours }
+import ./account { joined }
+import ./districts { harbor, market, open_town }
+import ./main { play }
+import ./people { invited }
+import ./restaurants { move_to, restaurant }
+
+pub fn post_drum(
+  owner: TestClient,
+  liters: Liters,
+  from: Str = "08:00",
+  until: Str = "18:00",
+) -> Text {
+  owner.send(Server.drums.post(Posting { liters, door: hours(from, until) }))
+}
+
+pub fn first_drum(owner: TestClient) -> OwnDrum { copy owner.send(Server.drums.mine())[0] }
+
+pub fn set_liters(owner: TestClient, drum: OwnDrum, liters: Liters) {
+  change = Edit.of(drum.posting, Posting { ..drum.posting, liters })
+  _ = owner.send(Server.drums.update(drum.id, change))
+}
+
+test "a restaurant posts a drum, corrects it and withdraws it" with scenarios, test_tabs {
+  play(() => {
+    _ = open_town()
+    tab = restaurant("luigi", harbor).open_tab("/")
+    tab.type("Liters", "0")
+    tab.type("Back door opens", "14:00")
+    tab.type("Back door closes", "11:30")
+    tab.click("Post drum")
+    expect tab.is_visible("Enter whole liters, from 1 to 100,000.")
+    tab.type("Liters", "120")
+    tab.click("Post drum")
+    expect tab.has_text(css("form"), "The hours have to end after they start, on the same day.")
+    tab.type("Back door opens", "09:15")
+    tab.click("Post drum")
+    expect tab.has_text(css(".drum"), "Door open 09:15–11:30")
+
+    tab.click("Edit 120 L")
+    tab.type("Liters in it", "150")
+    tab.click("Save drum")
+    expect tab.texts(css(".drum h3")) == ["150 L"]
+    tab.click("Withdraw 150 L")
+    tab.click("Withdraw it")
+    expect tab.has_text(css(".empty"), "Nothing is waiting.")
+  })
+}
+
+test "a drum is posted once, whatever the network does" with scenarios, test_tabs {
+  play(() => {
+    (_, luigi) = (open_town(), restaurant("luigi", harbor))
+    tab = luigi.open_tab("/")
+    tab.type("Liters", "120")
+    tab.type("Back door opens", "09:00")
+    tab.type("Back door closes", "11:30")
+    tab.set_network(each(:lost_request(1), :lost_reply(1), :repeat(5s)))
+    tab.click("Post drum")
+    wait(45s)
+    expect tab.texts(css(".drum h3")) == ["120 L"]
+  })
+}
+
+test "only a restaurant with details can post, and only so many" with scenarios {
+  play(() => {
+    (_, luigi) = (open_town(), restaurant("luigi", harbor))
+    expect post_drum(invited("ann", :driver).0, 50) fails e and e.kind is :forbidden
+    expect post_drum(joined("wong"), 50) fails e and e.message.contains("details first")
+    for _ in 0..20 { _ = post_drum(luigi, 50) }
+    expect post_drum(luigi, 50) fails e and e.message.contains("already have 20 drums")
+  })
+}
+
+test "a restaurant can't touch another's drum, or move away from its own" with scenarios {
+  play(() => {
+    (_, luigi, wong) = (open_town(), restaurant("luigi", harbor), restaurant("wong", harbor))
+    _ = post_drum(luigi, 50)
+    drum = first_drum(luigi)
+    expect set_liters(wong, drum, 1) fails e and e.kind is :not_found
+    expect wong.send(Server.drums.withdraw(Seen.of(drum))) fails e and e.kind is :not_found
+    expect move_to(luigi, market) fails e and e.field == "district"
+    luigi.send(Server.drums.withdraw(Seen.of(drum)))
+    move_to(luigi, market)
+  })
+}
