@@ -1,2 +1,128 @@
-// A driver's route for one day.
+// A driver's route for one day: how long it takes, when it reaches each door, and whether it works.
+// Each `now` is a minute of the route's own day.
+import time { Date }
+import ../share/clock { Hours }
+import ./definitions
+import ./town { depot, DistrictId, Town }
+
 pub type Liters = Int where 1 <= it <= 100_000, "Enter whole liters, from 1 to 100,000."
+
+pub data Shift { tank: Liters, hours: Hours }
+
+pub data Stop {
+  drum_id: Text,
+  restaurant_id: Text,
+  district: DistrictId,
+  liters: Liters,
+  door: Hours,
+}
+
+pub data Route {
+  date: Date,
+  shift: Shift,
+  collected: List<Stop> = [],
+  ahead: List<Stop> = [],
+
+  // The minute at which the driver left for the first stop ahead, if they've said that they have.
+  set_off_at: Int? = none,
+}
+
+// ## Liters and minutes
+
+// What the tank will hold when the truck is back.
+pub fn Route.liters(self) -> Int {
+  @collected.sum(stop => stop.liters) + @ahead.sum(stop => stop.liters)
+}
+
+// All the driving and loading, from the depot back to the depot.
+pub fn Route.minutes(self, town: Town) -> Int {
+  claim result == definitions.route_minutes(town, self)
+
+  stops = @collected + @ahead
+  var total = 0, district = depot
+  for stop in stops {
+    total += town.drive(district, stop.district) + town.settings.loading_minutes
+    district = stop.district
+  }
+
+  total + town.drive(district, depot)
+}
+
+// ## The timetable
+
+// Where a drive begins, and when.
+pub data Departure { district: DistrictId, minute: Int }
+
+// The truck waits from `arrives` to `begins` for the door to open, and then loads until `leaves`.
+pub data Visit { arrives: Int, begins: Int, leaves: Int }
+
+// There's a visit for each stop ahead.
+pub data Timetable { leaves: Int, visits: List<Visit>, back_at: Int }
+
+// Where the truck was last known to be.
+pub fn Route.last_district(self) -> DistrictId { @collected.last()?.district else depot }
+
+// A truck that hasn't set off can't leave before now. One that has can't arrive before now.
+pub fn Route.departure(self, town: Town, now: Int) -> Departure {
+  claim result.minute >= @shift.hours.start()
+  claim if @set_off_at is none { result.minute == max(now, @shift.hours.start()) }
+
+  district = @last_district()
+  earliest = if @set_off_at is some(left) and @ahead.first() is some(next) {
+    max(left, now - town.drive(district, next.district))
+  } else {
+    now
+  }
+
+  Departure { district, minute: max(earliest, @shift.hours.start()) }
+}
+
+fn visit(town: Town, from: Departure, stop: Stop) -> Visit {
+  arrives = from.minute + town.drive(from.district, stop.district)
+  begins = max(arrives, stop.door.start())
+  Visit { arrives, begins, leaves: begins + town.settings.loading_minutes }
+}
+
+pub fn Route.timetable(self, town: Town, now: Int) -> Timetable {
+  claim result.visits.size == @ahead.size
+
+  // Nothing is planned for a time that has already passed.
+  claim every planned in result.visits { planned.arrives >= now }
+
+  start = @departure(town, now)
+  var from = start, visits = List<Visit>()
+  for stop in @ahead {
+    next = visit(town, from, stop)
+    visits.push(next)
+    from = Departure { district: stop.district, minute: next.leaves }
+  }
+
+  Timetable {
+    leaves: start.minute,
+    visits,
+    back_at: from.minute + town.drive(from.district, depot),
+  }
+}
+
+// ## Whether it works
+
+// `index` is among the stops ahead.
+pub type Problem = overfills | misses_door(index: Int) | ends_late
+
+// The first thing that would go wrong, or none if the route works.
+pub fn Route.problem(self, town: Town, now: Int) -> Problem? {
+  claim (result is none) == definitions.is_workable(town, self, now)
+
+  if @liters() > @shift.tank { return :overfills }
+  var from = @departure(town, now)
+  for index, stop in @ahead {
+    from = Departure { district: stop.district, minute: visit(town, from, stop).leaves }
+    if from.minute > stop.door.end() { return :misses_door(index) }
+  }
+
+  if from.minute + town.drive(from.district, depot) > @shift.hours.end() {
+    :ends_late
+  } else {
+    none
+  }
+}
