@@ -126,3 +126,20 @@ pub fn Route.problem(self, town: Town, now: Int) -> Problem? {
     none
   }
 }
+
+// ## Changing it
+
+// Nothing can go before the stop that the truck has already set off for.
+pub fn Route.first_open_position(self) -> Int {
+  if @set_off_at is none { 0 } else { 1 }
+}
+
+pub fn Route.with_stop(self, position: Int, stop: Stop) -> Route {
+  require 0 <= position <= @ahead.size
+  claim result.ahead == @ahead[..position] + [stop] + @ahead[position..]
+  claim identical(self, Route { ..result, ahead: @ahead })
+
+  var longer = copy self
+  longer.ahead.insert(position, stop)
+  longer
+}

@@ -1,0 +1,91 @@
+// Which drums fit into a route, where, and for how many more minutes.
+import ./definitions { is_workable, route_minutes }
+import ./route { Problem, Route, Stop }
+import ./town { depot, Town }
+
+// `position` is how many of the stops ahead come before it.
+pub data Offer { stop: Stop, position: Int, extra_minutes: Int }
+
+// The drums that fit, with the most liters per extra minute first. Ties keep their order.
+pub fn ranked(town: Town, route: Route, now: Int, drums: [Stop]) -> List<Offer> {
+  claim is_permutation(result, drums.filter_map(stop => best(town, route, now, stop)))
+  claim every i in 1..result.size {
+    result[i - 1].stop.liters * max(result[i].extra_minutes, 0)
+      >= result[i].stop.liters * max(result[i - 1].extra_minutes, 0)
+  }
+
+  var found = drums.filter_map(stop => best(town, route, now, stop))
+  found.sort_with(pays_better)
+  found
+}
+
+// Multiplying across compares the two rates exactly. It also puts first any drum that adds no
+// minutes, or that saves some because the way through its district is quicker than the direct one.
+fn pays_better(a: Offer, b: Offer) -> Bool {
+  a.stop.liters * max(b.extra_minutes, 0) > b.stop.liters * max(a.extra_minutes, 0)
+}
+
+// Tries the drum at every position, and gives the earliest of those with the smallest detour.
+pub fn best(town: Town, route: Route, now: Int, stop: Stop) -> Offer? {
+  // What's offered works, and its detour is exactly the change in the route's minutes.
+  claim if result is some(offer) {
+    offer.stop == stop
+      and route.first_open_position() <= offer.position <= route.ahead.size
+      and is_workable(town, route.with_stop(offer.position, stop), now)
+      and offer.extra_minutes == added_minutes(town, route, offer.position, stop)
+  }
+
+  // If any position works then the drum is offered, for no more than that position's detour.
+  claim every position in route.first_open_position()..=route.ahead.size {
+    if is_workable(town, route.with_stop(position, stop), now) {
+      result is some(offer) and offer.extra_minutes <= added_minutes(town, route, position, stop)
+    }
+  }
+
+  var found: Offer? = none
+  for position in route.first_open_position()..=route.ahead.size {
+    extra_minutes = detour(town, route, position, stop)
+    if found is some(shortest) and shortest.extra_minutes <= extra_minutes { continue }
+    if route.with_stop(position, stop).problem(town, now) is none {
+      found = Offer { stop, position, extra_minutes }
+    }
+  }
+
+  found
+}
+
+spec fn added_minutes(town: Town, route: Route, position: Int, stop: Stop) -> Int {
+  require 0 <= position <= route.ahead.size
+
+  route_minutes(town, route.with_stop(position, stop)) - route_minutes(town, route)
+}
+
+// One drive is replaced by two, with the loading between them.
+fn detour(town: Town, route: Route, position: Int, stop: Stop) -> Int {
+  require 0 <= position <= route.ahead.size
+  claim result == added_minutes(town, route, position, stop)
+
+  from = if position == 0 { route.last_district() } else { route.ahead[position - 1].district }
+  to = route.ahead.get(position)?.district else depot
+  town.drive(from, stop.district)
+    + town.settings.loading_minutes
+    + town.drive(stop.district, to)
+    - town.drive(from, to)
+}
+
+pub type Obstacle = tank | route_is_late | own_door | other_door | end_of_shift
+
+// Why a drum that isn't offered doesn't fit. It goes by the position that comes nearest to working.
+pub fn obstacle(town: Town, route: Route, now: Int, stop: Stop) -> Obstacle {
+  if route.liters() + stop.liters > route.shift.tank { return :tank }
+  if route.problem(town, now) is not none { return :route_is_late }
+
+  var nearest = Obstacle.own_door
+  for position in route.first_open_position()..=route.ahead.size {
+    problem = route.with_stop(position, stop).problem(town, now)
+    if problem == :ends_late { return :end_of_shift }
+    if problem != :misses_door(position) { nearest = :other_door }
+  }
+
+  nearest
+}

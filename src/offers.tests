@@ -1,0 +1,105 @@
+import time { TimeOfDay }
+import ../share/clock { at, Hours }
+import ./districts { harbor, hills, market }
+import ./route { route_with, sample_town, stop_at, town_with }
+
+// The position and the detour, at eight in the morning.
+fn quote(route: Route, stop: Stop) -> (Int, Int)? {
+  best(sample_town(), route, at("08:00"), stop).map(offer => (offer.position, offer.extra_minutes))
+}
+
+test "a drum goes where the detour is smallest, unless a door rules that out" {
+  route = route_with([stop_at(harbor, 200)])
+  expect quote(route_with([]), stop_at(harbor, 50)) == (0, 20 + 10 + 22)
+  expect quote(route, stop_at(hills, 50)) == (1, 35 + 10 + 40 - 22)
+  expect quote(route, stop_at(hills, 50, until: "09:00")) == (0, 40 + 10 + 37 - 20)
+}
+
+test "nothing goes before the stop that the truck has set off for" {
+  route = Route { ..route_with([stop_at(harbor, 200)]), set_off_at: at("08:00") }
+  expect quote(route, stop_at(hills, 50, until: "09:00")) is none
+}
+
+test "offers go by liters per extra minute, and not by liters or by minutes" {
+  drums = [stop_at(hills, 270), stop_at(market, 62), stop_at(harbor, 208), stop_at(market, 93)]
+  offered = ranked(sample_town(), route_with([]), 0, drums)
+  expect offered.map(it => (Int(it.stop.liters), it.extra_minutes))
+    == [(208, 52), (270, 90), (93, 31), (62, 31)]
+}
+
+test "a drum that shortens the route is quoted as it is, and comes first" {
+  var roads = sample_town()
+  roads.travel_times[(depot, hills)] = 70
+  drums = [stop_at(hills, 900), stop_at(market, 1)]
+  offered = ranked(roads, route_with([stop_at(hills, 100)]), 0, drums)
+  expect offered.map(it => it.extra_minutes) == [10 + 10 + 30 - 70, 8 + 10]
+}
+
+test "a drum that doesn't fit has a reason" {
+  route = route_with([stop_at(harbor, 900, until: "08:45")], until: "10:00")
+  (roads, now) = (sample_town(), at("08:00"))
+  expect obstacle(roads, route, now, stop_at(market, 101)) is :tank
+  expect obstacle(roads, route, now, stop_at(hills, 100, until: "08:49")) is :own_door
+  expect obstacle(roads, route, now, stop_at(hills, 100, until: "08:50")) is :other_door
+  expect obstacle(roads, route, now, stop_at(market, 100, from: "09:40")) is :end_of_shift
+  expect obstacle(roads, route, at("09:00"), stop_at(market, 100)) is :route_is_late
+}
+
+// ## Against a model
+
+type Drive = Int where 0 <= it <= 60
+type Place = Int where 1 <= it <= 3
+type HalfHours = Int where 0 <= it <= 9
+type Fill = Int where 1 <= it <= 350
+
+data Drawn { district: Place, liters: Fill, opens_late: HalfHours, closes_early: HalfHours }
+
+fn drawn_stop(drawn: Drawn) -> Stop {
+  door = Hours {
+    from: TimeOfDay.from_ms_since_midnight((at("06:00") + drawn.opens_late * 30) * 60_000),
+    until: TimeOfDay.from_ms_since_midnight((at("15:15") - drawn.closes_early * 30) * 60_000),
+  }
+
+  Stop { ..stop_at(drawn.district, drawn.liters), door }
+}
+
+// Drives from 08:00 with a tank of 1,000 liters, to be back by 13:00. Gives the minutes that
+// weren't spent waiting, or none if anything went wrong.
+fn drive_it(roads: Town, stops: [Stop]) -> Int? {
+  var clock = at("08:00"), waited = 0, tank = 0, place = 0
+  for stop in stops {
+    clock += try roads.travel_times.get((place, stop.district))
+    while clock < stop.door.start() {
+      clock += 1
+      waited += 1
+    }
+
+    clock += roads.settings.loading_minutes
+    tank += stop.liters
+    place = stop.district
+    if clock > stop.door.end() or tank > 1000 { return none }
+  }
+
+  clock += try roads.travel_times.get((place, 0))
+  if clock > at("13:00") { none } else { clock - at("08:00") - waited }
+}
+
+test "a driver who takes all that's offered gets the quotes that driving each order would give" (
+  minutes: [Drive; 16],
+  loading: HalfHours,
+  drums: List<Drawn>,
+) {
+  roads = town_with(minutes.map(it => Int(it)), loading)
+  var route = route_with([], until: "13:00")
+  for stop in drums.map(drawn_stop) {
+    stops = copy route.ahead
+    orders = List.filled_by(stops.size + 1, i => drive_it(roads, stops[..i] + [stop] + stops[i..]))
+    shortest = orders.filter_map(it => it).min()
+    offered = best(roads, route, at("07:00"), stop)
+    expect offered.map(offer => route.minutes(roads) + offer.extra_minutes) == shortest
+
+    offer = offered else continue
+    route = route.with_stop(offer.position, stop)
+    expect drive_it(roads, route.ahead) == shortest and route.minutes(roads) == shortest
+  }
+}
