@@ -9,17 +9,33 @@ pub spec fn route_minutes(town: Town, route: Route) -> Int {
 }
 
 pub spec fn minutes_home(town: Town, from: DistrictId, stops: [Stop]) -> Int {
-  next = stops.first() else return town.drive(from, depot)
-  town.drive(from, next.district)
+  next = stops.first() else return drive(town, from, depot)
+  drive(town, from, next.district)
     + town.settings.loading_minutes
     + minutes_home(town, next.district, stops[1..])
 }
 
-// Every stop stays within its hours, the tank never overfills, and the driver finishes on time.
-pub spec fn is_workable(town: Town, route: Route, now: Int) -> Bool {
-  start = route.departure(town, now)
-  (route.collected + route.ahead).sum(stop => stop.liters) <= route.shift.tank
-    and is_on_time(town, start.district, start.minute, route.ahead, route.shift.hours.end())
+// How many minutes longer the route is with `stop` at that position among the stops ahead.
+pub spec fn added_minutes(town: Town, route: Route, position: Int, stop: Stop) -> Int {
+  minutes_home(town, depot, route.collected + inserted(route.ahead, position, stop))
+    - route_minutes(town, route)
+}
+
+pub spec fn inserted(stops: [Stop], position: Int, stop: Stop) -> [Stop] {
+  if 0 <= position <= stops.size { stops[..position] + [stop] + stops[position..] } else { stops }
+}
+
+// With these stops ahead, each stays within its hours, the tank never overfills, and the driver
+// finishes on time.
+pub spec fn is_workable(town: Town, route: Route, ahead: [Stop], now: Int) -> Bool {
+  (route.collected + ahead).sum(stop => stop.liters) <= route.shift.tank
+    and is_on_time(
+      town,
+      last_district(route),
+      leaves_at(town, route, ahead, now),
+      ahead,
+      route.shift.hours.end(),
+    )
 }
 
 // Whether a truck that leaves `from` at `minute` can load at each stop in turn while its door is
@@ -31,8 +47,60 @@ pub spec fn is_on_time(
   stops: [Stop],
   deadline: Int,
 ) -> Bool {
-  next = stops.first() else return minute + town.drive(from, depot) <= deadline
-  begins = max(minute + town.drive(from, next.district), next.door.start())
+  next = stops.first() else return minute + drive(town, from, depot) <= deadline
+  begins = max(minute + drive(town, from, next.district), next.door.start())
   ends = begins + town.settings.loading_minutes
   ends <= next.door.end() and is_on_time(town, next.district, ends, stops[1..], deadline)
+}
+
+pub spec fn last_district(route: Route) -> DistrictId {
+  if route.collected.is_empty() {
+    depot
+  } else {
+    route.collected[route.collected.size - 1].district
+  }
+}
+
+// A truck leaves no sooner than now, or than its driver starts work. If it has set off already, it
+// gets credit for the time since then, up to the whole of the drive.
+pub spec fn leaves_at(town: Town, route: Route, ahead: [Stop], now: Int) -> Int {
+  head_start = if route.set_off_at is some(left) and not ahead.is_empty() {
+    min(now - left, drive(town, last_district(route), ahead[0].district))
+  } else {
+    0
+  }
+
+  max(now - head_start, route.shift.hours.start())
+}
+
+// The code panics if a time is missing, so no claim rests on the 0.
+pub spec fn drive(town: Town, from: DistrictId, to: DistrictId) -> Int {
+  town.travel_times.get((from, to)) else 0
+}
+
+// Adding a stop replaces one drive with two, and leaves the rest of the route as it was.
+pub proof fn inserting_changes_one_drive(
+  town: Town,
+  start: DistrictId,
+  stops: [Stop],
+  at: Int,
+  stop: Stop,
+) {
+  require 0 <= at <= stops.size
+
+  spec from = if at == 0 { start } else { stops[at - 1].district }
+  spec to = if at == stops.size { depot } else { stops[at].district }
+  claim minutes_home(town, start, inserted(stops, at, stop)) - minutes_home(town, start, stops)
+    == drive(town, from, stop.district)
+      + town.settings.loading_minutes
+      + drive(town, stop.district, to)
+      - drive(town, from, to)
+
+  if at > 0 {
+    inserting_changes_one_drive(town, stops[0].district, stops[1..], at - 1, stop)
+    prove identical(
+      (stops[..at] + [stop] + stops[at..])[1..],
+      stops[1..][..at - 1] + [stop] + stops[1..][at - 1..],
+    )
+  }
 }

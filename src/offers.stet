@@ -1,5 +1,5 @@
 // Which drums fit into a route, where, and for how many more minutes.
-import ./definitions { is_workable, route_minutes }
+import ./definitions { added_minutes, inserted, is_workable }
 import ./route { Problem, Route, Stop }
 import ./town { depot, Town }
 
@@ -15,6 +15,16 @@ pub fn ranked(town: Town, route: Route, now: Int, drums: [Stop]) -> List<Offer> 
   }
 
   var found = drums.filter_map(stop => best(town, route, now, stop))
+  prove every a in found {
+    every b in found {
+      every c in found {
+        not pays_better(a, c) or pays_better(a, b) or pays_better(b, c)
+      }
+    }
+  } by {
+    rates_are_ordered(a, b, c)
+  }
+
   found.sort_with(pays_better)
   found
 }
@@ -22,7 +32,11 @@ pub fn ranked(town: Town, route: Route, now: Int, drums: [Stop]) -> List<Offer> 
 // Multiplying across compares the two rates exactly. It also puts first any drum that adds no
 // minutes, or that saves some because the way through its district is quicker than the direct one.
 fn pays_better(a: Offer, b: Offer) -> Bool {
-  a.stop.liters * max(b.extra_minutes, 0) > b.stop.liters * max(a.extra_minutes, 0)
+  i128(a.stop.liters) * max(b.extra_minutes, 0) > i128(b.stop.liters) * max(a.extra_minutes, 0)
+}
+
+proof fn rates_are_ordered(a: Offer, b: Offer, c: Offer) {
+  claim if pays_better(a, c) { pays_better(a, b) or pays_better(b, c) }
 }
 
 // Tries the drum at every position, and gives the earliest of those with the smallest detour.
@@ -31,19 +45,25 @@ pub fn best(town: Town, route: Route, now: Int, stop: Stop) -> Offer? {
   claim if result is some(offer) {
     offer.stop == stop
       and route.first_open_position() <= offer.position <= route.ahead.size
-      and is_workable(town, route.with_stop(offer.position, stop), now)
+      and is_workable(town, route, inserted(route.ahead, offer.position, stop), now)
       and offer.extra_minutes == added_minutes(town, route, offer.position, stop)
   }
 
   // If any position works then the drum is offered, for no more than that position's detour.
   claim every position in route.first_open_position()..=route.ahead.size {
-    if is_workable(town, route.with_stop(position, stop), now) {
+    if is_workable(town, route, inserted(route.ahead, position, stop), now) {
       result is some(offer) and offer.extra_minutes <= added_minutes(town, route, position, stop)
     }
   }
 
   var found: Offer? = none
   for position in route.first_open_position()..=route.ahead.size {
+    invariant every tried in route.first_open_position()..position {
+      if is_workable(town, route, inserted(route.ahead, tried, stop), now) {
+        found is some(offer) and offer.extra_minutes <= added_minutes(town, route, tried, stop)
+      }
+    }
+
     extra_minutes = detour(town, route, position, stop)
     if found is some(shortest) and shortest.extra_minutes <= extra_minutes { continue }
     if route.with_stop(position, stop).problem(town, now) is none {
@@ -54,16 +74,18 @@ pub fn best(town: Town, route: Route, now: Int, stop: Stop) -> Offer? {
   found
 }
 
-spec fn added_minutes(town: Town, route: Route, position: Int, stop: Stop) -> Int {
-  require 0 <= position <= route.ahead.size
-
-  route_minutes(town, route.with_stop(position, stop)) - route_minutes(town, route)
-}
-
 // One drive is replaced by two, with the loading between them.
 fn detour(town: Town, route: Route, position: Int, stop: Stop) -> Int {
   require 0 <= position <= route.ahead.size
   claim result == added_minutes(town, route, position, stop)
+
+  spec all_stops = route.collected + route.ahead
+  spec split = route.collected.size + position
+  proof definitions.inserting_changes_one_drive(town, depot, all_stops, split, stop)
+  prove identical(
+    route.collected + inserted(route.ahead, position, stop),
+    inserted(all_stops, split, stop),
+  )
 
   from = if position == 0 { route.last_district() } else { route.ahead[position - 1].district }
   to = route.ahead.get(position)?.district else depot

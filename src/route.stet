@@ -40,7 +40,10 @@ pub fn Route.minutes(self, town: Town) -> Int {
 
   stops = @collected + @ahead
   var total = 0, district = depot
-  for stop in stops {
+  for done, stop in stops {
+    invariant total + definitions.minutes_home(town, district, stops[done..])
+      == definitions.minutes_home(town, depot, stops)
+
     total += town.drive(district, stop.district) + town.settings.loading_minutes
     district = stop.district
   }
@@ -64,8 +67,8 @@ pub fn Route.last_district(self) -> DistrictId { @collected.last()?.district els
 
 // A truck that hasn't set off can't leave before now. One that has can't arrive before now.
 pub fn Route.departure(self, town: Town, now: Int) -> Departure {
-  claim result.minute >= @shift.hours.start()
-  claim if @set_off_at is none { result.minute == max(now, @shift.hours.start()) }
+  claim result.district == definitions.last_district(self)
+  claim result.minute == definitions.leaves_at(town, self, @ahead, now)
 
   district = @last_district()
   earliest = if @set_off_at is some(left) and @ahead.first() is some(next) {
@@ -111,7 +114,7 @@ pub type Problem = overfills | misses_door(index: Int) | ends_late
 
 // The first thing that would go wrong, or none if the route works.
 pub fn Route.problem(self, town: Town, now: Int) -> Problem? {
-  claim (result is none) == definitions.is_workable(town, self, now)
+  claim (result is none) == definitions.is_workable(town, self, @ahead, now)
 
   if @liters() > @shift.tank { return :overfills }
   var from = @departure(town, now)
@@ -136,7 +139,7 @@ pub fn Route.first_open_position(self) -> Int {
 
 pub fn Route.with_stop(self, position: Int, stop: Stop) -> Route {
   require 0 <= position <= @ahead.size
-  claim result.ahead == @ahead[..position] + [stop] + @ahead[position..]
+  claim result.ahead == definitions.inserted(@ahead, position, stop)
   claim identical(self, Route { ..result, ahead: @ahead })
 
   var longer = copy self

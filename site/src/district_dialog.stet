@@ -7,7 +7,7 @@ import ./layout { Field }
 
 // `row` is none for a new district.
 pub view DistrictDialog(places: List<District>, row: Row?, on.close) {
-  var draft = Draft.of(row?.details).preset((edit new) => {
+  var draft = Draft.of(copy row?.details).preset((edit new) => {
     if row is none {
       for place in places { new.legs.add().other.set(place.id) }
     }
