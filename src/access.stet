@@ -4,12 +4,17 @@ import calls
 import server/backend { Staff, User }
 import server/private_rows
 import ./roles { Role }
+import ./route { Route }
 import ./state { Drum, Entrance, State }
 
 // ## Roles
 
 pub fn check_restaurant(user: User) {
   if user.role != Role.restaurant.rank() { fail calls.forbidden("That's only for restaurants.") }
+}
+
+pub fn check_driver(user: User) {
+  if user.role != Role.driver.rank() { fail calls.forbidden("That's only for drivers.") }
 }
 
 fn is_dispatcher(user: User) -> Bool { user.role >= Role.dispatcher.rank() }
@@ -50,4 +55,16 @@ pub fn own_drum(db: State, user: User, id: Str) -> Drum {
   check_restaurant(user)
   if db.drums.get(id) is some(drum) and drum.restaurant_id == user.id { return drum }
   fail calls.not_found("That drum is no longer on the board.")
+}
+
+// ## Routes
+
+pub fn route_if_any(db: State, user: User) -> Route? {
+  check_driver(user)
+  db.routes.get(user.id)
+}
+
+pub fn own_route(db: State, user: User) -> Route {
+  route_if_any(db, user)
+    else fail calls.invalid("You have no route now. Enter your tank and hours to start one.")
 }

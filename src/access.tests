@@ -7,6 +7,7 @@ import ./drums { post_drum }
 import ./main { play }
 import ./people { invited }
 import ./restaurants { restaurant }
+import ./shifts { driver }
 
 // This fails if a user can see or change what's another's, or use what's only for dispatchers. It
 // finds each export by itself.
@@ -50,7 +51,7 @@ fn set_up_users(name: Str) -> Customer {
   ((clerk, _), (leaver, leaver_id)) =
     (invited("clerk-{name}", :dispatcher), invited("left-{name}", :dispatcher))
   Customer {
-    people: [user],
+    people: [user, driver("driver-{name}")],
     staff: [copy admin, clerk],  // They may see every user's data.
     staff_only: [
       "/_calls/people/*",

@@ -17,6 +17,13 @@ export mutation save_settings(_: Staff, edit db: State, change: Edit<Settings>) 
     fail calls.invalid("Choose a time zone from the list, such as Europe/Berlin.", field: "zone")
   }
 
+  if changed.zone != db.town.settings.zone and db.routes.size() > 0 {
+    fail calls.invalid(
+      "Drivers have routes on this clock. End those first, on the Today screen.",
+      field: "zone",
+    )
+  }
+
   db.town.settings = changed
   changed
 }

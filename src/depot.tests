@@ -2,6 +2,7 @@ import test_tabs { css }
 import server/scenarios
 import ./account { signed_in }
 import ./main { play }
+import ./shifts { driver }
 
 test "a dispatcher sets the depot's clock and the loading time" with scenarios, test_tabs {
   play(() => {
@@ -19,5 +20,13 @@ test "a dispatcher sets the depot's clock and the loading time" with scenarios, 
     expect tab.has_text(css("#depot"), "It's 23:00 at the depot")
     expect "{admin.send(Server.depot.time_now()).date}" == "2027-02-28"
     expect admin.send(Server.depot.settings()).loading_minutes == 7
+  })
+}
+
+test "the clock can't be moved under a driver's route" with scenarios {
+  play(() => {
+    (admin, _) = (signed_in("admin"), driver("ann"))
+    change = Edit.of(Settings {}, Settings { zone: "Asia/Tokyo" })
+    expect admin.send(Server.depot.save_settings(change)) fails e and e.field == "zone"
   })
 }

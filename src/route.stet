@@ -1,13 +1,16 @@
 // A driver's route for one day: how long it takes, when it reaches each door, and whether it works.
 // Each `now` is a minute of the route's own day.
+import json { Json }
 import time { Date }
-import ../share/clock { Hours }
+import ../share/clock { Hours, minutes_in_day }
 import ./definitions
 import ./town { depot, DistrictId, Town }
 
 pub type Liters = Int where 1 <= it <= 100_000, "Enter whole liters, from 1 to 100,000."
 
 pub data Shift { tank: Liters, hours: Hours }
+
+pub Shift is Json
 
 pub data Stop {
   drum_id: Text,
@@ -61,6 +64,12 @@ pub data Visit { arrives: Int, begins: Int, leaves: Int }
 
 // There's a visit for each stop ahead.
 pub data Timetable { leaves: Int, visits: List<Visit>, back_at: Int }
+
+// On a later day this is past the end of all hours, so yesterday's route has no time left.
+pub fn Route.minute_at(self, town: Town, moment: Moment) -> Int {
+  local = town.time_at(moment)
+  (local.date.day_number() - @date.day_number()) * minutes_in_day + local.minute
+}
 
 // Where the truck was last known to be.
 pub fn Route.last_district(self) -> DistrictId { @collected.last()?.district else depot }
@@ -128,6 +137,12 @@ pub fn Route.problem(self, town: Town, now: Int) -> Problem? {
   } else {
     none
   }
+}
+
+pub fn Route.works(self, town: Town, moment: Moment) -> Bool {
+  claim result == definitions.is_workable(town, self, @ahead, @minute_at(town, moment))
+
+  @problem(town, @minute_at(town, moment)) is none
 }
 
 // ## Changing it

@@ -7,7 +7,7 @@ import server/saved_state
 import server/store
 import ../share/clock { Hours }
 import ./roles { Role }
-import ./route { Liters }
+import ./route { Liters, Route, Shift }
 import ./town { DistrictId, Town }
 
 // A form shows the message that follows each `where`.
@@ -54,9 +54,17 @@ pub type State {
   pub entrances: store.Table<Text, Private<Entrance>> = store.Table(),
 
   pub drums: store.Table<Text, Drum, store.InMemory, DrumIndexes> = store.Table(),
+
+  // By the id of the driver's account.
+  pub routes: store.Table<Text, Route> = store.Table(),
+  pub usual_shifts: store.Table<Text, Shift> = store.Table(),
 }
 
 pub State is store.Tables
+
+pub fn State.restaurant_name(self, id: Str) -> Text {
+  @restaurants.get(id)?.name else panic("a restaurant that has posted a drum has a name")
+}
 
 pub const database = saved_state.Database<State>.new()
 
@@ -79,7 +87,7 @@ pub State is saved_state.Stored {
   // This runs after every change, whichever mutation, job or sign-up made it. If a rule is broken,
   // nothing is saved.
   fn rules(before: State, after: State, edit tx: saved_state.Tx) {
-    State { names, town: _, restaurants, entrances, drums } = after
+    State { names, town: _, restaurants, entrances, drums, routes, usual_shifts } = after
     is_dispatcher = tx.role >= Role.dispatcher.rank()
 
     only_own_name = names.all_changes(before.names, (id, _, _) => id == tx.user_id)
@@ -93,6 +101,13 @@ pub State is saved_state.Stored {
     only_own_drums = drums.all_old_rows(before.drums, drum => drum.restaurant_id == tx.user_id)
       and drums.all_new_values(before.drums, drum => drum.restaurant_id, id => id == tx.user_id)
     tx.guard_rule("only its restaurant posts, edits or withdraws a drum", only_own_drums)
+
+    only_own_shift = usual_shifts.all_changes(before.usual_shifts, (id, _, _) => id == tx.user_id)
+      and routes.all_changes(before.routes, (id, was, now) => {
+        id == tx.user_id or now is none or now?.shift == was?.shift
+      })
+
+    tx.guard_rule("only its driver sets a route's tank and hours", only_own_shift)
   }
 
   // These are true of all that's saved, and a new release tests them before it starts.

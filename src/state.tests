@@ -42,3 +42,8 @@ test "only its restaurant posts, edits or withdraws a drum" {
   expect is_allowed("luigi", :restaurant, db => db.drums.put("new", drum))
   expect not is_allowed("wong", :restaurant, db => db.drums.put("new", drum))
 }
+
+test "only its driver sets a route's tank and hours" {
+  expect is_allowed("ann", :driver, db => db.routes.put("ann", route.route_with([])))
+  expect not is_allowed("dee", :dispatcher, db => db.routes.put("ann", route.route_with([])))
+}

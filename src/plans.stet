@@ -1,0 +1,78 @@
+// A route as its driver or a dispatcher is shown it, with names and times.
+import server/backend { User }
+import ../share/clock { Hours }
+import ./access
+import ./account
+import ./route { Route, Shift, Stop, Visit }
+import ./state { Entrance, State }
+
+pub data Pickup { key drum_id: Text, restaurant: Text, district: Text, liters: Int, door: Hours }
+
+// `drive_minutes` is the drive that leads to it.
+pub data PlannedStop {
+  pickup: Pickup,
+  entrance: Entrance?,
+  drive_minutes: Int,
+  visit: Visit,
+  is_late: Bool,
+}
+
+pub data Plan {
+  key driver_id: Text,
+  driver: Text,
+  shift: Shift,
+  minutes: Int,
+  liters: Int,
+  now: Int,
+  collected: List<Pickup>,
+  leaves: Int,
+  has_set_off: Bool,
+  ahead: List<PlannedStop>,
+  drive_home: Int,
+  back_at: Int,
+  ends_late: Bool,
+}
+
+pub fn pickup(db: State, stop: Stop) -> Pickup {
+  Pickup {
+    drum_id: stop.drum_id,
+    restaurant: db.restaurant_name(stop.restaurant_id),
+    district: db.town.name_of(stop.district),
+    liters: stop.liters,
+    door: stop.door,
+  }
+}
+
+pub fn describe(db: State, user: User, driver_id: Str, route: Route, moment: Moment) -> Plan {
+  now = route.minute_at(db.town, moment)
+  timetable = route.timetable(db.town, now)
+  var ahead = List<PlannedStop>(), left = timetable.leaves
+  for i, stop in route.ahead {
+    visit = timetable.visits[i]
+    ahead.push(PlannedStop {
+      pickup: pickup(db, stop),
+      entrance: access.entrance(db, user, stop.restaurant_id),
+      drive_minutes: visit.arrives - left,
+      visit,
+      is_late: visit.leaves > stop.door.end(),
+    })
+
+    left = visit.leaves
+  }
+
+  Plan {
+    driver_id,
+    driver: account.name_of(db, driver_id),
+    shift: route.shift,
+    minutes: route.minutes(db.town),
+    liters: route.liters(),
+    now,
+    collected: route.collected.map(stop => pickup(db, stop)),
+    leaves: timetable.leaves,
+    has_set_off: route.set_off_at is not none,
+    ahead,
+    drive_home: timetable.back_at - left,
+    back_at: timetable.back_at,
+    ends_late: timetable.back_at > route.shift.hours.end(),
+  }
+}

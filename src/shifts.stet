@@ -1,0 +1,51 @@
+// A driver's tank and hours, which begin their route for the day.
+import calls { Edit }
+import server/backend { Now, Tx, User }
+import ../share/clock { clock_text }
+import ./access
+import ./plans
+import ./plans { Plan }
+import ./route { Route, Shift }
+import ./state { State }
+import ./town { DepotTime }
+
+// `usual` is what they entered last, and `plan` is none until they've started a route.
+pub data Day { now: DepotTime, usual: Shift?, plan: Plan? }
+
+export query today(user: User, db: State, now: Now) -> Day {
+  plan = access.route_if_any(db, user).map(route => plans.describe(db, user, user.id, route, now))
+  Day { now: db.town.time_at(now), usual: db.usual_shifts.get(user.id), plan }
+}
+
+// allow(mass-assignment): every part of a Shift is the driver's to set.
+export mutation start(user: User, edit db: State, edit tx: Tx, shift: Shift) {
+  if access.route_if_any(db, user) is not none {
+    fail calls.invalid("You've already started a route today.")
+  }
+
+  now = db.town.time_at(tx.now)
+  if shift.hours.end() <= now.minute {
+    fail calls.invalid("Those hours are over. It's {clock_text(now.minute)} at the depot.")
+  }
+
+  db.routes.insert(user.id, Route { date: now.date, shift })
+  db.usual_shifts.put(user.id, shift)
+}
+
+// A route that's running late can still be given more time, even if that doesn't mend it.
+// allow(mass-assignment): every part of a Shift is the driver's to set.
+export mutation update(user: User, edit db: State, edit tx: Tx, change: Edit<Shift>) -> Shift {
+  route = access.own_route(db, user)
+  changed = Route { ..route, shift: change.over(route.shift) }
+  if changed.liters() > changed.shift.tank {
+    fail calls.invalid("Your route already has {route.liters().with_commas()} L.", field: "tank")
+  }
+
+  if route.works(db.town, tx.now) and not changed.works(db.town, tx.now) {
+    fail calls.invalid("Your route doesn't fit in those hours. Release a drum first.")
+  }
+
+  db.routes.put(user.id, changed)
+  db.usual_shifts.put(user.id, changed.shift)
+  changed.shift
+}

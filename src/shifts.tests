@@ -1,0 +1,59 @@
+import test_tabs { css }
+import server/scenarios { TestClient }
+import ../share/clock { hours }
+import ./account { joined }
+import ./districts { open_town }
+import ./main { play }
+import ./people { invited }
+import ./route { Liters }
+
+// Returns a driver who has started a route. A scene begins at 09:00.
+pub fn driver(
+  name: Str,
+  tank: Liters = 1000,
+  from: Str = "10:00",
+  until: Str = "16:00",
+) -> TestClient {
+  (client, _) = invited(name, :driver)
+  client.send(Server.shifts.start(Shift { tank, hours: hours(from, until) }))
+  client
+}
+
+pub fn plan_of(client: TestClient) -> Plan {
+  client.send(Server.shifts.today()).plan else panic("they have no route")
+}
+
+pub fn change_shift(client: TestClient, tank: Liters, from: Str, until: Str) {
+  change = Edit.of(plan_of(client).shift, Shift { tank, hours: hours(from, until) })
+  _ = client.send(Server.shifts.update(change))
+}
+
+test "a driver enters their tank and hours, and then changes them" with scenarios, test_tabs {
+  play(() => {
+    tab = invited("ann", :driver).0.open_tab("/")
+    tab.type("Tank size in liters", "900")
+    tab.type("Start work", "06:00")
+    tab.type("Finish by", "08:30")
+    tab.click("Start my route")
+    expect tab.is_visible("Those hours are over. It's 09:00 at the depot.")
+    tab.type("Finish by", "15:00")
+    tab.click("Start my route")
+    expect tab.has_text(css("hgroup"), "06:00–15:00 · 900 L tank")
+
+    tab.click("Change tank or hours")
+    tab.type("Tank size in liters", "1200")
+    tab.click("Save")
+    expect tab.has_text(css("hgroup"), "06:00–15:00 · 1,200 L tank")
+  })
+}
+
+test "only a driver has a route, and only one" with scenarios {
+  play(() => {
+    starting = Server.shifts.start(Shift { tank: 500, hours: hours("10:00", "12:00") })
+    for other in [open_town(), joined("luigi")] {
+      expect other.send(starting) fails e and e.message == "That's only for drivers."
+    }
+
+    expect driver("ann").send(starting) fails e and e.message.contains("already started")
+  })
+}
