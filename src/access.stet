@@ -4,7 +4,7 @@ import calls
 import server/backend { Staff, User }
 import server/private_rows
 import ./roles { Role }
-import ./route { Route }
+import ./route { Route, Stop }
 import ./state { Drum, Entrance, State }
 
 // ## Roles
@@ -35,10 +35,15 @@ pub fn check_may_give(staff: Staff, role: Role) {
 // This is the only way to read an entrance (main.stet). It's none if the user may not see it.
 pub fn entrance(db: State, user: User, restaurant_id: Str) -> Entrance? {
   claim if result is not none {
-    user.id == restaurant_id or user.role >= Role.dispatcher.rank()
+    user.id == restaurant_id
+      or user.role >= Role.dispatcher.rank()
+      or (db.routes.row(user.id) is some(route)
+        and any stop in route.ahead { stop.restaurant_id == restaurant_id })
   }
 
-  if not (user.id == restaurant_id or is_dispatcher(user)) { return none }
+  is_coming = db.routes.get(user.id) is some(route)
+    and route.ahead.any(stop => stop.restaurant_id == restaurant_id)
+  if not (user.id == restaurant_id or is_dispatcher(user) or is_coming) { return none }
   stored = try db.entrances.get(restaurant_id)
   stored.read(private_rows.read_as(restaurant_id))
 }
@@ -55,6 +60,26 @@ pub fn own_drum(db: State, user: User, id: Str) -> Drum {
   check_restaurant(user)
   if db.drums.get(id) is some(drum) and drum.restaurant_id == user.id { return drum }
   fail calls.not_found("That drum is no longer on the board.")
+}
+
+// The drums that nobody has taken, oldest first.
+pub fn waiting_stops(db: State, user: User) -> List<Stop> {
+  if not is_dispatcher(user) { check_driver(user) }
+  db.drums.all()
+    .to_list()
+    .filter(((_, drum)) => drum.driver_id is none)
+    .map(((id, drum)) => drum.stop(id))
+}
+
+pub fn waiting_drum(db: State, user: User, id: Str) -> Drum {
+  check_driver(user)
+  drum = db.drums.get(id) else fail calls.not_found("That drum is no longer on the board.")
+  if drum.driver_id == user.id { fail calls.invalid("That drum is already on your route.") }
+  if drum.driver_id is not none {
+    fail calls.invalid("Another driver has just taken that drum.")
+  }
+
+  drum
 }
 
 // ## Routes

@@ -2,6 +2,7 @@ import server/access_test { Customer }
 import server/scenarios { anonymous }
 import server/two_worlds
 import ./account { joined, signed_in }
+import ./board { take_offer }
 import ./districts { harbor, open_town }
 import ./drums { post_drum }
 import ./main { play }
@@ -17,6 +18,8 @@ test "each route keeps users apart" with scenarios {
     :shared("/_calls/account/join"),
     :shared("/_calls/reset/*"),
     :shared("/_calls/districts/list"),
+    // Any driver may see and take any restaurant's drum.
+    :shared("/_calls/board/mine /_calls/board/take_drum"),
   ])
 }
 
@@ -46,19 +49,25 @@ fn play_in_town(scene: fn()) {
 // prints a line to add here, and a release waits for that.
 fn set_up_users(name: Str) -> Customer {
   (admin, user, signed_out) = (signed_in("admin"), restaurant(name, harbor), joined("old-{name}"))
+  trucker = driver("driver-{name}")
   _ = post_drum(user, 120)
+  take_offer(trucker, post_drum(user, 80))
   expect signed_out.post("/_calls/sign_out", "").status() == 204
   ((clerk, _), (leaver, leaver_id)) =
     (invited("clerk-{name}", :dispatcher), invited("left-{name}", :dispatcher))
   Customer {
-    people: [user, driver("driver-{name}")],
+    people: [copy user, copy trucker],
     staff: [copy admin, clerk],  // They may see every user's data.
     staff_only: [
       "/_calls/people/*",
       "/_calls/depot/*",
       "/_calls/districts/* except /_calls/districts/list",
     ],
-    refused: [(signed_out, "/_calls/account/me")],
+    refused: [
+      (signed_out, "/_calls/account/me"),
+      (user, "/_calls/board/* /_calls/shifts/*"),
+      (trucker, "/_calls/drums/* /_calls/restaurants/*"),
+    ],
     leavers: [(leaver, admin.new_call(Server.people.set_disabled(leaver_id, true)))],
   }
 }

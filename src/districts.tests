@@ -35,6 +35,14 @@ fn saved_details(admin: TestClient, id: DistrictId) -> Details {
   rows.first_where(row => row.district.id == id)?.details else panic("there's no such district")
 }
 
+// Sets the time between a district and the depot, in both directions.
+pub fn set_depot_drive(admin: TestClient, id: DistrictId, minutes: DriveMinutes) {
+  seen = saved_details(admin, id)
+  var changed = copy seen
+  changed.legs[0] = Leg { other: depot, there: minutes }
+  _ = admin.send(Server.districts.update(id, Edit.of(seen, changed)))
+}
+
 test "a dispatcher adds districts, and the table shows each direction" with scenarios, test_tabs {
   play(() => {
     tab = signed_in("admin").open_tab("/travel")

@@ -3,6 +3,7 @@ import calls { Edit, Seen }
 import server/backend { Tx, User }
 import ../share/clock { Hours }
 import ./access
+import ./assignments
 import ./route { Liters }
 import ./state { Drum, State }
 
@@ -37,6 +38,12 @@ export mutation post(user: User, edit db: State, edit tx: Tx, posting: Posting) 
 
 export mutation update(user: User, edit db: State, id: Text, change: Edit<Posting>) -> Posting {
   drum = access.own_drum(db, user, id)
+  if drum.driver_id is not none {
+    fail calls.invalid(
+      "A driver has taken this drum as it is. To change it, withdraw it and post it again."
+    )
+  }
+
   posting = change.over(posting_of(drum))
   db.drums.put(id, Drum { ..drum, liters: posting.liters, door: posting.door })
   posting
@@ -46,6 +53,7 @@ export mutation withdraw(user: User, edit db: State, seen: Seen<OwnDrum>) {
   id = seen.value.id
   drum = access.own_drum(db, user, id)
   seen.check_unchanged(shown(id, drum))
+  if drum.driver_id is some(driver_id) { _ = assignments.put_back(edit db, driver_id, id) }
   db.drums.remove(id)
 }
 

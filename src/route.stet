@@ -161,3 +161,12 @@ pub fn Route.with_stop(self, position: Int, stop: Stop) -> Route {
   longer.ahead.insert(position, stop)
   longer
 }
+
+pub fn Route.without(self, drum_id: Str) -> Route {
+  was_next = @ahead.first()?.drum_id == drum_id
+  Route {
+    ..self,
+    ahead: @ahead.filter(stop => stop.drum_id != drum_id),
+    set_off_at: if was_next { none } else { @set_off_at },
+  }
+}

@@ -7,7 +7,8 @@ import server/saved_state
 import server/store
 import ../share/clock { Hours }
 import ./roles { Role }
-import ./route { Liters, Route, Shift }
+import ./route { Liters, Route, Shift, Stop }
+import ./rules
 import ./town { DistrictId, Town }
 
 // A form shows the message that follows each `where`.
@@ -36,6 +37,10 @@ pub data Drum {
   door: Hours,
   posted_at: Moment,
   driver_id: Text? = none,
+}
+
+pub fn Drum.stop(self, drum_id: Str) -> Stop {
+  Stop { drum_id, restaurant_id: @restaurant_id, district: @district, liters: @liters, door: @door }
 }
 
 pub data DrumIndexes { restaurant: store.Index<Text> }
@@ -98,9 +103,22 @@ pub State is saved_state.Stored {
       and entrances.all_changes(before.entrances, (id, _, _) => id == tx.user_id)
     tx.guard_rule("only a restaurant changes its own details", only_own_details)
 
-    only_own_drums = drums.all_old_rows(before.drums, drum => drum.restaurant_id == tx.user_id)
-      and drums.all_new_values(before.drums, drum => drum.restaurant_id, id => id == tx.user_id)
-    tx.guard_rule("only its restaurant posts, edits or withdraws a drum", only_own_drums)
+    tx.guard_rule(
+      "only its restaurant posts, edits or withdraws a drum",
+      rules.only_restaurant_edits(before, after, tx),
+    )
+    tx.guard_rule(
+      "only its driver or a dispatcher releases a drum",
+      rules.released_only_by_right(before, after, tx),
+    )
+    tx.guard_rule(
+      "a drum is only taken while it's waiting, by the driver who gets it",
+      rules.taken_only_while_waiting(before, after, tx),
+    )
+    tx.guard_rule(
+      "a drum is only taken if the route then works",
+      rules.taken_only_if_route_works(before, after, tx),
+    )
 
     only_own_shift = usual_shifts.all_changes(before.usual_shifts, (id, _, _) => id == tx.user_id)
       and routes.all_changes(before.routes, (id, was, now) => {
@@ -116,5 +134,17 @@ pub State is saved_state.Stored {
       "every two districts have a travel time",
       after.town == before.town or after.town.has_every_travel_time(),
     )
+
+    checks.guard_rule(
+      "a taken drum is on its driver's route, and on no other",
+      rules.routes_match_drums(before, after),
+    )
+
+    tanks_hold = after.routes.all_new_values(
+      before.routes,
+      route => route.shift.tank - route.liters(),
+      room => room >= 0,
+    )
+    checks.guard_rule("no tank overfills", tanks_hold)
   }
 }

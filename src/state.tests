@@ -1,9 +1,42 @@
 // These tests break each rule in `State.rules` on purpose. The mutations never do, so nothing else
 // would notice if a rule were weakened or removed.
 import ../share/clock { hours }
+import ./route { route_with, sample_town }
+
+// It's midnight. Ann and Bo work from 08:00 to 16:00, with tanks of 1,000 liters. Luigi has four
+// drums, and Ann has taken one.
+fn sample_state() -> State {
+  var db = State { town: sample_town() }
+  for id in ["ann", "bo"] { db.routes.put(id, route_with([])) }
+  for id in ["taken", "waiting"] { db.drums.put(id, luigis_drum(50)) }
+  db.drums.put("huge", luigis_drum(1001))
+  db.drums.put("early", luigis_drum(50, until: "08:29"))
+  force_take(edit db, "ann", "taken")
+  db
+}
+
+fn luigis_drum(liters: Liters, until: Str = "18:00") -> Drum {
+  door = hours("06:00", until)
+  Drum { restaurant_id: "luigi", district: 1, liters, door, posted_at: Moment.epoch() }
+}
+
+fn force_take(edit db: State, driver_id: Str, drum_id: Str) {
+  add_stop(edit db, driver_id, drum_id)
+  _ = db.drums.update(drum_id, drum => { drum.driver_id = driver_id })
+}
+
+fn add_stop(edit db: State, driver_id: Str, drum_id: Str) {
+  drum = db.drums.get(drum_id) else panic("it's in the sample")
+  _ = db.routes.update(driver_id, it => it.ahead.push(drum.stop(drum_id)))
+}
+
+fn force_release(edit db: State) {
+  _ = db.routes.update("ann", it => it.ahead.clear())
+  _ = db.drums.update("taken", drum => { drum.driver_id = none })
+}
 
 fn is_allowed(user_id: Str, role: Role, make_edit: fn(edit State)) -> Bool {
-  before = State {}
+  before = sample_state()
   var after = copy before, tx = saved_state.fake_tx(user_id, Moment.epoch(), role.rank())
   make_edit(edit after)
   saved_state.run_rules(before, after, edit tx)
@@ -37,13 +70,48 @@ test "only a restaurant changes its own details" {
 }
 
 test "only its restaurant posts, edits or withdraws a drum" {
-  door = hours("08:00", "18:00")
-  drum = Drum { restaurant_id: "luigi", district: 1, liters: 50, door, posted_at: Moment.epoch() }
-  expect is_allowed("luigi", :restaurant, db => db.drums.put("new", drum))
-  expect not is_allowed("wong", :restaurant, db => db.drums.put("new", drum))
+  (user, id) = (each("luigi", "wong"), each("new", "waiting"))
+  expect is_allowed(user, :restaurant, db => db.drums.put(id, luigis_drum(70))) == (user == "luigi")
+  expect is_allowed(user, :restaurant, db => db.drums.remove("waiting")) == (user == "luigi")
+  expect not is_allowed("luigi", :restaurant, db => {
+    force_release(edit db)
+    db.drums.put("taken", luigis_drum(70))
+    force_take(edit db, "ann", "taken")
+  })
 }
 
 test "only its driver sets a route's tank and hours" {
-  expect is_allowed("ann", :driver, db => db.routes.put("ann", route.route_with([])))
-  expect not is_allowed("dee", :dispatcher, db => db.routes.put("ann", route.route_with([])))
+  expect is_allowed("bo", :driver, db => db.routes.put("bo", route_with([], tank: 5)))
+  expect not is_allowed("dee", :dispatcher, db => db.routes.put("bo", route_with([], tank: 5)))
+}
+
+test "only its driver or a dispatcher releases a drum" {
+  expect is_allowed("ann", :driver, force_release) and is_allowed("dee", :dispatcher, force_release)
+  expect not is_allowed("bo", :driver, force_release)
+}
+
+test "a drum is only taken while it's waiting, by the driver who gets it" {
+  expect is_allowed("bo", :driver, db => force_take(edit db, "bo", "waiting"))
+  expect not is_allowed("dee", :dispatcher, db => force_take(edit db, "bo", "waiting"))
+  expect not is_allowed("bo", :dispatcher, db => {
+    force_release(edit db)
+    force_take(edit db, "bo", "taken")
+  })
+}
+
+test "a drum is only taken if the route then works" {
+  expect not is_allowed("bo", :driver, db => force_take(edit db, "bo", each("huge", "early")))
+}
+
+test "a taken drum is on its driver's route, and on no other" {
+  user = each("ann", "bo")
+  expect not is_allowed(user, :driver, db => add_stop(edit db, user, each("taken", "waiting")))
+  expect not is_allowed("ann", :driver, db => db.routes.remove("ann"))
+  expect not is_allowed("luigi", :restaurant, db => db.drums.remove("taken"))
+}
+
+test "no tank overfills" {
+  expect not is_allowed("ann", :driver, db => {
+    _ = db.routes.update("ann", it => { it.shift.tank = 49 })
+  })
 }

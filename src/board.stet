@@ -1,0 +1,88 @@
+// The drums that a driver is offered, and taking or releasing one.
+import calls { Seen }
+import server/backend { Now, Tx, User }
+import ./access
+import ./assignments
+import ./offers
+import ./offers { Obstacle, Offer }
+import ./plans
+import ./plans { Pickup }
+import ./route { Route, Stop, Visit }
+import ./state { State }
+
+// What a driver agrees to by taking a drum.
+pub data Quote { pickup: Pickup, position: Int, extra_minutes: Int }
+
+// The times are those that the route would have with this drum in it.
+pub data Listing { quote: Quote, visit: Visit, back_at: Int }
+
+pub data Misfit { pickup: Pickup, reason: Text }
+pub data Board { listings: List<Listing> = [], misfits: List<Misfit> = [] }
+
+export query mine(user: User, db: State, moment: Now) -> Board {
+  route = access.route_if_any(db, user) else return Board {}
+  now = route.minute_at(db.town, moment)
+  waiting = access.waiting_stops(db, user)
+  ranked = offers.ranked(db.town, route, now, waiting)
+  offered = Set.of(ranked.map(offer => offer.stop.drum_id))
+  Board {
+    listings: ranked.map(offer => listing(db, route, now, offer)),
+    misfits: waiting
+      .filter(stop => not offered.has(stop.drum_id))
+      .map(stop => misfit(db, route, now, stop)),
+  }
+}
+
+// The offer is worked out afresh. What the driver saw is only compared with it.
+export mutation take_drum(user: User, edit db: State, edit tx: Tx, seen: Seen<Quote>) {
+  route = access.own_route(db, user)
+  id = seen.value.pickup.drum_id
+  drum = access.waiting_drum(db, user, id)
+  (stop, now) = (drum.stop(id), route.minute_at(db.town, tx.now))
+  offer = offers.best(db.town, route, now, stop)
+    else fail calls.invalid("That drum no longer fits. {misfit(db, route, now, stop).reason}")
+  seen.check_unchanged(
+    quote(db, offer),
+    "That offer has just changed, so you haven't taken it. Have another look.",
+  )
+
+  db.routes.put(user.id, route.with_stop(offer.position, stop))
+  db.drums.put(id, state.Drum { ..drum, driver_id: user.id })
+}
+
+export mutation release(user: User, edit db: State, drum_id: Text) {
+  access.check_driver(user)
+  _ = assignments.put_back(edit db, user.id, drum_id)
+}
+
+fn quote(db: State, offer: Offer) -> Quote {
+  Quote {
+    pickup: plans.pickup(db, offer.stop),
+    position: offer.position,
+    extra_minutes: offer.extra_minutes,
+  }
+}
+
+fn listing(db: State, route: Route, now: Int, offer: Offer) -> Listing {
+  timetable = route.with_stop(offer.position, offer.stop).timetable(db.town, now)
+  Listing {
+    quote: quote(db, offer),
+    visit: timetable.visits[offer.position],
+    back_at: timetable.back_at,
+  }
+}
+
+fn misfit(db: State, route: Route, now: Int, stop: Stop) -> Misfit {
+  Misfit {
+    pickup: plans.pickup(db, stop),
+    reason: explain(offers.obstacle(db.town, route, now, stop)),
+  }
+}
+
+table explain(obstacle: Obstacle) -> Str {
+  :tank          => "It would overfill your tank."
+  :route_is_late => "Your route is already out of time."
+  :own_door      => "You couldn't load it while its door is open."
+  :other_door    => "You'd miss the door at another stop."
+  :end_of_shift  => "You'd be back after your hours."
+}

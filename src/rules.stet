@@ -1,0 +1,71 @@
+// The tests behind `State.rules` and `State.invariants`, which give each one its name.
+import server/saved_state { Tx }
+import ./roles { Role }
+import ./state { Drum, State }
+
+// A driver's quote rests on what was posted, so a drum that's taken can only be withdrawn.
+pub fn only_restaurant_edits(before: State, after: State, tx: Tx) -> Bool {
+  after.drums.all_changes(before.drums, (_, was, now) => match (was, now) {
+    (some(old_drum), some(new_drum)) => {
+      Drum { ..new_drum, driver_id: old_drum.driver_id } == old_drum
+        or (old_drum.driver_id is none
+          and old_drum.restaurant_id == tx.user_id
+          and new_drum.restaurant_id == tx.user_id)
+    }
+    (some(drum), none) | (none, some(drum)) => drum.restaurant_id == tx.user_id
+    (none, none) => true
+  })
+}
+
+pub fn taken_only_while_waiting(before: State, after: State, tx: Tx) -> Bool {
+  after.drums.all_changes(before.drums, (_, was, now) => {
+    taker = new_driver(was, now) else return true
+    was is some(drum) and drum.driver_id is none and taker == tx.user_id
+  })
+}
+
+pub fn taken_only_if_route_works(before: State, after: State, tx: Tx) -> Bool {
+  after.drums.all_changes(before.drums, (_, was, now) => {
+    taker = new_driver(was, now) else return true
+    after.routes.get(taker) is some(route) and route.works(after.town, tx.now)
+  })
+}
+
+pub fn released_only_by_right(before: State, after: State, tx: Tx) -> Bool {
+  after.drums.all_changes(before.drums, (_, was, now) => {
+    holder = was?.driver_id else return true
+    drum = now else return true
+    drum.driver_id == holder or holder == tx.user_id or tx.role >= Role.dispatcher.rank()
+  })
+}
+
+// Who has the drum now, if they didn't before.
+fn new_driver(was: Drum?, now: Drum?) -> Text? {
+  if now?.driver_id == was?.driver_id { none } else { now?.driver_id }
+}
+
+// A drum names one driver, so it follows that no two routes have the same drum.
+pub fn routes_match_drums(before: State, after: State) -> Bool {
+  after.routes.all_changes(before.routes, (driver_id, was, _) => {
+    has_only_own_drums(after, driver_id)
+      and (was is not some(route) or route.ahead.all(stop => is_on_its_route(after, stop.drum_id)))
+  })
+    and after.drums.all_changes(before.drums, (id, was, _) => {
+      is_on_its_route(after, id)
+        and (was?.driver_id is not some(holder) or has_only_own_drums(after, holder))
+    })
+}
+
+fn has_only_own_drums(db: State, driver_id: Str) -> Bool {
+  route = db.routes.get(driver_id) else return true
+  route.ahead.all(stop => {
+    db.drums.get(stop.drum_id) is some(drum)
+      and drum.driver_id == driver_id
+      and drum.stop(stop.drum_id) == stop
+  })
+}
+
+fn is_on_its_route(db: State, drum_id: Str) -> Bool {
+  holder = db.drums.get(drum_id)?.driver_id else return true
+  db.routes.get(holder) is some(route) and route.ahead.count(stop => stop.drum_id == drum_id) == 1
+}
