@@ -13,6 +13,13 @@
 fieldset[name=code] { display: contents }
 
 .short-form { max-width: 32rem }
-.brand svg { color: var(--primary-text) }
 .fields { display: grid; grid-template-columns: repeat(auto-fit, minmax(8.5rem, 1fr)); gap: 1rem }
 .grow { flex: 1 1 11rem; min-width: 0; overflow-wrap: anywhere }
+.grow :is(h3, p) { margin: 0 0 .15rem }
+
+/* Three figures stay on one line on a phone, so that the work below them is in sight. */
+@media (max-width: 40rem) {
+  .stats { display: grid; grid-template-columns: repeat(3, 1fr); gap: .75rem }
+  .stats > div { min-width: 0 }
+  .stats dd:first-of-type { font-size: 1.35rem }
+}

@@ -1,6 +1,7 @@
 import calls { Edit }
 import tasks
-import server/scenarios { TestClient, kill, start, wait }
+import test_tabs { css }
+import server/scenarios { TestClient, becomes_true, kill, start, wait }
 import ./districts { harbor, hills, market, open_town, set_depot_drive }
 import ./drums { first_drum, post_drum, set_liters }
 import ./main { play }
@@ -108,5 +109,83 @@ test "neither a driver nor a restaurant can edit a route into one that doesn't w
 
     luigi.send(Server.drums.withdraw(Seen.of(first_drum(luigi))))
     expect plan_of(ann).ahead.is_empty()
+  })
+}
+
+// ## Through the page
+
+test "a driver reads each offer, takes two, and sees the route grow by just the quotes"
+    with scenarios, test_tabs {
+  play(() => {
+    _ = open_town()
+    _ = post_drum(restaurant("wong", market), 62, from: "11:00")
+    _ = post_drum(restaurant("luigi", harbor), 208, until: "11:00")
+    _ = post_drum(restaurant("peak", hills), 270)
+    tab = driver("ann", tank: 500).open_tab("/")
+    expect tab.texts(css(".offer h3")) == ["luigi", "peak", "wong"]
+    expect tab.texts(css(".rate b")) == ["4.0", "3.0", "2.0"]
+    expect tab.texts(css(".deal")) == ["208 L for +52 min", "270 L for +90 min", "62 L for +31 min"]
+
+    tab.click("Take 208 L at luigi")
+    expect tab.texts(css(".deal")) == ["62 L for +14 min", "270 L for +63 min"]
+    expect tab.texts(css(".slot"))
+      == ["After luigi, at 11:00 · back by 11:21", "After luigi, at 11:05 · back by 11:55"]
+    expect tab.texts(css(".offer .badge")) == ["15 min wait for the door"]
+
+    tab.click("Take 62 L at wong")
+    expect tab.texts(css(".stats dd"))
+      == ["66 min", "driving and loading", "270 L", "room for 230 L", "11:21", "279 min to spare"]
+    expect tab.texts(css(".stops h3"))[1..3] == ["luigi · 208 L", "wong · 62 L"]
+    expect tab.texts(css(".stops time")) == ["10:00", "10:20", "11:00", "11:21"]
+    expect tab.texts(css(".door"))
+      == ["Harbor · door open 08:00–11:00", "Market · door open 11:00–18:00"]
+    expect tab.texts(css(".leg")) == [
+      "20 min drive · 10 min to load",
+      "15 min drive · 15 min wait · 10 min to load",
+      "11 min drive",
+    ]
+    expect tab.is_visible("1 luigi Street")
+    tab.click("1 drum doesn't fit")
+    expect tab.is_visible("Hills, 08:00–18:00. It would overfill your tank.")
+
+    tab.click("Release 208 L at luigi")
+    expect tab.is_visible("31 min") and tab.texts(css(".offer h3")) == ["luigi", "peak"]
+  })
+}
+
+test "a driver whose press comes second is told that the drum has gone" with scenarios, test_tabs {
+  play(() => {
+    (_, _) = (open_town(), post_drum(restaurant("luigi", harbor), 200))
+    (ann, bo) = (driver("ann").open_tab("/"), driver("bo").open_tab("/"))
+    bo.set_network(:late_request(2s))
+    bo.click("Take 200 L at luigi")
+    ann.click("Take 200 L at luigi")
+    expect becomes_true(5s, () => bo.is_visible("Another driver has just taken that drum."))
+    expect ann.is_visible("luigi · 200 L") and bo.count(css(".offer, .stops")) == 0
+  })
+}
+
+test "a slower road is flagged, and a drum that avoids it is offered as free"
+    with scenarios, test_tabs {
+  play(() => {
+    (admin, ann) = (open_town(), driver("ann"))
+    take_offer(ann, post_drum(restaurant("peak", hills), 270, until: "11:00"))
+    _ = post_drum(restaurant("wong", market), 62)
+    tab = ann.open_tab("/")
+    set_depot_drive(admin, hills, 70)
+    expect becomes_true(5s, () => tab.has_text(css("main"), "now misses the door at peak"))
+    expect tab.texts(css(".rate b, .deal")) == ["Free", "62 L for −20 min"]
+    tab.click("Take 62 L at wong")
+    expect tab.count(css(".alert")) == 0 and tab.is_visible("130 min")
+  })
+}
+
+test "an open screen drops an offer whose time has passed" with scenarios, test_tabs {
+  play(() => {
+    (_, _) = (open_town(), post_drum(restaurant("luigi", harbor), 200, until: "09:32"))
+    tab = driver("ann", from: "08:00").open_tab("/")
+    expect tab.count(css(".offer")) == 1
+    wait(4m)
+    expect tab.is_visible("None of the waiting drums fits your route.")
   })
 }

@@ -49,14 +49,14 @@ test "a dispatcher adds districts, and the table shows each direction" with scen
     expect tab.has_text(css(".empty"), "Add your first district")
     tab.click("Add a district")
     tab.type("Name", "Harbor")
-    tab.type("Minutes between its own stops", "4")
+    tab.type("Minutes between its stops", "4")
     tab.type("Minutes to Depot", "22")
     tab.type("Back from Depot", "20")
     tab.click("Save district")
 
     tab.click("Add a district")
     tab.type("Name", " harbor")
-    tab.type("Minutes between its own stops", "5")
+    tab.type("Minutes between its stops", "5")
     tab.type("Minutes to Depot", "10")
     tab.type("Minutes to Harbor", "-3")
     tab.click("Save district")

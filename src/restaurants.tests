@@ -6,7 +6,7 @@ import ./main { play }
 
 // Returns someone who has joined, and filled in their details.
 pub fn restaurant(name: UserName, district: DistrictId) -> TestClient {
-  owner = joined(name)
+  owner = joined(name.lower_ascii().replace(" ", "-"))
   _ = owner.send(Server.restaurants.save(Edit.of(none, some(profile(name, district)))))
   owner
 }

@@ -38,12 +38,12 @@ test "a driver enters their tank and hours, and then changes them" with scenario
     expect tab.is_visible("Those hours are over. It's 09:00 at the depot.")
     tab.type("Finish by", "15:00")
     tab.click("Start my route")
-    expect tab.has_text(css("hgroup"), "06:00–15:00 · 900 L tank")
+    expect tab.has_text(css("main > header"), "06:00–15:00 · 900 L tank")
 
     tab.click("Change tank or hours")
     tab.type("Tank size in liters", "1200")
     tab.click("Save")
-    expect tab.has_text(css("hgroup"), "06:00–15:00 · 1,200 L tank")
+    expect tab.has_text(css("main > header"), "06:00–15:00 · 1,200 L tank")
   })
 }
 

@@ -30,7 +30,7 @@ pub view DistrictDialog(places: List<District>, row: Row?, on.close) {
       <div class="fields">
         <Field label="Name" value={edit @draft.name} required/>
         <Field
-          label="Minutes between its own stops"
+          label="Minutes between its stops"
           inputmode="numeric"
           value={edit @draft.within}
           required

@@ -1,11 +1,18 @@
 // A driver's screen: their route for today, beside the drums that would fit into it.
 import locale
+import widgets/tabs
+import ../../src/board { Board }
+import ../../src/plans { Plan }
 import ../../src/shifts
 import ./layout { Shell }
+import ./offers_panel { OffersPanel }
+import ./route_panel { RoutePanel }
+import ./route_summary { RouteFigures, RouteWarning }
 import ./shift_forms { ShiftDialog, StartForm }
 
 view DriverBoard() at "/route" in Shell {
   live day = await Server.shifts.today()
+  live offered = await Server.board.mine()
   var is_editing = false
 
   <title>"Today's route"</title>
@@ -24,10 +31,46 @@ view DriverBoard() at "/route" in Shell {
     }
   </header>
   if @day.plan is some(plan) {
+    <RouteFigures plan={plan}/>
+    <RouteWarning plan={plan}/>
+    <Panels key={plan.driver_id} plan={plan} offered={@offered}/>
     if @is_editing {
       <ShiftDialog shift={plan.shift} on.close={@is_editing = false}/>
     }
   } else {
     <StartForm usual={@day.usual}/>
   }
+}
+
+type Panel = stops | offers
+
+view Panels(plan: Plan, offered: Board) {
+  var chosen = if plan.ahead.is_empty() { Panel.offers } else { Panel.stops }
+
+  <div class="switch">
+    <tabs.Tabs
+      id="panels"
+      aria-label="Show"
+      items={Panel.all}
+      selected={@chosen}
+      on.select={@chosen = value}
+    >
+      view label(panel) {
+        match panel {
+          :stops => "Your stops ({plan.ahead.size})"
+          :offers => "On your way ({offered.listings.size})"
+        }
+      }
+    </tabs.Tabs>
+  </div>
+  <tabs.Panel id="panels" class="panels">
+    <div class="panel stack" class.chosen={@chosen is :stops}>
+      <hgroup><h2>"Your stops"</h2><p>"Each time is when loading begins."</p></hgroup>
+      <RoutePanel plan={plan}/>
+    </div>
+    <div class="panel stack" class.chosen={@chosen is :offers}>
+      <hgroup><h2>"On your way"</h2><p>"The most liters per extra minute come first."</p></hgroup>
+      <OffersPanel offered={offered} plan={plan}/>
+    </div>
+  </tabs.Panel>
 }

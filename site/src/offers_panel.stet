@@ -1,0 +1,94 @@
+// The drums that fit a driver's route, best first, and then those that don't.
+import calls
+import widgets/toasts
+import ../../share/clock { clock_text }
+import ../../src/board { Board, Listing, Misfit, Quote }
+import ../../src/plans { Plan }
+
+pub view OffersPanel(offered: Board, plan: Plan) {
+  if offered.listings.is_empty() {
+    <p class="empty">
+      if offered.misfits.is_empty() {
+        "No drums are waiting. New ones show up here as soon as they're posted."
+      } else {
+        "None of the waiting drums fits your route."
+      }
+    </p>
+  }
+  for i, listing in offered.listings key listing.quote.pickup.drum_id {
+    <OfferCard listing={listing} plan={plan} is_best={i == 0}/>
+  }
+  if not offered.misfits.is_empty() { <Misfits misfits={offered.misfits}/> }
+}
+
+// Offers are meant to change as the driver watches, so this leaves it to the server to check that
+// the quote is still true.
+view OfferCard(listing: Listing, plan: Plan, is_best: Bool) {
+  live quote = listing.quote
+  live pickup = @quote.pickup
+  live wait = listing.visit.begins - listing.visit.arrives
+
+  <article class="card offer" class.best={is_best}>
+    <div class="rate">
+      <b>{rate_text(@quote)}</b>
+      <small>
+        if @quote.extra_minutes > 0 { "L / min" } else { "no detour" }
+      </small>
+    </div>
+    <div class="grow">
+      <h3>{@pickup.restaurant}</h3>
+      <p class="deal">"{@pickup.liters.with_commas()} L for {detour_text(@quote.extra_minutes)}"</p>
+    </div>
+    <button
+      class.primary={is_best}
+      aria-label="Take {@pickup.liters} L at {@pickup.restaurant}"
+      on.click={
+        restaurant = @pickup.restaurant
+        await Server.board.take_drum(calls.Seen.of(@quote))
+        toasts.show("{restaurant} is on your route.", kind: :success)
+      }
+    >
+      "Take"
+    </button>
+    <div class="terms muted">
+      <p>"{@pickup.district} · door open {@pickup.door.label()}"</p>
+      <p class="slot">
+        "{place_text(plan, @quote.position)}, at {clock_text(listing.visit.begins)} · back by {clock_text(listing.back_at)}"
+      </p>
+      if @wait > 0 {
+        <span class="badge warning">"{@wait} min wait for the door"</span>
+      }
+    </div>
+  </article>
+}
+
+view Misfits(misfits: [Misfit]) {
+  <details>
+    <summary>{misfits.size.with_noun("drum doesn't fit", "drums don't fit")}</summary>
+    <ul class="list">
+      for misfit in misfits key misfit.pickup.drum_id {
+        pickup = misfit.pickup
+        <li>
+          <div>
+            "{pickup.restaurant} · {pickup.liters.with_commas()} L"
+            <small>"{pickup.district}, {pickup.door.label()}. {misfit.reason}"</small>
+          </div>
+        </li>
+      }
+    </ul>
+  </details>
+}
+
+fn rate_text(quote: Quote) -> Text {
+  if quote.extra_minutes <= 0 { return "Free" }
+  (F64(quote.pickup.liters) / F64(quote.extra_minutes)).to_fixed(1)
+}
+
+fn detour_text(minutes: Int) -> Text {
+  if minutes < 0 { "−{-minutes} min" } else { "+{minutes} min" }
+}
+
+fn place_text(plan: Plan, position: Int) -> Text {
+  previous = plan.ahead.get(position - 1) else return "Next stop"
+  "After {previous.pickup.restaurant}"
+}

@@ -1,0 +1,32 @@
+.stops { margin: 0; padding: 0; list-style: none }
+.stops > li { position: relative; display: flex; gap: .85rem; margin: 0; padding-bottom: 1.4rem }
+
+/* This is the road from each marker down to the next. */
+.stops > li:not(:last-child)::before {
+  content: "";
+  position: absolute;
+  inset-block: 2.2rem .2rem;
+  inset-inline-start: calc(1rem - 1px);
+  border-inline-start: 2px solid var(--border);
+}
+
+.marker {
+  display: grid;
+  flex: none;
+  place-items: center;
+  width: 2rem;
+  height: 2rem;
+  border-radius: 50%;
+  background: var(--oil);
+  color: #1c1917;
+  font-weight: 700;
+}
+
+.marker.depot { background: var(--foreground); color: var(--background) }
+h3, time { padding-top: .25rem }
+time { font-weight: 650; font-variant-numeric: tabular-nums }
+.row { margin-top: .6rem; --gap: .5rem }
+
+.directions { margin-top: .5rem; padding: .5rem .7rem; border-radius: var(--radius); background: var(--muted) }
+.directions p { display: flex; gap: .5rem }
+.directions :global(svg) { flex: none; margin-top: .2em; color: var(--muted-foreground) }

@@ -1,0 +1,43 @@
+// A route at a glance, for its driver or a dispatcher.
+import locale
+import ../../share/clock { clock_text }
+import ../../src/plans { Plan }
+
+pub view RouteFigures(plan: Plan) {
+  live spare = plan.shift.hours.end() - plan.back_at
+
+  <dl class="stats">
+    <div>
+      <dt>"Route"</dt>
+      <dd>"{plan.minutes} min"</dd>
+      <dd>"driving and loading"</dd>
+    </div>
+    <div>
+      <dt>"Oil"</dt>
+      <dd>"{plan.liters.with_commas()} L"</dd>
+      <dd>"room for {(plan.shift.tank - plan.liters).with_commas()} L"</dd>
+    </div>
+    <div>
+      <dt>"Back by"</dt>
+      <dd>{clock_text(plan.back_at)}</dd>
+      <dd class.danger={plan.ends_late}>
+        if plan.ends_late { "{-@spare} min late" } else { "{@spare} min to spare" }
+      </dd>
+    </div>
+  </dl>
+}
+
+// Draws nothing while the stops ahead still work.
+pub view RouteWarning(plan: Plan) {
+  live missed = plan.ahead.filter(stop => stop.is_late).map(stop => stop.pickup.restaurant)
+
+  if not @missed.is_empty() {
+    <p class="alert danger" role="status">
+      "This route now misses the door at {locale.list(@missed)}. Release a drum, so that someone else can get it."
+    </p>
+  } else if plan.ends_late and not plan.ahead.is_empty() {
+    <p class="alert warning" role="status">
+      "This route now ends after {clock_text(plan.shift.hours.end())}. It needs longer hours or fewer drums."
+    </p>
+  }
+}
