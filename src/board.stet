@@ -68,7 +68,7 @@ fn listing(db: State, route: Route, now: Int, offer: Offer) -> Listing {
   Listing {
     quote: quote(db, offer),
     visit: timetable.visits[offer.position],
-    back_at: timetable.back_at,
+    back_at: offer.back_at,
   }
 }
 

@@ -3,8 +3,9 @@ import ./definitions { added_minutes, inserted, is_workable }
 import ./route { Problem, Route, Stop }
 import ./town { depot, Town }
 
-// `position` is how many of the stops ahead come before it.
-pub data Offer { stop: Stop, position: Int, extra_minutes: Int }
+// `position` is how many of the stops ahead come before it, and `back_at` is when the route would
+// then end.
+pub data Offer { stop: Stop, position: Int, extra_minutes: Int, back_at: Int }
 
 // The drums that fit, with the most liters per extra minute first. Ties keep their order.
 pub fn ranked(town: Town, route: Route, now: Int, drums: [Stop]) -> List<Offer> {
@@ -39,7 +40,8 @@ proof fn rates_are_ordered(a: Offer, b: Offer, c: Offer) {
   claim if pays_better(a, c) { pays_better(a, b) or pays_better(b, c) }
 }
 
-// Tries the drum at every position, and gives the earliest of those with the smallest detour.
+// Tries the drum at every position, and gives the one with the smallest detour. Two often tie,
+// as when a loop is driven either way round, and then the one that waits less for doors wins.
 pub fn best(town: Town, route: Route, now: Int, stop: Stop) -> Offer? {
   // What's offered works, and its detour is exactly the change in the route's minutes.
   claim if result is some(offer) {
@@ -65,10 +67,16 @@ pub fn best(town: Town, route: Route, now: Int, stop: Stop) -> Offer? {
     }
 
     extra_minutes = detour(town, route, position, stop)
-    if found is some(shortest) and shortest.extra_minutes <= extra_minutes { continue }
-    if route.with_stop(position, stop).problem(town, now) is none {
-      found = Offer { stop, position, extra_minutes }
+    if found is some(shortest) and shortest.extra_minutes < extra_minutes { continue }
+    longer = route.with_stop(position, stop)
+    if longer.problem(town, now) is not none { continue }
+
+    back_at = longer.timetable(town, now).back_at
+    if found is some(tied) and tied.extra_minutes == extra_minutes and tied.back_at <= back_at {
+      continue
     }
+
+    found = Offer { stop, position, extra_minutes, back_at }
   }
 
   found

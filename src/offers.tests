@@ -15,6 +15,12 @@ test "a drum goes where the detour is smallest, unless a door rules that out" {
   expect quote(route, stop_at(hills, 50, until: "09:00")) == (0, 40 + 10 + 37 - 20)
 }
 
+test "of two equal detours, the one that gets the driver home sooner wins" {
+  route = route_with([stop_at(harbor, 200, from: "10:00")])
+  expect quote(route, stop_at(harbor, 50, from: "08:00")) == (0, 14)
+  expect quote(route, stop_at(harbor, 50, from: "13:00")) == (1, 14)
+}
+
 test "nothing goes before the stop that the truck has set off for" {
   route = Route { ..route_with([stop_at(harbor, 200)]), set_off_at: at("08:00") }
   expect quote(route, stop_at(hills, 50, until: "09:00")) is none
