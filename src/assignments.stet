@@ -7,7 +7,7 @@ import ./state { State }
 // Takes a drum off its driver's route, so that it's waiting again.
 pub fn put_back(edit db: State, driver_id: Str, drum_id: Str) -> Stop {
   route = db.routes.get(driver_id) else fail not_on_route()
-  stop = copy (route.ahead.first_where(it => it.drum_id == drum_id) else fail not_on_route())
+  stop = route.stop_for(drum_id) else fail not_on_route()
   db.routes.put(driver_id, route.without(drum_id))
   _ = db.drums.update(drum_id, drum => { drum.driver_id = none })
   stop

@@ -55,6 +55,10 @@ export mutation remove(_: Staff, edit db: State, id: DistrictId) {
     fail calls.invalid("That district can't be removed, since {restaurant.name} is in it.")
   }
 
+  if db.routes.all().values().any(route => route.collected.any(stop => stop.district == id)) {
+    fail calls.invalid("That district can't be removed until the routes through it have ended.")
+  }
+
   db.town.districts.retain(district => district.id != id)
   db.town.travel_times.retain((ends, _) => ends.0 != id and ends.1 != id)
 }

@@ -162,6 +162,10 @@ pub fn Route.with_stop(self, position: Int, stop: Stop) -> Route {
   longer
 }
 
+pub fn Route.stop_for(self, drum_id: Str) -> Stop? {
+  @ahead.first_where(stop => stop.drum_id == drum_id)
+}
+
 pub fn Route.without(self, drum_id: Str) -> Route {
   was_next = @ahead.first()?.drum_id == drum_id
   Route {

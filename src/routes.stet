@@ -6,6 +6,7 @@ import ./account_mail
 import ./board
 import ./depot
 import ./districts
+import ./driving
 import ./drums
 import ./people
 import ./reset
@@ -26,6 +27,7 @@ pub fn add(edit router: backend.Router) {
   board.add_routes(edit router)
   depot.add_routes(edit router)
   districts.add_routes(edit router)
+  driving.add_routes(edit router)
   drums.add_routes(edit router)
   people.add_routes(edit router)
   reset.add_routes(edit router)

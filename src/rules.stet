@@ -3,16 +3,21 @@ import server/saved_state { Tx }
 import ./roles { Role }
 import ./state { Drum, State }
 
-// A driver's quote rests on what was posted, so a drum that's taken can only be withdrawn.
+// A driver's quote rests on what was posted, so a drum that's taken can only be withdrawn
+// or collected.
 pub fn only_restaurant_edits(before: State, after: State, tx: Tx) -> Bool {
-  after.drums.all_changes(before.drums, (_, was, now) => match (was, now) {
+  after.drums.all_changes(before.drums, (id, was, now) => match (was, now) {
     (some(old_drum), some(new_drum)) => {
       Drum { ..new_drum, driver_id: old_drum.driver_id } == old_drum
         or (old_drum.driver_id is none
           and old_drum.restaurant_id == tx.user_id
           and new_drum.restaurant_id == tx.user_id)
     }
-    (some(drum), none) | (none, some(drum)) => drum.restaurant_id == tx.user_id
+    (none, some(drum)) => drum.restaurant_id == tx.user_id
+    (some(drum), none) => {
+      drum.restaurant_id == tx.user_id
+        or after.collections.has((after.town.time_at(tx.now).date, id))
+    }
     (none, none) => true
   })
 }
@@ -36,6 +41,19 @@ pub fn released_only_by_right(before: State, after: State, tx: Tx) -> Bool {
     holder = was?.driver_id else return true
     drum = now else return true
     drum.driver_id == holder or holder == tx.user_id or tx.role >= Role.dispatcher.rank()
+  })
+}
+
+pub fn collections_are_real(before: State, after: State, tx: Tx) -> Bool {
+  after.collections.all_changes(before.collections, (key, _, now) => {
+    record = now else return true
+    drum = before.drums.get(key.1) else return false
+    not after.drums.has(key.1)
+      and key.0 == after.town.time_at(tx.now).date
+      and drum.driver_id == tx.user_id
+      and record.driver_id == tx.user_id
+      and record.restaurant_id == drum.restaurant_id
+      and record.liters == drum.liters
   })
 }
 

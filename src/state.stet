@@ -1,6 +1,7 @@
 // What the server saves, and the rules that it follows. Rows are held in memory, and each change is
 // synced to a log on disk before the reply is sent.
 import json { Json }
+import time { Date }
 import server/members
 import server/private_rows { Private }
 import server/saved_state
@@ -49,6 +50,9 @@ pub DrumIndexes is store.Indexes<Text, Drum> {
   fn add_keys(edit self, _id: Text, drum: Drum) { @restaurant.add(drum.restaurant_id) }
 }
 
+// `minute` is on the depot's clock.
+pub data Collection { restaurant_id: Text, driver_id: Text, liters: Liters, minute: Int }
+
 pub type State {
   // By user id. Show these to others, and not email addresses.
   pub names: store.Table<Text, UserName> = store.Table(),
@@ -63,6 +67,9 @@ pub type State {
   // By the id of the driver's account.
   pub routes: store.Table<Text, Route> = store.Table(),
   pub usual_shifts: store.Table<Text, Shift> = store.Table(),
+
+  // By the depot's date, and the id that the drum had.
+  pub collections: store.Table<(Date, Text), Collection> = store.Table(),
 }
 
 pub State is store.Tables
@@ -92,7 +99,8 @@ pub State is saved_state.Stored {
   // This runs after every change, whichever mutation, job or sign-up made it. If a rule is broken,
   // nothing is saved.
   fn rules(before: State, after: State, edit tx: saved_state.Tx) {
-    State { names, town: _, restaurants, entrances, drums: _, routes, usual_shifts } = after
+    State { names, town: _, restaurants, entrances, drums: _, routes, usual_shifts, collections } =
+      after
     is_dispatcher = tx.role >= Role.dispatcher.rank()
 
     only_own_name = names.all_changes(before.names, (id, _, _) => id == tx.user_id)
@@ -126,6 +134,15 @@ pub State is saved_state.Stored {
       })
 
     tx.guard_rule("only its driver sets a route's tank and hours", only_own_shift)
+
+    tx.guard_rule(
+      "a collection records a drum that its driver had, once",
+      rules.collections_are_real(before, after, tx),
+    )
+    tx.guard_rule(
+      "a collection is never changed",
+      collections.all_old_rows(before.collections, _ => false),
+    )
   }
 
   // These are true of all that's saved, and a new release tests them before it starts.

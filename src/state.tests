@@ -12,6 +12,8 @@ fn sample_state() -> State {
   db.drums.put("huge", luigis_drum(1001))
   db.drums.put("early", luigis_drum(50, until: "08:29"))
   force_take(edit db, "ann", "taken")
+  earlier = Collection { restaurant_id: "luigi", driver_id: "bo", liters: 80, minute: 0 }
+  db.collections.put((time.date(Moment.epoch()), "gone"), earlier)
   db
 }
 
@@ -114,4 +116,29 @@ test "no tank overfills" {
   expect not is_allowed("ann", :driver, db => {
     _ = db.routes.update("ann", it => { it.shift.tank = 49 })
   })
+}
+
+fn force_collect(edit db: State, driver_id: Str, liters: Liters) {
+  force_release(edit db)
+  db.drums.remove("taken")
+  record = Collection { restaurant_id: "luigi", driver_id, liters, minute: 0 }
+  db.collections.put((time.date(Moment.epoch()), "taken"), record)
+}
+
+test "a collection records a drum that its driver had, once" {
+  expect is_allowed("ann", :driver, db => force_collect(edit db, "ann", 50))
+  expect not is_allowed("ann", :driver, db => force_collect(edit db, "ann", 51))
+  expect not is_allowed(each("ann", "bo"), :driver, db => force_collect(edit db, "bo", 50))
+  expect not is_allowed("ann", :driver, db => {
+    force_collect(edit db, "ann", 50)
+    db.drums.put("taken", luigis_drum(50))
+  })
+}
+
+test "a collection is never changed" {
+  expect not is_allowed(
+    "dee",
+    :admin,
+    db => db.collections.remove((time.date(Moment.epoch()), "gone")),
+  )
 }

@@ -23,9 +23,10 @@
 }
 
 .marker.depot { background: var(--foreground); color: var(--background) }
-h3, time { padding-top: .25rem }
+h3, time, .done > .muted { padding-top: .25rem }
 time { font-weight: 650; font-variant-numeric: tabular-nums }
-.row { margin-top: .6rem; --gap: .5rem }
+.done .marker { background: var(--muted); color: var(--muted-foreground) }
+.done h3 { color: var(--muted-foreground) }
 
 .directions { margin-top: .5rem; padding: .5rem .7rem; border-radius: var(--radius); background: var(--muted) }
 .directions p { display: flex; gap: .5rem }

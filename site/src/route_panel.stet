@@ -1,44 +1,53 @@
 // A driver's stops in order, from the depot back to the depot.
 import icons { Icon }
-import widgets/toasts
 import ../../share/clock { clock_text }
-import ../../src/board
 import ../../src/plans { Plan, PlannedStop }
 import ../../src/state { Entrance }
+import ./stop_buttons { FinishButton, StopButtons }
 
 pub view RoutePanel(plan: Plan) {
   if plan.ahead.is_empty() and plan.collected.is_empty() {
     <p class="empty">
       "Your route is empty. Take a drum that's on offer, and it goes in at its best place."
     </p>
+    <FinishButton/>
     return
   }
   <ol class="stops">
     <li>
       <span class="marker depot"><Icon name={icons.warehouse}/></span>
       <div class="grow"><h3>"Leave the depot"</h3></div>
-      if plan.collected.is_empty() { <time>{clock_text(plan.leaves)}</time> }
+      if plan.collected.is_empty() and not plan.has_set_off {
+        <time>{clock_text(plan.leaves)}</time>
+      }
     </li>
+    for pickup in plan.collected {
+      <li class="done">
+        <span class="marker"><Icon name={icons.check}/></span>
+        <div class="grow"><h3>"{pickup.restaurant} · {pickup.liters.with_commas()} L"</h3></div>
+        <span class="muted">"Collected"</span>
+      </li>
+    }
     for i, stop in plan.ahead key stop.pickup.drum_id {
-      <StopRow stop={stop} number={plan.collected.size + i + 1}/>
+      <StopRow plan={plan} index={i} stop={stop}/>
     }
     <li>
       <span class="marker depot"><Icon name={icons.flag}/></span>
       <div class="grow">
         <h3>"Back at the depot"</h3>
         <p class="muted leg">"{plan.drive_home} min drive"</p>
+        if plan.ahead.is_empty() { <FinishButton/> }
       </div>
       <time class.danger={plan.ends_late}>{clock_text(plan.back_at)}</time>
     </li>
   </ol>
 }
 
-view StopRow(stop: PlannedStop, number: Int) {
+view StopRow(plan: Plan, index: Int, stop: PlannedStop) {
   live pickup = stop.pickup
-  live label = "{@pickup.liters} L at {@pickup.restaurant}"
 
   <li>
-    <span class="marker">"{number}"</span>
+    <span class="marker">"{plan.collected.size + index + 1}"</span>
     <div class="grow">
       <h3>"{@pickup.restaurant} · {@pickup.liters.with_commas()} L"</h3>
       <p class="muted leg">{leg_text(stop)}</p>
@@ -47,18 +56,7 @@ view StopRow(stop: PlannedStop, number: Int) {
         if stop.is_late { " · closes before you'd be done" }
       </p>
       if stop.entrance is some(entrance) { <Directions entrance={entrance}/> }
-      <div class="row">
-        <button
-          class="small"
-          aria-label="Release {@label}"
-          on.click={
-            await Server.board.release(@pickup.drum_id)
-            toasts.show("That drum is back on the board.")
-          }
-        >
-          "Release"
-        </button>
-      </div>
+      <StopButtons pickup={@pickup} is_next={index == 0} has_set_off={plan.has_set_off}/>
     </div>
     <time class.danger={stop.is_late}>{clock_text(stop.visit.begins)}</time>
   </li>

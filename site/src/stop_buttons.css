@@ -1,0 +1,1 @@
+.buttons { margin-top: .6rem; --gap: .5rem }

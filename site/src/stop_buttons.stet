@@ -1,0 +1,66 @@
+// What a driver can do at a stop, and back at the depot.
+import icons { Icon }
+import widgets/dialog
+import widgets/toasts
+import ../../src/board
+import ../../src/driving
+import ../../src/plans { Pickup }
+
+pub view StopButtons(pickup: Pickup, is_next: Bool, has_set_off: Bool) {
+  live label = "{pickup.liters} L at {pickup.restaurant}"
+
+  <div class="row buttons">
+    if is_next and not has_set_off {
+      <button
+        aria-label="Set off for {@label}"
+        on.click={await Server.driving.set_off(pickup.drum_id)}
+      >
+        <Icon name={icons.navigation}/>"Set off"
+      </button>
+    }
+    <button
+      class.primary={is_next and has_set_off}
+      aria-label="Collected {@label}"
+      on.click={
+        if await dialog.confirm(
+          "Have you collected {@label}?",
+          detail: "This can't be undone.",
+          accept: "Yes, it's in the tank",
+        ) {
+          await Server.driving.collect(pickup.drum_id)
+        }
+      }
+    >
+      <Icon name={icons.check}/>"Collected"
+    </button>
+    <button
+      class="ghost"
+      aria-label="Release {@label}"
+      on.click={
+        await Server.board.release(pickup.drum_id)
+        toasts.show("That drum is back on the board.")
+      }
+    >
+      "Release"
+    </button>
+    if is_next and has_set_off { <span class="badge success">"On the way"</span> }
+  </div>
+}
+
+pub view FinishButton() {
+  <div class="row buttons">
+    <button
+      on.click={
+        if await dialog.confirm(
+          "Are you back at the depot?",
+          detail: "You can start another route once the tank is empty.",
+          accept: "Yes, I'm back",
+        ) {
+          await Server.driving.finish()
+        }
+      }
+    >
+      "Finish route"
+    </button>
+  </div>
+}

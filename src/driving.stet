@@ -1,0 +1,46 @@
+// What a driver reports from the road. Each report moves the point that the rest of the route is
+// planned from.
+import calls
+import server/backend { Tx, User }
+import ./access
+import ./assignments { not_on_route }
+import ./route { Route }
+import ./state { Collection, State }
+
+export mutation set_off(user: User, edit db: State, edit tx: Tx, drum_id: Text) {
+  route = access.own_route(db, user)
+  if route.ahead.first()?.drum_id != drum_id {
+    fail calls.invalid("That's no longer your next stop.")
+  }
+
+  if route.set_off_at is not none { return }
+  db.routes.put(user.id, Route { ..route, set_off_at: route.minute_at(db.town, tx.now) })
+}
+
+// This records what has happened, so it isn't refused for being early, late or out of order.
+export mutation collect(user: User, edit db: State, edit tx: Tx, drum_id: Text) {
+  route = access.own_route(db, user)
+  stop = route.stop_for(drum_id) else fail not_on_route()
+  var after = route.without(drum_id)
+  after.collected.push(stop)
+  after.set_off_at = none
+  db.routes.put(user.id, after)
+  db.drums.remove(drum_id)
+
+  now = db.town.time_at(tx.now)
+  db.collections.insert((now.date, drum_id), Collection {
+    restaurant_id: stop.restaurant_id,
+    driver_id: user.id,
+    liters: stop.liters,
+    minute: now.minute,
+  })
+}
+
+// They can then start another route, with an empty tank.
+export mutation finish(user: User, edit db: State) {
+  if not access.own_route(db, user).ahead.is_empty() {
+    fail calls.invalid("You still have stops ahead. Collect or release them first.")
+  }
+
+  db.routes.remove(user.id)
+}
