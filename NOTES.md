@@ -11,7 +11,7 @@
 ### Who may see and do what
 - Anyone can join, as a **restaurant**. A restaurant keeps its own details, and posts, edits and withdraws its own drums. It sees who is coming for them and when, and nothing of any other restaurant.
 - A **driver** is someone whom a dispatcher has invited or made one. They see the drums that nobody has taken, and their own route and collections. Only they can add a drum to their route, or collect it.
-- A **dispatcher** keeps the districts, the travel times, the loading time and the depot's time zone. They see every drum and route, and can put a driver's drums back on the board.
+- A **dispatcher** keeps the districts, the travel times, the loading time and the depot's time zone. They see every drum and route, and can put a driver's drums back on the board or withdraw a drum.
 - An **admin** is a dispatcher who can also appoint dispatchers and admins.
 - A restaurant's address, phone and directions to its back door are shown only to itself, to dispatchers, and to a driver who has one of its drums to collect.
 

@@ -93,3 +93,8 @@ pub fn own_route(db: State, user: User) -> Route {
   route_if_any(db, user)
     else fail calls.invalid("You have no route now. Enter your tank and hours to start one.")
 }
+
+pub fn stop_on(route: Route, drum_id: Str) -> Stop {
+  route.ahead.first_where(stop => stop.drum_id == drum_id)
+    else fail calls.not_found("That drum is no longer on this route.")
+}

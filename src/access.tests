@@ -65,7 +65,7 @@ fn set_up_users(name: Str) -> Customer {
     ],
     refused: [
       (signed_out, "/_calls/account/me"),
-      (user, "/_calls/board/* /_calls/driving/* /_calls/shifts/*"),
+      (user, "/_calls/board/* /_calls/driving/* /_calls/news/* /_calls/shifts/*"),
       (trucker, "/_calls/drums/* /_calls/restaurants/*"),
     ],
     leavers: [(leaver, admin.new_call(Server.people.set_disabled(leaver_id, true)))],

@@ -1,18 +1,48 @@
 // Taking drums off a route, which drivers, restaurants and dispatchers can all cause. A drum and
 // the route that it's on always change together.
-import calls
+import server/saved_state { Tx }
 import ./route { Stop }
 import ./state { State }
 
-// Takes a drum off its driver's route, so that it's waiting again.
-pub fn put_back(edit db: State, driver_id: Str, drum_id: Str) -> Stop {
-  route = db.routes.get(driver_id) else fail not_on_route()
-  stop = route.stop_for(drum_id) else fail not_on_route()
-  db.routes.put(driver_id, route.without(drum_id))
-  _ = db.drums.update(drum_id, drum => { drum.driver_id = none })
-  stop
+// Takes a stop off the driver's route, so that its drum is waiting again.
+pub fn put_back(edit db: State, driver_id: Str, stop: Stop) {
+  _ = db.routes.update(driver_id, route => { route = route.without(stop.drum_id) })
+  _ = db.drums.update(stop.drum_id, drum => { drum.driver_id = none })
 }
 
-pub fn not_on_route() -> calls.CallError {
-  calls.not_found("That drum is no longer on this route.")
+// The same, for when it isn't the driver's doing. They're told why.
+pub fn take_away(edit db: State, edit tx: Tx, driver_id: Str, stop: Stop, why: Str) {
+  put_back(edit db, driver_id, stop)
+  drum = "{stop.liters.with_commas()} L at {db.restaurant_name(stop.restaurant_id)}"
+  db.news.insert((driver_id, tx.new_id()), "{drum} is off your route. {why}")
+}
+
+pub fn withdraw(edit db: State, edit tx: Tx, drum_id: Str) {
+  if db.drums.get(drum_id) is some(drum) and drum.driver_id is some(driver_id) {
+    take_away(edit db, edit tx, driver_id, drum.stop(drum_id), "It was withdrawn.")
+  }
+
+  db.drums.remove(drum_id)
+}
+
+pub fn withdraw_all(edit db: State, edit tx: Tx, restaurant_id: Str) {
+  for id in db.drums.all_with_key(it => it.restaurant, restaurant_id).keys() {
+    withdraw(edit db, edit tx, id)
+  }
+}
+
+pub fn end_route(
+  edit db: State,
+  edit tx: Tx,
+  driver_id: Str,
+  why: Str = "A dispatcher ended the route.",
+) {
+  route = db.routes.get(driver_id) else return
+  for stop in route.ahead { take_away(edit db, edit tx, driver_id, stop, why) }
+  db.routes.remove(driver_id)
+}
+
+// A job runs this at each route's `closes_at`, so that a forgotten route can't hold drums for good.
+pub fn end_at_midnight(edit db: State, edit tx: Tx, driver_id: Str) {
+  end_route(edit db, edit tx, driver_id, why: "It wasn't collected by midnight.")
 }

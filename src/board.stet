@@ -51,8 +51,8 @@ export mutation take_drum(user: User, edit db: State, edit tx: Tx, seen: Seen<Qu
 }
 
 export mutation release(user: User, edit db: State, drum_id: Text) {
-  access.check_driver(user)
-  _ = assignments.put_back(edit db, user.id, drum_id)
+  stop = access.stop_on(access.own_route(db, user), drum_id)
+  assignments.put_back(edit db, user.id, stop)
 }
 
 fn quote(db: State, offer: Offer) -> Quote {

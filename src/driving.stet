@@ -3,7 +3,6 @@
 import calls
 import server/backend { Tx, User }
 import ./access
-import ./assignments { not_on_route }
 import ./route { Route }
 import ./state { Collection, State }
 
@@ -20,7 +19,7 @@ export mutation set_off(user: User, edit db: State, edit tx: Tx, drum_id: Text) 
 // This records what has happened, so it isn't refused for being early, late or out of order.
 export mutation collect(user: User, edit db: State, edit tx: Tx, drum_id: Text) {
   route = access.own_route(db, user)
-  stop = route.stop_for(drum_id) else fail not_on_route()
+  stop = access.stop_on(route, drum_id)
   var after = route.without(drum_id)
   after.collected.push(stop)
   after.set_off_at = none

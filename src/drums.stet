@@ -49,12 +49,11 @@ export mutation update(user: User, edit db: State, id: Text, change: Edit<Postin
   posting
 }
 
-export mutation withdraw(user: User, edit db: State, seen: Seen<OwnDrum>) {
+export mutation withdraw(user: User, edit db: State, edit tx: Tx, seen: Seen<OwnDrum>) {
   id = seen.value.id
   drum = access.own_drum(db, user, id)
   seen.check_unchanged(shown(id, drum))
-  if drum.driver_id is some(driver_id) { _ = assignments.put_back(edit db, driver_id, id) }
-  db.drums.remove(id)
+  assignments.withdraw(edit db, edit tx, id)
 }
 
 fn posting_of(drum: Drum) -> Posting { Posting { liters: drum.liters, door: drum.door } }

@@ -12,6 +12,7 @@ import ./access
 import ./account
 import ./account { UserName }
 import ./account_mail
+import ./assignments
 import ./roles
 import ./roles { Role }
 import ./state { database, State }
@@ -80,21 +81,26 @@ export mutation withdraw(staff: Staff, edit db: State, edit tx: Tx, id: Text) {
   db.names.remove(id)
 }
 
-export mutation set_role(staff: Staff, edit _db: State, edit tx: Tx, id: Text, role: Role) {
+// A route or a drum goes with the role, since nobody could look after it otherwise.
+export mutation set_role(staff: Staff, edit db: State, edit tx: Tx, id: Text, role: Role) {
   access.check_may_give(staff, role)
   members.set_role(edit tx, id, role.rank(), members.as_staff(staff), database)
+  if role is not :driver { assignments.end_route(edit db, edit tx, id) }
+  if role is not :restaurant { assignments.withdraw_all(edit db, edit tx, id) }
 }
 
-// For someone who has left. They're signed out and can't sign in, and their rows stay.
+// For someone who has left. They're signed out and can't sign in, and their collections stay.
 export mutation set_disabled(
   staff: Staff,
-  edit _db: State,
+  edit db: State,
   edit tx: Tx,
   id: Text,
   is_disabled: Bool,
 ) {
   if is_disabled {
     members.disable(edit tx, id, members.as_staff(staff), database)
+    assignments.end_route(edit db, edit tx, id)
+    assignments.withdraw_all(edit db, edit tx, id)
   } else {
     members.enable(edit tx, id, members.as_staff(staff), database)
   }

@@ -35,9 +35,11 @@ test "an admin invites someone as a dispatcher, demotes them, and disables them"
     expect ann.send(Server.people.list()).size == 2
     office.click("Change ann@example.com")
     office.click("Make driver")
+    office.click("Yes")
     expect ann.send(Server.people.list()) fails e and e.kind is :forbidden
     office.click("Change ann@example.com")
     office.click("Disable")
+    office.click("Yes")
     expect ann.send(Server.people.list()) fails e and e.kind is :signed_out
   })
 }

@@ -22,6 +22,7 @@ pub data Stop {
 
 pub data Route {
   date: Date,
+  closes_at: Moment,  // the midnight that ends that date
   shift: Shift,
   collected: List<Stop> = [],
   ahead: List<Stop> = [],
@@ -160,10 +161,6 @@ pub fn Route.with_stop(self, position: Int, stop: Stop) -> Route {
   var longer = copy self
   longer.ahead.insert(position, stop)
   longer
-}
-
-pub fn Route.stop_for(self, drum_id: Str) -> Stop? {
-  @ahead.first_where(stop => stop.drum_id == drum_id)
 }
 
 pub fn Route.without(self, drum_id: Str) -> Route {

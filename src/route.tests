@@ -25,6 +25,7 @@ pub fn stop_at(
 pub fn route_with(ahead: List<Stop>, tank: Liters = 1000, until: Str = "16:00") -> Route {
   Route {
     date: time.date(Moment.epoch()),
+    closes_at: Moment.epoch() + 24h,
     shift: Shift { tank, hours: hours("08:00", until) },
     ahead,
   }

@@ -1,13 +1,16 @@
 // The server's routes.
 import server/backend
 import server/http
+import server/jobs
 import ./account
 import ./account_mail
+import ./assignments
 import ./board
 import ./depot
 import ./districts
 import ./driving
 import ./drums
+import ./news
 import ./people
 import ./reset
 import ./restaurants
@@ -29,6 +32,7 @@ pub fn add(edit router: backend.Router) {
   districts.add_routes(edit router)
   driving.add_routes(edit router)
   drums.add_routes(edit router)
+  news.add_routes(edit router)
   people.add_routes(edit router)
   reset.add_routes(edit router)
   restaurants.add_routes(edit router)
@@ -36,6 +40,9 @@ pub fn add(edit router: backend.Router) {
   backend.add_sign_out(edit router, database)
   router.background(() => account_mail.send_codes(database))
   router.background(() => account_mail.send_links(database))
+  router.background(() => {
+    jobs.when_due(database, db => db.routes.times(it => it.closes), assignments.end_at_midnight)
+  })
 }
 
 // Says who sent each request.

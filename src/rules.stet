@@ -16,6 +16,7 @@ pub fn only_restaurant_edits(before: State, after: State, tx: Tx) -> Bool {
     (none, some(drum)) => drum.restaurant_id == tx.user_id
     (some(drum), none) => {
       drum.restaurant_id == tx.user_id
+        or tx.role >= Role.dispatcher.rank()
         or after.collections.has((after.town.time_at(tx.now).date, id))
     }
     (none, none) => true
@@ -40,7 +41,10 @@ pub fn released_only_by_right(before: State, after: State, tx: Tx) -> Bool {
   after.drums.all_changes(before.drums, (_, was, now) => {
     holder = was?.driver_id else return true
     drum = now else return true
-    drum.driver_id == holder or holder == tx.user_id or tx.role >= Role.dispatcher.rank()
+    drum.driver_id == holder
+      or holder == tx.user_id
+      or tx.role >= Role.dispatcher.rank()
+      or (before.routes.get(holder) is some(route) and route.closes_at <= tx.now)
   })
 }
 

@@ -28,7 +28,7 @@ export mutation start(user: User, edit db: State, edit tx: Tx, shift: Shift) {
     fail calls.invalid("Those hours are over. It's {clock_text(now.minute)} at the depot.")
   }
 
-  db.routes.insert(user.id, Route { date: now.date, shift })
+  db.routes.insert(user.id, Route { date: now.date, closes_at: db.town.end_of(now.date), shift })
   db.usual_shifts.put(user.id, shift)
 }
 

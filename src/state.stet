@@ -50,6 +50,12 @@ pub DrumIndexes is store.Indexes<Text, Drum> {
   fn add_keys(edit self, _id: Text, drum: Drum) { @restaurant.add(drum.restaurant_id) }
 }
 
+pub data RouteIndexes { closes: store.Due }
+
+pub RouteIndexes is store.Indexes<Text, Route> {
+  fn add_keys(edit self, _id: Text, route: Route) { @closes.add(route.closes_at) }
+}
+
 // `minute` is on the depot's clock.
 pub data Collection { restaurant_id: Text, driver_id: Text, liters: Liters, minute: Int }
 
@@ -65,8 +71,9 @@ pub type State {
   pub drums: store.Table<Text, Drum, store.InMemory, DrumIndexes> = store.Table(),
 
   // By the id of the driver's account.
-  pub routes: store.Table<Text, Route> = store.Table(),
+  pub routes: store.Table<Text, Route, store.InMemory, RouteIndexes> = store.Table(),
   pub usual_shifts: store.Table<Text, Shift> = store.Table(),
+  pub news: store.Table<(Text, Text), Text> = store.Table(),  // and then by an id of its own
 
   // By the depot's date, and the id that the drum had.
   pub collections: store.Table<(Date, Text), Collection> = store.Table(),
@@ -99,8 +106,18 @@ pub State is saved_state.Stored {
   // This runs after every change, whichever mutation, job or sign-up made it. If a rule is broken,
   // nothing is saved.
   fn rules(before: State, after: State, edit tx: saved_state.Tx) {
-    State { names, town: _, restaurants, entrances, drums: _, routes, usual_shifts, collections } =
-      after
+    State {
+      names,
+      town: _,
+      restaurants,
+      entrances,
+      drums: _,
+      routes,
+      usual_shifts,
+      news: _,
+      collections,
+    } = after
+
     is_dispatcher = tx.role >= Role.dispatcher.rank()
 
     only_own_name = names.all_changes(before.names, (id, _, _) => id == tx.user_id)
@@ -112,11 +129,11 @@ pub State is saved_state.Stored {
     tx.guard_rule("only a restaurant changes its own details", only_own_details)
 
     tx.guard_rule(
-      "only its restaurant posts, edits or withdraws a drum",
+      "only its restaurant posts or edits a drum, and no stranger withdraws it",
       rules.only_restaurant_edits(before, after, tx),
     )
     tx.guard_rule(
-      "only its driver or a dispatcher releases a drum",
+      "only its driver or a dispatcher releases a drum before midnight",
       rules.released_only_by_right(before, after, tx),
     )
     tx.guard_rule(

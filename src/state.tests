@@ -71,7 +71,7 @@ test "only a restaurant changes its own details" {
     == (user == "luigi")
 }
 
-test "only its restaurant posts, edits or withdraws a drum" {
+test "only its restaurant posts or edits a drum, and no stranger withdraws it" {
   (user, id) = (each("luigi", "wong"), each("new", "waiting"))
   expect is_allowed(user, :restaurant, db => db.drums.put(id, luigis_drum(70))) == (user == "luigi")
   expect is_allowed(user, :restaurant, db => db.drums.remove("waiting")) == (user == "luigi")
@@ -87,9 +87,9 @@ test "only its driver sets a route's tank and hours" {
   expect not is_allowed("dee", :dispatcher, db => db.routes.put("bo", route_with([], tank: 5)))
 }
 
-test "only its driver or a dispatcher releases a drum" {
+test "only its driver or a dispatcher releases a drum before midnight" {
   expect is_allowed("ann", :driver, force_release) and is_allowed("dee", :dispatcher, force_release)
-  expect not is_allowed("bo", :driver, force_release)
+  expect not is_allowed(each("bo", ""), :driver, force_release)
 }
 
 test "a drum is only taken while it's waiting, by the driver who gets it" {

@@ -53,6 +53,10 @@ pub fn Town.time_at(self, moment: Moment) -> DepotTime {
   DepotTime { date: local.date, minute: clock.minute_of(local.time) }
 }
 
+pub fn Town.end_of(self, date: Date) -> Moment {
+  @zone().start_of_day(date.plus_days(1) else panic("the calendar has run out"))
+}
+
 fn Town.zone(self) -> Zone {
   tzdata.load(@settings.zone) else panic("only a known zone is saved")
 }

@@ -9,3 +9,5 @@
 @media not (min-width: 52rem) {
   .panel:not(.chosen), .panel > hgroup > h2 { display: none }
 }
+
+.news { display: flex; align-items: center; gap: 1rem }

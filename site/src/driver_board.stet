@@ -2,6 +2,7 @@
 import locale
 import widgets/tabs
 import ../../src/board { Board }
+import ../../src/news
 import ../../src/plans { Plan }
 import ../../src/shifts
 import ./layout { Shell }
@@ -13,6 +14,7 @@ import ./shift_forms { ShiftDialog, StartForm }
 view DriverBoard() at "/route" in Shell {
   live day = await Server.shifts.today()
   live offered = await Server.board.mine()
+  live unread = await Server.news.mine()
   var is_editing = false
 
   <title>"Today's route"</title>
@@ -30,6 +32,12 @@ view DriverBoard() at "/route" in Shell {
       <button on.click={@is_editing = true}>"Change tank or hours"</button>
     }
   </header>
+  for item in @unread {
+    <div class="alert warning news" role="status">
+      <span class="grow">{item.text}</span>
+      <button class="small" on.click={await Server.news.dismiss(item.id)}>"Got it"</button>
+    </div>
+  }
   if @day.plan is some(plan) {
     <RouteFigures plan={plan}/>
     <RouteWarning plan={plan}/>

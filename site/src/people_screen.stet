@@ -51,11 +51,24 @@ view PersonMenu(person: Person, choices: [Role]) {
   <menus.Menu class="ghost icon small" aria-label="Change {person.email}">
     view label() { <Icon name={icons.ellipsis}/> }
     for role in choices if role != person.role key role {
-      <menus.MenuItem on.click={await Server.people.set_role(person.id, role)}>
+      <menus.MenuItem
+        on.click={
+          if await is_sure("Make {person.name} {role.name}?", person) {
+            await Server.people.set_role(person.id, role)
+          }
+        }
+      >
         "Make {role.name}"
       </menus.MenuItem>
     }
-    <menus.MenuItem on.click={await Server.people.set_disabled(person.id, not person.is_disabled)}>
+    <menus.MenuItem
+      on.click={
+        disabling = not person.is_disabled
+        if not disabling or await is_sure("Disable {person.name}?", person) {
+          await Server.people.set_disabled(person.id, disabling)
+        }
+      }
+    >
       if person.is_disabled { "Enable" } else { "Disable" }
     </menus.MenuItem>
     if person.is_invited {
@@ -64,6 +77,16 @@ view PersonMenu(person: Person, choices: [Role]) {
       </menus.MenuItem>
     }
   </menus.Menu>
+}
+
+fn is_sure(question: Str, person: Person) -> Bool {
+  await dialog.confirm(question, detail: what_is_lost(person.role), accept: "Yes")
+}
+
+table what_is_lost(role: Role) -> Str {
+  :restaurant           => "Any drums that they've posted will be withdrawn."
+  :driver               => "Any drums on their route will go back on the board."
+  :dispatcher or :admin => ""
 }
 
 view InviteDialog(choices: [Role], on.close) {

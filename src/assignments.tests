@@ -1,0 +1,79 @@
+import calls { Edit, Seen }
+import test_tabs { css }
+import server/scenarios { becomes_true, kill, start, wait }
+import ./board { take_offer }
+import ./districts { harbor, open_town }
+import ./drums { first_drum, post_drum }
+import ./main { play }
+import ./people { id_of }
+import ./restaurants { restaurant }
+import ./shifts { driver, plan_of }
+import ./town { Settings }
+import ./news
+import ./depot
+
+test "a driver is told when a restaurant withdraws one of their stops" with scenarios, test_tabs {
+  play(() => {
+    (_, luigi, ann) = (open_town(), restaurant("luigi", harbor), driver("ann"))
+    take_offer(ann, post_drum(luigi, 200))
+    tab = ann.open_tab("/")
+    luigi.send(Server.drums.withdraw(Seen.of(first_drum(luigi))))
+    expect becomes_true(
+      5s,
+      () => tab.is_visible("200 L at luigi is off your route. It was withdrawn."),
+    )
+    expect driver("bo").send(Server.news.mine()).is_empty()
+    tab.click("Got it")
+    expect tab.count(css(".alert, .stops")) == 0
+  })
+}
+
+test "what's left on a route is offered again at the depot's midnight, even after an outage"
+    with scenarios {
+  set_time_limit(2m)
+  play(() => {
+    admin = open_town()
+    _ = admin.send(
+      Server.depot.save_settings(Edit.of(Settings {}, Settings { zone: "Pacific/Auckland" }))
+    )
+
+    // It's 22:00 there.
+    ann = driver("ann", until: "23:59")
+    drum = post_drum(restaurant("luigi", harbor), 200, until: "23:59")
+    take_offer(ann, drum)
+    wait(119m)
+    expect plan_of(ann).liters == 200
+
+    is_down = each(false, true)
+    if is_down { kill() }
+    wait(2m)
+    if is_down { start([]) }
+    expect becomes_true(5s, () => ann.send(Server.shifts.today()).plan is none)
+    expect ann.send(Server.news.mine())[0].text.ends_with("It wasn't collected by midnight.")
+    take_offer(driver("bo"), drum)
+  })
+}
+
+test "a driver who leaves frees their drums, and a restaurant takes its own away" with scenarios {
+  play(() => {
+    (admin, drum) = (open_town(), post_drum(restaurant("luigi", harbor), 200))
+    (ann, bo, is_disabled) = (driver("ann"), driver("bo"), each(false, true))
+    take_offer(ann, drum)
+    admin.send(Server.people.set_role(id_of(admin, "ann"), :driver))
+    expect plan_of(ann).liters == 200
+
+    for name in ["ann", "luigi"] {
+      id = id_of(admin, name)
+      admin.send(
+        if is_disabled {
+          Server.people.set_disabled(id, true)
+        } else {
+          Server.people.set_role(id, :dispatcher)
+        }
+      )
+      if name == "ann" { take_offer(bo, drum) }
+    }
+
+    expect plan_of(bo).ahead.is_empty() and bo.send(Server.board.mine()).listings.is_empty()
+  })
+}
