@@ -1,20 +1,38 @@
 // A restaurant's own drums, from posting until they're collected or withdrawn.
 import calls { Edit, Seen }
-import server/backend { Tx, User }
+import server/backend { Now, Tx, User }
 import ../share/clock { Hours }
 import ./access
+import ./account
 import ./assignments
 import ./route { Liters }
-import ./state { Drum, State }
+import ./state { Drum, Restaurant, State }
 
 // Anyone can join, so one account mustn't be able to bury the board.
 const max_drums_each = 20
 
 pub data Posting { liters: Liters, door: Hours }
-pub data OwnDrum { key id: Text, posting: Posting, posted_at: Moment }
 
-export query mine(user: User, db: State) -> List<OwnDrum> {
-  access.own_drums(db, user).map(((id, drum)) => shown(id, drum))
+// `driver` is the name of whoever has taken it.
+pub data OwnDrum { key id: Text, posting: Posting, posted_at: Moment, driver: Text? }
+
+// When loading should begin. This moves with the clock, so it isn't part of what a restaurant has
+// to have seen before it withdraws a drum.
+pub data Arrival { minute: Int, is_on_the_way: Bool, is_late: Bool }
+
+pub data TrackedDrum { drum: OwnDrum, arrival: Arrival? }
+
+export query mine(user: User, db: State, now: Now) -> List<TrackedDrum> {
+  access.own_drums(db, user).map(((id, drum)) => TrackedDrum {
+    drum: shown(db, id, drum),
+    arrival: arrival(db, id, drum, now),
+  })
+}
+
+// The hours on the drum that they posted last, to save typing them again.
+export query usual_door(user: User, db: State) -> Hours? {
+  access.check_restaurant(user)
+  db.restaurants.get(user.id)?.usual_door
 }
 
 export mutation post(user: User, edit db: State, edit tx: Tx, posting: Posting) -> Text {
@@ -24,6 +42,7 @@ export mutation post(user: User, edit db: State, edit tx: Tx, posting: Posting) 
 
   restaurant =
     db.restaurants.get(user.id) else fail calls.invalid("Fill in your restaurant's details first.")
+  db.restaurants.put(user.id, Restaurant { ..restaurant, usual_door: posting.door })
   id = tx.new_id()
   db.drums.insert(id, Drum {
     restaurant_id: user.id,
@@ -52,12 +71,24 @@ export mutation update(user: User, edit db: State, id: Text, change: Edit<Postin
 export mutation withdraw(user: User, edit db: State, edit tx: Tx, seen: Seen<OwnDrum>) {
   id = seen.value.id
   drum = access.own_drum(db, user, id)
-  seen.check_unchanged(shown(id, drum))
+  seen.check_unchanged(shown(db, id, drum))
   assignments.withdraw(edit db, edit tx, id)
 }
 
 fn posting_of(drum: Drum) -> Posting { Posting { liters: drum.liters, door: drum.door } }
 
-fn shown(id: Str, drum: Drum) -> OwnDrum {
-  OwnDrum { id, posting: posting_of(drum), posted_at: drum.posted_at }
+fn shown(db: State, id: Str, drum: Drum) -> OwnDrum {
+  driver = drum.driver_id.map(it => account.name_of(db, it))
+  OwnDrum { id, posting: posting_of(drum), posted_at: drum.posted_at, driver }
+}
+
+fn arrival(db: State, id: Str, drum: Drum, now: Moment) -> Arrival? {
+  route = try db.routes.get(try drum.driver_id)
+  index = try route.ahead.find_where(stop => stop.drum_id == id)
+  visit = route.timetable(db.town, route.minute_at(db.town, now)).visits[index]
+  Arrival {
+    minute: visit.begins,
+    is_on_the_way: index == 0 and route.set_off_at is not none,
+    is_late: visit.leaves > drum.door.end(),
+  }
 }

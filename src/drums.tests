@@ -2,10 +2,13 @@ import test_tabs { css }
 import server/scenarios { TestClient, wait }
 import ../share/clock { hours }
 import ./account { joined }
+import ./board { take_offer }
 import ./districts { harbor, market, open_town }
 import ./main { play }
 import ./people { invited }
 import ./restaurants { move_to, restaurant }
+import ./shifts { driver }
+import ./driving
 
 pub fn post_drum(
   owner: TestClient,
@@ -16,7 +19,7 @@ pub fn post_drum(
   owner.send(Server.drums.post(Posting { liters, door: hours(from, until) }))
 }
 
-pub fn first_drum(owner: TestClient) -> OwnDrum { copy owner.send(Server.drums.mine())[0] }
+pub fn first_drum(owner: TestClient) -> OwnDrum { copy owner.send(Server.drums.mine())[0].drum }
 
 pub fn set_liters(owner: TestClient, drum: OwnDrum, liters: Liters) {
   change = Edit.of(drum.posting, Posting { ..drum.posting, liters })
@@ -83,5 +86,39 @@ test "a restaurant can't touch another's drum, or move away from its own" with s
     expect move_to(luigi, market) fails e and e.field == "district"
     luigi.send(Server.drums.withdraw(Seen.of(drum)))
     move_to(luigi, market)
+  })
+}
+
+test "a restaurant sees who is coming and when, and keeps its usual hours"
+    with scenarios, test_tabs {
+  play(() => {
+    (_, luigi, ann) = (open_town(), restaurant("luigi", harbor), driver("ann", from: "08:00"))
+    (first, second) =
+      (post_drum(restaurant("wong", market), 50), post_drum(luigi, 200, until: "09:45"))
+    take_offer(ann, first)
+    ann.send(Server.driving.set_off(first))
+    take_offer(ann, second)
+    tab = luigi.open_tab("/")
+    expect tab.texts(css(".drum .status")) == ["ann is coming at about 09:34"]
+    expect not tab.is_visible("Edit 200 L") and tab.value("Back door closes") == "09:45"
+
+    ann.send(Server.driving.collect(first))
+    ann.send(Server.driving.set_off(second))
+    wait(1m)
+    expect tab.texts(css(".drum .status")) == ["ann is on the way, due at 09:14"]
+    tab.close()
+    wait(35m)
+    expect luigi.open_tab("/").texts(css(".drum .status"))
+      == ["ann is running late, now due at 09:36"]
+  })
+}
+
+test "a drum isn't withdrawn by someone who hasn't seen that a driver is coming" with scenarios {
+  play(() => {
+    (_, luigi) = (open_town(), restaurant("luigi", harbor))
+    drum = post_drum(luigi, 200)
+    withdrawal = Server.drums.withdraw(Seen.of(first_drum(luigi)))
+    take_offer(driver("ann"), drum)
+    expect luigi.send(withdrawal) fails e and e.code == "changed_elsewhere"
   })
 }

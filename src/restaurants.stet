@@ -25,13 +25,19 @@ export mutation save(user: User, edit db: State, change: Edit<Profile?>) -> Prof
     )
   }
 
-  db.restaurants.put(user.id, Restaurant { name: profile.name, district: profile.district })
+  usual_door = db.restaurants.get(user.id)?.usual_door
+  db.restaurants.put(user.id, Restaurant {
+    name: profile.name,
+    district: profile.district,
+    usual_door,
+  })
+
   db.entrances.put(user.id, Private(user.id, profile.entrance))
   profile
 }
 
 fn own_profile(db: State, user: User) -> Profile? {
   access.check_restaurant(user)
-  Restaurant { name, district } = try db.restaurants.get(user.id)
+  Restaurant { name, district, .. } = try db.restaurants.get(user.id)
   Profile { name, district, entrance: try access.entrance(db, user, user.id) }
 }

@@ -163,7 +163,7 @@ pub fn Route.with_stop(self, position: Int, stop: Stop) -> Route {
   longer
 }
 
-pub fn Route.without(self, drum_id: Str) -> Route {
+pub fn Route.without(take self, drum_id: Str) -> Route {
   was_next = @ahead.first()?.drum_id == drum_id
   Route {
     ..self,

@@ -22,7 +22,8 @@ pub type Address = Text
 pub type Phone = Text where it.char_count() <= 40, "Keep the number to 40 characters."
 pub type Directions = Text where it.char_count() <= 500, "Keep the directions to 500 characters."
 
-pub data Restaurant { name: UserName, district: DistrictId }
+// `usual_door` has the hours on the drum that they posted last.
+pub data Restaurant { name: UserName, district: DistrictId, usual_door: Hours? = none }
 
 // How to get to a restaurant's drums. Used oil gets stolen, and the directions may hold a gate's
 // code, so this is kept private.

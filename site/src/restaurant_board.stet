@@ -4,8 +4,9 @@ import editing { Draft }
 import icons { Icon }
 import widgets/dialog
 import widgets/relative_time { RelativeTime }
+import ../../share/clock { clock_text, Hours }
 import ../../src/districts
-import ../../src/drums { OwnDrum, Posting }
+import ../../src/drums { Arrival, OwnDrum, Posting }
 import ../../src/restaurants
 import ./hours_fields { HoursFields }
 import ./layout { Field, Shell }
@@ -15,12 +16,13 @@ view RestaurantBoard() at "/drums" in Shell {
   live profile = await Server.restaurants.mine()
   live choices = await Server.districts.list()
   live posted = await Server.drums.mine()
+  live usual_door = await Server.drums.usual_door()
 
   <title>"Your drums"</title>
   if @profile is some(restaurant) {
     <hgroup><h1>{restaurant.name}</h1><p>{restaurant.entrance.address}</p></hgroup>
     <div class="board">
-      <PostForm/>
+      <PostForm usual_door={@usual_door}/>
       <div class="stack">
         <h2>"Your drums"</h2>
         if @posted.is_empty() {
@@ -28,7 +30,9 @@ view RestaurantBoard() at "/drums" in Shell {
             "Nothing is waiting. Post a drum when it's full, and drivers who can fit it in will see it."
           </p>
         }
-        for drum in @posted { <DrumCard drum={drum}/> }
+        for tracked in @posted key tracked.drum.id {
+          <DrumCard drum={tracked.drum} arrival={tracked.arrival}/>
+        }
       </div>
     </div>
   } else {
@@ -42,8 +46,9 @@ view RestaurantBoard() at "/drums" in Shell {
   }
 }
 
-view PostForm() {
-  var draft = Draft<Posting>.blank()
+view PostForm(usual_door: Hours?) {
+  var draft =
+    Draft<Posting>.blank().preset((edit new) => if usual_door is some(door) { new.door.set(door) })
 
   <form
     class="card"
@@ -66,7 +71,7 @@ view PostForm() {
   </form>
 }
 
-view DrumCard(drum: OwnDrum) {
+view DrumCard(drum: OwnDrum, arrival: Arrival?) {
   live decision = calls.deciding_on(drum)
   live size = "{drum.posting.liters.with_commas()} L"
   var is_editing = false
@@ -79,16 +84,21 @@ view DrumCard(drum: OwnDrum) {
         "Door open {drum.posting.door.label()} · posted "
         <RelativeTime at={drum.posted_at} is_past={true}/>
       </p>
-      <p class="status warning">"Waiting for a driver"</p>
+      <Status driver={drum.driver} arrival={arrival}/>
     </div>
     <div class="row">
-      <button class="small" aria-label="Edit {@size}" on.click={@is_editing = true}>"Edit"</button>
+      if drum.driver is none {
+        <button class="small" aria-label="Edit {@size}" on.click={@is_editing = true}>
+          "Edit"
+        </button>
+      }
       <button
         class="small"
         aria-label="Withdraw {@size}"
         on.click={
           if await dialog.confirm(
             "Withdraw this {@size} drum?",
+            detail: if drum.driver is some(name) { "{name} will be told not to come." } else { "" },
             accept: "Withdraw it",
             is_destructive: true,
           ) {
@@ -101,6 +111,20 @@ view DrumCard(drum: OwnDrum) {
     </div>
     if @is_editing { <DrumDialog drum={drum} on.close={@is_editing = false}/> }
   </article>
+}
+
+view Status(driver: Text?, arrival: Arrival?) {
+  if driver is some(name) and arrival is some(due) {
+    if due.is_late {
+      <p class="status danger">"{name} is running late, now due at {clock_text(due.minute)}"</p>
+    } else if due.is_on_the_way {
+      <p class="status success">"{name} is on the way, due at {clock_text(due.minute)}"</p>
+    } else {
+      <p class="status success">"{name} is coming at about {clock_text(due.minute)}"</p>
+    }
+  } else {
+    <p class="status warning">"Waiting for a driver"</p>
+  }
 }
 
 view DrumDialog(drum: OwnDrum, on.close) {
