@@ -63,12 +63,9 @@ pub fn own_drum(db: State, user: User, id: Str) -> Drum {
 }
 
 // The drums that nobody has taken, oldest first.
-pub fn waiting_stops(db: State, user: User) -> List<Stop> {
+pub fn waiting_drums(db: State, user: User) -> List<(Text, Drum)> {
   if not is_dispatcher(user) { check_driver(user) }
-  db.drums.all()
-    .to_list()
-    .filter(((_, drum)) => drum.driver_id is none)
-    .map(((id, drum)) => drum.stop(id))
+  db.drums.all().to_list().filter(((_, drum)) => drum.driver_id is none)
 }
 
 pub fn waiting_drum(db: State, user: User, id: Str) -> Drum {

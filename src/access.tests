@@ -61,6 +61,7 @@ fn set_up_users(name: Str) -> Customer {
     staff_only: [
       "/_calls/people/*",
       "/_calls/depot/*",
+      "/_calls/dispatch/*",
       "/_calls/districts/* except /_calls/districts/list",
     ],
     refused: [

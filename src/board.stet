@@ -22,7 +22,7 @@ pub data Board { listings: List<Listing> = [], misfits: List<Misfit> = [] }
 export query mine(user: User, db: State, moment: Now) -> Board {
   route = access.route_if_any(db, user) else return Board {}
   now = route.minute_at(db.town, moment)
-  waiting = access.waiting_stops(db, user)
+  waiting = access.waiting_drums(db, user).map(((id, drum)) => drum.stop(id))
   ranked = offers.ranked(db.town, route, now, waiting)
   offered = Set.of(ranked.map(offer => offer.stop.drum_id))
   Board {

@@ -7,6 +7,7 @@ import ./account_mail
 import ./assignments
 import ./board
 import ./depot
+import ./dispatch
 import ./districts
 import ./driving
 import ./drums
@@ -29,6 +30,7 @@ pub fn add(edit router: backend.Router) {
   account.add_routes(edit router)
   board.add_routes(edit router)
   depot.add_routes(edit router)
+  dispatch.add_routes(edit router)
   districts.add_routes(edit router)
   driving.add_routes(edit router)
   drums.add_routes(edit router)

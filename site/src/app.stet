@@ -4,6 +4,7 @@ import calls { CallError }
 import site
 import ./layout { Layout }
 import ./account_screen
+import ./dispatch_board
 import ./driver_board
 import ./home_screen
 import ./people_screen

@@ -1,0 +1,79 @@
+// One driver's route, as a dispatcher sees it.
+import avatar { Avatar }
+import calls
+import widgets/dialog
+import ../../share/clock { clock_text }
+import ../../src/dispatch
+import ../../src/plans { Plan, PlannedStop }
+import ./route_summary { RouteWarning }
+
+pub view RouteCard(plan: Plan) {
+  <article class="card stack route">
+    <div class="row">
+      <Avatar name={plan.driver}/>
+      <div class="grow">
+        <h3>{plan.driver}</h3>
+        <p class="muted">
+          "{plan.liters.with_commas()} of {plan.shift.tank.with_commas()} L · {plan.minutes} min · {plan.collected.size} collected · back by {clock_text(plan.back_at)}"
+        </p>
+      </div>
+      <EndButton plan={plan}/>
+    </div>
+    <RouteWarning plan={plan}/>
+    if not plan.ahead.is_empty() {
+      <ul class="list">
+        for stop in plan.ahead key stop.pickup.drum_id { <StopLine plan={plan} stop={stop}/> }
+      </ul>
+    }
+  </article>
+}
+
+view StopLine(plan: Plan, stop: PlannedStop) {
+  live pickup = stop.pickup
+  live label = "{@pickup.liters} L at {@pickup.restaurant}"
+
+  <li>
+    <time class="number" class.danger={stop.is_late}>{clock_text(stop.visit.begins)}</time>
+    <div class="grow">
+      "{@pickup.restaurant} · {@pickup.liters.with_commas()} L"
+      <small>
+        "{@pickup.district} · door open {@pickup.door.label()}"
+        if stop.entrance is some(entrance) and not entrance.phone.is_blank() {
+          " · {entrance.phone}"
+        }
+      </small>
+    </div>
+    <button
+      class="ghost small"
+      aria-label="Release {@label}"
+      on.click={
+        if await dialog.confirm("Take {@label} off {plan.driver}'s route?", accept: "Release it") {
+          await Server.dispatch.release(plan.driver_id, @pickup.drum_id)
+        }
+      }
+    >
+      "Release"
+    </button>
+  </li>
+}
+
+view EndButton(plan: Plan) {
+  live decision = calls.deciding_on(plan.ahead.map(stop => stop.pickup.drum_id))
+
+  <button
+    class="small"
+    aria-label="End {plan.driver}'s route"
+    on.click={
+      if await dialog.confirm(
+        "End {plan.driver}'s route?",
+        detail: "Any drums that they haven't collected go back on the board.",
+        accept: "End it",
+        is_destructive: true,
+      ) {
+        await Server.dispatch.end_route(plan.driver_id, @decision.seen)
+      }
+    }
+  >
+    "End route"
+  </button>
+}

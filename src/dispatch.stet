@@ -1,0 +1,89 @@
+// The dispatcher's view of the day, and what they can do when it goes wrong.
+import calls { Seen }
+import fields
+import server/backend { Now, Staff, Tx, User }
+import ./access
+import ./account
+import ./assignments
+import ./offers
+import ./plans
+import ./plans { Pickup, Plan }
+import ./route { Route, Stop }
+import ./state { Entrance, State }
+import ./town { DepotTime }
+
+pub data BestFit { driver: Text, extra_minutes: Int }
+
+// `best_fit` is the driver with the smallest detour, or none if it fits nobody's route.
+pub data WaitingDrum { pickup: Pickup, entrance: Entrance?, posted_at: Moment, best_fit: BestFit? }
+
+pub WaitingDrum is fields.Fields
+
+pub data Overview {
+  now: DepotTime,
+  plans: List<Plan>,
+  waiting: List<WaitingDrum>,
+  liters_collected: Int,
+}
+
+data Truck { driver_id: Text, route: Route, minute: Int }
+
+export query overview(staff: Staff, db: State, now: Now) -> Overview {
+  (user, local) = (User.of_staff(staff), db.town.time_at(now))
+  trucks = db.routes.all()
+    .to_list()
+    .map(((driver_id, route)) => Truck { driver_id, route, minute: route.minute_at(db.town, now) })
+
+  Overview {
+    now: local,
+    plans: trucks.map(truck => plans.describe(db, user, truck.driver_id, truck.route, now)),
+    waiting: access.waiting_drums(db, user).map(((id, drum)) => WaitingDrum {
+      pickup: plans.pickup(db, drum.stop(id)),
+      entrance: access.entrance(db, user, drum.restaurant_id),
+      posted_at: drum.posted_at,
+      best_fit: best_fit(db, trucks, drum.stop(id)),
+    }),
+    liters_collected: db.collections.all().under(local.date).values().sum(it => it.liters),
+  }
+}
+
+fn best_fit(db: State, trucks: [Truck], stop: Stop) -> BestFit? {
+  fits = trucks.filter_map(truck => {
+    offer = try offers.best(db.town, truck.route, truck.minute, stop)
+    some(BestFit {
+      driver: account.name_of(db, truck.driver_id),
+      extra_minutes: offer.extra_minutes,
+    })
+  })
+
+  fits.min_by(fit => fit.extra_minutes)
+}
+
+// Naming the driver keeps a screen that's out of date from taking the drum off someone else.
+export mutation release(_: Staff, edit db: State, edit tx: Tx, driver_id: Text, drum_id: Text) {
+  stop = access.stop_on(route_of(db, driver_id), drum_id)
+  assignments.take_away(edit db, edit tx, driver_id, stop, "A dispatcher released it.")
+}
+
+// `seen` has the ids of the drums that would go back on the board.
+export mutation end_route(
+  _: Staff,
+  edit db: State,
+  edit tx: Tx,
+  driver_id: Text,
+  seen: Seen<List<Text>>,
+) {
+  seen.check_unchanged(route_of(db, driver_id).ahead.map(stop => stop.drum_id))
+  assignments.end_route(edit db, edit tx, driver_id)
+}
+
+// For a drum that isn't really there.
+export mutation withdraw(_: Staff, edit db: State, drum_id: Text) {
+  drum = db.drums.get(drum_id) else fail calls.not_found("That drum is no longer on the board.")
+  if drum.driver_id is not none { fail calls.invalid("A driver has just taken that drum.") }
+  db.drums.remove(drum_id)
+}
+
+fn route_of(db: State, driver_id: Str) -> Route {
+  db.routes.get(driver_id) else fail calls.not_found("That route has already ended.")
+}

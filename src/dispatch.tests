@@ -1,0 +1,67 @@
+import test_tabs { css }
+import server/scenarios
+import ./account { signed_in }
+import ./board { take_offer }
+import ./districts { harbor, hills, market, open_town }
+import ./driving
+import ./drums { post_drum }
+import ./main { play }
+import ./news
+import ./restaurants { restaurant }
+import ./shifts { driver, plan_of }
+
+test "a new board tells its dispatcher how to begin" with scenarios, test_tabs {
+  play(() => {
+    tab = signed_in("admin").open_tab("/")
+    expect tab.is_visible("To open the board") and tab.is_visible("No driver is out.")
+  })
+}
+
+test "a dispatcher reads the day, releases a drum, ends a route and withdraws a drum"
+    with scenarios, test_tabs {
+  play(() => {
+    (admin, luigi) = (open_town(), restaurant("luigi", harbor))
+    (_, ann, first) = (driver("bo", tank: 500), driver("ann"), post_drum(luigi, 70))
+    take_offer(ann, first)
+    ann.send(Server.driving.collect(first))
+    take_offer(ann, post_drum(restaurant("wong", market), 200))
+    _ = post_drum(luigi, 30)
+    _ = post_drum(restaurant("peak", hills), 1500)
+
+    tab = admin.open_tab("/")
+    expect tab.texts(css(".stats dd"))
+      == ["1,530 L", "2 drums", "200 L", "1 drum", "70 L", "so far today"]
+    expect tab.texts(css(".route h3, .route p")) == [
+      "bo",
+      "0 of 500 L · 0 min · 0 collected · back by 10:00",
+      "ann",
+      "270 of 1,000 L · 66 min · 1 collected · back by 10:36",
+    ]
+    expect tab.texts(css(".route time")) == ["10:15"]
+    expect tab.texts(css("td b, .fit")) == ["luigi", "ann, 14 min", "peak", "Fits no route"]
+
+    tab.click("Release 200 L at wong")
+    tab.click("Release it")
+    expect ann.send(Server.news.mine())[0].text
+      == "200 L at wong is off your route. A dispatcher released it."
+    tab.click("End ann's route")
+    tab.click("End it")
+    tab.click("Withdraw 1500 L at peak")
+    tab.click("Withdraw it")
+    expect tab.texts(css("td b, .fit")) == ["wong", "bo, 31 min", "luigi", "bo, 52 min"]
+  })
+}
+
+test "a dispatcher's old screen can't undo what a driver has done since" with scenarios {
+  play(() => {
+    (admin, drum) = (open_town(), post_drum(restaurant("luigi", harbor), 200))
+    (ann, bo) = (driver("ann"), driver("bo"))
+    take_offer(bo, drum)
+    expect admin.send(Server.dispatch.release(plan_of(ann).driver_id, drum)) fails e
+      and e.kind is :not_found
+    ending = Server.dispatch.end_route(plan_of(bo).driver_id, Seen.of(List<Text>()))
+    expect admin.send(ending) fails e and e.code == "changed_elsewhere"
+    expect admin.send(Server.dispatch.withdraw(drum)) fails e and e.message.contains("just taken")
+    expect plan_of(bo).liters == 200
+  })
+}
