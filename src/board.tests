@@ -189,3 +189,21 @@ test "an open screen drops an offer whose time has passed" with scenarios, test_
     expect tab.is_visible("None of the waiting drums fits your route.")
   })
 }
+
+test "the day's bar draws each drive, wait and loading to scale" with scenarios, test_tabs {
+  play(() => {
+    // The day is 100 minutes long, so a minute is one percent.
+    (_, ann) = (open_town(), driver("ann", until: "11:40"))
+    take_offer(ann, post_drum(restaurant("luigi", harbor), 200, from: "10:35"))
+    tab = ann.open_tab("/")
+    expect tab.count(css(".track .driving")) == 2
+    for (part, left, width) in [
+      (".past + .driving", 0, 20),
+      (".waiting", 20, 15),
+      (".loading", 35, 10),
+      (".loading + .driving", 45, 22),
+    ] {
+      expect tab.attribute(css(".track {part}"), "style") == "left: {left}%; width: {width}%;"
+    }
+  })
+}

@@ -4,6 +4,7 @@ import ../../share/clock { clock_text }
 import ../../src/depot
 import ../../src/dispatch { Overview }
 import ../../src/districts
+import ./day_bar { Legend }
 import ./layout { Shell }
 import ./route_card { RouteCard }
 import ./waiting_table { WaitingTable }
@@ -24,7 +25,7 @@ view DispatchBoard() at "/dispatch" in Shell {
   if @places.is_empty() { <FirstSteps/> }
   <Totals overview={@overview}/>
   <section>
-    <h2>"Routes"</h2>
+    <header><h2>"Routes"</h2><Legend/></header>
     if @overview.plans.is_empty() { <p class="empty">"No driver is out."</p> }
     <div class="routes">
       for plan in @overview.plans { <RouteCard plan={plan}/> }

@@ -5,6 +5,7 @@ import ../../src/board { Board }
 import ../../src/news
 import ../../src/plans { Plan }
 import ../../src/shifts
+import ./day_bar { DayBar, Legend }
 import ./layout { Shell }
 import ./offers_panel { OffersPanel }
 import ./route_panel { RoutePanel }
@@ -40,6 +41,7 @@ view DriverBoard() at "/route" in Shell {
   }
   if @day.plan is some(plan) {
     <RouteFigures plan={plan}/>
+    <div><DayBar plan={plan}/><Legend/></div>
     <RouteWarning plan={plan}/>
     <Panels key={plan.driver_id} plan={plan} offered={@offered}/>
     if @is_editing {

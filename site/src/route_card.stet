@@ -5,6 +5,7 @@ import widgets/dialog
 import ../../share/clock { clock_text }
 import ../../src/dispatch
 import ../../src/plans { Plan, PlannedStop }
+import ./day_bar { DayBar }
 import ./route_summary { RouteWarning }
 
 pub view RouteCard(plan: Plan) {
@@ -19,6 +20,7 @@ pub view RouteCard(plan: Plan) {
       </div>
       <EndButton plan={plan}/>
     </div>
+    <DayBar plan={plan}/>
     <RouteWarning plan={plan}/>
     if not plan.ahead.is_empty() {
       <ul class="list">
