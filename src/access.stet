@@ -1,11 +1,12 @@
 // Who may see and do what. Queries and mutations get their rows from these functions, and don't
 // test the user themselves.
 import calls
+import time { Date, YearMonth }
 import server/backend { Staff, User }
 import server/private_rows
 import ./roles { Role }
 import ./route { Route, Stop }
-import ./state { Drum, Entrance, State }
+import ./state { Collection, Drum, Entrance, State }
 
 // ## Roles
 
@@ -94,4 +95,19 @@ pub fn own_route(db: State, user: User) -> Route {
 pub fn stop_on(route: Route, drum_id: Str) -> Stop {
   route.ahead.first_where(stop => stop.drum_id == drum_id)
     else fail calls.not_found("That drum is no longer on this route.")
+}
+
+// ## Collections
+
+pub fn collections(db: State, user: User, month: YearMonth) -> List<((Date, Text), Collection)> {
+  claim every row in result {
+    user.id == row.1.restaurant_id
+      or user.id == row.1.driver_id
+      or user.role >= Role.dispatcher.rank()
+  }
+
+  days = month.first_day().through(month.last_day())
+  days.flat_map(day => db.collections.all().under(day).to_list()).filter(((_, saved)) => {
+    is_dispatcher(user) or saved.restaurant_id == user.id or saved.driver_id == user.id
+  })
 }

@@ -11,6 +11,7 @@ import ./dispatch
 import ./districts
 import ./driving
 import ./drums
+import ./history
 import ./news
 import ./people
 import ./reset
@@ -34,6 +35,7 @@ pub fn add(edit router: backend.Router) {
   districts.add_routes(edit router)
   driving.add_routes(edit router)
   drums.add_routes(edit router)
+  history.add_routes(edit router)
   news.add_routes(edit router)
   people.add_routes(edit router)
   reset.add_routes(edit router)

@@ -6,6 +6,7 @@ import ./layout { Layout }
 import ./account_screen
 import ./dispatch_board
 import ./driver_board
+import ./history_screen
 import ./home_screen
 import ./people_screen
 import ./reset_screens

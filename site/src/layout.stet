@@ -69,6 +69,7 @@ view Links(role: Role) {
       <Link to="people"><Icon name={icons.users}/>"People"</Link>
     }
   }
+  <Link to="collected"><Icon name={icons.clipboard_check}/>"Collected"</Link>
 }
 
 view Link(to: Str, children: view()) {
