@@ -15,6 +15,8 @@ fieldset[name=code] { display: contents }
 .short-form { max-width: 32rem }
 .fields { display: grid; grid-template-columns: repeat(auto-fit, minmax(8.5rem, 1fr)); gap: 1rem }
 .grow { flex: 1 1 11rem; min-width: 0; overflow-wrap: anywhere }
+article.card > :not(dialog) { margin: 0 }
+.list small { white-space: normal }
 .grow :is(h3, p) { margin: 0 0 .15rem }
 
 /* Three figures stay on one line on a phone, so that the work below them is in sight. */

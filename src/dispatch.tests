@@ -38,7 +38,7 @@ test "a dispatcher reads the day, releases a drum, ends a route and withdraws a 
       "270 of 1,000 L · 66 min · 1 collected · back by 10:36",
     ]
     expect tab.texts(css(".route time")) == ["10:15"]
-    expect tab.texts(css("td b, .fit")) == ["luigi", "ann, 14 min", "peak", "Fits no route"]
+    expect tab.texts(css("td b, .fit")) == ["luigi", "ann, +14 min", "peak", "Fits no route"]
 
     tab.click("Release 200 L at wong")
     tab.click("Release it")
@@ -48,7 +48,7 @@ test "a dispatcher reads the day, releases a drum, ends a route and withdraws a 
     tab.click("End it")
     tab.click("Withdraw 1500 L at peak")
     tab.click("Withdraw it")
-    expect tab.texts(css("td b, .fit")) == ["wong", "bo, 31 min", "luigi", "bo, 52 min"]
+    expect tab.texts(css("td b, .fit")) == ["wong", "bo, +31 min", "luigi", "bo, +52 min"]
   })
 }
 

@@ -19,7 +19,7 @@ test "a driver sets off, collects, finishes and goes out again with an empty tan
     wait(12m)
     expect tab.is_visible("On the way") and tab.texts(css(".stops time")) == ["09:20", "09:52"]
 
-    tab.click("Collected 600 L at luigi")
+    tab.click("Mark collected: 600 L at luigi")
     tab.click("Yes, it's in the tank")
     expect tab.texts(css(".done h3")) == ["luigi · 600 L"]
     expect tab.texts(css(".stops time")) == ["09:34"]

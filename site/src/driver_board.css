@@ -7,7 +7,7 @@
 
 /* A phone has room for one panel, and the tabs take the place of the headings. */
 @media not (min-width: 52rem) {
-  .panel:not(.chosen), .panel > hgroup > h2 { display: none }
+  .panel:not(.chosen), .panel > hgroup { display: none }
 }
 
 .news { display: flex; align-items: center; gap: 1rem }

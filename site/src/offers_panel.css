@@ -20,4 +20,3 @@
 .terms { grid-column: 2 / -1; overflow-wrap: anywhere }
 .terms .badge { margin-top: .3rem }
 .terms p { margin: 0 }
-.offer > button { margin: 0 }

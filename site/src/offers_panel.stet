@@ -84,7 +84,7 @@ fn rate_text(quote: Quote) -> Text {
   (F64(quote.pickup.liters) / F64(quote.extra_minutes)).to_fixed(1)
 }
 
-fn detour_text(minutes: Int) -> Text {
+pub fn detour_text(minutes: Int) -> Text {
   if minutes < 0 { "−{-minutes} min" } else { "+{minutes} min" }
 }
 

@@ -20,7 +20,7 @@ pub view StopButtons(pickup: Pickup, is_next: Bool, has_set_off: Bool) {
     }
     <button
       class.primary={is_next and has_set_off}
-      aria-label="Collected {@label}"
+      aria-label="Mark collected: {@label}"
       on.click={
         if await dialog.confirm(
           "Have you collected {@label}?",
@@ -31,7 +31,7 @@ pub view StopButtons(pickup: Pickup, is_next: Bool, has_set_off: Bool) {
         }
       }
     >
-      <Icon name={icons.check}/>"Collected"
+      <Icon name={icons.check}/>"Mark collected"
     </button>
     <button
       class="ghost"

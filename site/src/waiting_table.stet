@@ -5,6 +5,7 @@ import widgets/dialog
 import widgets/relative_time { RelativeTime }
 import ../../src/dispatch { WaitingDrum }
 import ../../src/plans { Pickup }
+import ./offers_panel { detour_text }
 
 pub view WaitingTable(drums: List<WaitingDrum>) {
   live columns = [
@@ -46,7 +47,7 @@ view Contact(drum: WaitingDrum) {
 
 view Fit(drum: WaitingDrum) {
   if drum.best_fit is some(fit) {
-    <span class="fit">"{fit.driver}, {fit.extra_minutes} min"</span>
+    <span class="fit">"{fit.driver}, {detour_text(fit.extra_minutes)}"</span>
   } else {
     <span class="fit badge warning">"Fits no route"</span>
   }
