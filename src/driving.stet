@@ -16,6 +16,12 @@ export mutation set_off(user: User, edit db: State, edit tx: Tx, drum_id: Text) 
   db.routes.put(user.id, Route { ..route, set_off_at: route.minute_at(db.town, tx.now) })
 }
 
+// For a press by mistake. The route is planned from where the truck last was again.
+export mutation undo_set_off(user: User, edit db: State) {
+  route = access.own_route(db, user)
+  db.routes.put(user.id, Route { ..route, set_off_at: none })
+}
+
 // This records what has happened, so it isn't refused for being early, late or out of order.
 export mutation collect(user: User, edit db: State, edit tx: Tx, drum_id: Text) {
   route = access.own_route(db, user)

@@ -33,6 +33,21 @@ test "a driver sets off, collects, finishes and goes out again with an empty tan
   })
 }
 
+test "a driver gets no head start once they undo setting off, or drop that stop"
+    with scenarios, test_tabs {
+  play(() => {
+    (_, ann) = (open_town(), driver("ann", from: "08:00"))
+    (near, far) =
+      (post_drum(restaurant("wong", harbor), 50), post_drum(restaurant("luigi", hills), 200))
+    for drum in [copy near, far] { take_offer(ann, drum) }
+    ann.send(Server.driving.set_off(near))
+    wait(15m)
+    tab = ann.open_tab("/")
+    tab.click(each("I haven't left", "Release 50 L at wong"))
+    expect tab.texts(css(".stops time"))[0] == "09:15" and not tab.is_visible("On the way")
+  })
+}
+
 test "a drum is collected once, by its own driver, in any order" with scenarios {
   play(() => {
     (_, luigi, ann) = (open_town(), restaurant("luigi", hills), driver("ann"))

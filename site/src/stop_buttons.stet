@@ -43,7 +43,14 @@ pub view StopButtons(pickup: Pickup, is_next: Bool, has_set_off: Bool) {
     >
       "Release"
     </button>
-    if is_next and has_set_off { <span class="badge success">"On the way"</span> }
+    if is_next and has_set_off {
+      <span class="row">
+        <span class="badge success">"On the way"</span>
+        <button class="link" on.click={await Server.driving.undo_set_off()}>
+          "I haven't left"
+        </button>
+      </span>
+    }
   </div>
 }
 
