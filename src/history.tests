@@ -12,7 +12,7 @@ import ./route { Liters }
 import ./shifts { driver }
 import ./town { Settings }
 
-fn collect_from(owner: TestClient, collector: TestClient, liters: Liters) {
+pub fn collect_from(owner: TestClient, collector: TestClient, liters: Liters) {
   drum = post_drum(owner, liters, until: "23:59")
   take_offer(collector, drum)
   collector.send(Server.driving.collect(drum))
