@@ -96,7 +96,9 @@ fn work_a_morning(owner: TestClient, trucker: TestClient) {
 // This is called for each of two users, on one server. If the test can't make an export work, it
 // prints a line to add here, and a release waits for that.
 fn set_up_users(name: Str) -> Customer {
-  (admin, user, signed_out) = (signed_in("admin"), restaurant(name, harbor), joined("old-{name}"))
+  (admin, owner, signed_out) = (signed_in("admin"), restaurant(name, harbor), joined("old-{name}"))
+  owner.send(Server.account.change_password("a-password", "a-password"))
+  user = signed_in(name)
   trucker = driver("driver-{name}")
   work_a_morning(user, trucker)
   expect signed_out.post("/_calls/sign_out", "").status() == 204
