@@ -26,6 +26,8 @@ pub fn withdraw(edit db: State, edit tx: Tx, drum_id: Str) {
 }
 
 pub fn withdraw_all(edit db: State, edit tx: Tx, restaurant_id: Str) {
+  claim gives_nobody_a_drum(old db, db)
+
   for id in db.drums.all_with_key(it => it.restaurant, restaurant_id).keys() {
     withdraw(edit db, edit tx, id)
   }
@@ -37,6 +39,8 @@ pub fn end_route(
   driver_id: Str,
   why: Str = "A dispatcher ended the route.",
 ) {
+  claim gives_nobody_a_drum(old db, db)
+
   route = db.routes.get(driver_id) else return
   for stop in route.ahead { take_away(edit db, edit tx, driver_id, stop, why) }
   db.routes.remove(driver_id)
@@ -45,4 +49,11 @@ pub fn end_route(
 // A job runs this at each route's `closes_at`, so that a forgotten route can't hold drums for good.
 pub fn end_at_midnight(edit db: State, edit tx: Tx, driver_id: Str) {
   end_route(edit db, edit tx, driver_id, why: "It wasn't collected by midnight.")
+}
+
+// The rules about taking a drum are proved through the loops above by way of this.
+spec fn gives_nobody_a_drum(before: State, after: State) -> Bool {
+  every id: Text {
+    if after.drums.row(id)?.driver_id is some(holder) { before.drums.row(id)?.driver_id == holder }
+  }
 }

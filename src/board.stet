@@ -3,6 +3,7 @@ import calls { Seen }
 import server/backend { Now, Tx, User }
 import ./access
 import ./assignments
+import ./definitions { route_minutes }
 import ./offers
 import ./offers { Obstacle, Offer }
 import ./plans
@@ -35,6 +36,13 @@ export query mine(user: User, db: State, moment: Now) -> Board {
 
 // The offer is worked out afresh. What the driver saw is only compared with it.
 export mutation take_drum(user: User, edit db: State, edit tx: Tx, seen: Seen<Quote>) {
+  // The driver's route grows by exactly the minutes that they were quoted.
+  claim if succeeds {
+    (old db).routes.row(user.id) is some(was)
+      and db.routes.row(user.id) is some(longer)
+      and route_minutes(db.town, longer) == route_minutes(db.town, was) + seen.value.extra_minutes
+  }
+
   route = access.own_route(db, user)
   id = seen.value.pickup.drum_id
   drum = access.waiting_drum(db, user, id)

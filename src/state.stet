@@ -137,14 +137,17 @@ pub State is saved_state.Stored {
       "only its driver or a dispatcher releases a drum before midnight",
       rules.released_only_by_right(before, after, tx),
     )
-    tx.guard_rule(
+    kept_one_taker = tx.keeps_rule(
       "a drum is only taken while it's waiting, by the driver who gets it",
       rules.taken_only_while_waiting(before, after, tx),
     )
-    tx.guard_rule(
+    proved require kept_one_taker
+
+    kept_workable = tx.keeps_rule(
       "a drum is only taken if the route then works",
       rules.taken_only_if_route_works(before, after, tx),
     )
+    proved require kept_workable
 
     only_own_shift = usual_shifts.all_changes(before.usual_shifts, (id, _, _) => id == tx.user_id)
       and routes.all_changes(before.routes, (id, was, now) => {
@@ -157,10 +160,11 @@ pub State is saved_state.Stored {
       "a collection records a drum that its driver had, once",
       rules.collections_are_real(before, after, tx),
     )
-    tx.guard_rule(
+    kept_collections = tx.keeps_rule(
       "a collection is never changed",
       collections.all_old_rows(before.collections, _ => false),
     )
+    proved require kept_collections
   }
 
   // These are true of all that's saved, and a new release tests them before it starts.

@@ -21,8 +21,6 @@ pub view OffersPanel(offered: Board, plan: Plan) {
   if not offered.misfits.is_empty() { <Misfits misfits={offered.misfits}/> }
 }
 
-// Offers are meant to change as the driver watches, so this leaves it to the server to check that
-// the quote is still true.
 view OfferCard(listing: Listing, plan: Plan, is_best: Bool) {
   live quote = listing.quote
   live pickup = @quote.pickup
@@ -44,6 +42,7 @@ view OfferCard(listing: Listing, plan: Plan, is_best: Bool) {
       aria-label="Take {@pickup.liters} L at {@pickup.restaurant}"
       on.click={
         restaurant = @pickup.restaurant
+        // allow(unchecked-edit): offers change as the driver watches, and the server checks this one.
         await Server.board.take_drum(calls.Seen.of(@quote))
         toasts.show("{restaurant} is on your route.", kind: :success)
       }
