@@ -98,9 +98,5 @@ pub proof fn inserting_changes_one_drive(
 
   if at > 0 {
     inserting_changes_one_drive(town, stops[0].district, stops[1..], at - 1, stop)
-    prove identical(
-      (stops[..at] + [stop] + stops[at..])[1..],
-      stops[1..][..at - 1] + [stop] + stops[1..][at - 1..],
-    )
   }
 }

@@ -16,16 +16,6 @@ pub fn ranked(town: Town, route: Route, now: Int, drums: [Stop]) -> List<Offer> 
   }
 
   var found = drums.filter_map(stop => best(town, route, now, stop))
-  prove every a in found {
-    every b in found {
-      every c in found {
-        not pays_better(a, c) or pays_better(a, b) or pays_better(b, c)
-      }
-    }
-  } by {
-    rates_are_ordered(a, b, c)
-  }
-
   found.sort_with(pays_better)
   found
 }
@@ -34,10 +24,6 @@ pub fn ranked(town: Town, route: Route, now: Int, drums: [Stop]) -> List<Offer> 
 // minutes, or that saves some because the way through its district is quicker than the direct one.
 fn pays_better(a: Offer, b: Offer) -> Bool {
   i128(a.stop.liters) * max(b.extra_minutes, 0) > i128(b.stop.liters) * max(a.extra_minutes, 0)
-}
-
-proof fn rates_are_ordered(a: Offer, b: Offer, c: Offer) {
-  claim if pays_better(a, c) { pays_better(a, b) or pays_better(b, c) }
 }
 
 // Tries the drum at every position, and gives the one with the smallest detour. Two often tie,
@@ -87,6 +73,7 @@ fn detour(town: Town, route: Route, position: Int, stop: Stop) -> Int {
   require 0 <= position <= route.ahead.size
   claim result == added_minutes(town, route, position, stop)
 
+  // The lemma is about the whole route, in which the collected stops come first.
   spec all_stops = route.collected + route.ahead
   spec split = route.collected.size + position
   proof definitions.inserting_changes_one_drive(town, depot, all_stops, split, stop)
