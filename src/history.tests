@@ -42,6 +42,9 @@ test "each person sees their own collections, by the depot's months" with scenar
     expect tab.texts(css(".stats dd")) == ["1,200 L", "2"]
     expect tab.texts(css("td"))
       == ["Mar 1, 01:05", "wong", "cy", "300", "Mar 1, 01:00", "luigi", "bo", "900"]
+    tab.type("Search", "wong")
+    wait(1s)
+    expect tab.texts(css(".stats dd")) == ["300 L", "1"]
     tab.click("February 2027")
     expect tab.texts(css("td")) == ["Feb 28, 23:00", "wong", "ann", "40"]
     tab.visit("/dispatch")

@@ -9,7 +9,6 @@ import ./layout { Shell }
 
 view HistoryScreen(month: YearMonth? = none) at "/collected" in Shell {
   live ledger = await Server.history.ledger(month)
-  live records = @ledger.records
 
   <title>"Collected"</title>
   <header>
@@ -27,13 +26,10 @@ view HistoryScreen(month: YearMonth? = none) at "/collected" in Shell {
       }
     </nav>
   </header>
-  <dl class="stats">
-    <div><dt>"Oil"</dt><dd>"{@records.sum(record => record.liters).with_commas()} L"</dd></div>
-    <div><dt>"Drums"</dt><dd>{@records.size.with_commas()}</dd></div>
-  </dl>
-  <Records records={@records}/>
+  <Records records={@ledger.records}/>
 }
 
+// The totals follow the search and the filters.
 view Records(records: List<Record>) {
   live columns = [
     column("date", "When"),
@@ -42,7 +38,12 @@ view Records(records: List<Record>) {
     column("liters", "Liters"),
   ]
   live table = data_table.table(records, record => record.id, @columns)
+  live matching = @table.matching_rows()
 
+  <dl class="stats">
+    <div><dt>"Oil"</dt><dd>"{@matching.sum(record => record.liters).with_commas()} L"</dd></div>
+    <div><dt>"Drums"</dt><dd>{@matching.size.with_commas()}</dd></div>
+  </dl>
   <DataTable table={@table} label="Collections" empty="Nothing was collected in this month.">
     view cell(record, field) {
       match field {
