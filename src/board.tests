@@ -207,3 +207,33 @@ test "the day's bar draws each drive, wait and loading to scale" with scenarios,
     }
   })
 }
+
+test "a driver who falls behind is warned, and can work later" with scenarios, test_tabs {
+  play(() => {
+    (_, luigi) = (open_town(), restaurant("luigi", harbor))
+    ann = driver("ann", from: "08:00", until: "10:00")
+    take_offer(ann, post_drum(luigi, 200))
+    _ = post_drum(luigi, 50)
+    wait(20m)
+    change_shift(ann, 1000, "08:00", "10:05")
+    tab = ann.open_tab("/")
+    expect tab.is_visible("7 min late") and tab.has_text(css(".alert"), "now ends after 10:05")
+    expect tab.count(css(".offer")) == 0
+
+    tab.click("Change tank or hours")
+    tab.type("Finish by", "10:26")
+    tab.click("Save")
+    tab.click("Take 50 L at luigi")
+    expect tab.is_visible("0 min to spare") and tab.count(css(".alert")) == 0
+  })
+}
+
+test "a stop is flagged once its loading would end after the door closes" with scenarios {
+  play(() => {
+    (_, ann) = (open_town(), driver("ann", from: "08:00"))
+    take_offer(ann, post_drum(restaurant("luigi", harbor), 200, until: "09:30"))
+    expect not plan_of(ann).ahead[0].is_late
+    wait(1m)
+    expect plan_of(ann).ahead[0].is_late
+  })
+}

@@ -150,6 +150,8 @@ pub fn Route.works(self, town: Town, moment: Moment) -> Bool {
 
 // Nothing can go before the stop that the truck has already set off for.
 pub fn Route.first_open_position(self) -> Int {
+  claim 0 <= result <= 1 and (result == 1) == (@set_off_at is not none)
+
   if @set_off_at is none { 0 } else { 1 }
 }
 

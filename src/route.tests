@@ -73,3 +73,9 @@ test "once a truck has set off, its arrival stays put until it's overdue" {
   expect route.timetable(sample_town(), at("09:25")).visits[0].arrives == at("09:40")
   expect route.timetable(sample_town(), at("09:55")).visits[0].arrives == at("09:55")
 }
+
+test "yesterday's route has no time left, even if it hasn't been closed yet" {
+  route = route_with([stop_at(market, 50)])
+  expect route.works(sample_town(), Moment.epoch() + 9h)
+  expect not route.works(sample_town(), Moment.epoch() + 24h + 9h)
+}

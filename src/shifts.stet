@@ -42,7 +42,7 @@ export mutation update(user: User, edit db: State, edit tx: Tx, change: Edit<Shi
   }
 
   if route.works(db.town, tx.now) and not changed.works(db.town, tx.now) {
-    fail calls.invalid("Your route doesn't fit in those hours. Release a drum first.")
+    fail calls.invalid("Your route doesn't fit in those hours. Release a drum, or finish it.")
   }
 
   db.routes.put(user.id, changed)
