@@ -2,9 +2,9 @@
 
 ## Open questions about the spec
 - **Is waiting part of a route's minutes?** Here it isn't. A route's minutes are its driving and its loading, from the depot back to the depot. If waiting counted, one late door would make every other drum look free. Waiting does count toward every deadline, and an offer says how long the wait at its door would be.
-- **How long does a stop take?** The spec doesn't say. The dispatcher sets one loading time, which starts at 10 minutes and may be 0. Loading has to begin and end while the door is open.
-- **What if a travel time changes after a drum is taken?** The change is saved, since the roads are what they are. A route that no longer works keeps its drums, and its driver and the dispatcher are warned.
-- **May hours run past midnight?** Here they can't, for a door or for a driver.
+- **How long does a stop take?** The spec doesn't say. The dispatcher sets one loading time, which starts at 10 minutes and may be 0. Loading has to begin and end while the door is open. Each drum is a stop of its own, so a second drum at one restaurant costs its district's drive between stops too.
+- **What if a travel time changes after a drum is taken?** The change is saved, since the roads are what they are. A route that no longer works keeps its drums, and its driver and the dispatcher are warned. The same goes for a driver who falls behind, or who releases a stop that was on a shortcut.
+- **May hours run past midnight?** Here they can't, for a door or for a driver. They're read off the depot's clock, so on a night when the clocks change, a plan that spans the change is an hour out.
 
 ## Rules that must always hold
 
@@ -26,3 +26,17 @@
 - When two drivers take the same drum, only one gets it, and the other is told.
 - A drum that's taken is on its driver's route, just as it was posted, and on nobody else's.
 - A collection is recorded once, and never changed.
+
+## Other rules that a user would notice
+- The rest of a route is planned from now, and from the last collection or the depot. Once the driver presses Set off, their next stop is fixed, and the time since then counts toward the drive. They lose that credit if they undo it, or if that stop leaves the route.
+- Of two positions with the same detour, the one that gets the driver back sooner is offered.
+- Travel times are used as they're entered, so a detour can be zero or less. Such drums are listed first, as Free. Drums with the same rate are listed oldest first.
+- A driver also sees the drums that don't fit, each with a reason.
+- A driver may collect their stops in any order, early or late.
+- A driver can't shrink their tank below what they've taken, or change their hours so that a working route stops working.
+- A driver who has finished a route can start another that day, with an empty tank.
+- At the depot's midnight, every route ends, and its uncollected drums go back on the board. A door's hours hold every day until its drum is collected.
+- A drum that's taken can't be edited, but can be withdrawn. A driver is told whenever a stop leaves their route and it wasn't their doing.
+- Disabling someone, or changing their role, ends their route and withdraws their drums.
+- A restaurant can have 20 drums on the board, and can't change district while it has any.
+- A district can't be removed while a restaurant is in it, or a route that's still open has been through it. The time zone can't be changed while any route is open.
