@@ -196,6 +196,8 @@ test "the day's bar draws each drive, wait and loading to scale" with scenarios,
     (_, ann) = (open_town(), driver("ann", until: "11:40"))
     take_offer(ann, post_drum(restaurant("luigi", harbor), 200, from: "10:35"))
     tab = ann.open_tab("/")
+    expect tab.texts(css(".ticks small")) == ["10:00", "11:00"]
+    expect tab.attribute(css(".ticks small", text: "11:00"), "style") == "left: 60%;"
     expect tab.count(css(".track .driving")) == 2
     for (part, left, width) in [
       (".past + .driving", 0, 20),

@@ -5,6 +5,7 @@ import ./board { take_offer }
 import ./districts { harbor, hills, market, open_town }
 import ./driving
 import ./drums { post_drum }
+import ./history { collect_from }
 import ./main { play }
 import ./news
 import ./restaurants { restaurant }
@@ -63,5 +64,18 @@ test "a dispatcher's old screen can't undo what a driver has done since" with sc
     expect admin.send(ending) fails e and e.code == "changed_elsewhere"
     expect admin.send(Server.dispatch.withdraw(drum)) fails e and e.message.contains("just taken")
     expect plan_of(bo).liters == 200
+  })
+}
+
+test "the driver, the restaurant and the dispatcher are all given the time that loading begins"
+    with scenarios, test_tabs {
+  play(() => {
+    (admin, luigi, ann) = (open_town(), restaurant("luigi", harbor), driver("ann"))
+    collect_from(luigi, ann, 70)
+    take_offer(ann, post_drum(luigi, 200, from: "13:00"))
+    expect ann.open_tab("/").texts(css(".stops .marker, .stops time")).filter(it => it != "")
+      == ["2", "13:00", "13:32"]
+    expect luigi.open_tab("/").is_visible("ann is coming at about 13:00")
+    expect admin.open_tab("/").texts(css(".route time")) == ["13:00"]
   })
 }
