@@ -4,7 +4,8 @@
 - **Is waiting part of a route's minutes?** Here it isn't. A route's minutes are its driving and its loading, from the depot back to the depot. If waiting counted, one late door would make every other drum look free. Waiting does count toward every deadline, and an offer says how long the wait at its door would be.
 - **How long does a stop take?** The spec doesn't say. The dispatcher sets one loading time, which starts at 10 minutes and may be 0. Loading has to begin and end while the door is open. Each drum is a stop of its own, so a second drum at one restaurant costs its district's drive between stops too.
 - **What if a travel time changes after a drum is taken?** The change is saved, since the roads are what they are. A route that no longer works keeps its drums, and its driver and the dispatcher are warned. The same goes for a driver who falls behind, or who releases a stop that was on a shortcut.
-- **May hours run past midnight?** Here they can't, for a door or for a driver. They're read off the depot's clock, so on a night when the clocks change, a plan that spans the change is an hour out.
+- **May hours run past midnight?** Here they can't, for a door or for a driver.
+- **What do hours mean on a night when the clocks change?** Here they begin and end when the depot's clock first reaches that time, or jumps past it. Drives take their real minutes, so a skipped hour is no time to drive in, and a repeated one is.
 
 ## Rules that must always hold
 

@@ -22,7 +22,7 @@ pub data Board { listings: List<Listing> = [], misfits: List<Misfit> = [] }
 
 export query mine(user: User, db: State, moment: Now) -> Board {
   route = access.route_if_any(db, user) else return Board {}
-  now = route.minute_at(db.town, moment)
+  now = route.minute_at(moment)
   waiting = access.waiting_drums(db, user).map(((id, drum)) => drum.stop(id))
   ranked = offers.ranked(db.town, route, now, waiting)
   offered = Set.of(ranked.map(offer => offer.stop.drum_id))
@@ -46,7 +46,7 @@ export mutation take_drum(user: User, edit db: State, edit tx: Tx, seen: Seen<Qu
   route = access.own_route(db, user)
   id = seen.value.pickup.drum_id
   drum = access.waiting_drum(db, user, id)
-  (stop, now) = (drum.stop(id), route.minute_at(db.town, tx.now))
+  (stop, now) = (drum.stop(id), route.minute_at(tx.now))
   offer = offers.best(db.town, route, now, stop)
     else fail calls.invalid("That drum no longer fits. {misfit(db, route, now, stop).reason}")
   seen.check_unchanged(

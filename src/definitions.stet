@@ -1,5 +1,6 @@
 // What the spec's words mean, written for the prover. None of this runs. The claims in route.stet
 // and offers.stet hold the code to it, so don't merge the two.
+import ../share/clock { DayClock }
 import ./route { Route, Stop }
 import ./town { depot, DistrictId, Town }
 
@@ -31,10 +32,11 @@ pub spec fn is_workable(town: Town, route: Route, ahead: [Stop], now: Int) -> Bo
   (route.collected + ahead).sum(stop => stop.liters) <= route.shift.tank
     and is_on_time(
       town,
+      route.clock,
       last_district(route),
       leaves_at(town, route, ahead, now),
       ahead,
-      route.shift.hours.end(),
+      route.shift.hours.end(route.clock),
     )
 }
 
@@ -42,15 +44,17 @@ pub spec fn is_workable(town: Town, route: Route, ahead: [Stop], now: Int) -> Bo
 // open, and then be back by `deadline`.
 pub spec fn is_on_time(
   town: Town,
+  clock: DayClock,
   from: DistrictId,
   minute: Int,
   stops: [Stop],
   deadline: Int,
 ) -> Bool {
   next = stops.first() else return minute + drive(town, from, depot) <= deadline
-  begins = max(minute + drive(town, from, next.district), next.door.start())
+  begins = max(minute + drive(town, from, next.district), next.door.start(clock))
   ends = begins + town.settings.loading_minutes
-  ends <= next.door.end() and is_on_time(town, next.district, ends, stops[1..], deadline)
+  ends <= next.door.end(clock)
+    and is_on_time(town, clock, next.district, ends, stops[1..], deadline)
 }
 
 pub spec fn last_district(route: Route) -> DistrictId {
@@ -70,7 +74,7 @@ pub spec fn leaves_at(town: Town, route: Route, ahead: [Stop], now: Int) -> Int 
     0
   }
 
-  max(now - head_start, route.shift.hours.start())
+  max(now - head_start, route.shift.hours.start(route.clock))
 }
 
 // The code panics if a time is missing, so no claim rests on the 0.

@@ -32,7 +32,7 @@ export query overview(staff: Staff, db: State, now: Now) -> Overview {
   (user, local) = (User.of_staff(staff), db.town.time_at(now))
   trucks = db.routes.all()
     .to_list()
-    .map(((driver_id, route)) => Truck { driver_id, route, minute: route.minute_at(db.town, now) })
+    .map(((driver_id, route)) => Truck { driver_id, route, minute: route.minute_at(now) })
 
   Overview {
     now: local,

@@ -13,7 +13,7 @@ export mutation set_off(user: User, edit db: State, edit tx: Tx, drum_id: Text) 
   }
 
   if route.set_off_at is not none { return }
-  db.routes.put(user.id, Route { ..route, set_off_at: route.minute_at(db.town, tx.now) })
+  db.routes.put(user.id, Route { ..route, set_off_at: route.minute_at(tx.now) })
 }
 
 // For a press by mistake. The route is planned from where the truck last was again.

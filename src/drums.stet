@@ -16,8 +16,8 @@ pub data Posting { liters: Liters, door: Hours }
 // `driver` is the name of whoever has taken it.
 pub data OwnDrum { key id: Text, posting: Posting, posted_at: Moment, driver: Text? }
 
-// When loading should begin. This moves with the clock, so it isn't part of what a restaurant has
-// to have seen before it withdraws a drum.
+// What the depot's clock should show when loading begins. This moves as time passes, so it isn't
+// part of what a restaurant has to have seen before it withdraws a drum.
 pub data Arrival { minute: Int, is_on_the_way: Bool, is_late: Bool }
 
 pub data TrackedDrum { drum: OwnDrum, arrival: Arrival? }
@@ -85,10 +85,10 @@ fn shown(db: State, id: Str, drum: Drum) -> OwnDrum {
 fn arrival(db: State, id: Str, drum: Drum, now: Moment) -> Arrival? {
   route = try db.routes.get(try drum.driver_id)
   index = try route.ahead.find_where(stop => stop.drum_id == id)
-  visit = route.timetable(db.town, route.minute_at(db.town, now)).visits[index]
+  visit = route.timetable(db.town, route.minute_at(now)).visits[index]
   Arrival {
-    minute: visit.begins,
+    minute: route.clock.shows(visit.begins),
     is_on_the_way: index == 0 and route.set_off_at is not none,
-    is_late: visit.leaves > drum.door.end(),
+    is_late: visit.leaves > drum.door.end(route.clock),
   }
 }

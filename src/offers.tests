@@ -75,7 +75,7 @@ fn drive_it(roads: Town, stops: [Stop]) -> Int? {
   var clock = at("08:00"), waited = 0, tank = 0, place = 0
   for stop in stops {
     clock += try roads.travel_times.get((place, stop.district))
-    while clock < stop.door.start() {
+    while clock < stop.door.from.ms_since_midnight() / 60_000 {
       clock += 1
       waited += 1
     }
@@ -83,7 +83,7 @@ fn drive_it(roads: Town, stops: [Stop]) -> Int? {
     clock += roads.settings.loading_minutes
     tank += stop.liters
     place = stop.district
-    if clock > stop.door.end() or tank > 1000 { return none }
+    if clock > stop.door.until.ms_since_midnight() / 60_000 or tank > 1000 { return none }
   }
 
   clock += try roads.travel_times.get((place, 0))

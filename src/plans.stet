@@ -1,6 +1,6 @@
 // A route as its driver or a dispatcher is shown it, with names and times.
 import server/backend { User }
-import ../share/clock { Hours }
+import ../share/clock { DayClock, Hours }
 import ./access
 import ./account
 import ./route { Route, Shift, Stop, Visit }
@@ -17,10 +17,12 @@ pub data PlannedStop {
   is_late: Bool,
 }
 
+// Its times are minutes of the route's day, so show them with `clock.text_at`.
 pub data Plan {
   key driver_id: Text,
   driver: Text,
   shift: Shift,
+  clock: DayClock,
   minutes: Int,
   liters: Int,
   now: Int,
@@ -44,7 +46,7 @@ pub fn pickup(db: State, stop: Stop) -> Pickup {
 }
 
 pub fn describe(db: State, user: User, driver_id: Str, route: Route, moment: Moment) -> Plan {
-  now = route.minute_at(db.town, moment)
+  now = route.minute_at(moment)
   timetable = route.timetable(db.town, now)
   var ahead = List<PlannedStop>(), left = timetable.leaves
   for i, stop in route.ahead {
@@ -54,7 +56,7 @@ pub fn describe(db: State, user: User, driver_id: Str, route: Route, moment: Mom
       entrance: access.entrance(db, user, stop.restaurant_id),
       drive_minutes: visit.arrives - left,
       visit,
-      is_late: visit.leaves > stop.door.end(),
+      is_late: visit.leaves > stop.door.end(route.clock),
     })
 
     left = visit.leaves
@@ -64,6 +66,7 @@ pub fn describe(db: State, user: User, driver_id: Str, route: Route, moment: Mom
     driver_id,
     driver: account.name_of(db, driver_id),
     shift: route.shift,
+    clock: route.clock,
     minutes: route.minutes(db.town),
     liters: route.liters(),
     now,
@@ -73,6 +76,6 @@ pub fn describe(db: State, user: User, driver_id: Str, route: Route, moment: Mom
     ahead,
     drive_home: timetable.back_at - left,
     back_at: timetable.back_at,
-    ends_late: timetable.back_at > route.shift.hours.end(),
+    ends_late: timetable.back_at > route.shift.hours.end(route.clock),
   }
 }

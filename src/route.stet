@@ -2,7 +2,7 @@
 // Each `now` is a minute of the route's own day.
 import json { Json }
 import time { Date }
-import ../share/clock { Hours, minutes_in_day }
+import ../share/clock { DayClock, Hours, minutes_in_day }
 import ./definitions
 import ./town { depot, DistrictId, Town }
 
@@ -23,12 +23,17 @@ pub data Stop {
 pub data Route {
   date: Date,
   closes_at: Moment,  // the midnight that ends that date
+  clock: DayClock = DayClock {},
   shift: Shift,
   collected: List<Stop> = [],
   ahead: List<Stop> = [],
 
   // The minute at which the driver left for the first stop ahead, if they've said that they have.
   set_off_at: Int? = none,
+}
+
+pub fn Route.empty(town: Town, date: Date, shift: Shift) -> Route {
+  Route { date, closes_at: town.end_of(date), clock: town.clock_on(date), shift }
 }
 
 // ## Liters and minutes
@@ -67,9 +72,8 @@ pub data Visit { arrives: Int, begins: Int, leaves: Int }
 pub data Timetable { leaves: Int, visits: List<Visit>, back_at: Int }
 
 // On a later day this is past the end of all hours, so yesterday's route has no time left.
-pub fn Route.minute_at(self, town: Town, moment: Moment) -> Int {
-  local = town.time_at(moment)
-  (local.date.day_number() - @date.day_number()) * minutes_in_day + local.minute
+pub fn Route.minute_at(self, moment: Moment) -> Int {
+  minutes_in_day - @clock.jump + (moment - @closes_at).round_down(1m) / 1m
 }
 
 // Where the truck was last known to be.
@@ -87,12 +91,12 @@ pub fn Route.departure(self, town: Town, now: Int) -> Departure {
     now
   }
 
-  Departure { district, minute: max(earliest, @shift.hours.start()) }
+  Departure { district, minute: max(earliest, @shift.hours.start(@clock)) }
 }
 
-fn visit(town: Town, from: Departure, stop: Stop) -> Visit {
+fn Route.visit(self, town: Town, from: Departure, stop: Stop) -> Visit {
   arrives = from.minute + town.drive(from.district, stop.district)
-  begins = max(arrives, stop.door.start())
+  begins = max(arrives, stop.door.start(@clock))
   Visit { arrives, begins, leaves: begins + town.settings.loading_minutes }
 }
 
@@ -105,7 +109,7 @@ pub fn Route.timetable(self, town: Town, now: Int) -> Timetable {
   start = @departure(town, now)
   var from = start, visits = List<Visit>()
   for stop in @ahead {
-    next = visit(town, from, stop)
+    next = @visit(town, from, stop)
     visits.push(next)
     from = Departure { district: stop.district, minute: next.leaves }
   }
@@ -129,11 +133,11 @@ pub fn Route.problem(self, town: Town, now: Int) -> Problem? {
   if @liters() > @shift.tank { return :overfills }
   var from = @departure(town, now)
   for index, stop in @ahead {
-    from = Departure { district: stop.district, minute: visit(town, from, stop).leaves }
-    if from.minute > stop.door.end() { return :misses_door(index) }
+    from = Departure { district: stop.district, minute: @visit(town, from, stop).leaves }
+    if from.minute > stop.door.end(@clock) { return :misses_door(index) }
   }
 
-  if from.minute + town.drive(from.district, depot) > @shift.hours.end() {
+  if from.minute + town.drive(from.district, depot) > @shift.hours.end(@clock) {
     :ends_late
   } else {
     none
@@ -141,9 +145,9 @@ pub fn Route.problem(self, town: Town, now: Int) -> Problem? {
 }
 
 pub fn Route.works(self, town: Town, moment: Moment) -> Bool {
-  claim result == definitions.is_workable(town, self, @ahead, @minute_at(town, moment))
+  claim result == definitions.is_workable(town, self, @ahead, @minute_at(moment))
 
-  @problem(town, @minute_at(town, moment)) is none
+  @problem(town, @minute_at(moment)) is none
 }
 
 // ## Changing it

@@ -24,11 +24,12 @@ export mutation start(user: User, edit db: State, edit tx: Tx, shift: Shift) {
   }
 
   now = db.town.time_at(tx.now)
-  if shift.hours.end() <= now.minute {
+  route = Route.empty(db.town, now.date, shift)
+  if shift.hours.end(route.clock) <= route.minute_at(tx.now) {
     fail calls.invalid("Those hours are over. It's {clock_text(now.minute)} at the depot.")
   }
 
-  db.routes.insert(user.id, Route { date: now.date, closes_at: db.town.end_of(now.date), shift })
+  db.routes.insert(user.id, route)
   db.usual_shifts.put(user.id, shift)
 }
 

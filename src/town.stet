@@ -3,6 +3,7 @@ import time { Date }
 import tzdata
 import zone { Zone }
 import ../share/clock
+import ../share/clock { DayClock, minutes_in_day }
 
 pub type DistrictId = Int
 
@@ -55,6 +56,16 @@ pub fn Town.time_at(self, moment: Moment) -> DepotTime {
 
 pub fn Town.end_of(self, date: Date) -> Moment {
   @zone().start_of_day(date.plus_days(1) else panic("the calendar has run out"))
+}
+
+pub fn Town.clock_on(self, date: Date) -> DayClock {
+  began = @zone().start_of_day(date)
+  jump = minutes_in_day - (@end_of(date) - began) / 1m
+  if jump == 0 { return DayClock {} }
+
+  // Some clocks skip midnight, and so change just as the day begins.
+  change = @zone().next_change(began - 1us) else panic("a day of another length has a change")
+  DayClock { changes_at: (change - began) / 1m, jump }
 }
 
 fn Town.zone(self) -> Zone {

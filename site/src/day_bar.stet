@@ -1,5 +1,4 @@
 // A driver's working day drawn as a bar, which shows where the free time is.
-import ../../share/clock { clock_text }
 import ../../src/plans { Plan }
 
 type Activity = driving | waiting | loading
@@ -7,8 +6,10 @@ type Activity = driving | waiting | loading
 data Span { activity: Activity, from: Int, until: Int }
 
 pub view DayBar(plan: Plan) {
-  live start = plan.shift.hours.start()
-  live end = max(plan.shift.hours.end(), plan.back_at)
+  live start = plan.shift.hours.start(plan.clock)
+
+  // Hours that the clocks skip have no length, and the bar needs some.
+  live end = max(max(plan.shift.hours.end(plan.clock), plan.back_at), @start + 1)
   live step = 60 * max(1, (@end - @start).ceil_div(6 * 60))
 
   fn share(minutes: Int) -> F64 { F64(minutes * 100) / F64(@end - @start) }
@@ -16,7 +17,7 @@ pub view DayBar(plan: Plan) {
   <div
     class="day"
     role="img"
-    aria-label="Works {plan.shift.hours.label()}, back by {clock_text(plan.back_at)}"
+    aria-label="Works {plan.shift.hours.label()}, back by {plan.clock.text_at(plan.back_at)}"
   >
     <div class="track">
       <span class="past" style.width="{share(plan.now.clamp(@start, @end) - @start)}%"></span>
@@ -27,11 +28,13 @@ pub view DayBar(plan: Plan) {
           style.width="{share(span.until - span.from)}%"
         ></span>
       }
-      <span class="overtime" style.width="{share(@end - plan.shift.hours.end())}%"></span>
+      <span class="overtime" style.width="{share(@end - plan.shift.hours.end(plan.clock))}%"></span>
     </div>
     <div class="ticks">
       for tick in @start.ceil_div(@step)..@end.ceil_div(@step) {
-        <small style.left="{share(tick * @step - @start)}%">{clock_text(tick * @step)}</small>
+        <small style.left="{share(tick * @step - @start)}%">
+          {plan.clock.text_at(tick * @step)}
+        </small>
       }
     </div>
   </div>

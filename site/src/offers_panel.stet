@@ -1,7 +1,6 @@
 // The drums that fit a driver's route, best first, and then those that don't.
 import calls
 import widgets/toasts
-import ../../share/clock { clock_text }
 import ../../src/board { Board, Listing, Misfit, Quote }
 import ../../src/plans { Plan }
 
@@ -52,7 +51,7 @@ view OfferCard(listing: Listing, plan: Plan, is_best: Bool) {
     <div class="terms muted">
       <p>"{@pickup.district} · door open {@pickup.door.label()}"</p>
       <p class="slot">
-        "{place_text(plan, @quote.position)}, at {clock_text(listing.visit.begins)} · back by {clock_text(listing.back_at)}"
+        "{place_text(plan, @quote.position)}, at {plan.clock.text_at(listing.visit.begins)} · back by {plan.clock.text_at(listing.back_at)}"
       </p>
       if @wait > 0 {
         <span class="badge warning">"{@wait} min wait for the door"</span>

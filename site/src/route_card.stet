@@ -2,7 +2,6 @@
 import avatar { Avatar }
 import calls
 import widgets/dialog
-import ../../share/clock { clock_text }
 import ../../src/dispatch
 import ../../src/plans { Plan, PlannedStop }
 import ./day_bar { DayBar }
@@ -15,7 +14,7 @@ pub view RouteCard(plan: Plan) {
       <div class="grow">
         <h3>{plan.driver}</h3>
         <p class="muted">
-          "{plan.liters.with_commas()} of {plan.shift.tank.with_commas()} L · {plan.minutes} min · {plan.collected.size} collected · back by {clock_text(plan.back_at)}"
+          "{plan.liters.with_commas()} of {plan.shift.tank.with_commas()} L · {plan.minutes} min · {plan.collected.size} collected · back by {plan.clock.text_at(plan.back_at)}"
         </p>
       </div>
       <EndButton plan={plan}/>
@@ -35,7 +34,7 @@ view StopLine(plan: Plan, stop: PlannedStop) {
   live label = "{@pickup.liters} L at {@pickup.restaurant}"
 
   <li>
-    <time class="number" class.danger={stop.is_late}>{clock_text(stop.visit.begins)}</time>
+    <time class="number" class.danger={stop.is_late}>{plan.clock.text_at(stop.visit.begins)}</time>
     <div class="grow">
       "{@pickup.restaurant} · {@pickup.liters.with_commas()} L"
       <small>

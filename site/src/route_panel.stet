@@ -1,6 +1,5 @@
 // A driver's stops in order, from the depot back to the depot.
 import icons { Icon }
-import ../../share/clock { clock_text }
 import ../../src/plans { Plan, PlannedStop }
 import ../../src/state { Entrance }
 import ./stop_buttons { FinishButton, StopButtons }
@@ -18,7 +17,7 @@ pub view RoutePanel(plan: Plan) {
       <span class="marker depot"><Icon name={icons.warehouse}/></span>
       <div class="grow"><h3>"Leave the depot"</h3></div>
       if plan.collected.is_empty() and not plan.has_set_off {
-        <time>{clock_text(plan.leaves)}</time>
+        <time>{plan.clock.text_at(plan.leaves)}</time>
       }
     </li>
     for pickup in plan.collected {
@@ -38,7 +37,7 @@ pub view RoutePanel(plan: Plan) {
         <p class="muted leg">"{plan.drive_home} min drive"</p>
         if plan.ahead.is_empty() { <FinishButton/> }
       </div>
-      <time class.danger={plan.ends_late}>{clock_text(plan.back_at)}</time>
+      <time class.danger={plan.ends_late}>{plan.clock.text_at(plan.back_at)}</time>
     </li>
   </ol>
 }
@@ -58,7 +57,7 @@ view StopRow(plan: Plan, index: Int, stop: PlannedStop) {
       if stop.entrance is some(entrance) { <Directions entrance={entrance}/> }
       <StopButtons pickup={@pickup} is_next={index == 0} has_set_off={plan.has_set_off}/>
     </div>
-    <time class.danger={stop.is_late}>{clock_text(stop.visit.begins)}</time>
+    <time class.danger={stop.is_late}>{plan.clock.text_at(stop.visit.begins)}</time>
   </li>
 }
 

@@ -1,10 +1,9 @@
 // A route at a glance, for its driver or a dispatcher.
 import locale
-import ../../share/clock { clock_text }
 import ../../src/plans { Plan }
 
 pub view RouteFigures(plan: Plan) {
-  live spare = plan.shift.hours.end() - plan.back_at
+  live spare = plan.shift.hours.end(plan.clock) - plan.back_at
 
   <dl class="stats">
     <div>
@@ -19,7 +18,7 @@ pub view RouteFigures(plan: Plan) {
     </div>
     <div>
       <dt>"Back by"</dt>
-      <dd>{clock_text(plan.back_at)}</dd>
+      <dd>{plan.clock.text_at(plan.back_at)}</dd>
       <dd class.danger={plan.ends_late}>
         if plan.ends_late { "{-@spare} min late" } else { "{@spare} min to spare" }
       </dd>
@@ -37,7 +36,7 @@ pub view RouteWarning(plan: Plan) {
     </p>
   } else if plan.ends_late and not plan.ahead.is_empty() {
     <p class="alert warning" role="status">
-      "This route now ends after {clock_text(plan.shift.hours.end())}. It needs longer hours or fewer drums."
+      "This route now ends after {plan.clock.text_at(plan.shift.hours.end(plan.clock))}. It needs longer hours or fewer drums."
     </p>
   }
 }
