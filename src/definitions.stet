@@ -1,5 +1,6 @@
 // What the spec's words mean, written for the prover. None of this runs. The claims in route.stet
 // and offers.stet hold the code to it, so don't merge the two.
+import time { TimeOfDay }
 import ../share/clock { DayClock }
 import ./route { Route, Stop }
 import ./town { depot, DistrictId, Town }
@@ -36,7 +37,7 @@ pub spec fn is_workable(town: Town, route: Route, ahead: [Stop], now: Int) -> Bo
       last_district(route),
       leaves_at(town, route, ahead, now),
       ahead,
-      route.shift.hours.end(route.clock),
+      first_reaches(route.clock, route.shift.hours.until),
     )
 }
 
@@ -51,9 +52,9 @@ pub spec fn is_on_time(
   deadline: Int,
 ) -> Bool {
   next = stops.first() else return minute + drive(town, from, depot) <= deadline
-  begins = max(minute + drive(town, from, next.district), next.door.start(clock))
+  begins = max(minute + drive(town, from, next.district), first_reaches(clock, next.door.from))
   ends = begins + town.settings.loading_minutes
-  ends <= next.door.end(clock)
+  ends <= first_reaches(clock, next.door.until)
     and is_on_time(town, clock, next.district, ends, stops[1..], deadline)
 }
 
@@ -74,7 +75,27 @@ pub spec fn leaves_at(town: Town, route: Route, ahead: [Stop], now: Int) -> Int 
     0
   }
 
-  max(now - head_start, route.shift.hours.start(route.clock))
+  max(now - head_start, first_reaches(route.clock, route.shift.hours.from))
+}
+
+// The minute of the day at which hours that name this time begin or end.
+pub spec fn first_reaches(clock: DayClock, of_day: TimeOfDay) -> Int {
+  claim has_reached(clock, result, of_day)
+  claim every earlier in 0..result { not has_reached(clock, earlier, of_day) }
+
+  named = of_day.ms_since_midnight() / 60_000
+  if named < clock.changes_at { named } else { named - min(clock.jump, named - clock.changes_at) }
+}
+
+spec fn has_reached(clock: DayClock, minute: Int, of_day: TimeOfDay) -> Bool {
+  shown = minute + if minute >= clock.changes_at { clock.jump } else { 0 }
+  of_day.ms_since_midnight() < (shown + 1) * 60_000
+}
+
+// How many whole minutes of the route's day have passed.
+pub spec fn minutes_passed(route: Route, moment: Moment) -> Int {
+  began = route.closes_at.micros() - (24 * 60 - route.clock.jump) * 60_000_000
+  (moment.micros() - began).floor_div(60_000_000)
 }
 
 // The code panics if a time is missing, so no claim rests on the 0.

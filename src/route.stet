@@ -73,7 +73,9 @@ pub data Timetable { leaves: Int, visits: List<Visit>, back_at: Int }
 
 // On a later day this is past the end of all hours, so yesterday's route has no time left.
 pub fn Route.minute_at(self, moment: Moment) -> Int {
-  minutes_in_day - @clock.jump + (moment - @closes_at).round_down(1m) / 1m
+  claim result == definitions.minutes_passed(self, moment)
+
+  minutes_in_day - @clock.jump + (moment - @closes_at).micros().floor_div(1m.micros())
 }
 
 // Where the truck was last known to be.
@@ -145,7 +147,8 @@ pub fn Route.problem(self, town: Town, now: Int) -> Problem? {
 }
 
 pub fn Route.works(self, town: Town, moment: Moment) -> Bool {
-  claim result == definitions.is_workable(town, self, @ahead, @minute_at(moment))
+  claim result
+    == definitions.is_workable(town, self, @ahead, definitions.minutes_passed(self, moment))
 
   @problem(town, @minute_at(moment)) is none
 }
