@@ -3,9 +3,13 @@
 import server/saved_state { Tx }
 import ./route { Stop }
 import ./state { State }
+import ./valid_state { is_valid }
 
 // Takes a stop off the driver's route, so that its drum is waiting again.
 pub fn put_back(edit db: State, driver_id: Str, stop: Stop) {
+  spec holder = (old db).drums.row(stop.drum_id)?.driver_id
+  claim if is_valid(old db) and (holder is none or holder == driver_id) { is_valid(db) }
+
   _ = db.routes.update(driver_id, route => { route = route.without(stop.drum_id) })
   _ = db.drums.update(stop.drum_id, drum => { drum.driver_id = none })
 }
@@ -18,6 +22,8 @@ pub fn take_away(edit db: State, edit tx: Tx, driver_id: Str, stop: Stop, why: S
 }
 
 pub fn withdraw(edit db: State, edit tx: Tx, drum_id: Str) {
+  claim if is_valid(old db) { is_valid(db) }
+
   if db.drums.get(drum_id) is some(drum) and drum.driver_id is some(driver_id) {
     take_away(edit db, edit tx, driver_id, drum.stop(drum_id), "It was withdrawn.")
   }
@@ -27,8 +33,11 @@ pub fn withdraw(edit db: State, edit tx: Tx, drum_id: Str) {
 
 pub fn withdraw_all(edit db: State, edit tx: Tx, restaurant_id: Str) {
   claim gives_nobody_a_drum(old db, db)
+  claim if is_valid(old db) { is_valid(db) }
 
   for id in db.drums.all_with_key(it => it.restaurant, restaurant_id).keys() {
+    invariant if is_valid(old db) { is_valid(db) }
+
     withdraw(edit db, edit tx, id)
   }
 }
@@ -40,9 +49,17 @@ pub fn end_route(
   why: Str = "A dispatcher ended the route.",
 ) {
   claim gives_nobody_a_drum(old db, db)
+  claim if is_valid(old db) { is_valid(db) }
 
   route = db.routes.get(driver_id) else return
-  for stop in route.ahead { take_away(edit db, edit tx, driver_id, stop, why) }
+  for done, stop in route.ahead {
+    invariant gives_nobody_a_drum(old db, db)
+    invariant if is_valid(old db) { is_valid(db) }
+    invariant every freed in route.ahead[..done] { db.drums.row(freed.drum_id)?.driver_id is none }
+
+    take_away(edit db, edit tx, driver_id, stop, why)
+  }
+
   db.routes.remove(driver_id)
 }
 

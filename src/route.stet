@@ -40,6 +40,8 @@ pub fn Route.empty(town: Town, date: Date, shift: Shift) -> Route {
 
 // What the tank will hold when the truck is back.
 pub fn Route.liters(self) -> Int {
+  claim result == (@collected + @ahead).sum(stop => stop.liters)
+
   @collected.sum(stop => stop.liters) + @ahead.sum(stop => stop.liters)
 }
 
@@ -173,6 +175,19 @@ pub fn Route.with_stop(self, position: Int, stop: Stop) -> Route {
 }
 
 pub fn Route.without(take self, drum_id: Str) -> Route {
+  claim every id: Text {
+    result.ahead.count(stop => stop.drum_id == id)
+      == if id == drum_id { 0 } else { (old @ahead).count(stop => stop.drum_id == id) }
+  }
+
+  claim every kept in result.ahead { kept.drum_id != drum_id and (old @ahead).has(kept) }
+
+  spec freed = (old @ahead).sum(stop => stop.liters) - result.ahead.sum(stop => stop.liters)
+  claim freed >= 0
+  claim every gone in old @ahead {
+    if gone.drum_id == drum_id { freed >= gone.liters }
+  }
+
   was_next = @ahead.first()?.drum_id == drum_id
   Route {
     ..self,

@@ -2,6 +2,7 @@
 import server/saved_state { Tx }
 import ./roles { Role }
 import ./state { Drum, State }
+import ./valid_state
 
 // A driver's quote rests on what was posted, so a drum that's taken can only be withdrawn
 // or collected.
@@ -68,6 +69,8 @@ fn new_driver(was: Drum?, now: Drum?) -> Text? {
 
 // A drum names one driver, so it follows that no two routes have the same drum.
 pub fn routes_match_drums(before: State, after: State) -> Bool {
+  claim if valid_state.is_valid(after) { result }
+
   after.routes.all_changes(before.routes, (driver_id, was, _) => {
     has_only_own_drums(after, driver_id)
       and (was is not some(route) or route.ahead.all(stop => is_on_its_route(after, stop.drum_id)))
@@ -79,6 +82,8 @@ pub fn routes_match_drums(before: State, after: State) -> Bool {
 }
 
 fn has_only_own_drums(db: State, driver_id: Str) -> Bool {
+  claim result == valid_state.stops_are_own_drums(db, driver_id)
+
   route = db.routes.get(driver_id) else return true
   route.ahead.all(stop => {
     db.drums.get(stop.drum_id) is some(drum)
@@ -88,6 +93,17 @@ fn has_only_own_drums(db: State, driver_id: Str) -> Bool {
 }
 
 fn is_on_its_route(db: State, drum_id: Str) -> Bool {
+  claim result == valid_state.is_a_stop_if_taken(db, drum_id)
+
   holder = db.drums.get(drum_id)?.driver_id else return true
   db.routes.get(holder) is some(route) and route.ahead.count(stop => stop.drum_id == drum_id) == 1
+}
+
+// The proof about a start needs a sum that can't overflow, whatever is saved.
+pub fn tank_holds(db: State, driver_id: Str) -> Bool {
+  claim result == valid_state.tank_holds(db, driver_id)
+
+  route = db.routes.get(driver_id) else return true
+  route.collected.sum(stop => i128(stop.liters)) + route.ahead.sum(stop => i128(stop.liters))
+    <= route.shift.tank
 }

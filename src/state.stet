@@ -11,6 +11,7 @@ import ./roles { Role }
 import ./route { Liters, Route, Shift, Stop }
 import ./rules
 import ./town { DistrictId, Town }
+import ./valid_state { is_valid }
 
 // A form shows the message that follows each `where`.
 pub type UserName = Text
@@ -165,6 +166,11 @@ pub State is saved_state.Stored {
       collections.all_old_rows(before.collections, _ => false),
     )
     proved require kept_collections
+
+    // No mutation or job relies on the invariants to stop it.
+    if not tx.skips_proof {
+      proved require if is_valid(before) { is_valid(after) }
+    }
   }
 
   // These are true of all that's saved, and a new release tests them before it starts.
@@ -174,16 +180,15 @@ pub State is saved_state.Stored {
       after.town == before.town or after.town.has_every_travel_time(),
     )
 
-    checks.guard_rule(
-      "a taken drum is on its driver's route, and on no other",
-      rules.routes_match_drums(before, after),
-    )
+    are_in_step = rules.routes_match_drums(before, after)
+    checks.guard_rule("a taken drum is on its driver's route, and on no other", are_in_step)
 
-    tanks_hold = after.routes.all_new_values(
-      before.routes,
-      route => route.shift.tank - route.liters(),
-      room => room >= 0,
-    )
+    tanks_hold = after.routes.all_changes(before.routes, (id, _, _) => rules.tank_holds(after, id))
     checks.guard_rule("no tank overfills", tanks_hold)
+
+    // Those two tests are enough, so a release only starts on valid rows, whichever one saved them.
+    proved require if is_valid(before) and checks.have_passed() and are_in_step and tanks_hold {
+      is_valid(after)
+    }
   }
 }
