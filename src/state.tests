@@ -37,85 +37,104 @@ fn force_release(edit db: State) {
   _ = db.drums.update("taken", drum => { drum.driver_id = none })
 }
 
-fn is_allowed(user_id: Str, role: Role, make_edit: fn(edit State)) -> Bool {
-  before = sample_state()
-  var after = copy before, tx = saved_state.fake_tx(user_id, Moment.epoch(), role.rank())
+// The name of the first rule that refuses the change. Asking which one it is keeps another rule
+// from standing in for one that has been weakened.
+fn refusal(
+  user_id: Str,
+  role: Role,
+  before: State = sample_state(),
+  now: Moment = Moment.epoch(),
+  make_edit: fn(edit State),
+) -> Text? {
+  var after = copy before, tx = saved_state.fake_tx(user_id, now, role.rank())
   make_edit(edit after)
   saved_state.run_rules(before, after, edit tx)
-  tx.broken_rule is none
+  tx.broken_rule.map(rule => Text("{rule.text()}"))
 }
 
-test "only a dispatcher sets someone else's name" {
-  expect is_allowed("ann", :driver, db => db.names.put("ann", "Ann"))
-  expect not is_allowed("bo", :driver, db => db.names.put("ann", "Ann"))
-  expect is_allowed("dee", :dispatcher, db => db.names.put("ann", "Ann"))
+test "names" {
+  expect refusal("ann", :driver, db => db.names.put("ann", "Ann")) is none
+  expect refusal("dee", :dispatcher, db => db.names.put("ann", "Ann")) is none
+  expect refusal("bo", :driver, db => db.names.put("ann", "Ann"))
+    == "only a dispatcher sets someone else's name"
 }
 
-test "only a dispatcher changes the town" {
-  expect is_allowed("dee", :dispatcher, db => { db.town.travel_times[(0, 1)] = 1 })
-  expect not is_allowed("ann", :driver, db => { db.town.travel_times[(0, 1)] = 1 })
+test "the town" {
+  expect refusal("dee", :dispatcher, db => { db.town.travel_times[(0, 1)] = 1 }) is none
+  expect refusal("ann", :driver, db => { db.town.travel_times[(0, 1)] = 1 })
+    == "only a dispatcher changes the town"
+
+  nowhere = town.District { id: 9, name: "Nowhere" }
+  expect refusal("dee", :dispatcher, db => db.town.districts.push(nowhere))
+    == "every two districts have a travel time"
 }
 
-test "every two districts have a travel time" {
-  expect not is_allowed("dee", :dispatcher, db => {
-    db.town.districts.push(town.District { id: 9, name: "Nowhere" })
-  })
-}
-
-test "only a restaurant changes its own details" {
+test "a restaurant's details" {
   (details, entrance) = (Restaurant { name: "Luigi's", district: 1 }, Entrance { address: "Here" })
   user = each("luigi", "wong")
-  expect is_allowed(user, :restaurant, db => db.restaurants.put("luigi", details))
-    == (user == "luigi")
-  expect is_allowed(user, :restaurant, db => db.entrances.put("luigi", Private(user, entrance)))
-    == (user == "luigi")
+  rule: Text? = if user == "luigi" { none } else { "only a restaurant changes its own details" }
+  expect refusal(user, :restaurant, db => db.restaurants.put("luigi", details)) == rule
+  expect refusal(user, :restaurant, db => db.entrances.put("luigi", Private(user, entrance)))
+    == rule
 }
 
-test "only its restaurant posts or edits a drum, and no stranger withdraws it" {
+test "posting, editing and withdrawing a drum" {
+  rule: Text? = "only its restaurant posts or edits a drum, and no stranger withdraws it"
   (user, id) = (each("luigi", "wong"), each("new", "waiting"))
-  expect is_allowed(user, :restaurant, db => db.drums.put(id, luigis_drum(70))) == (user == "luigi")
-  expect is_allowed(user, :restaurant, db => db.drums.remove("waiting")) == (user == "luigi")
-  expect not is_allowed("luigi", :restaurant, db => {
+  expected = if user == "luigi" { none } else { rule }
+  expect refusal(user, :restaurant, db => db.drums.put(id, luigis_drum(70))) == expected
+  expect refusal(user, :restaurant, db => db.drums.remove("waiting")) == expected
+  expect rule == refusal("luigi", :restaurant, db => {
     force_release(edit db)
     db.drums.put("taken", luigis_drum(70))
     force_take(edit db, "ann", "taken")
   })
 }
 
-test "only its driver sets a route's tank and hours" {
-  expect is_allowed("bo", :driver, db => db.routes.put("bo", route_with([], tank: 5)))
-  expect not is_allowed("dee", :dispatcher, db => db.routes.put("bo", route_with([], tank: 5)))
+test "a route's tank and hours" {
+  (rule, small) = ("only its driver sets a route's tank and hours", route_with([], tank: 5))
+  expect refusal("bo", :driver, db => db.routes.put("bo", small)) is none
+  expect refusal("dee", :dispatcher, db => db.routes.put("bo", small)) == rule
+  expect refusal("dee", :dispatcher, db => db.usual_shifts.put("bo", small.shift)) == rule
 }
 
-test "only its driver or a dispatcher releases a drum before midnight" {
-  expect is_allowed("ann", :driver, force_release) and is_allowed("dee", :dispatcher, force_release)
-  expect not is_allowed(each("bo", ""), :driver, force_release)
+test "releasing a drum" {
+  expect refusal("ann", :driver, force_release) is none
+  expect refusal("dee", :dispatcher, force_release) is none
+  expect refusal("", :restaurant, now: Moment.epoch() + 24h, force_release) is none
+  expect refusal(each("bo", ""), :driver, now: Moment.epoch() + each(0h, 24h - 1ms), force_release)
+    == "only its driver or a dispatcher releases a drum before midnight"
 }
 
-test "a drum is only taken while it's waiting, by the driver who gets it" {
-  expect is_allowed("bo", :driver, db => force_take(edit db, "bo", "waiting"))
-  expect not is_allowed("dee", :dispatcher, db => force_take(edit db, "bo", "waiting"))
-  expect not is_allowed("bo", :dispatcher, db => {
+test "taking a drum" {
+  rule = "a drum is only taken while it's waiting, by the driver who gets it"
+  expect refusal("bo", :driver, db => force_take(edit db, "bo", "waiting")) is none
+  expect rule == refusal("dee", :dispatcher, db => force_take(edit db, "bo", "waiting"))
+  expect rule == refusal("bo", :dispatcher, db => {
     force_release(edit db)
     force_take(edit db, "bo", "taken")
   })
 }
 
-test "a drum is only taken if the route then works" {
-  expect not is_allowed("bo", :driver, db => force_take(edit db, "bo", each("huge", "early")))
+test "taking a drum that doesn't fit" {
+  expect refusal("bo", :driver, db => force_take(edit db, "bo", each("huge", "early")))
+    == "a drum is only taken if the route then works"
 }
 
-test "a taken drum is on its driver's route, and on no other" {
-  user = each("ann", "bo")
-  expect not is_allowed(user, :driver, db => add_stop(edit db, user, each("taken", "waiting")))
-  expect not is_allowed("ann", :driver, db => db.routes.remove("ann"))
-  expect not is_allowed("luigi", :restaurant, db => db.drums.remove("taken"))
+test "a drum and a route that disagree" {
+  (rule, user) = ("a taken drum is on its driver's route, and on no other", each("ann", "bo"))
+  expect refusal(user, :driver, db => add_stop(edit db, user, each("taken", "waiting"))) == rule
+  expect refusal("ann", :driver, db => db.routes.remove("ann")) == rule
+  expect refusal("luigi", :restaurant, db => db.drums.remove("taken")) == rule
 }
 
-test "no tank overfills" {
-  expect not is_allowed("ann", :driver, db => {
-    _ = db.routes.update("ann", it => { it.shift.tank = 49 })
-  })
+fn set_tank(edit db: State, tank: Liters) {
+  _ = db.routes.update("ann", it => { it.shift.tank = tank })
+}
+
+test "shrinking a tank" {
+  expect refusal("ann", :driver, db => set_tank(edit db, 50)) is none
+  expect refusal("ann", :driver, db => set_tank(edit db, 49)) == "no tank overfills"
 }
 
 fn force_collect(edit db: State, driver_id: Str, liters: Liters) {
@@ -125,20 +144,18 @@ fn force_collect(edit db: State, driver_id: Str, liters: Liters) {
   db.collections.put((time.date(Moment.epoch()), "taken"), record)
 }
 
-test "a collection records a drum that its driver had, once" {
-  expect is_allowed("ann", :driver, db => force_collect(edit db, "ann", 50))
-  expect not is_allowed("ann", :driver, db => force_collect(edit db, "ann", 51))
-  expect not is_allowed(each("ann", "bo"), :driver, db => force_collect(edit db, "bo", 50))
-  expect not is_allowed("ann", :driver, db => {
+test "recording a collection" {
+  rule = "a collection records a drum that its driver had, once"
+  expect refusal("ann", :driver, db => force_collect(edit db, "ann", 50)) is none
+  expect rule == refusal("ann", :driver, db => force_collect(edit db, "ann", 51))
+  expect rule == refusal(each("ann", "bo"), :driver, db => force_collect(edit db, "bo", 50))
+  expect rule == refusal("ann", :driver, db => {
     force_collect(edit db, "ann", 50)
     db.drums.put("taken", luigis_drum(50))
   })
 }
 
-test "a collection is never changed" {
-  expect not is_allowed(
-    "dee",
-    :admin,
-    db => db.collections.remove((time.date(Moment.epoch()), "gone")),
-  )
+test "removing a collection" {
+  expect refusal("dee", :admin, db => db.collections.remove((time.date(Moment.epoch()), "gone")))
+    == "a collection is never changed"
 }
