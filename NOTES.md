@@ -28,6 +28,12 @@
 - A drum that's taken is on its driver's route, just as it was posted, and on nobody else's.
 - A collection is recorded once, and never changed.
 
+### Routes
+- A route begins empty, on the depot's date, and keeps that day. Before midnight, only its driver or a dispatcher can end it.
+- A collected stop stays on its route, and its oil in the tank, until the route ends.
+- The stops ahead keep their order, whatever is added or removed.
+- Only its driver says when a truck sets off, or undoes that. It counts only for the drive to the stop that was next.
+
 ## Other rules that a user would notice
 - The rest of a route is planned from now, and from the last collection or the depot. Once the driver presses Set off, their next stop is fixed, and the time since then counts toward the drive. They lose that credit if they undo it, or if that stop leaves the route.
 - Of two positions with the same detour, the one that gets the driver back sooner is offered.

@@ -59,6 +59,8 @@ pub fn collections_are_real(before: State, after: State, tx: Tx) -> Bool {
       and record.driver_id == tx.user_id
       and record.restaurant_id == drum.restaurant_id
       and record.liters == drum.liters
+      and after.routes.get(tx.user_id) is some(route)
+      and route.collected.last() == drum.stop(key.1)
   })
 }
 

@@ -9,6 +9,7 @@ import server/store
 import ../share/clock { Hours }
 import ./roles { Role }
 import ./route { Liters, Route, Shift, Stop }
+import ./route_rules
 import ./rules
 import ./town { DistrictId, Town }
 import ./valid_state { is_valid }
@@ -166,6 +167,27 @@ pub State is saved_state.Stored {
       collections.all_old_rows(before.collections, _ => false),
     )
     proved require kept_collections
+
+    tx.guard_rule(
+      "a route begins empty, on the depot's date, and keeps that day",
+      route_rules.begins_empty_and_keeps_its_day(before, after, tx),
+    )
+    tx.guard_rule(
+      "only its driver or a dispatcher ends a route before midnight",
+      route_rules.ended_only_by_right(before, after, tx),
+    )
+    tx.guard_rule(
+      "a route's collected stops only grow, by the one that its driver has just collected",
+      route_rules.oil_stays_in_the_tank(before, after, tx),
+    )
+    tx.guard_rule(
+      "the stops ahead keep their order",
+      route_rules.stops_keep_their_order(before, after),
+    )
+    tx.guard_rule(
+      "only its driver says when a truck sets off, and that counts for one drive",
+      route_rules.sets_off_for_one_drive(before, after, tx),
+    )
 
     // No mutation or job relies on the invariants to stop it.
     if not tx.skips_proof {

@@ -5,7 +5,7 @@ import ./route { route_with, sample_town }
 
 // It's midnight. Ann and Bo work from 08:00 to 16:00, with tanks of 1,000 liters. Luigi has four
 // drums, and Ann has taken one.
-fn sample_state() -> State {
+pub fn sample_state() -> State {
   var db = State { town: sample_town() }
   for id in ["ann", "bo"] { db.routes.put(id, route_with([])) }
   for id in ["taken", "waiting"] { db.drums.put(id, luigis_drum(50)) }
@@ -22,7 +22,7 @@ fn luigis_drum(liters: Liters, until: Str = "18:00") -> Drum {
   Drum { restaurant_id: "luigi", district: 1, liters, door, posted_at: Moment.epoch() }
 }
 
-fn force_take(edit db: State, driver_id: Str, drum_id: Str) {
+pub fn force_take(edit db: State, driver_id: Str, drum_id: Str) {
   add_stop(edit db, driver_id, drum_id)
   _ = db.drums.update(drum_id, drum => { drum.driver_id = driver_id })
 }
@@ -39,7 +39,7 @@ fn force_release(edit db: State) {
 
 // The name of the first rule that refuses the change. Asking which one it is keeps another rule
 // from standing in for one that has been weakened.
-fn refusal(
+pub fn refusal(
   user_id: Str,
   role: Role,
   before: State = sample_state(),
@@ -123,9 +123,21 @@ test "taking a drum that doesn't fit" {
 
 test "a drum and a route that disagree" {
   (rule, user) = ("a taken drum is on its driver's route, and on no other", each("ann", "bo"))
-  expect refusal(user, :driver, db => add_stop(edit db, user, each("taken", "waiting"))) == rule
+  expect refusal(user, :driver, db => add_stop(edit db, user, "waiting")) == rule
+  expect refusal("bo", :driver, db => add_stop(edit db, "bo", "taken")) == rule
   expect refusal("ann", :driver, db => db.routes.remove("ann")) == rule
   expect refusal("luigi", :restaurant, db => db.drums.remove("taken")) == rule
+}
+
+test "a drum that's on a route twice" {
+  expect refusal("ann", :driver, db => add_stop(edit db, "ann", "taken"))
+    == "the stops ahead keep their order"
+
+  taking_twice = refusal("bo", :driver, db => {
+    for _ in 0..2 { force_take(edit db, "bo", "waiting") }
+  })
+
+  expect taking_twice == "a taken drum is on its driver's route, and on no other"
 }
 
 fn set_tank(edit db: State, tank: Liters) {
@@ -137,8 +149,8 @@ test "shrinking a tank" {
   expect refusal("ann", :driver, db => set_tank(edit db, 49)) == "no tank overfills"
 }
 
-fn force_collect(edit db: State, driver_id: Str, liters: Liters) {
-  force_release(edit db)
+pub fn force_collect(edit db: State, driver_id: Str, liters: Liters) {
+  _ = db.routes.update("ann", it => it.collected.push(it.ahead.remove(0)))
   db.drums.remove("taken")
   record = Collection { restaurant_id: "luigi", driver_id, liters, minute: 0 }
   db.collections.put((time.date(Moment.epoch()), "taken"), record)
@@ -152,6 +164,11 @@ test "recording a collection" {
   expect rule == refusal("ann", :driver, db => {
     force_collect(edit db, "ann", 50)
     db.drums.put("taken", luigis_drum(50))
+  })
+
+  expect rule == refusal("ann", :driver, db => {
+    force_collect(edit db, "ann", 50)
+    _ = db.routes.update("ann", it => it.collected.clear())
   })
 }
 

@@ -1,0 +1,66 @@
+// How a route may change, for `State.rules`. Offers are planned from these fields, so a write that
+// bent one would make room or time that the truck doesn't have.
+import server/saved_state { Tx }
+import ./roles { Role }
+import ./route { Route, Stop }
+import ./state { State }
+
+pub fn begins_empty_and_keeps_its_day(before: State, after: State, tx: Tx) -> Bool {
+  after.routes.all_changes(before.routes, (_, old_route, new_route) => {
+    now = new_route else return true
+    if old_route is some(was) {
+      return now.date == was.date and now.closes_at == was.closes_at and now.clock == was.clock
+    }
+
+    today = after.town.time_at(tx.now).date
+    now == Route {
+      date: today,
+      closes_at: after.town.end_of(today),
+      clock: after.town.clock_on(today),
+      shift: now.shift,
+    }
+  })
+}
+
+pub fn ended_only_by_right(before: State, after: State, tx: Tx) -> Bool {
+  after.routes.all_changes(before.routes, (id, old_route, new_route) => {
+    (some(was), none) = (old_route, new_route) else return true
+    id == tx.user_id or tx.role >= Role.dispatcher.rank() or was.closes_at <= tx.now
+  })
+}
+
+pub fn oil_stays_in_the_tank(before: State, after: State, tx: Tx) -> Bool {
+  after.routes.all_changes(before.routes, (id, old_route, new_route) => {
+    (some(was), some(now)) = (old_route, new_route) else return true
+    if now.collected == was.collected { return true }
+    latest = now.collected.last() else return false
+    id == tx.user_id
+      and now.collected[..now.collected.size - 1] == was.collected
+      and was.ahead.has(latest)
+      and after.collections.has((after.town.time_at(tx.now).date, latest.drum_id))
+  })
+}
+
+// The rules about drums say who may add a stop or remove one.
+pub fn stops_keep_their_order(before: State, after: State) -> Bool {
+  after.routes.all_changes(before.routes, (_, old_route, new_route) => {
+    (some(was), some(now)) = (old_route, new_route) else return true
+    now.ahead == was.ahead.filter(stop => now.ahead.has(stop))
+      or was.ahead == now.ahead.filter(stop => was.ahead.has(stop))
+  })
+}
+
+pub fn sets_off_for_one_drive(before: State, after: State, tx: Tx) -> Bool {
+  after.routes.all_changes(before.routes, (id, old_route, new_route) => {
+    (some(was), some(now)) = (old_route, new_route) else return true
+    is_same_drive = now.ahead.first() == was.ahead.first() and now.collected == was.collected
+    match (was.set_off_at, now.set_off_at) {
+      (none, none) => true
+      (none, some(left)) => {
+        id == tx.user_id and left == now.minute_at(tx.now) and not now.ahead.is_empty()
+      }
+      (some(_), some(_)) => now.set_off_at == was.set_off_at and is_same_drive
+      (some(_), none) => id == tx.user_id or not is_same_drive
+    }
+  })
+}

@@ -1,0 +1,136 @@
+// These break each rule on purpose, as state.tests does.
+import time
+import ../share/clock { DayClock }
+import ./assignments
+import ./route { route_with, stop_at }
+import ./state { force_collect, force_take, refusal, sample_state }
+
+// Ann has collected two drums, and has set off for the first of two more.
+fn on_the_road() -> State {
+  var db = sample_state()
+  force_take(edit db, "ann", "waiting")
+  _ = db.routes.update("ann", it => {
+    it.collected = [stop_at(2, 70), stop_at(3, 80)]
+    it.set_off_at = 0
+  })
+
+  db
+}
+
+// It's five past midnight.
+fn refusal_of_edit(
+  user_id: Str,
+  role: Role,
+  before: State = on_the_road(),
+  edit_anns_route: fn(edit Route),
+) -> Text? {
+  refusal(user_id, role, before: before, now: Moment.epoch() + 5m, db => {
+    _ = db.routes.update("ann", edit_anns_route)
+  })
+}
+
+test "beginning a route, and moving it to another day" {
+  (rule, fresh) = ("a route begins empty, on the depot's date, and keeps that day", route_with([]))
+  expect refusal("cy", :driver, db => db.routes.put("cy", fresh)) is none
+  for under_way in [
+    Route { ..fresh, collected: [stop_at(1, 70)] },
+    Route { ..fresh, ahead: [stop_at(1, 70)] },
+    Route { ..fresh, set_off_at: 0 },
+  ] {
+    expect refusal("cy", :driver, db => db.routes.put("cy", under_way)) == rule
+  }
+
+  user = each("cy", "bo")
+  for moved in [
+    Route { ..fresh, date: time.date(Moment.epoch() + 24h) },
+    Route { ..fresh, closes_at: fresh.closes_at + 1m },
+    Route { ..fresh, clock: DayClock { jump: -60 } },
+  ] {
+    expect refusal(user, :driver, db => db.routes.put(user, moved)) == rule
+  }
+}
+
+test "ending a route" {
+  expect refusal("bo", :driver, db => db.routes.remove("bo")) is none
+  expect refusal("dee", :dispatcher, db => db.routes.remove("bo")) is none
+  expect refusal("", :restaurant, now: Moment.epoch() + 24h, db => db.routes.remove("bo")) is none
+  expect refusal(each("ann", ""), :driver, now: Moment.epoch() + 23h, db => db.routes.remove("bo"))
+    == "only its driver or a dispatcher ends a route before midnight"
+}
+
+const oil_rule =
+  "a route's collected stops only grow, by the one that its driver has just collected"
+
+test "dropping, shrinking, reordering or inventing a collected stop" {
+  (user, role) = each(("ann", Role.driver), ("bo", Role.driver), ("dee", Role.admin))
+  expect refusal_of_edit(user, role, it => it.collected.truncate(each(0, 1))) == oil_rule
+  expect refusal_of_edit(user, role, it => { it.collected[0].liters = 1 }) == oil_rule
+  expect refusal_of_edit(user, role, it => it.collected.reverse()) == oil_rule
+  expect refusal_of_edit(user, role, it => it.collected.push(copy it.ahead[0])) == oil_rule
+
+  bos_stop = Stop { ..stop_at(1, 80), drum_id: "gone" }
+  expect refusal_of_edit(user, role, it => it.collected.push(bos_stop)) == oil_rule
+}
+
+fn refusal_of_collecting(then: fn(edit Route)) -> Text? {
+  refusal("ann", :driver, before: on_the_road(), db => {
+    force_collect(edit db, "ann", 50)
+    _ = db.routes.update("ann", then)
+  })
+}
+
+test "collecting a stop" {
+  expect refusal_of_collecting(it => { it.set_off_at = none }) is none
+  expect refusal_of_collecting(it => { _ = it.collected.remove(0) }) == oil_rule
+  expect refusal_of_collecting(_ => {}) == set_off_rule
+}
+
+test "reordering the stops ahead" {
+  rule = "the stops ahead keep their order"
+  (user, role) = each(("ann", Role.driver), ("bo", Role.driver), ("dee", Role.admin))
+  expect rule == refusal_of_edit(user, role, it => it.ahead.reverse())
+
+  var before = on_the_road()
+  _ = before.drums.update("huge", drum => { drum.liters = 10 })
+  expect refusal("ann", :driver, before: before, db => force_take(edit db, "ann", "huge")) is none
+  expect rule == refusal("ann", :driver, before: before, db => {
+    force_take(edit db, "ann", "huge")
+    _ = db.routes.update("ann", it => it.ahead.swap(0, 1))
+  })
+}
+
+const set_off_rule = "only its driver says when a truck sets off, and that counts for one drive"
+
+test "setting off" {
+  parked = sample_state()
+  expect refusal_of_edit("ann", :driver, before: parked, it => { it.set_off_at = 5 }) is none
+  expect refusal_of_edit("ann", :driver, before: parked, it => { it.set_off_at = each(4, 6) })
+    == set_off_rule
+  expect refusal_of_edit("dee", :admin, before: parked, it => { it.set_off_at = 5 }) == set_off_rule
+
+  going_nowhere = Route { ..route_with([]), set_off_at: 0 }
+  expect refusal("bo", :driver, db => db.routes.put("bo", going_nowhere)) == set_off_rule
+}
+
+test "changing or undoing the time that a truck set off" {
+  expect refusal_of_edit("ann", :driver, it => { it.set_off_at = none }) is none
+  expect refusal_of_edit("dee", :admin, it => { it.set_off_at = none }) == set_off_rule
+  expect refusal_of_edit("ann", :driver, it => { it.set_off_at = 5 }) == set_off_rule
+}
+
+test "a truck's head start goes when its next stop does, and only then" {
+  (before, index, keeps_head_start) = (on_the_road(), each(0, 1), each(false, true))
+  stops = before.routes.get("ann")?.ahead else panic("it's in the sample")
+  broken = refusal("dee", :dispatcher, before: before, db => {
+    assignments.put_back(edit db, "ann", stops[index])
+    _ = db.routes.update("ann", it => {
+      it.set_off_at = if keeps_head_start { 0 } else { none }
+    })
+  })
+
+  if keeps_head_start == (index == 1) {
+    expect broken is none
+  } else {
+    expect broken == set_off_rule
+  }
+}
