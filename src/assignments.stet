@@ -1,12 +1,15 @@
 // Taking drums off a route, which drivers, restaurants and dispatchers can all cause. A drum and
 // the route that it's on always change together.
 import server/saved_state { Tx }
-import ./route { Stop }
-import ./state { State }
+import ./definitions { is_part_of }
+import ./route { Route, Stop }
+import ./state { Drum, State }
 import ./valid_state { is_valid }
 
 // Takes a stop off the driver's route, so that its drum is waiting again.
 pub fn put_back(edit db: State, driver_id: Str, stop: Stop) {
+  claim only_takes_away(old db, db)
+
   spec holder = (old db).drums.row(stop.drum_id)?.driver_id
   claim if is_valid(old db) and (holder is none or holder == driver_id) { is_valid(db) }
 
@@ -22,6 +25,7 @@ pub fn take_away(edit db: State, edit tx: Tx, driver_id: Str, stop: Stop, why: S
 }
 
 pub fn withdraw(edit db: State, edit tx: Tx, drum_id: Str) {
+  claim only_takes_away(old db, db)
   claim if is_valid(old db) { is_valid(db) }
 
   if db.drums.get(drum_id) is some(drum) and drum.driver_id is some(driver_id) {
@@ -32,10 +36,11 @@ pub fn withdraw(edit db: State, edit tx: Tx, drum_id: Str) {
 }
 
 pub fn withdraw_all(edit db: State, edit tx: Tx, restaurant_id: Str) {
-  claim gives_nobody_a_drum(old db, db)
+  claim only_takes_away(old db, db)
   claim if is_valid(old db) { is_valid(db) }
 
   for id in db.drums.all_with_key(it => it.restaurant, restaurant_id).keys() {
+    invariant only_takes_away(old db, db)
     invariant if is_valid(old db) { is_valid(db) }
 
     withdraw(edit db, edit tx, id)
@@ -48,12 +53,15 @@ pub fn end_route(
   driver_id: Str,
   why: Str = "A dispatcher ended the route.",
 ) {
-  claim gives_nobody_a_drum(old db, db)
+  claim only_takes_away(old db, db)
   claim if is_valid(old db) { is_valid(db) }
+  claim every id: Text {
+    (db.drums.row(id) is none) == ((old db).drums.row(id) is none)
+  }
 
   route = db.routes.get(driver_id) else return
   for done, stop in route.ahead {
-    invariant gives_nobody_a_drum(old db, db)
+    invariant only_takes_away(old db, db)
     invariant if is_valid(old db) { is_valid(db) }
     invariant every freed in route.ahead[..done] { db.drums.row(freed.drum_id)?.driver_id is none }
 
@@ -68,9 +76,46 @@ pub fn end_at_midnight(edit db: State, edit tx: Tx, driver_id: Str) {
   end_route(edit db, edit tx, driver_id, why: "It wasn't collected by midnight.")
 }
 
-// The rules about taking a drum are proved through the loops above by way of this.
-spec fn gives_nobody_a_drum(before: State, after: State) -> Bool {
-  every id: Text {
-    if after.drums.row(id)?.driver_id is some(holder) { before.drums.row(id)?.driver_id == holder }
+// The rules are proved through the loops above by way of this.
+pub spec fn only_takes_away(before: State, after: State) -> Bool {
+  (every id: Text {
+    if after.drums.row(id) is some(now) {
+      before.drums.row(id) is some(was) and (now == was or now == Drum { ..was, driver_id: none })
+    }
+  })
+    and (every id: Text {
+      if after.routes.row(id) is some(now) {
+        before.routes.row(id) is some(was) and only_loses_stops(was, now)
+      }
+    })
+}
+
+spec fn only_loses_stops(was: Route, now: Route) -> Bool {
+  identical(now, Route { ..was, ahead: now.ahead, set_off_at: now.set_off_at })
+    and is_part_of(now.ahead, was.ahead)
+    and now.set_off_at == if now.ahead.first() == was.ahead.first() { was.set_off_at } else { none }
+}
+
+proof fn losing_stops_twice(first: Route, second: Route, third: Route) {
+  about only_loses_stops(first, second), only_loses_stops(second, third)
+  claim if only_loses_stops(first, second) and only_loses_stops(second, third) {
+    only_loses_stops(first, third)
   }
+
+  if only_loses_stops(first, second) and only_loses_stops(second, third) {
+    prove every stop in third.ahead { second.ahead.has(stop) }
+    filtering_twice(first.ahead, second.ahead, third.ahead)
+    prove is_part_of(third.ahead, first.ahead)
+    prove if third.ahead.first() == first.ahead.first() {
+      second.ahead.first() == first.ahead.first()
+    }
+  }
+}
+
+proof fn filtering_twice(stops: [Stop], more: [Stop], fewer: [Stop]) {
+  require every stop in fewer { more.has(stop) }
+  claim identical(
+    stops.filter(stop => more.has(stop)).filter(stop => fewer.has(stop)),
+    stops.filter(stop => fewer.has(stop)),
+  )
 }

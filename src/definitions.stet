@@ -27,6 +27,11 @@ pub spec fn inserted(stops: [Stop], position: Int, stop: Stop) -> [Stop] {
   if 0 <= position <= stops.size { stops[..position] + [stop] + stops[position..] } else { stops }
 }
 
+// Whether `part` is what's left of `whole`, in the same order, once some stops have been removed.
+pub spec fn is_part_of(part: [Stop], whole: [Stop]) -> Bool {
+  part == whole.filter(stop => part.has(stop))
+}
+
 // With these stops ahead, each stays within its hours, the tank never overfills, and the driver
 // finishes on time.
 pub spec fn is_workable(town: Town, route: Route, ahead: [Stop], now: Int) -> Bool {

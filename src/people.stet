@@ -83,6 +83,8 @@ export mutation withdraw(staff: Staff, edit db: State, edit tx: Tx, id: Text) {
 
 // A route or a drum goes with the role, since nobody could look after it otherwise.
 export mutation set_role(staff: Staff, edit db: State, edit tx: Tx, id: Text, role: Role) {
+  claim assignments.only_takes_away(old db, db)
+
   access.check_may_give(staff, role)
   members.set_role(edit tx, id, role.rank(), members.as_staff(staff), database)
   if role is not :driver { assignments.end_route(edit db, edit tx, id) }

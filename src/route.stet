@@ -167,6 +167,7 @@ pub fn Route.first_open_position(self) -> Int {
 pub fn Route.with_stop(self, position: Int, stop: Stop) -> Route {
   require 0 <= position <= @ahead.size
   claim result.ahead == definitions.inserted(@ahead, position, stop)
+  claim if not @ahead.has(stop) { definitions.is_part_of(@ahead, result.ahead) }
   claim identical(self, Route { ..result, ahead: @ahead })
 
   var longer = copy self
@@ -180,6 +181,7 @@ pub fn Route.without(take self, drum_id: Str) -> Route {
       == if id == drum_id { 0 } else { (old @ahead).count(stop => stop.drum_id == id) }
   }
 
+  claim definitions.is_part_of(result.ahead, old @ahead)
   claim every kept in result.ahead { kept.drum_id != drum_id and (old @ahead).has(kept) }
 
   spec freed = (old @ahead).sum(stop => stop.liters) - result.ahead.sum(stop => stop.liters)

@@ -124,21 +124,33 @@ pub State is saved_state.Stored {
     is_dispatcher = tx.role >= Role.dispatcher.rank()
 
     only_own_name = names.all_changes(before.names, (id, _, _) => id == tx.user_id)
-    tx.guard_rule("only a dispatcher sets someone else's name", only_own_name or is_dispatcher)
-    tx.guard_rule("only a dispatcher changes the town", is_dispatcher or after.town == before.town)
+    kept_names =
+      tx.keeps_rule("only a dispatcher sets someone else's name", only_own_name or is_dispatcher)
+    proved require kept_names
+
+    kept_town = tx.keeps_rule(
+      "only a dispatcher changes the town",
+      is_dispatcher or after.town == before.town,
+    )
+    proved require kept_town
 
     only_own_details = restaurants.all_changes(before.restaurants, (id, _, _) => id == tx.user_id)
       and entrances.all_changes(before.entrances, (id, _, _) => id == tx.user_id)
-    tx.guard_rule("only a restaurant changes its own details", only_own_details)
+    kept_details = tx.keeps_rule("only a restaurant changes its own details", only_own_details)
+    proved require kept_details
 
-    tx.guard_rule(
+    kept_postings = tx.keeps_rule(
       "only its restaurant posts or edits a drum, and no stranger withdraws it",
       rules.only_restaurant_edits(before, after, tx),
     )
+    proved require kept_postings
+
+    released_by_right = rules.released_only_by_right(before, after, tx)
     tx.guard_rule(
       "only its driver or a dispatcher releases a drum before midnight",
-      rules.released_only_by_right(before, after, tx),
+      released_by_right,
     )
+
     kept_one_taker = tx.keeps_rule(
       "a drum is only taken while it's waiting, by the driver who gets it",
       rules.taken_only_while_waiting(before, after, tx),
@@ -156,42 +168,51 @@ pub State is saved_state.Stored {
         id == tx.user_id or now is none or now?.shift == was?.shift
       })
 
-    tx.guard_rule("only its driver sets a route's tank and hours", only_own_shift)
+    kept_shifts = tx.keeps_rule("only its driver sets a route's tank and hours", only_own_shift)
+    proved require kept_shifts
 
-    tx.guard_rule(
-      "a collection records a drum that its driver had, once",
-      rules.collections_are_real(before, after, tx),
-    )
+    collections_are_real = rules.collections_are_real(before, after, tx)
+    tx.guard_rule("a collection records a drum that its driver had, once", collections_are_real)
+
     kept_collections = tx.keeps_rule(
       "a collection is never changed",
       collections.all_old_rows(before.collections, _ => false),
     )
     proved require kept_collections
 
-    tx.guard_rule(
+    kept_day = tx.keeps_rule(
       "a route begins empty, on the depot's date, and keeps that day",
       route_rules.begins_empty_and_keeps_its_day(before, after, tx),
     )
-    tx.guard_rule(
-      "only its driver or a dispatcher ends a route before midnight",
-      route_rules.ended_only_by_right(before, after, tx),
-    )
-    tx.guard_rule(
+    proved require kept_day
+
+    ended_by_right = route_rules.ended_only_by_right(before, after, tx)
+    tx.guard_rule("only its driver or a dispatcher ends a route before midnight", ended_by_right)
+
+    kept_oil = tx.keeps_rule(
       "a route's collected stops only grow, by the one that its driver has just collected",
       route_rules.oil_stays_in_the_tank(before, after, tx),
     )
-    tx.guard_rule(
-      "the stops ahead keep their order",
-      route_rules.stops_keep_their_order(before, after),
-    )
-    tx.guard_rule(
+    proved require kept_oil
+
+    in_order = route_rules.stops_keep_their_order(before, after)
+    tx.guard_rule("the stops ahead keep their order", in_order)
+
+    kept_setting_off = tx.keeps_rule(
       "only its driver says when a truck sets off, and that counts for one drive",
       route_rules.sets_off_for_one_drive(before, after, tx),
     )
+    proved require kept_setting_off
 
-    // No mutation or job relies on the invariants to stop it.
     if not tx.skips_proof {
+      // No mutation or job relies on the invariants to stop it.
       proved require if is_valid(before) { is_valid(after) }
+      proved require if is_valid(before) { collections_are_real }
+      proved require if is_valid(before) { in_order }
+
+      // The job has no user, and the prover isn't told that it only runs once a route has closed.
+      proved require if tx.user_id != "" and is_valid(before) { released_by_right }
+      proved require if tx.user_id != "" { ended_by_right }
     }
   }
 
