@@ -3,11 +3,13 @@ import calls { Seen }
 import server/backend { Now, Tx, User }
 import ./access
 import ./assignments
+import ./board_definitions { is_listed_if_it_fits, is_true_quote, pays_as_well, waiting_stop }
 import ./definitions { route_minutes }
 import ./offers
 import ./offers { Obstacle, Offer }
 import ./plans
 import ./plans { Pickup }
+import ./roles { Role }
 import ./route { Route, Stop, Visit }
 import ./state { State }
 
@@ -21,17 +23,51 @@ pub data Misfit { pickup: Pickup, reason: Text }
 pub data Board { listings: List<Listing> = [], misfits: List<Misfit> = [] }
 
 export query mine(user: User, db: State, moment: Now) -> Board {
+  claim succeeds == (user.role == Role.driver.rank())
+  claim if succeeds and db.routes.row(user.id) is none { result == Board {} }
+  claim if succeeds and db.routes.row(user.id) is some(own) {
+    every listed in result.listings { is_true_quote(db, own, moment, listed.quote) }
+  }
+
+  claim if succeeds and db.routes.row(user.id) is some(own) {
+    every id: Text {
+      if waiting_stop(db, id) is some(stop) { is_listed_if_it_fits(db, own, moment, stop, result) }
+    }
+  }
+
+  claim if succeeds {
+    every i in 1..result.listings.size {
+      pays_as_well(result.listings[i - 1].quote, result.listings[i].quote)
+    }
+  }
+
+  // Every waiting drum is shown, as an offer or else with a reason, and no other drum is.
+  claim if succeeds and db.routes.row(user.id) is not none {
+    every id: Text {
+      result.listings.count(it => it.quote.pickup.drum_id == id)
+          + result.misfits.count(it => it.pickup.drum_id == id)
+        == if waiting_stop(db, id) is none { 0 } else { 1 }
+    }
+  }
+
   route = access.route_if_any(db, user) else return Board {}
   now = route.minute_at(moment)
-  waiting = access.waiting_drums(db, user).map(((id, drum)) => drum.stop(id))
+  waiting = waiting_stops(db, user)
   ranked = offers.ranked(db.town, route, now, waiting)
-  offered = Set.of(ranked.map(offer => offer.stop.drum_id))
-  Board {
-    listings: ranked.map(offer => listing(db, route, now, offer)),
-    misfits: waiting
-      .filter(stop => not offered.has(stop.drum_id))
-      .map(stop => misfit(db, route, now, stop)),
+  listings = ranked.map(offer => listing(db, route, now, offer))
+  prove every id: Text {
+    listings.count(it => it.quote.pickup.drum_id == id)
+      == ranked.count(offer => offer.stop.drum_id == id)
   }
+
+  prove every offer in ranked {
+    any listed in listings {
+      listed.quote.pickup.drum_id == offer.stop.drum_id
+        and listed.quote.extra_minutes == offer.extra_minutes
+    }
+  }
+
+  Board { misfits: misfits(db, route, now, waiting, listings), listings }
 }
 
 // The offer is worked out afresh. What the driver saw is only compared with it.
@@ -63,6 +99,25 @@ export mutation release(user: User, edit db: State, drum_id: Text) {
   assignments.put_back(edit db, user.id, stop)
 }
 
+fn waiting_stops(db: State, user: User) -> List<Stop> {
+  claim if user.role == Role.driver.rank() { succeeds }
+  claim if succeeds {
+    every stop in result { waiting_stop(db, stop.drum_id) == stop }
+  }
+
+  claim if succeeds {
+    every id: Text {
+      if waiting_stop(db, id) is some(stop) { result.has(stop) }
+    }
+  }
+
+  claim if succeeds {
+    every id: Text { result.count(stop => stop.drum_id == id) <= 1 }
+  }
+
+  access.waiting_drums(db, user).map(((id, drum)) => drum.stop(id))
+}
+
 fn quote(db: State, offer: Offer) -> Quote {
   Quote {
     pickup: plans.pickup(db, offer.stop),
@@ -78,6 +133,26 @@ fn listing(db: State, route: Route, now: Int, offer: Offer) -> Listing {
     visit: timetable.visits[offer.position],
     back_at: offer.back_at,
   }
+}
+
+fn misfits(
+  db: State,
+  route: Route,
+  now: Int,
+  waiting: [Stop],
+  listings: [Listing],
+) -> List<Misfit> {
+  claim every id: Text {
+    result.count(it => it.pickup.drum_id == id)
+      == if listings.count(it => it.quote.pickup.drum_id == id) > 0 {
+        0
+      } else {
+        waiting.count(stop => stop.drum_id == id)
+      }
+  }
+
+  offered = Set.of(listings.map(it => it.quote.pickup.drum_id))
+  waiting.filter(stop => not offered.has(stop.drum_id)).map(stop => misfit(db, route, now, stop))
 }
 
 fn misfit(db: State, route: Route, now: Int, stop: Stop) -> Misfit {

@@ -10,6 +10,11 @@ pub data Offer { stop: Stop, position: Int, extra_minutes: Int, back_at: Int }
 // The drums that fit, with the most liters per extra minute first. Ties keep their order.
 pub fn ranked(town: Town, route: Route, now: Int, drums: [Stop]) -> List<Offer> {
   claim is_permutation(result, drums.filter_map(stop => best(town, route, now, stop)))
+  claim every stop in drums { is_offered_if_it_fits(town, route, now, stop, result) }
+  claim every id: Text {
+    result.count(offer => offer.stop.drum_id == id) <= drums.count(stop => stop.drum_id == id)
+  }
+
   claim every i in 1..result.size {
     result[i - 1].stop.liters * max(result[i].extra_minutes, 0)
       >= result[i].stop.liters * max(result[i - 1].extra_minutes, 0)
@@ -18,6 +23,22 @@ pub fn ranked(town: Town, route: Route, now: Int, drums: [Stop]) -> List<Offer> 
   var found = drums.filter_map(stop => best(town, route, now, stop))
   found.sort_with(pays_better)
   found
+}
+
+pub spec fn is_offered_if_it_fits(
+  town: Town,
+  route: Route,
+  now: Int,
+  stop: Stop,
+  found: [Offer],
+) -> Bool {
+  every position in route.first_open_position()..=route.ahead.size {
+    if is_workable(town, route, inserted(route.ahead, position, stop), now) {
+      any offer in found {
+        offer.stop == stop and offer.extra_minutes <= added_minutes(town, route, position, stop)
+      }
+    }
+  }
 }
 
 // Multiplying across compares the two rates exactly. It also puts first any drum that adds no

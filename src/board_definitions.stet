@@ -1,0 +1,66 @@
+// What a driver is promised, written for the prover, as definitions.stet is for the planner. These
+// read the saved rows themselves, so that they share no helper with board.stet.
+import ./board { Board, Quote }
+import ./definitions { added_minutes, inserted, is_workable, minutes_passed }
+import ./plans { Pickup }
+import ./route { Route, Stop }
+import ./state { State }
+
+// It's none unless that drum is on the board, and nobody has taken it.
+pub spec fn waiting_stop(db: State, drum_id: Text) -> Stop? {
+  drum = try db.drums.row(drum_id)
+  if drum.driver_id is not none { return none }
+  Stop {
+    drum_id,
+    restaurant_id: drum.restaurant_id,
+    district: drum.district,
+    liters: drum.liters,
+    door: drum.door,
+  }
+}
+
+// Nothing can go before the stop that the truck has set off for.
+pub spec fn fits_at(db: State, route: Route, moment: Moment, position: Int, stop: Stop) -> Bool {
+  0 <= position <= route.ahead.size
+    and (position > 0 or route.set_off_at is none)
+    and is_workable(
+      db.town,
+      route,
+      inserted(route.ahead, position, stop),
+      minutes_passed(route, moment),
+    )
+}
+
+// The drum is waiting and is shown as it was posted, the route works with it at that position, and
+// the detour is exact.
+pub spec fn is_true_quote(db: State, route: Route, moment: Moment, quote: Quote) -> Bool {
+  waiting_stop(db, quote.pickup.drum_id) is some(stop)
+    and quote.pickup.liters == stop.liters
+    and quote.pickup.door == stop.door
+    and fits_at(db, route, moment, quote.position, stop)
+    and quote.extra_minutes == added_minutes(db.town, route, quote.position, stop)
+}
+
+// If the drum fits at some position then it's listed, for no more than that position's detour.
+pub spec fn is_listed_if_it_fits(
+  db: State,
+  route: Route,
+  moment: Moment,
+  stop: Stop,
+  sent: Board,
+) -> Bool {
+  every position in 0..=route.ahead.size {
+    if fits_at(db, route, moment, position, stop) {
+      any listing in sent.listings {
+        listing.quote.pickup.drum_id == stop.drum_id
+          and listing.quote.extra_minutes <= added_minutes(db.town, route, position, stop)
+      }
+    }
+  }
+}
+
+// This compares liters per extra minute. Nothing pays better than a drum that adds no minutes.
+pub spec fn pays_as_well(first: Quote, second: Quote) -> Bool {
+  first.pickup.liters * max(second.extra_minutes, 0)
+    >= second.pickup.liters * max(first.extra_minutes, 0)
+}
