@@ -4,7 +4,7 @@ import server/backend { Now, Tx, User }
 import ./access
 import ./assignments
 import ./board_definitions { is_listed_if_it_fits, is_true_quote, pays_as_well, waiting_stop }
-import ./definitions { route_minutes }
+import ./definitions { inserted, route_minutes }
 import ./offers
 import ./offers { Obstacle, Offer }
 import ./plans
@@ -12,6 +12,7 @@ import ./plans { Pickup }
 import ./roles { Role }
 import ./route { Route, Stop, Visit }
 import ./state { State }
+import ./valid_state { is_valid }
 
 // What a driver agrees to by taking a drum.
 pub data Quote { pickup: Pickup, position: Int, extra_minutes: Int }
@@ -27,6 +28,10 @@ export query mine(user: User, db: State, moment: Now) -> Board {
   claim if succeeds and db.routes.row(user.id) is none { result == Board {} }
   claim if succeeds and db.routes.row(user.id) is some(own) {
     every listed in result.listings { is_true_quote(db, own, moment, listed.quote) }
+  }
+
+  claim if succeeds and db.routes.row(user.id) is some(own) {
+    every listed in result.listings { is_current(db, own, moment, listed.quote) }
   }
 
   claim if succeeds and db.routes.row(user.id) is some(own) {
@@ -79,6 +84,29 @@ export mutation take_drum(user: User, edit db: State, edit tx: Tx, seen: Seen<Qu
       and route_minutes(db.town, longer) == route_minutes(db.town, was) + seen.value.extra_minutes
   }
 
+  // The drum was waiting, and goes where the quote said. Nothing else about the route changes.
+  spec drum_id = seen.value.pickup.drum_id
+  claim if succeeds {
+    (old db).routes.row(user.id) is some(was)
+      and is_true_quote(old db, was, tx.now, seen.value)
+      and waiting_stop(old db, drum_id) is some(added)
+      and db.routes.row(user.id) is some(longer)
+      and longer.ahead == inserted(was.ahead, seen.value.position, added)
+      and Route { ..longer, ahead: was.ahead } == was
+  }
+
+  // It's now this driver's, and no other drum or route changes.
+  claim if succeeds {
+    user.role == Role.driver.rank()
+      and db.drums.row(drum_id)?.driver_id == user.id
+      and db.drums.differs_only_at((old db).drums, drum_id)
+      and db.routes.differs_only_at((old db).routes, user.id)
+  }
+
+  claim if user.role == Role.driver.rank() and (old db).routes.row(user.id) is some(was) {
+    if is_current(old db, was, tx.now, seen.value) { succeeds }
+  }
+
   route = access.own_route(db, user)
   id = seen.value.pickup.drum_id
   drum = access.waiting_drum(db, user, id)
@@ -94,7 +122,29 @@ export mutation take_drum(user: User, edit db: State, edit tx: Tx, seen: Seen<Qu
   db.drums.put(id, state.Drum { ..drum, driver_id: user.id })
 }
 
+spec fn is_current(db: State, route: Route, moment: Moment, quoted: Quote) -> Bool {
+  waiting_stop(db, quoted.pickup.drum_id) is some(stop)
+    and offers.best(db.town, route, route.minute_at(moment), stop) is some(offer)
+    and quoted == quote(db, offer)
+}
+
+// Nothing calls this. It proves that whatever `mine` lists can be taken, if nothing has changed.
+pub fn listed_quote_is_accepted(user: User, edit db: State, edit tx: Tx, index: Int) -> Bool
+    fails nothing {
+  claim result
+
+  sent = mine(user, db, tx.now) catch _ { return true }
+  listed = sent.listings.get(index) else return true
+  take_drum(user, edit db, edit tx, Seen.of(listed.quote)) catch _ { return false }
+  true
+}
+
 export mutation release(user: User, edit db: State, drum_id: Text) {
+  spec is_theirs =
+    user.role == Role.driver.rank() and (old db).drums.row(drum_id)?.driver_id == user.id
+  claim if is_valid(old db) { succeeds == is_theirs }
+  claim if is_valid(old db) and succeeds { waiting_stop(db, drum_id) is not none }
+
   stop = access.stop_on(access.own_route(db, user), drum_id)
   assignments.put_back(edit db, user.id, stop)
 }
