@@ -3,6 +3,7 @@ import time
 import server/access_test { Customer }
 import server/scenarios { Reply, TestClient, anonymous }
 import server/two_worlds
+import ../share/clock { hours }
 import ./account { joined, signed_in }
 import ./board { take_offer }
 import ./districts { harbor, open_town }
@@ -10,8 +11,10 @@ import ./drums { first_drum, post_drum, set_liters }
 import ./history { collect_from }
 import ./main { play }
 import ./people { invited }
-import ./restaurants { profile, restaurant }
+import ./restaurants { move_to, profile, Profile, restaurant }
+import ./route { Shift }
 import ./shifts { change_shift, driver, plan_of }
+import ./state { Entrance }
 import ./driving
 
 // This fails if a user can see or change what's another's, or use what's only for dispatchers. It
@@ -31,19 +34,21 @@ test "each route keeps users apart" with scenarios {
 // a secret, and fails if any route then sends an outsider something different.
 test "only dispatchers can tell what a member's email address is" with scenarios {
   set_time_limit(5m)
-  two_worlds.run(play, worlds => {
-    (admin, (bo, _)) = (signed_in("admin"), invited("bo"))
+  two_worlds.run(play_in_town, worlds => {
+    (admin, bo, cy) = (signed_in("admin"), restaurant("bo", harbor), driver("cy"))
     _ = worlds.secretly_either(
       owner: admin,
-      outsiders: [bo, anonymous()],
+      outsiders: [copy bo, copy cy, anonymous()],
       () => admin.post_call(Server.people.invite("Ann", "ann@example.com", :restaurant)),
       () => admin.post_call(Server.people.invite("Ann", "amy@example.com", :restaurant)),
     )
+    work_a_morning(bo, cy)
   })
 }
 
 // Taking one of the restaurant's drums makes someone that driver, so it's meant to tell them.
-test "a gate's code is hidden from all but the driver who is coming" with scenarios {
+test "an address, a phone and a gate's code are hidden from all but the driver who is coming"
+    with scenarios {
   set_time_limit(5m)
   two_worlds.run(
     play_in_town,
@@ -56,8 +61,8 @@ test "a gate's code is hidden from all but the driver who is coming" with scenar
       _ = worlds.secretly_either(
         owner: luigi,
         outsiders: [copy wong, copy ann, anonymous()],
-        () => set_gate_code(luigi, 1111),
-        () => set_gate_code(luigi, 2222),
+        () => set_entrance(luigi, 1111),
+        () => set_entrance(luigi, 2222),
       )
       work_a_morning(wong, ann)
     },
@@ -65,9 +70,15 @@ test "a gate's code is hidden from all but the driver who is coming" with scenar
   )
 }
 
-fn set_gate_code(luigi: TestClient, gate_code: Int) -> Reply {
-  change = Edit.of(some(profile("luigi", harbor)), some(profile("luigi", harbor, gate_code)))
-  luigi.post_call(Server.restaurants.save(change))
+fn set_entrance(luigi: TestClient, number: Int) -> Reply {
+  was = profile("luigi", harbor)
+  entrance = Entrance {
+    address: "{number} Quay",
+    phone: "555 {number}",
+    directions: "Gate {number}",
+  }
+
+  luigi.post_call(Server.restaurants.save(Edit.of(some(was), some(Profile { ..was, entrance }))))
 }
 
 fn play_in_town(scene: fn()) {
@@ -93,17 +104,25 @@ fn work_a_morning(owner: TestClient, trucker: TestClient) {
   _ = owner.send(Server.history.ledger(time.YearMonth.parse("2027-03")))
 }
 
+const for_drivers = "/_calls/board/* /_calls/driving/* /_calls/news/* /_calls/shifts/*"
+const for_restaurants = "/_calls/drums/* /_calls/restaurants/*"
+
 // This is called for each of two users, on one server. If the test can't make an export work, it
 // prints a line to add here, and a release waits for that.
 fn set_up_users(name: Str) -> Customer {
-  (admin, owner, signed_out) = (signed_in("admin"), restaurant(name, harbor), joined("old-{name}"))
-  owner.send(Server.account.change_password("a-password", "a-password"))
-  user = signed_in(name)
-  trucker = driver("driver-{name}")
-  work_a_morning(user, trucker)
-  expect signed_out.post("/_calls/sign_out", "").status() == 204
+  // Everyone comes first, so that they can all try each call that only works once.
+  (admin, owner, signed_out) = (signed_in("admin"), joined(name), joined("old-{name}"))
+  (trucker, _) = invited("driver-{name}", :driver)
   ((clerk, _), (leaver, leaver_id)) =
     (invited("clerk-{name}", :dispatcher), invited("left-{name}", :dispatcher))
+  (idle_user, (idle_trucker, _)) = (joined("idle-{name}"), invited("idle-driver-{name}", :driver))
+  expect signed_out.post("/_calls/sign_out", "").status() == 204
+  owner.send(Server.account.change_password("a-password", "a-password"))
+  user = signed_in(name)
+
+  _ = user.send(Server.restaurants.save(Edit.of(none, some(profile(name, harbor)))))
+  trucker.send(Server.shifts.start(Shift { tank: 1000, hours: hours("10:00", "16:00") }))
+  work_a_morning(user, trucker)
   Customer {
     people: [copy user, copy trucker],
     staff: [copy admin, clerk],  // They may see every user's data.
@@ -115,9 +134,34 @@ fn set_up_users(name: Str) -> Customer {
     ],
     refused: [
       (signed_out, "/_calls/account/me"),
-      (user, "/_calls/board/* /_calls/driving/* /_calls/news/* /_calls/shifts/*"),
-      (trucker, "/_calls/drums/* /_calls/restaurants/*"),
+      (idle_user, for_drivers),
+      (idle_trucker, for_restaurants),
+
+      // These two are still busy when the calls that work once are sent. The next test has those.
+      (
+        user,
+        "{for_drivers} except /_calls/shifts/start /_calls/shifts/update /_calls/driving/finish",
+      ),
+      (
+        trucker,
+        "{for_restaurants} except /_calls/restaurants/save /_calls/drums/update /_calls/drums/withdraw",
+      ),
     ],
     leavers: [(leaver, admin.new_call(Server.people.set_disabled(leaver_id, true)))],
   }
+}
+
+test "a restaurant and the driver who has its drum can't make each other's calls" with scenarios {
+  play_in_town(() => {
+    (luigi, ann) = (restaurant("luigi", harbor), driver("ann"))
+    take_offer(ann, post_drum(luigi, 80))
+    (drum, shift, details) = (first_drum(luigi), plan_of(ann).shift, some(profile("ann", harbor)))
+    expect luigi.send(Server.shifts.start(shift)) fails e and e.kind is :forbidden
+    expect luigi.send(Server.shifts.update(Edit.of(shift, shift))) fails e and e.kind is :forbidden
+    expect luigi.send(Server.driving.finish()) fails e and e.kind is :forbidden
+    expect ann.send(Server.restaurants.save(Edit.of(none, details))) fails e
+      and e.kind is :forbidden
+    expect set_liters(ann, drum, 1) fails e and e.kind is :forbidden
+    expect ann.send(Server.drums.withdraw(Seen.of(drum))) fails e and e.kind is :forbidden
+  })
 }
