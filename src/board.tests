@@ -1,12 +1,14 @@
 import calls { Edit }
 import tasks
 import test_tabs { css }
-import server/scenarios { TestClient, becomes_true, kill, start, wait }
+import server/scenarios { Call, TestClient, becomes_true, kill, start, wait }
 import ./districts { harbor, hills, market, open_town, set_depot_drive }
 import ./drums { first_drum, post_drum, set_liters }
 import ./main { play }
 import ./restaurants { restaurant }
 import ./shifts { change_shift, driver, plan_of }
+import ./driving
+import ./dispatch
 
 pub fn quote_for(client: TestClient, drum_id: Str) -> Seen<Quote> {
   listings = client.send(Server.board.mine()).listings
@@ -30,6 +32,62 @@ test "of four drivers who take a drum at once, one gets it and the rest are told
     expect replies.count(reply => reply.contains("Another driver has just taken that drum.")) == 3
     expect drivers.map(it => plan_of(it).ahead.size == 1) == replies.map(it => it.status() == 200)
     expect drivers.sum(it => plan_of(it).liters) == 200
+  })
+}
+
+// Sends two calls at once. Just one has to be accepted, and the other refused with a reason.
+fn first_wins(first: Call, second: Call) -> Bool {
+  (both, starter) = ([first, second], each(0, 1))
+  replies = simulate(only: [], () => tasks.map_index(2, i => both[(starter + i) % 2].send()))
+  expect replies.count(it => it.status() == 200) == 1 and replies.all(it => it.status() < 500)
+  replies[starter].status() == 200
+}
+
+test "a driver who takes two drums at once can't overfill their tank" with scenarios {
+  set_time_limit(2m)
+  play(() => {
+    (_, luigi, ann) = (open_town(), restaurant("luigi", harbor), driver("ann"))
+    takings = [600, 700].map(liters => {
+      ann.new_call(Server.board.take_drum(quote_for(ann, post_drum(luigi, liters))))
+    })
+
+    first_won = first_wins(takings[0], takings[1])
+    expect plan_of(ann).liters == if first_won { 600 } else { 700 }
+  })
+}
+
+test "a drum that's taken just as it's edited or withdrawn is taken as quoted, or not at all"
+    with scenarios {
+  set_time_limit(2m)
+  play(() => {
+    (_, luigi, ann) = (open_town(), restaurant("luigi", harbor), driver("ann"))
+    taking = ann.new_call(Server.board.take_drum(quote_for(ann, post_drum(luigi, 200))))
+    drum = first_drum(luigi)
+    change = Edit.of(drum.posting, drums.Posting { ..drum.posting, liters: 900 })
+    upset = if each(false, true) {
+      luigi.new_call(Server.drums.update(drum.id, change))
+    } else {
+      luigi.new_call(Server.drums.withdraw(Seen.of(drum)))
+    }
+
+    is_taken = first_wins(taking, upset)
+    expect plan_of(ann).liters == if is_taken { 200 } else { 0 }
+  })
+}
+
+test "a drum that's collected just as a dispatcher releases it isn't offered again" with scenarios {
+  set_time_limit(2m)
+  play(() => {
+    (admin, ann) = (open_town(), driver("ann"))
+    drum = post_drum(restaurant("luigi", harbor), 200)
+    take_offer(ann, drum)
+    is_collected = first_wins(
+      ann.new_call(Server.driving.collect(drum)),
+      admin.new_call(Server.dispatch.release(plan_of(ann).driver_id, drum)),
+    )
+
+    expect (plan_of(ann).liters, ann.send(Server.board.mine()).listings.size)
+      == if is_collected { (200, 0) } else { (0, 1) }
   })
 }
 
