@@ -1,8 +1,8 @@
 // What the spec's words mean, written for the prover. None of this runs. The claims in route.stet
 // and offers.stet hold the code to it, so don't merge the two.
 import time { TimeOfDay }
-import ../share/clock { DayClock }
-import ./route { Route, Stop }
+import ../share/clock { DayClock, Hours }
+import ./route { Route, Stop, Visit }
 import ./town { depot, DistrictId, Town }
 
 // A route's minutes are its driving and its loading, from the depot back to the depot.
@@ -61,6 +61,13 @@ pub spec fn is_on_time(
   ends = begins + town.settings.loading_minutes
   ends <= first_reaches(clock, next.door.until)
     and is_on_time(town, clock, next.district, ends, stops[1..], deadline)
+}
+
+pub spec fn is_within(clock: DayClock, door: Hours, visit: Visit) -> Bool {
+  first_reaches(clock, door.from)
+    <= visit.begins
+    <= visit.leaves
+    <= first_reaches(clock, door.until)
 }
 
 pub spec fn last_district(route: Route) -> DistrictId {

@@ -3,8 +3,10 @@
 import calls
 import server/backend { Tx, User }
 import ./access
+import ./roles { Role }
 import ./route { Route }
 import ./state { Collection, State }
+import ./valid_state { is_valid }
 
 export mutation set_off(user: User, edit db: State, edit tx: Tx, drum_id: Text) {
   route = access.own_route(db, user)
@@ -24,6 +26,11 @@ export mutation undo_set_off(user: User, edit db: State) {
 
 // This records what has happened, so it isn't refused for being early, late or out of order.
 export mutation collect(user: User, edit db: State, edit tx: Tx, drum_id: Text) {
+  spec is_theirs =
+    user.role == Role.driver.rank() and (old db).drums.row(drum_id)?.driver_id == user.id
+  claim if is_valid(old db) { succeeds == is_theirs }
+  claim if succeeds { db.drums.row(drum_id) is none }
+
   route = access.own_route(db, user)
   stop = access.stop_on(route, drum_id)
   var after = route.without(drum_id)

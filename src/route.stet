@@ -4,6 +4,7 @@ import json { Json }
 import time { Date }
 import ../share/clock { DayClock, Hours, minutes_in_day }
 import ./definitions
+import ./definitions { first_reaches, is_on_time, is_within, is_workable }
 import ./town { depot, DistrictId, Town }
 
 pub type Liters = Int where 1 <= it <= 100_000, "Enter whole liters, from 1 to 100,000."
@@ -110,9 +111,25 @@ pub fn Route.timetable(self, town: Town, now: Int) -> Timetable {
   // Nothing is planned for a time that has already passed.
   claim every planned in result.visits { planned.arrives >= now }
 
+  // The times that are shown for a route that works are all within hours.
+  spec works = is_workable(town, self, @ahead, now)
+  spec deadline = first_reaches(@clock, @shift.hours.until)
+  claim if works { result.back_at <= deadline }
+  claim if works {
+    every i, planned in result.visits { is_within(@clock, @ahead[i].door, planned) }
+  }
+
   start = @departure(town, now)
   var from = start, visits = List<Visit>()
-  for stop in @ahead {
+  for done, stop in @ahead {
+    invariant if works {
+      is_on_time(town, @clock, from.district, from.minute, @ahead[done..], deadline)
+    }
+
+    invariant if works {
+      every i, planned in visits { is_within(@clock, @ahead[i].door, planned) }
+    }
+
     next = @visit(town, from, stop)
     visits.push(next)
     from = Departure { district: stop.district, minute: next.leaves }
@@ -132,11 +149,21 @@ pub type Problem = overfills | misses_door(index: Int) | ends_late
 
 // The first thing that would go wrong, or none if the route works.
 pub fn Route.problem(self, town: Town, now: Int) -> Problem? {
-  claim (result is none) == definitions.is_workable(town, self, @ahead, now)
+  claim (result is none) == is_workable(town, self, @ahead, now)
 
   if @liters() > @shift.tank { return :overfills }
   var from = @departure(town, now)
   for index, stop in @ahead {
+    // Without this, the proof takes a long search.
+    invariant is_workable(town, self, @ahead, now) == is_on_time(
+      town,
+      @clock,
+      from.district,
+      from.minute,
+      @ahead[index..],
+      first_reaches(@clock, @shift.hours.until),
+    )
+
     from = Departure { district: stop.district, minute: @visit(town, from, stop).leaves }
     if from.minute > stop.door.end(@clock) { return :misses_door(index) }
   }
@@ -149,8 +176,7 @@ pub fn Route.problem(self, town: Town, now: Int) -> Problem? {
 }
 
 pub fn Route.works(self, town: Town, moment: Moment) -> Bool {
-  claim result
-    == definitions.is_workable(town, self, @ahead, definitions.minutes_passed(self, moment))
+  claim result == is_workable(town, self, @ahead, definitions.minutes_passed(self, moment))
 
   @problem(town, @minute_at(moment)) is none
 }
