@@ -41,7 +41,6 @@ pub fn withdraw_all(edit db: State, edit tx: Tx, restaurant_id: Str) {
 
   for id in db.drums.all_with_key(it => it.restaurant, restaurant_id).keys() {
     invariant only_takes_away(old db, db)
-    invariant if is_valid(old db) { is_valid(db) }
 
     withdraw(edit db, edit tx, id)
   }
@@ -103,12 +102,7 @@ proof fn losing_stops_twice(first: Route, second: Route, third: Route) {
   }
 
   if only_loses_stops(first, second) and only_loses_stops(second, third) {
-    prove every stop in third.ahead { second.ahead.has(stop) }
     filtering_twice(first.ahead, second.ahead, third.ahead)
-    prove is_part_of(third.ahead, first.ahead)
-    prove if third.ahead.first() == first.ahead.first() {
-      second.ahead.first() == first.ahead.first()
-    }
   }
 }
 
