@@ -4,7 +4,7 @@ import test_tabs { css }
 import server/scenarios { becomes_true, move_clock, wait }
 import ../share/clock { hours }
 import ./board { take_offer }
-import ./districts { hills, open_town }
+import ./districts { hills, market, open_town }
 import ./drums { post_drum }
 import ./main { play }
 import ./restaurants { restaurant }
@@ -66,6 +66,15 @@ test "an hour that the clocks repeat is time to drive in" with scenarios, test_t
     wait(40m)
     expect driver("bo", from: "01:00", until: "02:30") fails e
       and e.message == "Those hours are over. It's 02:10 at the depot."
+  })
+}
+
+test "hours that the clocks skip altogether leave no time for any drum" with scenarios, test_tabs {
+  play_at("Europe/Berlin", "2027-03-28T01:30:00+01:00", () => {
+    _ = post_drum(restaurant("luigi", market), 100, from: "00:00")
+    tab = driver("ann", from: "02:00", until: "02:59").open_tab("/")
+    expect tab.is_visible("None of the waiting drums fits your route.")
+    expect tab.attribute(css(".track .past"), "style") == "width: 0%;"
   })
 }
 
