@@ -12,21 +12,37 @@ To check a change, run `stet prove --thorough` and `stet test --thorough --scrip
 
 ## What's proved, and what's only tested
 
-**Proved,** for calls that return, against the definitions in src/definitions.stet:
-- With an offered drum in it, a route keeps every stop ahead within its hours, doesn't overfill the tank, and ends on time.
-- A drum that would work at any position still ahead gets an offer, with the smallest detour of those positions. Offers are in order of liters per extra minute.
-- Taking a drum changes the route's minutes by exactly the detour that the driver was quoted.
-- No mutation or job gives a driver a drum that another has, or one that leaves their route unworkable. None changes a recorded collection.
-- Only one function can read a restaurant's address, phone and directions. It answers only that restaurant, a dispatcher, or a driver with a stop ahead there.
+**Proved of what a driver is sent and takes,** against src/definitions.stet and src/board_definitions.stet:
+- With a listed drum in it, their route keeps every stop ahead within its hours, doesn't overfill the tank, and ends on time.
+- Every waiting drum that would work at any position still ahead is listed, once, with the smallest detour of those positions. The list is in order of liters per extra minute. The other waiting drums are shown as not fitting.
+- A listed quote is accepted, if nothing has changed and no time has passed. The drum goes in at the quoted position, the other stops keep their order, and the route's minutes change by exactly the quote.
+- A driver can release or collect any drum that they have, and no other.
 
-**Checked on every write,** and tested by breaking each rule on purpose: that a taken drum is on its driver's route and no other, that no tank overfills later on, that a collection matches its drum, and who may change a drum, a shift, a restaurant or the travel times.
+**Proved of every mutation and job,** and checked on every write as well:
+- A taken drum is on its driver's route once, as it was posted, and on no other. No tank overfills. A release won't start on rows that break either rule.
+- A drum is only taken while it's waiting, by the person who gets it, and only if their route then works.
+- A route begins empty and keeps its day. Its stops ahead keep their order, and its collected stops only grow, by the one that its driver has just collected. Only its driver says when it sets off, and that counts for one drive.
+- A collection matches a drum that its driver had, and is never changed.
+- Only a restaurant changes its details, or posts or edits its drums. Only a route's driver sets its tank and hours. Only a dispatcher changes the districts, the travel times or the depot's settings.
+- Before midnight, nobody who is signed in can release another driver's drum or end their route, unless they're a dispatcher. A restaurant can still withdraw its own drum.
 
-**Only tested:** turning the time and people's hours into the depot's minutes, finding the waiting drums, the arrival times and reasons that are shown, ending routes at midnight, the rest of who sees what, and the whole page. The tests include drivers who race for a drum, stale screens, lost replies and crashes. test/busy_day.py runs the built server with 600 drums and 12 drivers at once.
+**Proved of private data:** only one function can read a restaurant's address, phone and directions. It answers only that restaurant, a dispatcher, or a driver with a stop ahead there.
+
+**Where the proofs stop.** They don't cover a call that panics, as one would if a district that's in use were missing. They count whole minutes, and ignore seconds. They take it as given when a route's day ends and how the clocks change in it, and they trust Stet's store.
+
+**Only checked, on every write:** that every two districts have a travel time, and that a job or a visitor doesn't end a route or free its drums early. Each rule, proved or not, is also tested by breaking it on purpose.
+
+**Only tested:**
+- Finding a day's end and its change of the clocks, which is tried around each of 2027's changes in every time zone, and ending routes at midnight.
+- The names, arrival times and reasons that are shown, how ties are broken, the news, and the whole page.
+- That no other reply gives away an address, a phone, directions or an email address, and the rest of who may see and do what.
+
+The tests include races, stale screens, lost replies and crashes, and src/routes.tests compares the whole server with a plain list of drums. test/busy_day.py runs the built server with 600 drums and 12 drivers at once.
 
 ## Reading the code
 
 - src/route.stet and src/offers.stet do the planning, as plain functions.
-- src/state.stet has what's saved, src/rules.stet tests each write, and src/access.stet says who may see and do what.
+- src/state.stet has what's saved, src/rules.stet and src/route_rules.stet test each write, and src/access.stet says who may see and do what.
 - src/routes.stet lists the files whose queries and mutations the page calls. The page starts in site/src/app.stet.
 
 The page uses Stet's look, data tables, dialogs, menus, tabs, toasts and combobox. It leaves out extra/sortable, since the planner decides the order of the stops, and the data table's grid, since a district's times are checked and saved together, in one form.

@@ -26,14 +26,18 @@ pub data Board { listings: List<Listing> = [], misfits: List<Misfit> = [] }
 export query mine(user: User, db: State, moment: Now) -> Board {
   claim succeeds == (user.role == Role.driver.rank())
   claim if succeeds and db.routes.row(user.id) is none { result == Board {} }
+
+  // What's listed works, and its detour is exact.
   claim if succeeds and db.routes.row(user.id) is some(own) {
     every listed in result.listings { is_true_quote(db, own, moment, listed.quote) }
   }
 
+  // It's also just what `take_drum` would work out.
   claim if succeeds and db.routes.row(user.id) is some(own) {
     every listed in result.listings { is_current(db, own, moment, listed.quote) }
   }
 
+  // No drum that fits is left out.
   claim if succeeds and db.routes.row(user.id) is some(own) {
     every id: Text {
       if waiting_stop(db, id) is some(stop) { is_listed_if_it_fits(db, own, moment, stop, result) }
@@ -122,6 +126,7 @@ export mutation take_drum(user: User, edit db: State, edit tx: Tx, seen: Seen<Qu
   db.drums.put(id, state.Drum { ..drum, driver_id: user.id })
 }
 
+// This calls the code, since its only job is to show that `mine` and `take_drum` agree.
 spec fn is_current(db: State, route: Route, moment: Moment, quoted: Quote) -> Bool {
   waiting_stop(db, quoted.pickup.drum_id) is some(stop)
     and offers.best(db.town, route, route.minute_at(moment), stop) is some(offer)

@@ -31,7 +31,7 @@ pub spec fn fits_at(db: State, route: Route, moment: Moment, position: Int, stop
     )
 }
 
-// The drum is waiting and is shown as it was posted, the route works with it at that position, and
+// The drum is waiting and has those liters and hours, the route works with it at that position, and
 // the detour is exact.
 pub spec fn is_true_quote(db: State, route: Route, moment: Moment, quote: Quote) -> Bool {
   waiting_stop(db, quote.pickup.drum_id) is some(stop)
