@@ -126,6 +126,12 @@ pub fn Route.timetable(self, town: Town, now: Int) -> Timetable {
       is_on_time(town, @clock, from.district, from.minute, @ahead[done..], deadline)
     }
 
+    // Without these, the proof takes a long search.
+    invariant every planned in visits { planned.arrives >= now }
+    invariant if works {
+      every i, planned in visits { is_within(@clock, @ahead[i].door, planned) }
+    }
+
     next = @visit(town, from, stop)
     visits.push(next)
     from = Departure { district: stop.district, minute: next.leaves }

@@ -25,6 +25,8 @@ fn play_at(zone_name: Str, start: Str, scene: fn()) {
 
 // It's 40 minutes to the Hills, 10 to load and 40 back.
 test "an hour that the clocks skip is no time to drive in" with scenarios, test_tabs {
+  set_time_limit(2m)
+
   // At 02:00 it will be 03:00.
   play_at("Europe/Berlin", "2027-03-28T01:30:00+01:00", () => {
     luigi = restaurant("luigi", hills)
@@ -53,6 +55,8 @@ test "an hour that the clocks skip is no time to drive in" with scenarios, test_
 }
 
 test "an hour that the clocks repeat is time to drive in" with scenarios, test_tabs {
+  set_time_limit(2m)
+
   // At 03:00 it will be 02:00.
   play_at("Europe/Berlin", "2027-10-31T02:30:00+02:00", () => {
     luigi = restaurant("luigi", hills)
@@ -70,6 +74,7 @@ test "an hour that the clocks repeat is time to drive in" with scenarios, test_t
 }
 
 test "hours that the clocks skip altogether leave no time for any drum" with scenarios, test_tabs {
+  set_time_limit(2m)
   play_at("Europe/Berlin", "2027-03-28T01:30:00+01:00", () => {
     _ = post_drum(restaurant("luigi", market), 100, from: "00:00")
     tab = driver("ann", from: "02:00", until: "02:59").open_tab("/")
