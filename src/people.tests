@@ -1,10 +1,18 @@
+import tasks
 import test_tabs { open_tab }
-import server/scenarios { TestClient, anonymous, checkpoint }
+import server/scenarios { Call, TestClient, anonymous, checkpoint }
+import ../share/clock { hours }
 import ./account { joined, mailed_code, signed_in }
+import ./dispatch
+import ./districts { harbor, open_town }
+import ./drums { Posting }
 import ./main { play }
 import ./people
 import ./reset
+import ./restaurants { restaurant }
 import ./roles { Role }
+import ./route { Shift }
+import ./shifts
 
 // Returns someone whom the admin has invited, and their account's id.
 pub fn invited(name: Str, role: Role = :restaurant) -> (TestClient, Text) {
@@ -73,5 +81,41 @@ test "whoever joins is a restaurant, until a dispatcher makes them a driver" wit
     expect dee.send(Server.people.set_role(ann_id, :dispatcher)) fails e and e.kind is :forbidden
     dee.send(Server.people.set_role(ann_id, :driver))
     expect ann.send(Server.account.me()).role is :driver
+  })
+}
+
+// Sends a person's own call just as the admin changes their account.
+fn race(admins_call: Call, own_call: Call) {
+  (both, starter) = ([admins_call, own_call], each(0, 1))
+  replies = simulate(only: [], () => tasks.map_index(2, i => both[(starter + i) % 2].send()))
+  expect replies[starter].status() == 200 and replies.all(it => it.status() < 500)
+}
+
+test "a restaurant that posts just as it's promoted or disabled leaves no drum" with scenarios {
+  set_time_limit(2m)
+  play(() => {
+    (admin, luigi) = (open_town(), restaurant("luigi", harbor))
+    id = id_of(admin, "luigi")
+    race(
+      admin.new_call(
+        each(Server.people.set_role(id, :driver), Server.people.set_disabled(id, true))
+      ),
+      luigi.new_call(Server.drums.post(Posting { liters: 50, door: hours("08:00", "18:00") })),
+    )
+
+    expect admin.send(Server.dispatch.overview()).waiting.is_empty()
+  })
+}
+
+test "a driver who starts just as their role changes is left with no route" with scenarios {
+  set_time_limit(2m)
+  play(() => {
+    (admin, (ann, id)) = (signed_in("admin"), invited("ann", :driver))
+    race(
+      admin.new_call(Server.people.set_role(id, each(Role.dispatcher, Role.restaurant))),
+      ann.new_call(Server.shifts.start(Shift { tank: 500, hours: hours("10:00", "16:00") })),
+    )
+
+    expect admin.send(Server.dispatch.overview()).plans.is_empty()
   })
 }
