@@ -24,6 +24,21 @@ pub fn only_restaurant_edits(before: State, after: State, tx: Tx) -> Bool {
   })
 }
 
+// This goes by the role that's saved now. `tx.role` is the one that the call arrived with.
+pub fn added_only_for_own_role(before: State, after: State, tx: Tx) -> Bool {
+  after.drums.all_changes(before.drums, (_, was, now) => {
+    (none, some(drum)) = (was, now) else return true
+    not has_another_role(tx, drum.restaurant_id, :restaurant)
+  })
+    and after.routes.all_changes(before.routes, (id, was, _) => {
+      was is not none or not has_another_role(tx, id, :driver)
+    })
+}
+
+fn has_another_role(tx: Tx, id: Str, role: Role) -> Bool {
+  tx.members.get(id) is some(member) and member.role != role.rank()
+}
+
 pub fn taken_only_while_waiting(before: State, after: State, tx: Tx) -> Bool {
   after.drums.all_changes(before.drums, (_, was, now) => {
     taker = new_driver(was, now) else return true

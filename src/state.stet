@@ -145,6 +145,11 @@ pub State is saved_state.Stored {
     )
     proved require kept_postings
 
+    tx.guard_rule(
+      "only someone who is a restaurant now posts a drum, and only a driver starts a route",
+      rules.added_only_for_own_role(before, after, tx),
+    )
+
     released_by_right = rules.released_only_by_right(before, after, tx)
     tx.guard_rule(
       "only its driver or a dispatcher releases a drum before midnight",

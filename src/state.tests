@@ -91,6 +91,27 @@ test "posting, editing and withdrawing a drum" {
   })
 }
 
+test "posting a drum or starting a route, in a role that has since been changed" {
+  (saved_role, posts) = (each(Role.restaurant, Role.driver, Role.dispatcher), each(false, true))
+  var setup = saved_state.fake_tx("", Moment.epoch())
+  id = members.add_account(edit setup, "cy@example.com", members.no_password(), database).id
+  members.set_role(edit setup, id, saved_role.rank(), members.allowed_by_app(), database)
+
+  needed = if posts { Role.restaurant } else { Role.driver }
+  var after = sample_state(), tx = saved_state.fake_tx(id, Moment.epoch(), needed.rank())
+  tx.members = setup.members
+  if posts {
+    after.drums.put("new", Drum { ..luigis_drum(70), restaurant_id: id })
+  } else {
+    after.routes.put(id, route_with([]))
+  }
+
+  saved_state.run_rules(sample_state(), after, edit tx)
+  rule = "only someone who is a restaurant now posts a drum, and only a driver starts a route"
+  expect tx.broken_rule.map(it => Text("{it.text()}"))
+    == if saved_role == needed { none } else { some(Text(rule)) }
+}
+
 test "a route's tank and hours" {
   (rule, small) = ("only its driver sets a route's tank and hours", route_with([], tank: 5))
   expect refusal("bo", :driver, db => db.routes.put("bo", small)) is none
