@@ -145,9 +145,11 @@ pub State is saved_state.Stored {
     )
     proved require kept_postings
 
+    // A call that was on its way when its sender was promoted gets past access.stet.
     tx.guard_rule(
       "only someone who is a restaurant now posts a drum, and only a driver starts a route",
       rules.added_only_for_own_role(before, after, tx),
+      message: "Your role has just changed, so that wasn't saved.",
     )
 
     released_by_right = rules.released_only_by_right(before, after, tx)

@@ -107,9 +107,9 @@ test "posting a drum or starting a route, in a role that has since been changed"
   }
 
   saved_state.run_rules(sample_state(), after, edit tx)
-  rule = "only someone who is a restaurant now posts a drum, and only a driver starts a route"
+  message = "Your role has just changed, so that wasn't saved."
   expect tx.broken_rule.map(it => Text("{it.text()}"))
-    == if saved_role == needed { none } else { some(Text(rule)) }
+    == if saved_role == needed { none } else { some(Text(message)) }
 }
 
 test "a route's tank and hours" {
