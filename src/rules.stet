@@ -1,7 +1,9 @@
 // The tests behind `State.rules` and `State.invariants`, which give each one its name.
 import server/saved_state { Tx }
 import ./roles { Role }
+import ./route { Route }
 import ./state { Drum, State }
+import ./town { Town }
 import ./valid_state
 
 // A driver's quote rests on what was posted, so a drum that's taken can only be withdrawn
@@ -114,6 +116,24 @@ fn is_on_its_route(db: State, drum_id: Str) -> Bool {
 
   holder = db.drums.get(drum_id)?.driver_id else return true
   db.routes.get(holder) is some(route) and route.ahead.count(stop => stop.drum_id == drum_id) == 1
+}
+
+// One stop in a district that's gone would make every board panic. The stops ahead are drums.
+pub fn districts_in_use_exist(before: State, after: State) -> Bool {
+  (drums, routes, town) = (after.drums, after.routes, after.town)
+  if town.districts != before.town.districts {
+    return drums.all().values().all(drum => town.has_district(drum.district))
+      and routes.all().values().all(route => has_its_districts(town, route))
+  }
+
+  drums.all_new_values(before.drums, drum => drum.district, id => town.has_district(id))
+    and routes.all_changes(before.routes, (_, _, now) => {
+      now is not some(route) or has_its_districts(town, route)
+    })
+}
+
+fn has_its_districts(town: Town, route: Route) -> Bool {
+  route.collected.all(stop => town.has_district(stop.district))
 }
 
 // The proof about a start needs a sum that can't overflow, whatever is saved.

@@ -230,6 +230,11 @@ pub State is saved_state.Stored {
       after.town == before.town or after.town.has_every_travel_time(),
     )
 
+    checks.guard_rule(
+      "every drum and stop is in a district that exists",
+      rules.districts_in_use_exist(before, after),
+    )
+
     are_in_step = rules.routes_match_drums(before, after)
     checks.guard_rule("a taken drum is on its driver's route, and on no other", are_in_step)
 

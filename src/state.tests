@@ -1,7 +1,7 @@
 // These tests break each rule in `State.rules` on purpose. The mutations never do, so nothing else
 // would notice if a rule were weakened or removed.
 import ../share/clock { hours }
-import ./route { route_with, sample_town }
+import ./route { route_with, sample_town, stop_at }
 
 // It's midnight. Ann and Bo work from 08:00 to 16:00, with tanks of 1,000 liters. Luigi has four
 // drums, and Ann has taken one.
@@ -67,6 +67,21 @@ test "the town" {
   nowhere = town.District { id: 9, name: "Nowhere" }
   expect refusal("dee", :dispatcher, db => db.town.districts.push(nowhere))
     == "every two districts have a travel time"
+}
+
+test "a district that's missing" {
+  rule: Text? = "every drum and stop is in a district that exists"
+  (lost, id) = (Drum { ..luigis_drum(70), district: each(town.depot, 9) }, each("new", "waiting"))
+  expect refusal("luigi", :restaurant, db => db.drums.put(id, lost)) == rule
+
+  // Luigi's drums are in the first district, and Bo has been through the second.
+  var before = sample_state()
+  _ = before.routes.update("bo", it => it.collected.push(stop_at(2, 70)))
+  for removed in 1..=3 {
+    expect refusal("dee", :dispatcher, before: before, db => {
+      db.town.districts.retain(it => it.id != removed)
+    }) == if removed == 3 { none } else { rule }
+  }
 }
 
 test "a restaurant's details" {
