@@ -3,6 +3,7 @@ import server/scenarios { TestClient }
 import ./account { joined }
 import ./districts { harbor, open_town }
 import ./main { play }
+import ./people { id_of }
 
 // Returns someone who has joined, and filled in their details.
 pub fn restaurant(name: UserName, district: DistrictId) -> TestClient {
@@ -51,5 +52,14 @@ test "a restaurant is always in a district that exists" with scenarios {
 
     expect admin.send(Server.districts.remove(harbor)) fails e
       and e.message == "That district can't be removed, since luigi is in it."
+  })
+}
+
+test "a restaurant that has left doesn't keep its district from being removed" with scenarios {
+  play(() => {
+    (admin, _) = (open_town(), restaurant("luigi", harbor))
+    id = id_of(admin, "luigi")
+    admin.send(each(Server.people.set_disabled(id, true), Server.people.set_role(id, :driver)))
+    admin.send(Server.districts.remove(harbor))
   })
 }
