@@ -1,7 +1,9 @@
 import test_tabs { css }
 import server/scenarios { TestClient }
-import ./account { joined }
-import ./districts { harbor, open_town }
+import ./account { joined, signed_in }
+import ./dispatch
+import ./districts { harbor, hills, market, open_town }
+import ./drums { post_drum }
 import ./main { play }
 import ./people { id_of }
 
@@ -61,5 +63,65 @@ test "a restaurant that has left doesn't keep its district from being removed" w
     id = id_of(admin, "luigi")
     admin.send(each(Server.people.set_disabled(id, true), Server.people.set_role(id, :driver)))
     admin.send(Server.districts.remove(harbor))
+  })
+}
+
+type Place = Int where harbor <= it <= hills
+type Step = disable | enable | make_driver | make_restaurant | post | move(Place) | remove(Place)
+type Steps = List<Step> where it.size <= 8
+
+test "a district can be removed just when nobody can post a drum in it" (steps: Steps)
+    with scenarios {
+  set_time_limit(2m)
+  play(() => {
+    admin = open_town()
+    var luigi = restaurant("luigi", harbor)
+    id = id_of(admin, "luigi")
+    var places: List<Int> = [harbor, market, hills], home = harbor, drums = 0
+    var is_enabled = true, is_restaurant = true
+
+    // Each run ends by emptying the town while Luigi is away, and then bringing Luigi back.
+    ending: List<Step> = [
+      :disable,
+      :remove(harbor),
+      :remove(market),
+      :remove(hills),
+      :enable,
+      :make_restaurant,
+      :post,
+    ]
+    for step in steps + ending {
+      is_there = is_enabled and is_restaurant
+      match step {
+        :disable | :enable => {
+          is_enabled = step is :enable
+          admin.send(Server.people.set_disabled(id, not is_enabled))
+          if is_enabled { luigi = signed_in("luigi") }
+        }
+        :make_driver | :make_restaurant => {
+          is_restaurant = step is :make_restaurant
+          admin.send(Server.people.set_role(id, if is_restaurant { :restaurant } else { :driver }))
+        }
+        :post => if is_there and places.has(home) {
+          _ = post_drum(luigi, 50)
+          drums += 1
+        } else if is_there {
+          expect post_drum(luigi, 50) fails e and e.kind is :invalid
+        }
+        :move(place) => if is_there and drums == 0 and places.has(place) {
+          move_to(luigi, place)
+          home = place
+        }
+        :remove(place) => if is_there and place == home and places.has(place) {
+          expect admin.send(Server.districts.remove(place)) fails e and e.kind is :invalid
+        } else {
+          admin.send(Server.districts.remove(place))
+          places.retain(it => it != place)
+        }
+      }
+
+      if not (is_enabled and is_restaurant) { drums = 0 }
+      expect admin.send(Server.dispatch.overview()).waiting.size == drums
+    }
   })
 }
