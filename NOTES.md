@@ -47,4 +47,4 @@
 - A drum that's taken can't be edited, but can be withdrawn. A driver is told whenever a stop leaves their route and it wasn't their doing.
 - Disabling someone, or changing their role, ends their route and withdraws their drums.
 - A restaurant can have 20 drums on the board, and can't change district while it has any.
-- A district can't be removed while a restaurant is in it, or a route that's still open has been through it. The time zone can't be changed while any route is open.
+- A district can't be removed while a restaurant is in it, or a route that's still open has been through it. A restaurant that's disabled or has another role doesn't count, and if it comes back to find its district gone, it has to choose another before it posts. The time zone can't be changed while any route is open.

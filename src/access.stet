@@ -2,7 +2,7 @@
 // test the user themselves.
 import calls
 import time { Date, YearMonth }
-import server/backend { Staff, User }
+import server/backend { Staff, Tx, User }
 import server/private_rows
 import ./roles { Role }
 import ./route { Route, Stop }
@@ -32,6 +32,11 @@ pub fn check_may_give(staff: Staff, role: Role) {
 }
 
 // ## Restaurants
+
+// A restaurant's row stays after it's disabled or given another role, since collections name it.
+pub fn is_active_restaurant(tx: Tx, id: Str) -> Bool {
+  tx.members.get(id) is some(member) and member.role == Role.restaurant.rank() and not member.disabled
+}
 
 // This is the only way to read an entrance (main.stet). It's none if the user may not see it.
 pub fn entrance(db: State, user: User, restaurant_id: Str) -> Entrance? {

@@ -1,7 +1,8 @@
 // The districts and their travel times, which dispatchers keep.
 import calls { Edit }
 import unicode
-import server/backend { Staff, User }
+import server/backend { Staff, Tx, User }
+import ./access
 import ./state { State }
 import ./town { depot, District, DistrictId, DistrictName, DriveMinutes, Town }
 
@@ -49,10 +50,16 @@ export mutation update(_: Staff, edit db: State, id: DistrictId, change: Edit<De
   details_of(db.town, id)
 }
 
-export mutation remove(_: Staff, edit db: State, id: DistrictId) {
+export mutation remove(_: Staff, edit db: State, edit tx: Tx, id: DistrictId) {
   if id == depot { fail calls.invalid("The depot can't be removed.") }
-  if db.restaurants.all().values().first_where(it => it.district == id) is some(restaurant) {
-    fail calls.invalid("That district can't be removed, since {restaurant.name} is in it.")
+  for (owner_id, restaurant) in db.restaurants.all().to_list() {
+    if restaurant.district == id and access.is_active_restaurant(tx, owner_id) {
+      fail calls.invalid("That district can't be removed, since {restaurant.name} is in it.")
+    }
+  }
+
+  if db.drums.all().values().any(drum => drum.district == id) {
+    fail calls.invalid("That district can't be removed while it has a drum on the board.")
   }
 
   if db.routes.all().values().any(route => route.collected.any(stop => stop.district == id)) {

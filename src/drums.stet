@@ -42,6 +42,10 @@ export mutation post(user: User, edit db: State, edit tx: Tx, posting: Posting) 
 
   restaurant =
     db.restaurants.get(user.id) else fail calls.invalid("Fill in your restaurant's details first.")
+  if not db.town.has_district(restaurant.district) {
+    fail calls.invalid("Your district has been removed. Choose another, under Restaurant.")
+  }
+
   db.restaurants.put(user.id, Restaurant { ..restaurant, usual_door: posting.door })
   id = tx.new_id()
   db.drums.insert(id, Drum {

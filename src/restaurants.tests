@@ -66,6 +66,25 @@ test "a restaurant that has left doesn't keep its district from being removed" w
   })
 }
 
+test "a restaurant that comes back to find its district gone chooses another"
+    with scenarios, test_tabs {
+  play(() => {
+    (admin, luigi) = (open_town(), restaurant("luigi", harbor))
+    admin.send(Server.people.set_role(id_of(admin, "luigi"), :driver))
+    admin.send(Server.districts.remove(harbor))
+    admin.send(Server.people.set_role(id_of(admin, "luigi"), :restaurant))
+    expect post_drum(luigi, 50) fails e and e.message.starts_with("Your district has been removed.")
+
+    tab = luigi.open_tab("/restaurant")
+    tab.click("Save details")
+    expect tab.is_visible("Choose one of the districts on the list.")
+    tab.type("District", "Market")
+    tab.click("Save details")
+    _ = post_drum(luigi, 50)
+    expect admin.send(Server.dispatch.overview()).waiting[0].pickup.district == "Market"
+  })
+}
+
 type Place = Int where harbor <= it <= hills
 type Step = disable | enable | make_driver | make_restaurant | post | move(Place) | remove(Place)
 type Steps = List<Step> where it.size <= 8

@@ -44,6 +44,9 @@ pub view ProfileForm(profile: Profile?, choices: List<District>) {
         "District"
         <select value={edit @draft.district} required>
           <option value="">"Choose…"</option>
+          if @draft.district.value() is some(id) and not choices.any(it => it.id == id) {
+            <option value="{id}">"(removed)"</option>
+          }
           for district in choices { <option value="{district.id}">{district.name}</option> }
         </select>
       </label>
