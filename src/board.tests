@@ -297,3 +297,16 @@ test "a stop is flagged once its loading would end after the door closes" with s
     expect plan_of(ann).ahead[0].is_late
   })
 }
+
+test "a route that's running late can't have its hours cut" with scenarios {
+  play(() => {
+    (_, luigi) = (open_town(), restaurant("luigi", harbor))
+    ann = driver("ann", from: "08:00", until: "10:00")
+    take_offer(ann, post_drum(luigi, 200))
+    wait(9m)
+    expect plan_of(ann).ends_late and not plan_of(ann).ahead[0].is_late
+
+    (from, until) = each(("20:00", "20:01"), ("08:00", "09:59"))
+    expect change_shift(ann, 1000, from, until) fails e and e.message.contains("doesn't fit")
+  })
+}
