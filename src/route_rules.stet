@@ -22,6 +22,18 @@ pub fn begins_empty_and_keeps_its_day(before: State, after: State, tx: Tx) -> Bo
   })
 }
 
+// A route that doesn't work can still be given more time, even if that doesn't mend it.
+pub fn hours_are_only_cut_if_it_works(before: State, after: State, tx: Tx) -> Bool {
+  after.routes.all_changes(before.routes, (_, old_route, new_route) => {
+    (some(was), some(now)) = (old_route, new_route) else return true
+    if now.shift.hours == was.shift.hours { return true }
+    minute = was.minute_at(tx.now)
+    now.works(after.town, tx.now)
+      or (now.departure(after.town, minute).minute <= was.departure(before.town, minute).minute
+        and now.shift.hours.end(now.clock) >= was.shift.hours.end(was.clock))
+  })
+}
+
 pub fn ended_only_by_right(before: State, after: State, tx: Tx) -> Bool {
   after.routes.all_changes(before.routes, (id, old_route, new_route) => {
     (some(was), none) = (old_route, new_route) else return true

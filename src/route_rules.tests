@@ -1,6 +1,6 @@
 // These break each rule on purpose, as state.tests does.
 import time
-import ../share/clock { DayClock }
+import ../share/clock { DayClock, hours }
 import ./assignments
 import ./route { route_with, stop_at }
 import ./state { force_collect, force_take, refusal, sample_state }
@@ -48,6 +48,25 @@ test "beginning a route, and moving it to another day" {
   ] {
     expect refusal(user, :driver, db => db.routes.put(user, moved)) == rule
   }
+}
+
+// Ann's one stop takes 52 minutes, so at 15:30 she's running late.
+fn refusal_of_hours(now: Duration, from: Str, until: Str) -> Text? {
+  refusal("ann", :driver, now: Moment.epoch() + now, db => {
+    _ = db.routes.update("ann", it => { it.shift.hours = hours(from, until) })
+  })
+}
+
+test "cutting a route's hours" {
+  rule = "a route's hours are only cut if it then works"
+  expect refusal_of_hours(9h, "10:00", "10:52") is none
+  expect refusal_of_hours(9h, "08:00", "09:51") == rule
+  expect refusal_of_hours(9h, "15:09", "16:00") == rule
+
+  expect refusal_of_hours(930m, each("07:00", "15:30"), each("16:00", "16:01")) is none
+  expect refusal_of_hours(930m, "17:00", "17:52") is none
+  expect refusal_of_hours(930m, "08:00", "15:59") == rule
+  expect refusal_of_hours(930m, "15:31", "16:01") == rule
 }
 
 test "ending a route" {

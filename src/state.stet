@@ -178,6 +178,12 @@ pub State is saved_state.Stored {
     kept_shifts = tx.keeps_rule("only its driver sets a route's tank and hours", only_own_shift)
     proved require kept_shifts
 
+    kept_hours = tx.keeps_rule(
+      "a route's hours are only cut if it then works",
+      route_rules.hours_are_only_cut_if_it_works(before, after, tx),
+    )
+    proved require kept_hours
+
     collections_are_real = rules.collections_are_real(before, after, tx)
     tx.guard_rule("a collection records a drum that its driver had, once", collections_are_real)
 
