@@ -41,7 +41,7 @@
 - Travel times are used as they're entered, so a detour can be zero or less. Such drums are listed first, as Free. Drums with the same rate are listed oldest first.
 - A driver also sees the drums that don't fit, each with a reason.
 - A driver may collect their stops in any order, early or late.
-- A driver can't shrink their tank below what they've taken, or change their hours so that a working route stops working.
+- A driver can't shrink their tank below what they've taken, and can only cut their hours if the route then works. One that's running late can still be given more time.
 - A driver who has finished a route can start another that day, with an empty tank.
 - At the depot's midnight, every route ends, and its uncollected drums go back on the board. A door's hours hold every day until its drum is collected.
 - A drum that's taken can't be edited, but can be withdrawn. A driver is told whenever a stop leaves their route and it wasn't their doing.

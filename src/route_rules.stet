@@ -22,7 +22,7 @@ pub fn begins_empty_and_keeps_its_day(before: State, after: State, tx: Tx) -> Bo
   })
 }
 
-// A route that doesn't work can still be given more time, even if that doesn't mend it.
+// Hours are cut if they end sooner, or if they make the truck leave later.
 pub fn hours_are_only_cut_if_it_works(before: State, after: State, tx: Tx) -> Bool {
   after.routes.all_changes(before.routes, (_, old_route, new_route) => {
     (some(was), some(now)) = (old_route, new_route) else return true

@@ -42,7 +42,10 @@ export mutation update(user: User, edit db: State, edit tx: Tx, change: Edit<Shi
     fail calls.invalid("Your route already has {route.liters().with_commas()} L.", field: "tank")
   }
 
-  if route.works(db.town, tx.now) and not changed.works(db.town, tx.now) {
+  now = route.minute_at(tx.now)
+  has_less_time = changed.shift.hours.end(route.clock) < route.shift.hours.end(route.clock)
+    or changed.departure(db.town, now).minute > route.departure(db.town, now).minute
+  if has_less_time and not changed.works(db.town, tx.now) {
     fail calls.invalid("Your route doesn't fit in those hours. Release a drum, or finish it.")
   }
 
