@@ -11,6 +11,7 @@ import ./shifts { driver, plan_of }
 import ./town { Settings }
 import ./news
 import ./depot
+import ./dispatch
 
 test "a driver is told when a restaurant withdraws one of their stops" with scenarios, test_tabs {
   play(() => {
@@ -25,6 +26,17 @@ test "a driver is told when a restaurant withdraws one of their stops" with scen
     expect driver("bo").send(Server.news.mine()).is_empty()
     tab.click("Got it")
     expect tab.count(css(".alert, .stops")) == 0
+  })
+}
+
+test "a driver who takes a drum again is no longer told that it's off their route" with scenarios {
+  play(() => {
+    (admin, drum) = (open_town(), post_drum(restaurant("luigi", harbor), 200))
+    ann = driver("ann")
+    take_offer(ann, drum)
+    admin.send(Server.dispatch.release(plan_of(ann).driver_id, drum))
+    take_offer(ann, drum)
+    expect ann.send(Server.news.mine()).is_empty()
   })
 }
 
