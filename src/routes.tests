@@ -27,7 +27,9 @@ type Step =
 type Steps = List<Step> where it.size <= 12
 
 data ModelDrum { id: Text, liters: Int, holder: Driver? = none }
-data Truck { collected: List<Text> = [], liters_collected: Int = 0, times_told: Int = 0 }
+
+// `lost` has the liters of each drum that was taken away, and that its driver hasn't taken since.
+data Truck { collected: List<Text> = [], liters_collected: Int = 0, lost: List<Int> = [] }
 
 data Model {
   drums: List<ModelDrum> = [],
@@ -89,6 +91,7 @@ fn Model.take_step(edit self, cast: Cast, step: Step) {
     :take_drum(who, pick) => if picked(@offered(who), pick) is some(drum) {
       take_offer(cast.drivers[Int(who)], drum.id)
       @give(drum.id, who)
+      @trucks[Int(who)].lost.retain(liters => liters != drum.liters)
     }
     :remove(who, pick, how) => if picked(@held_by(who), pick) is some(drum) {
       @remove(cast, who, drum, how)
@@ -124,11 +127,11 @@ fn Model.remove(edit self, cast: Cast, who: Driver, drum: ModelDrum, how: Remova
     :withdraw => {
       shown = cast.luigi.send(Server.drums.mine()).first_where(it => it.drum.id == drum.id)?.drum
       cast.luigi.send(Server.drums.withdraw(Seen.of(shown else panic("it isn't listed"))))
-      truck.times_told += 1
+      truck.lost.push(drum.liters)
     }
     :dispatchers_release => {
       cast.admin.send(Server.dispatch.release(plan_of(client).driver_id, drum.id))
-      truck.times_told += 1
+      truck.lost.push(drum.liters)
     }
   }
 
@@ -142,7 +145,7 @@ fn Model.remove(edit self, cast: Cast, who: Driver, drum: ModelDrum, how: Remova
 fn Model.start_again(edit self, cast: Cast, who: Driver) {
   lost = @held_by(who)
   for drum in lost { @give(drum.id, none) }
-  @trucks[Int(who)] = Truck { times_told: @trucks[Int(who)].times_told + lost.size }
+  @trucks[Int(who)] = Truck { lost: @trucks[Int(who)].lost + lost.map(it => it.liters) }
   cast.drivers[Int(who)].send(Server.shifts.start(Shift { tank, hours: hours("10:00", "16:00") }))
 }
 
@@ -153,7 +156,8 @@ fn Model.compare(self, cast: Cast) {
     expect plan.ahead.map(it => it.pickup.drum_id).sorted() == @held_by(who).map(it => it.id)
     expect plan.collected.map(it => it.drum_id) == truck.collected
     expect plan.liters == tank - @room(who)
-    expect client.send(Server.news.mine()).size == truck.times_told
+    expect client.send(Server.news.mine()).map(it => Text(it.text.cut('.').0)).sorted()
+      == truck.lost.map(liters => Text("{liters} L at luigi is off your route")).sorted()
 
     // They all have the same detour, so the fullest drum is first.
     expect client.send(Server.board.mine()).listings.map(it => it.quote.pickup.drum_id)
