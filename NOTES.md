@@ -44,7 +44,7 @@
 - A driver can't shrink their tank below what they've taken, and can only cut their hours if the route then works. One that's running late can still be given more time.
 - A driver who has finished a route can start another that day, with an empty tank.
 - At the depot's midnight, every route ends, and its uncollected drums go back on the board. A door's hours hold every day until its drum is collected.
-- A drum that's taken can't be edited, but can be withdrawn. A driver is told whenever a stop leaves their route and it wasn't their doing.
+- A drum that's taken can't be edited, but can be withdrawn. A driver is told whenever a stop leaves their route and it wasn't their doing. That stays until they dismiss it, or take the drum again.
 - Disabling someone, or changing their role, ends their route and withdraws their drums.
 - A restaurant can have 20 drums on the board, and can't change district while it has any.
 - A district can't be removed while a restaurant is in it, or a route that's still open has been through it. A restaurant that's disabled or has another role doesn't count, and if it comes back to find its district gone, it has to choose another before it posts. The time zone can't be changed while any route is open.

@@ -18,40 +18,35 @@ pub fn put_back(edit db: State, driver_id: Str, stop: Stop) {
 }
 
 // The same, for when it isn't the driver's doing. They're told why.
-pub fn take_away(edit db: State, edit tx: Tx, driver_id: Str, stop: Stop, why: Str) {
+pub fn take_away(edit db: State, driver_id: Str, stop: Stop, why: Str) {
   put_back(edit db, driver_id, stop)
   drum = "{stop.liters.with_commas()} L at {db.restaurant_name(stop.restaurant_id)}"
-  db.news.insert((driver_id, tx.new_id()), "{drum} is off your route. {why}")
+  db.news.put((driver_id, stop.drum_id), "{drum} is off your route. {why}")
 }
 
-pub fn withdraw(edit db: State, edit tx: Tx, drum_id: Str) {
+pub fn withdraw(edit db: State, drum_id: Str) {
   claim only_takes_away(old db, db)
   claim if is_valid(old db) { is_valid(db) }
 
   if db.drums.get(drum_id) is some(drum) and drum.driver_id is some(driver_id) {
-    take_away(edit db, edit tx, driver_id, drum.stop(drum_id), "It was withdrawn.")
+    take_away(edit db, driver_id, drum.stop(drum_id), "It was withdrawn.")
   }
 
   db.drums.remove(drum_id)
 }
 
-pub fn withdraw_all(edit db: State, edit tx: Tx, restaurant_id: Str) {
+pub fn withdraw_all(edit db: State, restaurant_id: Str) {
   claim only_takes_away(old db, db)
   claim if is_valid(old db) { is_valid(db) }
 
   for id in db.drums.all_with_key(it => it.restaurant, restaurant_id).keys() {
     invariant only_takes_away(old db, db)
 
-    withdraw(edit db, edit tx, id)
+    withdraw(edit db, id)
   }
 }
 
-pub fn end_route(
-  edit db: State,
-  edit tx: Tx,
-  driver_id: Str,
-  why: Str = "A dispatcher ended the route.",
-) {
+pub fn end_route(edit db: State, driver_id: Str, why: Str = "A dispatcher ended the route.") {
   claim only_takes_away(old db, db)
   claim if is_valid(old db) { is_valid(db) }
   claim every id: Text {
@@ -64,15 +59,15 @@ pub fn end_route(
     invariant if is_valid(old db) { is_valid(db) }
     invariant every freed in route.ahead[..done] { db.drums.row(freed.drum_id)?.driver_id is none }
 
-    take_away(edit db, edit tx, driver_id, stop, why)
+    take_away(edit db, driver_id, stop, why)
   }
 
   db.routes.remove(driver_id)
 }
 
 // A job runs this at each route's `closes_at`, so that a forgotten route can't hold drums for good.
-pub fn end_at_midnight(edit db: State, edit tx: Tx, driver_id: Str) {
-  end_route(edit db, edit tx, driver_id, why: "It wasn't collected by midnight.")
+pub fn end_at_midnight(edit db: State, edit _tx: Tx, driver_id: Str) {
+  end_route(edit db, driver_id, why: "It wasn't collected by midnight.")
 }
 
 // The rules are proved through the loops above by way of this.

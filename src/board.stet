@@ -124,6 +124,7 @@ export mutation take_drum(user: User, edit db: State, edit tx: Tx, seen: Seen<Qu
 
   db.routes.put(user.id, route.with_stop(offer.position, stop))
   db.drums.put(id, state.Drum { ..drum, driver_id: user.id })
+  db.news.remove((user.id, id))  // They may have been told that it was off their route.
 }
 
 // This calls the code, since its only job is to show that `mine` and `take_drum` agree.

@@ -1,7 +1,7 @@
 // The dispatcher's view of the day, and what they can do when it goes wrong.
 import calls { Seen }
 import fields
-import server/backend { Now, Staff, Tx, User }
+import server/backend { Now, Staff, User }
 import ./access
 import ./account
 import ./assignments
@@ -60,21 +60,15 @@ fn best_fit(db: State, trucks: [Truck], stop: Stop) -> BestFit? {
 }
 
 // Naming the driver keeps a screen that's out of date from taking the drum off someone else.
-export mutation release(_: Staff, edit db: State, edit tx: Tx, driver_id: Text, drum_id: Text) {
+export mutation release(_: Staff, edit db: State, driver_id: Text, drum_id: Text) {
   stop = access.stop_on(route_of(db, driver_id), drum_id)
-  assignments.take_away(edit db, edit tx, driver_id, stop, "A dispatcher released it.")
+  assignments.take_away(edit db, driver_id, stop, "A dispatcher released it.")
 }
 
 // `seen` has the ids of the drums that would go back on the board.
-export mutation end_route(
-  _: Staff,
-  edit db: State,
-  edit tx: Tx,
-  driver_id: Text,
-  seen: Seen<List<Text>>,
-) {
+export mutation end_route(_: Staff, edit db: State, driver_id: Text, seen: Seen<List<Text>>) {
   seen.check_unchanged(route_of(db, driver_id).ahead.map(stop => stop.drum_id))
-  assignments.end_route(edit db, edit tx, driver_id)
+  assignments.end_route(edit db, driver_id)
 }
 
 // For a drum that isn't really there.

@@ -72,11 +72,11 @@ export mutation update(user: User, edit db: State, id: Text, change: Edit<Postin
   posting
 }
 
-export mutation withdraw(user: User, edit db: State, edit tx: Tx, seen: Seen<OwnDrum>) {
+export mutation withdraw(user: User, edit db: State, seen: Seen<OwnDrum>) {
   id = seen.value.id
   drum = access.own_drum(db, user, id)
   seen.check_unchanged(shown(db, id, drum))
-  assignments.withdraw(edit db, edit tx, id)
+  assignments.withdraw(edit db, id)
 }
 
 fn posting_of(drum: Drum) -> Posting { Posting { liters: drum.liters, door: drum.door } }

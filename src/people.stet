@@ -87,8 +87,8 @@ export mutation set_role(staff: Staff, edit db: State, edit tx: Tx, id: Text, ro
 
   access.check_may_give(staff, role)
   members.set_role(edit tx, id, role.rank(), members.as_staff(staff), database)
-  if role is not :driver { assignments.end_route(edit db, edit tx, id) }
-  if role is not :restaurant { assignments.withdraw_all(edit db, edit tx, id) }
+  if role is not :driver { assignments.end_route(edit db, id) }
+  if role is not :restaurant { assignments.withdraw_all(edit db, id) }
 }
 
 // For someone who has left. They're signed out and can't sign in, and their collections stay.
@@ -101,8 +101,8 @@ export mutation set_disabled(
 ) {
   if is_disabled {
     members.disable(edit tx, id, members.as_staff(staff), database)
-    assignments.end_route(edit db, edit tx, id)
-    assignments.withdraw_all(edit db, edit tx, id)
+    assignments.end_route(edit db, id)
+    assignments.withdraw_all(edit db, id)
   } else {
     members.enable(edit tx, id, members.as_staff(staff), database)
   }
