@@ -4,6 +4,7 @@ import server/scenarios { becomes_true, kill, start, wait }
 import ./board { take_offer }
 import ./districts { harbor, open_town }
 import ./drums { first_drum, post_drum }
+import ./history { collect_from }
 import ./main { play }
 import ./people { id_of }
 import ./restaurants { restaurant }
@@ -37,6 +38,16 @@ test "a driver who takes a drum again is no longer told that it's off their rout
     admin.send(Server.dispatch.release(plan_of(ann).driver_id, drum))
     take_offer(ann, drum)
     expect ann.send(Server.news.mine()).is_empty()
+  })
+}
+
+test "a driver whose route is ended for them is told to empty the tank" with scenarios {
+  play(() => {
+    (admin, ann) = (open_town(), driver("ann"))
+    collect_from(restaurant("luigi", harbor), ann, 700)
+    admin.send(Server.dispatch.end_route(plan_of(ann).driver_id, Seen.of(List<Text>())))
+    expect ann.send(Server.news.mine()).map(it => it.text)
+      == ["Your route ended with 700 L in the tank. Empty it before you start another."]
   })
 }
 
