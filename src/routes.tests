@@ -29,7 +29,13 @@ type Steps = List<Step> where it.size <= 12
 data ModelDrum { id: Text, liters: Int, holder: Driver? = none }
 
 // `lost` has the liters of each drum that was taken away, and that its driver hasn't taken since.
-data Truck { collected: List<Text> = [], liters_collected: Int = 0, lost: List<Int> = [] }
+// `left_aboard` has what was in the tank each time that a route was ended for them.
+data Truck {
+  collected: List<Text> = [],
+  liters_collected: Int = 0,
+  lost: List<Int> = [],
+  left_aboard: List<Int> = [],
+}
 
 data Model {
   drums: List<ModelDrum> = [],
@@ -145,7 +151,9 @@ fn Model.remove(edit self, cast: Cast, who: Driver, drum: ModelDrum, how: Remova
 fn Model.start_again(edit self, cast: Cast, who: Driver) {
   lost = @held_by(who)
   for drum in lost { @give(drum.id, none) }
-  @trucks[Int(who)] = Truck { lost: @trucks[Int(who)].lost + lost.map(it => it.liters) }
+  edit truck = @trucks[Int(who)]
+  if truck.liters_collected > 0 { truck.left_aboard.push(truck.liters_collected) }
+  truck = Truck { lost: truck.lost + lost.map(it => it.liters), left_aboard: truck.left_aboard }
   cast.drivers[Int(who)].send(Server.shifts.start(Shift { tank, hours: hours("10:00", "16:00") }))
 }
 
@@ -156,8 +164,10 @@ fn Model.compare(self, cast: Cast) {
     expect plan.ahead.map(it => it.pickup.drum_id).sorted() == @held_by(who).map(it => it.id)
     expect plan.collected.map(it => it.drum_id) == truck.collected
     expect plan.liters == tank - @room(who)
+    told = truck.lost.map(liters => Text("{liters} L at luigi is off your route"))
+      + truck.left_aboard.map(liters => Text("Your route ended with {liters} L in the tank"))
     expect client.send(Server.news.mine()).map(it => Text(it.text.cut('.').0)).sorted()
-      == truck.lost.map(liters => Text("{liters} L at luigi is off your route")).sorted()
+      == told.sorted()
 
     // They all have the same detour, so the fullest drum is first.
     expect client.send(Server.board.mine()).listings.map(it => it.quote.pickup.drum_id)
