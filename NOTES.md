@@ -42,7 +42,7 @@
 - A driver also sees the drums that don't fit, each with a reason.
 - A driver may collect their stops in any order, early or late.
 - A driver can't shrink their tank below what they've taken, and can only cut their hours if the route then works. One that's running late can still be given more time.
-- A driver who has finished a route can start another that day, with an empty tank.
+- A driver who has finished a route can start another that day, with an empty tank. If a dispatcher or midnight ends a route that has oil aboard, its driver is told to empty the tank first.
 - At the depot's midnight, every route ends, and its uncollected drums go back on the board. A door's hours hold every day until its drum is collected.
 - A drum that's taken can't be edited, but can be withdrawn. A driver is told whenever a stop leaves their route and it wasn't their doing. That stays until they dismiss it, or take the drum again.
 - Disabling someone, or changing their role, ends their route and withdraws their drums.

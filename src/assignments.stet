@@ -62,6 +62,15 @@ pub fn end_route(edit db: State, driver_id: Str, why: Str = "A dispatcher ended 
     take_away(edit db, driver_id, stop, why)
   }
 
+  // Their next route will count the tank as empty.
+  if route.collected.last() is some(latest) {
+    liters = route.collected.sum(stop => stop.liters).with_commas()
+    db.news.put(
+      (driver_id, latest.drum_id),
+      "Your route ended with {liters} L in the tank. Empty it before you start another.",
+    )
+  }
+
   db.routes.remove(driver_id)
 }
 

@@ -76,7 +76,7 @@ pub type State {
   // By the id of the driver's account.
   pub routes: store.Table<Text, Route, store.InMemory, RouteIndexes> = store.Table(),
   pub usual_shifts: store.Table<Text, Shift> = store.Table(),
-  pub news: store.Table<(Text, Text), Text> = store.Table(),  // and then by what it's about
+  pub news: store.Table<(Text, Text), Text> = store.Table(),  // and then by a drum's id
 
   // By the depot's date, and the id that the drum had.
   pub collections: store.Table<(Date, Text), Collection> = store.Table(),
