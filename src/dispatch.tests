@@ -1,10 +1,10 @@
 import test_tabs { css }
-import server/scenarios
+import server/scenarios { wait }
 import ./account { signed_in }
 import ./board { take_offer }
 import ./districts { harbor, hills, market, open_town }
 import ./driving
-import ./drums { post_drum }
+import ./drums { first_drum, post_drum, set_liters }
 import ./history { collect_from }
 import ./main { play }
 import ./news
@@ -64,6 +64,23 @@ test "a dispatcher's old screen can't undo what a driver has done since" with sc
     expect admin.send(ending) fails e and e.code == "changed_elsewhere"
     expect admin.send(Server.dispatch.withdraw(drum)) fails e and e.message.contains("just taken")
     expect plan_of(bo).liters == 200
+  })
+}
+
+test "a dispatcher who agreed to withdraw 20 L doesn't withdraw 900" with scenarios, test_tabs {
+  play(() => {
+    (admin, luigi) = (open_town(), restaurant("luigi", harbor))
+    _ = post_drum(luigi, 20)
+    tab = admin.open_tab("/")
+    tab.click("Withdraw 20 L at luigi")
+    set_liters(luigi, first_drum(luigi), 900)
+    wait(2s)
+    tab.click("Withdraw it")
+    expect luigi.send(Server.drums.mine()).size == 1
+
+    tab.click("Withdraw 900 L at luigi")
+    tab.click("Withdraw it")
+    expect luigi.send(Server.drums.mine()).is_empty()
   })
 }
 
