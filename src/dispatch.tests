@@ -1,10 +1,12 @@
+import calls { Edit }
 import test_tabs { css }
 import server/scenarios { wait }
+import ../share/clock { hours }
 import ./account { signed_in }
 import ./board { take_offer }
 import ./districts { harbor, hills, market, open_town }
 import ./driving
-import ./drums { first_drum, post_drum, set_liters }
+import ./drums { first_drum, post_drum, Posting, set_liters }
 import ./history { collect_from }
 import ./main { play }
 import ./news
@@ -81,6 +83,46 @@ test "a dispatcher who agreed to withdraw 20 L doesn't withdraw 900" with scenar
     tab.click("Withdraw 900 L at luigi")
     tab.click("Withdraw it")
     expect luigi.send(Server.drums.mine()).is_empty()
+  })
+}
+
+type Upset = liters | door | taken | taken_and_collected
+
+test "a dispatcher's yes does nothing if the drum or the route has changed since they were asked"
+    with scenarios, test_tabs {
+  set_time_limit(2m)
+  play(() => {
+    (admin, luigi, ann) = (open_town(), restaurant("luigi", harbor), driver("ann"))
+    (id, _) = (post_drum(luigi, 20), post_drum(luigi, 30))
+    (question, answer, upset) = each(
+      ("End ann's route", "End it", Upset.taken),
+      ("End ann's route", "End it", Upset.taken_and_collected),
+      ("Withdraw 20 L at luigi", "Withdraw it", Upset.liters),
+      ("Withdraw 20 L at luigi", "Withdraw it", Upset.door),
+      ("Withdraw 20 L at luigi", "Withdraw it", Upset.taken),
+    )
+
+    tab = admin.open_tab("/")
+    tab.click(question)
+    if each(false, true) { tab.set_network(:offline) }
+    was = first_drum(luigi).posting
+    match upset {
+      :liters => set_liters(luigi, first_drum(luigi), 900)
+      :door => {
+        later = Posting { ..was, door: hours("12:00", "18:00") }
+        _ = luigi.send(Server.drums.update(id, Edit.of(was, later)))
+      }
+      :taken | :taken_and_collected => take_offer(ann, id)
+    }
+
+    if upset is :taken_and_collected { ann.send(Server.driving.collect(id)) }
+    wait(1s)
+    expected = (plan_of(ann), luigi.send(Server.drums.mine()))
+    if tab.is_visible(answer) { tab.click(answer) }
+    tab.set_network(:ok)
+    wait(20s)
+    expect ann.send(Server.shifts.today()).plan == expected.0
+    expect luigi.send(Server.drums.mine()) == expected.1
   })
 }
 
