@@ -35,7 +35,9 @@ pub fn check_may_give(staff: Staff, role: Role) {
 
 // A restaurant's row stays after it's disabled or given another role, since collections name it.
 pub fn is_active_restaurant(tx: Tx, id: Str) -> Bool {
-  tx.members.get(id) is some(member) and member.role == Role.restaurant.rank() and not member.disabled
+  tx.members.get(id) is some(member)
+    and member.role == Role.restaurant.rank()
+    and not member.disabled
 }
 
 // This is the only way to read an entrance (main.stet). It's none if the user may not see it.

@@ -116,6 +116,8 @@ fn set_up_users(name: Str) -> Customer {
   ((clerk, _), (leaver, leaver_id)) =
     (invited("clerk-{name}", :dispatcher), invited("left-{name}", :dispatcher))
   (idle_user, (idle_trucker, _)) = (joined("idle-{name}"), invited("idle-driver-{name}", :driver))
+  (dismissed, dismissed_id) = invited("dismissed-{name}", :dispatcher)
+  admin.send(Server.people.set_disabled(dismissed_id, true))
   expect signed_out.post("/_calls/sign_out", "").status() == 204
   owner.send(Server.account.change_password("a-password", "a-password"))
   user = signed_in(name)
@@ -134,6 +136,8 @@ fn set_up_users(name: Str) -> Customer {
     ],
     refused: [
       (signed_out, "/_calls/account/me"),
+      // No call works with an id alone, so `leavers` has none to try. This tries whole calls.
+      (dismissed, "/_calls/depot/* /_calls/dispatch/* /_calls/history/* /_calls/people/*"),
       (idle_user, for_drivers),
       (idle_trucker, for_restaurants),
 

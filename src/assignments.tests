@@ -12,7 +12,7 @@ import ./shifts { driver, plan_of }
 import ./town { Settings }
 import ./news
 import ./depot
-import ./dispatch
+import ./dispatch { end_route_of }
 
 test "a driver is told when a restaurant withdraws one of their stops" with scenarios, test_tabs {
   play(() => {
@@ -45,7 +45,7 @@ test "a driver whose route is ended for them is told to empty the tank" with sce
   play(() => {
     (admin, ann) = (open_town(), driver("ann"))
     collect_from(restaurant("luigi", harbor), ann, 700)
-    admin.send(Server.dispatch.end_route(plan_of(ann).driver_id, Seen.of(List<Text>())))
+    end_route_of(admin, ann)
     expect ann.send(Server.news.mine()).map(it => it.text)
       == ["Your route ended with 700 L in the tank. Empty it before you start another."]
   })

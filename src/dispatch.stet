@@ -5,6 +5,8 @@ import server/backend { Now, Staff, User }
 import ./access
 import ./account
 import ./assignments
+import ./drums
+import ./drums { Posting }
 import ./offers
 import ./plans
 import ./plans { Pickup, Plan }
@@ -65,16 +67,24 @@ export mutation release(_: Staff, edit db: State, driver_id: Text, drum_id: Text
   assignments.take_away(edit db, driver_id, stop, "A dispatcher released it.")
 }
 
-// `seen` has the ids of the drums that would go back on the board.
-export mutation end_route(_: Staff, edit db: State, driver_id: Text, seen: Seen<List<Text>>) {
-  seen.check_unchanged(route_of(db, driver_id).ahead.map(stop => stop.drum_id))
+// The ids of the drums that are in a route's tank, and of those that would go back on the board.
+pub data Load { collected: List<Text> = [], ahead: List<Text> = [] }
+
+export mutation end_route(_: Staff, edit db: State, driver_id: Text, seen: Seen<Load>) {
+  route = route_of(db, driver_id)
+  seen.check_unchanged(Load {
+    collected: route.collected.map(stop => stop.drum_id),
+    ahead: route.ahead.map(stop => stop.drum_id),
+  })
+
   assignments.end_route(edit db, driver_id)
 }
 
 // For a drum that isn't really there.
-export mutation withdraw(_: Staff, edit db: State, drum_id: Text) {
+export mutation withdraw(_: Staff, edit db: State, drum_id: Text, seen: Seen<Posting>) {
   drum = db.drums.get(drum_id) else fail calls.not_found("That drum is no longer on the board.")
   if drum.driver_id is not none { fail calls.invalid("A driver has just taken that drum.") }
+  seen.check_unchanged(drums.posting_of(drum))
   db.drums.remove(drum_id)
 }
 

@@ -1,6 +1,6 @@
 import calls { Edit }
 import test_tabs { css }
-import server/scenarios { wait }
+import server/scenarios { TestClient, wait }
 import ../share/clock { hours }
 import ./account { signed_in }
 import ./board { take_offer }
@@ -12,6 +12,16 @@ import ./main { play }
 import ./news
 import ./restaurants { restaurant }
 import ./shifts { driver, plan_of }
+
+pub fn end_route_of(admin: TestClient, trucker: TestClient) {
+  plan = plan_of(trucker)
+  load = Load {
+    collected: plan.collected.map(it => it.drum_id),
+    ahead: plan.ahead.map(it => it.pickup.drum_id),
+  }
+
+  admin.send(Server.dispatch.end_route(plan.driver_id, Seen.of(load)))
+}
 
 test "a new board tells its dispatcher how to begin" with scenarios, test_tabs {
   play(() => {
@@ -59,12 +69,14 @@ test "a dispatcher's old screen can't undo what a driver has done since" with sc
   play(() => {
     (admin, drum) = (open_town(), post_drum(restaurant("luigi", harbor), 200))
     (ann, bo) = (driver("ann"), driver("bo"))
+    posting = Posting { liters: 200, door: hours("08:00", "18:00") }
+    withdrawal = Server.dispatch.withdraw(drum, Seen.of(posting))
     take_offer(bo, drum)
     expect admin.send(Server.dispatch.release(plan_of(ann).driver_id, drum)) fails e
       and e.kind is :not_found
-    ending = Server.dispatch.end_route(plan_of(bo).driver_id, Seen.of(List<Text>()))
+    ending = Server.dispatch.end_route(plan_of(bo).driver_id, Seen.of(Load {}))
     expect admin.send(ending) fails e and e.code == "changed_elsewhere"
-    expect admin.send(Server.dispatch.withdraw(drum)) fails e and e.message.contains("just taken")
+    expect admin.send(withdrawal) fails e and e.message.contains("just taken")
     expect plan_of(bo).liters == 200
   })
 }
@@ -93,7 +105,7 @@ test "a dispatcher's yes does nothing if the drum or the route has changed since
   set_time_limit(2m)
   play(() => {
     (admin, luigi, ann) = (open_town(), restaurant("luigi", harbor), driver("ann"))
-    (id, _) = (post_drum(luigi, 20), post_drum(luigi, 30))
+    (id, _) = (post_drum(luigi, 20), post_drum(restaurant("wong", harbor), 20))
     (question, answer, upset) = each(
       ("End ann's route", "End it", Upset.taken),
       ("End ann's route", "End it", Upset.taken_and_collected),
@@ -117,12 +129,11 @@ test "a dispatcher's yes does nothing if the drum or the route has changed since
 
     if upset is :taken_and_collected { ann.send(Server.driving.collect(id)) }
     wait(1s)
-    expected = (plan_of(ann), luigi.send(Server.drums.mine()))
+    expected = admin.send(Server.dispatch.overview())
     if tab.is_visible(answer) { tab.click(answer) }
     tab.set_network(:ok)
     wait(20s)
-    expect ann.send(Server.shifts.today()).plan == expected.0
-    expect luigi.send(Server.drums.mine()) == expected.1
+    expect admin.send(Server.dispatch.overview()) == expected
   })
 }
 

@@ -79,7 +79,7 @@ export mutation withdraw(user: User, edit db: State, seen: Seen<OwnDrum>) {
   assignments.withdraw(edit db, id)
 }
 
-fn posting_of(drum: Drum) -> Posting { Posting { liters: drum.liters, door: drum.door } }
+pub fn posting_of(drum: Drum) -> Posting { Posting { liters: drum.liters, door: drum.door } }
 
 fn shown(db: State, id: Str, drum: Drum) -> OwnDrum {
   driver = drum.driver_id.map(it => account.name_of(db, it))

@@ -9,7 +9,10 @@ pub fn sample_town() -> Town {
 // `minutes` has four rows of four, with the depot's first.
 pub fn town_with(minutes: [Int], loading_minutes: Int) -> Town {
   var made = Town { settings: town.Settings { loading_minutes } }
-  for id in 1..4 { made.districts.push(town.District { id, name: "District {id}" }) }
+  for id in 1..4 {
+    made.districts.push(town.District { id, name: "District {id}" })
+  }
+
   for i in 1..16 { made.travel_times[(i / 4, i % 4)] = minutes[i] }
   made
 }

@@ -5,6 +5,7 @@ import calls { Seen }
 import server/scenarios { TestClient, kill, start, wait }
 import ../share/clock { hours }
 import ./board { take_offer }
+import ./dispatch { end_route_of }
 import ./districts { harbor, open_town }
 import ./drums { post_drum }
 import ./main { play }
@@ -103,9 +104,7 @@ fn Model.take_step(edit self, cast: Cast, step: Step) {
       @remove(cast, who, drum, how)
     }
     :end_route(who) => {
-      plan = plan_of(cast.drivers[Int(who)])
-      seen = Seen.of(plan.ahead.map(it => it.pickup.drum_id))
-      cast.admin.send(Server.dispatch.end_route(plan.driver_id, seen))
+      end_route_of(cast.admin, cast.drivers[Int(who)])
       @start_again(cast, who)
     }
     :crash => {

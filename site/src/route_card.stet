@@ -2,7 +2,7 @@
 import avatar { Avatar }
 import calls
 import widgets/dialog
-import ../../src/dispatch
+import ../../src/dispatch { Load }
 import ../../src/plans { Plan, PlannedStop }
 import ./day_bar { DayBar }
 import ./route_summary { RouteWarning }
@@ -59,7 +59,10 @@ view StopLine(plan: Plan, stop: PlannedStop) {
 }
 
 view EndButton(plan: Plan) {
-  live decision = calls.deciding_on(plan.ahead.map(stop => stop.pickup.drum_id))
+  live decision = calls.deciding_on(Load {
+    collected: plan.collected.map(pickup => pickup.drum_id),
+    ahead: plan.ahead.map(stop => stop.pickup.drum_id),
+  })
 
   <button
     class="small"

@@ -1,9 +1,11 @@
 // The drums that nobody has taken, and who could take each one most cheaply.
+import calls
 import icons { Icon }
 import extra/data_table { DataTable, column }
 import widgets/dialog
 import widgets/relative_time { RelativeTime }
 import ../../src/dispatch { WaitingDrum }
+import ../../src/drums { Posting }
 import ../../src/plans { Pickup }
 import ./offers_panel { detour_text }
 
@@ -54,6 +56,7 @@ view Fit(drum: WaitingDrum) {
 }
 
 view WithdrawButton(pickup: Pickup) {
+  live decision = calls.deciding_on(Posting { liters: pickup.liters, door: pickup.door })
   live label = "Withdraw {pickup.liters} L at {pickup.restaurant}"
 
   <button
@@ -66,7 +69,7 @@ view WithdrawButton(pickup: Pickup) {
         accept: "Withdraw it",
         is_destructive: true,
       ) {
-        await Server.dispatch.withdraw(pickup.drum_id)
+        await Server.dispatch.withdraw(pickup.drum_id, @decision.seen)
       }
     }
   >
