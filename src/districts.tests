@@ -1,5 +1,5 @@
-import test_tabs { css }
-import server/scenarios { TestClient }
+import test_tabs { BrowserTab, css }
+import server/scenarios { TestClient, wait }
 import ./account { signed_in }
 import ./main { play }
 
@@ -102,5 +102,26 @@ test "a form that's out of date can't leave a gap, or undo someone's change" wit
     admin.send(Server.districts.remove(harbor))
     expect admin.send(late_change) fails e and e.message == "That district has been removed."
     expect admin.send(Server.districts.remove(depot)) fails e and e.kind is :invalid
+  })
+}
+
+fn type_docks(tab: BrowserTab) {
+  tab.click("Add a district")
+  tab.type("Name", "Docks")
+  tab.type("Minutes between its stops", "6")
+  for (place, minutes) in [("Depot", 1), ("Harbor", 2), ("Market", 3), ("Hills", 4)] {
+    tab.type("Minutes to {place}", "{minutes}")
+  }
+}
+
+test "a new district's times aren't lost when someone removes another" with scenarios, test_tabs {
+  play(() => {
+    admin = open_town()
+    tab = admin.open_tab("/travel")
+    type_docks(tab)
+    admin.send(Server.districts.remove(market))
+    wait(2s)
+    tab.click("Save district")
+    expect tab.texts(css(".minutes")).join(" ") == "0 20 40 1 22 4 35 2 40 37 8 4 1 2 4 6"
   })
 }
