@@ -125,3 +125,36 @@ test "a new district's times aren't lost when someone removes another" with scen
     expect tab.texts(css(".minutes")).join(" ") == "0 20 40 1 22 4 35 2 40 37 8 4 1 2 4 6"
   })
 }
+
+test "a district's form keeps what was typed, whichever districts come and go"
+    with scenarios, test_tabs {
+  set_time_limit(2m)
+  play(() => {
+    (admin, is_new) = (open_town(), each(true, false))
+    tab = admin.open_tab("/travel")
+    if is_new {
+      type_docks(tab)
+    } else {
+      tab.click("Edit Hills")
+      tab.type("Minutes to Depot", "1")
+    }
+
+    (gains_one, removed) =
+      each<(Bool, Int?)>((true, none), (false, some(harbor)), (true, some(market)))
+    if gains_one {
+      _ = admin.send(Server.districts.add(district("Zoo", 9, [(9, 9), (9, 9), (9, 9), (9, 9)])))
+    }
+
+    if removed is some(id) { admin.send(Server.districts.remove(id)) }
+    wait(2s)
+    if gains_one { tab.type("Minutes to Zoo", "5") }
+
+    // An edit's first press is stopped, to show what has changed.
+    for _ in 0..if is_new { 1 } else { 2 } { tab.click("Save district") }
+    name = if is_new { "Docks" } else { "Hills" }
+    saved = admin.send(Server.districts.travel_times()).first_where(it => it.district.name == name)
+    typed = if is_new { [1, 2, 3, 4, 5] } else { [1, 37, 30, 8, 5] }
+    legs = saved?.details?.legs else panic("it wasn't saved")
+    expect legs.all(leg => leg.there == typed[leg.other])
+  })
+}
