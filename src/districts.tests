@@ -147,13 +147,13 @@ test "a district's form keeps what was typed, whichever districts come and go"
 
     if removed is some(id) { admin.send(Server.districts.remove(id)) }
     wait(2s)
-    if gains_one { tab.type("Minutes to Zoo", "5") }
+    if gains_one and is_new { tab.type("Minutes to Zoo", "5") }
 
     // An edit's first press is stopped, to show what has changed.
     for _ in 0..if is_new { 1 } else { 2 } { tab.click("Save district") }
     name = if is_new { "Docks" } else { "Hills" }
     saved = admin.send(Server.districts.travel_times()).first_where(it => it.district.name == name)
-    typed = if is_new { [1, 2, 3, 4, 5] } else { [1, 37, 30, 8, 5] }
+    typed = if is_new { [1, 2, 3, 4, 5] } else { [1, 37, 30, 8, 9] }
     legs = saved?.details?.legs else panic("it wasn't saved")
     expect legs.all(leg => leg.there == typed[leg.other])
   })

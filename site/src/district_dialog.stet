@@ -13,6 +13,19 @@ pub view DistrictDialog(places: List<District>, row: Row?, on.close) {
     }
   })
 
+  // A saved district's draft follows its row, but a new one has none to follow.
+  task follow_places {
+    run while row is none
+    restart on places
+
+    @draft.legs.retain(leg => places.any(it => it.id == leg.other.value()))
+    for place in places {
+      if not @draft.legs.any(leg => leg.other.value() == place.id) {
+        @draft.legs.add().other.set(place.id)
+      }
+    }
+  }
+
   <dialog.Dialog aria-label="District" on.close={on.close()}>
     <form
       edits={edit @draft}
