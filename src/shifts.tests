@@ -1,7 +1,8 @@
 import test_tabs { css }
-import server/scenarios { TestClient }
+import server/scenarios { TestClient, wait }
 import ../share/clock { hours }
 import ./account { joined }
+import ./dispatch { end_route_of }
 import ./districts { open_town }
 import ./main { play }
 import ./people { invited }
@@ -44,6 +45,18 @@ test "a driver enters their tank and hours, and then changes them" with scenario
     tab.type("Tank size in liters", "1200")
     tab.click("Save")
     expect tab.has_text(css("main > header"), "06:00–15:00 · 1,200 L tank")
+  })
+}
+
+test "a dialog that was open on one route doesn't come back on the next" with scenarios, test_tabs {
+  play(() => {
+    (admin, ann) = (open_town(), driver("ann"))
+    tab = ann.open_tab("/")
+    tab.click("Change tank or hours")
+    end_route_of(admin, ann)
+    wait(2s)
+    tab.click("Start my route")
+    expect tab.is_visible("Finish route") and not tab.is_visible("Tank and hours")
   })
 }
 
