@@ -1,9 +1,10 @@
 import test_tabs { css }
-import server/scenarios { TestClient, wait }
+import server/scenarios { TestClient, becomes_true, move_clock }
 import ../share/clock { hours }
 import ./account { joined }
 import ./dispatch { end_route_of }
 import ./districts { open_town }
+import ./driving
 import ./main { play }
 import ./people { invited }
 import ./route { Liters }
@@ -48,13 +49,20 @@ test "a driver enters their tank and hours, and then changes them" with scenario
   })
 }
 
+type Ending = dispatcher | other_device | midnight
+
 test "a dialog that was open on one route doesn't come back on the next" with scenarios, test_tabs {
   play(() => {
     (admin, ann) = (open_town(), driver("ann"))
     tab = ann.open_tab("/")
     tab.click("Change tank or hours")
-    end_route_of(admin, ann)
-    wait(2s)
+    match each(Ending.dispatcher, Ending.other_device, Ending.midnight) {
+      :dispatcher => end_route_of(admin, ann)
+      :other_device => ann.send(Server.driving.finish())
+      :midnight => move_clock(15h)
+    }
+
+    expect becomes_true(2m, () => tab.is_visible("Start my route"))
     tab.click("Start my route")
     expect tab.is_visible("Finish route") and not tab.is_visible("Tank and hours")
   })
