@@ -10,13 +10,12 @@ import ./layout { Shell }
 import ./offers_panel { OffersPanel }
 import ./route_panel { RoutePanel }
 import ./route_summary { RouteFigures, RouteWarning }
-import ./shift_forms { ShiftDialog, StartForm }
+import ./shift_forms { ShiftButton, StartForm }
 
 view DriverBoard() at "/route" in Shell {
   live day = await Server.shifts.today()
   live offered = await Server.board.mine()
   live unread = await Server.news.mine()
-  var is_editing = false
 
   <title>"Today's route"</title>
   <header>
@@ -29,9 +28,7 @@ view DriverBoard() at "/route" in Shell {
         }
       </p>
     </hgroup>
-    if @day.plan is not none {
-      <button on.click={@is_editing = true}>"Change tank or hours"</button>
-    }
+    if @day.plan is some(plan) { <ShiftButton shift={plan.shift}/> }
   </header>
   for item in @unread {
     <div class="alert warning news" role="status">
@@ -44,9 +41,6 @@ view DriverBoard() at "/route" in Shell {
     <div><DayBar plan={plan}/><Legend/></div>
     <RouteWarning plan={plan}/>
     <Panels key={plan.driver_id} plan={plan} offered={@offered}/>
-    if @is_editing {
-      <ShiftDialog shift={plan.shift} on.close={@is_editing = false}/>
-    }
   } else {
     <StartForm usual={@day.usual}/>
   }

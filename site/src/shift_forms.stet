@@ -24,7 +24,14 @@ pub view StartForm(usual: Shift?) {
   </form>
 }
 
-pub view ShiftDialog(shift: Shift, on.close) {
+pub view ShiftButton(shift: Shift) {
+  var is_editing = false
+
+  <button on.click={@is_editing = true}>"Change tank or hours"</button>
+  if @is_editing { <ShiftDialog shift={shift} on.close={@is_editing = false}/> }
+}
+
+view ShiftDialog(shift: Shift, on.close) {
   var draft = Draft.of(shift)
 
   <dialog.Dialog aria-label="Tank and hours" on.close={on.close()}>
