@@ -41,6 +41,15 @@ test "a drum that shortens the route is quoted as it is, and comes first" {
   expect offered.map(it => it.extra_minutes) == [10 + 10 + 30 - 70, 8 + 10]
 }
 
+test "of the drums that add no minutes, the fullest comes first" {
+  var roads = sample_town()
+  roads.travel_times[(depot, hills)] = 70
+  drums = [stop_at(market, 1), stop_at(harbor, 500), stop_at(market, 500), stop_at(harbor, 900)]
+  offered = ranked(roads, route_with([stop_at(hills, 100)]), 0, drums)
+  expect offered.map(it => (Int(it.stop.liters), it.extra_minutes))
+    == [(900, -5), (500, -20), (500, -5), (1, -20)]
+}
+
 test "a drum that doesn't fit has a reason" {
   route = route_with([stop_at(harbor, 900, until: "08:45")], until: "10:00")
   (roads, now) = (sample_town(), at("08:00"))
