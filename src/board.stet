@@ -3,7 +3,9 @@ import calls { Seen }
 import server/backend { Now, Tx, User }
 import ./access
 import ./assignments
-import ./board_definitions { is_listed_if_it_fits, is_true_quote, pays_as_well, waiting_stop }
+import ./board_definitions {
+  is_listed_if_it_fits, is_plainly_better, is_true_quote, pays_as_well, waiting_stop,
+}
 import ./definitions { inserted, route_minutes }
 import ./offers
 import ./offers { Obstacle, Offer }
@@ -47,6 +49,14 @@ export query mine(user: User, db: State, moment: Now) -> Board {
   claim if succeeds {
     every i in 1..result.listings.size {
       pays_as_well(result.listings[i - 1].quote, result.listings[i].quote)
+    }
+  }
+
+  claim if succeeds {
+    every later in 0..result.listings.size {
+      every earlier in 0..later {
+        not is_plainly_better(result.listings[later].quote, result.listings[earlier].quote)
+      }
     }
   }
 

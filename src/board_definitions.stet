@@ -64,3 +64,10 @@ pub spec fn pays_as_well(first: Quote, second: Quote) -> Bool {
   first.pickup.liters * max(second.extra_minutes, 0)
     >= second.pickup.liters * max(first.extra_minutes, 0)
 }
+
+// No driver would choose the second over the first.
+pub spec fn is_plainly_better(first: Quote, second: Quote) -> Bool {
+  first.pickup.liters >= second.pickup.liters
+    and first.extra_minutes <= second.extra_minutes
+    and (first.pickup.liters, first.extra_minutes) != (second.pickup.liters, second.extra_minutes)
+}

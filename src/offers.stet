@@ -20,6 +20,16 @@ pub fn ranked(town: Town, route: Route, now: Int, drums: [Stop]) -> List<Offer> 
       >= result[i].stop.liters * max(result[i - 1].extra_minutes, 0)
   }
 
+  // A drum is only above another if it has more liters or a smaller detour, or if they tie.
+  claim every later in 0..result.size {
+    every earlier in 0..later {
+      (a, b) = (result[earlier], result[later])
+      a.stop.liters > b.stop.liters
+        or a.extra_minutes < b.extra_minutes
+        or (a.stop.liters == b.stop.liters and a.extra_minutes == b.extra_minutes)
+    }
+  }
+
   var found = drums.filter_map(stop => best(town, route, now, stop))
   found.sort_with(pays_better)
   found

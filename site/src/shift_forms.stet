@@ -28,7 +28,9 @@ pub view ShiftButton(shift: Shift) {
   var is_editing = false
 
   <button on.click={@is_editing = true}>"Change tank or hours"</button>
-  if @is_editing { <ShiftDialog shift={shift} on.close={@is_editing = false}/> }
+  if @is_editing {
+    <ShiftDialog shift={shift} on.close={@is_editing = false}/>
+  }
 }
 
 view ShiftDialog(shift: Shift, on.close) {
