@@ -38,7 +38,7 @@
 - The rest of a route is planned from now, and from the last collection or the depot. Once the driver presses Set off, their next stop is fixed, and the time since then counts toward the drive. They lose that credit if they undo it, or if that stop leaves the route.
 - Plans are in whole minutes, and the minute that's under way counts as still to come.
 - Of two positions with the same detour, the one that gets the driver back sooner is offered.
-- Travel times are used as they're entered, so a detour can be zero or less. Such drums are listed first, as Free. Drums with the same rate are listed oldest first.
+- Travel times are used as they're entered, so a detour can be zero or less. Such drums are listed first, as Free, by their liters and then by the minutes that they save. Drums with the same rate are listed oldest first.
 - A driver also sees the drums that don't fit, each with a reason.
 - A driver may collect their stops in any order, early or late.
 - A driver can't shrink their tank below what they've taken, and can only cut their hours if the route then works. One that's running late can still be given more time.

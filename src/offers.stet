@@ -53,7 +53,12 @@ pub spec fn is_offered_if_it_fits(
 
 // Multiplying across compares the two rates exactly. It also puts first any drum that adds no
 // minutes, or that saves some because the way through its district is quicker than the direct one.
+// Those have no rate, so they go by their liters, and then by the minutes that they save.
 fn pays_better(a: Offer, b: Offer) -> Bool {
+  if a.extra_minutes <= 0 and b.extra_minutes <= 0 {
+    return (a.stop.liters, b.extra_minutes) > (b.stop.liters, a.extra_minutes)
+  }
+
   i128(a.stop.liters) * max(b.extra_minutes, 0) > i128(b.stop.liters) * max(a.extra_minutes, 0)
 }
 
