@@ -1,10 +1,19 @@
 # Notes
 
 ## Open questions about the spec
-- **Is waiting part of a route's minutes?** Here it isn't. A route's minutes are its driving and its loading, from the depot back to the depot. If waiting counted, one late door would make every other drum look free. Waiting does count toward every deadline, and an offer says how long the wait at its door would be.
-- **How long does a stop take?** The spec doesn't say. The dispatcher sets one loading time, which starts at 10 minutes and may be 0. Loading has to begin and end while the door is open. Each drum is a stop of its own, so a second drum at one restaurant costs its district's drive between stops too.
+- **Where is a truck that's between two places? Decide this before a release, since an offer can be wrong.** Here it's at its last collection, or the depot, unless it has set off for its next stop. So:
+  - If that stop is withdrawn or released 39 minutes into a 40-minute drive, the truck is planned from where it began, and can be offered a door that it can't reach.
+  - A truck that's driving home is planned from its last stop, with the same result.
+  - A truck that's loading counts as only just arriving, so near closing time its driver is told that they'll miss the door.
+
+  The alternative is a button with which a driver says which district they're in, or that they've arrived, with no offers after a lost stop until they have. The app could also guess that the truck turns back or drives on, but then it would hide drums that fit, and warn of doors that won't be missed.
+- **Should anyone be able to join and post?** Here they can, with any email address, and a dispatcher can only disable accounts one at a time. One person made 600 accounts and 12,000 drums in a minute. With twelve busy routes, the dispatcher's screen then took 6 seconds and not 0.15, and a call is stopped at 10. The alternative is to invite restaurants too, by setting `anyone_may_join` to false in share/joining.stet.
+- **Is taking a drum enough to be shown a gate's code?** Here it is, so a driver can take any drum that fits, read its address and directions, and release it. No screen shows that they did. The alternative is to show the directions only once they've set off, or to show dispatchers each release.
+- **Is waiting part of a route's minutes?** Here it isn't. A route's minutes are its driving and its loading, from the depot back to the depot. If waiting counted, one late door would make every other drum look free. Waiting does count toward every deadline, and an offer says how long the wait at its door would be. So a drum that's quoted at +15 minutes can get its driver home hours later. The alternative is to quote the change in when they're back.
+- **How long does a stop take?** The spec doesn't say. The dispatcher sets one loading time, which starts at 10 minutes and may be 0. Loading has to begin and end while the door is open. A drum whose door is open for less than that can be posted, but is never offered. Each drum is a stop of its own, so a second drum at one restaurant costs its district's drive between stops too.
 - **What if a travel time changes after a drum is taken?** The change is saved, since the roads are what they are. A route that no longer works keeps its drums, and its driver and the dispatcher are warned. The same goes for a driver who falls behind, or who releases a stop that was on a shortcut.
-- **May hours run past midnight?** Here they can't, for a door or for a driver.
+- **May hours run past midnight?** Here they can't, for a door or for a driver, and 23:59 is the latest that they can end. A door that's open from 22:00 to 02:00 has to be posted as one half or the other.
+- **Do seconds count?** Here they don't. The minute that's under way counts as still to come, so loading can end up to 59 seconds after a door closes. Rounding up instead would hide the drums that only just fit.
 - **What do hours mean on a night when the clocks change?** Here they begin and end when the depot's clock first reaches that time, or jumps past it. Drives take their real minutes, so a skipped hour is no time to drive in, and a repeated one is.
 
 ## Rules that must always hold
@@ -14,6 +23,7 @@
 - A **driver** is someone whom a dispatcher has invited or made one. They see the drums that nobody has taken, and their own route and collections. Only they can add a drum to their route, or collect it.
 - A **dispatcher** keeps the districts, the travel times, the loading time and the depot's time zone. They see every drum and route, and can put a driver's drums back on the board or withdraw a drum.
 - An **admin** is a dispatcher who can also appoint dispatchers and admins.
+- Only someone who is a restaurant has drums on the board, and only a driver has a route.
 - A restaurant's address, phone and directions to its back door are shown only to itself, to dispatchers, and to a driver who has one of its drums to collect.
 
 ### Offers
@@ -21,11 +31,12 @@
 - A drum that would work at any position still ahead is offered, at the position with the smallest detour.
 - The quoted detour is exactly the change in the route's minutes. If the quote has changed by the time the driver takes it, they're told, and nothing is taken.
 - Offers are listed by liters per extra minute, best first.
-- Nothing is planned for a time that has already passed.
+- Nothing is planned for a minute that has already passed.
 
 ### Drums
 - When two drivers take the same drum, only one gets it, and the other is told.
 - A drum that's taken is on its driver's route, just as it was posted, and on nobody else's.
+- Every drum and stop is in a district that exists.
 - A collection is recorded once, and never changed.
 
 ### Routes
@@ -36,7 +47,6 @@
 
 ## Other rules that a user would notice
 - The rest of a route is planned from now, and from the last collection or the depot. Once the driver presses Set off, their next stop is fixed, and the time since then counts toward the drive. They lose that credit if they undo it, or if that stop leaves the route.
-- Plans are in whole minutes, and the minute that's under way counts as still to come.
 - Of two positions with the same detour, the one that gets the driver back sooner is offered.
 - Travel times are used as they're entered, so a detour can be zero or less. Such drums are listed first, as Free, by their liters and then by the minutes that they save. Drums with the same rate are listed oldest first.
 - A driver also sees the drums that don't fit, each with a reason.
@@ -45,6 +55,7 @@
 - A driver who has finished a route can start another that day, with an empty tank. If a dispatcher or midnight ends a route that has oil aboard, its driver is told to empty the tank first.
 - At the depot's midnight, every route ends, and its uncollected drums go back on the board. A door's hours hold every day until its drum is collected.
 - A drum that's taken can't be edited, but can be withdrawn. A driver is told whenever a stop leaves their route and it wasn't their doing. That stays until they dismiss it, or take the drum again.
+- A dispatcher's withdrawal of a drum, or ending of a route, is refused if the drum's liters or hours, or the route's stops, have changed since they were shown.
 - Disabling someone, or changing their role, ends their route and withdraws their drums.
 - A restaurant can have 20 drums on the board, and can't change district while it has any.
 - A district can't be removed while a restaurant is in it, or a route that's still open has been through it. A restaurant that's disabled or has another role doesn't count, and if it comes back to find its district gone, it has to choose another before it posts. The time zone can't be changed while any route is open.

@@ -14,26 +14,27 @@ To check a change, run `stet prove --thorough` and `stet test --thorough --scrip
 
 **Proved of what a driver is sent and takes,** against src/definitions.stet and src/board_definitions.stet:
 - With a listed drum in it, their route keeps every stop ahead within its hours, doesn't overfill the tank, and ends on time.
-- Every waiting drum that would work at any position still ahead is listed, once, with the smallest detour of those positions. The list is in order of liters per extra minute. The other waiting drums are shown as not fitting.
+- Every waiting drum that would work at any position still ahead is listed, once, with the smallest detour of those positions. The list is in order of liters per extra minute, and no drum is below one that's plainly worse, with no more liters for no fewer minutes. The other waiting drums are shown as not fitting.
 - A listed quote is accepted, if nothing has changed and no time has passed. The drum goes in at the quoted position, the other stops keep their order, and the route's minutes change by exactly the quote.
 - A driver can release or collect any drum that they have, and no other.
 
 **Proved of every mutation and job,** and checked on every write as well:
-- A taken drum is on its driver's route once, as it was posted, and on no other. No tank overfills. A release won't start on rows that break either rule.
+- A taken drum is on its driver's route once, as it was posted, and on no other. No route's stops add up to more than its tank. A new version of the server won't start on rows that break either rule.
 - A drum is only taken while it's waiting, by the person who gets it, and only if their route then works.
 - A route begins empty and keeps its day. Its stops ahead keep their order, and its collected stops only grow, by the one that its driver has just collected. Only its driver says when it sets off, and that counts for one drive.
 - A collection matches a drum that its driver had, and is never changed.
-- Only a restaurant changes its details, or posts or edits its drums. Only a route's driver sets its tank and hours. Only a dispatcher changes the districts, the travel times or the depot's settings.
+- Only a restaurant changes its details, or posts or edits its drums. Only a route's driver sets its tank and hours, and its hours are only cut if it then works. Only a dispatcher changes the districts, the travel times or the depot's settings.
 - Before midnight, nobody who is signed in can release another driver's drum or end their route, unless they're a dispatcher. A restaurant can still withdraw its own drum.
 
 **Proved of private data:** only one function can read a restaurant's address, phone and directions. It answers only that restaurant, a dispatcher, or a driver with a stop ahead there.
 
-**Where the proofs stop.** They don't cover a call that panics, as one would if a district that's in use were missing. They count whole minutes, and ignore seconds. They take it as given when a route's day ends and how the clocks change in it, and they trust Stet's store.
+**Where the proofs stop.** They take a truck to be where its driver last reported it, so **they don't show that a truck on the road can make an offer's times** (see the first question in NOTES.md). They take a new route's tank to be empty. They don't cover a call that panics. They count whole minutes, and ignore seconds. They take it as given when a route's day ends and how the clocks change in it, and they trust Stet's store.
 
-**Only checked, on every write:** that every two districts have a travel time, and that a job or a visitor doesn't end a route or free its drums early. Each rule, proved or not, is also tested by breaking it on purpose.
+**Only checked, on every write:** that every two districts have a travel time, that every drum and stop is in a district that exists, that a drum is only posted by someone who is still a restaurant and a route only started by a driver, and that a job or a visitor doesn't end a route or free its drums early. Each rule, proved or not, is also tested by breaking it on purpose.
 
 **Only tested:**
 - Finding a day's end and its change of the clocks, which is tried around each of 2027's changes in every time zone, and ending routes at midnight.
+- That travel times, liters and hours are saved as they were entered.
 - The names, arrival times and reasons that are shown, how ties are broken, the news, and the whole page.
 - That no other reply gives away an address, a phone, directions or an email address, and the rest of who may see and do what.
 
