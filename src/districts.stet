@@ -52,6 +52,7 @@ export mutation update(_: Staff, edit db: State, id: DistrictId, change: Edit<De
 
 export mutation remove(_: Staff, edit db: State, edit tx: Tx, id: DistrictId) {
   if id == depot { fail calls.invalid("The depot can't be removed.") }
+  if not db.town.has_district(id) { return }  // Someone else got there first.
   for (owner_id, restaurant) in db.restaurants.all().to_list() {
     if restaurant.district == id and access.is_active_restaurant(tx, owner_id) {
       fail calls.invalid("That district can't be removed, since {restaurant.name} is in it.")

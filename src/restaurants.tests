@@ -73,6 +73,7 @@ test "a restaurant that comes back to find its district gone chooses another"
     admin.send(Server.people.set_role(id_of(admin, "luigi"), :driver))
     admin.send(Server.districts.remove(harbor))
     admin.send(Server.people.set_role(id_of(admin, "luigi"), :restaurant))
+    admin.send(Server.districts.remove(harbor))  // as from a screen that's out of date
     expect post_drum(luigi, 50) fails e and e.message.starts_with("Your district has been removed.")
 
     tab = luigi.open_tab("/restaurant")
