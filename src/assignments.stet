@@ -94,9 +94,9 @@ pub spec fn only_takes_away(before: State, after: State) -> Bool {
 }
 
 spec fn only_loses_stops(was: Route, now: Route) -> Bool {
-  identical(now, Route { ..was, ahead: now.ahead, set_off_at: now.set_off_at })
+  identical(now, Route { ..was, ahead: now.ahead, progress: now.progress })
     and is_part_of(now.ahead, was.ahead)
-    and now.set_off_at == if now.ahead.first() == was.ahead.first() { was.set_off_at } else { none }
+    and now.progress == if now.ahead.first() == was.ahead.first() { was.progress } else { :parked }
 }
 
 proof fn losing_stops_twice(first: Route, second: Route, third: Route) {

@@ -22,7 +22,7 @@ pub spec fn waiting_stop(db: State, drum_id: Text) -> Stop? {
 // Nothing can go before the stop that the truck has set off for.
 pub spec fn fits_at(db: State, route: Route, moment: Moment, position: Int, stop: Stop) -> Bool {
   0 <= position <= route.ahead.size
-    and (position > 0 or route.set_off_at is none)
+    and (position > 0 or route.progress is :parked)
     and is_workable(
       db.town,
       route,

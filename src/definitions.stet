@@ -81,7 +81,7 @@ pub spec fn last_district(route: Route) -> DistrictId {
 // A truck leaves no sooner than now, or than its driver starts work. If it has set off already, it
 // gets credit for the time since then, up to the whole of the drive.
 pub spec fn leaves_at(town: Town, route: Route, ahead: [Stop], now: Int) -> Int {
-  head_start = if route.set_off_at is some(left) and not ahead.is_empty() {
+  head_start = if route.progress is :set_off(left) and not ahead.is_empty() {
     min(now - left, drive(town, last_district(route), ahead[0].district))
   } else {
     0

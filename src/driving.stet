@@ -14,14 +14,14 @@ export mutation set_off(user: User, edit db: State, edit tx: Tx, drum_id: Text) 
     fail calls.invalid("That's no longer your next stop.")
   }
 
-  if route.set_off_at is not none { return }
-  db.routes.put(user.id, Route { ..route, set_off_at: route.minute_at(tx.now) })
+  if route.progress is not :parked { return }
+  db.routes.put(user.id, Route { ..route, progress: :set_off(route.minute_at(tx.now)) })
 }
 
 // For a press by mistake. The route is planned from where the truck last was again.
 export mutation undo_set_off(user: User, edit db: State) {
   route = access.own_route(db, user)
-  db.routes.put(user.id, Route { ..route, set_off_at: none })
+  db.routes.put(user.id, Route { ..route, progress: :parked })
 }
 
 // This records what has happened, so it isn't refused for being early, late or out of order.
@@ -35,7 +35,7 @@ export mutation collect(user: User, edit db: State, edit tx: Tx, drum_id: Text) 
   stop = access.stop_on(route, drum_id)
   var after = route.without(drum_id)
   after.collected.push(stop)
-  after.set_off_at = none
+  after.progress = :parked
   db.routes.put(user.id, after)
   db.drums.remove(drum_id)
 

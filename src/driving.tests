@@ -60,7 +60,7 @@ test "a drum is collected once, by its own driver, in any order" with scenarios 
 
     ann.send(Server.driving.set_off(near))
     ann.send(Server.driving.collect(far))
-    expect plan_of(ann).ahead[0].drive_minutes == 37 and not plan_of(ann).has_set_off
+    expect plan_of(ann).ahead[0].drive_minutes == 37 and plan_of(ann).progress is :parked
     expect ann.send(Server.driving.collect(far)) fails e and e.kind is :not_found
     expect ann.send(Server.board.release(far)) fails e and e.kind is :not_found
     expect luigi.send(withdrawal) fails e and e.message == "That drum is no longer on the board."

@@ -92,7 +92,7 @@ fn arrival(db: State, id: Str, drum: Drum, now: Moment) -> Arrival? {
   visit = route.timetable(db.town, route.minute_at(now)).visits[index]
   Arrival {
     minute: route.clock.shows(visit.begins),
-    is_on_the_way: index == 0 and route.set_off_at is not none,
+    is_on_the_way: index == 0 and route.progress is :set_off(_),
     is_late: visit.leaves > drum.door.end(route.clock),
   }
 }

@@ -22,7 +22,7 @@ test "of two equal detours, the one that gets the driver home sooner wins" {
 }
 
 test "nothing goes before the stop that the truck has set off for" {
-  route = Route { ..route_with([stop_at(harbor, 200)]), set_off_at: at("08:00") }
+  route = Route { ..route_with([stop_at(harbor, 200)]), progress: :set_off(at("08:00")) }
   expect quote(route, stop_at(hills, 50, until: "09:00")) is none
 }
 

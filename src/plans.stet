@@ -3,7 +3,7 @@ import server/backend { User }
 import ../share/clock { DayClock, Hours }
 import ./access
 import ./account
-import ./route { Route, Shift, Stop, Visit }
+import ./route { Progress, Route, Shift, Stop, Visit }
 import ./state { Entrance, State }
 
 pub data Pickup { key drum_id: Text, restaurant: Text, district: Text, liters: Int, door: Hours }
@@ -28,7 +28,7 @@ pub data Plan {
   now: Int,
   collected: List<Pickup>,
   leaves: Int,
-  has_set_off: Bool,
+  progress: Progress,
   ahead: List<PlannedStop>,
   drive_home: Int,
   back_at: Int,
@@ -72,7 +72,7 @@ pub fn describe(db: State, user: User, driver_id: Str, route: Route, moment: Mom
     now,
     collected: route.collected.map(stop => pickup(db, stop)),
     leaves: timetable.leaves,
-    has_set_off: route.set_off_at is not none,
+    progress: route.progress,
     ahead,
     drive_home: timetable.back_at - left,
     back_at: timetable.back_at,

@@ -2,6 +2,7 @@
 // Each `now` is a minute of the route's own day.
 import json { Json }
 import time { Date }
+import server/store
 import ../share/clock { DayClock, Hours, minutes_in_day }
 import ./definitions
 import ./definitions { first_reaches, is_on_time, is_within, is_workable }
@@ -21,6 +22,9 @@ pub data Stop {
   door: Hours,
 }
 
+// How far the truck has got with its next drive. A minute is the one in which its driver said so.
+pub type Progress = parked | set_off(minute: Int)
+
 pub data Route {
   date: Date,
   closes_at: Moment,  // the midnight that ends that date
@@ -28,9 +32,7 @@ pub data Route {
   shift: Shift,
   collected: List<Stop> = [],
   ahead: List<Stop> = [],
-
-  // The minute at which the driver left for the first stop ahead, if they've said that they have.
-  set_off_at: Int? = none,
+  progress: Progress = :parked,
 }
 
 pub fn Route.empty(town: Town, date: Date, shift: Shift) -> Route {
@@ -90,7 +92,7 @@ pub fn Route.departure(self, town: Town, now: Int) -> Departure {
   claim result.minute == definitions.leaves_at(town, self, @ahead, now)
 
   district = @last_district()
-  earliest = if @set_off_at is some(left) and @ahead.first() is some(next) {
+  earliest = if @progress is :set_off(left) and @ahead.first() is some(next) {
     max(left, now - town.drive(district, next.district))
   } else {
     now
@@ -187,9 +189,9 @@ pub fn Route.works(self, town: Town, moment: Moment) -> Bool {
 
 // Nothing can go before the stop that the truck has already set off for.
 pub fn Route.first_open_position(self) -> Int {
-  claim 0 <= result <= 1 and (result == 1) == (@set_off_at is not none)
+  claim 0 <= result <= 1 and (result == 1) == (@progress is not :parked)
 
-  if @set_off_at is none { 0 } else { 1 }
+  if @progress is :parked { 0 } else { 1 }
 }
 
 pub fn Route.with_stop(self, position: Int, stop: Stop) -> Route {
@@ -222,6 +224,36 @@ pub fn Route.without(take self, drum_id: Str) -> Route {
   Route {
     ..self,
     ahead: @ahead.filter(stop => stop.drum_id != drum_id),
-    set_off_at: if was_next { none } else { @set_off_at },
+    progress: if was_next { :parked } else { @progress },
   }
 }
+
+// ## Routes that earlier releases saved
+
+pub Route is store.Row {
+  version = 2
+
+  fn upgrade(take old: RouteV1) -> Route {
+    Route {
+      date: old.date,
+      closes_at: old.closes_at,
+      clock: old.clock,
+      shift: old.shift,
+      collected: old.collected,
+      ahead: old.ahead,
+      progress: if old.set_off_at is some(left) { :set_off(left) } else { :parked },
+    }
+  }
+}
+
+data RouteV1 {
+  date: Date,
+  closes_at: Moment,
+  clock: DayClock = DayClock {},
+  shift: Shift,
+  collected: List<Stop> = [],
+  ahead: List<Stop> = [],
+  set_off_at: Int? = none,
+}
+
+pub RouteV1 is store.Row

@@ -73,7 +73,7 @@ test "a route goes on from its last collection, with that oil in the tank" {
 }
 
 test "once a truck has set off, its arrival stays put until it's overdue" {
-  route = Route { ..route_with([stop_at(hills, 100)]), set_off_at: at("09:00") }
+  route = Route { ..route_with([stop_at(hills, 100)]), progress: :set_off(at("09:00")) }
   expect route.timetable(sample_town(), at("09:25")).visits[0].arrives == at("09:40")
   expect route.timetable(sample_town(), at("09:55")).visits[0].arrives == at("09:55")
 }
@@ -82,4 +82,18 @@ test "yesterday's route has no time left, even if it hasn't been closed yet" {
   route = route_with([stop_at(market, 50)])
   expect route.works(sample_town(), Moment.epoch() + 9h)
   expect not route.works(sample_town(), Moment.epoch() + 24h + 9h)
+}
+
+test "a route that the last release saved keeps its stops, its clock and its head start" {
+  was = Route {
+    ..route_with([stop_at(hills, 100)]),
+    clock: DayClock { changes_at: 120, jump: 60 },
+    collected: [stop_at(harbor, 200)],
+  }
+
+  Route { date, closes_at, clock, shift, collected, ahead, .. } = was
+  saved = RouteV1 { date, closes_at, clock, shift, collected, ahead }
+  expect Route.upgrade(saved) == was
+  expect Route.upgrade(RouteV1 { ..saved, set_off_at: 540 })
+    == Route { ..was, progress: :set_off(540) }
 }

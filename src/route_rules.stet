@@ -66,13 +66,13 @@ pub fn sets_off_for_one_drive(before: State, after: State, tx: Tx) -> Bool {
   after.routes.all_changes(before.routes, (id, old_route, new_route) => {
     (some(was), some(now)) = (old_route, new_route) else return true
     is_same_drive = now.ahead.first() == was.ahead.first() and now.collected == was.collected
-    match (was.set_off_at, now.set_off_at) {
-      (none, none) => true
-      (none, some(left)) => {
+    match (was.progress, now.progress) {
+      (:parked, :parked) => true
+      (:parked, :set_off(left)) => {
         id == tx.user_id and left == now.minute_at(tx.now) and not now.ahead.is_empty()
       }
-      (some(_), some(_)) => now.set_off_at == was.set_off_at and is_same_drive
-      (some(_), none) => id == tx.user_id or not is_same_drive
+      (:set_off(_), :set_off(_)) => now.progress == was.progress and is_same_drive
+      (:set_off(_), :parked) => id == tx.user_id or not is_same_drive
     }
   })
 }

@@ -11,7 +11,7 @@ fn on_the_road() -> State {
   force_take(edit db, "ann", "waiting")
   _ = db.routes.update("ann", it => {
     it.collected = [stop_at(2, 70), stop_at(3, 80)]
-    it.set_off_at = 0
+    it.progress = :set_off(0)
   })
 
   db
@@ -35,7 +35,7 @@ test "beginning a route, and moving it to another day" {
   for under_way in [
     Route { ..fresh, collected: [stop_at(1, 70)] },
     Route { ..fresh, ahead: [stop_at(1, 70)] },
-    Route { ..fresh, set_off_at: 0 },
+    Route { ..fresh, progress: :set_off(0) },
   ] {
     expect refusal("cy", :driver, db => db.routes.put("cy", under_way)) == rule
   }
@@ -99,7 +99,7 @@ fn refusal_of_collecting(then: fn(edit Route)) -> Text? {
 }
 
 test "collecting a stop" {
-  expect refusal_of_collecting(it => { it.set_off_at = none }) is none
+  expect refusal_of_collecting(it => { it.progress = :parked }) is none
   expect refusal_of_collecting(it => { _ = it.collected.remove(0) }) == oil_rule
   expect refusal_of_collecting(_ => {}) == set_off_rule
 }
@@ -122,19 +122,23 @@ const set_off_rule = "only its driver says when a truck sets off, and that count
 
 test "setting off" {
   parked = sample_state()
-  expect refusal_of_edit("ann", :driver, before: parked, it => { it.set_off_at = 5 }) is none
-  expect refusal_of_edit("ann", :driver, before: parked, it => { it.set_off_at = each(4, 6) })
-    == set_off_rule
-  expect refusal_of_edit("dee", :admin, before: parked, it => { it.set_off_at = 5 }) == set_off_rule
+  expect refusal_of_edit("ann", :driver, before: parked, it => { it.progress = :set_off(5) })
+    is none
+  expect refusal_of_edit("ann", :driver, before: parked, it => {
+    it.progress = :set_off(each(4, 6))
+  }) == set_off_rule
 
-  going_nowhere = Route { ..route_with([]), set_off_at: 0 }
+  expect refusal_of_edit("dee", :admin, before: parked, it => { it.progress = :set_off(5) })
+    == set_off_rule
+
+  going_nowhere = Route { ..route_with([]), progress: :set_off(0) }
   expect refusal("bo", :driver, db => db.routes.put("bo", going_nowhere)) == set_off_rule
 }
 
 test "changing or undoing the time that a truck set off" {
-  expect refusal_of_edit("ann", :driver, it => { it.set_off_at = none }) is none
-  expect refusal_of_edit("dee", :admin, it => { it.set_off_at = none }) == set_off_rule
-  expect refusal_of_edit("ann", :driver, it => { it.set_off_at = 5 }) == set_off_rule
+  expect refusal_of_edit("ann", :driver, it => { it.progress = :parked }) is none
+  expect refusal_of_edit("dee", :admin, it => { it.progress = :parked }) == set_off_rule
+  expect refusal_of_edit("ann", :driver, it => { it.progress = :set_off(5) }) == set_off_rule
 }
 
 test "a truck's head start goes when its next stop does, and only then" {
@@ -143,7 +147,7 @@ test "a truck's head start goes when its next stop does, and only then" {
   broken = refusal("dee", :dispatcher, before: before, db => {
     assignments.put_back(edit db, "ann", stops[index])
     _ = db.routes.update("ann", it => {
-      it.set_off_at = if keeps_head_start { 0 } else { none }
+      it.progress = if keeps_head_start { :set_off(0) } else { :parked }
     })
   })
 

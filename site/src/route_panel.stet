@@ -16,7 +16,7 @@ pub view RoutePanel(plan: Plan) {
     <li>
       <span class="marker depot"><Icon name={icons.warehouse}/></span>
       <div class="grow"><h3>"Leave the depot"</h3></div>
-      if plan.collected.is_empty() and not plan.has_set_off {
+      if plan.collected.is_empty() and plan.progress is :parked {
         <time>{plan.clock.text_at(plan.leaves)}</time>
       }
     </li>
@@ -55,7 +55,11 @@ view StopRow(plan: Plan, index: Int, stop: PlannedStop) {
         if stop.is_late { " · closes before you'd be done" }
       </p>
       if stop.entrance is some(entrance) { <Directions entrance={entrance}/> }
-      <StopButtons pickup={@pickup} is_next={index == 0} has_set_off={plan.has_set_off}/>
+      <StopButtons
+        pickup={@pickup}
+        is_next={index == 0}
+        has_set_off={plan.progress is :set_off(_)}
+      />
     </div>
     <time class.danger={stop.is_late}>{plan.clock.text_at(stop.visit.begins)}</time>
   </li>
