@@ -36,7 +36,7 @@
 ### Drums
 - When two drivers take the same drum, only one gets it, and the other is told.
 - A drum that's taken is on its driver's route, just as it was posted, and on nobody else's.
-- Every drum and stop is in a district that exists.
+- Every drum, stop and given place is in a district that exists, or for a place, at the depot.
 - A collection is recorded once, and never changed.
 
 ### Routes
@@ -44,9 +44,11 @@
 - A collected stop stays on its route, and its oil in the tank, until the route ends.
 - The stops ahead keep their order, whatever is added or removed.
 - Only its driver says when a truck sets off, or undoes that. It counts only for the drive to the stop that was next.
+- Only its driver gives a truck's place, which is a district or the depot. That cancels setting off, and holds until their next place or collection.
 
 ## Other rules that a user would notice
-- The rest of a route is planned from now, and from the last collection or the depot. Once the driver presses Set off, their next stop is fixed, and the time since then counts toward the drive. They lose that credit if they undo it, or if that stop leaves the route.
+- The rest of a route is planned from now, and from the place that its driver last gave, or else the last collection or the depot. The offers say which. Once the driver presses Set off, their next stop is fixed, and the time since then counts toward the drive. They lose that credit if they undo it, or if that stop leaves the route.
+- A driver can give a place at any time, even one that makes their route late. It counts in the route's minutes like a stop with no loading. Giving the depot doesn't empty the tank.
 - Of two positions with the same detour, the one that gets the driver back sooner is offered.
 - Travel times are used as they're entered, so a detour can be zero or less. Such drums are listed first, as Free, by their liters and then by the minutes that they save. Drums with the same rate are listed oldest first.
 - A driver also sees the drums that don't fit, each with a reason.
@@ -58,4 +60,4 @@
 - A dispatcher's withdrawal of a drum, or ending of a route, is refused if the drum's liters or hours, or the route's stops, have changed since they were shown.
 - Disabling someone, or changing their role, ends their route and withdraws their drums.
 - A restaurant can have 20 drums on the board, and can't change district while it has any.
-- A district can't be removed while a restaurant is in it, or a route that's still open has been through it. A restaurant that's disabled or has another role doesn't count, and if it comes back to find its district gone, it has to choose another before it posts. The time zone can't be changed while any route is open.
+- A district can't be removed while a restaurant is in it, or a route that's still open has collected in it or has it as its given place. A restaurant that's disabled or has another role doesn't count, and if it comes back to find its district gone, it has to choose another before it posts. The time zone can't be changed while any route is open.

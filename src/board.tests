@@ -36,7 +36,7 @@ test "of four drivers who take a drum at once, one gets it and the rest are told
 }
 
 // Sends two calls at once. Just one has to be accepted, and the other refused with a reason.
-fn first_wins(first: Call, second: Call) -> Bool {
+pub fn first_wins(first: Call, second: Call) -> Bool {
   (both, starter) = ([first, second], each(0, 1))
   replies = simulate(only: [], () => tasks.map_index(2, i => both[(starter + i) % 2].send()))
   expect replies.count(it => it.status() == 200) == 1 and replies.all(it => it.status() < 500)

@@ -7,20 +7,28 @@ import ./town { depot, DistrictId, Town }
 
 // A route's minutes are its driving and its loading, from the depot back to the depot.
 pub spec fn route_minutes(town: Town, route: Route) -> Int {
-  minutes_home(town, depot, route.collected + route.ahead)
+  minutes_with(town, route, route.ahead)
 }
 
-pub spec fn minutes_home(town: Town, from: DistrictId, stops: [Stop]) -> Int {
-  next = stops.first() else return drive(town, from, depot)
+// A place that the driver has given counts like a stop with no loading.
+spec fn minutes_with(town: Town, route: Route, ahead: [Stop]) -> Int {
+  if route.place is some(given) {
+    minutes_via(town, depot, route.collected, given) + minutes_via(town, given, ahead, depot)
+  } else {
+    minutes_via(town, depot, route.collected + ahead, depot)
+  }
+}
+
+pub spec fn minutes_via(town: Town, from: DistrictId, stops: [Stop], to: DistrictId) -> Int {
+  next = stops.first() else return drive(town, from, to)
   drive(town, from, next.district)
     + town.settings.loading_minutes
-    + minutes_home(town, next.district, stops[1..])
+    + minutes_via(town, next.district, stops[1..], to)
 }
 
 // How many minutes longer the route is with `stop` at that position among the stops ahead.
 pub spec fn added_minutes(town: Town, route: Route, position: Int, stop: Stop) -> Int {
-  minutes_home(town, depot, route.collected + inserted(route.ahead, position, stop))
-    - route_minutes(town, route)
+  minutes_with(town, route, inserted(route.ahead, position, stop)) - route_minutes(town, route)
 }
 
 pub spec fn inserted(stops: [Stop], position: Int, stop: Stop) -> [Stop] {
@@ -71,7 +79,9 @@ pub spec fn is_within(clock: DayClock, door: Hours, visit: Visit) -> Bool {
 }
 
 pub spec fn last_district(route: Route) -> DistrictId {
-  if route.collected.is_empty() {
+  if route.place is some(given) {
+    given
+  } else if route.collected.is_empty() {
     depot
   } else {
     route.collected[route.collected.size - 1].district
@@ -127,7 +137,8 @@ pub proof fn inserting_changes_one_drive(
 
   spec from = if at == 0 { start } else { stops[at - 1].district }
   spec to = if at == stops.size { depot } else { stops[at].district }
-  claim minutes_home(town, start, inserted(stops, at, stop)) - minutes_home(town, start, stops)
+  claim minutes_via(town, start, inserted(stops, at, stop), depot)
+      - minutes_via(town, start, stops, depot)
     == drive(town, from, stop.district)
       + town.settings.loading_minutes
       + drive(town, stop.district, to)

@@ -67,6 +67,10 @@ export mutation remove(_: Staff, edit db: State, edit tx: Tx, id: DistrictId) {
     fail calls.invalid("That district can't be removed until the routes through it have ended.")
   }
 
+  if db.routes.all().values().any(route => route.place == id) {
+    fail calls.invalid("That district can't be removed while a route is planned from it.")
+  }
+
   db.town.districts.retain(district => district.id != id)
   db.town.travel_times.retain((ends, _) => ends.0 != id and ends.1 != id)
 }

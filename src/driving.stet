@@ -6,7 +6,23 @@ import ./access
 import ./roles { Role }
 import ./route { Route }
 import ./state { Collection, State }
+import ./town { DistrictId }
 import ./valid_state { is_valid }
+
+// Like a collection, this is a fact, so it isn't refused for making the route late.
+export mutation give_place(user: User, edit db: State, place: DistrictId) {
+  claim if succeeds {
+    (old db).routes.row(user.id) is some(was)
+      and db.routes.row(user.id) == Route { ..was, place, progress: :parked }
+  }
+
+  route = access.own_route(db, user)
+  if not db.town.has_place(place) {
+    fail calls.invalid("Choose one of the places on the list.", field: "place")
+  }
+
+  db.routes.put(user.id, Route { ..route, place, progress: :parked })
+}
 
 export mutation set_off(user: User, edit db: State, edit tx: Tx, drum_id: Text) {
   route = access.own_route(db, user)
@@ -35,6 +51,7 @@ export mutation collect(user: User, edit db: State, edit tx: Tx, drum_id: Text) 
   stop = access.stop_on(route, drum_id)
   var after = route.without(drum_id)
   after.collected.push(stop)
+  after.place = none
   after.progress = :parked
   db.routes.put(user.id, after)
   db.drums.remove(drum_id)

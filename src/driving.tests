@@ -1,7 +1,8 @@
 import calls { Seen }
-import test_tabs { css }
-import server/scenarios { wait }
-import ./board { take_offer }
+import test_tabs { BrowserTab, css }
+import server/scenarios { TestClient, wait }
+import ../share/clock { clock_text }
+import ./board { first_wins, take_offer }
 import ./districts { harbor, hills, market, open_town }
 import ./drums { first_drum, post_drum }
 import ./main { play }
@@ -77,5 +78,76 @@ test "a district isn't removed while a route has been through it" with scenarios
     expect admin.send(Server.districts.remove(harbor)) fails e and e.message.contains("route")
     ann.send(Server.driving.finish())
     admin.send(Server.districts.remove(harbor))
+  })
+}
+
+// ## Giving a place
+
+// Each offer's liters and detour, when its loading would begin, and when they'd be back.
+fn offers_of(client: TestClient) -> List<Text> {
+  client.send(Server.board.mine()).listings.map(it => {
+    times = "at {clock_text(it.visit.begins)}, back by {clock_text(it.back_at)}"
+    Text("{it.quote.pickup.liters} L for +{it.quote.extra_minutes}, {times}")
+  })
+}
+
+// The route's minutes, and when they'll be back.
+fn route_of(client: TestClient) -> Text {
+  plan = plan_of(client)
+  "{plan.minutes} min, back by {clock_text(plan.back_at)}"
+}
+
+fn give_place_in(tab: BrowserTab, place: Str) {
+  tab.type("Where you are now", place)
+  tab.click("Plan from here")
+}
+
+test "a place cancels setting off, and is in the route until the next place or collection"
+    with scenarios, test_tabs {
+  play(() => {
+    (_, ann) = (open_town(), driver("ann", from: "08:00"))
+    drum = post_drum(restaurant("luigi", harbor), 200)
+    _ = post_drum(restaurant("wong", market), 50)
+    take_offer(ann, drum)
+    ann.send(Server.driving.set_off(drum))
+    wait(15m)
+    tab = ann.open_tab("/")
+    expect tab.texts(css(".origin")) == ["Planned from Depot, which you've left for luigi."]
+
+    give_place_in(tab, "Hills")
+    expect tab.texts(css(".origin, .given h3")) == ["Hills", "Planned from Hills."]
+    expect tab.texts(css(".stops time")) == ["09:52", "10:24"] and not tab.is_visible("On the way")
+    expect plan_of(ann).minutes == 40 + 37 + 10 + 22
+    expect offers_of(ann) == ["50 L for +14, at 10:17, back by 10:38"]
+
+    give_place_in(tab, "Market")
+    expect plan_of(ann).minutes == 10 + 14 + 10 + 22
+    ann.send(Server.driving.collect(drum))
+    expect route_of(ann) == "52 min, back by 09:37" and plan_of(ann).planned_from == "Harbor"
+  })
+}
+
+test "a place has to exist, and isn't removed while a route is planned from it" with scenarios {
+  play(() => {
+    (admin, ann) = (open_town(), driver("ann"))
+    ann.send(Server.driving.give_place(hills))
+    expect admin.send(Server.districts.remove(hills)) fails e
+      and e.message == "That district can't be removed while a route is planned from it."
+    ann.send(Server.driving.give_place(town.depot))
+    admin.send(Server.districts.remove(hills))
+    expect ann.send(Server.driving.give_place(hills)) fails e and e.field == "place"
+  })
+}
+
+test "a place that's given just as it's removed is kept or refused" with scenarios {
+  set_time_limit(2m)
+  play(() => {
+    (admin, ann) = (open_town(), driver("ann"))
+    is_given = first_wins(
+      ann.new_call(Server.driving.give_place(hills)),
+      admin.new_call(Server.districts.remove(hills)),
+    )
+
+    expect plan_of(ann).planned_from == if is_given { "Hills" } else { "Depot" }
   })
 }

@@ -109,7 +109,15 @@ fn detour(town: Town, route: Route, position: Int, stop: Stop) -> Int {
   require 0 <= position <= route.ahead.size
   claim result == added_minutes(town, route, position, stop)
 
-  // The lemma is about the whole route, in which the collected stops come first.
+  // The lemma is about all that follows a given place, or else the whole route, in which the
+  // collected stops come first.
+  proof definitions.inserting_changes_one_drive(
+    town,
+    route.last_district(),
+    route.ahead,
+    position,
+    stop,
+  )
   spec all_stops = route.collected + route.ahead
   spec split = route.collected.size + position
   proof definitions.inserting_changes_one_drive(town, depot, all_stops, split, stop)

@@ -27,6 +27,8 @@ pub data Plan {
   liters: Int,
   now: Int,
   collected: List<Pickup>,
+  place: Text?,  // if they've given one since their last collection
+  planned_from: Text,
   leaves: Int,
   progress: Progress,
   ahead: List<PlannedStop>,
@@ -71,6 +73,8 @@ pub fn describe(db: State, user: User, driver_id: Str, route: Route, moment: Mom
     liters: route.liters(),
     now,
     collected: route.collected.map(stop => pickup(db, stop)),
+    place: route.place.map(id => db.town.name_of(id)),
+    planned_from: db.town.name_of(route.departure(db.town, now).district),
     leaves: timetable.leaves,
     progress: route.progress,
     ahead,

@@ -32,6 +32,9 @@ pub data Route {
   shift: Shift,
   collected: List<Stop> = [],
   ahead: List<Stop> = [],
+
+  // Where its driver last said that the truck was, unless they've collected a drum since.
+  place: DistrictId? = none,
   progress: Progress = :parked,
 }
 
@@ -52,17 +55,23 @@ pub fn Route.liters(self) -> Int {
 pub fn Route.minutes(self, town: Town) -> Int {
   claim result == definitions.route_minutes(town, self)
 
-  stops = @collected + @ahead
-  var total = 0, district = depot
+  given = @place else return minutes_between(town, depot, @collected + @ahead, depot)
+  minutes_between(town, depot, @collected, given) + minutes_between(town, given, @ahead, depot)
+}
+
+fn minutes_between(town: Town, from: DistrictId, stops: [Stop], to: DistrictId) -> Int {
+  claim result == definitions.minutes_via(town, from, stops, to)
+
+  var total = 0, district = from
   for done, stop in stops {
-    invariant total + definitions.minutes_home(town, district, stops[done..])
-      == definitions.minutes_home(town, depot, stops)
+    invariant total + definitions.minutes_via(town, district, stops[done..], to)
+      == definitions.minutes_via(town, from, stops, to)
 
     total += town.drive(district, stop.district) + town.settings.loading_minutes
     district = stop.district
   }
 
-  total + town.drive(district, depot)
+  total + town.drive(district, to)
 }
 
 // ## The timetable
@@ -84,7 +93,9 @@ pub fn Route.minute_at(self, moment: Moment) -> Int {
 }
 
 // Where the truck was last known to be.
-pub fn Route.last_district(self) -> DistrictId { @collected.last()?.district else depot }
+pub fn Route.last_district(self) -> DistrictId {
+  @place else @collected.last()?.district else depot
+}
 
 // A truck that hasn't set off can't leave before now. One that has can't arrive before now.
 pub fn Route.departure(self, town: Town, now: Int) -> Departure {

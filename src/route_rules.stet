@@ -76,3 +76,12 @@ pub fn sets_off_for_one_drive(before: State, after: State, tx: Tx) -> Bool {
     }
   })
 }
+
+pub fn only_driver_gives_place(before: State, after: State, tx: Tx) -> Bool {
+  after.routes.all_changes(before.routes, (id, old_route, new_route) => {
+    (some(was), some(now)) = (old_route, new_route) else return true
+    if now.collected != was.collected { return now.place is none }
+    now.place == was.place
+      or (id == tx.user_id and now.place is not none and now.progress is :parked)
+  })
+}

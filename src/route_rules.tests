@@ -35,6 +35,7 @@ test "beginning a route, and moving it to another day" {
   for under_way in [
     Route { ..fresh, collected: [stop_at(1, 70)] },
     Route { ..fresh, ahead: [stop_at(1, 70)] },
+    Route { ..fresh, place: 1 },
     Route { ..fresh, progress: :set_off(0) },
   ] {
     expect refusal("cy", :driver, db => db.routes.put("cy", under_way)) == rule
@@ -156,4 +157,24 @@ test "a truck's head start goes when its next stop does, and only then" {
   } else {
     expect broken == set_off_rule
   }
+}
+
+const place_rule =
+  "only its driver gives a truck's place, which holds until their next place or collection"
+
+test "giving a place" {
+  parked = sample_state()
+  expect refusal_of_edit("ann", :driver, before: parked, it => { it.place = each(0, 3) }) is none
+  expect refusal_of_edit("dee", :admin, before: parked, it => { it.place = 3 }) == place_rule
+
+  // It cancels setting off.
+  expect refusal_of_edit("ann", :driver, it => { it.place = 3 }) == place_rule
+}
+
+test "forgetting a place, or keeping it past a collection" {
+  var before = sample_state()
+  _ = before.routes.update("ann", it => { it.place = 3 })
+  expect refusal_of_edit("ann", :driver, before: before, it => { it.place = none }) == place_rule
+  expect refusal("ann", :driver, before: before, db => force_collect(edit db, "ann", 50))
+    == place_rule
 }

@@ -134,6 +134,7 @@ pub fn districts_in_use_exist(before: State, after: State) -> Bool {
 
 fn has_its_districts(town: Town, route: Route) -> Bool {
   route.collected.all(stop => town.has_district(stop.district))
+    and (route.place is not some(given) or town.has_place(given))
 }
 
 // The proof about a start needs a sum that can't overflow, whatever is saved.

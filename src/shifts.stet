@@ -7,14 +7,20 @@ import ./plans
 import ./plans { Plan }
 import ./route { Route, Shift }
 import ./state { State }
-import ./town { DepotTime }
+import ./town { DepotTime, District }
 
-// `usual` is what they entered last, and `plan` is none until they've started a route.
-pub data Day { now: DepotTime, usual: Shift?, plan: Plan? }
+// `usual` is what they entered last, and `plan` is none until they've started a route. `places`
+// are those that they can say they're in.
+pub data Day { now: DepotTime, usual: Shift?, plan: Plan?, places: List<District> }
 
 export query today(user: User, db: State, now: Now) -> Day {
   plan = access.route_if_any(db, user).map(route => plans.describe(db, user, user.id, route, now))
-  Day { now: db.town.time_at(now), usual: db.usual_shifts.get(user.id), plan }
+  Day {
+    now: db.town.time_at(now),
+    usual: db.usual_shifts.get(user.id),
+    plan,
+    places: db.town.districts,
+  }
 }
 
 // allow(mass-assignment): every part of a Shift is the driver's to set.

@@ -217,6 +217,12 @@ pub State is saved_state.Stored {
     )
     proved require kept_setting_off
 
+    kept_place = tx.keeps_rule(
+      "only its driver gives a truck's place, which holds until their next place or collection",
+      route_rules.only_driver_gives_place(before, after, tx),
+    )
+    proved require kept_place
+
     if not tx.skips_proof {
       // No mutation or job relies on the invariants to stop it.
       proved require if is_valid(before) { is_valid(after) }
@@ -237,7 +243,7 @@ pub State is saved_state.Stored {
     )
 
     checks.guard_rule(
-      "every drum and stop is in a district that exists",
+      "every drum, stop and truck is in a district that exists",
       rules.districts_in_use_exist(before, after),
     )
 

@@ -70,7 +70,7 @@ test "the town" {
 }
 
 test "a district that's missing" {
-  rule: Text? = "every drum and stop is in a district that exists"
+  rule: Text? = "every drum, stop and truck is in a district that exists"
   (lost, id) = (Drum { ..luigis_drum(70), district: each(town.depot, 9) }, each("new", "waiting"))
   expect refusal("luigi", :restaurant, db => db.drums.put(id, lost)) == rule
 
@@ -82,6 +82,15 @@ test "a district that's missing" {
       db.town.districts.retain(it => it.id != removed)
     }) == if removed == 3 { none } else { rule }
   }
+
+  expect rule == refusal("bo", :driver, db => {
+    _ = db.routes.update("bo", it => { it.place = 9 })
+  })
+
+  _ = before.routes.update("bo", it => { it.place = 3 })
+  expect rule == refusal("dee", :dispatcher, before: before, db => {
+    db.town.districts.retain(it => it.id != 3)
+  })
 }
 
 test "a restaurant's details" {

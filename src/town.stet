@@ -37,10 +37,13 @@ pub fn Town.has_every_travel_time(self) -> Bool {
   @districts.all(from => @districts.all(to => @travel_times.has((from.id, to.id))))
 }
 
-// Whether a restaurant can be in it.
-pub fn Town.has_district(self, id: DistrictId) -> Bool {
-  id != depot and @districts.any(district => district.id == id)
+// Whether a truck can be there.
+pub fn Town.has_place(self, id: DistrictId) -> Bool {
+  @districts.any(district => district.id == id)
 }
+
+// Whether a restaurant can be in it.
+pub fn Town.has_district(self, id: DistrictId) -> Bool { id != depot and @has_place(id) }
 
 pub fn Town.name_of(self, id: DistrictId) -> DistrictName {
   @districts.first_where(it => it.id == id)?.name else panic("a district that's in use stays")

@@ -8,6 +8,7 @@ import ../../src/shifts
 import ./day_bar { DayBar, Legend }
 import ./layout { Shell }
 import ./offers_panel { OffersPanel }
+import ./place_form { PlaceForm }
 import ./route_panel { RoutePanel }
 import ./route_summary { RouteFigures, RouteWarning }
 import ./shift_forms { ShiftButton, StartForm }
@@ -40,6 +41,7 @@ view DriverBoard() at "/route" in Shell {
     <RouteFigures plan={plan}/>
     <div><DayBar plan={plan}/><Legend/></div>
     <RouteWarning plan={plan}/>
+    <PlaceForm places={@day.places}/>
     <Panels key={plan.driver_id} plan={plan} offered={@offered}/>
   } else {
     <StartForm usual={@day.usual}/>

@@ -5,6 +5,7 @@ import ../../src/board { Board, Listing, Misfit, Quote }
 import ../../src/plans { Plan }
 
 pub view OffersPanel(offered: Board, plan: Plan) {
+  <p class="muted origin">{origin_text(plan)}</p>
   if offered.listings.is_empty() {
     <p class="empty">
       if offered.misfits.is_empty() {
@@ -75,6 +76,14 @@ view Misfits(misfits: [Misfit]) {
       }
     </ul>
   </details>
+}
+
+fn origin_text(plan: Plan) -> Text {
+  if plan.progress is :set_off(_) and plan.ahead.first() is some(next) {
+    return "Planned from {plan.planned_from}, which you've left for {next.pickup.restaurant}."
+  }
+
+  "Planned from {plan.planned_from}."
 }
 
 fn rate_text(quote: Quote) -> Text {

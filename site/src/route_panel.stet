@@ -5,7 +5,7 @@ import ../../src/state { Entrance }
 import ./stop_buttons { FinishButton, StopButtons }
 
 pub view RoutePanel(plan: Plan) {
-  if plan.ahead.is_empty() and plan.collected.is_empty() {
+  if plan.ahead.is_empty() and plan.collected.is_empty() and plan.place is none {
     <p class="empty">
       "Your route is empty. Take a drum that's on offer, and it goes in at its best place."
     </p>
@@ -16,7 +16,7 @@ pub view RoutePanel(plan: Plan) {
     <li>
       <span class="marker depot"><Icon name={icons.warehouse}/></span>
       <div class="grow"><h3>"Leave the depot"</h3></div>
-      if plan.collected.is_empty() and plan.progress is :parked {
+      if plan.collected.is_empty() and plan.place is none and plan.progress is :parked {
         <time>{plan.clock.text_at(plan.leaves)}</time>
       }
     </li>
@@ -25,6 +25,14 @@ pub view RoutePanel(plan: Plan) {
         <span class="marker"><Icon name={icons.check}/></span>
         <div class="grow"><h3>"{pickup.restaurant} · {pickup.liters.with_commas()} L"</h3></div>
         <span class="muted">"Collected"</span>
+      </li>
+    }
+    if plan.place is some(place) {
+      <li class="given">
+        <span class="marker depot"><Icon name={icons.map_pin}/></span>
+        <div class="grow">
+          <h3>{place}</h3><p class="muted">"Where you last said that you were"</p>
+        </div>
       </li>
     }
     for i, stop in plan.ahead key stop.pickup.drum_id {
