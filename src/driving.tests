@@ -3,6 +3,7 @@ import test_tabs { BrowserTab, css }
 import server/scenarios { TestClient, wait }
 import ../share/clock { clock_text }
 import ./board { first_wins, take_offer }
+import ./dispatch
 import ./districts { harbor, hills, market, open_town }
 import ./drums { first_drum, post_drum }
 import ./main { play }
@@ -149,5 +150,47 @@ test "a place that's given just as it's removed is kept or refused" with scenari
     )
 
     expect plan_of(ann).planned_from == if is_given { "Hills" } else { "Depot" }
+  })
+}
+
+// ## Between places
+
+// Ann's stop in the Hills is withdrawn at 09:39, a minute before she gets there. Returns the admin
+// and Ann.
+fn lose_stop_in_hills() -> (TestClient, TestClient) {
+  (admin, peak, ann) = (open_town(), restaurant("peak", hills), driver("ann", from: "08:00"))
+  drum = post_drum(peak, 200)
+  take_offer(ann, drum)
+  ann.send(Server.driving.set_off(drum))
+  wait(39m)
+  peak.send(Server.drums.withdraw(Seen.of(first_drum(peak))))
+  wong = restaurant("wong", market)
+  _ = (post_drum(wong, 100, until: "10:00"), post_drum(wong, 150))
+  (admin, ann)
+}
+
+test "a truck that loses its stop has no offers until its driver says where it is"
+    with scenarios, test_tabs {
+  play(() => {
+    (admin, ann) = lose_stop_in_hills()
+    expect offers_of(ann) == []
+    expect admin.open_tab("/").texts(css(".fit")) == ["Fits no route", "Fits no route"]
+
+    tab = ann.open_tab("/")
+    give_place_in(tab, "Hills")
+    expect route_of(ann) == "80 min, back by 10:19"
+    expect offers_of(ann) == ["150 L for +11, at 10:09, back by 10:30"]
+    tab.click("Take 150 L at wong")
+    expect route_of(ann) == "91 min, back by 10:30"
+  })
+}
+
+test "a driver who loses their stop and gives the depot is planned from there" with scenarios {
+  play(() => {
+    (_, ann) = lose_stop_in_hills()
+    ann.send(Server.driving.give_place(town.depot))
+    expect route_of(ann) == "0 min, back by 09:39"
+    expect offers_of(ann)
+      == ["150 L for +31, at 09:49, back by 10:10", "100 L for +31, at 09:49, back by 10:10"]
   })
 }
