@@ -1,0 +1,244 @@
+// One driver's morning on the real server, against a plain model of where their truck is. The model
+// follows the words of NOTES.md, and shares nothing with the planner or its definitions.
+import calls { Seen }
+import server/scenarios { TestClient, wait }
+import ../share/clock { at, clock_text }
+import ./board { quote_for, Quote }
+import ./dispatch
+import ./districts { harbor, hills, market, open_town }
+import ./driving
+import ./drums { post_drum }
+import ./main { play }
+import ./restaurants { restaurant }
+import ./shifts { driver, plan_of }
+
+type Pick = Int where 0 <= it <= 5
+type Place = Int where 0 <= it <= hills
+type Minutes = Int where 1 <= it <= 25
+type Removal = release | withdraw | dispatchers_release | collect
+
+// A Pick chooses among the waiting drums, or among the stops ahead.
+type Action =
+  | take_drum(Pick)
+  | remove(Pick, Removal)
+  | remove_next(Removal)
+  | give_place(Place)
+  | set_off
+  | undo_set_off
+
+data Step { action: Action, then_wait: Minutes }
+
+type Steps = List<Step> where it.size <= 12
+
+// `owner` is an index into the cast's restaurants.
+data Door { id: Text, owner: Int, district: Int, opens: Int, closes: Int }
+
+data Model {
+  now: Int,
+  starts_work: Int,
+  waiting: List<Door> = [],
+  ahead: List<Door> = [],
+  collected: List<Door> = [],
+  given: Int? = none,
+  left_at: Int? = none,
+  has_lost_its_stop: Bool = false,
+}
+
+data Cast { admin: TestClient, ann: TestClient, owners: List<TestClient> }
+
+const travel = [[0, 20, 10, 40], [22, 4, 15, 35], [11, 14, 5, 30], [40, 37, 30, 8]]
+const place_names: [Str] = ["Depot", "Harbor", "Market", "Hills"]
+const loading = 10
+const ends_work = 12 * 60 + 30
+
+test "a driver is planned from just what they've reported" (starts_late: Bool, steps: Steps)
+    with scenarios {
+  set_time_limit(5m)
+  play(() => {
+    (admin, homes) = (open_town(), [harbor, market, hills, harbor])
+    var model = Model {
+      now: at("09:00"),
+      starts_work: at(if starts_late { "09:15" } else { "08:00" }),
+    }
+
+    cast = Cast {
+      admin,
+      ann: driver("ann", from: clock_text(model.starts_work), until: clock_text(ends_work)),
+      owners: List.filled_by(homes.size, i => restaurant("diner{i}", homes[i])),
+    }
+
+    for (owner, from, until) in [
+      (0, "09:20", "09:50"),
+      (1, "09:40", "11:00"),
+      (2, "08:00", "11:30"),
+      (3, "08:00", "18:00"),
+    ] {
+      id = post_drum(cast.owners[owner], 100, from: from, until: until)
+      model.waiting.push(Door {
+        id,
+        owner,
+        district: homes[owner],
+        opens: at(from),
+        closes: at(until),
+      })
+    }
+
+    model.act(cast, :take_drum(0))
+    for step in steps {
+      model.act(cast, step.action)
+      model.compare(cast)
+      wait(1m * step.then_wait)
+      model.now += step.then_wait
+      model.compare(cast)
+    }
+  })
+}
+
+// ## Planning
+
+fn Model.is_between_places(self) -> Bool { @has_lost_its_stop }
+
+fn Model.last_place(self) -> Int { @given else @collected.last()?.district else 0 }
+
+fn Model.minutes(self, ahead: [Door]) -> Int {
+  var way: List<Int> = [0]
+  way.extend(@collected.map(it => it.district))
+  if @given is some(place) { way.push(place) }
+  way.extend(ahead.map(it => it.district))
+  way.push(0)
+  List.filled_by(way.size - 1, i => travel[way[i]][way[i + 1]]).sum()
+    + loading * (@collected.size + ahead.size)
+}
+
+data Trip { begins: List<Int> = [], are_late: List<Bool> = [], back_at: Int = 0 }
+
+fn Model.drive(self, ahead: [Door]) -> Trip {
+  var trip = Trip {}, place = @last_place(), clock = max(@left_at else @now, @starts_work)
+  for door in ahead {
+    clock = max(max(clock + travel[place][door.district], @now), door.opens)
+    trip.begins.push(clock)
+    clock += loading
+    trip.are_late.push(clock > door.closes)
+    place = door.district
+  }
+
+  trip.back_at = clock + travel[place][0]
+  trip
+}
+
+// The smallest detour that works, or none if the drum isn't to be offered.
+fn Model.detour(self, door: Door) -> Int? {
+  if @is_between_places() { return none }
+  var detours = List<Int>()
+  for position in (if @left_at is none { 0 } else { 1 })..=@ahead.size {
+    longer = @ahead[..position] + [door] + @ahead[position..]
+    trip = @drive(longer)
+    if not trip.are_late.has(true) and trip.back_at <= ends_work {
+      detours.push(@minutes(longer) - @minutes(@ahead))
+    }
+  }
+
+  detours.min()
+}
+
+// ## Acting
+
+fn Model.act(edit self, cast: Cast, action: Action) {
+  match action {
+    :take_drum(pick) => if not @waiting.is_empty() { @take_drum(cast, pick % @waiting.size) }
+    :remove(pick, how) => if not @ahead.is_empty() { @remove(cast, pick % @ahead.size, how) }
+    :remove_next(how) => if not @ahead.is_empty() { @remove(cast, 0, how) }
+    :give_place(place) => {
+      cast.ann.send(Server.driving.give_place(place))
+      @park(place)
+    }
+    :set_off => if @ahead.first() is some(next) {
+      if @has_lost_its_stop {
+        expect cast.ann.send(Server.driving.set_off(next.id)) fails e and e.kind is :invalid
+      } else {
+        cast.ann.send(Server.driving.set_off(next.id))
+        @left_at = @left_at else @now
+      }
+    }
+    :undo_set_off => if @has_lost_its_stop {
+      expect cast.ann.send(Server.driving.undo_set_off()) fails e and e.kind is :invalid
+    } else {
+      cast.ann.send(Server.driving.undo_set_off())
+      @left_at = none
+    }
+  }
+}
+
+fn Model.park(edit self, given: Int?) {
+  @given = given
+  @left_at = none
+  @has_lost_its_stop = false
+}
+
+fn Model.take_drum(edit self, cast: Cast, index: Int) {
+  id = copy @waiting[index].id
+  if @detour(@waiting[index]) is none {
+    misfit = cast.ann.send(Server.board.mine()).misfits.first_where(it => it.pickup.drum_id == id)
+    forged = Quote {
+      pickup: misfit?.pickup else panic("it's offered"),
+      position: 0,
+      extra_minutes: 0,
+    }
+
+    expect cast.ann.send(Server.board.take_drum(Seen.of(forged))) fails e
+      and e.message.starts_with("That drum no longer fits.")
+    return
+  }
+
+  (seen, minutes_before) = (quote_for(cast.ann, id), @minutes(@ahead))
+  cast.ann.send(Server.board.take_drum(seen))
+  door = @waiting.remove(index)
+  @ahead.insert(seen.value.position, door)
+  expect @minutes(@ahead) == minutes_before + seen.value.extra_minutes
+  expect not @drive(@ahead).are_late.has(true)
+}
+
+fn Model.remove(edit self, cast: Cast, index: Int, how: Removal) {
+  door = @ahead.remove(index)
+  match how {
+    :release => cast.ann.send(Server.board.release(door.id))
+    :dispatchers_release => {
+      cast.admin.send(Server.dispatch.release(plan_of(cast.ann).driver_id, door.id))
+    }
+    :withdraw => {
+      owner = cast.owners[door.owner]
+      shown = owner.send(Server.drums.mine()).first_where(it => it.drum.id == door.id)?.drum
+      owner.send(Server.drums.withdraw(Seen.of(shown else panic("it isn't listed"))))
+    }
+    :collect => {
+      cast.ann.send(Server.driving.collect(door.id))
+      @collected.push(door)
+      return @park(none)
+    }
+  }
+
+  if index == 0 and @left_at is not none {
+    @left_at = none
+    @has_lost_its_stop = true
+  }
+
+  if how is not :withdraw { @waiting.push(door) }
+}
+
+// ## Comparing
+
+fn Model.compare(self, cast: Cast) {
+  offered = @waiting.filter_map(door => @detour(door).map(minutes => (door.id, minutes))).sorted()
+  listings = cast.ann.send(Server.board.mine()).listings
+  expect listings.map(it => (it.quote.pickup.drum_id, it.quote.extra_minutes)).sorted() == offered
+
+  waiting = cast.admin.send(Server.dispatch.overview()).waiting
+  expect waiting.filter_map(it => it.best_fit.map(fit => (it.pickup.drum_id, fit.extra_minutes)))
+    == offered
+
+  (plan, trip) = (plan_of(cast.ann), @drive(@ahead))
+  expect (plan.now, plan.minutes, plan.back_at) == (@now, @minutes(@ahead), trip.back_at)
+  expect plan.planned_from == place_names[@last_place()]
+  expect plan.ahead.map(it => it.visit.begins) == trip.begins
+  expect plan.ahead.map(it => it.is_late) == trip.are_late
+}
