@@ -96,7 +96,12 @@ pub spec fn only_takes_away(before: State, after: State) -> Bool {
 spec fn only_loses_stops(was: Route, now: Route) -> Bool {
   identical(now, Route { ..was, ahead: now.ahead, progress: now.progress })
     and is_part_of(now.ahead, was.ahead)
-    and now.progress == if now.ahead.first() == was.ahead.first() { was.progress } else { :parked }
+    and now.progress
+      == if now.ahead.first() != was.ahead.first() and was.progress is :set_off(_) {
+        :lost_its_stop
+      } else {
+        was.progress
+      }
 }
 
 proof fn losing_stops_twice(first: Route, second: Route, third: Route) {

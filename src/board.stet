@@ -229,9 +229,10 @@ fn misfit(db: State, route: Route, now: Int, stop: Stop) -> Misfit {
 }
 
 table explain(obstacle: Obstacle) -> Str {
-  :tank          => "It would overfill your tank."
-  :route_is_late => "Your route is already out of time."
-  :own_door      => "You couldn't load it while its door is open."
-  :other_door    => "You'd miss the door at another stop."
-  :end_of_shift  => "You'd be back after your hours."
+  :between_places => "You're between places, so say where you are first."
+  :tank           => "It would overfill your tank."
+  :route_is_late  => "Your route is already out of time."
+  :own_door       => "You couldn't load it while its door is open."
+  :other_door     => "You'd miss the door at another stop."
+  :end_of_shift   => "You'd be back after your hours."
 }

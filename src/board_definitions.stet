@@ -1,7 +1,7 @@
 // What a driver is promised, written for the prover, as definitions.stet is for the planner. These
 // read the saved rows themselves, so that they share no helper with board.stet.
 import ./board { Board, Quote }
-import ./definitions { added_minutes, inserted, is_workable, minutes_passed }
+import ./definitions { added_minutes, inserted, is_between_places, is_workable, minutes_passed }
 import ./plans { Pickup }
 import ./route { Route, Stop }
 import ./state { State }
@@ -19,9 +19,10 @@ pub spec fn waiting_stop(db: State, drum_id: Text) -> Stop? {
   }
 }
 
-// Nothing can go before the stop that the truck has set off for.
+// Nothing fits a truck that's between places, or goes before the stop that one has set off for.
 pub spec fn fits_at(db: State, route: Route, moment: Moment, position: Int, stop: Stop) -> Bool {
-  0 <= position <= route.ahead.size
+  not is_between_places(route)
+    and 0 <= position <= route.ahead.size
     and (position > 0 or route.progress is :parked)
     and is_workable(
       db.town,

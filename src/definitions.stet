@@ -78,6 +78,8 @@ pub spec fn is_within(clock: DayClock, door: Hours, visit: Visit) -> Bool {
     <= first_reaches(clock, door.until)
 }
 
+pub spec fn is_between_places(route: Route) -> Bool { route.progress is :lost_its_stop }
+
 pub spec fn last_district(route: Route) -> DistrictId {
   if route.place is some(given) {
     given

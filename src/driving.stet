@@ -30,6 +30,7 @@ export mutation set_off(user: User, edit db: State, edit tx: Tx, drum_id: Text) 
     fail calls.invalid("That's no longer your next stop.")
   }
 
+  check_has_not_lost_its_stop(route)
   if route.progress is not :parked { return }
   db.routes.put(user.id, Route { ..route, progress: :set_off(route.minute_at(tx.now)) })
 }
@@ -37,7 +38,14 @@ export mutation set_off(user: User, edit db: State, edit tx: Tx, drum_id: Text) 
 // For a press by mistake. The route is planned from where the truck last was again.
 export mutation undo_set_off(user: User, edit db: State) {
   route = access.own_route(db, user)
+  check_has_not_lost_its_stop(route)
   db.routes.put(user.id, Route { ..route, progress: :parked })
+}
+
+fn check_has_not_lost_its_stop(route: Route) {
+  if route.progress is :lost_its_stop {
+    fail calls.invalid("The stop that you'd set off for has gone, so say where you are first.")
+  }
 }
 
 // This records what has happened, so it isn't refused for being early, late or out of order.

@@ -1,8 +1,9 @@
 import calls { Seen }
+import tasks
 import test_tabs { BrowserTab, css }
-import server/scenarios { TestClient, wait }
+import server/scenarios { TestClient, becomes_true, wait }
 import ../share/clock { clock_text }
-import ./board { first_wins, take_offer }
+import ./board { first_wins, quote_for, take_offer }
 import ./dispatch
 import ./districts { harbor, hills, market, open_town }
 import ./drums { first_drum, post_drum }
@@ -45,8 +46,13 @@ test "a driver gets no head start once they undo setting off, or drop that stop"
     ann.send(Server.driving.set_off(near))
     wait(15m)
     tab = ann.open_tab("/")
-    tab.click(each("I haven't left", "Release 50 L at wong"))
-    expect tab.texts(css(".stops time"))[0] == "09:15" and not tab.is_visible("On the way")
+    (button, times) = each(
+      ("I haven't left", "09:15 09:35 10:20 11:10"),
+      ("Release 50 L at wong", "09:55 10:45"),  // The truck has left, so there's no time to leave.
+    )
+
+    tab.click(button)
+    expect tab.texts(css(".stops time")).join(" ") == times and not tab.is_visible("On the way")
   })
 }
 
@@ -174,10 +180,14 @@ test "a truck that loses its stop has no offers until its driver says where it i
   play(() => {
     (admin, ann) = lose_stop_in_hills()
     expect offers_of(ann) == []
-    expect admin.open_tab("/").texts(css(".fit")) == ["Fits no route", "Fits no route"]
+    (office, tab) = (admin.open_tab("/"), ann.open_tab("/"))
+    expect office.texts(css(".fit")) == ["Fits no route", "Fits no route"]
+    expect office.has_text(css(".route .alert"), "Where this truck is isn't known.")
+    expect tab.has_text(css("main"), "Where are you?") and tab.count(css(".offer, .origin")) == 0
 
-    tab = ann.open_tab("/")
     give_place_in(tab, "Hills")
+    expect tab.is_visible("Planned from Hills.") and not tab.has_text(css("main"), "Where are you?")
+    expect becomes_true(5s, () => office.count(css(".route .alert")) == 0)
     expect route_of(ann) == "80 min, back by 10:19"
     expect offers_of(ann) == ["150 L for +11, at 10:09, back by 10:30"]
     tab.click("Take 150 L at wong")
@@ -192,5 +202,43 @@ test "a driver who loses their stop and gives the depot is planned from there" w
     expect route_of(ann) == "0 min, back by 09:39"
     expect offers_of(ann)
       == ["150 L for +31, at 09:49, back by 10:10", "100 L for +31, at 09:49, back by 10:10"]
+  })
+}
+
+test "a driver's old screen can't take a drum, set off or undo that once their stop has gone"
+    with scenarios {
+  play(() => {
+    (admin, ann) = (open_town(), driver("ann", from: "08:00"))
+    (near, far) =
+      (post_drum(restaurant("wong", harbor), 50), post_drum(restaurant("peak", hills), 200))
+    for drum in [copy near, copy far] { take_offer(ann, drum) }
+    ann.send(Server.driving.set_off(near))
+    taking = Server.board.take_drum(quote_for(ann, post_drum(restaurant("luigi", market), 70)))
+    admin.send(Server.dispatch.release(plan_of(ann).driver_id, near))
+    for call in [taking, Server.driving.set_off(far), Server.driving.undo_set_off()] {
+      expect ann.send(call) fails e and e.message.ends_with("so say where you are first.")
+    }
+
+    ann.send(Server.driving.collect(far))
+    expect offers_of(ann).size == 2
+  })
+}
+
+test "a driver who sets off just as that stop is released is between places, or is told"
+    with scenarios {
+  set_time_limit(2m)
+  play(() => {
+    (admin, ann) = (open_town(), driver("ann"))
+    drum = post_drum(restaurant("luigi", harbor), 200)
+    take_offer(ann, drum)
+    both = [
+      ann.new_call(Server.driving.set_off(drum)),
+      admin.new_call(Server.dispatch.release(plan_of(ann).driver_id, drum)),
+    ]
+
+    starter = each(0, 1)
+    replies = simulate(only: [], () => tasks.map_index(2, i => both[(starter + i) % 2].send()))
+    expect replies[1 - starter].status() == 200 and replies[starter].status() < 500
+    expect offers_of(ann).is_empty() == (replies[starter].status() == 200)
   })
 }

@@ -1,5 +1,5 @@
 // Which drums fit into a route, where, and for how many more minutes.
-import ./definitions { added_minutes, inserted, is_workable }
+import ./definitions { added_minutes, inserted, is_between_places, is_workable }
 import ./route { Problem, Route, Stop }
 import ./town { depot, Town }
 
@@ -43,7 +43,8 @@ pub spec fn is_offered_if_it_fits(
   found: [Offer],
 ) -> Bool {
   every position in route.first_open_position()..=route.ahead.size {
-    if is_workable(town, route, inserted(route.ahead, position, stop), now) {
+    if not is_between_places(route)
+        and is_workable(town, route, inserted(route.ahead, position, stop), now) {
       any offer in found {
         offer.stop == stop and offer.extra_minutes <= added_minutes(town, route, position, stop)
       }
@@ -68,6 +69,7 @@ pub fn best(town: Town, route: Route, now: Int, stop: Stop) -> Offer? {
   // What's offered works, and its detour is exactly the change in the route's minutes.
   claim if result is some(offer) {
     offer.stop == stop
+      and not is_between_places(route)
       and route.first_open_position() <= offer.position <= route.ahead.size
       and is_workable(town, route, inserted(route.ahead, offer.position, stop), now)
       and offer.extra_minutes == added_minutes(town, route, offer.position, stop)
@@ -75,11 +77,13 @@ pub fn best(town: Town, route: Route, now: Int, stop: Stop) -> Offer? {
 
   // If any position works then the drum is offered, for no more than that position's detour.
   claim every position in route.first_open_position()..=route.ahead.size {
-    if is_workable(town, route, inserted(route.ahead, position, stop), now) {
+    if not is_between_places(route)
+        and is_workable(town, route, inserted(route.ahead, position, stop), now) {
       result is some(offer) and offer.extra_minutes <= added_minutes(town, route, position, stop)
     }
   }
 
+  if route.is_between_places() { return none }
   var found: Offer? = none
   for position in route.first_open_position()..=route.ahead.size {
     invariant every tried in route.first_open_position()..position {
@@ -134,10 +138,11 @@ fn detour(town: Town, route: Route, position: Int, stop: Stop) -> Int {
     - town.drive(from, to)
 }
 
-pub type Obstacle = tank | route_is_late | own_door | other_door | end_of_shift
+pub type Obstacle = between_places | tank | route_is_late | own_door | other_door | end_of_shift
 
 // Why a drum that isn't offered doesn't fit. It goes by the position that comes nearest to working.
 pub fn obstacle(town: Town, route: Route, now: Int, stop: Stop) -> Obstacle {
+  if route.is_between_places() { return :between_places }
   if route.liters() + stop.liters > route.shift.tank { return :tank }
   if route.problem(town, now) is not none { return :route_is_late }
 

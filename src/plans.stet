@@ -31,6 +31,7 @@ pub data Plan {
   planned_from: Text,
   leaves: Int,
   progress: Progress,
+  is_between_places: Bool,
   ahead: List<PlannedStop>,
   drive_home: Int,
   back_at: Int,
@@ -77,6 +78,7 @@ pub fn describe(db: State, user: User, driver_id: Str, route: Route, moment: Mom
     planned_from: db.town.name_of(route.departure(db.town, now).district),
     leaves: timetable.leaves,
     progress: route.progress,
+    is_between_places: route.is_between_places(),
     ahead,
     drive_home: timetable.back_at - left,
     back_at: timetable.back_at,

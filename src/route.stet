@@ -23,7 +23,10 @@ pub data Stop {
 }
 
 // How far the truck has got with its next drive. A minute is the one in which its driver said so.
-pub type Progress = parked | set_off(minute: Int)
+pub type Progress =
+  | parked
+  | set_off(minute: Int)
+  | lost_its_stop  // It had set off for a stop that has since left the route.
 
 pub data Route {
   date: Date,
@@ -90,6 +93,13 @@ pub fn Route.minute_at(self, moment: Moment) -> Int {
   claim result == definitions.minutes_passed(self, moment)
 
   minutes_in_day - @clock.jump + (moment - @closes_at).micros().floor_div(1m.micros())
+}
+
+// Nobody knows where such a truck is, so nothing new can be planned for it.
+pub fn Route.is_between_places(self) -> Bool {
+  claim result == definitions.is_between_places(self)
+
+  @progress is :lost_its_stop
 }
 
 // Where the truck was last known to be.
@@ -231,12 +241,8 @@ pub fn Route.without(take self, drum_id: Str) -> Route {
     if gone.drum_id == drum_id { freed >= gone.liters }
   }
 
-  was_next = @ahead.first()?.drum_id == drum_id
-  Route {
-    ..self,
-    ahead: @ahead.filter(stop => stop.drum_id != drum_id),
-    progress: if was_next { :parked } else { @progress },
-  }
+  if @ahead.first()?.drum_id == drum_id and @progress is :set_off(_) { @progress = :lost_its_stop }
+  Route { ..self, ahead: @ahead.filter(stop => stop.drum_id != drum_id) }
 }
 
 // ## Routes that earlier releases saved

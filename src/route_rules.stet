@@ -65,15 +65,29 @@ pub fn stops_keep_their_order(before: State, after: State) -> Bool {
 pub fn sets_off_for_one_drive(before: State, after: State, tx: Tx) -> Bool {
   after.routes.all_changes(before.routes, (id, old_route, new_route) => {
     (some(was), some(now)) = (old_route, new_route) else return true
-    is_same_drive = now.ahead.first() == was.ahead.first() and now.collected == was.collected
-    match (was.progress, now.progress) {
-      (:parked, :parked) => true
-      (:parked, :set_off(left)) => {
-        id == tx.user_id and left == now.minute_at(tx.now) and not now.ahead.is_empty()
-      }
-      (:set_off(_), :set_off(_)) => now.progress == was.progress and is_same_drive
-      (:set_off(_), :parked) => id == tx.user_id or not is_same_drive
+    if now.collected != was.collected { return now.progress is :parked }
+    if now.ahead.first() != was.ahead.first() {
+      return now.progress == if was.progress is :set_off(_) { :lost_its_stop } else { was.progress }
     }
+
+    now.progress == was.progress
+      or (id == tx.user_id and may_report(was, now, was.minute_at(tx.now)))
+  })
+}
+
+fn may_report(was: Route, now: Route, minute: Int) -> Bool {
+  match (was.progress, now.progress) {
+    (:parked, :set_off(left)) => left == minute and not now.ahead.is_empty()
+    (:set_off(_), :parked) => true
+    (_, :parked) => now.place is not none
+    else => false
+  }
+}
+
+pub fn gains_no_stop_between_places(before: State, after: State) -> Bool {
+  after.routes.all_changes(before.routes, (_, old_route, new_route) => {
+    (some(was), some(now)) = (old_route, new_route) else return true
+    not was.is_between_places() or now.ahead.all(stop => was.ahead.has(stop))
   })
 }
 

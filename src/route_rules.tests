@@ -2,7 +2,7 @@
 import time
 import ../share/clock { DayClock, hours }
 import ./assignments
-import ./route { route_with, stop_at }
+import ./route { Progress, route_with, stop_at }
 import ./state { force_collect, force_take, refusal, sample_state }
 
 // Ann has collected two drums, and has set off for the first of two more.
@@ -142,21 +142,35 @@ test "changing or undoing the time that a truck set off" {
   expect refusal_of_edit("ann", :driver, it => { it.progress = :set_off(5) }) == set_off_rule
 }
 
-test "a truck's head start goes when its next stop does, and only then" {
-  (before, index, keeps_head_start) = (on_the_road(), each(0, 1), each(false, true))
+test "a truck is between places when the stop that it set off for goes, and only then" {
+  (before, index) = (on_the_road(), each(0, 1))
+  progress = each<Progress>(:parked, :set_off(0), :lost_its_stop)
   stops = before.routes.get("ann")?.ahead else panic("it's in the sample")
   broken = refusal("dee", :dispatcher, before: before, db => {
     assignments.put_back(edit db, "ann", stops[index])
-    _ = db.routes.update("ann", it => {
-      it.progress = if keeps_head_start { :set_off(0) } else { :parked }
-    })
+    _ = db.routes.update("ann", it => { it.progress = progress })
   })
 
-  if keeps_head_start == (index == 1) {
+  if progress == if index == 0 { :lost_its_stop } else { :set_off(0) } {
     expect broken is none
   } else {
     expect broken == set_off_rule
   }
+}
+
+test "a truck that has lost its stop" {
+  var lost = sample_state()
+  _ = lost.routes.update("ann", it => { it.progress = :lost_its_stop })
+  expect set_off_rule == refusal_of_edit("ann", :driver, before: lost, it => {
+    it.progress = each<Progress>(:parked, :set_off(5))
+  })
+
+  expect refusal_of_edit("ann", :driver, before: lost, it => {
+    it = Route { ..it, place: 3, progress: :parked }
+  }) is none
+
+  expect refusal("ann", :driver, before: lost, db => force_take(edit db, "ann", "waiting"))
+    == "a truck that's between places takes no drum"
 }
 
 const place_rule =

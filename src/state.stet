@@ -223,6 +223,12 @@ pub State is saved_state.Stored {
     )
     proved require kept_place
 
+    kept_waiting = tx.keeps_rule(
+      "a truck that's between places takes no drum",
+      route_rules.gains_no_stop_between_places(before, after),
+    )
+    proved require kept_waiting
+
     if not tx.skips_proof {
       // No mutation or job relies on the invariants to stop it.
       proved require if is_valid(before) { is_valid(after) }

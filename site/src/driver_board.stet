@@ -41,7 +41,14 @@ view DriverBoard() at "/route" in Shell {
     <RouteFigures plan={plan}/>
     <div><DayBar plan={plan}/><Legend/></div>
     <RouteWarning plan={plan}/>
-    <PlaceForm places={@day.places}/>
+    <div class="stack">
+      if plan.is_between_places {
+        <p class="alert warning" role="status">
+          "Where are you? You're between places, so nothing is offered until you say."
+        </p>
+      }
+      <PlaceForm places={@day.places}/>
+    </div>
     <Panels key={plan.driver_id} plan={plan} offered={@offered}/>
   } else {
     <StartForm usual={@day.usual}/>

@@ -5,6 +5,10 @@ import ../../src/board { Board, Listing, Misfit, Quote }
 import ../../src/plans { Plan }
 
 pub view OffersPanel(offered: Board, plan: Plan) {
+  if plan.is_between_places {
+    <p class="empty">"Say where you are, to see which drums fit."</p>
+    return
+  }
   <p class="muted origin">{origin_text(plan)}</p>
   if offered.listings.is_empty() {
     <p class="empty">

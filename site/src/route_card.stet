@@ -20,6 +20,11 @@ pub view RouteCard(plan: Plan) {
       <EndButton plan={plan}/>
     </div>
     <DayBar plan={plan}/>
+    if plan.is_between_places {
+      <p class="alert warning">
+        "Where this truck is isn't known. It has left {plan.planned_from}, and is between places."
+      </p>
+    }
     <RouteWarning plan={plan}/>
     if not plan.ahead.is_empty() {
       <ul class="list">

@@ -63,11 +63,7 @@ view StopRow(plan: Plan, index: Int, stop: PlannedStop) {
         if stop.is_late { " · closes before you'd be done" }
       </p>
       if stop.entrance is some(entrance) { <Directions entrance={entrance}/> }
-      <StopButtons
-        pickup={@pickup}
-        is_next={index == 0}
-        has_set_off={plan.progress is :set_off(_)}
-      />
+      <StopButtons pickup={@pickup} is_next={index == 0} progress={plan.progress}/>
     </div>
     <time class.danger={stop.is_late}>{plan.clock.text_at(stop.visit.begins)}</time>
   </li>

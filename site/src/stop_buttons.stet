@@ -5,12 +5,14 @@ import widgets/toasts
 import ../../src/board
 import ../../src/driving
 import ../../src/plans { Pickup }
+import ../../src/route { Progress }
 
-pub view StopButtons(pickup: Pickup, is_next: Bool, has_set_off: Bool) {
+pub view StopButtons(pickup: Pickup, is_next: Bool, progress: Progress) {
+  live has_set_off = progress is :set_off(_)
   live label = "{pickup.liters} L at {pickup.restaurant}"
 
   <div class="row buttons">
-    if is_next and not has_set_off {
+    if is_next and progress is :parked {
       <button
         aria-label="Set off for {@label}"
         on.click={await Server.driving.set_off(pickup.drum_id)}
@@ -19,7 +21,7 @@ pub view StopButtons(pickup: Pickup, is_next: Bool, has_set_off: Bool) {
       </button>
     }
     <button
-      class.primary={is_next and has_set_off}
+      class.primary={is_next and @has_set_off}
       aria-label="Mark collected: {@label}"
       on.click={
         if await dialog.confirm(
@@ -43,7 +45,7 @@ pub view StopButtons(pickup: Pickup, is_next: Bool, has_set_off: Bool) {
     >
       "Release"
     </button>
-    if is_next and has_set_off {
+    if is_next and @has_set_off {
       <span class="row">
         <span class="badge success">"On the way"</span>
         <button class="link" on.click={await Server.driving.undo_set_off()}>
