@@ -242,3 +242,36 @@ test "a driver who sets off just as that stop is released is between places, or 
     expect offers_of(ann).is_empty() == (replies[starter].status() == 200)
   })
 }
+
+// ## The drive home
+
+// Ann collects 200 L in the Hills, at 09:50.
+fn collect_in_hills() -> (TestClient, TestClient) {
+  (_, peak, ann) = (open_town(), restaurant("peak", hills), driver("ann", from: "08:00"))
+  drum = post_drum(peak, 200)
+  take_offer(ann, drum)
+  ann.send(Server.driving.set_off(drum))
+  wait(50m)
+  ann.send(Server.driving.collect(drum))
+  (peak, ann)
+}
+
+test "a truck that's driving home has no offers until its driver says where it is"
+    with scenarios, test_tabs {
+  play(() => {
+    (peak, ann) = collect_in_hills()
+    before = ann.open_tab("/")
+    before.click("Set off for the depot")
+    before.close()
+    wait(39m)
+    _ = (post_drum(peak, 100, until: "10:50"), post_drum(restaurant("wong", market), 100))
+    tab = ann.open_tab("/")
+    expect tab.texts(css(".stops time")) == ["10:30"] and offers_of(ann) == []
+    expect tab.has_text(css("main"), "Where are you?")
+
+    give_place_in(tab, "Depot")
+    expect (plan_of(ann).minutes, plan_of(ann).liters) == (90, 200)
+    expect offers_of(ann) == ["100 L for +31, at 10:39, back by 11:00"]
+    expect tab.texts(css(".offer h3")) == ["wong"]
+  })
+}
