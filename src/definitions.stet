@@ -78,7 +78,15 @@ pub spec fn is_within(clock: DayClock, door: Hours, visit: Visit) -> Bool {
     <= first_reaches(clock, door.until)
 }
 
-pub spec fn is_between_places(route: Route) -> Bool { route.progress is :lost_its_stop }
+// A truck is on the road with no stop to reach if it has set off for the depot, or has lost its
+// stop.
+pub spec fn is_between_places(route: Route) -> Bool {
+  match route.progress {
+    :parked => false
+    :set_off(_) => route.ahead.is_empty()
+    :lost_its_stop => true
+  }
+}
 
 pub spec fn last_district(route: Route) -> DistrictId {
   if route.place is some(given) {
@@ -93,8 +101,11 @@ pub spec fn last_district(route: Route) -> DistrictId {
 // A truck leaves no sooner than now, or than its driver starts work. If it has set off already, it
 // gets credit for the time since then, up to the whole of the drive.
 pub spec fn leaves_at(town: Town, route: Route, ahead: [Stop], now: Int) -> Int {
-  head_start = if route.progress is :set_off(left) and not ahead.is_empty() {
-    min(now - left, drive(town, last_district(route), ahead[0].district))
+  head_start = if route.progress is :set_off(left) {
+    min(
+      now - left,
+      drive(town, last_district(route), if ahead.is_empty() { depot } else { ahead[0].district }),
+    )
   } else {
     0
   }
