@@ -31,7 +31,7 @@
 - A drum that would work at any position still ahead is offered, at the position with the smallest detour.
 - The quoted detour is exactly the change in the route's minutes. If the quote has changed by the time the driver takes it, they're told, and nothing is taken.
 - Offers are listed by liters per extra minute, best first.
-- A truck that's between places has no offers, can't take a drum or set off, and is nobody's best fit, until its driver gives a place or collects. A truck is between places if it had set off for a stop that was then withdrawn or released, by anyone.
+- A truck that's between places has no offers, can't take a drum or set off, and is nobody's best fit, until its driver gives a place or collects. A truck is between places if it has set off for the depot, or had set off for a stop that was then withdrawn or released, by anyone.
 - Nothing is planned for a minute that has already passed.
 
 ### Drums
@@ -44,11 +44,12 @@
 - A route begins empty, on the depot's date, and keeps that day. Before midnight, only its driver or a dispatcher can end it.
 - A collected stop stays on its route, and its oil in the tank, until the route ends.
 - The stops ahead keep their order, whatever is added or removed.
-- Only its driver says when a truck sets off, or undoes that. It counts only for the drive to the stop that was next.
+- Only its driver says when a truck sets off, or undoes that. It counts only for the drive to the stop that was next, or to the depot if there was none.
 - Only its driver gives a truck's place, which is a district or the depot. That cancels setting off, and holds until their next place or collection.
 
 ## Other rules that a user would notice
 - The rest of a route is planned from now, and from the place that its driver last gave, or else the last collection or the depot. The offers say which. Once the driver presses Set off, their next stop is fixed, and the time since then counts toward the drive. They lose that credit if they undo it, which they can't once that stop has left the route.
+- A driver with no stops ahead can set off for the depot, or undo that. The time since then counts toward the drive home. The page leaves that button out if the drive takes no time.
 - A driver who is between places is asked where they are, and the dispatcher sees that it isn't known. Until they say, any stops that they still have are timed from their last known place, and from now.
 - A driver can give a place at any time, even one that makes their route late. It counts in the route's minutes like a stop with no loading. Giving the depot doesn't empty the tank.
 - Of two positions with the same detour, the one that gets the driver back sooner is offered.

@@ -92,6 +92,7 @@ fn play_in_town(scene: fn()) {
 fn work_a_morning(owner: TestClient, trucker: TestClient) {
   collect_from(owner, trucker, 60)
   shift = plan_of(trucker).shift
+  trucker.send(Server.driving.set_off_for_depot())
   trucker.send(Server.driving.finish())
   trucker.send(Server.shifts.start(shift))
   change_shift(trucker, 900, "10:00", "17:00")
@@ -144,7 +145,7 @@ fn set_up_users(name: Str) -> Customer {
       // These two are still busy when the calls that work once are sent. The next test has those.
       (
         user,
-        "{for_drivers} except /_calls/shifts/start /_calls/shifts/update /_calls/driving/finish",
+        "{for_drivers} except /_calls/shifts/start /_calls/shifts/update /_calls/driving/finish /_calls/driving/set_off_for_depot",
       ),
       (
         trucker,
@@ -163,6 +164,7 @@ test "a restaurant and the driver who has its drum can't make each other's calls
     expect luigi.send(Server.shifts.start(shift)) fails e and e.kind is :forbidden
     expect luigi.send(Server.shifts.update(Edit.of(shift, shift))) fails e and e.kind is :forbidden
     expect luigi.send(Server.driving.finish()) fails e and e.kind is :forbidden
+    expect luigi.send(Server.driving.set_off_for_depot()) fails e and e.kind is :forbidden
     expect ann.send(Server.restaurants.save(Edit.of(none, details))) fails e
       and e.kind is :forbidden
     expect set_liters(ann, drum, 1) fails e and e.kind is :forbidden

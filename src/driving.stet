@@ -30,9 +30,20 @@ export mutation set_off(user: User, edit db: State, edit tx: Tx, drum_id: Text) 
     fail calls.invalid("That's no longer your next stop.")
   }
 
+  db.routes.put(user.id, under_way(route, tx.now))
+}
+
+export mutation set_off_for_depot(user: User, edit db: State, edit tx: Tx) {
+  route = access.own_route(db, user)
+  check_has_no_stops(route)
+  db.routes.put(user.id, under_way(route, tx.now))
+}
+
+// A second press, as from another device, changes nothing.
+fn under_way(take route: Route, now: Moment) -> Route {
   check_has_not_lost_its_stop(route)
-  if route.progress is not :parked { return }
-  db.routes.put(user.id, Route { ..route, progress: :set_off(route.minute_at(tx.now)) })
+  if route.progress is :parked { route.progress = :set_off(route.minute_at(now)) }
+  route
 }
 
 // For a press by mistake. The route is planned from where the truck last was again.
@@ -75,9 +86,12 @@ export mutation collect(user: User, edit db: State, edit tx: Tx, drum_id: Text) 
 
 // They can then start another route, with an empty tank.
 export mutation finish(user: User, edit db: State) {
-  if not access.own_route(db, user).ahead.is_empty() {
+  check_has_no_stops(access.own_route(db, user))
+  db.routes.remove(user.id)
+}
+
+fn check_has_no_stops(route: Route) {
+  if not route.ahead.is_empty() {
     fail calls.invalid("You still have stops ahead. Collect or release them first.")
   }
-
-  db.routes.remove(user.id)
 }

@@ -275,3 +275,21 @@ test "a truck that's driving home has no offers until its driver says where it i
     expect tab.texts(css(".offer h3")) == ["wong"]
   })
 }
+
+test "a driver can undo setting off for the depot, and can't do it with a stop ahead"
+    with scenarios, test_tabs {
+  play(() => {
+    (peak, ann) = collect_in_hills()
+    ann.send(Server.driving.set_off_for_depot())
+    wait(5m)
+    ann.send(Server.driving.set_off_for_depot())
+    expect route_of(ann) == "90 min, back by 10:30"
+
+    drum = post_drum(peak, 100)
+    ann.open_tab("/").click("I haven't left")
+    expect route_of(ann) == "90 min, back by 10:35"
+    take_offer(ann, drum)
+    expect ann.send(Server.driving.set_off_for_depot()) fails e
+      and e.message.contains("stops ahead")
+  })
+}

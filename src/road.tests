@@ -96,7 +96,9 @@ test "a driver is planned from just what they've reported" (starts_late: Bool, s
 
 // ## Planning
 
-fn Model.is_between_places(self) -> Bool { @has_lost_its_stop }
+fn Model.is_between_places(self) -> Bool {
+  @has_lost_its_stop or (@left_at is not none and @ahead.is_empty())
+}
 
 fn Model.last_place(self) -> Int { @given else @collected.last()?.district else 0 }
 
@@ -122,7 +124,7 @@ fn Model.drive(self, ahead: [Door]) -> Trip {
     place = door.district
   }
 
-  trip.back_at = clock + travel[place][0]
+  trip.back_at = max(clock + travel[place][0], @now)
   trip
 }
 
@@ -152,11 +154,13 @@ fn Model.act(edit self, cast: Cast, action: Action) {
       cast.ann.send(Server.driving.give_place(place))
       @park(place)
     }
-    :set_off => if @ahead.first() is some(next) {
+    :set_off => {
+      setting_off = @ahead.first().map(next => Server.driving.set_off(next.id))
+        else Server.driving.set_off_for_depot()
       if @has_lost_its_stop {
-        expect cast.ann.send(Server.driving.set_off(next.id)) fails e and e.kind is :invalid
+        expect cast.ann.send(setting_off) fails e and e.kind is :invalid
       } else {
-        cast.ann.send(Server.driving.set_off(next.id))
+        cast.ann.send(setting_off)
         @left_at = @left_at else @now
       }
     }
@@ -238,6 +242,7 @@ fn Model.compare(self, cast: Cast) {
 
   (plan, trip) = (plan_of(cast.ann), @drive(@ahead))
   expect (plan.now, plan.minutes, plan.back_at) == (@now, @minutes(@ahead), trip.back_at)
+  expect plan.is_between_places == @is_between_places()
   expect plan.planned_from == place_names[@last_place()]
   expect plan.ahead.map(it => it.visit.begins) == trip.begins
   expect plan.ahead.map(it => it.is_late) == trip.are_late

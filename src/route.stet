@@ -25,8 +25,8 @@ pub data Stop {
 // How far the truck has got with its next drive. A minute is the one in which its driver said so.
 pub type Progress =
   | parked
-  | set_off(minute: Int)
-  | lost_its_stop  // It had set off for a stop that has since left the route.
+  | set_off(minute: Int)  // for the first stop ahead, or for the depot if there's none
+  | lost_its_stop         // It had set off for a stop that has since left the route.
 
 pub data Route {
   date: Date,
@@ -99,7 +99,7 @@ pub fn Route.minute_at(self, moment: Moment) -> Int {
 pub fn Route.is_between_places(self) -> Bool {
   claim result == definitions.is_between_places(self)
 
-  @progress is :lost_its_stop
+  @progress is :lost_its_stop or (@progress is :set_off(_) and @ahead.is_empty())
 }
 
 // Where the truck was last known to be.
@@ -113,8 +113,8 @@ pub fn Route.departure(self, town: Town, now: Int) -> Departure {
   claim result.minute == definitions.leaves_at(town, self, @ahead, now)
 
   district = @last_district()
-  earliest = if @progress is :set_off(left) and @ahead.first() is some(next) {
-    max(left, now - town.drive(district, next.district))
+  earliest = if @progress is :set_off(left) {
+    max(left, now - town.drive(district, @ahead.first()?.district else depot))
   } else {
     now
   }

@@ -77,7 +77,7 @@ pub fn sets_off_for_one_drive(before: State, after: State, tx: Tx) -> Bool {
 
 fn may_report(was: Route, now: Route, minute: Int) -> Bool {
   match (was.progress, now.progress) {
-    (:parked, :set_off(left)) => left == minute and not now.ahead.is_empty()
+    (:parked, :set_off(left)) => left == minute
     (:set_off(_), :parked) => true
     (_, :parked) => now.place is not none
     else => false

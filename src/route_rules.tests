@@ -132,8 +132,18 @@ test "setting off" {
   expect refusal_of_edit("dee", :admin, before: parked, it => { it.progress = :set_off(5) })
     == set_off_rule
 
-  going_nowhere = Route { ..route_with([]), progress: :set_off(0) }
-  expect refusal("bo", :driver, db => db.routes.put("bo", going_nowhere)) == set_off_rule
+  going_home = Route { ..route_with([]), progress: :set_off(0) }
+  expect refusal("bo", :driver, db => db.routes.put("bo", going_home)) is none
+  expect refusal("dee", :admin, db => db.routes.put("bo", going_home)) == set_off_rule
+}
+
+test "taking a drum on the drive home" {
+  var before = sample_state()
+  _ = before.routes.update("bo", it => { it.progress = :set_off(0) })
+  expect refusal("bo", :driver, before: before, db => {
+    force_take(edit db, "bo", "waiting")
+    _ = db.routes.update("bo", it => { it.progress = :lost_its_stop })
+  }) == "a truck that's between places takes no drum"
 }
 
 test "changing or undoing the time that a truck set off" {

@@ -2,14 +2,14 @@
 import icons { Icon }
 import ../../src/plans { Plan, PlannedStop }
 import ../../src/state { Entrance }
-import ./stop_buttons { FinishButton, StopButtons }
+import ./stop_buttons { DepotButtons, StopButtons }
 
 pub view RoutePanel(plan: Plan) {
   if plan.ahead.is_empty() and plan.collected.is_empty() and plan.place is none {
     <p class="empty">
       "Your route is empty. Take a drum that's on offer, and it goes in at its best place."
     </p>
-    <FinishButton/>
+    <DepotButtons plan={plan}/>
     return
   }
   <ol class="stops">
@@ -43,7 +43,7 @@ pub view RoutePanel(plan: Plan) {
       <div class="grow">
         <h3>"Back at the depot"</h3>
         <p class="muted leg">"{plan.drive_home} min drive"</p>
-        if plan.ahead.is_empty() { <FinishButton/> }
+        if plan.ahead.is_empty() { <DepotButtons plan={plan}/> }
       </div>
       <time class.danger={plan.ends_late}>{plan.clock.text_at(plan.back_at)}</time>
     </li>

@@ -1,10 +1,10 @@
-// What a driver can do at a stop, and back at the depot.
+// What a driver can do at a stop, and on the way back to the depot.
 import icons { Icon }
 import widgets/dialog
 import widgets/toasts
 import ../../src/board
 import ../../src/driving
-import ../../src/plans { Pickup }
+import ../../src/plans { Pickup, Plan }
 import ../../src/route { Progress }
 
 pub view StopButtons(pickup: Pickup, is_next: Bool, progress: Progress) {
@@ -45,19 +45,18 @@ pub view StopButtons(pickup: Pickup, is_next: Bool, progress: Progress) {
     >
       "Release"
     </button>
-    if is_next and @has_set_off {
-      <span class="row">
-        <span class="badge success">"On the way"</span>
-        <button class="link" on.click={await Server.driving.undo_set_off()}>
-          "I haven't left"
-        </button>
-      </span>
-    }
+    if is_next and @has_set_off { <OnTheWay/> }
   </div>
 }
 
-pub view FinishButton() {
+// For a route with no stops ahead.
+pub view DepotButtons(plan: Plan) {
   <div class="row buttons">
+    if plan.progress is :parked and plan.drive_home > 0 {
+      <button on.click={await Server.driving.set_off_for_depot()}>
+        <Icon name={icons.navigation}/>"Set off for the depot"
+      </button>
+    }
     <button
       on.click={
         if await dialog.confirm(
@@ -71,5 +70,13 @@ pub view FinishButton() {
     >
       "Finish route"
     </button>
+    if plan.progress is :set_off(_) { <OnTheWay/> }
   </div>
+}
+
+view OnTheWay() {
+  <span class="row">
+    <span class="badge success">"On the way"</span>
+    <button class="link" on.click={await Server.driving.undo_set_off()}>"I haven't left"</button>
+  </span>
 }
