@@ -293,3 +293,48 @@ test "a driver can undo setting off for the depot, and can't do it with a stop a
       and e.message.contains("stops ahead")
   })
 }
+
+// ## Arriving
+
+// Ann sets off for a door in Harbor that closes at 09:30, and says at 09:20 that she's there. It's
+// then 09:25, and Market has 100 L. Returns that door's restaurant, and Ann.
+fn load_in_harbor() -> (TestClient, TestClient) {
+  (_, luigi, ann) = (open_town(), restaurant("luigi", harbor), driver("ann", from: "08:00"))
+  drum = post_drum(luigi, 200, until: "09:30")
+  take_offer(ann, drum)
+  ann.send(Server.driving.set_off(drum))
+  wait(20m)
+  tab = ann.open_tab("/")
+  tab.click("I've arrived for 200 L at luigi")
+  tab.close()
+  wait(5m)
+  _ = post_drum(restaurant("wong", market), 100)
+  (luigi, ann)
+}
+
+test "a driver who is loading isn't late until the door has closed" with scenarios, test_tabs {
+  play(() => {
+    (_, ann) = load_in_harbor()
+    tab = ann.open_tab("/")
+    expect tab.texts(css(".stops time")) == ["09:20", "09:52"] and tab.count(css(".alert")) == 0
+    expect tab.texts(css(".deal, .slot"))
+      == ["100 L for +14 min", "After luigi, at 09:45 · back by 10:06"]
+
+    wait(5m)
+    expect not plan_of(ann).ahead[0].is_late
+    wait(1m)
+    tab.reload()
+    expect tab.texts(css(".stops time")) == ["09:20", "09:53"]
+    expect tab.has_text(css(".alert"), "misses the door at luigi")
+  })
+}
+
+test "a truck whose stop is withdrawn as it loads is planned from that district"
+    with scenarios, test_tabs {
+  play(() => {
+    (luigi, ann) = load_in_harbor()
+    luigi.send(Server.drums.withdraw(Seen.of(first_drum(luigi))))
+    expect plan_of(ann).minutes == 42 and ann.open_tab("/").is_visible("Planned from Harbor.")
+    expect offers_of(ann) == ["100 L for +14, at 09:40, back by 10:01"]
+  })
+}
