@@ -1,10 +1,13 @@
 // What a driver is promised, written for the prover, as definitions.stet is for the planner. These
 // read the saved rows themselves, so that they share no helper with board.stet.
 import ./board { Board, Quote }
-import ./definitions { added_minutes, inserted, is_between_places, is_workable, minutes_passed }
+import ./definitions {
+  added_minutes, first_reaches, inserted, is_between_places, is_workable, minutes_passed,
+}
 import ./plans { Pickup }
 import ./route { Route, Stop }
 import ./state { State }
+import ./town { Town }
 
 // It's none unless that drum is on the board, and nobody has taken it.
 pub spec fn waiting_stop(db: State, drum_id: Text) -> Stop? {
@@ -71,4 +74,15 @@ pub spec fn is_plainly_better(first: Quote, second: Quote) -> Bool {
   first.pickup.liters >= second.pickup.liters
     and first.extra_minutes <= second.extra_minutes
     and (first.pickup.liters, first.extra_minutes) != (second.pickup.liters, second.extra_minutes)
+}
+
+// A driver who has arrived with time to load is on time for as long as the door stays open.
+pub spec fn is_loading_in_time(town: Town, route: Route, moment: Moment) -> Bool {
+  (:arrived(minute), some(here)) = (route.progress, route.ahead.first()) else return false
+  closes = first_reaches(route.clock, here.door.until)
+  latest_start = closes - town.settings.loading_minutes
+  minute <= latest_start
+    and first_reaches(route.clock, here.door.from) <= latest_start
+    and first_reaches(route.clock, route.shift.hours.from) <= latest_start
+    and minutes_passed(route, moment) <= closes
 }

@@ -44,14 +44,33 @@ pub spec fn is_part_of(part: [Stop], whole: [Stop]) -> Bool {
 // finishes on time.
 pub spec fn is_workable(town: Town, route: Route, ahead: [Stop], now: Int) -> Bool {
   (route.collected + ahead).sum(stop => stop.liters) <= route.shift.tank
-    and is_on_time(
-      town,
-      route.clock,
-      last_district(route),
-      leaves_at(town, route, ahead, now),
-      ahead,
-      first_reaches(route.clock, route.shift.hours.until),
-    )
+    and keeps_its_hours(town, route, ahead, now)
+}
+
+spec fn keeps_its_hours(town: Town, route: Route, ahead: [Stop], now: Int) -> Bool {
+  deadline = first_reaches(route.clock, route.shift.hours.until)
+  if route.progress is :arrived(minute) and ahead.first() is some(here) {
+    leaves = loading_ends(town, route, minute, here, now)
+    leaves <= first_reaches(route.clock, here.door.until)
+      and is_on_time(town, route.clock, here.district, leaves, ahead[1..], deadline)
+  } else {
+    leaves = leaves_at(town, route, ahead, now)
+    is_on_time(town, route.clock, last_district(route), leaves, ahead, deadline)
+  }
+}
+
+// At a stop where the driver has arrived, that's the latest of the minute that they said so, the
+// door's opening and the start of their hours.
+pub spec fn loading_begins(route: Route, arrived: Int, stop: Stop) -> Int {
+  max(
+    max(arrived, first_reaches(route.clock, stop.door.from)),
+    first_reaches(route.clock, route.shift.hours.from),
+  )
+}
+
+// The truck leaves that stop when it has had time to load, or now if that's later.
+pub spec fn loading_ends(town: Town, route: Route, arrived: Int, stop: Stop, now: Int) -> Int {
+  max(loading_begins(route, arrived, stop) + town.settings.loading_minutes, now)
 }
 
 // Whether a truck that leaves `from` at `minute` can load at each stop in turn while its door is
@@ -82,7 +101,7 @@ pub spec fn is_within(clock: DayClock, door: Hours, visit: Visit) -> Bool {
 // stop.
 pub spec fn is_between_places(route: Route) -> Bool {
   match route.progress {
-    :parked => false
+    :parked | :arrived(_) => false
     :set_off(_) => route.ahead.is_empty()
     :lost_its_stop => true
   }

@@ -5,6 +5,7 @@ import ../share/clock { Hours }
 import ./access
 import ./account
 import ./assignments
+import ./board_definitions { is_loading_in_time }
 import ./route { Liters }
 import ./state { Drum, Restaurant, State }
 
@@ -87,6 +88,12 @@ fn shown(db: State, id: Str, drum: Drum) -> OwnDrum {
 }
 
 fn arrival(db: State, id: Str, drum: Drum, now: Moment) -> Arrival? {
+  claim if drum.driver_id is some(holder) and db.routes.row(holder) is some(own) {
+    if is_loading_in_time(db.town, own, now) and own.ahead[0] == drum.stop(id) {
+      result?.is_late == false
+    }
+  }
+
   route = try db.routes.get(try drum.driver_id)
   index = try route.ahead.find_where(stop => stop.drum_id == id)
   visit = route.timetable(db.town, route.minute_at(now)).visits[index]

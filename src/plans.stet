@@ -3,6 +3,7 @@ import server/backend { User }
 import ../share/clock { DayClock, Hours }
 import ./access
 import ./account
+import ./board_definitions { is_loading_in_time }
 import ./route { Progress, Route, Shift, Stop, Visit }
 import ./state { Entrance, State }
 
@@ -49,6 +50,8 @@ pub fn pickup(db: State, stop: Stop) -> Pickup {
 }
 
 pub fn describe(db: State, user: User, driver_id: Str, route: Route, moment: Moment) -> Plan {
+  claim if is_loading_in_time(db.town, route, moment) { not result.ahead[0].is_late }
+
   now = route.minute_at(moment)
   timetable = route.timetable(db.town, now)
   var ahead = List<PlannedStop>(), left = timetable.leaves

@@ -26,6 +26,7 @@ pub data Stop {
 pub type Progress =
   | parked
   | set_off(minute: Int)  // for the first stop ahead, or for the depot if there's none
+  | arrived(minute: Int)  // at the first stop ahead
   | lost_its_stop         // It had set off for a stop that has since left the route.
 
 pub data Route {
@@ -131,8 +132,15 @@ fn Route.visit(self, town: Town, from: Departure, stop: Stop) -> Visit {
 pub fn Route.timetable(self, town: Town, now: Int) -> Timetable {
   claim result.visits.size == @ahead.size
 
-  // Nothing is planned for a time that has already passed.
-  claim every planned in result.visits { planned.arrives >= now }
+  // Nothing is planned for a time that has already passed, though a truck may have arrived.
+  claim every i, planned in result.visits {
+    planned.leaves >= now and (planned.arrives >= now or (i == 0 and @progress is :arrived(_)))
+  }
+
+  claim if @progress is :arrived(minute) and not @ahead.is_empty() {
+    result.visits[0].begins == definitions.loading_begins(self, minute, @ahead[0])
+      and result.visits[0].leaves == definitions.loading_ends(town, self, minute, @ahead[0], now)
+  }
 
   // The times that are shown for a route that works are all within hours.
   spec works = is_workable(town, self, @ahead, now)
