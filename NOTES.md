@@ -31,8 +31,9 @@
 - A drum that would work at any position still ahead is offered, at the position with the smallest detour.
 - The quoted detour is exactly the change in the route's minutes. If the quote has changed by the time the driver takes it, they're told, and nothing is taken.
 - Offers are listed by liters per extra minute, best first.
-- A truck that's between places has no offers, can't take a drum or set off, and is nobody's best fit, until its driver gives a place or collects. A truck is between places if it has set off for the depot, or had set off for a stop that was then withdrawn or released, by anyone.
-- Nothing is planned for a minute that has already passed.
+- A truck that's between places has no offers, can't take a drum or set off, and is nobody's best fit, until its driver gives a place, arrives or collects. A truck is between places if it has set off for the depot, or had set off for a stop that was then withdrawn or released, by anyone.
+- Nothing is planned for a minute that has already passed, but for loading that has begun.
+- A driver who arrives and loads within a door's hours, and says so, is never shown as late for it.
 
 ### Drums
 - When two drivers take the same drum, only one gets it, and the other is told.
@@ -44,12 +45,14 @@
 - A route begins empty, on the depot's date, and keeps that day. Before midnight, only its driver or a dispatcher can end it.
 - A collected stop stays on its route, and its oil in the tank, until the route ends.
 - The stops ahead keep their order, whatever is added or removed.
-- Only its driver says when a truck sets off, or undoes that. It counts only for the drive to the stop that was next, or to the depot if there was none.
-- Only its driver gives a truck's place, which is a district or the depot. That cancels setting off, and holds until their next place or collection.
+- Only its driver says when a truck sets off, undoes that, or says that it has arrived. Each counts only for the drive to the stop that was next, or to the depot if there was none.
+- Only its driver gives a truck's place, which is a district or the depot. That cancels setting off or arriving, and holds until their next place or collection.
 
 ## Other rules that a user would notice
 - The rest of a route is planned from now, and from the place that its driver last gave, or else the last collection or the depot. The offers say which. Once the driver presses Set off, their next stop is fixed, and the time since then counts toward the drive. They lose that credit if they undo it, which they can't once that stop has left the route.
 - A driver with no stops ahead can set off for the depot, or undo that. The time since then counts toward the drive home. The page leaves that button out if the drive takes no time.
+- A driver can say that they've arrived at their next stop, with or without setting off. Nothing then goes before it, and its restaurant sees that they're there. Loading begins at the latest of that minute, the door's opening and the start of their hours. The truck leaves when loading ends, or now if that's later, and the stop is late only if that's after closing.
+- If a stop that the truck has arrived at is withdrawn or released, its district counts as a place given. Collecting any drum ends an arrival. To undo one, a driver gives a place.
 - A driver who is between places is asked where they are, and the dispatcher sees that it isn't known. Until they say, any stops that they still have are timed from their last known place, and from now.
 - A driver can give a place at any time, even one that makes their route late. It counts in the route's minutes like a stop with no loading. Giving the depot doesn't empty the tank.
 - Of two positions with the same detour, the one that gets the driver back sooner is offered.

@@ -94,14 +94,13 @@ pub spec fn only_takes_away(before: State, after: State) -> Bool {
 }
 
 spec fn only_loses_stops(was: Route, now: Route) -> Bool {
-  identical(now, Route { ..was, ahead: now.ahead, progress: now.progress })
+  identical(now, Route { ..was, ahead: now.ahead, place: now.place, progress: now.progress })
     and is_part_of(now.ahead, was.ahead)
-    and now.progress
-      == if now.ahead.first() != was.ahead.first() and was.progress is :set_off(_) {
-        :lost_its_stop
-      } else {
-        was.progress
-      }
+    and match (was.progress, now.ahead.first() == was.ahead.first()) {
+      (:set_off(_), false) => now.place == was.place and now.progress is :lost_its_stop
+      (:arrived(_), false) => now.place == was.ahead.first()?.district and now.progress is :parked
+      else => now.place == was.place and now.progress == was.progress
+    }
 }
 
 proof fn losing_stops_twice(first: Route, second: Route, third: Route) {

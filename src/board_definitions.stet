@@ -22,7 +22,8 @@ pub spec fn waiting_stop(db: State, drum_id: Text) -> Stop? {
   }
 }
 
-// Nothing fits a truck that's between places, or goes before the stop that one has set off for.
+// Nothing fits a truck that's between places, or goes before a stop that one has set off for or
+// reached.
 pub spec fn fits_at(db: State, route: Route, moment: Moment, position: Int, stop: Stop) -> Bool {
   not is_between_places(route)
     and 0 <= position <= route.ahead.size

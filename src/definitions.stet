@@ -107,6 +107,10 @@ pub spec fn is_between_places(route: Route) -> Bool {
   }
 }
 
+pub spec fn is_at_a_stop(route: Route) -> Bool {
+  route.progress is :arrived(_) and not route.ahead.is_empty()
+}
+
 pub spec fn last_district(route: Route) -> DistrictId {
   if route.place is some(given) {
     given

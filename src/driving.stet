@@ -3,6 +3,7 @@
 import calls
 import server/backend { Tx, User }
 import ./access
+import ./definitions { minutes_passed }
 import ./roles { Role }
 import ./route { Route }
 import ./state { Collection, State }
@@ -26,10 +27,7 @@ export mutation give_place(user: User, edit db: State, place: DistrictId) {
 
 export mutation set_off(user: User, edit db: State, edit tx: Tx, drum_id: Text) {
   route = access.own_route(db, user)
-  if route.ahead.first()?.drum_id != drum_id {
-    fail calls.invalid("That's no longer your next stop.")
-  }
-
+  check_is_next(route, drum_id)
   db.routes.put(user.id, under_way(route, tx.now))
 }
 
@@ -50,7 +48,32 @@ fn under_way(take route: Route, now: Moment) -> Route {
 export mutation undo_set_off(user: User, edit db: State) {
   route = access.own_route(db, user)
   check_has_not_lost_its_stop(route)
-  db.routes.put(user.id, Route { ..route, progress: :parked })
+  if route.progress is :set_off(_) { db.routes.put(user.id, Route { ..route, progress: :parked }) }
+}
+
+// They needn't have set off. A second press doesn't begin the loading again.
+export mutation arrive(user: User, edit db: State, edit tx: Tx, drum_id: Text) {
+  claim if user.role == Role.driver.rank() and (old db).routes.row(user.id) is some(was) {
+    succeeds == (was.ahead.first()?.drum_id == drum_id)
+  }
+
+  claim if succeeds
+      and (old db).routes.row(user.id) is some(was)
+      and was.progress is not :arrived(_) {
+    db.routes.row(user.id)?.progress is some(:arrived(minute))
+      and minute == minutes_passed(was, tx.now)
+  }
+
+  route = access.own_route(db, user)
+  check_is_next(route, drum_id)
+  if route.progress is :arrived(_) { return }
+  db.routes.put(user.id, Route { ..route, progress: :arrived(route.minute_at(tx.now)) })
+}
+
+fn check_is_next(route: Route, drum_id: Str) {
+  if route.ahead.first()?.drum_id != drum_id {
+    fail calls.invalid("That's no longer your next stop.")
+  }
 }
 
 fn check_has_not_lost_its_stop(route: Route) {

@@ -314,8 +314,11 @@ fn load_in_harbor() -> (TestClient, TestClient) {
 
 test "a driver who is loading isn't late until the door has closed" with scenarios, test_tabs {
   play(() => {
-    (_, ann) = load_in_harbor()
+    (luigi, ann) = load_in_harbor()
     tab = ann.open_tab("/")
+    expect luigi.open_tab("/").texts(css(".drum .status")) == ["ann is here"]
+    expect tab.texts(css(".leg"))[0] == "Arrived at 09:20 · leaving at 09:30"
+    expect tab.is_visible("Planned from Harbor, once you've loaded at luigi.")
     expect tab.texts(css(".stops time")) == ["09:20", "09:52"] and tab.count(css(".alert")) == 0
     expect tab.texts(css(".deal, .slot"))
       == ["100 L for +14 min", "After luigi, at 09:45 · back by 10:06"]
@@ -326,6 +329,7 @@ test "a driver who is loading isn't late until the door has closed" with scenari
     tab.reload()
     expect tab.texts(css(".stops time")) == ["09:20", "09:53"]
     expect tab.has_text(css(".alert"), "misses the door at luigi")
+    expect luigi.open_tab("/").texts(css(".drum .status")) == ["ann is here, but running late"]
   })
 }
 
@@ -336,5 +340,34 @@ test "a truck whose stop is withdrawn as it loads is planned from that district"
     luigi.send(Server.drums.withdraw(Seen.of(first_drum(luigi))))
     expect plan_of(ann).minutes == 42 and ann.open_tab("/").is_visible("Planned from Harbor.")
     expect offers_of(ann) == ["100 L for +14, at 09:40, back by 10:01"]
+  })
+}
+
+test "loading waits for the door and the driver's hours, and only a place cancels an arrival"
+    with scenarios {
+  play(() => {
+    (opens, starts_work, begins) =
+      each(("08:00", "08:00", "09:00"), ("09:40", "09:10", "09:40"), ("09:10", "09:50", "09:50"))
+    (_, ann) = (open_town(), driver("ann", from: starts_work))
+    drum = post_drum(restaurant("luigi", harbor), 200, from: opens)
+    take_offer(ann, drum)
+    ann.send(Server.driving.arrive(drum))
+    wait(3m)
+
+    // These come from a screen that's out of date.
+    for call in [
+      Server.driving.arrive(drum),
+      Server.driving.set_off(drum),
+      Server.driving.undo_set_off(),
+    ] {
+      ann.send(call)
+      expect clock_text(plan_of(ann).ahead[0].visit.begins) == begins
+    }
+
+    other = post_drum(restaurant("wong", harbor), 50)
+    expect quote_for(ann, other).value.position == 1
+    expect ann.send(Server.driving.arrive(other)) fails e and e.message.contains("next stop")
+    ann.send(Server.driving.give_place(market))
+    expect plan_of(ann).ahead[0].drive_minutes == 14
   })
 }

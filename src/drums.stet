@@ -19,7 +19,7 @@ pub data OwnDrum { key id: Text, posting: Posting, posted_at: Moment, driver: Te
 
 // What the depot's clock should show when loading begins. This moves as time passes, so it isn't
 // part of what a restaurant has to have seen before it withdraws a drum.
-pub data Arrival { minute: Int, is_on_the_way: Bool, is_late: Bool }
+pub data Arrival { minute: Int, is_on_the_way: Bool, is_there: Bool, is_late: Bool }
 
 pub data TrackedDrum { drum: OwnDrum, arrival: Arrival? }
 
@@ -100,6 +100,7 @@ fn arrival(db: State, id: Str, drum: Drum, now: Moment) -> Arrival? {
   Arrival {
     minute: route.clock.shows(visit.begins),
     is_on_the_way: index == 0 and route.progress is :set_off(_),
+    is_there: index == 0 and route.progress is :arrived(_),
     is_late: visit.leaves > drum.door.end(route.clock),
   }
 }

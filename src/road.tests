@@ -25,6 +25,7 @@ type Action =
   | give_place(Place)
   | set_off
   | undo_set_off
+  | arrive
 
 data Step { action: Action, then_wait: Minutes }
 
@@ -41,6 +42,7 @@ data Model {
   collected: List<Door> = [],
   given: Int? = none,
   left_at: Int? = none,
+  arrived_at: Int? = none,
   has_lost_its_stop: Bool = false,
 }
 
@@ -116,10 +118,15 @@ data Trip { begins: List<Int> = [], are_late: List<Bool> = [], back_at: Int = 0 
 
 fn Model.drive(self, ahead: [Door]) -> Trip {
   var trip = Trip {}, place = @last_place(), clock = max(@left_at else @now, @starts_work)
-  for door in ahead {
-    clock = max(max(clock + travel[place][door.district], @now), door.opens)
+  for i, door in ahead {
+    if i == 0 and @arrived_at is some(minute) {
+      clock = max(max(minute, door.opens), @starts_work)
+    } else {
+      clock = max(max(clock + travel[place][door.district], @now), door.opens)
+    }
+
     trip.begins.push(clock)
-    clock += loading
+    clock = max(clock + loading, @now)
     trip.are_late.push(clock > door.closes)
     place = door.district
   }
@@ -132,7 +139,7 @@ fn Model.drive(self, ahead: [Door]) -> Trip {
 fn Model.detour(self, door: Door) -> Int? {
   if @is_between_places() { return none }
   var detours = List<Int>()
-  for position in (if @left_at is none { 0 } else { 1 })..=@ahead.size {
+  for position in (if @left_at is none and @arrived_at is none { 0 } else { 1 })..=@ahead.size {
     longer = @ahead[..position] + [door] + @ahead[position..]
     trip = @drive(longer)
     if not trip.are_late.has(true) and trip.back_at <= ends_work {
@@ -161,7 +168,7 @@ fn Model.act(edit self, cast: Cast, action: Action) {
         expect cast.ann.send(setting_off) fails e and e.kind is :invalid
       } else {
         cast.ann.send(setting_off)
-        @left_at = @left_at else @now
+        if @arrived_at is none { @left_at = @left_at else @now }
       }
     }
     :undo_set_off => if @has_lost_its_stop {
@@ -170,11 +177,18 @@ fn Model.act(edit self, cast: Cast, action: Action) {
       cast.ann.send(Server.driving.undo_set_off())
       @left_at = none
     }
+    :arrive => if @ahead.first() is some(next) {
+      cast.ann.send(Server.driving.arrive(next.id))
+      since = @arrived_at else @now
+      @park(@given)
+      @arrived_at = since
+    }
   }
 }
 
 fn Model.park(edit self, given: Int?) {
   @given = given
+  @arrived_at = none
   @left_at = none
   @has_lost_its_stop = false
 }
@@ -226,6 +240,7 @@ fn Model.remove(edit self, cast: Cast, index: Int, how: Removal) {
     @has_lost_its_stop = true
   }
 
+  if index == 0 and @arrived_at is not none { @park(door.district) }
   if how is not :withdraw { @waiting.push(door) }
 }
 
@@ -243,7 +258,15 @@ fn Model.compare(self, cast: Cast) {
   (plan, trip) = (plan_of(cast.ann), @drive(@ahead))
   expect (plan.now, plan.minutes, plan.back_at) == (@now, @minutes(@ahead), trip.back_at)
   expect plan.is_between_places == @is_between_places()
-  expect plan.planned_from == place_names[@last_place()]
+  expect plan.planned_from
+    == place_names[if @arrived_at is none { @last_place() } else { @ahead[0].district }]
   expect plan.ahead.map(it => it.visit.begins) == trip.begins
   expect plan.ahead.map(it => it.is_late) == trip.are_late
+
+  for i, door in @ahead {
+    shown =
+      cast.owners[door.owner].send(Server.drums.mine()).first_where(it => it.drum.id == door.id)
+    expect shown?.arrival.map(it => (it.minute, it.is_late, it.is_there))
+      == (trip.begins[i], trip.are_late[i], i == 0 and @arrived_at is not none)
+  }
 }

@@ -103,15 +103,23 @@ pub fn Route.is_between_places(self) -> Bool {
   @progress is :lost_its_stop or (@progress is :set_off(_) and @ahead.is_empty())
 }
 
-// Where the truck was last known to be.
+// The last place that its driver gave or collected in, or else the depot.
 pub fn Route.last_district(self) -> DistrictId {
   @place else @collected.last()?.district else depot
 }
 
-// A truck that hasn't set off can't leave before now. One that has can't arrive before now.
+// A truck that hasn't set off can't leave before now. One that has can't arrive before now. One
+// that has arrived is planned from that stop, and from when it got there.
 pub fn Route.departure(self, town: Town, now: Int) -> Departure {
-  claim result.district == definitions.last_district(self)
-  claim result.minute == definitions.leaves_at(town, self, @ahead, now)
+  claim if not definitions.is_at_a_stop(self) {
+    result.district == definitions.last_district(self)
+      and result.minute == definitions.leaves_at(town, self, @ahead, now)
+  }
+
+  starts_work = @shift.hours.start(@clock)
+  if @progress is :arrived(minute) and @ahead.first() is some(here) {
+    return Departure { district: here.district, minute: max(minute, starts_work) }
+  }
 
   district = @last_district()
   earliest = if @progress is :set_off(left) {
@@ -120,13 +128,17 @@ pub fn Route.departure(self, town: Town, now: Int) -> Departure {
     now
   }
 
-  Departure { district, minute: max(earliest, @shift.hours.start(@clock)) }
+  Departure { district, minute: max(earliest, starts_work) }
 }
 
-fn Route.visit(self, town: Town, from: Departure, stop: Stop) -> Visit {
-  arrives = from.minute + town.drive(from.district, stop.district)
+// `index` is among the stops ahead.
+fn Route.visit(self, town: Town, now: Int, from: Departure, index: Int) -> Visit {
+  stop = @ahead[index]
+  is_there = index == 0 and @progress is :arrived(_)
+  arrives = from.minute + if is_there { 0 } else { town.drive(from.district, stop.district) }
   begins = max(arrives, stop.door.start(@clock))
-  Visit { arrives, begins, leaves: begins + town.settings.loading_minutes }
+  loaded = begins + town.settings.loading_minutes
+  Visit { arrives, begins, leaves: if is_there { max(loaded, now) } else { loaded } }
 }
 
 pub fn Route.timetable(self, town: Town, now: Int) -> Timetable {
@@ -163,7 +175,7 @@ pub fn Route.timetable(self, town: Town, now: Int) -> Timetable {
       every i, planned in visits { is_within(@clock, @ahead[i].door, planned) }
     }
 
-    next = @visit(town, from, stop)
+    next = @visit(town, now, from, done)
     visits.push(next)
     from = Departure { district: stop.district, minute: next.leaves }
   }
@@ -197,7 +209,7 @@ pub fn Route.problem(self, town: Town, now: Int) -> Problem? {
       first_reaches(@clock, @shift.hours.until),
     )
 
-    from = Departure { district: stop.district, minute: @visit(town, from, stop).leaves }
+    from = Departure { district: stop.district, minute: @visit(town, now, from, index).leaves }
     if from.minute > stop.door.end(@clock) { return :misses_door(index) }
   }
 
@@ -216,7 +228,7 @@ pub fn Route.works(self, town: Town, moment: Moment) -> Bool {
 
 // ## Changing it
 
-// Nothing can go before the stop that the truck has already set off for.
+// Nothing can go before the stop that the truck has already set off for, or reached.
 pub fn Route.first_open_position(self) -> Int {
   claim 0 <= result <= 1 and (result == 1) == (@progress is not :parked)
 
@@ -249,7 +261,17 @@ pub fn Route.without(take self, drum_id: Str) -> Route {
     if gone.drum_id == drum_id { freed >= gone.liters }
   }
 
-  if @ahead.first()?.drum_id == drum_id and @progress is :set_off(_) { @progress = :lost_its_stop }
+  if @ahead.first() is some(next) and next.drum_id == drum_id {
+    match @progress {
+      :set_off(_) => @progress = :lost_its_stop
+      :arrived(_) => {
+        @place = next.district
+        @progress = :parked
+      }
+      :parked | :lost_its_stop => {}
+    }
+  }
+
   Route { ..self, ahead: @ahead.filter(stop => stop.drum_id != drum_id) }
 }
 

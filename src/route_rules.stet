@@ -62,12 +62,15 @@ pub fn stops_keep_their_order(before: State, after: State) -> Bool {
   })
 }
 
-pub fn sets_off_for_one_drive(before: State, after: State, tx: Tx) -> Bool {
+pub fn reports_count_for_one_drive(before: State, after: State, tx: Tx) -> Bool {
   after.routes.all_changes(before.routes, (id, old_route, new_route) => {
     (some(was), some(now)) = (old_route, new_route) else return true
     if now.collected != was.collected { return now.progress is :parked }
     if now.ahead.first() != was.ahead.first() {
-      return now.progress == if was.progress is :set_off(_) { :lost_its_stop } else { was.progress }
+      return match was.progress {
+        :set_off(_) | :lost_its_stop => now.progress is :lost_its_stop
+        :parked | :arrived(_) => now.progress is :parked
+      }
     }
 
     now.progress == was.progress
@@ -78,6 +81,9 @@ pub fn sets_off_for_one_drive(before: State, after: State, tx: Tx) -> Bool {
 fn may_report(was: Route, now: Route, minute: Int) -> Bool {
   match (was.progress, now.progress) {
     (:parked, :set_off(left)) => left == minute
+    (:parked | :set_off(_) | :lost_its_stop, :arrived(since)) => {
+      since == minute and not now.ahead.is_empty()
+    }
     (:set_off(_), :parked) => true
     (_, :parked) => now.place is not none
     else => false
@@ -95,6 +101,12 @@ pub fn only_driver_gives_place(before: State, after: State, tx: Tx) -> Bool {
   after.routes.all_changes(before.routes, (id, old_route, new_route) => {
     (some(was), some(now)) = (old_route, new_route) else return true
     if now.collected != was.collected { return now.place is none }
+
+    // By arriving, they've given that stop's district.
+    if was.progress is :arrived(_) and now.ahead.first() != was.ahead.first() {
+      return now.place == was.ahead.first()?.district
+    }
+
     now.place == was.place
       or (id == tx.user_id and now.place is not none and now.progress is :parked)
   })

@@ -102,7 +102,7 @@ fn refusal_of_collecting(then: fn(edit Route)) -> Text? {
 test "collecting a stop" {
   expect refusal_of_collecting(it => { it.progress = :parked }) is none
   expect refusal_of_collecting(it => { _ = it.collected.remove(0) }) == oil_rule
-  expect refusal_of_collecting(_ => {}) == set_off_rule
+  expect refusal_of_collecting(_ => {}) == progress_rule
 }
 
 test "reordering the stops ahead" {
@@ -119,7 +119,8 @@ test "reordering the stops ahead" {
   })
 }
 
-const set_off_rule = "only its driver says when a truck sets off, and that counts for one drive"
+const progress_rule =
+  "only its driver says when a truck sets off or arrives, and that counts for one drive"
 
 test "setting off" {
   parked = sample_state()
@@ -127,14 +128,14 @@ test "setting off" {
     is none
   expect refusal_of_edit("ann", :driver, before: parked, it => {
     it.progress = :set_off(each(4, 6))
-  }) == set_off_rule
+  }) == progress_rule
 
   expect refusal_of_edit("dee", :admin, before: parked, it => { it.progress = :set_off(5) })
-    == set_off_rule
+    == progress_rule
 
   going_home = Route { ..route_with([]), progress: :set_off(0) }
   expect refusal("bo", :driver, db => db.routes.put("bo", going_home)) is none
-  expect refusal("dee", :admin, db => db.routes.put("bo", going_home)) == set_off_rule
+  expect refusal("dee", :admin, db => db.routes.put("bo", going_home)) == progress_rule
 }
 
 test "taking a drum on the drive home" {
@@ -148,8 +149,8 @@ test "taking a drum on the drive home" {
 
 test "changing or undoing the time that a truck set off" {
   expect refusal_of_edit("ann", :driver, it => { it.progress = :parked }) is none
-  expect refusal_of_edit("dee", :admin, it => { it.progress = :parked }) == set_off_rule
-  expect refusal_of_edit("ann", :driver, it => { it.progress = :set_off(5) }) == set_off_rule
+  expect refusal_of_edit("dee", :admin, it => { it.progress = :parked }) == progress_rule
+  expect refusal_of_edit("ann", :driver, it => { it.progress = :set_off(5) }) == progress_rule
 }
 
 test "a truck is between places when the stop that it set off for goes, and only then" {
@@ -164,14 +165,13 @@ test "a truck is between places when the stop that it set off for goes, and only
   if progress == if index == 0 { :lost_its_stop } else { :set_off(0) } {
     expect broken is none
   } else {
-    expect broken == set_off_rule
+    expect broken == progress_rule
   }
 }
 
 test "a truck that has lost its stop" {
-  var lost = sample_state()
-  _ = lost.routes.update("ann", it => { it.progress = :lost_its_stop })
-  expect set_off_rule == refusal_of_edit("ann", :driver, before: lost, it => {
+  lost = with_progress(:lost_its_stop)
+  expect progress_rule == refusal_of_edit("ann", :driver, before: lost, it => {
     it.progress = each<Progress>(:parked, :set_off(5))
   })
 
@@ -201,4 +201,46 @@ test "forgetting a place, or keeping it past a collection" {
   expect refusal_of_edit("ann", :driver, before: before, it => { it.place = none }) == place_rule
   expect refusal("ann", :driver, before: before, db => force_collect(edit db, "ann", 50))
     == place_rule
+}
+
+fn with_progress(progress: Progress) -> State {
+  var db = sample_state()
+  _ = db.routes.update("ann", it => { it.progress = progress })
+  db
+}
+
+test "arriving" {
+  before = with_progress(each<Progress>(:parked, :set_off(0), :lost_its_stop))
+  expect refusal_of_edit("ann", :driver, before: before, it => { it.progress = :arrived(5) })
+    is none
+  (user, role, minute) =
+    each(("ann", Role.driver, 4), ("ann", Role.driver, 6), ("dee", Role.admin, 5))
+  expect refusal_of_edit(user, role, before: before, it => { it.progress = :arrived(minute) })
+    == progress_rule
+
+  nowhere = Route { ..route_with([]), progress: :arrived(0) }
+  expect refusal("bo", :driver, db => db.routes.put("bo", nowhere)) == progress_rule
+}
+
+test "changing an arrival without giving a place" {
+  expect progress_rule
+    == refusal_of_edit("ann", :driver, before: with_progress(:arrived(0)), it => {
+      it.progress = each<Progress>(:parked, :set_off(5), :arrived(5), :lost_its_stop)
+    })
+}
+
+test "a truck is in its stop's district when the stop that it has reached goes" {
+  before = with_progress(:arrived(0))
+  stops = before.routes.get("ann")?.ahead else panic("it's in the sample")
+  (place, progress, rule) = each<(Int?, Progress, Text?)>(
+    (some(1), :parked, none),
+    (some(1), :arrived(0), some(progress_rule)),
+    (some(2), :parked, some(place_rule)),
+    (none, :parked, some(place_rule)),
+  )
+
+  expect rule == refusal("dee", :dispatcher, before: before, db => {
+    assignments.put_back(edit db, "ann", stops[0])
+    _ = db.routes.update("ann", it => { it = Route { ..it, place, progress } })
+  })
 }

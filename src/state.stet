@@ -211,11 +211,11 @@ pub State is saved_state.Stored {
     in_order = route_rules.stops_keep_their_order(before, after)
     tx.guard_rule("the stops ahead keep their order", in_order)
 
-    kept_setting_off = tx.keeps_rule(
-      "only its driver says when a truck sets off, and that counts for one drive",
-      route_rules.sets_off_for_one_drive(before, after, tx),
+    kept_progress = tx.keeps_rule(
+      "only its driver says when a truck sets off or arrives, and that counts for one drive",
+      route_rules.reports_count_for_one_drive(before, after, tx),
     )
-    proved require kept_setting_off
+    proved require kept_progress
 
     kept_place = tx.keeps_rule(
       "only its driver gives a truck's place, which holds until their next place or collection",

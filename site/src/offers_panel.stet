@@ -83,11 +83,12 @@ view Misfits(misfits: [Misfit]) {
 }
 
 fn origin_text(plan: Plan) -> Text {
-  if plan.progress is :set_off(_) and plan.ahead.first() is some(next) {
-    return "Planned from {plan.planned_from}, which you've left for {next.pickup.restaurant}."
+  from = "Planned from {plan.planned_from}"
+  match (plan.progress, plan.ahead.first()?.pickup.restaurant) {
+    (:set_off(_), some(next)) => "{from}, which you've left for {next}."
+    (:arrived(_), some(here)) => "{from}, once you've loaded at {here}."
+    else => "{from}."
   }
-
-  "Planned from {plan.planned_from}."
 }
 
 fn rate_text(quote: Quote) -> Text {

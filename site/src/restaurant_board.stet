@@ -115,7 +115,11 @@ view DrumCard(drum: OwnDrum, arrival: Arrival?) {
 
 view Status(driver: Text?, arrival: Arrival?) {
   if driver is some(name) and arrival is some(due) {
-    if due.is_late {
+    if due.is_there and due.is_late {
+      <p class="status danger">"{name} is here, but running late"</p>
+    } else if due.is_there {
+      <p class="status success">"{name} is here"</p>
+    } else if due.is_late {
       <p class="status danger">"{name} is running late, now due at {clock_text(due.minute)}"</p>
     } else if due.is_on_the_way {
       <p class="status success">"{name} is on the way, due at {clock_text(due.minute)}"</p>

@@ -57,7 +57,7 @@ view StopRow(plan: Plan, index: Int, stop: PlannedStop) {
     <span class="marker">"{plan.collected.size + index + 1}"</span>
     <div class="grow">
       <h3>"{@pickup.restaurant} · {@pickup.liters.with_commas()} L"</h3>
-      <p class="muted leg">{leg_text(stop)}</p>
+      <p class="muted leg">{leg_text(plan, index, stop)}</p>
       <p class="door" class.danger={stop.is_late}>
         "{@pickup.district} · door open {@pickup.door.label()}"
         if stop.is_late { " · closes before you'd be done" }
@@ -69,7 +69,11 @@ view StopRow(plan: Plan, index: Int, stop: PlannedStop) {
   </li>
 }
 
-fn leg_text(stop: PlannedStop) -> Text {
+fn leg_text(plan: Plan, index: Int, stop: PlannedStop) -> Text {
+  if index == 0 and plan.progress is :arrived(minute) {
+    return "Arrived at {plan.clock.text_at(minute)} · leaving at {plan.clock.text_at(stop.visit.leaves)}"
+  }
+
   wait = stop.visit.begins - stop.visit.arrives
   waiting = if wait > 0 { " · {wait} min wait" } else { "" }
   "{stop.drive_minutes} min drive{waiting} · {stop.visit.leaves - stop.visit.begins} min to load"

@@ -8,7 +8,8 @@ import ../../src/plans { Pickup, Plan }
 import ../../src/route { Progress }
 
 pub view StopButtons(pickup: Pickup, is_next: Bool, progress: Progress) {
-  live has_set_off = progress is :set_off(_)
+  live is_on_the_way = is_next and progress is :set_off(_)
+  live is_there = is_next and progress is :arrived(_)
   live label = "{pickup.liters} L at {pickup.restaurant}"
 
   <div class="row buttons">
@@ -20,8 +21,17 @@ pub view StopButtons(pickup: Pickup, is_next: Bool, progress: Progress) {
         <Icon name={icons.navigation}/>"Set off"
       </button>
     }
+    if is_next and not @is_there {
+      <button
+        class.primary={@is_on_the_way}
+        aria-label="I've arrived for {@label}"
+        on.click={await Server.driving.arrive(pickup.drum_id)}
+      >
+        <Icon name={icons.map_pin}/>"I've arrived"
+      </button>
+    }
     <button
-      class.primary={is_next and @has_set_off}
+      class.primary={@is_there}
       aria-label="Mark collected: {@label}"
       on.click={
         if await dialog.confirm(
@@ -45,7 +55,7 @@ pub view StopButtons(pickup: Pickup, is_next: Bool, progress: Progress) {
     >
       "Release"
     </button>
-    if is_next and @has_set_off { <OnTheWay/> }
+    if @is_on_the_way { <OnTheWay/> }
   </div>
 }
 
