@@ -7,6 +7,7 @@ import ./board { first_wins, quote_for, take_offer }
 import ./dispatch
 import ./districts { harbor, hills, market, open_town }
 import ./drums { first_drum, post_drum }
+import ./history { collect_from }
 import ./main { play }
 import ./restaurants { move_to, restaurant }
 import ./shifts { driver, plan_of }
@@ -369,5 +370,43 @@ test "loading waits for the door and the driver's hours, and only a place cancel
     expect ann.send(Server.driving.arrive(other)) fails e and e.message.contains("next stop")
     ann.send(Server.driving.give_place(market))
     expect plan_of(ann).ahead[0].drive_minutes == 14
+  })
+}
+
+// ## Two drums at one door
+
+test "a second drum at the same door costs only its loading" with scenarios, test_tabs {
+  play(() => {
+    (_, luigi, ann) = (open_town(), restaurant("luigi", harbor), driver("ann", from: "08:00"))
+    drums = [0, 1].map(_ => post_drum(luigi, 200, from: "09:20", until: "09:40"))
+    expect quote_for(ann, drums[0]).value.extra_minutes == 52
+    take_offer(ann, drums[0])
+    expect offers_of(ann).map(it => Text(it.cut(',').0)) == ["200 L for +10"]
+    take_offer(ann, drums[1])
+    expect route_of(ann) == "62 min, back by 10:02"
+
+    _ = post_drum(restaurant("wong", harbor), 50)
+    tab = ann.open_tab("/")
+    expect tab.texts(css(".stops time")) == ["09:00", "09:20", "09:30", "10:02"]
+    expect tab.texts(css(".deal")) == ["50 L for +14 min"]
+  })
+}
+
+type Since = nothing | place_given | restaurant_moved
+
+test "a truck stays at the door of its last collection, until a place is given" with scenarios {
+  play(() => {
+    (_, luigi, ann) = (open_town(), restaurant("luigi", harbor), driver("ann", from: "08:00"))
+    collect_from(luigi, ann, 200)
+    (since, offer) = each(
+      (Since.nothing, "50 L for +10, at 09:00, back by 09:32"),
+      (Since.place_given, "50 L for +14, at 09:04, back by 09:36"),
+      (Since.restaurant_moved, "50 L for +14, at 09:15, back by 09:36"),
+    )
+
+    if since is :place_given { ann.send(Server.driving.give_place(harbor)) }
+    if since is :restaurant_moved { move_to(luigi, market) }
+    _ = post_drum(luigi, 50)
+    expect offers_of(ann) == [offer]
   })
 }
