@@ -74,6 +74,8 @@ test "a driver is planned from just what they've reported" (starts_late: Bool, s
       (1, "09:40", "11:00"),
       (2, "08:00", "11:30"),
       (3, "08:00", "18:00"),
+      (0, "09:20", "10:10"),
+      (2, "08:00", "18:00"),
     ] {
       id = post_drum(cast.owners[owner], 100, from: from, until: until)
       model.waiting.push(Door {
@@ -102,15 +104,30 @@ fn Model.is_between_places(self) -> Bool {
   @has_lost_its_stop or (@left_at is not none and @ahead.is_empty())
 }
 
-fn Model.last_place(self) -> Int { @given else @collected.last()?.district else 0 }
+// A district, and the restaurant in it if the truck is at one.
+type Point = (Int, Int?)
+
+const depot: Point = (0, none)
+
+fn Door.point(self) -> Point { (@district, @owner) }
+
+fn leg(from: Point, to: Point) -> Int {
+  if from.1 is not none and from == to { 0 } else { travel[from.0][to.0] }
+}
+
+// Where the truck has been, as far as the route's minutes go.
+fn Model.way_so_far(self) -> List<Point> {
+  var way: List<Point> = [depot]
+  way.extend(@collected.map(it => it.point()))
+  if @given is some(place) { way.push((place, none)) }
+  way
+}
+
+fn Model.last_place(self) -> Point { @way_so_far().last() else depot }
 
 fn Model.minutes(self, ahead: [Door]) -> Int {
-  var way: List<Int> = [0]
-  way.extend(@collected.map(it => it.district))
-  if @given is some(place) { way.push(place) }
-  way.extend(ahead.map(it => it.district))
-  way.push(0)
-  List.filled_by(way.size - 1, i => travel[way[i]][way[i + 1]]).sum()
+  way = @way_so_far() + ahead.map(it => it.point()) + [depot]
+  List.filled_by(way.size - 1, i => leg(way[i], way[i + 1])).sum()
     + loading * (@collected.size + ahead.size)
 }
 
@@ -122,16 +139,16 @@ fn Model.drive(self, ahead: [Door]) -> Trip {
     if i == 0 and @arrived_at is some(minute) {
       clock = max(max(minute, door.opens), @starts_work)
     } else {
-      clock = max(max(clock + travel[place][door.district], @now), door.opens)
+      clock = max(max(clock + leg(place, door.point()), @now), door.opens)
     }
 
     trip.begins.push(clock)
     clock = max(clock + loading, @now)
     trip.are_late.push(clock > door.closes)
-    place = door.district
+    place = door.point()
   }
 
-  trip.back_at = max(clock + travel[place][0], @now)
+  trip.back_at = max(clock + leg(place, depot), @now)
   trip
 }
 
@@ -259,7 +276,7 @@ fn Model.compare(self, cast: Cast) {
   expect (plan.now, plan.minutes, plan.back_at) == (@now, @minutes(@ahead), trip.back_at)
   expect plan.is_between_places == @is_between_places()
   expect plan.planned_from
-    == place_names[if @arrived_at is none { @last_place() } else { @ahead[0].district }]
+    == place_names[if @arrived_at is none { @last_place().0 } else { @ahead[0].district }]
   expect plan.ahead.map(it => it.visit.begins) == trip.begins
   expect plan.ahead.map(it => it.is_late) == trip.are_late
 
