@@ -55,6 +55,7 @@
 - If a stop that the truck has arrived at is withdrawn or released, its district counts as a place given. Collecting any drum ends an arrival. To undo one, a driver gives a place.
 - A driver who is between places is asked where they are, and the dispatcher sees that it isn't known. Until they say, any stops that they still have are timed from their last known place, and from now.
 - A driver can give a place at any time, even one that makes their route late. It counts in the route's minutes like a stop with no loading. Giving the depot doesn't empty the tank.
+- Two stops in a row at one restaurant, in one district, have no drive between them. That also holds if the first is collected, unless a place has been given since.
 - Of two positions with the same detour, the one that gets the driver back sooner is offered.
 - Travel times are used as they're entered, so a detour can be zero or less. Such drums are listed first, as Free, by their liters and then by the minutes that they save. Drums with the same rate are listed oldest first.
 - A driver also sees the drums that don't fit, each with a reason.

@@ -281,7 +281,7 @@ test "a driver who falls behind is warned, and can work later" with scenarios, t
     expect tab.count(css(".offer")) == 0
 
     tab.click("Change tank or hours")
-    tab.type("Finish by", "10:26")
+    tab.type("Finish by", "10:22")
     tab.click("Save")
     tab.click("Take 50 L at luigi")
     expect tab.is_visible("0 min to spare") and tab.count(css(".alert")) == 0

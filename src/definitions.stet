@@ -2,7 +2,7 @@
 // and offers.stet hold the code to it, so don't merge the two.
 import time { TimeOfDay }
 import ../share/clock { DayClock, Hours }
-import ./route { Route, Stop, Visit }
+import ./route { Route, Spot, Stop, Visit }
 import ./town { depot, DistrictId, Town }
 
 // A route's minutes are its driving and its loading, from the depot back to the depot.
@@ -13,17 +13,18 @@ pub spec fn route_minutes(town: Town, route: Route) -> Int {
 // A place that the driver has given counts like a stop with no loading.
 spec fn minutes_with(town: Town, route: Route, ahead: [Stop]) -> Int {
   if route.place is some(given) {
-    minutes_via(town, depot, route.collected, given) + minutes_via(town, given, ahead, depot)
+    minutes_via(town, anywhere_in(depot), route.collected, anywhere_in(given))
+      + minutes_via(town, anywhere_in(given), ahead, anywhere_in(depot))
   } else {
-    minutes_via(town, depot, route.collected + ahead, depot)
+    minutes_via(town, anywhere_in(depot), route.collected + ahead, anywhere_in(depot))
   }
 }
 
-pub spec fn minutes_via(town: Town, from: DistrictId, stops: [Stop], to: DistrictId) -> Int {
+pub spec fn minutes_via(town: Town, from: Spot, stops: [Stop], to: Spot) -> Int {
   next = stops.first() else return drive(town, from, to)
-  drive(town, from, next.district)
+  drive(town, from, door_of(next))
     + town.settings.loading_minutes
-    + minutes_via(town, next.district, stops[1..], to)
+    + minutes_via(town, door_of(next), stops[1..], to)
 }
 
 // How many minutes longer the route is with `stop` at that position among the stops ahead.
@@ -52,10 +53,10 @@ spec fn keeps_its_hours(town: Town, route: Route, ahead: [Stop], now: Int) -> Bo
   if route.progress is :arrived(minute) and ahead.first() is some(here) {
     leaves = loading_ends(town, route, minute, here, now)
     leaves <= first_reaches(route.clock, here.door.until)
-      and is_on_time(town, route.clock, here.district, leaves, ahead[1..], deadline)
+      and is_on_time(town, route.clock, door_of(here), leaves, ahead[1..], deadline)
   } else {
     leaves = leaves_at(town, route, ahead, now)
-    is_on_time(town, route.clock, last_district(route), leaves, ahead, deadline)
+    is_on_time(town, route.clock, last_spot(route), leaves, ahead, deadline)
   }
 }
 
@@ -78,16 +79,16 @@ pub spec fn loading_ends(town: Town, route: Route, arrived: Int, stop: Stop, now
 pub spec fn is_on_time(
   town: Town,
   clock: DayClock,
-  from: DistrictId,
+  from: Spot,
   minute: Int,
   stops: [Stop],
   deadline: Int,
 ) -> Bool {
-  next = stops.first() else return minute + drive(town, from, depot) <= deadline
-  begins = max(minute + drive(town, from, next.district), first_reaches(clock, next.door.from))
+  next = stops.first() else return minute + drive(town, from, anywhere_in(depot)) <= deadline
+  begins = max(minute + drive(town, from, door_of(next)), first_reaches(clock, next.door.from))
   ends = begins + town.settings.loading_minutes
   ends <= first_reaches(clock, next.door.until)
-    and is_on_time(town, clock, next.district, ends, stops[1..], deadline)
+    and is_on_time(town, clock, door_of(next), ends, stops[1..], deadline)
 }
 
 pub spec fn is_within(clock: DayClock, door: Hours, visit: Visit) -> Bool {
@@ -111,13 +112,13 @@ pub spec fn is_at_a_stop(route: Route) -> Bool {
   route.progress is :arrived(_) and not route.ahead.is_empty()
 }
 
-pub spec fn last_district(route: Route) -> DistrictId {
+pub spec fn last_spot(route: Route) -> Spot {
   if route.place is some(given) {
-    given
+    anywhere_in(given)
   } else if route.collected.is_empty() {
-    depot
+    anywhere_in(depot)
   } else {
-    route.collected[route.collected.size - 1].district
+    door_of(route.collected[route.collected.size - 1])
   }
 }
 
@@ -127,7 +128,11 @@ pub spec fn leaves_at(town: Town, route: Route, ahead: [Stop], now: Int) -> Int 
   head_start = if route.progress is :set_off(left) {
     min(
       now - left,
-      drive(town, last_district(route), if ahead.is_empty() { depot } else { ahead[0].district }),
+      drive(
+        town,
+        last_spot(route),
+        if ahead.is_empty() { anywhere_in(depot) } else { door_of(ahead[0]) },
+      ),
     )
   } else {
     0
@@ -156,31 +161,40 @@ pub spec fn minutes_passed(route: Route, moment: Moment) -> Int {
   (moment.micros() - began).floor_div(60_000_000)
 }
 
-// The code panics if a time is missing, so no claim rests on the 0.
-pub spec fn drive(town: Town, from: DistrictId, to: DistrictId) -> Int {
-  town.travel_times.get((from, to)) else 0
+pub spec fn door_of(stop: Stop) -> Spot {
+  Spot { district: stop.district, restaurant_id: stop.restaurant_id[..] }
+}
+
+spec fn anywhere_in(district: DistrictId) -> Spot { Spot { district, restaurant_id: none } }
+
+// Two stops at one restaurant, in one district, have no drive between them. The code panics if a
+// time is missing, so no claim rests on the second 0.
+pub spec fn drive(town: Town, from: Spot, to: Spot) -> Int {
+  is_one_restaurant = from.restaurant_id is some(id) and to.restaurant_id == id
+  if is_one_restaurant and from.district == to.district { return 0 }
+  town.travel_times.get((from.district, to.district)) else 0
 }
 
 // Adding a stop replaces one drive with two, and leaves the rest of the route as it was.
 pub proof fn inserting_changes_one_drive(
   town: Town,
-  start: DistrictId,
+  start: Spot,
   stops: [Stop],
   at: Int,
   stop: Stop,
 ) {
   require 0 <= at <= stops.size
 
-  spec from = if at == 0 { start } else { stops[at - 1].district }
-  spec to = if at == stops.size { depot } else { stops[at].district }
-  claim minutes_via(town, start, inserted(stops, at, stop), depot)
-      - minutes_via(town, start, stops, depot)
-    == drive(town, from, stop.district)
+  spec from = if at == 0 { start } else { door_of(stops[at - 1]) }
+  spec to = if at == stops.size { anywhere_in(depot) } else { door_of(stops[at]) }
+  claim minutes_via(town, start, inserted(stops, at, stop), anywhere_in(depot))
+      - minutes_via(town, start, stops, anywhere_in(depot))
+    == drive(town, from, door_of(stop))
       + town.settings.loading_minutes
-      + drive(town, stop.district, to)
+      + drive(town, door_of(stop), to)
       - drive(town, from, to)
 
   if at > 0 {
-    inserting_changes_one_drive(town, stops[0].district, stops[1..], at - 1, stop)
+    inserting_changes_one_drive(town, door_of(stops[0]), stops[1..], at - 1, stop)
   }
 }

@@ -51,7 +51,7 @@ test "a dispatcher reads the day, releases a drum, ends a route and withdraws a 
       "270 of 1,000 L · 66 min · 1 collected · back by 10:36",
     ]
     expect tab.texts(css(".route time")) == ["10:15"]
-    expect tab.texts(css("td b, .fit")) == ["luigi", "ann, +14 min", "peak", "Fits no route"]
+    expect tab.texts(css("td b, .fit")) == ["luigi", "ann, +10 min", "peak", "Fits no route"]
 
     tab.click("Release 200 L at wong")
     tab.click("Release it")

@@ -1,7 +1,7 @@
 // Which drums fit into a route, where, and for how many more minutes.
 import ./definitions { added_minutes, inserted, is_between_places, is_workable }
-import ./route { Problem, Route, Stop }
-import ./town { depot, Town }
+import ./route { at_depot, Problem, Route, Stop }
+import ./town { Town }
 
 // `position` is how many of the stops ahead come before it, and `back_at` is when the route would
 // then end.
@@ -117,25 +117,25 @@ fn detour(town: Town, route: Route, position: Int, stop: Stop) -> Int {
   // collected stops come first.
   proof definitions.inserting_changes_one_drive(
     town,
-    route.last_district(),
+    route.last_spot(),
     route.ahead,
     position,
     stop,
   )
   spec all_stops = route.collected + route.ahead
   spec split = route.collected.size + position
-  proof definitions.inserting_changes_one_drive(town, depot, all_stops, split, stop)
+  proof definitions.inserting_changes_one_drive(town, at_depot, all_stops, split, stop)
   prove identical(
     route.collected + inserted(route.ahead, position, stop),
     inserted(all_stops, split, stop),
   )
 
-  from = if position == 0 { route.last_district() } else { route.ahead[position - 1].district }
-  to = route.ahead.get(position)?.district else depot
-  town.drive(from, stop.district)
+  from = if position == 0 { route.last_spot() } else { route.spot_ahead(position - 1) }
+  to = route.spot_ahead(position)
+  from.drive_to(town, stop.spot())
     + town.settings.loading_minutes
-    + town.drive(stop.district, to)
-    - town.drive(from, to)
+    + stop.spot().drive_to(town, to)
+    - from.drive_to(town, to)
 }
 
 pub type Obstacle = between_places | tank | route_is_late | own_door | other_door | end_of_shift

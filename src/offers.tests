@@ -17,8 +17,8 @@ test "a drum goes where the detour is smallest, unless a door rules that out" {
 
 test "of two equal detours, the one that gets the driver home sooner wins" {
   route = route_with([stop_at(harbor, 200, from: "10:00")])
-  expect quote(route, stop_at(harbor, 50, from: "08:00")) == (0, 14)
-  expect quote(route, stop_at(harbor, 50, from: "13:00")) == (1, 14)
+  expect quote(route, stop_at(harbor, 50, from: "08:00")) == (0, 10)
+  expect quote(route, stop_at(harbor, 50, from: "13:00")) == (1, 10)
 }
 
 test "nothing goes before the stop that the truck has set off for" {
@@ -35,15 +35,15 @@ test "offers go by liters per extra minute, and not by liters or by minutes" {
 
 test "a drum that shortens the route is quoted as it is, and comes first" {
   var roads = sample_town()
-  roads.travel_times[(depot, hills)] = 70
+  roads.travel_times[(town.depot, hills)] = 70
   drums = [stop_at(hills, 900), stop_at(market, 1)]
   offered = ranked(roads, route_with([stop_at(hills, 100)]), 0, drums)
-  expect offered.map(it => it.extra_minutes) == [10 + 10 + 30 - 70, 8 + 10]
+  expect offered.map(it => it.extra_minutes) == [10 + 10 + 30 - 70, 10]
 }
 
 test "of the drums that add no minutes, the fullest comes first" {
   var roads = sample_town()
-  roads.travel_times[(depot, hills)] = 70
+  roads.travel_times[(town.depot, hills)] = 70
   drums = [stop_at(market, 1), stop_at(harbor, 500), stop_at(market, 500), stop_at(harbor, 900)]
   offered = ranked(roads, route_with([stop_at(hills, 100)]), 0, drums)
   expect offered.map(it => (Int(it.stop.liters), it.extra_minutes))
@@ -67,7 +67,13 @@ type Place = Int where 1 <= it <= 3
 type HalfHours = Int where 0 <= it <= 9
 type Fill = Int where 1 <= it <= 350
 
-data Drawn { district: Place, liters: Fill, opens_late: HalfHours, closes_early: HalfHours }
+data Drawn {
+  district: Place,
+  is_luigis: Bool,
+  liters: Fill,
+  opens_late: HalfHours,
+  closes_early: HalfHours,
+}
 
 fn drawn_stop(drawn: Drawn) -> Stop {
   door = Hours {
@@ -75,15 +81,17 @@ fn drawn_stop(drawn: Drawn) -> Stop {
     until: TimeOfDay.from_ms_since_midnight((at("15:15") - drawn.closes_early * 30) * 60_000),
   }
 
-  Stop { ..stop_at(drawn.district, drawn.liters), door }
+  restaurant_id = if drawn.is_luigis { "luigi" } else { "wong" }
+  Stop { ..stop_at(drawn.district, drawn.liters), restaurant_id, door }
 }
 
 // Drives from 08:00 with a tank of 1,000 liters, to be back by 13:00. Gives the minutes that
 // weren't spent waiting, or none if anything went wrong.
 fn drive_it(roads: Town, stops: [Stop]) -> Int? {
   var clock = at("08:00"), waited = 0, tank = 0, place = 0
-  for stop in stops {
-    clock += try roads.travel_times.get((place, stop.district))
+  for i, stop in stops {
+    is_same_door = place == stop.district and stops[i - 1].restaurant_id == stop.restaurant_id
+    if not is_same_door { clock += try roads.travel_times.get((place, stop.district)) }
     while clock < stop.door.from.ms_since_midnight() / 60_000 {
       clock += 1
       waited += 1

@@ -78,7 +78,7 @@ pub fn describe(db: State, user: User, driver_id: Str, route: Route, moment: Mom
     now,
     collected: route.collected.map(stop => pickup(db, stop)),
     place: route.place.map(id => db.town.name_of(id)),
-    planned_from: db.town.name_of(route.departure(db.town, now).district),
+    planned_from: db.town.name_of(route.departure(db.town, now).spot.district),
     leaves: timetable.leaves,
     progress: route.progress,
     is_between_places: route.is_between_places(),

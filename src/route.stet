@@ -6,7 +6,7 @@ import server/store
 import ../share/clock { DayClock, Hours, minutes_in_day }
 import ./definitions
 import ./definitions { first_reaches, is_on_time, is_within, is_workable }
-import ./town { depot, DistrictId, Town }
+import ./town { depot, DistrictId, DriveMinutes, Town }
 
 pub type Liters = Int where 1 <= it <= 100_000, "Enter whole liters, from 1 to 100,000."
 
@@ -46,6 +46,23 @@ pub fn Route.empty(town: Town, date: Date, shift: Shift) -> Route {
   Route { date, closes_at: town.end_of(date), clock: town.clock_on(date), shift }
 }
 
+// ## Drives
+
+// Where a drive begins or ends. The depot and a place that a driver gives have no restaurant.
+pub data Spot { district: DistrictId, restaurant_id: Str? = none }
+
+pub const at_depot = Spot { district: depot }
+
+pub fn Stop.spot(self) -> Spot {
+  Spot { district: @district, restaurant_id: @restaurant_id[..] }
+}
+
+pub fn Spot.drive_to(self, town: Town, to: Spot) -> DriveMinutes {
+  claim result == definitions.drive(town, self, to)
+
+  if self == to and @restaurant_id is not none { 0 } else { town.drive(@district, to.district) }
+}
+
 // ## Liters and minutes
 
 // What the tank will hold when the truck is back.
@@ -59,29 +76,31 @@ pub fn Route.liters(self) -> Int {
 pub fn Route.minutes(self, town: Town) -> Int {
   claim result == definitions.route_minutes(town, self)
 
-  given = @place else return minutes_between(town, depot, @collected + @ahead, depot)
-  minutes_between(town, depot, @collected, given) + minutes_between(town, given, @ahead, depot)
+  district = @place else return minutes_between(town, at_depot, @collected + @ahead, at_depot)
+  given = Spot { district }
+  minutes_between(town, at_depot, @collected, given)
+    + minutes_between(town, given, @ahead, at_depot)
 }
 
-fn minutes_between(town: Town, from: DistrictId, stops: [Stop], to: DistrictId) -> Int {
+fn minutes_between(town: Town, from: Spot, stops: [Stop], to: Spot) -> Int {
   claim result == definitions.minutes_via(town, from, stops, to)
 
-  var total = 0, district = from
+  var total = 0, spot = from
   for done, stop in stops {
-    invariant total + definitions.minutes_via(town, district, stops[done..], to)
+    invariant total + definitions.minutes_via(town, spot, stops[done..], to)
       == definitions.minutes_via(town, from, stops, to)
 
-    total += town.drive(district, stop.district) + town.settings.loading_minutes
-    district = stop.district
+    total += spot.drive_to(town, stop.spot()) + town.settings.loading_minutes
+    spot = stop.spot()
   }
 
-  total + town.drive(district, to)
+  total + spot.drive_to(town, to)
 }
 
 // ## The timetable
 
 // Where a drive begins, and when.
-pub data Departure { district: DistrictId, minute: Int }
+pub data Departure { spot: Spot, minute: Int }
 
 // The truck waits from `arrives` to `begins` for the door to open, and then loads until `leaves`.
 pub data Visit { arrives: Int, begins: Int, leaves: Int }
@@ -104,38 +123,47 @@ pub fn Route.is_between_places(self) -> Bool {
 }
 
 // The last place that its driver gave or collected in, or else the depot.
-pub fn Route.last_district(self) -> DistrictId {
-  @place else @collected.last()?.district else depot
+pub fn Route.last_spot(self) -> Spot {
+  claim result == definitions.last_spot(self)
+
+  if @place is some(district) { return Spot { district } }
+  latest = @collected.last() else return at_depot
+  latest.spot()
+}
+
+// The stop ahead at that index, or the depot if that's just past the last one.
+pub fn Route.spot_ahead(self, index: Int) -> Spot {
+  if index == @ahead.size { at_depot } else { @ahead[index].spot() }
 }
 
 // A truck that hasn't set off can't leave before now. One that has can't arrive before now. One
 // that has arrived is planned from that stop, and from when it got there.
 pub fn Route.departure(self, town: Town, now: Int) -> Departure {
   claim if not definitions.is_at_a_stop(self) {
-    result.district == definitions.last_district(self)
+    result.spot == definitions.last_spot(self)
       and result.minute == definitions.leaves_at(town, self, @ahead, now)
   }
 
   starts_work = @shift.hours.start(@clock)
   if @progress is :arrived(minute) and @ahead.first() is some(here) {
-    return Departure { district: here.district, minute: max(minute, starts_work) }
+    return Departure { spot: here.spot(), minute: max(minute, starts_work) }
   }
 
-  district = @last_district()
+  spot = @last_spot()
   earliest = if @progress is :set_off(left) {
-    max(left, now - town.drive(district, @ahead.first()?.district else depot))
+    max(left, now - spot.drive_to(town, @spot_ahead(0)))
   } else {
     now
   }
 
-  Departure { district, minute: max(earliest, starts_work) }
+  Departure { spot, minute: max(earliest, starts_work) }
 }
 
 // `index` is among the stops ahead.
 fn Route.visit(self, town: Town, now: Int, from: Departure, index: Int) -> Visit {
   stop = @ahead[index]
   is_there = index == 0 and @progress is :arrived(_)
-  arrives = from.minute + if is_there { 0 } else { town.drive(from.district, stop.district) }
+  arrives = from.minute + if is_there { 0 } else { from.spot.drive_to(town, stop.spot()) }
   begins = max(arrives, stop.door.start(@clock))
   loaded = begins + town.settings.loading_minutes
   Visit { arrives, begins, leaves: if is_there { max(loaded, now) } else { loaded } }
@@ -166,7 +194,7 @@ pub fn Route.timetable(self, town: Town, now: Int) -> Timetable {
   var from = start, visits = List<Visit>()
   for done, stop in @ahead {
     invariant if works {
-      is_on_time(town, @clock, from.district, from.minute, @ahead[done..], deadline)
+      is_on_time(town, @clock, from.spot, from.minute, @ahead[done..], deadline)
     }
 
     // Without these, the proof takes a long search.
@@ -177,13 +205,13 @@ pub fn Route.timetable(self, town: Town, now: Int) -> Timetable {
 
     next = @visit(town, now, from, done)
     visits.push(next)
-    from = Departure { district: stop.district, minute: next.leaves }
+    from = Departure { spot: stop.spot(), minute: next.leaves }
   }
 
   Timetable {
     leaves: start.minute,
     visits,
-    back_at: from.minute + town.drive(from.district, depot),
+    back_at: from.minute + from.spot.drive_to(town, at_depot),
   }
 }
 
@@ -203,17 +231,17 @@ pub fn Route.problem(self, town: Town, now: Int) -> Problem? {
     invariant is_workable(town, self, @ahead, now) == is_on_time(
       town,
       @clock,
-      from.district,
+      from.spot,
       from.minute,
       @ahead[index..],
       first_reaches(@clock, @shift.hours.until),
     )
 
-    from = Departure { district: stop.district, minute: @visit(town, now, from, index).leaves }
+    from = Departure { spot: stop.spot(), minute: @visit(town, now, from, index).leaves }
     if from.minute > stop.door.end(@clock) { return :misses_door(index) }
   }
 
-  if from.minute + town.drive(from.district, depot) > @shift.hours.end(@clock) {
+  if from.minute + from.spot.drive_to(town, at_depot) > @shift.hours.end(@clock) {
     :ends_late
   } else {
     none

@@ -85,10 +85,11 @@ def fill_route(driver):
 
 
 def check_route(pickups, quoted):
-    clock, waited, place = START, 0, DEPOT
+    clock, waited, place, door = START, 0, DEPOT, None
     for pickup in pickups:
         district = district_ids[pickup["district"]]
-        clock += travel[place, district]
+        clock += 0 if pickup["restaurant"] == door else travel[place, district]
+        door = pickup["restaurant"]
         wait = max(0, minute(pickup["door"]["from"]) - clock)
         clock, waited, place = clock + wait + LOADING, waited + wait, district
         assert clock <= minute(pickup["door"]["until"]), pickup
