@@ -1,35 +1,24 @@
 # Notes
 
 ## Open questions about the spec
-- **Where is a truck that's between two places? Decide this before a release, since an offer can be wrong.** Here it's at its last collection, or the depot, unless it has set off for its next stop. So:
-  - If that stop is withdrawn or released 39 minutes into a 40-minute drive, the truck is planned from where it began, and can be offered a door that it can't reach.
-  - A truck that's driving home is planned from its last stop, with the same result.
-  - A truck that's loading counts as only just arriving, so near closing time its driver is told that they'll miss the door.
-
-  The alternative is a button with which a driver says which district they're in, or that they've arrived, with no offers after a lost stop until they have. The app could also guess that the truck turns back or drives on, but then it would hide drums that fit, and warn of doors that won't be missed.
-- **Should anyone be able to join and post?** Here they can, with any email address, and a dispatcher can only disable accounts one at a time. One person made 600 accounts and 12,000 drums in a minute. With twelve busy routes, the dispatcher's screen then took 6 seconds and not 0.15, and a call is stopped at 10. The alternative is to invite restaurants too, by setting `anyone_may_join` to false in share/joining.stet.
-- **Is taking a drum enough to be shown a gate's code?** Here it is, so a driver can take any drum that fits, read its address and directions, and release it. No screen shows that they did. The alternative is to show the directions only once they've set off, or to show dispatchers each release.
-- **Is waiting part of a route's minutes?** Here it isn't. A route's minutes are its driving and its loading, from the depot back to the depot. If waiting counted, one late door would make every other drum look free. Waiting does count toward every deadline, and an offer says how long the wait at its door would be. So a drum that's quoted at +15 minutes can get its driver home hours later. The alternative is to quote the change in when they're back.
-- **How long does a stop take?** The spec doesn't say. The dispatcher sets one loading time, which starts at 10 minutes and may be 0. Loading has to begin and end while the door is open. A drum whose door is open for less than that can be posted, but is never offered. Each drum is a stop of its own, so a second drum at one restaurant costs its district's drive between stops too.
-- **What if a travel time changes after a drum is taken?** The change is saved, since the roads are what they are. A route that no longer works keeps its drums, and its driver and the dispatcher are warned. The same goes for a driver who falls behind, or who releases a stop that was on a shortcut.
-- **May hours run past midnight?** Here they can't, for a door or for a driver, and 23:59 is the latest that they can end. A door that's open from 22:00 to 02:00 has to be posted as one half or the other.
-- **Do seconds count?** Here they don't. The minute that's under way counts as still to come, so loading can end up to 59 seconds after a door closes. Rounding up instead would hide the drums that only just fit.
-- **What do hours mean on a night when the clocks change?** Here they begin and end when the depot's clock first reaches that time, or jumps past it. Drives take their real minutes, so a skipped hour is no time to drive in, and a repeated one is.
+- **Does arriving at a restaurant count for all its drums?** Here it counts for the next stop alone, since only the driver reports an arrival. A driver with two drums at one door marks the first collected, and then says that they've arrived for the second. If they don't, its loading is still to come, and near closing time it's shown as late. The alternative is to carry the arrival over, which would hold the truck there even if that drum's door opens hours later.
+- **What times should a truck that has lost its stop show?** Here any stops that it still has are timed from its last known place, and from now, for the driver, the dispatcher and the restaurants alike. A cut in its hours is tested against those times too. The alternative is to show none until the driver says where they are.
 
 ## Rules that must always hold
 
 ### Who may see and do what
-- Anyone can join, as a **restaurant**. A restaurant keeps its own details, and posts, edits and withdraws its own drums. It sees who is coming for them and when, and nothing of any other restaurant.
+- Nobody joins alone. A **restaurant** is invited by a dispatcher, or had an account before that was so. It keeps its own details, and posts, edits and withdraws its own drums. It sees who is coming for them and when, and nothing of any other restaurant.
 - A **driver** is someone whom a dispatcher has invited or made one. They see the drums that nobody has taken, and their own route and collections. Only they can add a drum to their route, or collect it.
 - A **dispatcher** keeps the districts, the travel times, the loading time and the depot's time zone. They see every drum and route, and can put a driver's drums back on the board or withdraw a drum.
 - An **admin** is a dispatcher who can also appoint dispatchers and admins.
 - Only someone who is a restaurant has drums on the board, and only a driver has a route.
-- A restaurant's address, phone and directions to its back door are shown only to itself, to dispatchers, and to a driver who has one of its drums to collect.
+- A restaurant's address, phone and directions to its back door are shown only to itself, to dispatchers, and to a driver who has one of its drums to collect. Taking the drum is enough, and no screen shows that a driver took one and released it.
+- Someone who has been disabled can't do anything, even from a screen that's still open.
 
 ### Offers
-- A drum is offered, and can be taken, only if every stop still ahead stays within its door's hours, the tank never overfills, and the driver is back at the depot on time.
+- A drum is offered, and can be taken, only if, from where the driver last said they were, every stop still ahead stays within its door's hours, the tank never overfills, and the driver is back at the depot on time.
 - A drum that would work at any position still ahead is offered, at the position with the smallest detour.
-- The quoted detour is exactly the change in the route's minutes. If the quote has changed by the time the driver takes it, they're told, and nothing is taken.
+- The quoted detour is exactly the change in the route's minutes, wherever the truck is. If the quote has changed by the time the driver takes it, they're told, and nothing is taken.
 - Offers are listed by liters per extra minute, best first.
 - A truck that's between places has no offers, can't take a drum or set off, and is nobody's best fit, until its driver gives a place, arrives or collects. A truck is between places if it has set off for the depot, or had set off for a stop that was then withdrawn or released, by anyone.
 - Nothing is planned for a minute that has already passed, but for loading that has begun.
@@ -53,15 +42,22 @@
 - A driver with no stops ahead can set off for the depot, or undo that. The time since then counts toward the drive home. The page leaves that button out if the drive takes no time.
 - A driver can say that they've arrived at their next stop, with or without setting off. Nothing then goes before it, and its restaurant sees that they're there. Loading begins at the latest of that minute, the door's opening and the start of their hours. The truck leaves when loading ends, or now if that's later, and the stop is late only if that's after closing.
 - If a stop that the truck has arrived at is withdrawn or released, its district counts as a place given. Collecting any drum ends an arrival. To undo one, a driver gives a place.
-- A driver who is between places is asked where they are, and the dispatcher sees that it isn't known. Until they say, any stops that they still have are timed from their last known place, and from now.
+- A driver who is between places is asked where they are, and the dispatcher sees that it isn't known.
 - A driver can give a place at any time, even one that makes their route late. It counts in the route's minutes like a stop with no loading. Giving the depot doesn't empty the tank.
 - Two stops in a row at one restaurant, in one district, have no drive between them. That also holds if the first is collected, unless a place has been given since.
+- A route's minutes are its driving and its loading, from the depot back to the depot. Waiting isn't in them or in a detour, but it counts toward every deadline, and an offer says how long the wait at its door would be.
+- The dispatcher sets one loading time for every drum, which starts at 10 minutes and may be 0. Loading has to begin and end while the door is open.
+- While a waiting drum's door is open for less than the loading time, its restaurant is warned that no driver can be offered it, and is told the loading time. On a day when the clocks change, that goes by the door's real minutes.
+- A change to a travel time is always saved. A route that no longer works keeps its drums, and its driver and the dispatcher are warned. The same goes for a driver who falls behind, or who releases a stop that was on a shortcut.
+- Hours can't run past midnight, for a door or for a driver. The refusal of hours that end at 00:00 says to enter 23:59.
+- Seconds don't count. The minute that's under way is still to come, so loading can end up to 59 seconds after a door closes.
+- On a night when the clocks change, hours begin and end when the depot's clock first reaches that time, or jumps past it. Drives take their real minutes.
 - Of two positions with the same detour, the one that gets the driver back sooner is offered.
 - Travel times are used as they're entered, so a detour can be zero or less. Such drums are listed first, as Free, by their liters and then by the minutes that they save. Drums with the same rate are listed oldest first.
 - A driver also sees the drums that don't fit, each with a reason.
 - A driver may collect their stops in any order, early or late.
 - A driver can't shrink their tank below what they've taken, and can only cut their hours if the route then works. One that's running late can still be given more time.
-- A driver who has finished a route can start another that day, with an empty tank. If a dispatcher or midnight ends a route that has oil aboard, its driver is told to empty the tank first.
+- A driver who has finished a route can start another that day. Every route starts at the depot, with an empty tank. If a dispatcher or midnight ends a route that has oil aboard, its driver is told to empty the tank first.
 - At the depot's midnight, every route ends, and its uncollected drums go back on the board. A door's hours hold every day until its drum is collected.
 - A drum that's taken can't be edited, but can be withdrawn. A driver is told whenever a stop leaves their route and it wasn't their doing. That stays until they dismiss it, or take the drum again.
 - A dispatcher's withdrawal of a drum, or ending of a route, is refused if the drum's liters or hours, or the route's stops, have changed since they were shown.
