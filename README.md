@@ -6,7 +6,7 @@ A pickup board for used cooking oil, written in Stet. Restaurants post drums. Ea
 
     ADMIN_EMAIL=you@example.com ADMIN_PASSWORD=a-long-password stet run --watch
 
-That needs Node 22.15 or later, and prints any mail in place of sending it. Sign in at http://127.0.0.1:8081. Under Travel times, set the depot's time zone and add your districts, and under People, invite your drivers. Restaurants join by themselves. Any admin can demote or disable another.
+That needs Node 22.15 or later, and prints any mail in place of sending it. Sign in at http://127.0.0.1:8081. Under Travel times, set the depot's time zone and add your districts, and under People, invite your restaurants and drivers. Nobody can join without that. Any admin can demote or disable another.
 
 To check a change, run `stet prove --thorough` and `stet test --thorough --scripts`. Some tests need Chromium, and one needs Python.
 

@@ -1,7 +1,8 @@
 import calls { Edit, Seen }
+import test_tabs { css, open_tab }
 import time
 import server/access_test { Customer }
-import server/scenarios { Reply, TestClient, anonymous }
+import server/scenarios { Reply, TestClient, anonymous, checkpoint, wait }
 import server/two_worlds
 import ../share/clock { hours }
 import ./account { joined, signed_in }
@@ -16,6 +17,7 @@ import ./route { Shift }
 import ./shifts { change_shift, driver, plan_of }
 import ./state { Entrance }
 import ./driving
+import ./reset
 
 // This fails if a user can see or change what's another's, or use what's only for dispatchers. It
 // finds each export by itself.
@@ -169,5 +171,21 @@ test "a restaurant and the driver who has its drum can't make each other's calls
       and e.kind is :forbidden
     expect set_liters(ann, drum, 1) fails e and e.kind is :forbidden
     expect ann.send(Server.drums.withdraw(Seen.of(drum))) fails e and e.kind is :forbidden
+  })
+}
+
+test "a stranger can't create an account, by the page or by a call" with scenarios, test_tabs {
+  play(() => {
+    (tab, since) = (open_tab("/"), checkpoint())
+    expect tab.texts(css("button")) == ["Sign in"]
+    expect tab.is_visible("To join, ask the dispatcher for an invitation.")
+
+    joining =
+      Server.account.join("eve", "eve@example.com", "a-password", each<Text?>(none, "123456"))
+    expect anonymous().send(joining) fails e and e.message == "You need an invitation to join."
+    anonymous().send(Server.reset.send_link("eve@example.com"))
+    wait(1m)
+    expect since.outgoing_calls("MAIL eve@example.com").is_empty()
+    expect signed_in("admin").send(Server.people.list()).map(it => it.name) == ["Admin"]
   })
 }

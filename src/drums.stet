@@ -9,7 +9,7 @@ import ./board_definitions { is_loading_in_time }
 import ./route { Liters }
 import ./state { Drum, Restaurant, State }
 
-// Anyone can join, so one account mustn't be able to bury the board.
+// One account mustn't be able to bury the board.
 const max_drums_each = 20
 
 pub data Posting { liters: Liters, door: Hours }

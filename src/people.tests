@@ -72,7 +72,8 @@ test "an admin can disable another, even the first, but not themselves" with sce
   })
 }
 
-test "whoever joins is a restaurant, until a dispatcher makes them a driver" with scenarios {
+test "someone who is invited as a restaurant is one, until a dispatcher makes them a driver"
+    with scenarios {
   play(() => {
     ((dee, _), ann) = (invited("dee", :dispatcher), joined("ann"))
     ann_id = id_of(dee, "ann")

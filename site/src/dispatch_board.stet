@@ -42,8 +42,7 @@ view FirstSteps() {
     <h2>"To open the board"</h2>
     <ol>
       <li><a href="/travel">"Set the depot's time zone, and add your districts."</a></li>
-      <li><a href="/people">"Invite your drivers."</a></li>
-      <li>"Send this site's address to your restaurants, who join by themselves."</li>
+      <li><a href="/people">"Invite your restaurants and drivers."</a></li>
     </ol>
   </div>
 }

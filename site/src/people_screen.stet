@@ -23,7 +23,7 @@ view PeopleScreen() at "/people" in Shell {
   <header>
     <hgroup>
       <h1>"People"</h1>
-      <p>"Restaurants join by themselves. Invite your drivers here."</p>
+      <p>"Nobody joins alone. Invite your restaurants and drivers here."</p>
     </hgroup>
     <button class="primary" on.click={@is_inviting = true}>"Invite someone"</button>
   </header>

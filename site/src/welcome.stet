@@ -16,7 +16,7 @@ pub view Welcome() {
           <Icon name={icons.truck}/>
           <p>
             <b>"Drivers"</b>
-            " see which drums fit today's route, and what each one costs in minutes. Ask your dispatcher for an invitation."
+            " see which drums fit today's route, and what each one costs in minutes."
           </p>
         </li>
         <li>
@@ -24,6 +24,7 @@ pub view Welcome() {
           <p><b>"Dispatchers"</b> " keep the travel times, and watch the whole day."</p>
         </li>
       </ul>
+      <p class="muted">"To join, ask the dispatcher for an invitation."</p>
     </div>
     <SignInForm/>
   </main>
