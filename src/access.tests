@@ -5,7 +5,7 @@ import server/access_test { Customer }
 import server/scenarios { Reply, TestClient, anonymous, checkpoint, wait }
 import server/two_worlds
 import ../share/clock { hours }
-import ./account { joined, signed_in }
+import ./account { joined, mailed_code, signed_in }
 import ./board { take_offer }
 import ./districts { harbor, open_town }
 import ./drums { first_drum, post_drum, set_liters }
@@ -17,6 +17,7 @@ import ./route { Shift }
 import ./shifts { change_shift, driver, plan_of }
 import ./state { Entrance }
 import ./driving
+import ./dispatch
 import ./reset
 
 // This fails if a user can see or change what's another's, or use what's only for dispatchers. It
@@ -187,5 +188,37 @@ test "a stranger can't create an account, by the page or by a call" with scenari
     wait(1m)
     expect since.outgoing_calls("MAIL eve@example.com").is_empty()
     expect signed_in("admin").send(Server.people.list()).map(it => it.name) == ["Admin"]
+  })
+}
+
+test "a dispatcher who has been disabled can't withdraw a drum that they had seen"
+    with scenarios, test_tabs {
+  play_in_town(() => {
+    ((dee, dee_id), since) = (invited("dee", :dispatcher), checkpoint())
+    dee.send(Server.people.invite("luigi", "luigi@example.com", :restaurant))
+    anonymous().send(Server.reset.set_password(mailed_code("luigi", since), "a-password"))
+    luigi = signed_in("luigi")
+    _ = luigi.send(Server.restaurants.save(Edit.of(none, some(profile("luigi", harbor)))))
+    _ = post_drum(luigi, 200)
+    drum = first_drum(luigi)
+    withdrawal = Server.dispatch.withdraw(drum.id, Seen.of(drum.posting))
+
+    // Her screen has no signal, so it doesn't hear that she has been disabled.
+    tab = dee.open_tab("/")
+    tab.click("Withdraw 200 L at luigi")
+    tab.set_network(:offline)
+    signed_in("admin").send(Server.people.set_disabled(dee_id, true))
+    disabled = checkpoint()
+    tab.click("Withdraw it")
+    tab.set_network(:ok)
+    wait(20s)
+    expect disabled.was_logged(`"POST /_calls/dispatch/withdraw" status 401`)
+    expect tab.is_visible("Your session has ended.")
+    expect dee.send(withdrawal) fails e and e.kind is :signed_out
+    expect first_drum(luigi) == drum
+
+    // Nothing was wrong with the call but who sent it.
+    signed_in("admin").send(withdrawal)
+    expect luigi.send(Server.drums.mine()).is_empty()
   })
 }
