@@ -1,7 +1,7 @@
 // A restaurant's own drums, from posting until they're collected or withdrawn.
 import calls { Edit, Seen }
 import server/backend { Now, Tx, User }
-import ../share/clock { Hours }
+import ../share/clock { DayClock, Hours }
 import ./access
 import ./account
 import ./assignments
@@ -21,12 +21,16 @@ pub data OwnDrum { key id: Text, posting: Posting, posted_at: Moment, driver: Te
 // part of what a restaurant has to have seen before it withdraws a drum.
 pub data Arrival { minute: Int, is_on_the_way: Bool, is_there: Bool, is_late: Bool }
 
-pub data TrackedDrum { drum: OwnDrum, arrival: Arrival? }
+// `needs_minutes` is the loading time, if the drum is waiting and its door is open for less than
+// that.
+pub data TrackedDrum { drum: OwnDrum, arrival: Arrival?, needs_minutes: Int? }
 
 export query mine(user: User, db: State, now: Now) -> List<TrackedDrum> {
+  today = db.town.clock_on(db.town.time_at(now).date)
   access.own_drums(db, user).map(((id, drum)) => TrackedDrum {
     drum: shown(db, id, drum),
     arrival: arrival(db, id, drum, now),
+    needs_minutes: needs_minutes(drum, today, db.town.settings.loading_minutes),
   })
 }
 
@@ -85,6 +89,11 @@ pub fn posting_of(drum: Drum) -> Posting { Posting { liters: drum.liters, door: 
 fn shown(db: State, id: Str, drum: Drum) -> OwnDrum {
   driver = drum.driver_id.map(it => account.name_of(db, it))
   OwnDrum { id, posting: posting_of(drum), posted_at: drum.posted_at, driver }
+}
+
+fn needs_minutes(drum: Drum, today: DayClock, loading_minutes: Int) -> Int? {
+  is_too_short = drum.door.end(today) - drum.door.start(today) < loading_minutes
+  if drum.driver_id is none and is_too_short { loading_minutes } else { none }
 }
 
 fn arrival(db: State, id: Str, drum: Drum, now: Moment) -> Arrival? {

@@ -8,6 +8,8 @@ import ./main { play }
 import ./people { invited }
 import ./restaurants { move_to, restaurant }
 import ./shifts { driver }
+import ./town { Settings }
+import ./depot
 import ./driving
 
 pub fn post_drum(
@@ -121,4 +123,27 @@ test "a drum isn't withdrawn by someone who hasn't seen that a driver is coming"
     take_offer(driver("ann"), drum)
     expect luigi.send(withdrawal) fails e and e.code == "changed_elsewhere"
   })
+}
+
+test "a restaurant is warned while a waiting drum's door is too short to load it"
+    with scenarios, test_tabs {
+  play(() => {
+    (admin, luigi) = (open_town(), restaurant("luigi", harbor))
+    _ = post_drum(luigi, 90, from: "12:00", until: "12:09")
+    just_fits = post_drum(luigi, 100, from: "12:00", until: "12:10")
+    (tab, ann) = (luigi.open_tab("/"), driver("ann"))
+    expect tab.texts(css(".drum:first-of-type .alert")) == tab.texts(css(".alert"))
+    expect tab.texts(css(".alert")) == [too_short(10)]
+
+    longer = Edit.of(Settings {}, Settings { loading_minutes: 11 })
+    is_taken = each(false, true)
+    if is_taken { take_offer(ann, just_fits) }
+    _ = admin.send(Server.depot.save_settings(longer))
+    wait(2s)
+    expect tab.texts(css(".alert")) == List.filled(if is_taken { 1 } else { 2 }, too_short(11))
+  })
+}
+
+fn too_short(minutes: Int) -> Text {
+  "No driver can be offered this drum. Loading takes {minutes} minutes, and the door isn't open for that long."
 }

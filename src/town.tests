@@ -83,6 +83,22 @@ test "hours that the clocks skip altogether leave no time for any drum" with sce
   })
 }
 
+test "a door is too short by its real minutes, and just when its drum isn't offered"
+    with scenarios {
+  set_time_limit(2m)
+  (start, from, until, is_too_short) = each(
+    ("2027-03-28T01:30:00+01:00", "01:55", "03:04", true),
+    ("2027-10-31T02:30:00+02:00", "02:55", "03:04", false),
+  )
+
+  play_at("Europe/Berlin", start, () => {
+    (luigi, ann) = (restaurant("luigi", market), driver("ann", from: "01:00"))
+    _ = post_drum(luigi, 100, from: from, until: until)
+    expect (luigi.send(Server.drums.mine())[0].needs_minutes is not none) == is_too_short
+    expect ann.send(Server.board.mine()).listings.is_empty() == is_too_short
+  })
+}
+
 test "a route ends with its date, however long that day is" with scenarios {
   set_time_limit(2m)
   (zone_name, start, end) = each(

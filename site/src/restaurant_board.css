@@ -2,6 +2,7 @@
 @media (min-width: 56rem) { .board { grid-template-columns: 23rem 1fr } }
 
 .drum { display: flex; flex-wrap: wrap; align-items: center; gap: 1rem }
+.drum .alert { flex-basis: 100% }
 .drum .status { margin-top: .25rem; white-space: normal }
 
 .drum-icon {

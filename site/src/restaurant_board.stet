@@ -31,7 +31,11 @@ view RestaurantBoard() at "/drums" in Shell {
           </p>
         }
         for tracked in @posted key tracked.drum.id {
-          <DrumCard drum={tracked.drum} arrival={tracked.arrival}/>
+          <DrumCard
+            drum={tracked.drum}
+            arrival={tracked.arrival}
+            needs_minutes={tracked.needs_minutes}
+          />
         }
       </div>
     </div>
@@ -71,7 +75,7 @@ view PostForm(usual_door: Hours?) {
   </form>
 }
 
-view DrumCard(drum: OwnDrum, arrival: Arrival?) {
+view DrumCard(drum: OwnDrum, arrival: Arrival?, needs_minutes: Int?) {
   live decision = calls.deciding_on(drum)
   live size = "{drum.posting.liters.with_commas()} L"
   var is_editing = false
@@ -109,6 +113,11 @@ view DrumCard(drum: OwnDrum, arrival: Arrival?) {
         "Withdraw"
       </button>
     </div>
+    if needs_minutes is some(minutes) {
+      <p class="alert warning" role="status">
+        "No driver can be offered this drum. Loading takes {minutes.with_noun("minute", "minutes")}, and the door isn't open for that long."
+      </p>
+    }
     if @is_editing { <DrumDialog drum={drum} on.close={@is_editing = false}/> }
   </article>
 }
