@@ -6,8 +6,8 @@ pub const minutes_in_day = 1440
 
 // When a door is open, or a driver works.
 pub data Hours { from: TimeOfDay, until: TimeOfDay }
-  where minute_of(from) < minute_of(until),
-    "The hours have to end after they start, on the same day."
+  where minute_of(until) > 0, "Hours can't end at 00:00. For midnight, enter 23:59.",
+    minute_of(from) < minute_of(until), "The hours have to end after they start, on the same day."
 
 pub fn Hours.start(self, clock: DayClock) -> Int { clock.reaches(@from) }
 pub fn Hours.end(self, clock: DayClock) -> Int { clock.reaches(@until) }

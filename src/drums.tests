@@ -147,3 +147,24 @@ test "a restaurant is warned while a waiting drum's door is too short to load it
 fn too_short(minutes: Int) -> Text {
   "No driver can be offered this drum. Loading takes {minutes} minutes, and the door isn't open for that long."
 }
+
+test "hours that end at 00:00 are refused, with what to enter for midnight"
+    with scenarios, test_tabs {
+  play(() => {
+    (_, luigi) = (open_town(), restaurant("luigi", harbor))
+    advice = "Hours can't end at 00:00. For midnight, enter 23:59."
+    tab = luigi.open_tab("/")
+    tab.type("Liters", "120")
+    tab.type("Back door opens", "17:00")
+    tab.type("Back door closes", "00:00")
+    tab.click("Post drum")
+    expect tab.is_visible(advice) and luigi.send(Server.drums.mine()).is_empty()
+    tab.type("Back door closes", "23:59")
+    tab.click("Post drum")
+    expect tab.has_text(css(".drum"), "Door open 17:00–23:59")
+
+    reply = invited("ann", :driver).0
+      .post("/_calls/shifts/start", `{"shift":{"tank":9,"hours":{"from":"17:00","until":"00:00"}}}`)
+    expect reply.status() == 400 and reply.contains(advice)
+  })
+}
