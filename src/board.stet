@@ -132,6 +132,7 @@ export mutation take_drum(user: User, edit db: State, edit tx: Tx, seen: Seen<Qu
     "That offer has just changed, so you haven't taken it. Have another look.",
   )
 
+  prove if is_valid(db) { not route.ahead.has(stop) }  // so the other stops keep their order
   db.routes.put(user.id, route.with_stop(offer.position, stop))
   db.drums.put(id, state.Drum { ..drum, driver_id: user.id })
   db.news.remove((user.id, id))  // They may have been told that it was off their route.

@@ -46,6 +46,8 @@ fn under_way(take route: Route, now: Moment) -> Route {
 
 // For a press by mistake. The route is planned from where the truck last was again.
 export mutation undo_set_off(user: User, edit db: State) {
+  claim if (old db).routes.row(user.id)?.progress == :lost_its_stop { fails }
+
   route = access.own_route(db, user)
   check_has_not_lost_its_stop(route)
   if route.progress is :set_off(_) { db.routes.put(user.id, Route { ..route, progress: :parked }) }

@@ -99,6 +99,8 @@ export mutation set_disabled(
   id: Text,
   is_disabled: Bool,
 ) {
+  claim assignments.only_takes_away(old db, db)
+
   if is_disabled {
     members.disable(edit tx, id, members.as_staff(staff), database)
     assignments.end_route(edit db, id)

@@ -5,7 +5,7 @@ import time { Date }
 import server/store
 import ../share/clock { DayClock, Hours, minutes_in_day }
 import ./definitions
-import ./definitions { first_reaches, is_on_time, is_within, is_workable }
+import ./definitions { first_reaches, is_at_a_stop, is_on_time, is_within, is_workable }
 import ./town { depot, DistrictId, DriveMinutes, Town }
 
 pub type Liters = Int where 1 <= it <= 100_000, "Enter whole liters, from 1 to 100,000."
@@ -139,9 +139,14 @@ pub fn Route.spot_ahead(self, index: Int) -> Spot {
 // A truck that hasn't set off can't leave before now. One that has can't arrive before now. One
 // that has arrived is planned from that stop, and from when it got there.
 pub fn Route.departure(self, town: Town, now: Int) -> Departure {
-  claim if not definitions.is_at_a_stop(self) {
+  claim if not is_at_a_stop(self) {
     result.spot == definitions.last_spot(self)
       and result.minute == definitions.leaves_at(town, self, @ahead, now)
+  }
+
+  claim if @progress is :arrived(minute) and not @ahead.is_empty() {
+    result.spot == definitions.door_of(@ahead[0])
+      and result.minute == max(minute, first_reaches(@clock, @shift.hours.from))
   }
 
   starts_work = @shift.hours.start(@clock)
@@ -193,12 +198,22 @@ pub fn Route.timetable(self, town: Town, now: Int) -> Timetable {
   start = @departure(town, now)
   var from = start, visits = List<Visit>()
   for done, stop in @ahead {
-    invariant if works {
+    invariant if done == 0 { from == start }
+    invariant if done > 0 { from.minute >= now }
+    invariant if done > 0 and @progress is :arrived(minute) {
+      visits[0].begins == definitions.loading_begins(self, minute, @ahead[0])
+        and visits[0].leaves == definitions.loading_ends(town, self, minute, @ahead[0], now)
+    }
+
+    invariant if works and (done > 0 or not is_at_a_stop(self)) {
       is_on_time(town, @clock, from.spot, from.minute, @ahead[done..], deadline)
     }
 
     // Without these, the proof takes a long search.
-    invariant every planned in visits { planned.arrives >= now }
+    invariant every i, planned in visits {
+      planned.leaves >= now and (planned.arrives >= now or (i == 0 and @progress is :arrived(_)))
+    }
+
     invariant if works {
       every i, planned in visits { is_within(@clock, @ahead[i].door, planned) }
     }
@@ -225,17 +240,20 @@ pub fn Route.problem(self, town: Town, now: Int) -> Problem? {
   claim (result is none) == is_workable(town, self, @ahead, now)
 
   if @liters() > @shift.tank { return :overfills }
-  var from = @departure(town, now)
+  start = @departure(town, now)
+  var from = start
   for index, stop in @ahead {
     // Without this, the proof takes a long search.
-    invariant is_workable(town, self, @ahead, now) == is_on_time(
-      town,
-      @clock,
-      from.spot,
-      from.minute,
-      @ahead[index..],
-      first_reaches(@clock, @shift.hours.until),
-    )
+    invariant if index == 0 { from == start }
+    invariant (index == 0 and is_at_a_stop(self))
+      or is_workable(town, self, @ahead, now) == is_on_time(
+        town,
+        @clock,
+        from.spot,
+        from.minute,
+        @ahead[index..],
+        first_reaches(@clock, @shift.hours.until),
+      )
 
     from = Departure { spot: stop.spot(), minute: @visit(town, now, from, index).leaves }
     if from.minute > stop.door.end(@clock) { return :misses_door(index) }
