@@ -40,8 +40,6 @@ pub fn withdraw_all(edit db: State, restaurant_id: Str) {
   claim if is_valid(old db) { is_valid(db) }
 
   for id in db.drums.all_with_key(it => it.restaurant, restaurant_id).keys() {
-    invariant only_takes_away(old db, db)
-
     withdraw(edit db, id)
   }
 }

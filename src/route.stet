@@ -87,6 +87,7 @@ fn minutes_between(town: Town, from: Spot, stops: [Stop], to: Spot) -> Int {
 
   var total = 0, spot = from
   for done, stop in stops {
+    // What's been counted and what's still to come always add up to the whole.
     invariant total + definitions.minutes_via(town, spot, stops[done..], to)
       == definitions.minutes_via(town, from, stops, to)
 
@@ -198,6 +199,7 @@ pub fn Route.timetable(self, town: Town, now: Int) -> Timetable {
   start = @departure(town, now)
   var from = start, visits = List<Visit>()
   for done, stop in @ahead {
+    // A stop that the truck has reached is timed from its arrival, and each other by its drive.
     invariant if done == 0 { from == start }
     invariant if done > 0 { from.minute >= now }
     invariant if done > 0 and @progress is :arrived(minute) {
@@ -209,11 +211,12 @@ pub fn Route.timetable(self, town: Town, now: Int) -> Timetable {
       is_on_time(town, @clock, from.spot, from.minute, @ahead[done..], deadline)
     }
 
-    // Without these, the proof takes a long search.
+    // Without this, the proof takes a long search.
     invariant every i, planned in visits {
       planned.leaves >= now and (planned.arrives >= now or (i == 0 and @progress is :arrived(_)))
     }
 
+    // Each visit so far is within its door's hours.
     invariant if works {
       every i, planned in visits { is_within(@clock, @ahead[i].door, planned) }
     }
@@ -243,7 +246,7 @@ pub fn Route.problem(self, town: Town, now: Int) -> Problem? {
   start = @departure(town, now)
   var from = start
   for index, stop in @ahead {
-    // Without this, the proof takes a long search.
+    // Once past any stop that the truck has reached, the route works just if the rest of it does.
     invariant if index == 0 { from == start }
     invariant (index == 0 and is_at_a_stop(self))
       or is_workable(town, self, @ahead, now) == is_on_time(
