@@ -183,7 +183,7 @@ test "a truck that loses its stop has no offers until its driver says where it i
     expect offers_of(ann) == []
     (office, tab) = (admin.open_tab("/"), ann.open_tab("/"))
     expect office.texts(css(".fit")) == ["Fits no route", "Fits no route"]
-    expect office.has_text(css(".route .alert"), "Where this truck is isn't known.")
+    expect office.has_text(css(".route .alert"), "This truck's place is unknown.")
     expect tab.has_text(css("main"), "Where are you?") and tab.count(css(".offer, .origin")) == 0
 
     give_place_in(tab, "Hills")

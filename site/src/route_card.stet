@@ -22,7 +22,7 @@ pub view RouteCard(plan: Plan) {
     <DayBar plan={plan}/>
     if plan.is_between_places {
       <p class="alert warning">
-        "Where this truck is isn't known. It has left {plan.planned_from}, and is between places."
+        "This truck's place is unknown. It has left {plan.planned_from}, and its driver is asked where they are."
       </p>
     }
     <RouteWarning plan={plan}/>
