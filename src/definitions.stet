@@ -125,15 +125,9 @@ pub spec fn last_spot(route: Route) -> Spot {
 // A truck leaves no sooner than now, or than its driver starts work. If it has set off already, it
 // gets credit for the time since then, up to the whole of the drive.
 pub spec fn leaves_at(town: Town, route: Route, ahead: [Stop], now: Int) -> Int {
+  goal = if ahead.is_empty() { anywhere_in(depot) } else { door_of(ahead[0]) }
   head_start = if route.progress is :set_off(left) {
-    min(
-      now - left,
-      drive(
-        town,
-        last_spot(route),
-        if ahead.is_empty() { anywhere_in(depot) } else { door_of(ahead[0]) },
-      ),
-    )
+    min(now - left, drive(town, last_spot(route), goal))
   } else {
     0
   }

@@ -31,7 +31,7 @@ pub view RoutePanel(plan: Plan) {
       <li class="given">
         <span class="marker depot"><Icon name={icons.map_pin}/></span>
         <div class="grow">
-          <h3>{place}</h3><p class="muted">"Where you last said that you were"</p>
+          <h3>{place}</h3><p class="muted">"The last place that you gave"</p>
         </div>
       </li>
     }
