@@ -20,14 +20,14 @@
 - A drum that would work at any position still ahead is offered, at the position with the smallest detour.
 - The quoted detour is exactly the change in the route's minutes, wherever the truck is. If the quote has changed by the time the driver takes it, they're told, and nothing is taken.
 - Offers are listed by liters per extra minute, best first.
-- A truck that's between places has no offers, can't take a drum or set off, and is nobody's best fit, until its driver gives a place, arrives or collects. A truck is between places if it has set off for the depot, or had set off for a stop that was then withdrawn or released, by anyone.
+- A truck that's between places has no offers, can't take a drum or set off, and is nobody's best fit, until its driver gives a place, arrives or collects. A truck is between places if it has set off for the depot and that hasn't been undone, or had set off for a stop that was then withdrawn or released, by anyone.
 - Nothing is planned for a minute that has already passed, but for loading that has begun.
 - A driver who arrives and loads within a door's hours, and says so, is never shown as late for it.
 
 ### Drums
 - When two drivers take the same drum, only one gets it, and the other is told.
 - A drum that's taken is on its driver's route, just as it was posted, and on nobody else's.
-- Every drum, stop and given place is in a district that exists, or for a place, at the depot.
+- Every drum and stop is in a district that exists, and so is a truck's given place, unless it's the depot.
 - A collection is recorded once, and never changed.
 
 ### Routes
