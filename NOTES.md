@@ -1,27 +1,28 @@
 # Notes
 
 ## Open questions about the spec
-- **Does arriving at a restaurant count for all its drums?** Here it counts for the next stop alone, since only the driver reports an arrival. A driver with two drums at one door marks the first collected, and then says that they've arrived for the second. If they don't, its loading is still to come, and near closing time it's shown as late. The alternative is to carry the arrival over, which would hold the truck there even if that drum's door opens hours later.
-- **What times should a truck that has lost its stop show?** Here any stops that it still has are timed from its last known place, and from now, for the driver, the dispatcher and the restaurants alike. A cut in its hours is tested against those times too. The alternative is to show none until the driver says where they are.
+- **What is "the day's total"?** Here it's every drum on the route, whether unloaded, aboard or still ahead. A driver who finishes a route and starts another begins again at 0 L. The alternatives are to count only what's been collected, or to add in their earlier routes that day.
+- **Should a drum that has room be offered with an unloading?** Here it is, if it works in no other way, as the ticket's words have it. That takes travel times in which going by the depot, and unloading, is quicker than the direct drive. The unloading is then shown as not needed, since its loads fit together, though removing it makes the route late. The alternative is not to offer that drum.
 
 ## Rules that must always hold
 
 ### Who may see and do what
 - Nobody joins alone. A **restaurant** is invited by a dispatcher, or had an account before that was so. It keeps its own details, and posts, edits and withdraws its own drums. It sees who is coming for them and when, and nothing of any other restaurant.
-- A **driver** is someone whom a dispatcher has invited or made one. They see the drums that nobody has taken, and their own route and collections. Only they can add a drum to their route, or collect it.
-- A **dispatcher** keeps the districts, the travel times, the loading time and the depot's time zone. They see every drum and route, and can put a driver's drums back on the board or withdraw a drum.
+- A **driver** is someone whom a dispatcher has invited or made one. They see the drums that nobody has taken, and their own route and collections. Only they can add a drum to their route or collect it, and only they can add an unloading, remove it or mark it done.
+- A **dispatcher** keeps the districts, the travel times, the loading and unloading times and the depot's time zone. They see every drum and route, and can put a driver's drums back on the board or withdraw a drum.
 - An **admin** is a dispatcher who can also appoint dispatchers and admins.
 - Only someone who is a restaurant has drums on the board, and only a driver has a route.
 - A restaurant's address, phone and directions to its back door are shown only to itself, to dispatchers, and to a driver who has one of its drums to collect. Taking the drum is enough, and no screen shows that a driver took one and released it.
 - Someone who has been disabled can't do anything, even from a screen that's still open.
 
 ### Offers
-- A drum is offered, and can be taken, only if, from where the driver last said they were, every stop still ahead stays within its door's hours, the tank never overfills, and the driver is back at the depot on time.
-- A drum that would work at any position still ahead is offered, at the position with the smallest detour.
-- The quoted detour is exactly the change in the route's minutes, wherever the truck is. If the quote has changed by the time the driver takes it, they're told, and nothing is taken.
+- A drum is offered, and can be taken, only if, from where the driver last said they were, every stop still ahead stays within its door's hours, no load overfills the tank, and the driver is back at the depot on time.
+- A drum that would work at any position still ahead, in any load, is offered with no new unloading, at the position with the smallest detour.
+- Only a drum that works at none is tried at each with one new unloading, directly after it or directly before it. If any of those works, the one with the smallest detour is offered. Taking it adds both stops or neither.
+- The quoted detour is exactly the change in the route's minutes, unloading included, wherever the truck is. If the quote or its unloading has changed by the time the driver takes it, they're told, and nothing is taken.
 - Offers are listed by liters per extra minute, best first.
-- A truck that's between places has no offers, can't take a drum or set off, and is nobody's best fit, until its driver gives a place, arrives or collects. A truck is between places if it has set off for the depot and that hasn't been undone, or had set off for a stop that was then withdrawn or released, by anyone.
-- Nothing is planned for a minute that has already passed, but for loading that has begun.
+- A truck that's between places has no offers, can't take a drum or set off, and is nobody's best fit, until its driver gives a place, arrives, collects or unloads. A truck is between places if it has set off for the depot and that hasn't been undone, or had set off for a stop that was then withdrawn, released or removed, by anyone.
+- Nothing is planned for a minute that has already passed, but for loading or unloading that has begun.
 - A driver who arrives and loads within a door's hours, and says so, is never shown as late for it.
 
 ### Drums
@@ -32,34 +33,48 @@
 
 ### Routes
 - A route begins empty, on the depot's date, and keeps that day. Before midnight, only its driver or a dispatcher can end it.
-- A collected stop stays on its route, and its oil in the tank, until the route ends.
+- A collected stop stays on its route until the route ends.
 - The stops ahead keep their order, whatever is added or removed.
 - Only its driver says when a truck sets off, undoes that, or says that it has arrived. Each counts only for the drive to the stop that was next, or to the depot if there was none.
-- Only its driver gives a truck's place, which is a district or the depot. That cancels setting off or arriving, and holds until their next place or collection.
+- Only its driver gives a truck's place, which is a district or the depot. That cancels setting off or arriving, and holds until their next place, collection or unloading.
+
+### Loads
+An **unloading** is a stop at the depot that empties the tank. A **load** is the drums between two unloadings, or the route's ends.
+- No load that's still to be emptied exceeds the tank, whatever is taken, released, removed or collected out of order.
+- Every liter collected on a route is either aboard or in exactly one finished unloading.
+- An unloading is only marked done when it's the next stop. That can't be undone, and a repeated press never marks another.
+- An unloading stays when the drums around it go. It can only be removed if its two loads fit in the tank together.
 
 ## Other rules that a user would notice
-- The rest of a route is planned from now, and from the place that its driver last gave, or else the last collection or the depot. The offers say which. Once the driver presses Set off, their next stop is fixed, and the time since then counts toward the drive. They lose that credit if they undo it, which they can't once that stop has left the route.
+- The rest of a route is planned from now, and from the place that its driver last gave, or else the last collection, or the depot if they've collected nothing since they left it or unloaded. The offers say which. Once the driver presses Set off, their next stop is fixed, and the time since then counts toward the drive. They lose that credit if they undo it, which they can't once that stop has left the route.
 - A driver with no stops ahead can set off for the depot, or undo that. The time since then counts toward the drive home. The page leaves that button out if the drive takes no time.
 - A driver can say that they've arrived at their next stop, with or without setting off. Nothing then goes before it, and its restaurant sees that they're there. Loading begins at the latest of that minute, the door's opening and the start of their hours. The truck leaves when loading ends, or now if that's later, and the stop is late only if that's after closing.
-- If a stop that the truck has arrived at is withdrawn or released, its district counts as a place given. Collecting any drum ends an arrival. To undo one, a driver gives a place.
-- A driver who is between places is asked where they are, and the dispatcher sees that it isn't known.
+- An arrival counts for one drum. A driver with two at one door collects the first, and then says that they've arrived for the second.
+- A driver sets off for an unloading, undoes that and arrives, as for any stop. It begins as loading does, but the depot is always open. Marking it done ends their earlier reports, and leaves the truck at the depot, empty.
+- If a stop that the truck has arrived at is withdrawn, released or removed, its district, or the depot, counts as a place given. Collecting any drum ends an arrival. To undo one, a driver gives a place.
+- A driver who is between places is asked where they are, and the dispatcher sees that it isn't known. Any stops that they still have are timed from their last known place, and from now, and a cut in their hours is tested against those times.
 - A driver can give a place at any time, even one that makes their route late. It counts in the route's minutes like a stop with no loading. Giving the depot doesn't empty the tank.
 - Two stops in a row at one restaurant, in one district, have no drive between them. That also holds if the first is collected, unless a place has been given since.
-- A route's minutes are its driving and its loading, from the depot back to the depot. Waiting isn't in them or in a detour, but it counts toward every deadline, and an offer says how long the wait at its door would be.
+- A route's minutes are its driving, loading and unloading, from the depot back to the depot. Waiting isn't in them or in a detour, but it counts toward every deadline, and an offer says how long the wait at its door would be.
 - The dispatcher sets one loading time for every drum, which starts at 10 minutes and may be 0. Loading has to begin and end while the door is open.
+- The dispatcher sets one unloading time, from 0 to 120 minutes, which starts at 20. The final return takes none.
 - While a waiting drum's door is open for less than the loading time, its restaurant is warned that no driver can be offered it, and is told the loading time. On a day when the clocks change, that goes by the door's real minutes.
-- A change to a travel time is always saved. A route that no longer works keeps its drums, and its driver and the dispatcher are warned. The same goes for a driver who falls behind, or who releases a stop that was on a shortcut.
+- A change to a travel time, or to the loading or unloading time, is always saved. A route that no longer works keeps its drums, and its driver and the dispatcher are warned. The same goes for a driver who falls behind, or who releases or removes a stop that was on a shortcut.
 - Hours can't run past midnight, for a door or for a driver. The refusal of hours that end at 00:00 says to enter 23:59.
 - Seconds don't count. The minute that's under way is still to come, so loading can end up to 59 seconds after a door closes.
 - On a night when the clocks change, hours begin and end when the depot's clock first reaches that time, or jumps past it. Drives take their real minutes.
-- Of two positions with the same detour, the one that gets the driver back sooner is offered.
+- Of two positions with the same detour, the one that gets the driver back sooner is offered, then the earlier position, and then the one with the drum before its unloading.
+- An offer with an unloading says where that goes, and is ranked with the others. The dispatcher's best fit counts such offers, and marks them.
 - Travel times are used as they're entered, so a detour can be zero or less. Such drums are listed first, as Free, by their liters and then by the minutes that they save. Drums with the same rate are listed oldest first.
-- A driver also sees the drums that don't fit, each with a reason.
-- A driver may collect their stops in any order, early or late.
-- A driver can't shrink their tank below what they've taken, and can only cut their hours if the route then works. One that's running late can still be given more time.
+- A driver also sees the drums that don't fit, each with a reason. One that's bigger than the tank would overfill it. One has "no room, and no time to unload" if no load ahead has room for it, or if the only positions where it would be on time have none.
+- A driver may collect their drums in any order, early or late. One that's beyond an unloading joins the current load, so it can only be collected if that has room, counting its stops still ahead. Otherwise they're told to unload first.
+- An unloading is shown as not needed while its two loads fit in the tank together. A driver can't finish with one ahead.
+- The driver and the dispatcher see each unloading's liters and time, among the stops and on the day's bar. That's when it begins, or once it's done, when it was marked. They also see the liters aboard, and the day's total.
+- On a phone, the next stop's buttons show without scrolling.
+- A driver can't shrink their tank below a load that hasn't been emptied, and can only cut their hours if the route then works. One that's running late can still be given more time.
 - A driver who has finished a route can start another that day. Every route starts at the depot, with an empty tank. If a dispatcher or midnight ends a route that has oil aboard, its driver is told to empty the tank first.
 - At the depot's midnight, every route ends, and its uncollected drums go back on the board. A door's hours hold every day until its drum is collected.
-- A drum that's taken can't be edited, but can be withdrawn. A driver is told whenever a stop leaves their route and it wasn't their doing. That stays until they dismiss it, or take the drum again.
+- A drum that's taken can't be edited, but can be withdrawn. A driver is told whenever a drum leaves their route and it wasn't their doing. That stays until they dismiss it, or take the drum again.
 - A dispatcher's withdrawal of a drum, or ending of a route, is refused if the drum's liters or hours, or the route's stops, have changed since they were shown.
 - Disabling someone, or changing their role, ends their route and withdraws their drums.
 - A restaurant can have 20 drums on the board, and can't change district while it has any.
