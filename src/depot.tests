@@ -30,3 +30,18 @@ test "the clock can't be moved under a driver's route" with scenarios {
     expect admin.send(Server.depot.save_settings(change)) fails e and e.field == "zone"
   })
 }
+
+test "a dispatcher sets the unloading time, from 0 to 120 minutes" with scenarios, test_tabs {
+  play(() => {
+    (admin, minutes) = (signed_in("admin"), each(0, 120))
+    tab = admin.open_tab("/travel")
+    expect tab.value("Minutes to unload") == "20"
+    tab.type("Minutes to unload", if minutes == 0 { "-1" } else { "121" })
+    tab.click("Save settings")
+    expect tab.is_visible("Enter whole minutes, from 0 to 120.")
+
+    tab.type("Minutes to unload", "{minutes}")
+    tab.click("Save settings")
+    expect admin.send(Server.depot.settings()) == Settings { unloading_minutes: minutes }
+  })
+}

@@ -18,7 +18,11 @@ pub const depot: DistrictId = 0
 
 pub data District { key id: DistrictId, name: DistrictName }
 
-pub data Settings { zone: Text = "UTC", loading_minutes: LoadingMinutes = 10 }
+pub data Settings {
+  zone: Text = "UTC",
+  loading_minutes: LoadingMinutes = 10,
+  unloading_minutes: LoadingMinutes = 20,
+}
 
 pub data Town {
   settings: Settings = Settings {},

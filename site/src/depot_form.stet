@@ -43,6 +43,12 @@ pub view DepotForm(settings: Settings) {
         value={edit @draft.loading_minutes}
         required
       />
+      <Field
+        label="Minutes to unload"
+        inputmode="numeric"
+        value={edit @draft.unloading_minutes}
+        required
+      />
     </div>
     <div><button>"Save settings"</button></div>
   </form>
