@@ -5,7 +5,7 @@ import time { Date, YearMonth }
 import server/backend { Staff, Tx, User }
 import server/private_rows
 import ./roles { Role }
-import ./route { Route, Stop }
+import ./route { DrumStop, Route }
 import ./state { Collection, Drum, Entrance, State }
 
 // ## Roles
@@ -46,11 +46,11 @@ pub fn entrance(db: State, user: User, restaurant_id: Str) -> Entrance? {
     user.id == restaurant_id
       or user.role >= Role.dispatcher.rank()
       or (db.routes.row(user.id) is some(route)
-        and any stop in route.ahead { stop.restaurant_id == restaurant_id })
+        and any stop in route.ahead { stop is :drum(drum) and drum.restaurant_id == restaurant_id })
   }
 
   is_coming = db.routes.get(user.id) is some(route)
-    and route.ahead.any(stop => stop.restaurant_id == restaurant_id)
+    and route.ahead.any(stop => stop is :drum(drum) and drum.restaurant_id == restaurant_id)
   if not (user.id == restaurant_id or is_dispatcher(user) or is_coming) { return none }
   stored = try db.entrances.get(restaurant_id)
   stored.read(private_rows.read_as(restaurant_id))
@@ -99,9 +99,10 @@ pub fn own_route(db: State, user: User) -> Route {
     else fail calls.invalid("You have no route now. Enter your tank and hours to start one.")
 }
 
-pub fn stop_on(route: Route, drum_id: Str) -> Stop {
-  route.ahead.first_where(stop => stop.drum_id == drum_id)
+pub fn stop_on(route: Route, drum_id: Str) -> DrumStop {
+  some(:drum(drum)) = route.ahead.first_where(stop => stop.is_drum(drum_id))
     else fail calls.not_found("That drum is no longer on this route.")
+  drum
 }
 
 // ## Collections

@@ -2,12 +2,12 @@
 // the route that it's on always change together.
 import server/saved_state { Tx }
 import ./definitions { is_part_of }
-import ./route { Route, Stop }
+import ./route { DrumStop, Route, Stop }
 import ./state { Drum, State }
 import ./valid_state { is_valid }
 
 // Takes a stop off the driver's route, so that its drum is waiting again.
-pub fn put_back(edit db: State, driver_id: Str, stop: Stop) {
+pub fn put_back(edit db: State, driver_id: Str, stop: DrumStop) {
   claim only_takes_away(old db, db)
 
   spec holder = (old db).drums.row(stop.drum_id)?.driver_id
@@ -18,7 +18,7 @@ pub fn put_back(edit db: State, driver_id: Str, stop: Stop) {
 }
 
 // The same, for when it isn't the driver's doing. They're told why.
-pub fn take_away(edit db: State, driver_id: Str, stop: Stop, why: Str) {
+pub fn take_away(edit db: State, driver_id: Str, stop: DrumStop, why: Str) {
   put_back(edit db, driver_id, stop)
   drum = "{stop.liters.with_commas()} L at {db.restaurant_name(stop.restaurant_id)}"
   db.news.put((driver_id, stop.drum_id), "{drum} is off your route. {why}")
@@ -55,14 +55,16 @@ pub fn end_route(edit db: State, driver_id: Str, why: Str = "A dispatcher ended 
   for done, stop in route.ahead {
     invariant only_takes_away(old db, db)
     invariant if is_valid(old db) { is_valid(db) }
-    invariant every freed in route.ahead[..done] { db.drums.row(freed.drum_id)?.driver_id is none }
+    invariant every passed in route.ahead[..done] {
+      if passed is :drum(freed) { db.drums.row(freed.drum_id)?.driver_id is none }
+    }
 
-    take_away(edit db, driver_id, stop, why)
+    if stop is :drum(drum) { take_away(edit db, driver_id, drum, why) }
   }
 
   // Their next route will count the tank as empty.
-  if route.collected.last() is some(latest) {
-    liters = route.collected.sum(stop => stop.liters).with_commas()
+  if route.aboard.last() is some(latest) {
+    liters = route.liters_aboard().with_commas()
     db.news.put(
       (driver_id, latest.drum_id),
       "Your route ended with {liters} L in the tank. Empty it before you start another.",
@@ -96,7 +98,8 @@ spec fn only_loses_stops(was: Route, now: Route) -> Bool {
     and is_part_of(now.ahead, was.ahead)
     and match (was.progress, now.ahead.first() == was.ahead.first()) {
       (:set_off(_), false) => now.place == was.place and now.progress is :lost_its_stop
-      (:arrived(_), false) => now.place == was.ahead.first()?.district and now.progress is :parked
+      (:arrived(_), false) =>
+        now.place == was.ahead.first()?.spot().district and now.progress is :parked
       else => now.place == was.place and now.progress == was.progress
     }
 }

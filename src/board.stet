@@ -12,7 +12,7 @@ import ./offers { Obstacle, Offer }
 import ./plans
 import ./plans { Pickup }
 import ./roles { Role }
-import ./route { Route, Stop, Visit }
+import ./route { DrumStop, Route, Visit }
 import ./state { State }
 import ./valid_state { is_valid }
 
@@ -105,7 +105,7 @@ export mutation take_drum(user: User, edit db: State, edit tx: Tx, seen: Seen<Qu
       and is_true_quote(old db, was, tx.now, seen.value)
       and waiting_stop(old db, drum_id) is some(added)
       and db.routes.row(user.id) is some(longer)
-      and longer.ahead == inserted(was.ahead, seen.value.position, added)
+      and longer.ahead == inserted(was.ahead, seen.value.position, :drum(added))
       and Route { ..longer, ahead: was.ahead } == was
   }
 
@@ -132,8 +132,8 @@ export mutation take_drum(user: User, edit db: State, edit tx: Tx, seen: Seen<Qu
     "That offer has just changed, so you haven't taken it. Have another look.",
   )
 
-  prove if is_valid(db) { not route.ahead.has(stop) }  // so the other stops keep their order
-  db.routes.put(user.id, route.with_stop(offer.position, stop))
+  prove if is_valid(db) { not route.ahead.has(:drum(stop)) }  // so the other stops keep their order
+  db.routes.put(user.id, route.with_stop(offer.position, :drum(stop)))
   db.drums.put(id, state.Drum { ..drum, driver_id: user.id })
   db.news.remove((user.id, id))  // They may have been told that it was off their route.
 }
@@ -166,7 +166,7 @@ export mutation release(user: User, edit db: State, drum_id: Text) {
   assignments.put_back(edit db, user.id, stop)
 }
 
-fn waiting_stops(db: State, user: User) -> List<Stop> {
+fn waiting_stops(db: State, user: User) -> List<DrumStop> {
   claim if user.role == Role.driver.rank() { succeeds }
   claim if succeeds {
     every stop in result { waiting_stop(db, stop.drum_id) == stop }
@@ -194,7 +194,7 @@ fn quote(db: State, offer: Offer) -> Quote {
 }
 
 fn listing(db: State, route: Route, now: Int, offer: Offer) -> Listing {
-  timetable = route.with_stop(offer.position, offer.stop).timetable(db.town, now)
+  timetable = route.with_stop(offer.position, :drum(offer.stop)).timetable(db.town, now)
   Listing {
     quote: quote(db, offer),
     visit: timetable.visits[offer.position],
@@ -206,7 +206,7 @@ fn misfits(
   db: State,
   route: Route,
   now: Int,
-  waiting: [Stop],
+  waiting: [DrumStop],
   listings: [Listing],
 ) -> List<Misfit> {
   claim every id: Text {
@@ -222,7 +222,7 @@ fn misfits(
   waiting.filter(stop => not offered.has(stop.drum_id)).map(stop => misfit(db, route, now, stop))
 }
 
-fn misfit(db: State, route: Route, now: Int, stop: Stop) -> Misfit {
+fn misfit(db: State, route: Route, now: Int, stop: DrumStop) -> Misfit {
   Misfit {
     pickup: plans.pickup(db, stop),
     reason: explain(offers.obstacle(db.town, route, now, stop)),

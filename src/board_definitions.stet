@@ -5,15 +5,15 @@ import ./definitions {
   added_minutes, first_reaches, inserted, is_between_places, is_workable, minutes_passed,
 }
 import ./plans { Pickup }
-import ./route { Route, Stop }
+import ./route { DrumStop, Route }
 import ./state { State }
 import ./town { Town }
 
 // It's none unless that drum is on the board, and nobody has taken it.
-pub spec fn waiting_stop(db: State, drum_id: Text) -> Stop? {
+pub spec fn waiting_stop(db: State, drum_id: Text) -> DrumStop? {
   drum = try db.drums.row(drum_id)
   if drum.driver_id is not none { return none }
-  Stop {
+  DrumStop {
     drum_id,
     restaurant_id: drum.restaurant_id,
     district: drum.district,
@@ -24,14 +24,20 @@ pub spec fn waiting_stop(db: State, drum_id: Text) -> Stop? {
 
 // Nothing fits a truck that's between places, or goes before a stop that one has set off for or
 // reached.
-pub spec fn fits_at(db: State, route: Route, moment: Moment, position: Int, stop: Stop) -> Bool {
+pub spec fn fits_at(
+  db: State,
+  route: Route,
+  moment: Moment,
+  position: Int,
+  stop: DrumStop,
+) -> Bool {
   not is_between_places(route)
     and 0 <= position <= route.ahead.size
     and (position > 0 or route.progress is :parked)
     and is_workable(
       db.town,
       route,
-      inserted(route.ahead, position, stop),
+      inserted(route.ahead, position, :drum(stop)),
       minutes_passed(route, moment),
     )
 }
@@ -43,7 +49,7 @@ pub spec fn is_true_quote(db: State, route: Route, moment: Moment, quote: Quote)
     and quote.pickup.liters == stop.liters
     and quote.pickup.door == stop.door
     and fits_at(db, route, moment, quote.position, stop)
-    and quote.extra_minutes == added_minutes(db.town, route, quote.position, stop)
+    and quote.extra_minutes == added_minutes(db.town, route, quote.position, :drum(stop))
 }
 
 // If the drum fits at some position then it's listed, for no more than that position's detour.
@@ -51,14 +57,14 @@ pub spec fn is_listed_if_it_fits(
   db: State,
   route: Route,
   moment: Moment,
-  stop: Stop,
+  stop: DrumStop,
   sent: Board,
 ) -> Bool {
   every position in 0..=route.ahead.size {
     if fits_at(db, route, moment, position, stop) {
       any listing in sent.listings {
         listing.quote.pickup.drum_id == stop.drum_id
-          and listing.quote.extra_minutes <= added_minutes(db.town, route, position, stop)
+          and listing.quote.extra_minutes <= added_minutes(db.town, route, position, :drum(stop))
       }
     }
   }
@@ -79,7 +85,7 @@ pub spec fn is_plainly_better(first: Quote, second: Quote) -> Bool {
 
 // A driver who has arrived with time to load is on time for as long as the door stays open.
 pub spec fn is_loading_in_time(town: Town, route: Route, moment: Moment) -> Bool {
-  (:arrived(minute), some(here)) = (route.progress, route.ahead.first()) else return false
+  (:arrived(minute), some(:drum(here))) = (route.progress, route.ahead.first()) else return false
   closes = first_reaches(route.clock, here.door.until)
   latest_start = closes - town.settings.loading_minutes
   minute <= latest_start

@@ -1,30 +1,33 @@
 // What the spec's words mean, written for the prover. None of this runs. The claims in route.stet
 // and offers.stet hold the code to it, so don't merge the two.
 import time { TimeOfDay }
-import ../share/clock { DayClock, Hours }
-import ./route { Route, Spot, Stop, Visit }
+import ../share/clock { DayClock }
+import ./route { DrumStop, Route, Spot, Stop, Visit }
 import ./town { depot, DistrictId, Town }
 
-// A route's minutes are its driving and its loading, from the depot back to the depot.
+// A route's minutes are its driving, loading and unloading, from the depot back to the depot.
 pub spec fn route_minutes(town: Town, route: Route) -> Int {
   minutes_with(town, route, route.ahead)
 }
 
 // A place that the driver has given counts like a stop with no loading.
 spec fn minutes_with(town: Town, route: Route, ahead: [Stop]) -> Int {
-  if route.place is some(given) {
-    minutes_via(town, anywhere_in(depot), route.collected, anywhere_in(given))
-      + minutes_via(town, anywhere_in(given), ahead, anywhere_in(depot))
-  } else {
-    minutes_via(town, anywhere_in(depot), route.collected + ahead, anywhere_in(depot))
-  }
+  minutes_via(town, anywhere_in(depot), route.aboard.map(drum => Stop.drum(drum)), last_spot(route))
+    + minutes_via(town, last_spot(route), ahead, anywhere_in(depot))
 }
 
 pub spec fn minutes_via(town: Town, from: Spot, stops: [Stop], to: Spot) -> Int {
   next = stops.first() else return drive(town, from, to)
-  drive(town, from, door_of(next))
-    + town.settings.loading_minutes
-    + minutes_via(town, door_of(next), stops[1..], to)
+  drive(town, from, spot_of(next))
+    + minutes_at(town, next)
+    + minutes_via(town, spot_of(next), stops[1..], to)
+}
+
+pub spec fn minutes_at(town: Town, stop: Stop) -> Int {
+  match stop {
+    :drum(_) => town.settings.loading_minutes
+    :unloading(_) => town.settings.unloading_minutes
+  }
 }
 
 // How many minutes longer the route is with `stop` at that position among the stops ahead.
@@ -41,19 +44,37 @@ pub spec fn is_part_of(part: [Stop], whole: [Stop]) -> Bool {
   part == whole.filter(stop => part.has(stop))
 }
 
-// With these stops ahead, each stays within its hours, the tank never overfills, and the driver
+// With these stops ahead, each stays within its hours, no load overfills the tank, and the driver
 // finishes on time.
 pub spec fn is_workable(town: Town, route: Route, ahead: [Stop], now: Int) -> Bool {
-  (route.collected + ahead).sum(stop => stop.liters) <= route.shift.tank
-    and keeps_its_hours(town, route, ahead, now)
+  tank_holds(route, ahead) and keeps_its_hours(town, route, ahead, now)
+}
+
+// Every load that's still to be emptied fits in the tank. What's aboard is part of the first.
+pub spec fn tank_holds(route: Route, ahead: [Stop]) -> Bool {
+  route.aboard.sum(drum => drum.liters) + first_load(ahead) <= route.shift.tank
+    and later_loads_fit(route.shift.tank, ahead)
+}
+
+// The liters of the drums before the first unloading, or of them all if there's none.
+pub spec fn first_load(stops: [Stop]) -> Int {
+  claim result >= 0
+
+  if stops.first() is some(:drum(drum)) { drum.liters + first_load(stops[1..]) } else { 0 }
+}
+
+// Whether the load after each unloading fits.
+pub spec fn later_loads_fit(tank: Int, stops: [Stop]) -> Bool {
+  next = stops.first() else return true
+  (next is :drum(_) or first_load(stops[1..]) <= tank) and later_loads_fit(tank, stops[1..])
 }
 
 spec fn keeps_its_hours(town: Town, route: Route, ahead: [Stop], now: Int) -> Bool {
   deadline = first_reaches(route.clock, route.shift.hours.until)
   if route.progress is :arrived(minute) and ahead.first() is some(here) {
     leaves = loading_ends(town, route, minute, here, now)
-    leaves <= first_reaches(route.clock, here.door.until)
-      and is_on_time(town, route.clock, door_of(here), leaves, ahead[1..], deadline)
+    is_open_until(route.clock, here, leaves)
+      and is_on_time(town, route.clock, spot_of(here), leaves, ahead[1..], deadline)
   } else {
     leaves = leaves_at(town, route, ahead, now)
     is_on_time(town, route.clock, last_spot(route), leaves, ahead, deadline)
@@ -63,19 +84,16 @@ spec fn keeps_its_hours(town: Town, route: Route, ahead: [Stop], now: Int) -> Bo
 // At a stop where the driver has arrived, that's the latest of the minute that they said so, the
 // door's opening and the start of their hours.
 pub spec fn loading_begins(route: Route, arrived: Int, stop: Stop) -> Int {
-  max(
-    max(arrived, first_reaches(route.clock, stop.door.from)),
-    first_reaches(route.clock, route.shift.hours.from),
-  )
+  max(once_open(route.clock, stop, arrived), first_reaches(route.clock, route.shift.hours.from))
 }
 
-// The truck leaves that stop when it has had time to load, or now if that's later.
+// The truck leaves that stop when it has had time to load or unload, or now if that's later.
 pub spec fn loading_ends(town: Town, route: Route, arrived: Int, stop: Stop, now: Int) -> Int {
-  max(loading_begins(route, arrived, stop) + town.settings.loading_minutes, now)
+  max(loading_begins(route, arrived, stop) + minutes_at(town, stop), now)
 }
 
-// Whether a truck that leaves `from` at `minute` can load at each stop in turn while its door is
-// open, and then be back by `deadline`.
+// Whether a truck that leaves `from` at `minute` can load or unload at each stop in turn while
+// it's open, and then be back by `deadline`.
 pub spec fn is_on_time(
   town: Town,
   clock: DayClock,
@@ -85,17 +103,30 @@ pub spec fn is_on_time(
   deadline: Int,
 ) -> Bool {
   next = stops.first() else return minute + drive(town, from, anywhere_in(depot)) <= deadline
-  begins = max(minute + drive(town, from, door_of(next)), first_reaches(clock, next.door.from))
-  ends = begins + town.settings.loading_minutes
-  ends <= first_reaches(clock, next.door.until)
-    and is_on_time(town, clock, door_of(next), ends, stops[1..], deadline)
+  ends = once_open(clock, next, minute + drive(town, from, spot_of(next))) + minutes_at(town, next)
+  is_open_until(clock, next, ends)
+    and is_on_time(town, clock, spot_of(next), ends, stops[1..], deadline)
 }
 
-pub spec fn is_within(clock: DayClock, door: Hours, visit: Visit) -> Bool {
-  first_reaches(clock, door.from)
-    <= visit.begins
-    <= visit.leaves
-    <= first_reaches(clock, door.until)
+// The first minute, from this one on, at which a stop has opened. The depot is always open.
+pub spec fn once_open(clock: DayClock, stop: Stop, minute: Int) -> Int {
+  match stop {
+    :drum(drum) => max(minute, first_reaches(clock, drum.door.from))
+    :unloading(_) => minute
+  }
+}
+
+pub spec fn is_open_until(clock: DayClock, stop: Stop, minute: Int) -> Bool {
+  match stop {
+    :drum(drum) => minute <= first_reaches(clock, drum.door.until)
+    :unloading(_) => true
+  }
+}
+
+pub spec fn is_within(clock: DayClock, stop: Stop, visit: Visit) -> Bool {
+  once_open(clock, stop, visit.begins) == visit.begins
+    and visit.begins <= visit.leaves
+    and is_open_until(clock, stop, visit.leaves)
 }
 
 // A truck is on the road with no stop to reach if it has set off for the depot, or has lost its
@@ -115,17 +146,17 @@ pub spec fn is_at_a_stop(route: Route) -> Bool {
 pub spec fn last_spot(route: Route) -> Spot {
   if route.place is some(given) {
     anywhere_in(given)
-  } else if route.collected.is_empty() {
+  } else if route.aboard.is_empty() {
     anywhere_in(depot)
   } else {
-    door_of(route.collected[route.collected.size - 1])
+    door_of(route.aboard[route.aboard.size - 1])
   }
 }
 
 // A truck leaves no sooner than now, or than its driver starts work. If it has set off already, it
 // gets credit for the time since then, up to the whole of the drive.
 pub spec fn leaves_at(town: Town, route: Route, ahead: [Stop], now: Int) -> Int {
-  goal = if ahead.is_empty() { anywhere_in(depot) } else { door_of(ahead[0]) }
+  goal = if ahead.is_empty() { anywhere_in(depot) } else { spot_of(ahead[0]) }
   head_start = if route.progress is :set_off(left) {
     min(now - left, drive(town, last_spot(route), goal))
   } else {
@@ -155,7 +186,14 @@ pub spec fn minutes_passed(route: Route, moment: Moment) -> Int {
   (moment.micros() - began).floor_div(60_000_000)
 }
 
-pub spec fn door_of(stop: Stop) -> Spot {
+pub spec fn spot_of(stop: Stop) -> Spot {
+  match stop {
+    :drum(drum) => door_of(drum)
+    :unloading(_) => anywhere_in(depot)
+  }
+}
+
+spec fn door_of(stop: DrumStop) -> Spot {
   Spot { district: stop.district, restaurant_id: stop.restaurant_id[..] }
 }
 
@@ -179,16 +217,16 @@ pub proof fn inserting_changes_one_drive(
 ) {
   require 0 <= at <= stops.size
 
-  spec from = if at == 0 { start } else { door_of(stops[at - 1]) }
-  spec to = if at == stops.size { anywhere_in(depot) } else { door_of(stops[at]) }
+  spec from = if at == 0 { start } else { spot_of(stops[at - 1]) }
+  spec to = if at == stops.size { anywhere_in(depot) } else { spot_of(stops[at]) }
   claim minutes_via(town, start, inserted(stops, at, stop), anywhere_in(depot))
       - minutes_via(town, start, stops, anywhere_in(depot))
-    == drive(town, from, door_of(stop))
-      + town.settings.loading_minutes
-      + drive(town, door_of(stop), to)
+    == drive(town, from, spot_of(stop))
+      + minutes_at(town, stop)
+      + drive(town, spot_of(stop), to)
       - drive(town, from, to)
 
   if at > 0 {
-    inserting_changes_one_drive(town, door_of(stops[0]), stops[1..], at - 1, stop)
+    inserting_changes_one_drive(town, spot_of(stops[0]), stops[1..], at - 1, stop)
   }
 }

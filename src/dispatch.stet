@@ -10,7 +10,7 @@ import ./drums { Posting }
 import ./offers
 import ./plans
 import ./plans { Pickup, Plan }
-import ./route { Route, Stop }
+import ./route { DrumStop, Route }
 import ./state { Entrance, State }
 import ./town { DepotTime }
 
@@ -49,7 +49,7 @@ export query overview(staff: Staff, db: State, now: Now) -> Overview {
   }
 }
 
-fn best_fit(db: State, trucks: [Truck], stop: Stop) -> BestFit? {
+fn best_fit(db: State, trucks: [Truck], stop: DrumStop) -> BestFit? {
   fits = trucks.filter_map(truck => {
     offer = try offers.best(db.town, truck.route, truck.minute, stop)
     some(BestFit {
@@ -67,14 +67,14 @@ export mutation release(_: Staff, edit db: State, driver_id: Text, drum_id: Text
   assignments.take_away(edit db, driver_id, stop, "A dispatcher released it.")
 }
 
-// The ids of the drums that are in a route's tank, and of those that would go back on the board.
-pub data Load { collected: List<Text> = [], ahead: List<Text> = [] }
+// The ids of the drums that a route has collected, and of its stops ahead.
+pub data StopIds { collected: List<Text> = [], ahead: List<Text> = [] }
 
-export mutation end_route(_: Staff, edit db: State, driver_id: Text, seen: Seen<Load>) {
+export mutation end_route(_: Staff, edit db: State, driver_id: Text, seen: Seen<StopIds>) {
   route = route_of(db, driver_id)
-  seen.check_unchanged(Load {
-    collected: route.collected.map(stop => stop.drum_id),
-    ahead: route.ahead.map(stop => stop.drum_id),
+  seen.check_unchanged(StopIds {
+    collected: route.aboard.map(stop => stop.drum_id),
+    ahead: route.ahead.map(stop => Text(stop.id())),
   })
 
   assignments.end_route(edit db, driver_id)

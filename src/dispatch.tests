@@ -15,12 +15,12 @@ import ./shifts { driver, plan_of }
 
 pub fn end_route_of(admin: TestClient, trucker: TestClient) {
   plan = plan_of(trucker)
-  load = Load {
-    collected: plan.collected.map(it => it.drum_id),
-    ahead: plan.ahead.map(it => it.pickup.drum_id),
+  stops = StopIds {
+    collected: plan.aboard.map(it => it.drum_id),
+    ahead: plan.ahead.map(it => it.id),
   }
 
-  admin.send(Server.dispatch.end_route(plan.driver_id, Seen.of(load)))
+  admin.send(Server.dispatch.end_route(plan.driver_id, Seen.of(stops)))
 }
 
 test "a new board tells its dispatcher how to begin" with scenarios, test_tabs {
@@ -74,7 +74,7 @@ test "a dispatcher's old screen can't undo what a driver has done since" with sc
     take_offer(bo, drum)
     expect admin.send(Server.dispatch.release(plan_of(ann).driver_id, drum)) fails e
       and e.kind is :not_found
-    ending = Server.dispatch.end_route(plan_of(bo).driver_id, Seen.of(Load {}))
+    ending = Server.dispatch.end_route(plan_of(bo).driver_id, Seen.of(StopIds {}))
     expect admin.send(ending) fails e and e.code == "changed_elsewhere"
     expect admin.send(withdrawal) fails e and e.message.contains("just taken")
     expect plan_of(bo).liters == 200

@@ -25,9 +25,9 @@ export mutation give_place(user: User, edit db: State, place: DistrictId) {
   db.routes.put(user.id, Route { ..route, place, progress: :parked })
 }
 
-export mutation set_off(user: User, edit db: State, edit tx: Tx, drum_id: Text) {
+export mutation set_off(user: User, edit db: State, edit tx: Tx, stop_id: Text) {
   route = access.own_route(db, user)
-  check_is_next(route, drum_id)
+  check_is_next(route, stop_id)
   db.routes.put(user.id, under_way(route, tx.now))
 }
 
@@ -54,9 +54,9 @@ export mutation undo_set_off(user: User, edit db: State) {
 }
 
 // They needn't have set off. A second press doesn't begin the loading again.
-export mutation arrive(user: User, edit db: State, edit tx: Tx, drum_id: Text) {
+export mutation arrive(user: User, edit db: State, edit tx: Tx, stop_id: Text) {
   claim if user.role == Role.driver.rank() and (old db).routes.row(user.id) is some(was) {
-    succeeds == (was.ahead.first()?.drum_id == drum_id)
+    succeeds == (was.ahead.first()?.id() == stop_id)
   }
 
   claim if succeeds
@@ -67,15 +67,13 @@ export mutation arrive(user: User, edit db: State, edit tx: Tx, drum_id: Text) {
   }
 
   route = access.own_route(db, user)
-  check_is_next(route, drum_id)
+  check_is_next(route, stop_id)
   if route.progress is :arrived(_) { return }
   db.routes.put(user.id, Route { ..route, progress: :arrived(route.minute_at(tx.now)) })
 }
 
-fn check_is_next(route: Route, drum_id: Str) {
-  if route.ahead.first()?.drum_id != drum_id {
-    fail calls.invalid("That's no longer your next stop.")
-  }
+fn check_is_next(route: Route, stop_id: Str) {
+  if route.ahead.first()?.id() != stop_id { fail calls.invalid("That's no longer your next stop.") }
 }
 
 fn check_has_not_lost_its_stop(route: Route) {
@@ -94,7 +92,7 @@ export mutation collect(user: User, edit db: State, edit tx: Tx, drum_id: Text) 
   route = access.own_route(db, user)
   stop = access.stop_on(route, drum_id)
   var after = route.without(drum_id)
-  after.collected.push(stop)
+  after.aboard.push(stop)
   after.place = none
   after.progress = :parked
   db.routes.put(user.id, after)

@@ -98,13 +98,13 @@ fn needs_minutes(drum: Drum, today: DayClock, loading_minutes: Int) -> Int? {
 
 fn arrival(db: State, id: Str, drum: Drum, now: Moment) -> Arrival? {
   claim if drum.driver_id is some(holder) and db.routes.row(holder) is some(own) {
-    if is_loading_in_time(db.town, own, now) and own.ahead[0] == drum.stop(id) {
+    if is_loading_in_time(db.town, own, now) and own.ahead[0] == :drum(drum.stop(id)) {
       result?.is_late == false
     }
   }
 
   route = try db.routes.get(try drum.driver_id)
-  index = try route.ahead.find_where(stop => stop.drum_id == id)
+  index = try route.ahead.find_where(stop => stop.is_drum(id))
   visit = route.timetable(db.town, route.minute_at(now)).visits[index]
   Arrival {
     minute: route.clock.shows(visit.begins),

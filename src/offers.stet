@@ -1,14 +1,14 @@
 // Which drums fit into a route, where, and for how many more minutes.
 import ./definitions { added_minutes, inserted, is_between_places, is_workable }
-import ./route { at_depot, Problem, Route, Stop }
+import ./route { DrumStop, Problem, Route }
 import ./town { Town }
 
 // `position` is how many of the stops ahead come before it, and `back_at` is when the route would
 // then end.
-pub data Offer { stop: Stop, position: Int, extra_minutes: Int, back_at: Int }
+pub data Offer { stop: DrumStop, position: Int, extra_minutes: Int, back_at: Int }
 
 // The drums that fit, with the most liters per extra minute first. Ties keep their order.
-pub fn ranked(town: Town, route: Route, now: Int, drums: [Stop]) -> List<Offer> {
+pub fn ranked(town: Town, route: Route, now: Int, drums: [DrumStop]) -> List<Offer> {
   claim is_permutation(result, drums.filter_map(stop => best(town, route, now, stop)))
   claim every stop in drums { is_offered_if_it_fits(town, route, now, stop, result) }
   claim every id: Text {
@@ -39,14 +39,15 @@ pub spec fn is_offered_if_it_fits(
   town: Town,
   route: Route,
   now: Int,
-  stop: Stop,
+  stop: DrumStop,
   found: [Offer],
 ) -> Bool {
   every position in route.first_open_position()..=route.ahead.size {
     if not is_between_places(route)
-        and is_workable(town, route, inserted(route.ahead, position, stop), now) {
+        and is_workable(town, route, inserted(route.ahead, position, :drum(stop)), now) {
       any offer in found {
-        offer.stop == stop and offer.extra_minutes <= added_minutes(town, route, position, stop)
+        offer.stop == stop
+          and offer.extra_minutes <= added_minutes(town, route, position, :drum(stop))
       }
     }
   }
@@ -65,21 +66,22 @@ fn pays_better(a: Offer, b: Offer) -> Bool {
 
 // Tries the drum at every position, and gives the one with the smallest detour. Two often tie,
 // as when a loop is driven either way round, and then the one that waits less for doors wins.
-pub fn best(town: Town, route: Route, now: Int, stop: Stop) -> Offer? {
+pub fn best(town: Town, route: Route, now: Int, stop: DrumStop) -> Offer? {
   // What's offered works, and its detour is exactly the change in the route's minutes.
   claim if result is some(offer) {
     offer.stop == stop
       and not is_between_places(route)
       and route.first_open_position() <= offer.position <= route.ahead.size
-      and is_workable(town, route, inserted(route.ahead, offer.position, stop), now)
-      and offer.extra_minutes == added_minutes(town, route, offer.position, stop)
+      and is_workable(town, route, inserted(route.ahead, offer.position, :drum(stop)), now)
+      and offer.extra_minutes == added_minutes(town, route, offer.position, :drum(stop))
   }
 
   // If any position works then the drum is offered, for no more than that position's detour.
   claim every position in route.first_open_position()..=route.ahead.size {
     if not is_between_places(route)
-        and is_workable(town, route, inserted(route.ahead, position, stop), now) {
-      result is some(offer) and offer.extra_minutes <= added_minutes(town, route, position, stop)
+        and is_workable(town, route, inserted(route.ahead, position, :drum(stop)), now) {
+      result is some(offer)
+        and offer.extra_minutes <= added_minutes(town, route, position, :drum(stop))
     }
   }
 
@@ -87,14 +89,15 @@ pub fn best(town: Town, route: Route, now: Int, stop: Stop) -> Offer? {
   var found: Offer? = none
   for position in route.first_open_position()..=route.ahead.size {
     invariant every tried in route.first_open_position()..position {
-      if is_workable(town, route, inserted(route.ahead, tried, stop), now) {
-        found is some(offer) and offer.extra_minutes <= added_minutes(town, route, tried, stop)
+      if is_workable(town, route, inserted(route.ahead, tried, :drum(stop)), now) {
+        found is some(offer)
+          and offer.extra_minutes <= added_minutes(town, route, tried, :drum(stop))
       }
     }
 
     extra_minutes = detour(town, route, position, stop)
     if found is some(shortest) and shortest.extra_minutes < extra_minutes { continue }
-    longer = route.with_stop(position, stop)
+    longer = route.with_stop(position, :drum(stop))
     if longer.problem(town, now) is not none { continue }
 
     back_at = longer.timetable(town, now).back_at
@@ -109,25 +112,16 @@ pub fn best(town: Town, route: Route, now: Int, stop: Stop) -> Offer? {
 }
 
 // One drive is replaced by two, with the loading between them.
-fn detour(town: Town, route: Route, position: Int, stop: Stop) -> Int {
+fn detour(town: Town, route: Route, position: Int, stop: DrumStop) -> Int {
   require 0 <= position <= route.ahead.size
-  claim result == added_minutes(town, route, position, stop)
+  claim result == added_minutes(town, route, position, :drum(stop))
 
-  // The lemma is about all that follows a given place, or else the whole route, in which the
-  // collected stops come first.
   proof definitions.inserting_changes_one_drive(
     town,
     route.last_spot(),
     route.ahead,
     position,
-    stop,
-  )
-  spec all_stops = route.collected + route.ahead
-  spec split = route.collected.size + position
-  proof definitions.inserting_changes_one_drive(town, at_depot, all_stops, split, stop)
-  prove identical(
-    route.collected + inserted(route.ahead, position, stop),
-    inserted(all_stops, split, stop),
+    :drum(stop),
   )
 
   from = if position == 0 { route.last_spot() } else { route.spot_ahead(position - 1) }
@@ -141,14 +135,14 @@ fn detour(town: Town, route: Route, position: Int, stop: Stop) -> Int {
 pub type Obstacle = between_places | tank | route_is_late | own_door | other_door | end_of_shift
 
 // Why a drum that isn't offered doesn't fit. It goes by the position that comes nearest to working.
-pub fn obstacle(town: Town, route: Route, now: Int, stop: Stop) -> Obstacle {
+pub fn obstacle(town: Town, route: Route, now: Int, stop: DrumStop) -> Obstacle {
   if route.is_between_places() { return :between_places }
-  if route.liters() + stop.liters > route.shift.tank { return :tank }
+  if route.loads().all(liters => liters + stop.liters > route.shift.tank) { return :tank }
   if route.problem(town, now) is not none { return :route_is_late }
 
   var nearest = Obstacle.own_door
   for position in route.first_open_position()..=route.ahead.size {
-    problem = route.with_stop(position, stop).problem(town, now)
+    problem = route.with_stop(position, :drum(stop)).problem(town, now)
     if problem == :ends_late { return :end_of_shift }
     if problem != :misses_door(position) { nearest = :other_door }
   }

@@ -4,7 +4,7 @@ import ./districts { harbor, hills, market }
 import ./route { route_with, sample_town, stop_at, town_with }
 
 // The position and the detour, at eight in the morning.
-fn quote(route: Route, stop: Stop) -> (Int, Int)? {
+fn quote(route: Route, stop: DrumStop) -> (Int, Int)? {
   best(sample_town(), route, at("08:00"), stop).map(offer => (offer.position, offer.extra_minutes))
 }
 
@@ -75,19 +75,19 @@ data Drawn {
   closes_early: HalfHours,
 }
 
-fn drawn_stop(drawn: Drawn) -> Stop {
+fn drawn_stop(drawn: Drawn) -> DrumStop {
   door = Hours {
     from: TimeOfDay.from_ms_since_midnight((at("06:00") + drawn.opens_late * 30) * 60_000),
     until: TimeOfDay.from_ms_since_midnight((at("15:15") - drawn.closes_early * 30) * 60_000),
   }
 
   restaurant_id = if drawn.is_luigis { "luigi" } else { "wong" }
-  Stop { ..stop_at(drawn.district, drawn.liters), restaurant_id, door }
+  DrumStop { ..stop_at(drawn.district, drawn.liters), restaurant_id, door }
 }
 
 // Drives from 08:00 with a tank of 1,000 liters, to be back by 13:00. Gives the minutes that
 // weren't spent waiting, or none if anything went wrong.
-fn drive_it(roads: Town, stops: [Stop]) -> Int? {
+fn drive_it(roads: Town, stops: [DrumStop]) -> Int? {
   var clock = at("08:00"), waited = 0, tank = 0, place = 0
   for i, stop in stops {
     is_same_door = place == stop.district and stops[i - 1].restaurant_id == stop.restaurant_id
@@ -115,14 +115,14 @@ test "a driver who takes all that's offered gets the quotes that driving each or
   roads = town_with(minutes.map(it => Int(it)), loading)
   var route = route_with([], until: "13:00")
   for stop in drums.map(drawn_stop) {
-    stops = copy route.ahead
+    stops = route.drums_ahead()
     orders = List.filled_by(stops.size + 1, i => drive_it(roads, stops[..i] + [stop] + stops[i..]))
     shortest = orders.filter_map(it => it).min()
     offered = best(roads, route, at("07:00"), stop)
     expect offered.map(offer => route.minutes(roads) + offer.extra_minutes) == shortest
 
     offer = offered else continue
-    route = route.with_stop(offer.position, stop)
-    expect drive_it(roads, route.ahead) == shortest and route.minutes(roads) == shortest
+    route = route.with_stop(offer.position, :drum(stop))
+    expect drive_it(roads, route.drums_ahead()) == shortest and route.minutes(roads) == shortest
   }
 }

@@ -4,19 +4,15 @@ import ../share/clock { DayClock, Hours }
 import ./access
 import ./account
 import ./board_definitions { is_loading_in_time }
-import ./route { Progress, Route, Shift, Stop, Visit }
+import ./route { DrumStop, Progress, Route, Shift, Visit }
 import ./state { Entrance, State }
 
 pub data Pickup { key drum_id: Text, restaurant: Text, district: Text, liters: Int, door: Hours }
 
+pub type Task = collect(pickup: Pickup, entrance: Entrance?) | unload(liters: Int)
+
 // `drive_minutes` is the drive that leads to it.
-pub data PlannedStop {
-  pickup: Pickup,
-  entrance: Entrance?,
-  drive_minutes: Int,
-  visit: Visit,
-  is_late: Bool,
-}
+pub data PlannedStop { key id: Text, task: Task, drive_minutes: Int, visit: Visit, is_late: Bool }
 
 // Its times are minutes of the route's day, so show them with `clock.text_at`.
 pub data Plan {
@@ -27,7 +23,7 @@ pub data Plan {
   minutes: Int,
   liters: Int,
   now: Int,
-  collected: List<Pickup>,
+  aboard: List<Pickup>,
   place: Text?,  // if they've given one since their last collection
   planned_from: Text,
   leaves: Int,
@@ -39,7 +35,7 @@ pub data Plan {
   ends_late: Bool,
 }
 
-pub fn pickup(db: State, stop: Stop) -> Pickup {
+pub fn pickup(db: State, stop: DrumStop) -> Pickup {
   Pickup {
     drum_id: stop.drum_id,
     restaurant: db.restaurant_name(stop.restaurant_id),
@@ -58,11 +54,11 @@ pub fn describe(db: State, user: User, driver_id: Str, route: Route, moment: Mom
   for i, stop in route.ahead {
     visit = timetable.visits[i]
     ahead.push(PlannedStop {
-      pickup: pickup(db, stop),
-      entrance: access.entrance(db, user, stop.restaurant_id),
+      id: stop.id(),
+      task: task(db, user, route, i),
       drive_minutes: visit.arrives - left,
       visit,
-      is_late: visit.leaves > stop.door.end(route.clock),
+      is_late: stop.is_closed_by(route.clock, visit.leaves),
     })
 
     left = visit.leaves
@@ -74,9 +70,9 @@ pub fn describe(db: State, user: User, driver_id: Str, route: Route, moment: Mom
     shift: route.shift,
     clock: route.clock,
     minutes: route.minutes(db.town),
-    liters: route.liters(),
+    liters: route.loads().sum(),
     now,
-    collected: route.collected.map(stop => pickup(db, stop)),
+    aboard: route.aboard.map(stop => pickup(db, stop)),
     place: route.place.map(id => db.town.name_of(id)),
     planned_from: db.town.name_of(route.departure(db.town, now).spot.district),
     leaves: timetable.leaves,
@@ -86,5 +82,13 @@ pub fn describe(db: State, user: User, driver_id: Str, route: Route, moment: Mom
     drive_home: timetable.back_at - left,
     back_at: timetable.back_at,
     ends_late: timetable.back_at > route.shift.hours.end(route.clock),
+  }
+}
+
+// `index` is among the stops ahead.
+fn task(db: State, user: User, route: Route, index: Int) -> Task {
+  match route.ahead[index] {
+    :drum(drum) => :collect(pickup(db, drum), access.entrance(db, user, drum.restaurant_id))
+    :unloading(_) => :unload(route.loads()[route.ahead[..index].count(it => it is :unloading(_))])
   }
 }

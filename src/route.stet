@@ -14,13 +14,26 @@ pub data Shift { tank: Liters, hours: Hours }
 
 pub Shift is Json
 
-pub data Stop {
+pub data DrumStop {
   drum_id: Text,
   restaurant_id: Text,
   district: DistrictId,
   liters: Liters,
   door: Hours,
 }
+
+// An unloading is a stop at the depot that empties the tank. A load is the drums between two
+// unloadings, or the route's ends.
+pub type Stop = drum(DrumStop) | unloading(id: Text)
+
+pub fn Stop.id(self) -> Str {
+  match self {
+    :drum(drum) => drum.drum_id
+    :unloading(id) => id
+  }
+}
+
+pub fn Stop.is_drum(self, drum_id: Str) -> Bool { self is :drum(drum) and drum.drum_id == drum_id }
 
 // How far the truck has got with its next drive. A minute is the one in which its driver said so.
 pub type Progress =
@@ -34,12 +47,17 @@ pub data Route {
   closes_at: Moment,  // the midnight that ends that date
   clock: DayClock = DayClock {},
   shift: Shift,
-  collected: List<Stop> = [],
+  aboard: List<DrumStop> = [],
   ahead: List<Stop> = [],
 
   // Where its driver last said that the truck was, unless they've collected a drum since.
   place: DistrictId? = none,
   progress: Progress = :parked,
+}
+
+// The drums that are still to be collected.
+pub fn Route.drums_ahead(self) -> List<DrumStop> {
+  @ahead.filter_map(stop => if stop is :drum(drum) { some(copy drum) } else { none })
 }
 
 pub fn Route.empty(town: Town, date: Date, shift: Shift) -> Route {
@@ -53,8 +71,12 @@ pub data Spot { district: DistrictId, restaurant_id: Str? = none }
 
 pub const at_depot = Spot { district: depot }
 
-pub fn Stop.spot(self) -> Spot {
+pub fn DrumStop.spot(self) -> Spot {
   Spot { district: @district, restaurant_id: @restaurant_id[..] }
+}
+
+pub fn Stop.spot(self) -> Spot {
+  if self is :drum(drum) { drum.spot() } else { at_depot }
 }
 
 pub fn Spot.drive_to(self, town: Town, to: Spot) -> DriveMinutes {
@@ -65,21 +87,38 @@ pub fn Spot.drive_to(self, town: Town, to: Spot) -> DriveMinutes {
 
 // ## Liters and minutes
 
-// What the tank will hold when the truck is back.
-pub fn Route.liters(self) -> Int {
-  claim result == (@collected + @ahead).sum(stop => stop.liters)
+pub fn Route.liters_aboard(self) -> Int { @aboard.sum(drum => drum.liters) }
 
-  @collected.sum(stop => stop.liters) + @ahead.sum(stop => stop.liters)
+// The liters in each load that's still to be emptied. The first has what's aboard.
+pub fn Route.loads(self) -> List<Int> {
+  var loads = List<Int>(), liters = @liters_aboard()
+  for stop in @ahead {
+    match stop {
+      :drum(drum) => liters += drum.liters
+      :unloading(_) => loads.push(replace(edit liters, 0))
+    }
+  }
+
+  loads.push(liters)
+  loads
 }
 
-// All the driving and loading, from the depot back to the depot.
+pub fn Route.loads_fit(self) -> Bool {
+  claim result == definitions.tank_holds(self, @ahead)
+
+  @loads().all(liters => liters <= @shift.tank)
+}
+
+pub fn Stop.minutes(self, town: Town) -> Int {
+  if self is :drum(_) { town.settings.loading_minutes } else { town.settings.unloading_minutes }
+}
+
+// All the driving, loading and unloading, from the depot back to the depot.
 pub fn Route.minutes(self, town: Town) -> Int {
   claim result == definitions.route_minutes(town, self)
 
-  district = @place else return minutes_between(town, at_depot, @collected + @ahead, at_depot)
-  given = Spot { district }
-  minutes_between(town, at_depot, @collected, given)
-    + minutes_between(town, given, @ahead, at_depot)
+  minutes_between(town, at_depot, @aboard.map(drum => Stop.drum(drum)), @last_spot())
+    + minutes_between(town, @last_spot(), @ahead, at_depot)
 }
 
 fn minutes_between(town: Town, from: Spot, stops: [Stop], to: Spot) -> Int {
@@ -91,7 +130,7 @@ fn minutes_between(town: Town, from: Spot, stops: [Stop], to: Spot) -> Int {
     invariant total + definitions.minutes_via(town, spot, stops[done..], to)
       == definitions.minutes_via(town, from, stops, to)
 
-    total += spot.drive_to(town, stop.spot()) + town.settings.loading_minutes
+    total += spot.drive_to(town, stop.spot()) + stop.minutes(town)
     spot = stop.spot()
   }
 
@@ -103,7 +142,8 @@ fn minutes_between(town: Town, from: Spot, stops: [Stop], to: Spot) -> Int {
 // Where a drive begins, and when.
 pub data Departure { spot: Spot, minute: Int }
 
-// The truck waits from `arrives` to `begins` for the door to open, and then loads until `leaves`.
+// The truck waits from `arrives` to `begins` for any door to open, and then loads or unloads until
+// `leaves`.
 pub data Visit { arrives: Int, begins: Int, leaves: Int }
 
 // There's a visit for each stop ahead.
@@ -128,7 +168,7 @@ pub fn Route.last_spot(self) -> Spot {
   claim result == definitions.last_spot(self)
 
   if @place is some(district) { return Spot { district } }
-  latest = @collected.last() else return at_depot
+  latest = @aboard.last() else return at_depot
   latest.spot()
 }
 
@@ -146,7 +186,7 @@ pub fn Route.departure(self, town: Town, now: Int) -> Departure {
   }
 
   claim if @progress is :arrived(minute) and not @ahead.is_empty() {
-    result.spot == definitions.door_of(@ahead[0])
+    result.spot == definitions.spot_of(@ahead[0])
       and result.minute == max(minute, first_reaches(@clock, @shift.hours.from))
   }
 
@@ -170,9 +210,14 @@ fn Route.visit(self, town: Town, now: Int, from: Departure, index: Int) -> Visit
   stop = @ahead[index]
   is_there = index == 0 and @progress is :arrived(_)
   arrives = from.minute + if is_there { 0 } else { from.spot.drive_to(town, stop.spot()) }
-  begins = max(arrives, stop.door.start(@clock))
-  loaded = begins + town.settings.loading_minutes
+  begins = if stop is :drum(drum) { max(arrives, drum.door.start(@clock)) } else { arrives }
+  loaded = begins + stop.minutes(town)
   Visit { arrives, begins, leaves: if is_there { max(loaded, now) } else { loaded } }
+}
+
+// The depot is always open.
+pub fn Stop.is_closed_by(self, clock: DayClock, minute: Int) -> Bool {
+  self is :drum(drum) and minute > drum.door.end(clock)
 }
 
 pub fn Route.timetable(self, town: Town, now: Int) -> Timetable {
@@ -193,7 +238,7 @@ pub fn Route.timetable(self, town: Town, now: Int) -> Timetable {
   spec deadline = first_reaches(@clock, @shift.hours.until)
   claim if works { result.back_at <= deadline }
   claim if works {
-    every i, planned in result.visits { is_within(@clock, @ahead[i].door, planned) }
+    every i, planned in result.visits { is_within(@clock, @ahead[i], planned) }
   }
 
   start = @departure(town, now)
@@ -218,7 +263,7 @@ pub fn Route.timetable(self, town: Town, now: Int) -> Timetable {
 
     // Each visit so far is within its door's hours.
     invariant if works {
-      every i, planned in visits { is_within(@clock, @ahead[i].door, planned) }
+      every i, planned in visits { is_within(@clock, @ahead[i], planned) }
     }
 
     next = @visit(town, now, from, done)
@@ -242,7 +287,7 @@ pub type Problem = overfills | misses_door(index: Int) | ends_late
 pub fn Route.problem(self, town: Town, now: Int) -> Problem? {
   claim (result is none) == is_workable(town, self, @ahead, now)
 
-  if @liters() > @shift.tank { return :overfills }
+  if not @loads_fit() { return :overfills }
   start = @departure(town, now)
   var from = start
   for index, stop in @ahead {
@@ -259,7 +304,7 @@ pub fn Route.problem(self, town: Town, now: Int) -> Problem? {
       )
 
     from = Departure { spot: stop.spot(), minute: @visit(town, now, from, index).leaves }
-    if from.minute > stop.door.end(@clock) { return :misses_door(index) }
+    if stop.is_closed_by(@clock, from.minute) { return :misses_door(index) }
   }
 
   if from.minute + from.spot.drive_to(town, at_depot) > @shift.hours.end(@clock) {
@@ -297,40 +342,65 @@ pub fn Route.with_stop(self, position: Int, stop: Stop) -> Route {
 
 pub fn Route.without(take self, drum_id: Str) -> Route {
   claim every id: Text {
-    result.ahead.count(stop => stop.drum_id == id)
-      == if id == drum_id { 0 } else { (old @ahead).count(stop => stop.drum_id == id) }
+    result.ahead.count(stop => stop.is_drum(id))
+      == if id == drum_id { 0 } else { (old @ahead).count(stop => stop.is_drum(id)) }
   }
 
   claim definitions.is_part_of(result.ahead, old @ahead)
-  claim every kept in result.ahead { kept.drum_id != drum_id and (old @ahead).has(kept) }
-
-  spec freed = (old @ahead).sum(stop => stop.liters) - result.ahead.sum(stop => stop.liters)
-  claim freed >= 0
-  claim every gone in old @ahead {
-    if gone.drum_id == drum_id { freed >= gone.liters }
+  claim every kept in result.ahead { not kept.is_drum(drum_id) and (old @ahead).has(kept) }
+  claim if definitions.tank_holds(old self, old @ahead) {
+    definitions.tank_holds(result, result.ahead)
   }
 
-  if @ahead.first() is some(next) and next.drum_id == drum_id {
+  if @ahead.first() is some(next) and next.is_drum(drum_id) {
     match @progress {
       :set_off(_) => @progress = :lost_its_stop
       :arrived(_) => {
-        @place = next.district
+        @place = next.spot().district
         @progress = :parked
       }
       :parked | :lost_its_stop => {}
     }
   }
 
-  Route { ..self, ahead: @ahead.filter(stop => stop.drum_id != drum_id) }
+  Route { ..self, ahead: @ahead.filter(stop => not stop.is_drum(drum_id)) }
 }
 
 // ## Routes that earlier releases saved
 
 pub Route is store.Row {
+  version = 3
+
+  fn upgrade(take old: RouteV2) -> Route {
+    Route {
+      date: old.date,
+      closes_at: old.closes_at,
+      clock: old.clock,
+      shift: old.shift,
+      aboard: old.collected,
+      ahead: old.ahead.map(drum => Stop.drum(drum)),
+      place: old.place,
+      progress: old.progress,
+    }
+  }
+}
+
+data RouteV2 {
+  date: Date,
+  closes_at: Moment,
+  clock: DayClock = DayClock {},
+  shift: Shift,
+  collected: List<DrumStop> = [],
+  ahead: List<DrumStop> = [],
+  place: DistrictId? = none,
+  progress: Progress = :parked,
+}
+
+pub RouteV2 is store.Row {
   version = 2
 
-  fn upgrade(take old: RouteV1) -> Route {
-    Route {
+  fn upgrade(take old: RouteV1) -> RouteV2 {
+    RouteV2 {
       date: old.date,
       closes_at: old.closes_at,
       clock: old.clock,
@@ -347,8 +417,8 @@ data RouteV1 {
   closes_at: Moment,
   clock: DayClock = DayClock {},
   shift: Shift,
-  collected: List<Stop> = [],
-  ahead: List<Stop> = [],
+  collected: List<DrumStop> = [],
+  ahead: List<DrumStop> = [],
   set_off_at: Int? = none,
 }
 

@@ -22,16 +22,22 @@ pub fn stop_at(
   liters: Liters,
   from: Str = "08:00",
   until: Str = "18:00",
-) -> Stop {
-  Stop { drum_id: "{liters}", restaurant_id: "luigi", district, liters, door: hours(from, until) }
+) -> DrumStop {
+  DrumStop {
+    drum_id: "{liters}",
+    restaurant_id: "luigi",
+    district,
+    liters,
+    door: hours(from, until),
+  }
 }
 
-pub fn route_with(ahead: List<Stop>, tank: Liters = 1000, until: Str = "16:00") -> Route {
+pub fn route_with(drums: [DrumStop], tank: Liters = 1000, until: Str = "16:00") -> Route {
   Route {
     date: time.date(Moment.epoch()),
     closes_at: Moment.epoch() + 24h,
     shift: Shift { tank, hours: hours("08:00", until) },
-    ahead,
+    ahead: drums.map(drum => Stop.drum(drum)),
   }
 }
 
@@ -66,7 +72,7 @@ test "a door that's open for less time than it takes to load never works" {
 }
 
 test "a route goes on from its last collection, with that oil in the tank" {
-  route = Route { ..route_with([stop_at(harbor, 200)]), collected: [stop_at(hills, 801)] }
+  route = Route { ..route_with([stop_at(harbor, 200)]), aboard: [stop_at(hills, 801)] }
   expect route.timetable(sample_town(), at("11:00")).visits[0].arrives == at("11:37")
   expect route.minutes(sample_town()) == 40 + 10 + 37 + 10 + 22
   expect route.problem(sample_town(), at("11:00")) == :overfills
@@ -84,16 +90,44 @@ test "yesterday's route has no time left, even if it hasn't been closed yet" {
   expect not route.works(sample_town(), Moment.epoch() + 24h + 9h)
 }
 
-test "a route that the last release saved keeps its stops, its clock and its head start" {
+// Harbor, an unloading and then Market.
+fn two_loads(first: Liters, second: Liters) -> Route {
+  ahead: List<Stop> = [
+    :drum(stop_at(harbor, first)),
+    :unloading("u"),
+    :drum(stop_at(market, second)),
+  ]
+  Route { ..route_with([]), ahead }
+}
+
+test "an unloading takes its time and its drives, and the final return takes only the drive" {
+  route = two_loads(800, 300)
+  expect route.minutes(sample_town()) == 20 + 10 + 22 + 20 + 10 + 10 + 11
+  expect route.timetable(sample_town(), at("09:00")).visits[1]
+    == visit_at("09:52", "09:52", "10:12")
+  expect route.timetable(sample_town(), at("09:00")).back_at == at("10:43")
+}
+
+test "the tank limits each load, and what's aboard is part of the first" {
+  expect two_loads(1000, 1000).loads_fit()
+  expect not two_loads(1001, 1).loads_fit() and not two_loads(1, 1001).loads_fit()
+  expect Route { ..two_loads(800, 300), aboard: [stop_at(hills, 201)] }.loads() == [1001, 300]
+}
+
+test "a route that an earlier release saved keeps its stops, its clock and its reports" {
+  (collected, ahead) = ([stop_at(harbor, 200)], [stop_at(hills, 100), stop_at(market, 50)])
   was = Route {
-    ..route_with([stop_at(hills, 100)]),
+    ..route_with(ahead),
     clock: DayClock { changes_at: 120, jump: 60 },
-    collected: [stop_at(harbor, 200)],
+    aboard: collected,
   }
 
-  Route { date, closes_at, clock, shift, collected, ahead, .. } = was
-  saved = RouteV1 { date, closes_at, clock, shift, collected, ahead }
-  expect Route.upgrade(saved) == was
-  expect Route.upgrade(RouteV1 { ..saved, set_off_at: 540 })
+  Route { date, closes_at, clock, shift, .. } = was
+  first = RouteV1 { date, closes_at, clock, shift, collected, ahead }
+  expect Route.upgrade(RouteV2.upgrade(first)) == was
+  expect Route.upgrade(RouteV2.upgrade(RouteV1 { ..first, set_off_at: 540 }))
     == Route { ..was, progress: :set_off(540) }
+
+  second = RouteV2 { ..RouteV2.upgrade(first), place: market, progress: :arrived(540) }
+  expect Route.upgrade(second) == Route { ..was, place: market, progress: :arrived(540) }
 }

@@ -44,11 +44,11 @@ pub fn ended_only_by_right(before: State, after: State, tx: Tx) -> Bool {
 pub fn oil_stays_in_the_tank(before: State, after: State, tx: Tx) -> Bool {
   after.routes.all_changes(before.routes, (id, old_route, new_route) => {
     (some(was), some(now)) = (old_route, new_route) else return true
-    if now.collected == was.collected { return true }
-    latest = now.collected.last() else return false
+    if now.aboard == was.aboard { return true }
+    latest = now.aboard.last() else return false
     id == tx.user_id
-      and now.collected[..now.collected.size - 1] == was.collected
-      and was.ahead.has(latest)
+      and now.aboard[..now.aboard.size - 1] == was.aboard
+      and was.ahead.has(:drum(latest))
       and after.collections.has((after.town.time_at(tx.now).date, latest.drum_id))
   })
 }
@@ -65,7 +65,7 @@ pub fn stops_keep_their_order(before: State, after: State) -> Bool {
 pub fn reports_count_for_one_drive(before: State, after: State, tx: Tx) -> Bool {
   after.routes.all_changes(before.routes, (id, old_route, new_route) => {
     (some(was), some(now)) = (old_route, new_route) else return true
-    if now.collected != was.collected { return now.progress is :parked }
+    if now.aboard != was.aboard { return now.progress is :parked }
     if now.ahead.first() != was.ahead.first() {
       return match was.progress {
         :set_off(_) | :lost_its_stop => now.progress is :lost_its_stop
@@ -100,11 +100,11 @@ pub fn gains_no_stop_between_places(before: State, after: State) -> Bool {
 pub fn only_driver_gives_place(before: State, after: State, tx: Tx) -> Bool {
   after.routes.all_changes(before.routes, (id, old_route, new_route) => {
     (some(was), some(now)) = (old_route, new_route) else return true
-    if now.collected != was.collected { return now.place is none }
+    if now.aboard != was.aboard { return now.place is none }
 
     // By arriving, they've given that stop's district.
     if was.progress is :arrived(_) and now.ahead.first() != was.ahead.first() {
-      return now.place == was.ahead.first()?.district
+      return now.place == was.ahead.first()?.spot().district
     }
 
     now.place == was.place

@@ -2,7 +2,7 @@
 import time
 import ../share/clock { DayClock, hours }
 import ./assignments
-import ./route { Progress, route_with, stop_at }
+import ./route { DrumStop, Progress, route_with, stop_at }
 import ./state { force_collect, force_take, refusal, sample_state }
 
 // Ann has collected two drums, and has set off for the first of two more.
@@ -10,7 +10,7 @@ fn on_the_road() -> State {
   var db = sample_state()
   force_take(edit db, "ann", "waiting")
   _ = db.routes.update("ann", it => {
-    it.collected = [stop_at(2, 70), stop_at(3, 80)]
+    it.aboard = [stop_at(2, 70), stop_at(3, 80)]
     it.progress = :set_off(0)
   })
 
@@ -33,8 +33,8 @@ test "beginning a route, and moving it to another day" {
   (rule, fresh) = ("a route begins empty, on the depot's date, and keeps that day", route_with([]))
   expect refusal("cy", :driver, db => db.routes.put("cy", fresh)) is none
   for under_way in [
-    Route { ..fresh, collected: [stop_at(1, 70)] },
-    Route { ..fresh, ahead: [stop_at(1, 70)] },
+    Route { ..fresh, aboard: [stop_at(1, 70)] },
+    Route { ..fresh, ahead: [:drum(stop_at(1, 70))] },
     Route { ..fresh, place: 1 },
     Route { ..fresh, progress: :set_off(0) },
   ] {
@@ -83,13 +83,13 @@ const oil_rule =
 
 test "dropping, shrinking, reordering or inventing a collected stop" {
   (user, role) = each(("ann", Role.driver), ("bo", Role.driver), ("dee", Role.admin))
-  expect refusal_of_edit(user, role, it => it.collected.truncate(each(0, 1))) == oil_rule
-  expect refusal_of_edit(user, role, it => { it.collected[0].liters = 1 }) == oil_rule
-  expect refusal_of_edit(user, role, it => it.collected.reverse()) == oil_rule
-  expect refusal_of_edit(user, role, it => it.collected.push(copy it.ahead[0])) == oil_rule
+  expect refusal_of_edit(user, role, it => it.aboard.truncate(each(0, 1))) == oil_rule
+  expect refusal_of_edit(user, role, it => { it.aboard[0].liters = 1 }) == oil_rule
+  expect refusal_of_edit(user, role, it => it.aboard.reverse()) == oil_rule
+  expect refusal_of_edit(user, role, it => it.aboard.push(it.drums_ahead()[0])) == oil_rule
 
-  bos_stop = Stop { ..stop_at(1, 80), drum_id: "gone" }
-  expect refusal_of_edit(user, role, it => it.collected.push(bos_stop)) == oil_rule
+  bos_stop = DrumStop { ..stop_at(1, 80), drum_id: "gone" }
+  expect refusal_of_edit(user, role, it => it.aboard.push(bos_stop)) == oil_rule
 }
 
 fn refusal_of_collecting(then: fn(edit Route)) -> Text? {
@@ -101,7 +101,7 @@ fn refusal_of_collecting(then: fn(edit Route)) -> Text? {
 
 test "collecting a stop" {
   expect refusal_of_collecting(it => { it.progress = :parked }) is none
-  expect refusal_of_collecting(it => { _ = it.collected.remove(0) }) == oil_rule
+  expect refusal_of_collecting(it => { _ = it.aboard.remove(0) }) == oil_rule
   expect refusal_of_collecting(_ => {}) == progress_rule
 }
 
@@ -156,7 +156,7 @@ test "changing or undoing the time that a truck set off" {
 test "a truck is between places when the stop that it set off for goes, and only then" {
   (before, index) = (on_the_road(), each(0, 1))
   progress = each<Progress>(:parked, :set_off(0), :lost_its_stop)
-  stops = before.routes.get("ann")?.ahead else panic("it's in the sample")
+  stops = before.routes.get("ann")?.drums_ahead() else panic("it's in the sample")
   broken = refusal("dee", :dispatcher, before: before, db => {
     assignments.put_back(edit db, "ann", stops[index])
     _ = db.routes.update("ann", it => { it.progress = progress })
@@ -231,7 +231,7 @@ test "changing an arrival without giving a place" {
 
 test "a truck is in its stop's district when the stop that it has reached goes" {
   before = with_progress(:arrived(0))
-  stops = before.routes.get("ann")?.ahead else panic("it's in the sample")
+  stops = before.routes.get("ann")?.drums_ahead() else panic("it's in the sample")
   (place, progress, rule) = each<(Int?, Progress, Text?)>(
     (some(1), :parked, none),
     (some(1), :arrived(0), some(progress_rule)),

@@ -160,8 +160,8 @@ fn Model.compare(self, cast: Cast) {
   for who in Driver.all {
     (client, truck) = (cast.drivers[Int(who)], @trucks[Int(who)])
     plan = plan_of(client)
-    expect plan.ahead.map(it => it.pickup.drum_id).sorted() == @held_by(who).map(it => it.id)
-    expect plan.collected.map(it => it.drum_id) == truck.collected
+    expect plan.ahead.map(it => it.id).sorted() == @held_by(who).map(it => it.id)
+    expect plan.aboard.map(it => it.drum_id) == truck.collected
     expect plan.liters == tank - @room(who)
     told = truck.lost.map(liters => Text("{liters} L at luigi is off your route"))
       + truck.left_aboard.map(liters => Text("Your route ended with {liters} L in the tank"))

@@ -77,7 +77,7 @@ pub fn collections_are_real(before: State, after: State, tx: Tx) -> Bool {
       and record.restaurant_id == drum.restaurant_id
       and record.liters == drum.liters
       and after.routes.get(tx.user_id) is some(route)
-      and route.collected.last() == drum.stop(key.1)
+      and route.aboard.last() == drum.stop(key.1)
   })
 }
 
@@ -92,7 +92,8 @@ pub fn routes_match_drums(before: State, after: State) -> Bool {
 
   after.routes.all_changes(before.routes, (driver_id, was, _) => {
     has_only_own_drums(after, driver_id)
-      and (was is not some(route) or route.ahead.all(stop => is_on_its_route(after, stop.drum_id)))
+      and (was is not some(route)
+        or route.ahead.all(stop => stop is not :drum(drum) or is_on_its_route(after, drum.drum_id)))
   })
     and after.drums.all_changes(before.drums, (id, was, _) => {
       is_on_its_route(after, id)
@@ -104,7 +105,8 @@ fn has_only_own_drums(db: State, driver_id: Str) -> Bool {
   claim result == valid_state.stops_are_own_drums(db, driver_id)
 
   route = db.routes.get(driver_id) else return true
-  route.ahead.all(stop => {
+  route.ahead.all(next => {
+    :drum(stop) = next else return true
     db.drums.get(stop.drum_id) is some(drum)
       and drum.driver_id == driver_id
       and drum.stop(stop.drum_id) == stop
@@ -115,10 +117,11 @@ fn is_on_its_route(db: State, drum_id: Str) -> Bool {
   claim result == valid_state.is_a_stop_if_taken(db, drum_id)
 
   holder = db.drums.get(drum_id)?.driver_id else return true
-  db.routes.get(holder) is some(route) and route.ahead.count(stop => stop.drum_id == drum_id) == 1
+  db.routes.get(holder) is some(route) and route.ahead.count(stop => stop.is_drum(drum_id)) == 1
 }
 
-// One stop in a district that's gone would make every board panic. The stops ahead are drums.
+// One stop in a district that's gone would make every board panic. The stops ahead are drums,
+// or the depot.
 pub fn districts_in_use_exist(before: State, after: State) -> Bool {
   (drums, routes, town) = (after.drums, after.routes, after.town)
   if town.districts != before.town.districts {
@@ -133,7 +136,7 @@ pub fn districts_in_use_exist(before: State, after: State) -> Bool {
 }
 
 fn has_its_districts(town: Town, route: Route) -> Bool {
-  route.collected.all(stop => town.has_district(stop.district))
+  route.aboard.all(stop => town.has_district(stop.district))
     and (route.place is not some(given) or town.has_place(given))
 }
 
@@ -142,6 +145,11 @@ pub fn tank_holds(db: State, driver_id: Str) -> Bool {
   claim result == valid_state.tank_holds(db, driver_id)
 
   route = db.routes.get(driver_id) else return true
-  route.collected.sum(stop => i128(stop.liters)) + route.ahead.sum(stop => i128(stop.liters))
-    <= route.shift.tank
+  var liters = route.aboard.sum(drum => i128(drum.liters))
+  for stop in route.ahead {
+    if liters > route.shift.tank { return false }
+    liters = if stop is :drum(drum) { liters + drum.liters } else { 0 }
+  }
+
+  liters <= route.shift.tank
 }

@@ -44,8 +44,9 @@ export mutation start(user: User, edit db: State, edit tx: Tx, shift: Shift) {
 export mutation update(user: User, edit db: State, edit tx: Tx, change: Edit<Shift>) -> Shift {
   route = access.own_route(db, user)
   changed = Route { ..route, shift: change.over(route.shift) }
-  if changed.liters() > changed.shift.tank {
-    fail calls.invalid("Your route already has {route.liters().with_commas()} L.", field: "tank")
+  if not changed.loads_fit() {
+    most = route.loads().max() else panic("every route has a load")
+    fail calls.invalid("Your route already has a load of {most.with_commas()} L.", field: "tank")
   }
 
   now = route.minute_at(tx.now)

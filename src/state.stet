@@ -8,7 +8,7 @@ import server/saved_state
 import server/store
 import ../share/clock { Hours }
 import ./roles { Role }
-import ./route { Liters, Route, Shift, Stop }
+import ./route { DrumStop, Liters, Route, Shift }
 import ./route_rules
 import ./rules
 import ./town { DistrictId, Town }
@@ -43,8 +43,14 @@ pub data Drum {
   driver_id: Text? = none,
 }
 
-pub fn Drum.stop(self, drum_id: Str) -> Stop {
-  Stop { drum_id, restaurant_id: @restaurant_id, district: @district, liters: @liters, door: @door }
+pub fn Drum.stop(self, drum_id: Str) -> DrumStop {
+  DrumStop {
+    drum_id,
+    restaurant_id: @restaurant_id,
+    district: @district,
+    liters: @liters,
+    door: @door,
+  }
 }
 
 pub data DrumIndexes { restaurant: store.Index<Text> }

@@ -29,7 +29,7 @@ pub fn force_take(edit db: State, driver_id: Str, drum_id: Str) {
 
 fn add_stop(edit db: State, driver_id: Str, drum_id: Str) {
   drum = db.drums.get(drum_id) else panic("it's in the sample")
-  _ = db.routes.update(driver_id, it => it.ahead.push(drum.stop(drum_id)))
+  _ = db.routes.update(driver_id, it => it.ahead.push(:drum(drum.stop(drum_id))))
 }
 
 fn force_release(edit db: State) {
@@ -76,7 +76,7 @@ test "a district that's missing" {
 
   // Luigi's drums are in the first district, and Bo has been through the second.
   var before = sample_state()
-  _ = before.routes.update("bo", it => it.collected.push(stop_at(2, 70)))
+  _ = before.routes.update("bo", it => it.aboard.push(stop_at(2, 70)))
   for removed in 1..=3 {
     expect refusal("dee", :dispatcher, before: before, db => {
       db.town.districts.retain(it => it.id != removed)
@@ -195,7 +195,11 @@ test "shrinking a tank" {
 }
 
 pub fn force_collect(edit db: State, driver_id: Str, liters: Liters) {
-  _ = db.routes.update("ann", it => it.collected.push(it.ahead.remove(0)))
+  _ = db.routes.update("ann", it => {
+    it.aboard.push(it.drums_ahead()[0])
+    _ = it.ahead.remove(0)
+  })
+
   db.drums.remove("taken")
   record = Collection { restaurant_id: "luigi", driver_id, liters, minute: 0 }
   db.collections.put((time.date(Moment.epoch()), "taken"), record)
@@ -213,7 +217,7 @@ test "recording a collection" {
 
   expect rule == refusal("ann", :driver, db => {
     force_collect(edit db, "ann", 50)
-    _ = db.routes.update("ann", it => it.collected.clear())
+    _ = db.routes.update("ann", it => it.aboard.clear())
   })
 }
 

@@ -1,6 +1,7 @@
 // What's true of the saved rows between changes, written for the prover. None of this runs.
 // `State.invariants` tests the same things in its own way, so don't merge the two.
-import ./route { Route, Stop }
+import ./definitions
+import ./route { DrumStop, Route }
 import ./state { Drum, State }
 
 pub spec fn is_valid(db: State) -> Bool {
@@ -11,14 +12,16 @@ pub spec fn is_valid(db: State) -> Bool {
 
 pub spec fn stops_are_own_drums(db: State, driver_id: Str) -> Bool {
   route = db.routes.row(driver_id) else return true
-  every stop in route.ahead {
-    db.drums.row(stop.drum_id) is some(drum)
-      and drum.driver_id == driver_id
-      and is_as_posted(stop, drum)
+  every next in route.ahead {
+    if next is :drum(stop) {
+      db.drums.row(stop.drum_id) is some(drum)
+        and drum.driver_id == driver_id
+        and is_as_posted(stop, drum)
+    }
   }
 }
 
-pub spec fn is_as_posted(stop: Stop, drum: Drum) -> Bool {
+pub spec fn is_as_posted(stop: DrumStop, drum: Drum) -> Bool {
   stop.restaurant_id == drum.restaurant_id
     and stop.district == drum.district
     and stop.liters == drum.liters
@@ -27,12 +30,12 @@ pub spec fn is_as_posted(stop: Stop, drum: Drum) -> Bool {
 
 pub spec fn is_a_stop_if_taken(db: State, drum_id: Str) -> Bool {
   holder = db.drums.row(drum_id)?.driver_id else return true
-  db.routes.row(holder) is some(route) and route.ahead.count(stop => stop.drum_id == drum_id) == 1
+  db.routes.row(holder) is some(route) and route.ahead.count(stop => stop.is_drum(drum_id)) == 1
 }
 
 pub spec fn tank_holds(db: State, driver_id: Str) -> Bool {
   route = db.routes.row(driver_id) else return true
-  (route.collected + route.ahead).sum(stop => stop.liters) <= route.shift.tank
+  definitions.tank_holds(route, route.ahead)
 }
 
 pub proof fn new_state_is_valid() { claim is_valid(State {}) }
@@ -42,7 +45,9 @@ pub proof fn two_trucks_never_come_for_one_drum(db: State, one: Text, other: Tex
 
   claim if db.routes.row(one) is some(first) and db.routes.row(other) is some(second) {
     every a in first.ahead {
-      every b in second.ahead { a.drum_id != b.drum_id }
+      every b in second.ahead {
+        if a is :drum(x) and b is :drum(y) { x.drum_id != y.drum_id }
+      }
     }
   }
 }

@@ -116,7 +116,7 @@ def play(log):
 
     taken = []
     for driver, quoted in zip(drivers, quotes):
-        pickups = [stop["pickup"] for stop in driver.call("shifts/today")["plan"]["ahead"]]
+        pickups = [stop["task"]["collect"][0] for stop in driver.call("shifts/today")["plan"]["ahead"]]
         check_route(pickups, quoted)
         taken += [pickup["drum_id"] for pickup in pickups]
     assert len(set(taken)) == len(taken) == 600 - len(admin.call("dispatch/overview")["waiting"])

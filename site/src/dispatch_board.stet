@@ -48,7 +48,9 @@ view FirstSteps() {
 }
 
 view Totals(overview: Overview) {
-  live ahead = overview.plans.flat_map(plan => plan.ahead)
+  live ahead = overview.plans
+    .flat_map(plan => plan.ahead)
+    .filter_map(stop => if stop.task is :collect(pickup, _) { some(pickup.liters) } else { none })
 
   <dl class="stats">
     <div>
@@ -58,7 +60,7 @@ view Totals(overview: Overview) {
     </div>
     <div>
       <dt>"On routes"</dt>
-      <dd>"{@ahead.sum(stop => stop.pickup.liters).with_commas()} L"</dd>
+      <dd>"{@ahead.sum().with_commas()} L"</dd>
       <dd>{@ahead.size.with_noun("drum", "drums")}</dd>
     </div>
     <div>

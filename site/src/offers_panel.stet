@@ -3,6 +3,7 @@ import calls
 import widgets/toasts
 import ../../src/board { Board, Listing, Misfit, Quote }
 import ../../src/plans { Plan }
+import ./route_summary { stop_name }
 
 pub view OffersPanel(offered: Board, plan: Plan) {
   if plan.is_between_places {
@@ -84,9 +85,11 @@ view Misfits(misfits: [Misfit]) {
 
 fn origin_text(plan: Plan) -> Text {
   from = "Planned from {plan.planned_from}"
-  match (plan.progress, plan.ahead.first()?.pickup.restaurant) {
-    (:set_off(_), some(next)) => "{from}, which you've left for {next}."
-    (:arrived(_), some(here)) => "{from}, once you've loaded at {here}."
+  next = plan.ahead.first() else return "{from}."
+  match (plan.progress, next.task) {
+    (:set_off(_), _) => "{from}, which you've left for {stop_name(next)}."
+    (:arrived(_), :collect(pickup, _)) => "{from}, once you've loaded at {pickup.restaurant}."
+    (:arrived(_), :unload(_)) => "{from}, once you've unloaded."
     else => "{from}."
   }
 }
@@ -102,5 +105,5 @@ pub fn detour_text(minutes: Int) -> Text {
 
 fn place_text(plan: Plan, position: Int) -> Text {
   previous = plan.ahead.get(position - 1) else return "Next stop"
-  "After {previous.pickup.restaurant}"
+  "After {stop_name(previous)}"
 }

@@ -2,10 +2,10 @@
 import avatar { Avatar }
 import calls
 import widgets/dialog
-import ../../src/dispatch { Load }
-import ../../src/plans { Plan, PlannedStop }
+import ../../src/dispatch { StopIds }
+import ../../src/plans { Pickup, Plan, PlannedStop }
 import ./day_bar { DayBar }
-import ./route_summary { RouteWarning }
+import ./route_summary { RouteWarning, stop_title }
 
 pub view RouteCard(plan: Plan) {
   <article class="card stack route">
@@ -14,7 +14,7 @@ pub view RouteCard(plan: Plan) {
       <div class="grow">
         <h3>{plan.driver}</h3>
         <p class="muted">
-          "{plan.liters.with_commas()} of {plan.shift.tank.with_commas()} L · {plan.minutes} min · {plan.collected.size} collected · back by {plan.clock.text_at(plan.back_at)}"
+          "{plan.liters.with_commas()} of {plan.shift.tank.with_commas()} L · {plan.minutes} min · {plan.aboard.size} collected · back by {plan.clock.text_at(plan.back_at)}"
         </p>
       </div>
       <EndButton plan={plan}/>
@@ -28,45 +28,48 @@ pub view RouteCard(plan: Plan) {
     <RouteWarning plan={plan}/>
     if not plan.ahead.is_empty() {
       <ul class="list">
-        for stop in plan.ahead key stop.pickup.drum_id { <StopLine plan={plan} stop={stop}/> }
+        for stop in plan.ahead { <StopLine plan={plan} stop={stop}/> }
       </ul>
     }
   </article>
 }
 
 view StopLine(plan: Plan, stop: PlannedStop) {
-  live pickup = stop.pickup
-  live label = "{@pickup.liters} L at {@pickup.restaurant}"
-
   <li>
     <time class="number" class.danger={stop.is_late}>{plan.clock.text_at(stop.visit.begins)}</time>
     <div class="grow">
-      "{@pickup.restaurant} · {@pickup.liters.with_commas()} L"
-      <small>
-        "{@pickup.district} · door open {@pickup.door.label()}"
-        if stop.entrance is some(entrance) and not entrance.phone.is_blank() {
-          " · {entrance.phone}"
-        }
-      </small>
-    </div>
-    <button
-      class="ghost small"
-      aria-label="Release {@label}"
-      on.click={
-        if await dialog.confirm("Take {@label} off {plan.driver}'s route?", accept: "Release it") {
-          await Server.dispatch.release(plan.driver_id, @pickup.drum_id)
-        }
+      {stop_title(stop)}
+      if stop.task is :collect(pickup, entrance) {
+        <small>
+          "{pickup.district} · door open {pickup.door.label()}"
+          if entrance?.phone is some(phone) and not phone.is_blank() { " · {phone}" }
+        </small>
       }
-    >
-      "Release"
-    </button>
+    </div>
+    if stop.task is :collect(pickup, _) { <ReleaseButton plan={plan} pickup={pickup}/> }
   </li>
 }
 
+view ReleaseButton(plan: Plan, pickup: Pickup) {
+  live label = "{pickup.liters} L at {pickup.restaurant}"
+
+  <button
+    class="ghost small"
+    aria-label="Release {@label}"
+    on.click={
+      if await dialog.confirm("Take {@label} off {plan.driver}'s route?", accept: "Release it") {
+        await Server.dispatch.release(plan.driver_id, pickup.drum_id)
+      }
+    }
+  >
+    "Release"
+  </button>
+}
+
 view EndButton(plan: Plan) {
-  live decision = calls.deciding_on(Load {
-    collected: plan.collected.map(pickup => pickup.drum_id),
-    ahead: plan.ahead.map(stop => stop.pickup.drum_id),
+  live decision = calls.deciding_on(StopIds {
+    collected: plan.aboard.map(pickup => pickup.drum_id),
+    ahead: plan.ahead.map(stop => stop.id),
   })
 
   <button

@@ -2,10 +2,11 @@
 import icons { Icon }
 import ../../src/plans { Plan, PlannedStop }
 import ../../src/state { Entrance }
+import ./route_summary { stop_title }
 import ./stop_buttons { DepotButtons, StopButtons }
 
 pub view RoutePanel(plan: Plan) {
-  if plan.ahead.is_empty() and plan.collected.is_empty() and plan.place is none {
+  if plan.ahead.is_empty() and plan.aboard.is_empty() and plan.place is none {
     <p class="empty">
       "Your route is empty. Take a drum that's on offer, and it goes in at its best place."
     </p>
@@ -16,11 +17,11 @@ pub view RoutePanel(plan: Plan) {
     <li>
       <span class="marker depot"><Icon name={icons.warehouse}/></span>
       <div class="grow"><h3>"Leave the depot"</h3></div>
-      if plan.collected.is_empty() and plan.place is none and plan.progress is :parked {
+      if plan.aboard.is_empty() and plan.place is none and plan.progress is :parked {
         <time>{plan.clock.text_at(plan.leaves)}</time>
       }
     </li>
-    for pickup in plan.collected {
+    for pickup in plan.aboard {
       <li class="done">
         <span class="marker"><Icon name={icons.check}/></span>
         <div class="grow"><h3>"{pickup.restaurant} · {pickup.liters.with_commas()} L"</h3></div>
@@ -35,9 +36,7 @@ pub view RoutePanel(plan: Plan) {
         </div>
       </li>
     }
-    for i, stop in plan.ahead key stop.pickup.drum_id {
-      <StopRow plan={plan} index={i} stop={stop}/>
-    }
+    for i, stop in plan.ahead { <StopRow plan={plan} index={i} stop={stop}/> }
     <li>
       <span class="marker depot"><Icon name={icons.flag}/></span>
       <div class="grow">
@@ -51,19 +50,19 @@ pub view RoutePanel(plan: Plan) {
 }
 
 view StopRow(plan: Plan, index: Int, stop: PlannedStop) {
-  live pickup = stop.pickup
-
   <li>
-    <span class="marker">"{plan.collected.size + index + 1}"</span>
+    <span class="marker">"{plan.aboard.size + index + 1}"</span>
     <div class="grow">
-      <h3>"{@pickup.restaurant} · {@pickup.liters.with_commas()} L"</h3>
+      <h3>{stop_title(stop)}</h3>
       <p class="muted leg">{leg_text(plan, index, stop)}</p>
-      <p class="door" class.danger={stop.is_late}>
-        "{@pickup.district} · door open {@pickup.door.label()}"
-        if stop.is_late { " · closes before you'd be done" }
-      </p>
-      if stop.entrance is some(entrance) { <Directions entrance={entrance}/> }
-      <StopButtons pickup={@pickup} is_next={index == 0} progress={plan.progress}/>
+      if stop.task is :collect(pickup, entrance) {
+        <p class="door" class.danger={stop.is_late}>
+          "{pickup.district} · door open {pickup.door.label()}"
+          if stop.is_late { " · closes before you'd be done" }
+        </p>
+        if entrance is some(way_in) { <Directions entrance={way_in}/> }
+        <StopButtons pickup={pickup} is_next={index == 0} progress={plan.progress}/>
+      }
     </div>
     <time class.danger={stop.is_late}>{plan.clock.text_at(stop.visit.begins)}</time>
   </li>
@@ -76,7 +75,8 @@ fn leg_text(plan: Plan, index: Int, stop: PlannedStop) -> Text {
 
   wait = stop.visit.begins - stop.visit.arrives
   waiting = if wait > 0 { " · {wait} min wait" } else { "" }
-  "{stop.drive_minutes} min drive{waiting} · {stop.visit.leaves - stop.visit.begins} min to load"
+  work = if stop.task is :unload(_) { "unload" } else { "load" }
+  "{stop.drive_minutes} min drive{waiting} · {stop.visit.leaves - stop.visit.begins} min to {work}"
 }
 
 view Directions(entrance: Entrance) {

@@ -1,6 +1,6 @@
 // A route at a glance, for its driver or a dispatcher.
 import locale
-import ../../src/plans { Plan }
+import ../../src/plans { Plan, PlannedStop }
 
 pub view RouteFigures(plan: Plan) {
   live spare = plan.shift.hours.end(plan.clock) - plan.back_at
@@ -28,7 +28,7 @@ pub view RouteFigures(plan: Plan) {
 
 // Draws nothing while the stops ahead still work.
 pub view RouteWarning(plan: Plan) {
-  live missed = plan.ahead.filter(stop => stop.is_late).map(stop => stop.pickup.restaurant)
+  live missed = plan.ahead.filter(stop => stop.is_late).map(stop => stop_name(stop))
 
   if not @missed.is_empty() {
     <p class="alert danger" role="status">
@@ -38,5 +38,16 @@ pub view RouteWarning(plan: Plan) {
     <p class="alert warning" role="status">
       "This route now ends after {plan.clock.text_at(plan.shift.hours.end(plan.clock))}. It needs longer hours or fewer drums."
     </p>
+  }
+}
+
+pub fn stop_name(stop: PlannedStop) -> Text {
+  if stop.task is :collect(pickup, _) { pickup.restaurant } else { "the depot" }
+}
+
+pub fn stop_title(stop: PlannedStop) -> Text {
+  match stop.task {
+    :collect(pickup, _) => "{pickup.restaurant} · {pickup.liters.with_commas()} L"
+    :unload(liters) => "Unload at the depot · {liters.with_commas()} L"
   }
 }
