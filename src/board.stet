@@ -7,6 +7,8 @@ import ./board_definitions {
   is_listed_if_it_fits, is_plainly_better, is_true_quote, pays_as_well, waiting_stop,
 }
 import ./definitions { inserted, route_minutes }
+import ./gaps
+import ./gaps { Gap }
 import ./offers
 import ./offers { Obstacle, Offer }
 import ./plans
@@ -125,8 +127,9 @@ export mutation take_drum(user: User, edit db: State, edit tx: Tx, seen: Seen<Qu
   id = seen.value.pickup.drum_id
   drum = access.waiting_drum(db, user, id)
   (stop, now) = (drum.stop(id), route.minute_at(tx.now))
-  offer = offers.best(db.town, route, now, stop)
-    else fail calls.invalid("That drum no longer fits. {misfit(db, route, now, stop).reason}")
+  open = gaps.find(db.town, route, now)
+  offer = offers.best(db.town, route, now, open, stop)
+    else fail calls.invalid("That drum no longer fits. {misfit(db, route, now, open, stop).reason}")
   seen.check_unchanged(
     quote(db, offer),
     "That offer has just changed, so you haven't taken it. Have another look.",
@@ -140,8 +143,9 @@ export mutation take_drum(user: User, edit db: State, edit tx: Tx, seen: Seen<Qu
 
 // This calls the code, since its only job is to show that `mine` and `take_drum` agree.
 spec fn is_current(db: State, route: Route, moment: Moment, quoted: Quote) -> Bool {
+  now = route.minute_at(moment)
   waiting_stop(db, quoted.pickup.drum_id) is some(stop)
-    and offers.best(db.town, route, route.minute_at(moment), stop) is some(offer)
+    and offers.best(db.town, route, now, gaps.find(db.town, route, now), stop) is some(offer)
     and quoted == quote(db, offer)
 }
 
@@ -218,14 +222,17 @@ fn misfits(
       }
   }
 
+  open = gaps.find(db.town, route, now)
   offered = Set.of(listings.map(it => it.quote.pickup.drum_id))
-  waiting.filter(stop => not offered.has(stop.drum_id)).map(stop => misfit(db, route, now, stop))
+  waiting
+    .filter(stop => not offered.has(stop.drum_id))
+    .map(stop => misfit(db, route, now, open, stop))
 }
 
-fn misfit(db: State, route: Route, now: Int, stop: DrumStop) -> Misfit {
+fn misfit(db: State, route: Route, now: Int, open: [Gap?], stop: DrumStop) -> Misfit {
   Misfit {
     pickup: plans.pickup(db, stop),
-    reason: explain(offers.obstacle(db.town, route, now, stop)),
+    reason: explain(offers.obstacle(db.town, route, now, open, stop)),
   }
 }
 

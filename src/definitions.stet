@@ -69,7 +69,7 @@ pub spec fn later_loads_fit(tank: Int, stops: [Stop]) -> Bool {
   (next is :drum(_) or first_load(stops[1..]) <= tank) and later_loads_fit(tank, stops[1..])
 }
 
-spec fn keeps_its_hours(town: Town, route: Route, ahead: [Stop], now: Int) -> Bool {
+pub spec fn keeps_its_hours(town: Town, route: Route, ahead: [Stop], now: Int) -> Bool {
   deadline = first_reaches(route.clock, route.shift.hours.until)
   if route.progress is :arrived(minute) and ahead.first() is some(here) {
     leaves = loading_ends(town, route, minute, here, now)

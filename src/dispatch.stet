@@ -7,6 +7,8 @@ import ./account
 import ./assignments
 import ./drums
 import ./drums { Posting }
+import ./gaps
+import ./gaps { Gap }
 import ./offers
 import ./plans
 import ./plans { Pickup, Plan }
@@ -28,17 +30,21 @@ pub data Overview {
   liters_collected: Int,
 }
 
-data Truck { driver_id: Text, route: Route, minute: Int }
+data Truck { driver: Text, route: read Route, minute: Int, open: List<Gap?> }
 
 export query overview(staff: Staff, db: State, now: Now) -> Overview {
   (user, local) = (User.of_staff(staff), db.town.time_at(now))
-  trucks = db.routes.all()
-    .to_list()
-    .map(((driver_id, route)) => Truck { driver_id, route, minute: route.minute_at(now) })
+  routes = db.routes.all().to_list()
+  var trucks = List<Truck>()
+  for (driver_id, route) in routes {
+    minute = route.minute_at(now)
+    open = gaps.find(db.town, route, minute)
+    trucks.push(Truck { driver: account.name_of(db, driver_id), route, minute, open })
+  }
 
   Overview {
     now: local,
-    plans: trucks.map(truck => plans.describe(db, user, truck.driver_id, truck.route, now)),
+    plans: routes.map(((driver_id, route)) => plans.describe(db, user, driver_id, route, now)),
     waiting: access.waiting_drums(db, user).map(((id, drum)) => WaitingDrum {
       pickup: plans.pickup(db, drum.stop(id)),
       entrance: access.entrance(db, user, drum.restaurant_id),
@@ -51,11 +57,8 @@ export query overview(staff: Staff, db: State, now: Now) -> Overview {
 
 fn best_fit(db: State, trucks: [Truck], stop: DrumStop) -> BestFit? {
   fits = trucks.filter_map(truck => {
-    offer = try offers.best(db.town, truck.route, truck.minute, stop)
-    some(BestFit {
-      driver: account.name_of(db, truck.driver_id),
-      extra_minutes: offer.extra_minutes,
-    })
+    offer = try offers.best(db.town, truck.route, truck.minute, truck.open, stop)
+    some(BestFit { driver: truck.driver, extra_minutes: offer.extra_minutes })
   })
 
   fits.min_by(fit => fit.extra_minutes)

@@ -1,6 +1,8 @@
 // Which drums fit into a route, where, and for how many more minutes.
 import ./definitions { added_minutes, inserted, is_between_places, is_workable }
-import ./route { DrumStop, Problem, Route }
+import ./gaps
+import ./gaps { Gap }
+import ./route { DrumStop, Route, Stop }
 import ./town { Town }
 
 // `position` is how many of the stops ahead come before it, and `back_at` is when the route would
@@ -9,7 +11,10 @@ pub data Offer { stop: DrumStop, position: Int, extra_minutes: Int, back_at: Int
 
 // The drums that fit, with the most liters per extra minute first. Ties keep their order.
 pub fn ranked(town: Town, route: Route, now: Int, drums: [DrumStop]) -> List<Offer> {
-  claim is_permutation(result, drums.filter_map(stop => best(town, route, now, stop)))
+  claim is_permutation(
+    result,
+    drums.filter_map(stop => best(town, route, now, gaps.find(town, route, now), stop)),
+  )
   claim every stop in drums { is_offered_if_it_fits(town, route, now, stop, result) }
   claim every id: Text {
     result.count(offer => offer.stop.drum_id == id) <= drums.count(stop => stop.drum_id == id)
@@ -30,7 +35,8 @@ pub fn ranked(town: Town, route: Route, now: Int, drums: [DrumStop]) -> List<Off
     }
   }
 
-  var found = drums.filter_map(stop => best(town, route, now, stop))
+  open = gaps.find(town, route, now)
+  var found = drums.filter_map(stop => best(town, route, now, open, stop))
   found.sort_with(pays_better)
   found
 }
@@ -66,7 +72,9 @@ fn pays_better(a: Offer, b: Offer) -> Bool {
 
 // Tries the drum at every position, and gives the one with the smallest detour. Two often tie,
 // as when a loop is driven either way round, and then the one that waits less for doors wins.
-pub fn best(town: Town, route: Route, now: Int, stop: DrumStop) -> Offer? {
+pub fn best(town: Town, route: Route, now: Int, open: [Gap?], stop: DrumStop) -> Offer? {
+  proved require open == gaps.find(town, route, now)
+
   // What's offered works, and its detour is exactly the change in the route's minutes.
   claim if result is some(offer) {
     offer.stop == stop
@@ -85,23 +93,15 @@ pub fn best(town: Town, route: Route, now: Int, stop: DrumStop) -> Offer? {
     }
   }
 
-  if route.is_between_places() { return none }
+  added: List<Stop> = [:drum(stop)]
   var found: Offer? = none
-  for position in route.first_open_position()..=route.ahead.size {
-    invariant every tried in route.first_open_position()..position {
-      if is_workable(town, route, inserted(route.ahead, tried, :drum(stop)), now) {
-        found is some(offer)
-          and offer.extra_minutes <= added_minutes(town, route, tried, :drum(stop))
-      }
-    }
-
-    extra_minutes = detour(town, route, position, stop)
-    if found is some(shortest) and shortest.extra_minutes < extra_minutes { continue }
-    longer = route.with_stop(position, :drum(stop))
-    if longer.problem(town, now) is not none { continue }
-
-    back_at = longer.timetable(town, now).back_at
-    if found is some(tied) and tied.extra_minutes == extra_minutes and tied.back_at <= back_at {
+  for position, opening in open {
+    gap = opening else continue
+    if not gap.has_room(route, added) { continue }
+    :on_time(back_at) = gap.timing(town, route, added) else continue
+    extra_minutes = gap.detour(town, added)
+    if found is some(earlier)
+        and (earlier.extra_minutes, earlier.back_at) <= (extra_minutes, back_at) {
       continue
     }
 
@@ -111,41 +111,16 @@ pub fn best(town: Town, route: Route, now: Int, stop: DrumStop) -> Offer? {
   found
 }
 
-// One drive is replaced by two, with the loading between them.
-fn detour(town: Town, route: Route, position: Int, stop: DrumStop) -> Int {
-  require 0 <= position <= route.ahead.size
-  claim result == added_minutes(town, route, position, :drum(stop))
-
-  proof definitions.inserting_changes_one_drive(
-    town,
-    route.last_spot(),
-    route.ahead,
-    position,
-    :drum(stop),
-  )
-
-  from = if position == 0 { route.last_spot() } else { route.spot_ahead(position - 1) }
-  to = route.spot_ahead(position)
-  from.drive_to(town, stop.spot())
-    + town.settings.loading_minutes
-    + stop.spot().drive_to(town, to)
-    - from.drive_to(town, to)
-}
-
 pub type Obstacle = between_places | tank | route_is_late | own_door | other_door | end_of_shift
 
 // Why a drum that isn't offered doesn't fit. It goes by the position that comes nearest to working.
-pub fn obstacle(town: Town, route: Route, now: Int, stop: DrumStop) -> Obstacle {
+pub fn obstacle(town: Town, route: Route, now: Int, open: [Gap?], stop: DrumStop) -> Obstacle {
   if route.is_between_places() { return :between_places }
   if route.loads().all(liters => liters + stop.liters > route.shift.tank) { return :tank }
   if route.problem(town, now) is not none { return :route_is_late }
 
-  var nearest = Obstacle.own_door
-  for position in route.first_open_position()..=route.ahead.size {
-    problem = route.with_stop(position, :drum(stop)).problem(town, now)
-    if problem == :ends_late { return :end_of_shift }
-    if problem != :misses_door(position) { nearest = :other_door }
-  }
-
-  nearest
+  added: List<Stop> = [:drum(stop)]
+  timings = open.filter_map(gap => gap?.timing(town, route, added))
+  if timings.has(:ends_late) { return :end_of_shift }
+  if timings.has(:misses_other_door) { :other_door } else { :own_door }
 }

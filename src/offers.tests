@@ -3,9 +3,18 @@ import ../share/clock { at, Hours }
 import ./districts { harbor, hills, market }
 import ./route { route_with, sample_town, stop_at, town_with }
 
+fn offer_for(roads: Town, route: Route, now: Int, stop: DrumStop) -> Offer? {
+  best(roads, route, now, gaps.find(roads, route, now), stop)
+}
+
+fn obstacle_to(route: Route, stop: DrumStop, now: Int = at("08:00")) -> Obstacle {
+  obstacle(sample_town(), route, now, gaps.find(sample_town(), route, now), stop)
+}
+
 // The position and the detour, at eight in the morning.
 fn quote(route: Route, stop: DrumStop) -> (Int, Int)? {
-  best(sample_town(), route, at("08:00"), stop).map(offer => (offer.position, offer.extra_minutes))
+  offer_for(sample_town(), route, at("08:00"), stop)
+    .map(offer => (offer.position, offer.extra_minutes))
 }
 
 test "a drum goes where the detour is smallest, unless a door rules that out" {
@@ -52,12 +61,11 @@ test "of the drums that add no minutes, the fullest comes first" {
 
 test "a drum that doesn't fit has a reason" {
   route = route_with([stop_at(harbor, 900, until: "08:45")], until: "10:00")
-  (roads, now) = (sample_town(), at("08:00"))
-  expect obstacle(roads, route, now, stop_at(market, 101)) is :tank
-  expect obstacle(roads, route, now, stop_at(hills, 100, until: "08:49")) is :own_door
-  expect obstacle(roads, route, now, stop_at(hills, 100, until: "08:50")) is :other_door
-  expect obstacle(roads, route, now, stop_at(market, 100, from: "09:40")) is :end_of_shift
-  expect obstacle(roads, route, at("09:00"), stop_at(market, 100)) is :route_is_late
+  expect obstacle_to(route, stop_at(market, 101)) is :tank
+  expect obstacle_to(route, stop_at(hills, 100, until: "08:49")) is :own_door
+  expect obstacle_to(route, stop_at(hills, 100, until: "08:50")) is :other_door
+  expect obstacle_to(route, stop_at(market, 100, from: "09:40")) is :end_of_shift
+  expect obstacle_to(route, stop_at(market, 100), now: at("09:00")) is :route_is_late
 }
 
 // ## Against a model
@@ -118,11 +126,12 @@ test "a driver who takes all that's offered gets the quotes that driving each or
     stops = route.drums_ahead()
     orders = List.filled_by(stops.size + 1, i => drive_it(roads, stops[..i] + [stop] + stops[i..]))
     shortest = orders.filter_map(it => it).min()
-    offered = best(roads, route, at("07:00"), stop)
+    offered = offer_for(roads, route, at("07:00"), stop)
     expect offered.map(offer => route.minutes(roads) + offer.extra_minutes) == shortest
 
     offer = offered else continue
     route = route.with_stop(offer.position, :drum(stop))
     expect drive_it(roads, route.drums_ahead()) == shortest and route.minutes(roads) == shortest
+    expect route.timetable(roads, at("07:00")).back_at == offer.back_at
   }
 }

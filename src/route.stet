@@ -121,7 +121,7 @@ pub fn Route.minutes(self, town: Town) -> Int {
     + minutes_between(town, @last_spot(), @ahead, at_depot)
 }
 
-fn minutes_between(town: Town, from: Spot, stops: [Stop], to: Spot) -> Int {
+pub fn minutes_between(town: Town, from: Spot, stops: [Stop], to: Spot) -> Int {
   claim result == definitions.minutes_via(town, from, stops, to)
 
   var total = 0, spot = from
@@ -210,12 +210,16 @@ fn Route.visit(self, town: Town, now: Int, from: Departure, index: Int) -> Visit
   stop = @ahead[index]
   is_there = index == 0 and @progress is :arrived(_)
   arrives = from.minute + if is_there { 0 } else { from.spot.drive_to(town, stop.spot()) }
-  begins = if stop is :drum(drum) { max(arrives, drum.door.start(@clock)) } else { arrives }
+  begins = stop.once_open(@clock, arrives)
   loaded = begins + stop.minutes(town)
   Visit { arrives, begins, leaves: if is_there { max(loaded, now) } else { loaded } }
 }
 
 // The depot is always open.
+pub fn Stop.once_open(self, clock: DayClock, minute: Int) -> Int {
+  if self is :drum(drum) { max(minute, drum.door.start(clock)) } else { minute }
+}
+
 pub fn Stop.is_closed_by(self, clock: DayClock, minute: Int) -> Bool {
   self is :drum(drum) and minute > drum.door.end(clock)
 }
@@ -276,6 +280,19 @@ pub fn Route.timetable(self, town: Town, now: Int) -> Timetable {
     visits,
     back_at: from.minute + from.spot.drive_to(town, at_depot),
   }
+}
+
+// When the truck leaves the last of that many stops ahead, or none if it misses one of their doors.
+pub fn Route.departure_after(self, town: Town, now: Int, count: Int) -> Departure? {
+  require 0 <= count <= @ahead.size
+
+  var from = @departure(town, now)
+  for index in 0..count {
+    from = Departure { spot: @ahead[index].spot(), minute: @visit(town, now, from, index).leaves }
+    if @ahead[index].is_closed_by(@clock, from.minute) { return none }
+  }
+
+  from
 }
 
 // ## Whether it works
