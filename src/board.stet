@@ -6,11 +6,11 @@ import ./assignments
 import ./board_definitions {
   is_listed_if_it_fits, is_plainly_better, is_true_quote, pays_as_well, waiting_stop,
 }
-import ./definitions { inserted, route_minutes }
+import ./definitions { inserted, route_minutes, stops_with_id }
 import ./gaps
 import ./gaps { Gap }
 import ./offers
-import ./offers { Obstacle, Offer }
+import ./offers { NewUnloading, Obstacle, Offer }
 import ./plans
 import ./plans { Pickup }
 import ./roles { Role }
@@ -19,10 +19,10 @@ import ./state { State }
 import ./valid_state { is_valid }
 
 // What a driver agrees to by taking a drum.
-pub data Quote { pickup: Pickup, position: Int, extra_minutes: Int }
+pub data Quote { pickup: Pickup, position: Int, unloading: NewUnloading, extra_minutes: Int }
 
-// The times are those that the route would have with this drum in it.
-pub data Listing { quote: Quote, visit: Visit, back_at: Int }
+// The times are those that the route would have with this drum, and any new unloading, in it.
+pub data Listing { quote: Quote, visit: Visit, unloads_at: Int?, back_at: Int }
 
 pub data Misfit { pickup: Pickup, reason: Text }
 pub data Board { listings: List<Listing> = [], misfits: List<Misfit> = [] }
@@ -100,14 +100,21 @@ export mutation take_drum(user: User, edit db: State, edit tx: Tx, seen: Seen<Qu
       and route_minutes(db.town, longer) == route_minutes(db.town, was) + seen.value.extra_minutes
   }
 
-  // The drum was waiting, and goes where the quote said. Nothing else about the route changes.
+  // The drum was waiting, and goes where the quote said, with just the unloading that it named.
+  // Nothing else about the route changes.
   spec drum_id = seen.value.pickup.drum_id
   claim if succeeds {
     (old db).routes.row(user.id) is some(was)
       and is_true_quote(old db, was, tx.now, seen.value)
-      and waiting_stop(old db, drum_id) is some(added)
+      and waiting_stop(old db, drum_id) is some(taken)
       and db.routes.row(user.id) is some(longer)
-      and longer.ahead == inserted(was.ahead, seen.value.position, :drum(added))
+      and (any new_id: Text {
+        longer.ahead == inserted(
+          was.ahead,
+          seen.value.position,
+          stops_with_id(taken, seen.value.unloading, new_id),
+        )
+      })
       and Route { ..longer, ahead: was.ahead } == was
   }
 
@@ -135,8 +142,11 @@ export mutation take_drum(user: User, edit db: State, edit tx: Tx, seen: Seen<Qu
     "That offer has just changed, so you haven't taken it. Have another look.",
   )
 
+  unloading_id = tx.new_id()
+  if route.ahead.has(:unloading(unloading_id)) { panic("an id is only given out once") }
   prove if is_valid(db) { not route.ahead.has(:drum(stop)) }  // so the other stops keep their order
-  db.routes.put(user.id, route.with_stop(offer.position, :drum(stop)))
+  added = offers.stops_to_add(stop, offer.unloading, id: unloading_id)
+  db.routes.put(user.id, route.with_stops(offer.position, added))
   db.drums.put(id, state.Drum { ..drum, driver_id: user.id })
   db.news.remove((user.id, id))  // They may have been told that it was off their route.
 }
@@ -193,17 +203,21 @@ fn quote(db: State, offer: Offer) -> Quote {
   Quote {
     pickup: plans.pickup(db, offer.stop),
     position: offer.position,
+    unloading: offer.unloading,
     extra_minutes: offer.extra_minutes,
   }
 }
 
 fn listing(db: State, route: Route, now: Int, offer: Offer) -> Listing {
-  timetable = route.with_stop(offer.position, :drum(offer.stop)).timetable(db.town, now)
-  Listing {
-    quote: quote(db, offer),
-    visit: timetable.visits[offer.position],
-    back_at: offer.back_at,
+  added = offers.stops_to_add(offer.stop, offer.unloading)
+  visits = route.with_stops(offer.position, added).timetable(db.town, now).visits
+  (visit, unloads_at): (Visit, Int?) = match offer.unloading {
+    :without => (visits[offer.position], none)
+    :after_drum => (visits[offer.position], some(visits[offer.position + 1].begins))
+    :before_drum => (visits[offer.position + 1], some(visits[offer.position].begins))
   }
+
+  Listing { quote: quote(db, offer), visit, unloads_at, back_at: offer.back_at }
 }
 
 fn misfits(
@@ -237,10 +251,11 @@ fn misfit(db: State, route: Route, now: Int, open: [Gap?], stop: DrumStop) -> Mi
 }
 
 table explain(obstacle: Obstacle) -> Str {
-  :between_places => "You're between places, so say where you are first."
-  :tank           => "It would overfill your tank."
-  :route_is_late  => "Your route is already out of time."
-  :own_door       => "You couldn't load it while its door is open."
-  :other_door     => "You'd miss the door at another stop."
-  :end_of_shift   => "You'd be back after your hours."
+  :between_places    => "You're between places, so say where you are first."
+  :tank              => "It would overfill your tank."
+  :no_time_to_unload => "There's no room in your tank, and no time to unload."
+  :route_is_late     => "Your route is already out of time."
+  :own_door          => "You couldn't load it while its door is open."
+  :other_door        => "You'd miss the door at another stop."
+  :end_of_shift      => "You'd be back after your hours."
 }

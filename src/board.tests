@@ -178,7 +178,8 @@ test "a driver reads each offer, takes two, and sees the route grow by just the 
     _ = open_town()
     _ = post_drum(restaurant("wong", market), 62, from: "11:00")
     _ = post_drum(restaurant("luigi", harbor), 208, until: "11:00")
-    _ = post_drum(restaurant("peak", hills), 270)
+    peak = restaurant("peak", hills)
+    _ = (post_drum(peak, 270), post_drum(peak, 501))
     tab = driver("ann", tank: 500).open_tab("/")
     expect tab.texts(css(".offer h3")) == ["luigi", "peak", "wong"]
     expect tab.texts(css(".rate b")) == ["4.0", "3.0", "2.0"]
@@ -203,6 +204,8 @@ test "a driver reads each offer, takes two, and sees the route grow by just the 
       "11 min drive",
     ]
     expect tab.is_visible("1 luigi Street")
+    expect tab.texts(css(".deal, .unloads"))
+      == ["270 L for +100 min", "Unload at the depot after it, at 11:55"]
     tab.click("1 drum doesn't fit")
     expect tab.is_visible("Hills, 08:00–18:00. It would overfill your tank.")
 

@@ -1,9 +1,8 @@
 // What a driver is promised, written for the prover, as definitions.stet is for the planner. These
 // read the saved rows themselves, so that they share no helper with board.stet.
 import ./board { Board, Quote }
-import ./definitions {
-  added_minutes, first_reaches, inserted, is_between_places, is_workable, minutes_passed,
-}
+import ./definitions { added_minutes, first_reaches, may_be_offered, minutes_passed, stops_for }
+import ./offers { NewUnloading }
 import ./plans { Pickup }
 import ./route { DrumStop, Route }
 import ./state { State }
@@ -22,37 +21,19 @@ pub spec fn waiting_stop(db: State, drum_id: Text) -> DrumStop? {
   }
 }
 
-// Nothing fits a truck that's between places, or goes before a stop that one has set off for or
-// reached.
-pub spec fn fits_at(
-  db: State,
-  route: Route,
-  moment: Moment,
-  position: Int,
-  stop: DrumStop,
-) -> Bool {
-  not is_between_places(route)
-    and 0 <= position <= route.ahead.size
-    and (position > 0 or route.progress is :parked)
-    and is_workable(
-      db.town,
-      route,
-      inserted(route.ahead, position, :drum(stop)),
-      minutes_passed(route, moment),
-    )
-}
-
-// The drum is waiting and has those liters and hours, the route works with it at that position, and
-// the detour is exact.
+// The drum is waiting and has those liters and hours, the route works with it and any unloading at
+// that position, and the detour is exact.
 pub spec fn is_true_quote(db: State, route: Route, moment: Moment, quote: Quote) -> Bool {
+  now = minutes_passed(route, moment)
   waiting_stop(db, quote.pickup.drum_id) is some(stop)
     and quote.pickup.liters == stop.liters
     and quote.pickup.door == stop.door
-    and fits_at(db, route, moment, quote.position, stop)
-    and quote.extra_minutes == added_minutes(db.town, route, quote.position, :drum(stop))
+    and may_be_offered(db.town, route, now, stop, quote.position, quote.unloading)
+    and quote.extra_minutes
+      == added_minutes(db.town, route, quote.position, stops_for(stop, quote.unloading))
 }
 
-// If the drum fits at some position then it's listed, for no more than that position's detour.
+// If the drum may be offered in some way then it's listed, for no more than that way's detour.
 pub spec fn is_listed_if_it_fits(
   db: State,
   route: Route,
@@ -61,10 +42,13 @@ pub spec fn is_listed_if_it_fits(
   sent: Board,
 ) -> Bool {
   every position in 0..=route.ahead.size {
-    if fits_at(db, route, moment, position, stop) {
-      any listing in sent.listings {
-        listing.quote.pickup.drum_id == stop.drum_id
-          and listing.quote.extra_minutes <= added_minutes(db.town, route, position, :drum(stop))
+    every unloading: NewUnloading {
+      if may_be_offered(db.town, route, minutes_passed(route, moment), stop, position, unloading) {
+        any listing in sent.listings {
+          listing.quote.pickup.drum_id == stop.drum_id
+            and listing.quote.extra_minutes
+              <= added_minutes(db.town, route, position, stops_for(stop, unloading))
+        }
       }
     }
   }

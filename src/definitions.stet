@@ -2,6 +2,7 @@
 // and offers.stet hold the code to it, so don't merge the two.
 import time { TimeOfDay }
 import ../share/clock { DayClock }
+import ./offers { NewUnloading }
 import ./route { DrumStop, Route, Spot, Stop, Visit }
 import ./town { depot, DistrictId, Town }
 
@@ -30,13 +31,55 @@ pub spec fn minutes_at(town: Town, stop: Stop) -> Int {
   }
 }
 
-// How many minutes longer the route is with `stop` at that position among the stops ahead.
-pub spec fn added_minutes(town: Town, route: Route, position: Int, stop: Stop) -> Int {
-  minutes_with(town, route, inserted(route.ahead, position, stop)) - route_minutes(town, route)
+// How many minutes longer the route is with `added` at that position among the stops ahead.
+pub spec fn added_minutes(town: Town, route: Route, position: Int, added: [Stop]) -> Int {
+  minutes_with(town, route, inserted(route.ahead, position, added)) - route_minutes(town, route)
 }
 
-pub spec fn inserted(stops: [Stop], position: Int, stop: Stop) -> [Stop] {
-  if 0 <= position <= stops.size { stops[..position] + [stop] + stops[position..] } else { stops }
+pub spec fn inserted(stops: [Stop], position: Int, added: [Stop]) -> [Stop] {
+  if 0 <= position <= stops.size { stops[..position] + added + stops[position..] } else { stops }
+}
+
+// A drum's stop, with any new unloading directly after it or before it. `id` is the unloading's.
+pub spec fn stops_with_id(drum: DrumStop, unloading: NewUnloading, id: Str) -> [Stop] {
+  match unloading {
+    :without => [:drum(drum)]
+    :after_drum => [:drum(drum), :unloading(id)]
+    :before_drum => [:unloading(id), :drum(drum)]
+  }
+}
+
+// An unloading has no id until it's taken.
+pub spec fn stops_for(drum: DrumStop, unloading: NewUnloading) -> [Stop] {
+  stops_with_id(drum, unloading, "")
+}
+
+// Nothing fits a truck that's between places, or goes before a stop that one has set off for or
+// reached.
+pub spec fn fits_at(town: Town, route: Route, now: Int, position: Int, added: [Stop]) -> Bool {
+  not is_between_places(route)
+    and 0 <= position <= route.ahead.size
+    and (position > 0 or route.progress is :parked)
+    and is_workable(town, route, inserted(route.ahead, position, added), now)
+}
+
+pub spec fn fits_without_unloading(town: Town, route: Route, now: Int, drum: DrumStop) -> Bool {
+  any position in 0..=route.ahead.size {
+    fits_at(town, route, now, position, stops_for(drum, :without))
+  }
+}
+
+// A drum is only tried with a new unloading if it works at no position without one.
+pub spec fn may_be_offered(
+  town: Town,
+  route: Route,
+  now: Int,
+  drum: DrumStop,
+  position: Int,
+  unloading: NewUnloading,
+) -> Bool {
+  fits_at(town, route, now, position, stops_for(drum, unloading))
+    and (unloading is :without or not fits_without_unloading(town, route, now, drum))
 }
 
 // Whether `part` is what's left of `whole`, in the same order, once some stops have been removed.
@@ -61,6 +104,17 @@ pub spec fn first_load(stops: [Stop]) -> Int {
   claim result >= 0
 
   if stops.first() is some(:drum(drum)) { drum.liters + first_load(stops[1..]) } else { 0 }
+}
+
+// A drum can be collected if it's in the current load, or if that has room for it.
+pub spec fn may_collect(route: Route, drum_id: Str, liters: Int) -> Bool {
+  is_in_first_load(route.ahead, drum_id)
+    or route.aboard.sum(drum => drum.liters) + first_load(route.ahead) + liters <= route.shift.tank
+}
+
+pub spec fn is_in_first_load(stops: [Stop], drum_id: Str) -> Bool {
+  some(:drum(next)) = stops.first() else return false
+  next.drum_id == drum_id or is_in_first_load(stops[1..], drum_id)
 }
 
 // Whether the load after each unloading fits.
@@ -205,28 +259,4 @@ pub spec fn drive(town: Town, from: Spot, to: Spot) -> Int {
   is_one_restaurant = from.restaurant_id is some(id) and to.restaurant_id == id
   if is_one_restaurant and from.district == to.district { return 0 }
   town.travel_times.get((from.district, to.district)) else 0
-}
-
-// Adding a stop replaces one drive with two, and leaves the rest of the route as it was.
-pub proof fn inserting_changes_one_drive(
-  town: Town,
-  start: Spot,
-  stops: [Stop],
-  at: Int,
-  stop: Stop,
-) {
-  require 0 <= at <= stops.size
-
-  spec from = if at == 0 { start } else { spot_of(stops[at - 1]) }
-  spec to = if at == stops.size { anywhere_in(depot) } else { spot_of(stops[at]) }
-  claim minutes_via(town, start, inserted(stops, at, stop), anywhere_in(depot))
-      - minutes_via(town, start, stops, anywhere_in(depot))
-    == drive(town, from, spot_of(stop))
-      + minutes_at(town, stop)
-      + drive(town, spot_of(stop), to)
-      - drive(town, from, to)
-
-  if at > 0 {
-    inserting_changes_one_drive(town, spot_of(stops[0]), stops[1..], at - 1, stop)
-  }
 }

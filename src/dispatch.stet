@@ -16,7 +16,7 @@ import ./route { DrumStop, Route }
 import ./state { Entrance, State }
 import ./town { DepotTime }
 
-pub data BestFit { driver: Text, extra_minutes: Int }
+pub data BestFit { driver: Text, extra_minutes: Int, adds_unloading: Bool }
 
 // `best_fit` is the driver with the smallest detour, or none if it fits nobody's route.
 pub data WaitingDrum { pickup: Pickup, entrance: Entrance?, posted_at: Moment, best_fit: BestFit? }
@@ -58,7 +58,11 @@ export query overview(staff: Staff, db: State, now: Now) -> Overview {
 fn best_fit(db: State, trucks: [Truck], stop: DrumStop) -> BestFit? {
   fits = trucks.filter_map(truck => {
     offer = try offers.best(db.town, truck.route, truck.minute, truck.open, stop)
-    some(BestFit { driver: truck.driver, extra_minutes: offer.extra_minutes })
+    some(BestFit {
+      driver: truck.driver,
+      extra_minutes: offer.extra_minutes,
+      adds_unloading: offer.unloading is not :without,
+    })
   })
 
   fits.min_by(fit => fit.extra_minutes)

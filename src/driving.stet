@@ -3,7 +3,7 @@
 import calls
 import server/backend { Tx, User }
 import ./access
-import ./definitions { minutes_passed }
+import ./definitions { may_collect, minutes_passed }
 import ./roles { Role }
 import ./route { Route }
 import ./state { Collection, State }
@@ -82,11 +82,19 @@ fn check_has_not_lost_its_stop(route: Route) {
   }
 }
 
-// This records what has happened, so it isn't refused for being early, late or out of order.
+// This records what has happened, so it isn't refused for being early, late or out of order. But
+// a drum from beyond an unloading joins the load that's aboard, which has to have room for it.
 export mutation collect(user: User, edit db: State, edit tx: Tx, drum_id: Text) {
   spec is_theirs =
     user.role == Role.driver.rank() and (old db).drums.row(drum_id)?.driver_id == user.id
-  claim if is_valid(old db) { succeeds == is_theirs }
+  claim if is_valid(old db) {
+    succeeds
+      == (is_theirs
+        and (old db).routes.row(user.id) is some(was)
+        and (old db).drums.row(drum_id) is some(drum)
+        and may_collect(was, drum_id, drum.liters))
+  }
+
   claim if succeeds { db.drums.row(drum_id) is none }
 
   route = access.own_route(db, user)
@@ -95,6 +103,10 @@ export mutation collect(user: User, edit db: State, edit tx: Tx, drum_id: Text) 
   after.aboard.push(stop)
   after.place = none
   after.progress = :parked
+  if not after.loads_fit() {
+    fail calls.invalid("There's no room for that drum in this load. Unload first.")
+  }
+
   db.routes.put(user.id, after)
   db.drums.remove(drum_id)
 

@@ -27,7 +27,7 @@ test "a driver sets off, collects, finishes and goes out again with an empty tan
     tab.click("Yes, it's in the tank")
     expect tab.texts(css(".done h3")) == ["luigi · 600 L"]
     expect tab.texts(css(".stops time")) == ["09:34"]
-    expect tab.is_visible("52 min") and tab.count(css(".offer")) == 0
+    expect tab.is_visible("52 min") and tab.texts(css(".deal")) == ["500 L for +72 min"]
 
     tab.click("Finish route")
     tab.click("Yes, I'm back")
@@ -100,7 +100,7 @@ fn offers_of(client: TestClient) -> List<Text> {
 }
 
 // The route's minutes, and when they'll be back.
-fn route_of(client: TestClient) -> Text {
+pub fn route_of(client: TestClient) -> Text {
   plan = plan_of(client)
   "{plan.minutes} min, back by {clock_text(plan.back_at)}"
 }

@@ -1,7 +1,7 @@
 import time { TimeOfDay }
 import ../share/clock { at, Hours }
 import ./districts { harbor, hills, market }
-import ./route { route_with, sample_town, stop_at, town_with }
+import ./route { route_with, sample_town, stop_at, town_with, two_loads }
 
 fn offer_for(roads: Town, route: Route, now: Int, stop: DrumStop) -> Offer? {
   best(roads, route, now, gaps.find(roads, route, now), stop)
@@ -61,11 +61,26 @@ test "of the drums that add no minutes, the fullest comes first" {
 
 test "a drum that doesn't fit has a reason" {
   route = route_with([stop_at(harbor, 900, until: "08:45")], until: "10:00")
-  expect obstacle_to(route, stop_at(market, 101)) is :tank
+  expect obstacle_to(route, stop_at(market, 1001)) is :tank
+  expect obstacle_to(route, stop_at(hills, 101)) is :no_time_to_unload
   expect obstacle_to(route, stop_at(hills, 100, until: "08:49")) is :own_door
   expect obstacle_to(route, stop_at(hills, 100, until: "08:50")) is :other_door
   expect obstacle_to(route, stop_at(market, 100, from: "09:40")) is :end_of_shift
   expect obstacle_to(route, stop_at(market, 100), now: at("09:00")) is :route_is_late
+}
+
+test "a drum has no room if it's only on time in a load that's full, or that's being unloaded" {
+  route = Route { ..two_loads(800, 300), shift: route_with([], until: "10:00").shift }
+  expect obstacle_to(route, stop_at(market, 201, until: "08:19")) is :own_door
+  expect obstacle_to(route, stop_at(market, 201, until: "08:20")) is :no_time_to_unload
+
+  var leaving = Route {
+    ..route_with([stop_at(market, 900)], until: "09:00"),
+    progress: :set_off(0),
+  }
+
+  leaving.ahead.insert(0, :unloading("u"))
+  expect obstacle_to(leaving, stop_at(hills, 101)) is :no_time_to_unload
 }
 
 // ## Against a model
@@ -73,7 +88,7 @@ test "a drum that doesn't fit has a reason" {
 type Drive = Int where 0 <= it <= 60
 type Place = Int where 1 <= it <= 3
 type HalfHours = Int where 0 <= it <= 9
-type Fill = Int where 1 <= it <= 350
+type Fill = Int where 1 <= it <= 1050
 
 data Drawn {
   district: Place,
@@ -93,12 +108,21 @@ fn drawn_stop(drawn: Drawn) -> DrumStop {
   DrumStop { ..stop_at(drawn.district, drawn.liters), restaurant_id, door }
 }
 
-// Drives from 08:00 with a tank of 1,000 liters, to be back by 13:00. Gives the minutes that
-// weren't spent waiting, or none if anything went wrong.
-fn drive_it(roads: Town, stops: [DrumStop]) -> Int? {
+data Drove { minutes: Int, back_at: Int }
+
+// Drives from 08:00 with a tank of 1,000 liters, to be back by 13:00. A stop that's none is an
+// unloading. Gives the minutes that weren't spent waiting, or none if anything went wrong.
+fn drive_it(roads: Town, stops: [DrumStop?]) -> Drove? {
   var clock = at("08:00"), waited = 0, tank = 0, place = 0
-  for i, stop in stops {
-    is_same_door = place == stop.district and stops[i - 1].restaurant_id == stop.restaurant_id
+  for i, next in stops {
+    stop = next else {
+      clock += (try roads.travel_times.get((place, 0))) + roads.settings.unloading_minutes
+      tank = 0
+      place = 0
+      continue
+    }
+
+    is_same_door = place == stop.district and stops[i - 1]?.restaurant_id == stop.restaurant_id
     if not is_same_door { clock += try roads.travel_times.get((place, stop.district)) }
     while clock < stop.door.from.ms_since_midnight() / 60_000 {
       clock += 1
@@ -112,26 +136,54 @@ fn drive_it(roads: Town, stops: [DrumStop]) -> Int? {
   }
 
   clock += try roads.travel_times.get((place, 0))
-  if clock > at("13:00") { none } else { clock - at("08:00") - waited }
+  if clock > at("13:00") {
+    none
+  } else {
+    Drove { minutes: clock - at("08:00") - waited, back_at: clock }
+  }
+}
+
+// Drives each order that has one of `ways` in it, and gives the best. The first of equals wins.
+fn best_order(
+  roads: Town,
+  stops: [DrumStop?],
+  ways: [List<DrumStop?>],
+) -> (List<DrumStop?>, Drove)? {
+  var orders = List<(List<DrumStop?>, Drove)>()
+  for i in 0..=stops.size {
+    for way in ways {
+      order = stops[..i] + way + stops[i..]
+      if drive_it(roads, order) is some(drove) { orders.push((order, drove)) }
+    }
+  }
+
+  orders.sorted_by(((_, drove)) => (drove.minutes, drove.back_at)).first()
 }
 
 test "a driver who takes all that's offered gets the quotes that driving each order would give" (
   minutes: [Drive; 16],
   loading: HalfHours,
+  unloading: Drive,
   drums: List<Drawn>,
 ) {
-  roads = town_with(minutes.map(it => Int(it)), loading)
-  var route = route_with([], until: "13:00")
+  var roads = town_with(minutes.map(it => Int(it)), loading)
+  roads.settings.unloading_minutes = unloading
+  var route = route_with([], until: "13:00"), stops = List<DrumStop?>()
   for stop in drums.map(drawn_stop) {
-    stops = route.drums_ahead()
-    orders = List.filled_by(stops.size + 1, i => drive_it(roads, stops[..i] + [stop] + stops[i..]))
-    shortest = orders.filter_map(it => it).min()
+    wanted = best_order(roads, stops, [[some(stop)]])
+      else best_order(roads, stops, [[some(stop), none], [none, some(stop)]])
     offered = offer_for(roads, route, at("07:00"), stop)
-    expect offered.map(offer => route.minutes(roads) + offer.extra_minutes) == shortest
+    expect (offered is none) == (wanted is none)
 
-    offer = offered else continue
-    route = route.with_stop(offer.position, :drum(stop))
-    expect drive_it(roads, route.drums_ahead()) == shortest and route.minutes(roads) == shortest
-    expect route.timetable(roads, at("07:00")).back_at == offer.back_at
+    (some(offer), some((order, drove))) = (offered, wanted) else continue
+    expect Drove { minutes: route.minutes(roads) + offer.extra_minutes, back_at: offer.back_at }
+      == drove
+    route = route.with_stops(offer.position, stops_to_add(stop, offer.unloading))
+    stops = order
+    expect route.ahead == stops.map(it => it.map(drum => Stop.drum(drum)) else :unloading(""))
+    expect Drove {
+      minutes: route.minutes(roads),
+      back_at: route.timetable(roads, at("07:00")).back_at,
+    } == drove
   }
 }

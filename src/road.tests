@@ -217,6 +217,7 @@ fn Model.take_drum(edit self, cast: Cast, index: Int) {
     forged = Quote {
       pickup: misfit?.pickup else panic("it's offered"),
       position: 0,
+      unloading: :without,
       extra_minutes: 0,
     }
 

@@ -346,15 +346,13 @@ pub fn Route.first_open_position(self) -> Int {
   if @progress is :parked { 0 } else { 1 }
 }
 
-pub fn Route.with_stop(self, position: Int, stop: Stop) -> Route {
+pub fn Route.with_stops(self, position: Int, added: [Stop]) -> Route {
   require 0 <= position <= @ahead.size
-  claim result.ahead == definitions.inserted(@ahead, position, stop)
-  claim if not @ahead.has(stop) { definitions.is_part_of(@ahead, result.ahead) }
+  claim result.ahead == definitions.inserted(@ahead, position, added)
+  claim if added.all(stop => not @ahead.has(stop)) { definitions.is_part_of(@ahead, result.ahead) }
   claim identical(self, Route { ..result, ahead: @ahead })
 
-  var longer = copy self
-  longer.ahead.insert(position, stop)
-  longer
+  Route { ..self, ahead: @ahead[..position] + added + @ahead[position..] }
 }
 
 pub fn Route.without(take self, drum_id: Str) -> Route {

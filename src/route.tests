@@ -91,7 +91,7 @@ test "yesterday's route has no time left, even if it hasn't been closed yet" {
 }
 
 // Harbor, an unloading and then Market.
-fn two_loads(first: Liters, second: Liters) -> Route {
+pub fn two_loads(first: Liters, second: Liters) -> Route {
   ahead: List<Stop> = [
     :drum(stop_at(harbor, first)),
     :unloading("u"),

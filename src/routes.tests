@@ -4,7 +4,7 @@
 import calls { Seen }
 import server/scenarios { TestClient, kill, start, wait }
 import ../share/clock { hours }
-import ./board { take_offer }
+import ./board { quote_for }
 import ./dispatch { end_route_of }
 import ./districts { harbor, open_town }
 import ./drums { post_drum }
@@ -29,11 +29,15 @@ type Steps = List<Step> where it.size <= 12
 
 data ModelDrum { id: Text, liters: Int, holder: Driver? = none }
 
+// An unloading is a stop with no liters.
+data ModelStop { id: Text, liters: Int? = none }
+
 // `lost` has the liters of each drum that was taken away, and that its driver hasn't taken since.
 // `left_aboard` has what was in the tank each time that a route was ended for them.
 data Truck {
   collected: List<Text> = [],
-  liters_collected: Int = 0,
+  liters_aboard: Int = 0,
+  ahead: List<ModelStop> = [],
   lost: List<Int> = [],
   left_aboard: List<Int> = [],
 }
@@ -46,8 +50,9 @@ data Model {
 
 data Cast { admin: TestClient, luigi: TestClient, drivers: List<TestClient> }
 
-// The hours are long enough that only the tank rules a drum out.
+// The hours are long enough that every drum fits, if only with an unloading.
 const tank = 500
+const until = "23:00"
 
 test "everyone's screen agrees with a plain list of drums" (steps: Steps) with scenarios {
   set_time_limit(5m)
@@ -55,12 +60,12 @@ test "everyone's screen agrees with a plain list of drums" (steps: Steps) with s
     cast = Cast {
       admin: open_town(),
       luigi: restaurant("luigi", harbor),
-      drivers: Driver.all.map(who => driver(who.name, tank: tank)),
+      drivers: Driver.all.map(who => driver(who.name, tank: tank, until: until)),
     }
 
     var model = Model {}
     for liters in [50, 100, 150, 200, 250, 300, 350] {
-      model.drums.push(ModelDrum { id: post_drum(cast.luigi, liters), liters })
+      model.drums.push(ModelDrum { id: post_drum(cast.luigi, liters, until: until), liters })
     }
 
     opening: List<Step> = [
@@ -77,12 +82,25 @@ fn Model.held_by(self, holder: Driver?) -> List<ModelDrum> {
   @drums.filter(it => it.holder == holder)
 }
 
-fn Model.room(self, who: Driver) -> Int {
-  tank - @trucks[Int(who)].liters_collected - @held_by(who).sum(it => it.liters)
+fn Truck.loads(self) -> List<Int> {
+  var loads: List<Int> = [@liters_aboard]
+  for stop in @ahead {
+    if stop.liters is some(liters) { loads[loads.size - 1] += liters } else { loads.push(0) }
+  }
+
+  loads
 }
 
-fn Model.offered(self, who: Driver) -> List<ModelDrum> {
-  @held_by(none).filter(it => it.liters <= @room(who))
+// Every drum is at one door. So it costs its loading, or a trip from the depot, or an unloading
+// too.
+fn Truck.detour(self, liters: Int) -> Int {
+  if @loads().any(load => 0 < load <= tank - liters) { return 10 }
+  if @loads().has(0) { 52 } else { 72 }
+}
+
+fn Truck.may_collect(self, drum: ModelDrum) -> Bool {
+  next = @ahead.first_where(it => it.id == drum.id or it.liters is none)
+  next?.id == drum.id or @loads()[0] + drum.liters <= tank
 }
 
 fn Model.give(edit self, id: Str, holder: Driver?) {
@@ -95,10 +113,8 @@ fn picked(drums: [ModelDrum], pick: Pick) -> ModelDrum? { drums.get(min(pick, dr
 
 fn Model.take_step(edit self, cast: Cast, step: Step) {
   match step {
-    :take_drum(who, pick) => if picked(@offered(who), pick) is some(drum) {
-      take_offer(cast.drivers[Int(who)], drum.id)
-      @give(drum.id, who)
-      @trucks[Int(who)].lost.retain(liters => liters != drum.liters)
+    :take_drum(who, pick) => if picked(@held_by(none), pick) is some(drum) {
+      @take_drum(cast, who, drum)
     }
     :remove(who, pick, how) => if picked(@held_by(who), pick) is some(drum) {
       @remove(cast, who, drum, how)
@@ -118,15 +134,35 @@ fn Model.take_step(edit self, cast: Cast, step: Step) {
   }
 }
 
+fn Model.take_drum(edit self, cast: Cast, who: Driver, drum: ModelDrum) {
+  client = cast.drivers[Int(who)]
+  seen = quote_for(client, drum.id)
+  client.send(Server.board.take_drum(seen))
+  @give(drum.id, who)
+  edit truck = @trucks[Int(who)]
+  truck.lost.retain(liters => liters != drum.liters)
+  truck.ahead.insert(seen.value.position, ModelStop { id: drum.id, liters: drum.liters })
+  if seen.value.unloading is not :without {
+    index = seen.value.position + if seen.value.unloading is :after_drum { 1 } else { 0 }
+    truck.ahead.insert(index, ModelStop { id: plan_of(client).ahead[index].id })
+  }
+}
+
 fn Model.remove(edit self, cast: Cast, who: Driver, drum: ModelDrum, how: Removal) {
   client = cast.drivers[Int(who)]
   edit truck = @trucks[Int(who)]
   match how {
     :release => client.send(Server.board.release(drum.id))
     :collect => {
+      if not truck.may_collect(drum) {
+        expect client.send(Server.driving.collect(drum.id)) fails e
+          and e.message.ends_with("Unload first.")
+        return
+      }
+
       client.send(Server.driving.collect(drum.id))
       truck.collected.push(drum.id)
-      truck.liters_collected += drum.liters
+      truck.liters_aboard += drum.liters
       @ledger += drum.liters
     }
     :withdraw => {
@@ -140,6 +176,7 @@ fn Model.remove(edit self, cast: Cast, who: Driver, drum: ModelDrum, how: Remova
     }
   }
 
+  truck.ahead.retain(it => it.id != drum.id)
   if how is :collect | :withdraw {
     @drums.retain(it => it.id != drum.id)
   } else {
@@ -151,26 +188,31 @@ fn Model.start_again(edit self, cast: Cast, who: Driver) {
   lost = @held_by(who)
   for drum in lost { @give(drum.id, none) }
   edit truck = @trucks[Int(who)]
-  if truck.liters_collected > 0 { truck.left_aboard.push(truck.liters_collected) }
+  if truck.liters_aboard > 0 { truck.left_aboard.push(truck.liters_aboard) }
   truck = Truck { lost: truck.lost + lost.map(it => it.liters), left_aboard: truck.left_aboard }
-  cast.drivers[Int(who)].send(Server.shifts.start(Shift { tank, hours: hours("10:00", "16:00") }))
+  cast.drivers[Int(who)].send(Server.shifts.start(Shift { tank, hours: hours("10:00", until) }))
 }
 
 fn Model.compare(self, cast: Cast) {
   for who in Driver.all {
     (client, truck) = (cast.drivers[Int(who)], @trucks[Int(who)])
     plan = plan_of(client)
-    expect plan.ahead.map(it => it.id).sorted() == @held_by(who).map(it => it.id)
+    expect plan.ahead.map(it => it.id) == truck.ahead.map(it => it.id)
     expect plan.aboard.map(it => it.drum_id) == truck.collected
-    expect plan.liters == tank - @room(who)
+    loads = truck.loads()
+    expect plan.liters == loads.sum() and loads.all(liters => liters <= tank)
+    expect plan.ahead.filter_map(it => if it.task is :unload(liters) { some(liters) } else { none })
+      == loads[..loads.size - 1]
     told = truck.lost.map(liters => Text("{liters} L at luigi is off your route"))
       + truck.left_aboard.map(liters => Text("Your route ended with {liters} L in the tank"))
     expect client.send(Server.news.mine()).map(it => Text(it.text.cut('.').0)).sorted()
       == told.sorted()
 
-    // They all have the same detour, so the fullest drum is first.
-    expect client.send(Server.board.mine()).listings.map(it => it.quote.pickup.drum_id)
-      == @offered(who).reversed().map(it => it.id)
+    // Each detour divides 4,680, so the rates are compared exactly.
+    offered = @held_by(none).sorted_by(it => -it.liters * 4680 / truck.detour(it.liters))
+    listings = client.send(Server.board.mine()).listings
+    expect listings.map(it => (it.quote.pickup.drum_id, it.quote.extra_minutes))
+      == offered.map(it => (it.id, truck.detour(it.liters)))
   }
 
   expect cast.luigi.send(Server.drums.mine()).map(it => "{it.drum.id} {it.drum.driver else ""}")

@@ -20,3 +20,5 @@
 .terms { grid-column: 2 / -1; overflow-wrap: anywhere }
 .terms .badge { margin-top: .3rem }
 .terms p { margin: 0 }
+.unloads { color: var(--foreground); font-weight: 600 }
+.unloads :global(svg) { margin-inline-end: .35rem }

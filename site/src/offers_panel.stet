@@ -1,5 +1,6 @@
 // The drums that fit a driver's route, best first, and then those that don't.
 import calls
+import icons { Icon }
 import widgets/toasts
 import ../../src/board { Board, Listing, Misfit, Quote }
 import ../../src/plans { Plan }
@@ -57,8 +58,14 @@ view OfferCard(listing: Listing, plan: Plan, is_best: Bool) {
     <div class="terms muted">
       <p>"{@pickup.district} · door open {@pickup.door.label()}"</p>
       <p class="slot">
-        "{place_text(plan, @quote.position)}, at {plan.clock.text_at(listing.visit.begins)} · back by {plan.clock.text_at(listing.back_at)}"
+        "{place_text(plan, @quote)}, at {plan.clock.text_at(listing.visit.begins)} · back by {plan.clock.text_at(listing.back_at)}"
       </p>
+      if listing.unloads_at is some(minute) {
+        <p class="unloads">
+          <Icon name={icons.warehouse}/>
+          "Unload at the depot {if @quote.unloading is :before_drum { "before" } else { "after" }} it, at {plan.clock.text_at(minute)}"
+        </p>
+      }
       if @wait > 0 {
         <span class="badge warning">"{@wait} min wait for the door"</span>
       }
@@ -103,7 +110,8 @@ pub fn detour_text(minutes: Int) -> Text {
   if minutes < 0 { "−{-minutes} min" } else { "+{minutes} min" }
 }
 
-fn place_text(plan: Plan, position: Int) -> Text {
-  previous = plan.ahead.get(position - 1) else return "Next stop"
+fn place_text(plan: Plan, quote: Quote) -> Text {
+  previous = plan.ahead.get(quote.position - 1)
+    else return if quote.unloading is :before_drum { "Second stop" } else { "Next stop" }
   "After {stop_name(previous)}"
 }

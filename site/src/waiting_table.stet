@@ -49,7 +49,10 @@ view Contact(drum: WaitingDrum) {
 
 view Fit(drum: WaitingDrum) {
   if drum.best_fit is some(fit) {
-    <span class="fit">"{fit.driver}, {detour_text(fit.extra_minutes)}"</span>
+    <span class="fit">
+      "{fit.driver}, {detour_text(fit.extra_minutes)}"
+      if fit.adds_unloading { ", with an unloading" }
+    </span>
   } else {
     <span class="fit badge warning">"Fits no route"</span>
   }

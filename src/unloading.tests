@@ -1,0 +1,178 @@
+// Routes with several loads, through the server and the page. The numbered cases are the ticket's.
+import calls { Edit, Seen }
+import test_tabs { css }
+import server/scenarios { TestClient }
+import ../share/clock { clock_text }
+import ./board { first_wins, quote_for, take_offer }
+import ./depot
+import ./districts { harbor, hills, market, open_town }
+import ./driving { route_of }
+import ./drums { post_drum }
+import ./main { play }
+import ./restaurants { restaurant }
+import ./shifts { change_shift, driver, plan_of }
+import ./town { Settings }
+
+// That drum's offer, or else why it has none.
+fn offer_of(client: TestClient, drum_id: Str) -> Text {
+  sent = client.send(Server.board.mine())
+  if sent.misfits.first_where(it => it.pickup.drum_id == drum_id) is some(misfit) {
+    return misfit.reason
+  }
+
+  listing = sent.listings.first_where(it => it.quote.pickup.drum_id == drum_id)
+    else panic("it isn't waiting")
+  unloading = listing.unloads_at.map(minute => Text(", unloading at {clock_text(minute)}")) else ""
+  "+{listing.quote.extra_minutes} at {clock_text(listing.visit.begins)}{unloading}, back by {clock_text(listing.back_at)}"
+}
+
+// ## Offers
+
+test "case 1: a drum with no room is offered with an unloading, and ranked with the others"
+    with scenarios, test_tabs {
+  play(() => {
+    (admin, ann) = (open_town(), driver("ann", from: "08:00"))
+    take_offer(ann, post_drum(restaurant("luigi", harbor), 800))
+    for (name, liters) in [("rosa", 300), ("wong", 200), ("vat", 1001)] {
+      _ = post_drum(restaurant(name, market), liters)
+    }
+
+    expect admin.open_tab("/").texts(css(".fit"))
+      == ["ann, +51 min, with an unloading", "ann, +14 min", "Fits no route"]
+    tab = ann.open_tab("/")
+    expect tab.texts(css(".deal, .slot, .unloads")) == [
+      "200 L for +14 min",
+      "Next stop, at 09:10 · back by 10:06",
+      "300 L for +51 min",
+      "Next stop, at 09:10 · back by 10:43",
+      "Unload at the depot after it, at 09:31",
+    ]
+    tab.click("1 drum doesn't fit")
+    expect tab.is_visible("Market, 08:00–18:00. It would overfill your tank.")
+
+    tab.click("Take 300 L at rosa")
+    expect tab.texts(css(".stops h3"))[1..4]
+      == ["rosa · 300 L", "Unload at the depot · 300 L", "luigi · 800 L"]
+    expect tab.texts(css(".stops time")) == ["09:00", "09:10", "09:31", "10:11", "10:43"]
+    expect route_of(ann) == "103 min, back by 10:43"
+  })
+}
+
+// `first` is Luigi's 800 L in Harbor, whose door closes at 09:30. `second` is Rosa's 300 L in
+// Market.
+data Morning {
+  admin: TestClient,
+  ann: TestClient,
+  luigi: TestClient,
+  rosa: TestClient,
+  first: Text,
+  second: Text,
+}
+
+// Ann has taken the first drum.
+fn one_load() -> Morning {
+  (admin, ann) = (open_town(), driver("ann", from: "08:00"))
+  (luigi, rosa) = (restaurant("luigi", harbor), restaurant("rosa", market))
+  (first, second) = (post_drum(luigi, 800, until: "09:30"), post_drum(rosa, 300))
+  take_offer(ann, first)
+  Morning { admin, ann, luigi, rosa, first, second }
+}
+
+// She has both, with an unloading between them.
+fn two_loads() -> Morning {
+  morning = one_load()
+  take_offer(morning.ann, morning.second)
+  morning
+}
+
+test "case 2: an unloading goes before the drum, if there's time for it" with scenarios, test_tabs {
+  play(() => {
+    Morning { ann, second, .. } = one_load()
+    expect ann.open_tab("/").texts(css(".slot, .unloads"))
+      == ["After luigi, at 10:22 · back by 10:43", "Unload at the depot before it, at 09:52"]
+    change_shift(ann, 1000, "08:00", "10:43")
+    expect offer_of(ann, second) == "+51 at 10:22, unloading at 09:52, back by 10:43"
+    change_shift(ann, 1000, "08:00", "10:42")
+    expect offer_of(ann, second) == "There's no room in your tank, and no time to unload."
+  })
+}
+
+test "case 2: a quote is refused once the unloading time has changed" with scenarios {
+  play(() => {
+    Morning { admin, ann, second, .. } = one_load()
+    taking = Server.board.take_drum(quote_for(ann, second))
+    slower = Edit.of(Settings {}, Settings { unloading_minutes: 30 })
+    _ = admin.send(Server.depot.save_settings(slower))
+    expect ann.send(taking) fails e and e.message.contains("has just changed")
+    expect plan_of(ann).ahead.size == 1
+    expect offer_of(ann, second) == "+61 at 10:32, unloading at 09:52, back by 10:53"
+  })
+}
+
+test "a quote whose unloading isn't the true one is refused" with scenarios {
+  play(() => {
+    Morning { ann, second, .. } = one_load()
+    forged = board.Quote { ..quote_for(ann, second).value, unloading: each(:without, :after_drum) }
+    expect ann.send(Server.board.take_drum(Seen.of(forged))) fails e
+      and e.message.contains("has just changed")
+    expect plan_of(ann).ahead.size == 1
+  })
+}
+
+test "case 3: a drum goes into any load that has room, before an unloading is added"
+    with scenarios, test_tabs {
+  play(() => {
+    Morning { ann, rosa, .. } = two_loads()
+    expect rosa.open_tab("/").is_visible("ann is coming at about 10:22")
+    offers = [(market, 700), (market, 701), (harbor, 200), (harbor, 201)].map(
+      ((district, liters)) => offer_of(
+        ann,
+        post_drum(restaurant("diner{liters}", district), liters),
+      )
+    )
+
+    expect offers
+      == [
+        "+15 at 10:22, back by 10:58",
+        "+51 at 10:22, unloading at 09:52, back by 11:34",
+        "+14 at 09:34, back by 10:57",
+        "+35 at 10:32, back by 11:18",
+      ].map(it => Text(it))
+  })
+}
+
+test "a drum beyond an unloading is collected early only if the current load has room"
+    with scenarios {
+  play(() => {
+    Morning { ann, second, .. } = two_loads()
+    change_shift(ann, 1099, "08:00", "16:00")
+    expect ann.send(Server.driving.collect(second)) fails e
+      and e.message == "There's no room for that drum in this load. Unload first."
+    change_shift(ann, 1100, "08:00", "16:00")
+    ann.send(Server.driving.collect(second))
+    expect change_shift(ann, 1099, "08:00", "16:00") fails e
+      and e.message == "Your route already has a load of 1,100 L."
+  })
+}
+
+test "case 6: of two drivers who take a drum at once, one gets both stops and the other neither"
+    with scenarios {
+  set_time_limit(2m)
+  play(() => {
+    (_, drivers) = (open_town(), ["ann", "bo"].map(name => driver(name, from: "08:00")))
+    drum = post_drum(restaurant("peak", hills), 900, until: "11:00")
+    for i, client in drivers {
+      take_offer(
+        client,
+        post_drum(restaurant("diner{i}", harbor), 1000, from: "14:00", until: "15:00"),
+      )
+      expect route_of(client) == "52 min, back by 14:32"
+      expect offer_of(client, drum) == "+110 at 09:40, unloading at 10:30, back by 14:32"
+    }
+
+    takings = drivers.map(it => it.new_call(Server.board.take_drum(quote_for(it, drum))))
+    winner = if first_wins(takings[0], takings[1]) { 0 } else { 1 }
+    expect (plan_of(drivers[winner]).ahead.size, plan_of(drivers[1 - winner]).ahead.size) == (3, 1)
+    expect route_of(drivers[winner]) == "162 min, back by 14:32"
+  })
+}
