@@ -2,7 +2,7 @@
 
 /* The build works out the page's colors from this one. `stet doc PAGE-PARTS.look` has the other settings, and the classes. */
 @palette { color: #a16207; gray: warm }
-:root { --oil: #f59e0b }
+:root { --oil: #f59e0b; --unloading: #0e7490 }
 
 .sign-in { width: 100%; max-width: 24rem; margin-inline: auto }
 .signed-out { visibility: hidden }

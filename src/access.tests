@@ -94,6 +94,10 @@ fn play_in_town(scene: fn()) {
 // Leaves a collection, some news, a drum that's taken and one that's waiting.
 fn work_a_morning(owner: TestClient, trucker: TestClient) {
   collect_from(owner, trucker, 60)
+  large = post_drum(owner, 1000)
+  take_offer(trucker, large)
+  trucker.send(Server.driving.unload(plan_of(trucker).ahead[0].id))
+  trucker.send(Server.driving.collect(large))
   shift = plan_of(trucker).shift
   trucker.send(Server.driving.set_off_for_depot())
   trucker.send(Server.driving.finish())
@@ -148,7 +152,7 @@ fn set_up_users(name: Str) -> Customer {
       // These two are still busy when the calls that work once are sent. The next test has those.
       (
         user,
-        "{for_drivers} except /_calls/shifts/start /_calls/shifts/update /_calls/driving/finish /_calls/driving/set_off_for_depot",
+        "{for_drivers} except /_calls/shifts/start /_calls/shifts/update /_calls/driving/finish /_calls/driving/set_off_for_depot /_calls/driving/unload",
       ),
       (
         trucker,
@@ -168,6 +172,7 @@ test "a restaurant and the driver who has its drum can't make each other's calls
     expect luigi.send(Server.shifts.update(Edit.of(shift, shift))) fails e and e.kind is :forbidden
     expect luigi.send(Server.driving.finish()) fails e and e.kind is :forbidden
     expect luigi.send(Server.driving.set_off_for_depot()) fails e and e.kind is :forbidden
+    expect luigi.send(Server.driving.unload("any")) fails e and e.kind is :forbidden
     expect ann.send(Server.restaurants.save(Edit.of(none, details))) fails e
       and e.kind is :forbidden
     expect set_liters(ann, drum, 1) fails e and e.kind is :forbidden

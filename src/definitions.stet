@@ -13,8 +13,21 @@ pub spec fn route_minutes(town: Town, route: Route) -> Int {
 
 // A place that the driver has given counts like a stop with no loading.
 spec fn minutes_with(town: Town, route: Route, ahead: [Stop]) -> Int {
-  minutes_via(town, anywhere_in(depot), route.aboard.map(drum => Stop.drum(drum)), last_spot(route))
+  route.unloaded.sum(load => {
+    minutes_collecting(town, load.drums, anywhere_in(depot)) + town.settings.unloading_minutes
+  })
+    + minutes_collecting(town, route.aboard, last_spot(route))
     + minutes_via(town, last_spot(route), ahead, anywhere_in(depot))
+}
+
+// Each load begins at the depot.
+pub spec fn minutes_collecting(town: Town, drums: [DrumStop], to: Spot) -> Int {
+  minutes_via(town, anywhere_in(depot), drums.map(drum => Stop.drum(drum)), to)
+}
+
+pub spec fn liters_collected(route: Route) -> Int {
+  route.unloaded.sum(load => load.drums.sum(drum => drum.liters))
+    + route.aboard.sum(drum => drum.liters)
 }
 
 pub spec fn minutes_via(town: Town, from: Spot, stops: [Stop], to: Spot) -> Int {

@@ -80,7 +80,7 @@ pub data StopIds { collected: List<Text> = [], ahead: List<Text> = [] }
 export mutation end_route(_: Staff, edit db: State, driver_id: Text, seen: Seen<StopIds>) {
   route = route_of(db, driver_id)
   seen.check_unchanged(StopIds {
-    collected: route.aboard.map(stop => stop.drum_id),
+    collected: route.collected().map(stop => stop.drum_id),
     ahead: route.ahead.map(stop => Text(stop.id())),
   })
 

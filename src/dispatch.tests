@@ -16,7 +16,7 @@ import ./shifts { driver, plan_of }
 pub fn end_route_of(admin: TestClient, trucker: TestClient) {
   plan = plan_of(trucker)
   stops = StopIds {
-    collected: plan.aboard.map(it => it.drum_id),
+    collected: (plan.unloaded.flat_map(it => it.drums) + plan.aboard).map(it => it.drum_id),
     ahead: plan.ahead.map(it => it.id),
   }
 

@@ -63,7 +63,7 @@ export mutation remove(_: Staff, edit db: State, edit tx: Tx, id: DistrictId) {
     fail calls.invalid("That district can't be removed while it has a drum on the board.")
   }
 
-  if db.routes.all().values().any(route => route.aboard.any(stop => stop.district == id)) {
+  if db.routes.all().values().any(route => route.collected().any(stop => stop.district == id)) {
     fail calls.invalid("That district can't be removed until the routes through it have ended.")
   }
 

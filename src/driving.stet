@@ -3,9 +3,9 @@
 import calls
 import server/backend { Tx, User }
 import ./access
-import ./definitions { may_collect, minutes_passed }
+import ./definitions { liters_collected, may_collect, minutes_passed }
 import ./roles { Role }
-import ./route { Route }
+import ./route { Route, Unloaded }
 import ./state { Collection, State }
 import ./town { DistrictId }
 import ./valid_state { is_valid }
@@ -119,6 +119,38 @@ export mutation collect(user: User, edit db: State, edit tx: Tx, drum_id: Text) 
   })
 }
 
+// It names the unloading, so that a second press can't mark the one after it.
+export mutation unload(user: User, edit db: State, edit tx: Tx, stop_id: Text) {
+  claim if user.role == Role.driver.rank() and (old db).routes.row(user.id) is some(was) {
+    succeeds == (was.ahead.first() == :unloading(stop_id))
+  }
+
+  // The truck is then at the depot, empty, and no oil has been lost or counted twice.
+  claim if succeeds {
+    (old db).routes.row(user.id) is some(was)
+      and db.routes.row(user.id) is some(now)
+      and now.aboard.is_empty()
+      and now.place is none
+      and now.progress is :parked
+      and now.ahead == was.ahead[1..]
+      and liters_collected(now) == liters_collected(was)
+  }
+
+  claim if is_valid(old db) and succeeds {
+    db.routes.row(user.id) is some(now) and not now.ahead.has(:unloading(stop_id))
+  }
+
+  var route = access.own_route(db, user)
+  if route.ahead.first() != :unloading(stop_id) {
+    fail calls.invalid("That unloading isn't your next stop.")
+  }
+
+  minute = route.minute_at(tx.now)
+  route.unloaded.push(Unloaded { id: stop_id, drums: replace(edit route.aboard, []), minute })
+  _ = route.ahead.remove(0)
+  db.routes.put(user.id, Route { ..route, place: none, progress: :parked })
+}
+
 // They can then start another route, with an empty tank.
 export mutation finish(user: User, edit db: State) {
   check_has_no_stops(access.own_route(db, user))
@@ -127,6 +159,6 @@ export mutation finish(user: User, edit db: State) {
 
 fn check_has_no_stops(route: Route) {
   if not route.ahead.is_empty() {
-    fail calls.invalid("You still have stops ahead. Collect or release them first.")
+    fail calls.invalid("You still have stops ahead. Finish them or take them off your route first.")
   }
 }

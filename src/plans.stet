@@ -4,6 +4,7 @@ import ../share/clock { DayClock, Hours }
 import ./access
 import ./account
 import ./board_definitions { is_loading_in_time }
+import ./definitions { liters_collected }
 import ./route { DrumStop, Progress, Route, Shift, Visit }
 import ./state { Entrance, State }
 
@@ -14,6 +15,9 @@ pub type Task = collect(pickup: Pickup, entrance: Entrance?) | unload(liters: In
 // `drive_minutes` is the drive that leads to it.
 pub data PlannedStop { key id: Text, task: Task, drive_minutes: Int, visit: Visit, is_late: Bool }
 
+// `minute` is when it was marked done.
+pub data DoneUnloading { key id: Text, drums: List<Pickup>, liters: Int, minute: Int }
+
 // Its times are minutes of the route's day, so show them with `clock.text_at`.
 pub data Plan {
   key driver_id: Text,
@@ -21,10 +25,12 @@ pub data Plan {
   shift: Shift,
   clock: DayClock,
   minutes: Int,
-  liters: Int,
+  liters: Int,  // of every drum on the route, whether it's unloaded, aboard or ahead
+  liters_aboard: Int,
   now: Int,
+  unloaded: List<DoneUnloading>,
   aboard: List<Pickup>,
-  place: Text?,  // if they've given one since their last collection
+  place: Text?,  // if they've given one since they last collected or unloaded
   planned_from: Text,
   leaves: Int,
   progress: Progress,
@@ -47,6 +53,7 @@ pub fn pickup(db: State, stop: DrumStop) -> Pickup {
 
 pub fn describe(db: State, user: User, driver_id: Str, route: Route, moment: Moment) -> Plan {
   claim if is_loading_in_time(db.town, route, moment) { not result.ahead[0].is_late }
+  claim result.liters_aboard + result.unloaded.sum(load => load.liters) == liters_collected(route)
 
   now = route.minute_at(moment)
   timetable = route.timetable(db.town, now)
@@ -64,14 +71,23 @@ pub fn describe(db: State, user: User, driver_id: Str, route: Route, moment: Mom
     left = visit.leaves
   }
 
+  unloaded = route.unloaded.map(load => DoneUnloading {
+    id: load.id,
+    drums: load.drums.map(drum => pickup(db, drum)),
+    liters: load.drums.sum(drum => drum.liters),
+    minute: load.minute,
+  })
+
   Plan {
     driver_id,
     driver: account.name_of(db, driver_id),
     shift: route.shift,
     clock: route.clock,
     minutes: route.minutes(db.town),
-    liters: route.loads().sum(),
+    liters: unloaded.sum(load => load.liters) + route.loads().sum(),
+    liters_aboard: route.liters_aboard(),
     now,
+    unloaded,
     aboard: route.aboard.map(stop => pickup(db, stop)),
     place: route.place.map(id => db.town.name_of(id)),
     planned_from: db.town.name_of(route.departure(db.town, now).spot.district),

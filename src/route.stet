@@ -35,6 +35,9 @@ pub fn Stop.id(self) -> Str {
 
 pub fn Stop.is_drum(self, drum_id: Str) -> Bool { self is :drum(drum) and drum.drum_id == drum_id }
 
+// An unloading that's done, with the drums that it emptied, and the minute when it was marked.
+pub data Unloaded { id: Text, drums: List<DrumStop>, minute: Int }
+
 // How far the truck has got with its next drive. A minute is the one in which its driver said so.
 pub type Progress =
   | parked
@@ -47,13 +50,17 @@ pub data Route {
   closes_at: Moment,  // the midnight that ends that date
   clock: DayClock = DayClock {},
   shift: Shift,
-  aboard: List<DrumStop> = [],
+  unloaded: List<Unloaded> = [],
+  aboard: List<DrumStop> = [],  // what's been collected since the last of those
   ahead: List<Stop> = [],
 
-  // Where its driver last said that the truck was, unless they've collected a drum since.
+  // Where its driver last said that the truck was, unless they've collected or unloaded since.
   place: DistrictId? = none,
   progress: Progress = :parked,
 }
+
+// Every drum that it has collected, whether that's aboard or unloaded.
+pub fn Route.collected(self) -> List<DrumStop> { @unloaded.flat_map(load => load.drums) + @aboard }
 
 // The drums that are still to be collected.
 pub fn Route.drums_ahead(self) -> List<DrumStop> {
@@ -117,8 +124,15 @@ pub fn Stop.minutes(self, town: Town) -> Int {
 pub fn Route.minutes(self, town: Town) -> Int {
   claim result == definitions.route_minutes(town, self)
 
-  minutes_between(town, at_depot, @aboard.map(drum => Stop.drum(drum)), @last_spot())
+  @unloaded.sum(load => minutes_out(town, load.drums, at_depot) + town.settings.unloading_minutes)
+    + minutes_out(town, @aboard, @last_spot())
     + minutes_between(town, @last_spot(), @ahead, at_depot)
+}
+
+fn minutes_out(town: Town, drums: [DrumStop], to: Spot) -> Int {
+  claim result == definitions.minutes_collecting(town, drums, to)
+
+  minutes_between(town, at_depot, drums.map(drum => Stop.drum(drum)), to)
 }
 
 pub fn minutes_between(town: Town, from: Spot, stops: [Stop], to: Spot) -> Int {
@@ -163,7 +177,7 @@ pub fn Route.is_between_places(self) -> Bool {
   @progress is :lost_its_stop or (@progress is :set_off(_) and @ahead.is_empty())
 }
 
-// The last place that its driver gave or collected in, or else the depot.
+// The last place that its driver gave or collected this load in, or else the depot.
 pub fn Route.last_spot(self) -> Spot {
   claim result == definitions.last_spot(self)
 

@@ -44,13 +44,32 @@ pub fn ended_only_by_right(before: State, after: State, tx: Tx) -> Bool {
 pub fn oil_stays_in_the_tank(before: State, after: State, tx: Tx) -> Bool {
   after.routes.all_changes(before.routes, (id, old_route, new_route) => {
     (some(was), some(now)) = (old_route, new_route) else return true
-    if now.aboard == was.aboard { return true }
+    if now.aboard == was.aboard or now.unloaded != was.unloaded { return true }
     latest = now.aboard.last() else return false
     id == tx.user_id
       and now.aboard[..now.aboard.size - 1] == was.aboard
       and was.ahead.has(:drum(latest))
       and after.collections.has((after.town.time_at(tx.now).date, latest.drum_id))
   })
+}
+
+pub fn unloads_what_is_aboard(before: State, after: State, tx: Tx) -> Bool {
+  after.routes.all_changes(before.routes, (id, old_route, new_route) => {
+    (some(was), some(now)) = (old_route, new_route) else return true
+    if now.unloaded == was.unloaded { return true }
+    latest = now.unloaded.last() else return false
+    id == tx.user_id
+      and now.unloaded[..now.unloaded.size - 1] == was.unloaded
+      and was.ahead.first() == :unloading(latest.id)
+      and now.ahead == was.ahead[1..]
+      and latest.minute == was.minute_at(tx.now)
+      and latest.drums == was.aboard
+      and now.aboard.is_empty()
+  })
+}
+
+fn has_finished_a_stop(was: Route, now: Route) -> Bool {
+  now.aboard != was.aboard or now.unloaded != was.unloaded
 }
 
 // The rules about drums say who may add a stop or remove one.
@@ -65,7 +84,7 @@ pub fn stops_keep_their_order(before: State, after: State) -> Bool {
 pub fn reports_count_for_one_drive(before: State, after: State, tx: Tx) -> Bool {
   after.routes.all_changes(before.routes, (id, old_route, new_route) => {
     (some(was), some(now)) = (old_route, new_route) else return true
-    if now.aboard != was.aboard { return now.progress is :parked }
+    if has_finished_a_stop(was, now) { return now.progress is :parked }
     if now.ahead.first() != was.ahead.first() {
       return match was.progress {
         :set_off(_) | :lost_its_stop => now.progress is :lost_its_stop
@@ -100,7 +119,7 @@ pub fn gains_no_stop_between_places(before: State, after: State) -> Bool {
 pub fn only_driver_gives_place(before: State, after: State, tx: Tx) -> Bool {
   after.routes.all_changes(before.routes, (id, old_route, new_route) => {
     (some(was), some(now)) = (old_route, new_route) else return true
-    if now.aboard != was.aboard { return now.place is none }
+    if has_finished_a_stop(was, now) { return now.place is none }
 
     // By arriving, they've given that stop's district.
     if was.progress is :arrived(_) and now.ahead.first() != was.ahead.first() {

@@ -2,7 +2,7 @@
 import time
 import ../share/clock { DayClock, hours }
 import ./assignments
-import ./route { DrumStop, Progress, route_with, stop_at }
+import ./route { DrumStop, Progress, route_with, stop_at, Unloaded }
 import ./state { force_collect, force_take, refusal, sample_state }
 
 // Ann has collected two drums, and has set off for the first of two more.
@@ -35,6 +35,7 @@ test "beginning a route, and moving it to another day" {
   for under_way in [
     Route { ..fresh, aboard: [stop_at(1, 70)] },
     Route { ..fresh, ahead: [:drum(stop_at(1, 70))] },
+    Route { ..fresh, unloaded: [Unloaded { id: "u", drums: [], minute: 0 }] },
     Route { ..fresh, place: 1 },
     Route { ..fresh, progress: :set_off(0) },
   ] {
@@ -79,7 +80,7 @@ test "ending a route" {
 }
 
 const oil_rule =
-  "a route's collected stops only grow, by the one that its driver has just collected"
+  "until it's unloaded, what's aboard only grows, by the drum that's just been collected"
 
 test "dropping, shrinking, reordering or inventing a collected stop" {
   (user, role) = each(("ann", Role.driver), ("bo", Role.driver), ("dee", Role.admin))
@@ -184,7 +185,7 @@ test "a truck that has lost its stop" {
 }
 
 const place_rule =
-  "only its driver gives a truck's place, which holds until their next place or collection"
+  "only its driver gives a truck's place, which holds until their next place or finished stop"
 
 test "giving a place" {
   parked = sample_state()
@@ -243,4 +244,50 @@ test "a truck is in its stop's district when the stop that it has reached goes" 
     assignments.put_back(edit db, "ann", stops[0])
     _ = db.routes.update("ann", it => { it = Route { ..it, place, progress } })
   })
+}
+
+// Ann has unloaded once, and has 150 L aboard. She has reached an unloading, and has another later.
+fn at_the_depot() -> State {
+  var db = on_the_road()
+  _ = db.routes.update("ann", it => {
+    it.unloaded = [Unloaded { id: "earlier", drums: [stop_at(1, 60)], minute: 0 }]
+    it.ahead.insert(0, :unloading("next"))
+    it.ahead.insert(2, :unloading("later"))
+    it = Route { ..it, place: 1, progress: :arrived(0) }
+  })
+
+  db
+}
+
+fn refusal_of_unloading(user: Str = "ann", then: fn(edit Route)) -> Text? {
+  refusal_of_edit(user, :admin, before: at_the_depot(), it => {
+    it.unloaded.push(Unloaded { id: "next", drums: it.aboard, minute: 5 })
+    it = Route { ..it, aboard: [], ahead: it.ahead[1..], place: none, progress: :parked }
+    then(edit it)
+  })
+}
+
+const unloading_rule =
+  "only its driver finishes an unloading, when it's next, and it takes just what was aboard"
+
+test "finishing an unloading" {
+  expect refusal_of_unloading(_ => {}) is none
+  expect refusal_of_unloading(user: "dee", _ => {}) == unloading_rule
+  expect refusal_of_unloading(it => { it.unloaded[1].id = "later" }) == unloading_rule
+  expect refusal_of_unloading(it => { it.unloaded[1].minute = 4 }) == unloading_rule
+  expect refusal_of_unloading(it => it.ahead.insert(0, :unloading("next"))) == unloading_rule
+  expect refusal_of_unloading(it => { it.progress = :arrived(0) }) == progress_rule
+  expect refusal_of_unloading(it => { it.place = 1 }) == place_rule
+}
+
+test "losing oil in an unloading, counting it twice, or undoing one" {
+  expect refusal_of_unloading(it => it.unloaded[each(0, 1)].drums.clear()) == unloading_rule
+  expect refusal_of_unloading(it => { it.aboard = it.unloaded[1].drums }) == unloading_rule
+  expect refusal_of_edit("ann", :driver, before: at_the_depot(), it => it.unloaded.clear())
+    == unloading_rule
+}
+
+test "two unloadings with one id" {
+  expect refusal_of_edit("ann", :driver, it => it.ahead.extend([:unloading("u"), :unloading("u")]))
+    == "an unloading is on its route once"
 }

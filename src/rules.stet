@@ -136,8 +136,16 @@ pub fn districts_in_use_exist(before: State, after: State) -> Bool {
 }
 
 fn has_its_districts(town: Town, route: Route) -> Bool {
-  route.aboard.all(stop => town.has_district(stop.district))
+  route.collected().all(stop => town.has_district(stop.district))
     and (route.place is not some(given) or town.has_place(given))
+}
+
+// A driver names an unloading by its id.
+pub fn unloadings_differ(db: State, driver_id: Str) -> Bool {
+  claim result == valid_state.unloadings_differ(db, driver_id)
+
+  route = db.routes.get(driver_id) else return true
+  route.ahead.all(stop => stop is :drum(_) or route.ahead.count(other => other == stop) == 1)
 }
 
 // The proof about a start needs a sum that can't overflow, whatever is saved.

@@ -209,10 +209,16 @@ pub State is saved_state.Stored {
     tx.guard_rule("only its driver or a dispatcher ends a route before midnight", ended_by_right)
 
     kept_oil = tx.keeps_rule(
-      "a route's collected stops only grow, by the one that its driver has just collected",
+      "until it's unloaded, what's aboard only grows, by the drum that's just been collected",
       route_rules.oil_stays_in_the_tank(before, after, tx),
     )
     proved require kept_oil
+
+    kept_unloadings = tx.keeps_rule(
+      "only its driver finishes an unloading, when it's next, and it takes just what was aboard",
+      route_rules.unloads_what_is_aboard(before, after, tx),
+    )
+    proved require kept_unloadings
 
     in_order = route_rules.stops_keep_their_order(before, after)
     tx.guard_rule("the stops ahead keep their order", in_order)
@@ -224,7 +230,7 @@ pub State is saved_state.Stored {
     proved require kept_progress
 
     kept_place = tx.keeps_rule(
-      "only its driver gives a truck's place, which holds until their next place or collection",
+      "only its driver gives a truck's place, which holds until their next place or finished stop",
       route_rules.only_driver_gives_place(before, after, tx),
     )
     proved require kept_place
@@ -265,8 +271,17 @@ pub State is saved_state.Stored {
     tanks_hold = after.routes.all_changes(before.routes, (id, _, _) => rules.tank_holds(after, id))
     checks.guard_rule("no tank overfills", tanks_hold)
 
-    // Those two tests are enough, so a release only starts on valid rows, whichever one saved them.
-    proved require if is_valid(before) and checks.have_passed() and are_in_step and tanks_hold {
+    ids_differ =
+      after.routes.all_changes(before.routes, (id, _, _) => rules.unloadings_differ(after, id))
+    checks.guard_rule("an unloading is on its route once", ids_differ)
+
+    // Those three tests are enough, so a release only starts on valid rows, whichever one saved
+    // them.
+    proved require if is_valid(before)
+        and checks.have_passed()
+        and are_in_step
+        and tanks_hold
+        and ids_differ {
       is_valid(after)
     }
   }

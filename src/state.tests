@@ -76,7 +76,15 @@ test "a district that's missing" {
 
   // Luigi's drums are in the first district, and Bo has been through the second.
   var before = sample_state()
-  _ = before.routes.update("bo", it => it.aboard.push(stop_at(2, 70)))
+  _ = before.routes.update("bo", it => {
+    drums: List<DrumStop> = [stop_at(2, 70)]
+    if each(false, true) {
+      it.aboard = drums
+    } else {
+      it.unloaded = [route.Unloaded { id: "u", drums, minute: 0 }]
+    }
+  })
+
   for removed in 1..=3 {
     expect refusal("dee", :dispatcher, before: before, db => {
       db.town.districts.retain(it => it.id != removed)

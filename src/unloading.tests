@@ -1,15 +1,17 @@
 // Routes with several loads, through the server and the page. The numbered cases are the ticket's.
 import calls { Edit, Seen }
 import test_tabs { css }
-import server/scenarios { TestClient }
+import server/scenarios { TestClient, wait }
 import ../share/clock { clock_text }
 import ./board { first_wins, quote_for, take_offer }
 import ./depot
+import ./dispatch { end_route_of }
 import ./districts { harbor, hills, market, open_town }
 import ./driving { route_of }
 import ./drums { post_drum }
 import ./main { play }
-import ./restaurants { restaurant }
+import ./news
+import ./restaurants { move_to, restaurant }
 import ./shifts { change_shift, driver, plan_of }
 import ./town { Settings }
 
@@ -174,5 +176,110 @@ test "case 6: of two drivers who take a drum at once, one gets both stops and th
     winner = if first_wins(takings[0], takings[1]) { 0 } else { 1 }
     expect (plan_of(drivers[winner]).ahead.size, plan_of(drivers[1 - winner]).ahead.size) == (3, 1)
     expect route_of(drivers[winner]) == "162 min, back by 14:32"
+  })
+}
+
+// ## On the road
+
+test "case 4: a driver sets off for an unloading, arrives and marks it done"
+    with scenarios, test_tabs {
+  play(() => {
+    Morning { admin, ann, first, .. } = two_loads()
+    wait(30m)
+    ann.send(Server.driving.collect(first))
+    press(ann, ["Set off for the unloading", "I haven't left", "Set off for the unloading"])
+    wait(10m)
+    expect offer_of(ann, post_drum(restaurant("wong", harbor), 100))
+      == "+35 at 10:32, back by 11:18"
+    expect change_shift(ann, 799, "08:00", "16:00") fails e and e.field == "tank"
+
+    wait(12m)
+    press(ann, ["I've arrived for the unloading"])
+    wait(20m)
+    tab = ann.open_tab("/")
+    expect tab.texts(css(".leg"))[0] == "Arrived at 09:52 · leaving at 10:12"
+    expect tab.is_visible("Planned from Depot, once you've unloaded.")
+    tab.click("Mark unloaded")
+    tab.click("Yes, the tank is empty")
+    expect tab.texts(css(".done h3, .done time"))
+      == ["luigi · 800 L", "Unloaded at the depot · 800 L", "10:12"]
+    expect plan_of(ann).liters_aboard == 0 and route_of(ann) == "103 min, back by 10:43"
+    expect change_shift(ann, 299, "08:00", "16:00") fails e and e.field == "tank"
+    change_shift(ann, 300, "08:00", "16:00")
+
+    end_route_of(admin, ann)
+    expect ann.send(Server.news.mine()).map(it => it.text)
+      == ["300 L at rosa is off your route. A dispatcher ended the route."]
+  })
+}
+
+fn press(client: TestClient, buttons: [Str]) {
+  tab = client.open_tab("/")
+  for button in buttons { tab.click(button) }
+  tab.close()
+}
+
+// Ann has collected 800 L, and has two unloadings in a row before her last drum. Returns their ids.
+fn unload_twice(morning: Morning) -> List<Text> {
+  between = post_drum(morning.rosa, 701)
+  take_offer(morning.ann, between)
+  morning.ann.send(Server.board.release(between))
+  morning.ann.send(Server.driving.collect(morning.first))
+  plan_of(morning.ann).ahead[..2].map(it => it.id)
+}
+
+test "two presses at once mark one unloading, and not the one after it" with scenarios {
+  set_time_limit(2m)
+  play(() => {
+    morning = two_loads()
+    (ann, ids) = (morning.ann, unload_twice(morning))
+    marking = Server.driving.unload(ids[0])
+    _ = first_wins(ann.new_call(marking), ann.new_call(marking))
+    expect plan_of(ann).unloaded.map(it => it.liters) == [800]
+      and plan_of(ann).ahead[0].id == ids[1]
+  })
+}
+
+test "a yes that comes after another device has marked the unloading doesn't mark the next"
+    with scenarios, test_tabs {
+  play(() => {
+    morning = two_loads()
+    (ann, ids) = (morning.ann, unload_twice(morning))
+    tab = ann.open_tab("/")
+    tab.click("Mark unloaded")
+    ann.send(Server.driving.unload(ids[0]))
+    wait(each(0s, 5s))
+    if tab.is_visible("Yes, the tank is empty") { tab.click("Yes, the tank is empty") }
+    expect plan_of(ann).unloaded.size == 1
+  })
+}
+
+test "an unloading isn't a drum, and nobody else can mark it" with scenarios {
+  play(() => {
+    Morning { admin, ann, first, .. } = two_loads()
+    expect ann.send(Server.driving.unload(first)) fails e and e.kind is :invalid
+    ann.send(Server.driving.collect(first))
+    id = copy plan_of(ann).ahead[0].id
+    expect driver("bo").send(Server.driving.unload(id)) fails e and e.kind is :invalid
+    expect admin.send(Server.driving.unload(id)) fails e and e.kind is :forbidden
+    expect ann.send(Server.driving.collect(id)) fails e and e.kind is :not_found
+    expect ann.send(Server.board.release(id)) fails e and e.kind is :not_found
+    expect admin.send(Server.dispatch.release(plan_of(ann).driver_id, id)) fails e
+      and e.kind is :not_found
+  })
+}
+
+test "a drum that's been unloaded keeps its district in use, but isn't in the tank at midnight"
+    with scenarios {
+  play(() => {
+    Morning { admin, ann, luigi, first, second, .. } = two_loads()
+    ann.send(Server.driving.collect(first))
+    ann.send(Server.driving.unload(plan_of(ann).ahead[0].id))
+    ann.send(Server.driving.collect(second))
+    move_to(luigi, market)
+    expect admin.send(Server.districts.remove(harbor)) fails e and e.message.contains("routes")
+    wait(15h + 1m)
+    expect ann.send(Server.news.mine()).map(it => it.text)
+      == ["Your route ended with 300 L in the tank. Empty it before you start another."]
   })
 }

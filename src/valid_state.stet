@@ -8,6 +8,7 @@ pub spec fn is_valid(db: State) -> Bool {
   (every driver_id: Text { stops_are_own_drums(db, driver_id) })
     and (every drum_id: Text { is_a_stop_if_taken(db, drum_id) })
     and (every driver_id: Text { tank_holds(db, driver_id) })
+    and (every driver_id: Text { unloadings_differ(db, driver_id) })
 }
 
 pub spec fn stops_are_own_drums(db: State, driver_id: Str) -> Bool {
@@ -36,6 +37,11 @@ pub spec fn is_a_stop_if_taken(db: State, drum_id: Str) -> Bool {
 pub spec fn tank_holds(db: State, driver_id: Str) -> Bool {
   route = db.routes.row(driver_id) else return true
   definitions.tank_holds(route, route.ahead)
+}
+
+pub spec fn unloadings_differ(db: State, driver_id: Str) -> Bool {
+  route = db.routes.row(driver_id) else return true
+  every id: Text { route.ahead.count(stop => stop == :unloading(id)) <= 1 }
 }
 
 pub proof fn new_state_is_valid() { claim is_valid(State {}) }

@@ -5,7 +5,7 @@ import widgets/dialog
 import ../../src/dispatch { StopIds }
 import ../../src/plans { Pickup, Plan, PlannedStop }
 import ./day_bar { DayBar }
-import ./route_summary { RouteWarning, stop_title }
+import ./route_summary { collected, RouteWarning, stop_title }
 
 pub view RouteCard(plan: Plan) {
   <article class="card stack route">
@@ -14,7 +14,7 @@ pub view RouteCard(plan: Plan) {
       <div class="grow">
         <h3>{plan.driver}</h3>
         <p class="muted">
-          "{plan.liters.with_commas()} of {plan.shift.tank.with_commas()} L · {plan.minutes} min · {plan.aboard.size} collected · back by {plan.clock.text_at(plan.back_at)}"
+          "{plan.liters.with_commas()} of {plan.shift.tank.with_commas()} L · {plan.minutes} min · {collected(plan).size} collected · back by {plan.clock.text_at(plan.back_at)}"
         </p>
       </div>
       <EndButton plan={plan}/>
@@ -68,7 +68,7 @@ view ReleaseButton(plan: Plan, pickup: Pickup) {
 
 view EndButton(plan: Plan) {
   live decision = calls.deciding_on(StopIds {
-    collected: plan.aboard.map(pickup => pickup.drum_id),
+    collected: collected(plan).map(pickup => pickup.drum_id),
     ahead: plan.ahead.map(stop => stop.id),
   })
 

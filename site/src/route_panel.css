@@ -22,6 +22,7 @@
   font-weight: 700;
 }
 
+.marker.unloading { background: var(--unloading); color: #fff }
 .marker.depot { background: var(--foreground); color: var(--background) }
 h3, time, .done > .muted { padding-top: .25rem }
 time { font-weight: 650; font-variant-numeric: tabular-nums }

@@ -1,12 +1,14 @@
 // A driver's stops in order, from the depot back to the depot.
 import icons { Icon }
-import ../../src/plans { Plan, PlannedStop }
+import ../../src/plans { Pickup, Plan, PlannedStop }
 import ../../src/state { Entrance }
-import ./route_summary { stop_title }
+import ./route_summary { collected, stop_title }
 import ./stop_buttons { DepotButtons, StopButtons }
 
 pub view RoutePanel(plan: Plan) {
-  if plan.ahead.is_empty() and plan.aboard.is_empty() and plan.place is none {
+  live has_no_past = plan.unloaded.is_empty() and plan.aboard.is_empty() and plan.place is none
+
+  if plan.ahead.is_empty() and @has_no_past {
     <p class="empty">
       "Your route is empty. Take a drum that's on offer, and it goes in at its best place."
     </p>
@@ -17,17 +19,19 @@ pub view RoutePanel(plan: Plan) {
     <li>
       <span class="marker depot"><Icon name={icons.warehouse}/></span>
       <div class="grow"><h3>"Leave the depot"</h3></div>
-      if plan.aboard.is_empty() and plan.place is none and plan.progress is :parked {
+      if @has_no_past and plan.progress is :parked {
         <time>{plan.clock.text_at(plan.leaves)}</time>
       }
     </li>
-    for pickup in plan.aboard {
+    for load in plan.unloaded {
+      for pickup in load.drums { <CollectedRow pickup={pickup}/> }
       <li class="done">
-        <span class="marker"><Icon name={icons.check}/></span>
-        <div class="grow"><h3>"{pickup.restaurant} · {pickup.liters.with_commas()} L"</h3></div>
-        <span class="muted">"Collected"</span>
+        <span class="marker"><Icon name={icons.warehouse}/></span>
+        <div class="grow"><h3>"Unloaded at the depot · {load.liters.with_commas()} L"</h3></div>
+        <time class="muted">{plan.clock.text_at(load.minute)}</time>
       </li>
     }
+    for pickup in plan.aboard { <CollectedRow pickup={pickup}/> }
     if plan.place is some(place) {
       <li class="given">
         <span class="marker depot"><Icon name={icons.map_pin}/></span>
@@ -49,9 +53,22 @@ pub view RoutePanel(plan: Plan) {
   </ol>
 }
 
+view CollectedRow(pickup: Pickup) {
+  <li class="done">
+    <span class="marker"><Icon name={icons.check}/></span>
+    <div class="grow"><h3>"{pickup.restaurant} · {pickup.liters.with_commas()} L"</h3></div>
+    <span class="muted">"Collected"</span>
+  </li>
+}
+
 view StopRow(plan: Plan, index: Int, stop: PlannedStop) {
   <li>
-    <span class="marker">"{plan.aboard.size + index + 1}"</span>
+    if stop.task is :unload(_) {
+      <span class="marker unloading"><Icon name={icons.warehouse}/></span>
+    } else {
+      drums_before = plan.ahead[..index].count(it => it.task is not :unload(_))
+      <span class="marker">"{collected(plan).size + drums_before + 1}"</span>
+    }
     <div class="grow">
       <h3>{stop_title(stop)}</h3>
       <p class="muted leg">{leg_text(plan, index, stop)}</p>
@@ -61,8 +78,8 @@ view StopRow(plan: Plan, index: Int, stop: PlannedStop) {
           if stop.is_late { " · closes before you'd be done" }
         </p>
         if entrance is some(way_in) { <Directions entrance={way_in}/> }
-        <StopButtons pickup={pickup} is_next={index == 0} progress={plan.progress}/>
       }
+      <StopButtons plan={plan} stop={stop} is_next={index == 0}/>
     </div>
     <time class.danger={stop.is_late}>{plan.clock.text_at(stop.visit.begins)}</time>
   </li>

@@ -1,6 +1,6 @@
 // A route at a glance, for its driver or a dispatcher.
 import locale
-import ../../src/plans { Plan, PlannedStop }
+import ../../src/plans { Pickup, Plan, PlannedStop }
 
 pub view RouteFigures(plan: Plan) {
   live spare = plan.shift.hours.end(plan.clock) - plan.back_at
@@ -50,4 +50,9 @@ pub fn stop_title(stop: PlannedStop) -> Text {
     :collect(pickup, _) => "{pickup.restaurant} · {pickup.liters.with_commas()} L"
     :unload(liters) => "Unload at the depot · {liters.with_commas()} L"
   }
+}
+
+// Every drum that's been collected, whether it's aboard or unloaded.
+pub fn collected(plan: Plan) -> List<Pickup> {
+  plan.unloaded.flat_map(load => load.drums) + plan.aboard
 }

@@ -4,20 +4,16 @@ import widgets/dialog
 import widgets/toasts
 import ../../src/board
 import ../../src/driving
-import ../../src/plans { Pickup, Plan }
-import ../../src/route { Progress }
+import ../../src/plans { Pickup, Plan, PlannedStop }
 
-pub view StopButtons(pickup: Pickup, is_next: Bool, progress: Progress) {
-  live is_on_the_way = is_next and progress is :set_off(_)
-  live is_there = is_next and progress is :arrived(_)
-  live label = "{pickup.liters} L at {pickup.restaurant}"
+pub view StopButtons(plan: Plan, stop: PlannedStop, is_next: Bool) {
+  live is_on_the_way = is_next and plan.progress is :set_off(_)
+  live is_there = is_next and plan.progress is :arrived(_)
+  live label = if stop.task is :collect(pickup, _) { drum_label(pickup) } else { "the unloading" }
 
   <div class="row buttons">
-    if is_next and progress is :parked {
-      <button
-        aria-label="Set off for {@label}"
-        on.click={await Server.driving.set_off(pickup.drum_id)}
-      >
+    if is_next and plan.progress is :parked {
+      <button aria-label="Set off for {@label}" on.click={await Server.driving.set_off(stop.id)}>
         <Icon name={icons.navigation}/>"Set off"
       </button>
     }
@@ -25,38 +21,66 @@ pub view StopButtons(pickup: Pickup, is_next: Bool, progress: Progress) {
       <button
         class.primary={@is_on_the_way}
         aria-label="I've arrived for {@label}"
-        on.click={await Server.driving.arrive(pickup.drum_id)}
+        on.click={await Server.driving.arrive(stop.id)}
       >
         <Icon name={icons.map_pin}/>"I've arrived"
       </button>
     }
-    <button
-      class.primary={@is_there}
-      aria-label="Mark collected: {@label}"
-      on.click={
-        if await dialog.confirm(
-          "Have you collected {@label}?",
-          detail: "This can't be undone.",
-          accept: "Yes, it's in the tank",
-        ) {
-          await Server.driving.collect(pickup.drum_id)
-        }
-      }
-    >
-      <Icon name={icons.check}/>"Mark collected"
-    </button>
-    <button
-      class="ghost"
-      aria-label="Release {@label}"
-      on.click={
-        await Server.board.release(pickup.drum_id)
-        toasts.show("That drum is back on the board.")
-      }
-    >
-      "Release"
-    </button>
+    match stop.task {
+      :collect(pickup, _) => <DrumButtons pickup={pickup} is_there={@is_there}/>
+      :unload(_) => if is_next { <UnloadButton id={stop.id} is_there={@is_there}/> }
+    }
     if @is_on_the_way { <OnTheWay/> }
   </div>
+}
+
+fn drum_label(pickup: Pickup) -> Text { "{pickup.liters} L at {pickup.restaurant}" }
+
+view DrumButtons(pickup: Pickup, is_there: Bool) {
+  live label = drum_label(pickup)
+
+  <button
+    class.primary={is_there}
+    aria-label="Mark collected: {@label}"
+    on.click={
+      if await dialog.confirm(
+        "Have you collected {@label}?",
+        detail: "This can't be undone.",
+        accept: "Yes, it's in the tank",
+      ) {
+        await Server.driving.collect(pickup.drum_id)
+      }
+    }
+  >
+    <Icon name={icons.check}/>"Mark collected"
+  </button>
+  <button
+    class="ghost"
+    aria-label="Release {@label}"
+    on.click={
+      await Server.board.release(pickup.drum_id)
+      toasts.show("That drum is back on the board.")
+    }
+  >
+    "Release"
+  </button>
+}
+
+view UnloadButton(id: Text, is_there: Bool) {
+  <button
+    class.primary={is_there}
+    on.click={
+      if await dialog.confirm(
+        "Have you unloaded?",
+        detail: "This can't be undone.",
+        accept: "Yes, the tank is empty",
+      ) {
+        await Server.driving.unload(id)
+      }
+    }
+  >
+    <Icon name={icons.check}/>"Mark unloaded"
+  </button>
 }
 
 // For a route with no stops ahead.
