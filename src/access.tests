@@ -94,10 +94,9 @@ fn play_in_town(scene: fn()) {
 // Leaves a collection, some news, a drum that's taken and one that's waiting.
 fn work_a_morning(owner: TestClient, trucker: TestClient) {
   collect_from(owner, trucker, 60)
-  large = post_drum(owner, 1000)
-  take_offer(trucker, large)
-  trucker.send(Server.driving.unload(plan_of(trucker).ahead[0].id))
-  trucker.send(Server.driving.collect(large))
+  trucker.send(Server.board.remove_unloading(add_unloading(owner, trucker)))
+  trucker.send(Server.driving.unload(add_unloading(owner, trucker)))
+  collect_from(owner, trucker, 65)
   shift = plan_of(trucker).shift
   trucker.send(Server.driving.set_off_for_depot())
   trucker.send(Server.driving.finish())
@@ -110,6 +109,13 @@ fn work_a_morning(owner: TestClient, trucker: TestClient) {
   take_offer(trucker, post_drum(owner, 80))
   _ = post_drum(owner, 120)
   _ = owner.send(Server.history.ledger(time.YearMonth.parse("2027-03")))
+}
+
+// The truck has to have oil aboard. Returns the unloading, which is then its only stop ahead.
+fn add_unloading(owner: TestClient, trucker: TestClient) -> Text {
+  take_offer(trucker, post_drum(owner, 1000))
+  owner.send(Server.drums.withdraw(Seen.of(first_drum(owner))))
+  copy plan_of(trucker).ahead[0].id
 }
 
 const for_drivers = "/_calls/board/* /_calls/driving/* /_calls/news/* /_calls/shifts/*"
@@ -152,7 +158,7 @@ fn set_up_users(name: Str) -> Customer {
       // These two are still busy when the calls that work once are sent. The next test has those.
       (
         user,
-        "{for_drivers} except /_calls/shifts/start /_calls/shifts/update /_calls/driving/finish /_calls/driving/set_off_for_depot /_calls/driving/unload",
+        "{for_drivers} except /_calls/shifts/start /_calls/shifts/update /_calls/driving/finish /_calls/driving/set_off_for_depot /_calls/driving/unload /_calls/board/remove_unloading",
       ),
       (
         trucker,
@@ -173,6 +179,7 @@ test "a restaurant and the driver who has its drum can't make each other's calls
     expect luigi.send(Server.driving.finish()) fails e and e.kind is :forbidden
     expect luigi.send(Server.driving.set_off_for_depot()) fails e and e.kind is :forbidden
     expect luigi.send(Server.driving.unload("any")) fails e and e.kind is :forbidden
+    expect luigi.send(Server.board.remove_unloading("any")) fails e and e.kind is :forbidden
     expect ann.send(Server.restaurants.save(Edit.of(none, details))) fails e
       and e.kind is :forbidden
     expect set_liters(ann, drum, 1) fails e and e.kind is :forbidden

@@ -96,6 +96,7 @@ pub spec fn only_takes_away(before: State, after: State) -> Bool {
 spec fn only_loses_stops(was: Route, now: Route) -> Bool {
   identical(now, Route { ..was, ahead: now.ahead, place: now.place, progress: now.progress })
     and is_part_of(now.ahead, was.ahead)
+    and (every stop in was.ahead { stop is :drum(_) or now.ahead.has(stop) })
     and match (was.progress, now.ahead.first() == was.ahead.first()) {
       (:set_off(_), false) => now.place == was.place and now.progress is :lost_its_stop
       (:arrived(_), false) =>

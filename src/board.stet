@@ -1,4 +1,4 @@
-// The drums that a driver is offered, and taking or releasing one.
+// The drums that a driver is offered, taking or releasing one, and removing an unloading.
 import calls { Seen }
 import server/backend { Now, Tx, User }
 import ./access
@@ -6,7 +6,7 @@ import ./assignments
 import ./board_definitions {
   is_listed_if_it_fits, is_plainly_better, is_true_quote, pays_as_well, waiting_stop,
 }
-import ./definitions { inserted, route_minutes, stops_with_id }
+import ./definitions { inserted, route_minutes, stops_with_id, tank_holds }
 import ./gaps
 import ./gaps { Gap }
 import ./offers
@@ -175,9 +175,35 @@ export mutation release(user: User, edit db: State, drum_id: Text) {
     user.role == Role.driver.rank() and (old db).drums.row(drum_id)?.driver_id == user.id
   claim if is_valid(old db) { succeeds == is_theirs }
   claim if is_valid(old db) and succeeds { waiting_stop(db, drum_id) is not none }
+  claim assignments.only_takes_away(old db, db)  // so their unloadings stay
 
   stop = access.stop_on(access.own_route(db, user), drum_id)
   assignments.put_back(edit db, user.id, stop)
+}
+
+export mutation remove_unloading(user: User, edit db: State, stop_id: Text) {
+  claim succeeds
+    == (user.role == Role.driver.rank()
+      and (old db).routes.row(user.id) is some(was)
+      and was.ahead.has(:unloading(stop_id))
+      and tank_holds(was, was.ahead.filter(stop => stop != :unloading(stop_id))))
+  claim if succeeds and (old db).routes.row(user.id) is some(was) {
+    db.routes.row(user.id)?.ahead == was.ahead.filter(stop => stop != :unloading(stop_id))
+  }
+
+  route = access.own_route(db, user)
+  if not route.ahead.has(:unloading(stop_id)) {
+    fail calls.not_found("That unloading is no longer ahead of you.")
+  }
+
+  shorter = route.without_unloading(stop_id)
+  if not shorter.loads_fit() {
+    fail calls.invalid(
+      "You need that unloading, since its two loads won't fit in your tank together."
+    )
+  }
+
+  db.routes.put(user.id, shorter)
 }
 
 fn waiting_stops(db: State, user: User) -> List<DrumStop> {

@@ -10,7 +10,8 @@ import ./state { Entrance, State }
 
 pub data Pickup { key drum_id: Text, restaurant: Text, district: Text, liters: Int, door: Hours }
 
-pub type Task = collect(pickup: Pickup, entrance: Entrance?) | unload(liters: Int)
+// An unloading is needed if the loads on either side of it don't fit in the tank together.
+pub type Task = collect(pickup: Pickup, entrance: Entrance?) | unload(liters: Int, is_needed: Bool)
 
 // `drive_minutes` is the drive that leads to it.
 pub data PlannedStop { key id: Text, task: Task, drive_minutes: Int, visit: Visit, is_late: Bool }
@@ -105,6 +106,9 @@ pub fn describe(db: State, user: User, driver_id: Str, route: Route, moment: Mom
 fn task(db: State, user: User, route: Route, index: Int) -> Task {
   match route.ahead[index] {
     :drum(drum) => :collect(pickup(db, drum), access.entrance(db, user, drum.restaurant_id))
-    :unloading(_) => :unload(route.loads()[route.ahead[..index].count(it => it is :unloading(_))])
+    :unloading(_) => {
+      loads = route.loads()[route.ahead[..index].count(it => it is :unloading(_))..]
+      :unload(loads[0], loads[0] + loads[1] > route.shift.tank)
+    }
   }
 }

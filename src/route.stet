@@ -381,18 +381,26 @@ pub fn Route.without(take self, drum_id: Str) -> Route {
     definitions.tank_holds(result, result.ahead)
   }
 
-  if @ahead.first() is some(next) and next.is_drum(drum_id) {
-    match @progress {
-      :set_off(_) => @progress = :lost_its_stop
-      :arrived(_) => {
-        @place = next.spot().district
-        @progress = :parked
-      }
-      :parked | :lost_its_stop => {}
-    }
-  }
-
+  if @ahead.first() is some(next) and next.is_drum(drum_id) { @lose_stop_in(next.spot().district) }
   Route { ..self, ahead: @ahead.filter(stop => not stop.is_drum(drum_id)) }
+}
+
+// Its two loads become one, which may be too big for the tank.
+pub fn Route.without_unloading(take self, id: Str) -> Route {
+  if @ahead.first() == :unloading(id) { @lose_stop_in(depot) }
+  Route { ..self, ahead: @ahead.filter(stop => stop != :unloading(id)) }
+}
+
+// The next stop, which is in that district, is about to leave the route.
+fn Route.lose_stop_in(edit self, district: DistrictId) {
+  match @progress {
+    :set_off(_) => @progress = :lost_its_stop
+    :arrived(_) => {
+      @place = district
+      @progress = :parked
+    }
+    :parked | :lost_its_stop => {}
+  }
 }
 
 // ## Routes that earlier releases saved

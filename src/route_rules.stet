@@ -68,6 +68,15 @@ pub fn unloads_what_is_aboard(before: State, after: State, tx: Tx) -> Bool {
   })
 }
 
+pub fn only_driver_changes_unloadings(before: State, after: State, tx: Tx) -> Bool {
+  after.routes.all_changes(before.routes, (id, old_route, new_route) => {
+    (some(was), some(now)) = (old_route, new_route) else return true
+    id == tx.user_id
+      or (was.ahead.all(stop => stop is :drum(_) or now.ahead.has(stop))
+        and now.ahead.all(stop => stop is :drum(_) or was.ahead.has(stop)))
+  })
+}
+
 fn has_finished_a_stop(was: Route, now: Route) -> Bool {
   now.aboard != was.aboard or now.unloaded != was.unloaded
 }

@@ -291,3 +291,23 @@ test "two unloadings with one id" {
   expect refusal_of_edit("ann", :driver, it => it.ahead.extend([:unloading("u"), :unloading("u")]))
     == "an unloading is on its route once"
 }
+
+test "adding or removing an unloading" {
+  (user, before) = (each("ann", "dee"), at_the_depot())
+  rule: Text? = if user == "ann" { none } else { "only its driver adds or removes an unloading" }
+  expect refusal_of_edit(user, :admin, before: before, it => it.ahead.push(:unloading("u"))) == rule
+  expect refusal_of_edit(user, :admin, before: before, it => { _ = it.ahead.remove(2) }) == rule
+}
+
+test "overfilling a later load, or joining two that don't fit together" {
+  var before = at_the_depot()
+  _ = before.routes.update("ann", it => {
+    it = Route { ..it, aboard: [], shift: route.Shift { ..it.shift, tank: 99 } }
+  })
+
+  expect refusal_of_edit("ann", :driver, before: before, it => { it.shift.tank = 50 }) is none
+  expect refusal_of_edit("ann", :driver, before: before, it => { it.shift.tank = 49 })
+    == "no tank overfills"
+  expect refusal_of_edit("ann", :driver, before: before, it => { _ = it.ahead.remove(2) })
+    == "no tank overfills"
+}

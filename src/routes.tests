@@ -201,8 +201,12 @@ fn Model.compare(self, cast: Cast) {
     expect plan.aboard.map(it => it.drum_id) == truck.collected
     loads = truck.loads()
     expect plan.liters == loads.sum() and loads.all(liters => liters <= tank)
-    expect plan.ahead.filter_map(it => if it.task is :unload(liters) { some(liters) } else { none })
-      == loads[..loads.size - 1]
+    expect plan.ahead.filter_map(it => if it.task is :unload(liters, _) {
+      some(liters)
+    } else {
+      none
+    }) == loads[..loads.size - 1]
+
     told = truck.lost.map(liters => Text("{liters} L at luigi is off your route"))
       + truck.left_aboard.map(liters => Text("Your route ended with {liters} L in the tank"))
     expect client.send(Server.news.mine()).map(it => Text(it.text.cut('.').0)).sorted()

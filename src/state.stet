@@ -220,6 +220,12 @@ pub State is saved_state.Stored {
     )
     proved require kept_unloadings
 
+    kept_own_unloadings = tx.keeps_rule(
+      "only its driver adds or removes an unloading",
+      route_rules.only_driver_changes_unloadings(before, after, tx),
+    )
+    proved require kept_own_unloadings
+
     in_order = route_rules.stops_keep_their_order(before, after)
     tx.guard_rule("the stops ahead keep their order", in_order)
 

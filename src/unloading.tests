@@ -1,14 +1,14 @@
 // Routes with several loads, through the server and the page. The numbered cases are the ticket's.
 import calls { Edit, Seen }
 import test_tabs { css }
-import server/scenarios { TestClient, wait }
+import server/scenarios { TestClient, becomes_true, wait }
 import ../share/clock { clock_text }
 import ./board { first_wins, quote_for, take_offer }
 import ./depot
 import ./dispatch { end_route_of }
 import ./districts { harbor, hills, market, open_town }
 import ./driving { route_of }
-import ./drums { post_drum }
+import ./drums { first_drum, post_drum }
 import ./main { play }
 import ./news
 import ./restaurants { move_to, restaurant }
@@ -254,7 +254,7 @@ test "a yes that comes after another device has marked the unloading doesn't mar
   })
 }
 
-test "an unloading isn't a drum, and nobody else can mark it" with scenarios {
+test "an unloading isn't a drum, and nobody else can mark it or remove it" with scenarios {
   play(() => {
     Morning { admin, ann, first, .. } = two_loads()
     expect ann.send(Server.driving.unload(first)) fails e and e.kind is :invalid
@@ -262,6 +262,7 @@ test "an unloading isn't a drum, and nobody else can mark it" with scenarios {
     id = copy plan_of(ann).ahead[0].id
     expect driver("bo").send(Server.driving.unload(id)) fails e and e.kind is :invalid
     expect admin.send(Server.driving.unload(id)) fails e and e.kind is :forbidden
+    expect driver("cy").send(Server.board.remove_unloading(id)) fails e and e.kind is :not_found
     expect ann.send(Server.driving.collect(id)) fails e and e.kind is :not_found
     expect ann.send(Server.board.release(id)) fails e and e.kind is :not_found
     expect admin.send(Server.dispatch.release(plan_of(ann).driver_id, id)) fails e
@@ -281,5 +282,71 @@ test "a drum that's been unloaded keeps its district in use, but isn't in the ta
     wait(15h + 1m)
     expect ann.send(Server.news.mine()).map(it => it.text)
       == ["Your route ended with 300 L in the tank. Empty it before you start another."]
+  })
+}
+
+// ## Removing an unloading
+
+test "case 5: an unloading stays when a drum goes, and can then be removed"
+    with scenarios, test_tabs {
+  play(() => {
+    Morning { admin, ann, luigi, second, .. } = two_loads()
+    id = copy plan_of(ann).ahead[1].id
+    expect ann.send(Server.driving.collect(second)) fails e and e.message.ends_with("Unload first.")
+    expect ann.send(Server.driving.unload(id)) fails e and e.message.contains("next stop")
+    expect ann.send(Server.board.remove_unloading(id)) fails e and e.message.starts_with("You need")
+    (tab, office) = (ann.open_tab("/"), admin.open_tab("/"))
+    expect not tab.is_visible("Not needed") and not tab.is_visible("Mark unloaded")
+
+    luigi.send(Server.drums.withdraw(Seen.of(first_drum(luigi))))
+    expect becomes_true(5s, () => tab.is_visible("Not needed") and office.is_visible("Not needed"))
+    expect plan_of(ann).minutes == 51
+    tab.click("Remove the unloading at 09:00")
+    expect route_of(ann) == "31 min, back by 09:31"
+  })
+}
+
+test "case 7: removing an unloading that the truck has set off for or reached is like a release"
+    with scenarios {
+  play(() => {
+    (_, luigi, ann) = (open_town(), restaurant("luigi", harbor), driver("ann", from: "08:00"))
+    for detour in [52, 72] {
+      drum = post_drum(luigi, 600)
+      expect quote_for(ann, drum).value.extra_minutes == detour
+      take_offer(ann, drum)
+    }
+
+    ids = plan_of(ann).ahead.map(it => it.id)
+    expect plan_of(ann).ahead[1].task == :unload(600, true)
+    expect route_of(ann) == "124 min, back by 11:04"
+    wait(30m)
+    ann.send(Server.driving.collect(ids[0]))
+    ann.send(Server.driving.set_off(ids[1]))
+    wait(10m)
+    luigi.send(Server.drums.withdraw(Seen.of(first_drum(luigi))))
+    expect plan_of(ann).ahead.map(it => it.id) == ids[1..2] and not plan_of(ann).is_between_places
+    expect ann.send(Server.driving.finish()) fails e and e.message.contains("stops ahead")
+
+    has_arrived = each(false, true)
+    if has_arrived { ann.send(Server.driving.arrive(ids[1])) }
+    ann.send(Server.board.remove_unloading(ids[1]))
+    plan = plan_of(ann)
+    expect plan.liters_aboard == 600 and plan.is_between_places == not has_arrived
+    expect plan.place == if has_arrived { some(Text("Depot")) } else { none }
+  })
+}
+
+test "a driver who removes an unloading just as they take a drum that needs it can't do both"
+    with scenarios {
+  set_time_limit(2m)
+  play(() => {
+    Morning { ann, rosa, second, .. } = two_loads()
+    ann.send(Server.board.release(second))
+    is_taken = first_wins(
+      ann.new_call(Server.board.take_drum(quote_for(ann, post_drum(rosa, 900)))),
+      ann.new_call(Server.board.remove_unloading(plan_of(ann).ahead[1].id)),
+    )
+
+    expect plan_of(ann).ahead.size == if is_taken { 3 } else { 1 }
   })
 }

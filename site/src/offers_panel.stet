@@ -96,7 +96,7 @@ fn origin_text(plan: Plan) -> Text {
   match (plan.progress, next.task) {
     (:set_off(_), _) => "{from}, which you've left for {stop_name(next)}."
     (:arrived(_), :collect(pickup, _)) => "{from}, once you've loaded at {pickup.restaurant}."
-    (:arrived(_), :unload(_)) => "{from}, once you've unloaded."
+    (:arrived(_), :unload(_, _)) => "{from}, once you've unloaded."
     else => "{from}."
   }
 }

@@ -46,6 +46,7 @@ view StopLine(plan: Plan, stop: PlannedStop) {
         </small>
       }
     </div>
+    if stop.task is :unload(_, false) { <span class="badge warning">"Not needed"</span> }
     if stop.task is :collect(pickup, _) { <ReleaseButton plan={plan} pickup={pickup}/> }
   </li>
 }

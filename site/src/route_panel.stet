@@ -63,10 +63,10 @@ view CollectedRow(pickup: Pickup) {
 
 view StopRow(plan: Plan, index: Int, stop: PlannedStop) {
   <li>
-    if stop.task is :unload(_) {
+    if stop.task is :unload(_, _) {
       <span class="marker unloading"><Icon name={icons.warehouse}/></span>
     } else {
-      drums_before = plan.ahead[..index].count(it => it.task is not :unload(_))
+      drums_before = plan.ahead[..index].count(it => it.task is not :unload(_, _))
       <span class="marker">"{collected(plan).size + drums_before + 1}"</span>
     }
     <div class="grow">
@@ -79,6 +79,7 @@ view StopRow(plan: Plan, index: Int, stop: PlannedStop) {
         </p>
         if entrance is some(way_in) { <Directions entrance={way_in}/> }
       }
+      if stop.task is :unload(_, false) { <span class="badge warning">"Not needed"</span> }
       <StopButtons plan={plan} stop={stop} is_next={index == 0}/>
     </div>
     <time class.danger={stop.is_late}>{plan.clock.text_at(stop.visit.begins)}</time>
@@ -92,7 +93,7 @@ fn leg_text(plan: Plan, index: Int, stop: PlannedStop) -> Text {
 
   wait = stop.visit.begins - stop.visit.arrives
   waiting = if wait > 0 { " · {wait} min wait" } else { "" }
-  work = if stop.task is :unload(_) { "unload" } else { "load" }
+  work = if stop.task is :unload(_, _) { "unload" } else { "load" }
   "{stop.drive_minutes} min drive{waiting} · {stop.visit.leaves - stop.visit.begins} min to {work}"
 }
 

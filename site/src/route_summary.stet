@@ -48,7 +48,7 @@ pub fn stop_name(stop: PlannedStop) -> Text {
 pub fn stop_title(stop: PlannedStop) -> Text {
   match stop.task {
     :collect(pickup, _) => "{pickup.restaurant} · {pickup.liters.with_commas()} L"
-    :unload(liters) => "Unload at the depot · {liters.with_commas()} L"
+    :unload(liters, _) => "Unload at the depot · {liters.with_commas()} L"
   }
 }
 

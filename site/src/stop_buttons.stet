@@ -28,7 +28,18 @@ pub view StopButtons(plan: Plan, stop: PlannedStop, is_next: Bool) {
     }
     match stop.task {
       :collect(pickup, _) => <DrumButtons pickup={pickup} is_there={@is_there}/>
-      :unload(_) => if is_next { <UnloadButton id={stop.id} is_there={@is_there}/> }
+      :unload(_, is_needed) => {
+        if is_next { <UnloadButton id={stop.id} is_there={@is_there}/> }
+        if not is_needed {
+          <button
+            class="ghost"
+            aria-label="Remove the unloading at {plan.clock.text_at(stop.visit.begins)}"
+            on.click={await Server.board.remove_unloading(stop.id)}
+          >
+            "Remove"
+          </button>
+        }
+      }
     }
     if @is_on_the_way { <OnTheWay/> }
   </div>
