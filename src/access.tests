@@ -18,6 +18,7 @@ import ./shifts { change_shift, driver, plan_of }
 import ./state { Entrance }
 import ./driving
 import ./dispatch
+import ./news
 import ./reset
 
 // This fails if a user can see or change what's another's, or use what's only for dispatchers. It
@@ -96,7 +97,6 @@ fn work_a_morning(owner: TestClient, trucker: TestClient) {
   collect_from(owner, trucker, 60)
   trucker.send(Server.board.remove_unloading(add_unloading(owner, trucker)))
   trucker.send(Server.driving.unload(add_unloading(owner, trucker)))
-  collect_from(owner, trucker, 65)
   shift = plan_of(trucker).shift
   trucker.send(Server.driving.set_off_for_depot())
   trucker.send(Server.driving.finish())
@@ -113,8 +113,10 @@ fn work_a_morning(owner: TestClient, trucker: TestClient) {
 
 // The truck has to have oil aboard. Returns the unloading, which is then its only stop ahead.
 fn add_unloading(owner: TestClient, trucker: TestClient) -> Text {
-  take_offer(trucker, post_drum(owner, 1000))
+  drum = post_drum(owner, 1000)
+  take_offer(trucker, drum)
   owner.send(Server.drums.withdraw(Seen.of(first_drum(owner))))
+  trucker.send(Server.news.dismiss(drum))
   copy plan_of(trucker).ahead[0].id
 }
 

@@ -192,8 +192,16 @@ test "a driver reads each offer, takes two, and sees the route grow by just the 
     expect tab.texts(css(".offer .badge")) == ["15 min wait for the door"]
 
     tab.click("Take 62 L at wong")
-    expect tab.texts(css(".stats dd"))
-      == ["66 min", "driving and loading", "270 L", "room for 230 L", "11:21", "279 min to spare"]
+    expect tab.texts(css(".stats dd")) == [
+      "66 min",
+      "driving and loading",
+      "0 L",
+      "this load has room for 230 L",
+      "270 L",
+      "0 L collected",
+      "11:21",
+      "279 min to spare",
+    ]
     expect tab.texts(css(".stops h3"))[1..3] == ["luigi · 208 L", "wong · 62 L"]
     expect tab.texts(css(".stops time")) == ["10:00", "10:20", "11:00", "11:21"]
     expect tab.texts(css(".door"))

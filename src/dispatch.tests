@@ -46,9 +46,9 @@ test "a dispatcher reads the day, releases a drum, ends a route and withdraws a 
       == ["1,530 L", "2 drums", "200 L", "1 drum", "70 L", "so far today"]
     expect tab.texts(css(".route h3, .route p")) == [
       "bo",
-      "0 of 500 L · 0 min · 0 collected · back by 10:00",
+      "0 of 500 L aboard · day's total 0 L · 0 min · 0 collected · back by 10:00",
       "ann",
-      "270 of 1,000 L · 66 min · 1 collected · back by 10:36",
+      "70 of 1,000 L aboard · day's total 270 L · 66 min · 1 collected · back by 10:36",
     ]
     expect tab.texts(css(".route time")) == ["10:15"]
     expect tab.texts(css("td b, .fit")) == ["luigi", "ann, +10 min", "peak", "Fits no route"]

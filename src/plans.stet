@@ -28,6 +28,7 @@ pub data Plan {
   minutes: Int,
   liters: Int,  // of every drum on the route, whether it's unloaded, aboard or ahead
   liters_aboard: Int,
+  room: Int,  // in the current load, counting its stops still ahead
   now: Int,
   unloaded: List<DoneUnloading>,
   aboard: List<Pickup>,
@@ -87,6 +88,7 @@ pub fn describe(db: State, user: User, driver_id: Str, route: Route, moment: Mom
     minutes: route.minutes(db.town),
     liters: unloaded.sum(load => load.liters) + route.loads().sum(),
     liters_aboard: route.liters_aboard(),
+    room: route.shift.tank - route.loads()[0],
     now,
     unloaded,
     aboard: route.aboard.map(stop => pickup(db, stop)),

@@ -350,3 +350,49 @@ test "a driver who removes an unloading just as they take a drum that needs it c
     expect plan_of(ann).ahead.size == if is_taken { 3 } else { 1 }
   })
 }
+
+// ## The screens
+
+test "the driver and the dispatcher see each unloading, what's aboard and the day's total"
+    with scenarios, test_tabs {
+  play(() => {
+    // The day is 200 minutes long, so two minutes are one percent.
+    Morning { admin, ann, rosa, first, second, .. } = two_loads()
+    change_shift(ann, 1000, "09:00", "12:20")
+    ann.send(Server.driving.collect(first))
+    wait(40m)
+    ann.send(Server.driving.unload(plan_of(ann).ahead[0].id))
+    ann.send(Server.driving.collect(second))
+    take_offer(ann, post_drum(rosa, 650))
+    take_offer(ann, post_drum(restaurant("peak", hills), 900))
+    wait(1m)
+
+    (tab, office) = (ann.open_tab("/"), admin.open_tab("/"))
+    expect tab.texts(css(".stats dd"))[2..6]
+      == ["300 L", "this load has room for 50 L", "2,650 L", "1,100 L collected"]
+    expect tab.texts(css(".stops .marker")).filter(it => it != "") == ["3", "4"]
+    expect office.texts(css(".route p"))
+      == ["300 of 1,000 L aboard · day's total 2,650 L · 223 min · 2 collected · back by 11:52"]
+    expect office.texts(css(".route time")) == ["09:40", "09:41", "10:02", "11:02"]
+    expect office.is_visible("Unloaded at the depot · 800 L")
+    expect office.is_visible("Unload at the depot · 950 L")
+    expect office.texts(css(".stats dd"))[2..4] == ["1,550 L", "2 drums"]
+    for screen in [tab, office] {
+      expect screen.texts(css(".captions small")) == ["09:40 unloaded 800 L", "10:02 unload 950 L"]
+      expect screen.attribute(css(`.track [title^="09:40"]`), "style") == "left: 20%; width: 0%;"
+      expect screen.attribute(css(`.track [title^="10:02"]`), "style") == "left: 31%; width: 10%;"
+    }
+  })
+}
+
+test "a dispatcher's old screen can't end a route whose unloadings have changed" with scenarios {
+  play(() => {
+    Morning { admin, ann, first, .. } = two_loads()
+    ann.send(Server.driving.collect(first))
+    plan = plan_of(ann)
+    seen = dispatch.StopIds { collected: [first], ahead: plan.ahead.map(it => it.id) }
+    ann.send(Server.driving.unload(plan.ahead[0].id))
+    expect admin.send(Server.dispatch.end_route(plan.driver_id, Seen.of(seen))) fails e
+      and e.code == "changed_elsewhere"
+  })
+}

@@ -78,7 +78,7 @@ view Panels(plan: Plan, offered: Board) {
   </div>
   <tabs.Panel id="panels" class="panels">
     <div class="panel stack" class.chosen={@chosen is :stops}>
-      <hgroup><h2>"Your stops"</h2><p>"Each time is when loading begins."</p></hgroup>
+      <hgroup><h2>"Your stops"</h2><p>"Each time is when loading or unloading begins."</p></hgroup>
       <RoutePanel plan={plan}/>
     </div>
     <div class="panel stack" class.chosen={@chosen is :offers}>

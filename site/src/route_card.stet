@@ -5,7 +5,7 @@ import widgets/dialog
 import ../../src/dispatch { StopIds }
 import ../../src/plans { Pickup, Plan, PlannedStop }
 import ./day_bar { DayBar }
-import ./route_summary { collected, RouteWarning, stop_title }
+import ./route_summary { collected, done_title, RouteWarning, stop_title }
 
 pub view RouteCard(plan: Plan) {
   <article class="card stack route">
@@ -14,20 +14,26 @@ pub view RouteCard(plan: Plan) {
       <div class="grow">
         <h3>{plan.driver}</h3>
         <p class="muted">
-          "{plan.liters.with_commas()} of {plan.shift.tank.with_commas()} L · {plan.minutes} min · {collected(plan).size} collected · back by {plan.clock.text_at(plan.back_at)}"
+          "{plan.liters_aboard.with_commas()} of {plan.shift.tank.with_commas()} L aboard · day's total {plan.liters.with_commas()} L · {plan.minutes} min · {collected(plan).size} collected · back by {plan.clock.text_at(plan.back_at)}"
         </p>
       </div>
       <EndButton plan={plan}/>
     </div>
-    <DayBar plan={plan}/>
+    <div><DayBar plan={plan}/></div>
     if plan.is_between_places {
       <p class="alert warning">
         "This truck's place is unknown. It has left {plan.planned_from}, and its driver is asked where they are."
       </p>
     }
     <RouteWarning plan={plan}/>
-    if not plan.ahead.is_empty() {
+    if not (plan.unloaded.is_empty() and plan.ahead.is_empty()) {
       <ul class="list">
+        for load in plan.unloaded {
+          <li class="muted">
+            <time class="number">{plan.clock.text_at(load.minute)}</time>
+            <div class="grow">{done_title(load)}</div>
+          </li>
+        }
         for stop in plan.ahead { <StopLine plan={plan} stop={stop}/> }
       </ul>
     }

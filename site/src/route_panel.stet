@@ -2,7 +2,7 @@
 import icons { Icon }
 import ../../src/plans { Pickup, Plan, PlannedStop }
 import ../../src/state { Entrance }
-import ./route_summary { collected, stop_title }
+import ./route_summary { collected, done_title, stop_title }
 import ./stop_buttons { DepotButtons, StopButtons }
 
 pub view RoutePanel(plan: Plan) {
@@ -27,7 +27,7 @@ pub view RoutePanel(plan: Plan) {
       for pickup in load.drums { <CollectedRow pickup={pickup}/> }
       <li class="done">
         <span class="marker"><Icon name={icons.warehouse}/></span>
-        <div class="grow"><h3>"Unloaded at the depot · {load.liters.with_commas()} L"</h3></div>
+        <div class="grow"><h3>{done_title(load)}</h3></div>
         <time class="muted">{plan.clock.text_at(load.minute)}</time>
       </li>
     }

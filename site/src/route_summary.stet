@@ -1,6 +1,6 @@
 // A route at a glance, for its driver or a dispatcher.
 import locale
-import ../../src/plans { Pickup, Plan, PlannedStop }
+import ../../src/plans { DoneUnloading, Pickup, Plan, PlannedStop }
 
 pub view RouteFigures(plan: Plan) {
   live spare = plan.shift.hours.end(plan.clock) - plan.back_at
@@ -12,9 +12,14 @@ pub view RouteFigures(plan: Plan) {
       <dd>"driving and loading"</dd>
     </div>
     <div>
-      <dt>"Oil"</dt>
+      <dt>"Aboard"</dt>
+      <dd>"{plan.liters_aboard.with_commas()} L"</dd>
+      <dd>"this load has room for {plan.room.with_commas()} L"</dd>
+    </div>
+    <div>
+      <dt>"Day's total"</dt>
       <dd>"{plan.liters.with_commas()} L"</dd>
-      <dd>"room for {(plan.shift.tank - plan.liters).with_commas()} L"</dd>
+      <dd>"{collected(plan).sum(it => it.liters).with_commas()} L collected"</dd>
     </div>
     <div>
       <dt>"Back by"</dt>
@@ -50,6 +55,10 @@ pub fn stop_title(stop: PlannedStop) -> Text {
     :collect(pickup, _) => "{pickup.restaurant} · {pickup.liters.with_commas()} L"
     :unload(liters, _) => "Unload at the depot · {liters.with_commas()} L"
   }
+}
+
+pub fn done_title(load: DoneUnloading) -> Text {
+  "Unloaded at the depot · {load.liters.with_commas()} L"
 }
 
 // Every drum that's been collected, whether it's aboard or unloaded.
