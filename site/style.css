@@ -19,9 +19,9 @@ article.card > :not(dialog) { margin: 0 }
 .list small { white-space: normal }
 .grow :is(h3, p) { margin: 0 0 .15rem }
 
-/* Three figures stay on one line on a phone, so that the work below them is in sight. */
+/* The figures stay on one line on a phone, so that the work below them is in sight. */
 @media (max-width: 40rem) {
-  .stats { display: grid; grid-template-columns: repeat(3, 1fr); gap: .75rem }
+  .stats { display: grid; grid-template-columns: none; grid-auto-flow: column; grid-auto-columns: 1fr; gap: .6rem }
   .stats > div { min-width: 0 }
-  .stats dd:first-of-type { font-size: 1.35rem }
+  .stats dd:first-of-type { font-size: min(1.35rem, 4.8vw) }
 }

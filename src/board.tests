@@ -196,7 +196,7 @@ test "a driver reads each offer, takes two, and sees the route grow by just the 
       "66 min",
       "driving and loading",
       "0 L",
-      "this load has room for 230 L",
+      "room for 230 L in this load",
       "270 L",
       "0 L collected",
       "11:21",

@@ -1,6 +1,6 @@
 // Routes with several loads, through the server and the page. The numbered cases are the ticket's.
 import calls { Edit, Seen }
-import test_tabs { css }
+import test_tabs { BrowserTab, css }
 import server/scenarios { TestClient, becomes_true, wait }
 import ../share/clock { clock_text }
 import ./board { first_wins, quote_for, take_offer }
@@ -369,7 +369,7 @@ test "the driver and the dispatcher see each unloading, what's aboard and the da
 
     (tab, office) = (ann.open_tab("/"), admin.open_tab("/"))
     expect tab.texts(css(".stats dd"))[2..6]
-      == ["300 L", "this load has room for 50 L", "2,650 L", "1,100 L collected"]
+      == ["300 L", "room for 50 L in this load", "2,650 L", "1,100 L collected"]
     expect tab.texts(css(".stops .marker")).filter(it => it != "") == ["3", "4"]
     expect office.texts(css(".route p"))
       == ["300 of 1,000 L aboard · day's total 2,650 L · 223 min · 2 collected · back by 11:52"]
@@ -395,4 +395,34 @@ test "a dispatcher's old screen can't end a route whose unloadings have changed"
     expect admin.send(Server.dispatch.end_route(plan.driver_id, Seen.of(seen))) fails e
       and e.code == "changed_elsewhere"
   })
+}
+
+test "on a phone the next stop's buttons show without scrolling, whatever comes before them"
+    with scenarios, test_tabs {
+  set_time_limit(2m)
+  play(() => {
+    Morning { ann, first, .. } = two_loads()
+    tab = ann.open_tab("/")
+    expect_buttons_in_sight(tab, 4)
+
+    ann.send(Server.driving.set_off(first))
+    tab.reload()
+    expect_buttons_in_sight(tab, 4)
+
+    ann.send(Server.driving.collect(first))
+    tab.reload()
+    expect_buttons_in_sight(tab, 3)
+    expect tab.texts(css(".caption")) == ["Next, at 09:22: Unload at the depot · 800 L"]
+  })
+}
+
+fn expect_buttons_in_sight(tab: BrowserTab, count: Int) {
+  for (width, height) in [(390, 800), (320, 568)] {
+    tab.resize(width, height)
+    (bar, boxes) = (tab.bounding_box(css("nav")), tab.bounding_boxes(css(".next button")))
+    expect boxes.size == count and bar.y + bar.height <= F64(height)
+    expect boxes.all(
+      it => it.y >= 0.0 and it.y + it.height <= bar.y and it.x + it.width <= F64(width)
+    )
+  }
 }

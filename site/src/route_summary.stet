@@ -14,7 +14,7 @@ pub view RouteFigures(plan: Plan) {
     <div>
       <dt>"Aboard"</dt>
       <dd>"{plan.liters_aboard.with_commas()} L"</dd>
-      <dd>"this load has room for {plan.room.with_commas()} L"</dd>
+      <dd>"room for {plan.room.with_commas()} L in this load"</dd>
     </div>
     <div>
       <dt>"Day's total"</dt>

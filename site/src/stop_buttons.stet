@@ -5,13 +5,17 @@ import widgets/toasts
 import ../../src/board
 import ../../src/driving
 import ../../src/plans { Pickup, Plan, PlannedStop }
+import ./route_summary { stop_title }
 
 pub view StopButtons(plan: Plan, stop: PlannedStop, is_next: Bool) {
   live is_on_the_way = is_next and plan.progress is :set_off(_)
   live is_there = is_next and plan.progress is :arrived(_)
   live label = if stop.task is :collect(pickup, _) { drum_label(pickup) } else { "the unloading" }
 
-  <div class="row buttons">
+  <div class="row buttons" class.next={is_next}>
+    if is_next {
+      <p class="caption">"Next, at {plan.clock.text_at(stop.visit.begins)}: " <b>{stop_title(stop)}</b></p>
+    }
     if is_next and plan.progress is :parked {
       <button aria-label="Set off for {@label}" on.click={await Server.driving.set_off(stop.id)}>
         <Icon name={icons.navigation}/>"Set off"
