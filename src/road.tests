@@ -17,7 +17,10 @@ type Place = Int where 0 <= it <= hills
 type Minutes = Int where 1 <= it <= 25
 type Removal = release | withdraw | dispatchers_release | collect
 
-// A Pick chooses among the waiting drums, or among the stops ahead.
+type Tank = Int where 1 <= it <= 6  // in drums
+
+// A Pick chooses among the waiting drums, or among the stops ahead. To collect an unloading is to
+// mark it done, and any other removal is its driver's.
 type Action =
   | take_drum(Pick)
   | remove(Pick, Removal)
@@ -31,15 +34,18 @@ data Step { action: Action, then_wait: Minutes }
 
 type Steps = List<Step> where it.size <= 12
 
-// `owner` is an index into the cast's restaurants.
-data Door { id: Text, owner: Int, district: Int, opens: Int, closes: Int }
+// `owner` is an index into the cast's restaurants, or none for an unloading.
+data Door { id: Text, owner: Int?, district: Int, opens: Int, closes: Int }
+
+const unloading = Door { id: "", owner: none, district: 0, opens: 0, closes: 10_000 }
 
 data Model {
   now: Int,
   starts_work: Int,
+  tank: Int,
   waiting: List<Door> = [],
   ahead: List<Door> = [],
-  collected: List<Door> = [],
+  done: List<Door> = [],
   given: Int? = none,
   left_at: Int? = none,
   arrived_at: Int? = none,
@@ -50,22 +56,31 @@ data Cast { admin: TestClient, ann: TestClient, owners: List<TestClient> }
 
 const travel = [[0, 20, 10, 40], [22, 4, 15, 35], [11, 14, 5, 30], [40, 37, 30, 8]]
 const place_names: [Str] = ["Depot", "Harbor", "Market", "Hills"]
-const loading = 10
+const drum_liters = 100
 const ends_work = 12 * 60 + 30
 
-test "a driver is planned from just what they've reported" (starts_late: Bool, steps: Steps)
-    with scenarios {
+test "a driver is planned from just what they've reported" (
+  starts_late: Bool,
+  tank: Tank,
+  steps: Steps,
+) with scenarios {
   set_time_limit(5m)
   play(() => {
     (admin, homes) = (open_town(), [harbor, market, hills, harbor])
     var model = Model {
       now: at("09:00"),
       starts_work: at(if starts_late { "09:15" } else { "08:00" }),
+      tank: tank * drum_liters,
     }
 
     cast = Cast {
       admin,
-      ann: driver("ann", from: clock_text(model.starts_work), until: clock_text(ends_work)),
+      ann: driver(
+        "ann",
+        tank: model.tank,
+        from: clock_text(model.starts_work),
+        until: clock_text(ends_work),
+      ),
       owners: List.filled_by(homes.size, i => restaurant("diner{i}", homes[i])),
     }
 
@@ -77,7 +92,7 @@ test "a driver is planned from just what they've reported" (starts_late: Bool, s
       (0, "09:20", "10:10"),
       (2, "08:00", "18:00"),
     ] {
-      id = post_drum(cast.owners[owner], 100, from: from, until: until)
+      id = post_drum(cast.owners[owner], drum_liters, from: from, until: until)
       model.waiting.push(Door {
         id,
         owner,
@@ -88,6 +103,7 @@ test "a driver is planned from just what they've reported" (starts_late: Bool, s
     }
 
     model.act(cast, :take_drum(0))
+    if tank == 1 { model.act(cast, :take_drum(2)) }  // which adds an unloading
     for step in steps {
       model.act(cast, step.action)
       model.compare(cast)
@@ -111,6 +127,10 @@ const depot: Point = (0, none)
 
 fn Door.point(self) -> Point { (@district, @owner) }
 
+fn Door.minutes(self) -> Int {
+  if @owner is none { 20 } else { 10 }
+}
+
 fn leg(from: Point, to: Point) -> Int {
   if from.1 is not none and from == to { 0 } else { travel[from.0][to.0] }
 }
@@ -118,7 +138,7 @@ fn leg(from: Point, to: Point) -> Int {
 // Where the truck has been, as far as the route's minutes go.
 fn Model.way_so_far(self) -> List<Point> {
   var way: List<Point> = [depot]
-  way.extend(@collected.map(it => it.point()))
+  way.extend(@done.map(it => it.point()))
   if @given is some(place) { way.push((place, none)) }
   way
 }
@@ -128,7 +148,7 @@ fn Model.last_place(self) -> Point { @way_so_far().last() else depot }
 fn Model.minutes(self, ahead: [Door]) -> Int {
   way = @way_so_far() + ahead.map(it => it.point()) + [depot]
   List.filled_by(way.size - 1, i => leg(way[i], way[i + 1])).sum()
-    + loading * (@collected.size + ahead.size)
+    + (@done + ahead).sum(it => it.minutes())
 }
 
 data Trip { begins: List<Int> = [], are_late: List<Bool> = [], back_at: Int = 0 }
@@ -143,7 +163,7 @@ fn Model.drive(self, ahead: [Door]) -> Trip {
     }
 
     trip.begins.push(clock)
-    clock = max(clock + loading, @now)
+    clock = max(clock + door.minutes(), @now)
     trip.are_late.push(clock > door.closes)
     place = door.point()
   }
@@ -152,19 +172,44 @@ fn Model.drive(self, ahead: [Door]) -> Trip {
   trip
 }
 
-// The smallest detour that works, or none if the drum isn't to be offered.
-fn Model.detour(self, door: Door) -> Int? {
+fn loads_of(doors: [Door]) -> List<Int> {
+  var loads: List<Int> = [0]
+  for door in doors {
+    if door.owner is none { loads.push(0) } else { loads[loads.size - 1] += drum_liters }
+  }
+
+  loads
+}
+
+fn Model.fits(self, ahead: [Door]) -> Bool { loads_of(@done + ahead).all(it => it <= @tank) }
+
+fn Model.needs_unloading(self, index: Int) -> Bool {
+  not @fits(@ahead[..index] + @ahead[index + 1..])
+}
+
+// `ahead` has the stops that the route would then have.
+data Offer { detour: Int, back_at: Int, ahead: List<Door> }
+
+// It's none if the drum isn't to be offered.
+fn Model.offer(self, door: Door) -> Offer? {
   if @is_between_places() { return none }
-  var detours = List<Int>()
+  @best_of([[door]]) else @best_of([[door, unloading], [unloading, door]])
+}
+
+fn Model.best_of(self, ways: [List<Door>]) -> Offer? {
+  var offers = List<Offer>()
   for position in (if @left_at is none and @arrived_at is none { 0 } else { 1 })..=@ahead.size {
-    longer = @ahead[..position] + [door] + @ahead[position..]
-    trip = @drive(longer)
-    if not trip.are_late.has(true) and trip.back_at <= ends_work {
-      detours.push(@minutes(longer) - @minutes(@ahead))
+    for way in ways {
+      ahead = @ahead[..position] + way + @ahead[position..]
+      trip = @drive(ahead)
+      if @fits(ahead) and not trip.are_late.has(true) and trip.back_at <= ends_work {
+        detour = @minutes(ahead) - @minutes(@ahead)
+        offers.push(Offer { detour, back_at: trip.back_at, ahead })
+      }
     }
   }
 
-  detours.min()
+  offers.sorted_by(it => (it.detour, it.back_at)).first()
 }
 
 // ## Acting
@@ -212,7 +257,7 @@ fn Model.park(edit self, given: Int?) {
 
 fn Model.take_drum(edit self, cast: Cast, index: Int) {
   id = copy @waiting[index].id
-  if @detour(@waiting[index]) is none {
+  if @offer(@waiting[index]) is none {
     misfit = cast.ann.send(Server.board.mine()).misfits.first_where(it => it.pickup.drum_id == id)
     forged = Quote {
       pickup: misfit?.pickup else panic("it's offered"),
@@ -229,12 +274,23 @@ fn Model.take_drum(edit self, cast: Cast, index: Int) {
   (seen, minutes_before) = (quote_for(cast.ann, id), @minutes(@ahead))
   cast.ann.send(Server.board.take_drum(seen))
   door = @waiting.remove(index)
-  @ahead.insert(seen.value.position, door)
+  @ahead = @offer(door)?.ahead else panic("it's offered")
+  for i, shown in plan_of(cast.ann).ahead {
+    if @ahead[i].id == "" { @ahead[i].id = shown.id }
+  }
+
   expect @minutes(@ahead) == minutes_before + seen.value.extra_minutes
   expect not @drive(@ahead).are_late.has(true)
 }
 
 fn Model.remove(edit self, cast: Cast, index: Int, how: Removal) {
+  if @ahead[index].owner is none { return @end_unloading(cast, index, how is :collect) }
+  if how is :collect
+      and not @fits(@ahead[index..index + 1] + @ahead[..index] + @ahead[index + 1..]) {
+    expect cast.ann.send(Server.driving.collect(@ahead[index].id)) fails e and e.kind is :invalid
+    return
+  }
+
   door = @ahead.remove(index)
   match how {
     :release => cast.ann.send(Server.board.release(door.id))
@@ -242,36 +298,66 @@ fn Model.remove(edit self, cast: Cast, index: Int, how: Removal) {
       cast.admin.send(Server.dispatch.release(plan_of(cast.ann).driver_id, door.id))
     }
     :withdraw => {
-      owner = cast.owners[door.owner]
+      owner = cast.owners[door.owner else panic("it's a drum")]
       shown = owner.send(Server.drums.mine()).first_where(it => it.drum.id == door.id)?.drum
       owner.send(Server.drums.withdraw(Seen.of(shown else panic("it isn't listed"))))
     }
     :collect => {
       cast.ann.send(Server.driving.collect(door.id))
-      @collected.push(door)
+      @done.push(door)
       return @park(none)
     }
   }
 
-  if index == 0 and @left_at is not none {
+  if index == 0 { @lose_next_stop(door) }
+  if how is not :withdraw { @waiting.push(door) }
+}
+
+fn Model.end_unloading(edit self, cast: Cast, index: Int, is_done: Bool) {
+  id = copy @ahead[index].id
+  call = if is_done { Server.driving.unload(id) } else { Server.board.remove_unloading(id) }
+  if (is_done and index > 0) or (not is_done and @needs_unloading(index)) {
+    expect cast.ann.send(call) fails e and e.kind is :invalid
+    return
+  }
+
+  cast.ann.send(call)
+  door = @ahead.remove(index)
+  if is_done {
+    @done.push(door)
+    @park(none)
+  } else if index == 0 {
+    @lose_next_stop(door)
+  }
+}
+
+fn Model.lose_next_stop(edit self, door: Door) {
+  if @left_at is not none {
     @left_at = none
     @has_lost_its_stop = true
   }
 
-  if index == 0 and @arrived_at is not none { @park(door.district) }
-  if how is not :withdraw { @waiting.push(door) }
+  if @arrived_at is not none { @park(door.district) }
 }
 
 // ## Comparing
 
 fn Model.compare(self, cast: Cast) {
-  offered = @waiting.filter_map(door => @detour(door).map(minutes => (door.id, minutes))).sorted()
+  offered = @waiting
+    .filter_map(
+      door => @offer(door).map(it => (door.id, it.detour, it.ahead.size > @ahead.size + 1))
+    )
+    .sorted()
   listings = cast.ann.send(Server.board.mine()).listings
-  expect listings.map(it => (it.quote.pickup.drum_id, it.quote.extra_minutes)).sorted() == offered
+  expect listings
+      .map(it => (it.quote.pickup.drum_id, it.quote.extra_minutes, it.unloads_at is not none))
+      .sorted()
+    == offered
 
   waiting = cast.admin.send(Server.dispatch.overview()).waiting
-  expect waiting.filter_map(it => it.best_fit.map(fit => (it.pickup.drum_id, fit.extra_minutes)))
-    == offered
+  expect waiting.filter_map(
+    it => it.best_fit.map(fit => (it.pickup.drum_id, fit.extra_minutes, fit.adds_unloading))
+  ) == offered
 
   (plan, trip) = (plan_of(cast.ann), @drive(@ahead))
   expect (plan.now, plan.minutes, plan.back_at) == (@now, @minutes(@ahead), trip.back_at)
@@ -281,9 +367,17 @@ fn Model.compare(self, cast: Cast) {
   expect plan.ahead.map(it => it.visit.begins) == trip.begins
   expect plan.ahead.map(it => it.is_late) == trip.are_late
 
+  expect plan.ahead.map(it => it.id) == @ahead.map(it => it.id)
+  expect plan.unloaded.map(it => it.liters) + [plan.liters_aboard] == loads_of(@done)
+
   for i, door in @ahead {
-    shown =
-      cast.owners[door.owner].send(Server.drums.mine()).first_where(it => it.drum.id == door.id)
+    owner = door.owner else {
+      liters = loads_of(@done + @ahead[..i]).last() else 0
+      expect plan.ahead[i].task == :unload(liters, @needs_unloading(i))
+      continue
+    }
+
+    shown = cast.owners[owner].send(Server.drums.mine()).first_where(it => it.drum.id == door.id)
     expect shown?.arrival.map(it => (it.minute, it.is_late, it.is_there))
       == (trip.begins[i], trip.are_late[i], i == 0 and @arrived_at is not none)
   }

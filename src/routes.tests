@@ -21,6 +21,7 @@ type Removal = release | collect | withdraw | dispatchers_release
 type Step =
   | take_drum(Driver, Pick)
   | remove(Driver, Pick, Removal)
+  | unload(Driver)
   | end_route(Driver)
   | crash
   | midnight
@@ -35,7 +36,8 @@ data ModelStop { id: Text, liters: Int? = none }
 // `lost` has the liters of each drum that was taken away, and that its driver hasn't taken since.
 // `left_aboard` has what was in the tank each time that a route was ended for them.
 data Truck {
-  collected: List<Text> = [],
+  aboard: List<Text> = [],
+  unloaded: List<Int> = [],
   liters_aboard: Int = 0,
   ahead: List<ModelStop> = [],
   lost: List<Int> = [],
@@ -70,6 +72,7 @@ test "everyone's screen agrees with a plain list of drums" (steps: Steps) with s
 
     opening: List<Step> = [
       :take_drum(:ann, 0), :take_drum(:bo, 0), :take_drum(:ann, 0), :take_drum(:bo, 0),
+      :take_drum(:ann, 2),
     ]
     for step in opening + steps {
       model.take_step(cast, step)
@@ -119,6 +122,7 @@ fn Model.take_step(edit self, cast: Cast, step: Step) {
     :remove(who, pick, how) => if picked(@held_by(who), pick) is some(drum) {
       @remove(cast, who, drum, how)
     }
+    :unload(who) => @unload(cast, who)
     :end_route(who) => {
       end_route_of(cast.admin, cast.drivers[Int(who)])
       @start_again(cast, who)
@@ -161,7 +165,7 @@ fn Model.remove(edit self, cast: Cast, who: Driver, drum: ModelDrum, how: Remova
       }
 
       client.send(Server.driving.collect(drum.id))
-      truck.collected.push(drum.id)
+      truck.aboard.push(drum.id)
       truck.liters_aboard += drum.liters
       @ledger += drum.liters
     }
@@ -184,6 +188,20 @@ fn Model.remove(edit self, cast: Cast, who: Driver, drum: ModelDrum, how: Remova
   }
 }
 
+// Collects whatever comes before their first unloading, and marks that done.
+fn Model.unload(edit self, cast: Cast, who: Driver) {
+  index = @trucks[Int(who)].ahead.find_where(it => it.liters is none) else return
+  stops = copy @trucks[Int(who)].ahead
+  for drum in @held_by(who) {
+    if stops[..index].any(it => it.id == drum.id) { @remove(cast, who, drum, :collect) }
+  }
+
+  edit truck = @trucks[Int(who)]
+  cast.drivers[Int(who)].send(Server.driving.unload(truck.ahead.remove(0).id))
+  truck.unloaded.push(truck.liters_aboard)
+  truck = Truck { ..truck, aboard: [], liters_aboard: 0 }
+}
+
 fn Model.start_again(edit self, cast: Cast, who: Driver) {
   lost = @held_by(who)
   for drum in lost { @give(drum.id, none) }
@@ -198,9 +216,10 @@ fn Model.compare(self, cast: Cast) {
     (client, truck) = (cast.drivers[Int(who)], @trucks[Int(who)])
     plan = plan_of(client)
     expect plan.ahead.map(it => it.id) == truck.ahead.map(it => it.id)
-    expect plan.aboard.map(it => it.drum_id) == truck.collected
+    expect plan.aboard.map(it => it.drum_id) == truck.aboard
+    expect plan.unloaded.map(it => it.liters) == truck.unloaded
     loads = truck.loads()
-    expect plan.liters == loads.sum() and loads.all(liters => liters <= tank)
+    expect plan.liters == truck.unloaded.sum() + loads.sum() and loads.all(liters => liters <= tank)
     expect plan.ahead.filter_map(it => if it.task is :unload(liters, _) {
       some(liters)
     } else {
