@@ -1,11 +1,12 @@
 #!/usr/bin/env python3
-"""Runs the built server for a city of 30 districts and 600 drums. Twelve drivers race each other for
-their best offer until nothing fits, and each route is checked against the travel times here."""
+"""Runs the built server for a city of 30 districts and 2,000 drums. Twelve drivers race each other
+for their best offer until nothing fits, and each route is checked against the travel times here."""
 import json, os, random, re, subprocess, tempfile, time, urllib.error, urllib.request
 from concurrent.futures import ThreadPoolExecutor
 
 PASSWORD = "a-long-password"
-DEPOT, LOADING, TANK, START, END = 0, 10, 4000, 8 * 60, 18 * 60
+DEPOT, LOADING, UNLOADING, START, END = 0, 10, 20, 8 * 60, 18 * 60
+DISTRICTS, RESTAURANTS, TANKS = 30, 100, [1000] * 9 + [4000] * 3
 dice = random.Random(1)
 travel = {(DEPOT, DEPOT): 0}
 district_ids = {}
@@ -60,8 +61,9 @@ def invite(admin, log, number, role):
     return client
 
 
-def post_drums(restaurant, district):
-    profile = {"name": f"Diner {district}", "district": district, "entrance": {"address": "1 Back Lane"}}
+def post_drums(restaurant, number):
+    district = number % DISTRICTS + 1
+    profile = {"name": f"Diner {number}", "district": district, "entrance": {"address": "1 Back Lane"}}
     restaurant.call("restaurants/save", change={"was": None, "now": profile})
     for _ in range(20):
         opens = dice.randint(6 * 60, 14 * 60)
@@ -69,9 +71,9 @@ def post_drums(restaurant, district):
         restaurant.call("drums/post", posting={"liters": dice.randint(20, 200), "door": door})
 
 
-def fill_route(driver):
+def fill_route(driver, tank):
     """Returns the sum of the detours that they were quoted."""
-    driver.call("shifts/start", shift={"tank": TANK, "hours": hours(START, END)})
+    driver.call("shifts/start", shift={"tank": tank, "hours": hours(START, END)})
     quoted = 0
     while listings := driver.call("board/mine")["listings"]:
         quote = listings[0]["quote"]
@@ -84,17 +86,22 @@ def fill_route(driver):
     return quoted
 
 
-def check_route(pickups, quoted):
-    clock, waited, place, door = START, 0, DEPOT, None
+def check_route(pickups, tank, quoted):
+    """A pickup that's None is an unloading."""
+    clock, waited, place, door, aboard = START, 0, DEPOT, None, 0
     for pickup in pickups:
+        if pickup is None:
+            clock, place, door, aboard = clock + travel[place, DEPOT] + UNLOADING, DEPOT, None, 0
+            continue
         district = district_ids[pickup["district"]]
         clock += 0 if pickup["restaurant"] == door else travel[place, district]
         door = pickup["restaurant"]
         wait = max(0, minute(pickup["door"]["from"]) - clock)
         clock, waited, place = clock + wait + LOADING, waited + wait, district
-        assert clock <= minute(pickup["door"]["until"]), pickup
+        aboard += pickup["liters"]
+        assert clock <= minute(pickup["door"]["until"]) and aboard <= tank, pickup
     clock += travel[place, DEPOT]
-    assert clock <= END and sum(pickup["liters"] for pickup in pickups) <= TANK
+    assert clock <= END and (tank > 1000 or None in pickups)
     assert pickups and clock - START - waited == quoted
 
 
@@ -107,19 +114,21 @@ def play(log):
     zone = f"Etc/GMT{(time.gmtime().tm_hour + 9) % 24 - 12:+}"
     admin.call("depot/save_settings", change={"was": usual, "now": {**usual, "zone": zone}})
 
-    for number in range(1, 31):
+    for number in range(1, DISTRICTS + 1):
         add_district(admin, f"District {number}")
+    for number in range(1, RESTAURANTS + 1):
         post_drums(invite(admin, log, number, "restaurant"), number)
-    drivers = [invite(admin, log, number, "driver") for number in range(31, 43)]
+    drivers = [invite(admin, log, RESTAURANTS + 1 + i, "driver") for i in range(len(TANKS))]
     with ThreadPoolExecutor(len(drivers)) as pool:
-        quotes = list(pool.map(fill_route, drivers))
+        quotes = list(pool.map(fill_route, drivers, TANKS))
 
     taken = []
-    for driver, quoted in zip(drivers, quotes):
-        pickups = [stop["task"]["collect"][0] for stop in driver.call("shifts/today")["plan"]["ahead"]]
-        check_route(pickups, quoted)
-        taken += [pickup["drum_id"] for pickup in pickups]
-    assert len(set(taken)) == len(taken) == 600 - len(admin.call("dispatch/overview")["waiting"])
+    for driver, tank, quoted in zip(drivers, TANKS, quotes):
+        tasks = [stop["task"] for stop in driver.call("shifts/today")["plan"]["ahead"]]
+        pickups = [task["collect"][0] if "collect" in task else None for task in tasks]
+        check_route(pickups, tank, quoted)
+        taken += [pickup["drum_id"] for pickup in pickups if pickup]
+    assert len(set(taken)) == len(taken) == 20 * RESTAURANTS - len(admin.call("dispatch/overview")["waiting"])
 
     for client, export in [(drivers[0], "board/mine"), (admin, "dispatch/overview")]:
         began = time.monotonic()
