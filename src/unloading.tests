@@ -426,3 +426,23 @@ fn expect_buttons_in_sight(tab: BrowserTab, count: Int) {
     )
   }
 }
+
+test "a long list of offers is drawn as the driver scrolls, down to the last"
+    with scenarios, test_tabs {
+  set_time_limit(2m)
+  play(() => {
+    Morning { ann, .. } = one_load()
+    for i in 0..3 {
+      owner = restaurant("diner{i}", hills)
+      for n in 0..20 { _ = post_drum(owner, 201 + 20 * i + n) }
+    }
+
+    tab = ann.open_tab("/")
+    tab.resize(390, 800)
+    tab.click("On your way (61)")
+    expect tab.bounding_boxes(css(".offer")).size < 61 and tab.is_visible("300 L for +51 min")
+    tab.scroll_by(css("main"), 0.0, 20_000.0)
+    tab.click("Take 201 L at diner0")
+    expect plan_of(ann).liters == 1001
+  })
+}

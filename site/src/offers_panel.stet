@@ -6,6 +6,9 @@ import ../../src/board { Board, Listing, Misfit, Quote }
 import ../../src/plans { Plan }
 import ./route_summary { stop_name }
 
+// Nearly every drum fits with an unloading, so past this many, only the offers in sight are drawn.
+const always_drawn = 20
+
 pub view OffersPanel(offered: Board, plan: Plan) {
   if plan.is_between_places {
     <p class="empty">"Say where you are, to see which drums fit."</p>
@@ -21,8 +24,13 @@ pub view OffersPanel(offered: Board, plan: Plan) {
       }
     </p>
   }
-  for i, listing in offered.listings key listing.quote.pickup.drum_id {
+  for i, listing in offered.listings if i < always_drawn key listing.quote.pickup.drum_id {
     <OfferCard listing={listing} plan={plan} is_best={i == 0}/>
+  }
+  if offered.listings.size > always_drawn {
+    for listing in offered.listings[always_drawn..] key listing.quote.pickup.drum_id row_height 130 {
+      <OfferCard listing={listing} plan={plan} is_best={false}/>
+    }
   }
   if not offered.misfits.is_empty() { <Misfits misfits={offered.misfits}/> }
 }
