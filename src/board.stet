@@ -9,6 +9,7 @@ import ./board_definitions {
 import ./definitions { inserted, route_minutes, stops_with_id, tank_holds }
 import ./gaps
 import ./gaps { Gap }
+import ./lemmas
 import ./offers
 import ./offers { NewUnloading, Obstacle, Offer }
 import ./plans
@@ -74,7 +75,8 @@ export query mine(user: User, db: State, moment: Now) -> Board {
   route = access.route_if_any(db, user) else return Board {}
   now = route.minute_at(moment)
   waiting = waiting_stops(db, user)
-  ranked = offers.ranked(db.town, route, now, waiting)
+  open = gaps.find(db.town, route, now)
+  ranked = offers.ranked(db.town, route, now, open, waiting)
   listings = ranked.map(offer => listing(db, route, now, offer))
   prove every id: Text {
     listings.count(it => it.quote.pickup.drum_id == id)
@@ -88,7 +90,7 @@ export query mine(user: User, db: State, moment: Now) -> Board {
     }
   }
 
-  Board { misfits: misfits(db, route, now, waiting, listings), listings }
+  Board { misfits: misfits(db, route, now, open, waiting, listings), listings }
 }
 
 // The offer is worked out afresh. What the driver saw is only compared with it.
@@ -144,8 +146,16 @@ export mutation take_drum(user: User, edit db: State, edit tx: Tx, seen: Seen<Qu
 
   unloading_id = tx.new_id()
   if route.ahead.has(:unloading(unloading_id)) { panic("an id is only given out once") }
-  prove if is_valid(db) { not route.ahead.has(:drum(stop)) }  // so the other stops keep their order
   added = offers.stops_to_add(stop, offer.unloading, id: unloading_id)
+
+  // Both stops are new, so the others keep their order and none is there twice.
+  prove if is_valid(db) { not route.ahead.has(:drum(stop)) }
+  prove if is_valid(db) { added.all(new => not route.ahead.has(new)) }
+  prove route.ahead.count(it => it == :unloading(unloading_id)) == 0
+  prove if is_valid(db) { route.ahead.count(it => it.is_drum(id)) == 0 }
+  proof lemmas.any_id_will_do(
+    db.town, route, now, offer.position, stop, offer.unloading, unloading_id,
+  )
   db.routes.put(user.id, route.with_stops(offer.position, added))
   db.drums.put(id, state.Drum { ..drum, driver_id: user.id })
   db.news.remove((user.id, id))  // They may have been told that it was off their route.
@@ -250,6 +260,7 @@ fn misfits(
   db: State,
   route: Route,
   now: Int,
+  open: [Gap?],
   waiting: [DrumStop],
   listings: [Listing],
 ) -> List<Misfit> {
@@ -262,7 +273,6 @@ fn misfits(
       }
   }
 
-  open = gaps.find(db.town, route, now)
   offered = Set.of(listings.map(it => it.quote.pickup.drum_id))
   waiting
     .filter(stop => not offered.has(stop.drum_id))

@@ -46,11 +46,13 @@ pub spec fn minutes_at(town: Town, stop: Stop) -> Int {
 
 // How many minutes longer the route is with `added` at that position among the stops ahead.
 pub spec fn added_minutes(town: Town, route: Route, position: Int, added: [Stop]) -> Int {
+  opaque
+
   minutes_with(town, route, inserted(route.ahead, position, added)) - route_minutes(town, route)
 }
 
 pub spec fn inserted(stops: [Stop], position: Int, added: [Stop]) -> [Stop] {
-  if 0 <= position <= stops.size { stops[..position] + added + stops[position..] } else { stops }
+  if 0 <= position <= stops.size { stops[..position] + (added + stops[position..]) } else { stops }
 }
 
 // A drum's stop, with any new unloading directly after it or before it. `id` is the unloading's.
@@ -91,6 +93,8 @@ pub spec fn may_be_offered(
   position: Int,
   unloading: NewUnloading,
 ) -> Bool {
+  opaque
+
   fits_at(town, route, now, position, stops_for(drum, unloading))
     and (unloading is :without or not fits_without_unloading(town, route, now, drum))
 }
@@ -108,8 +112,11 @@ pub spec fn is_workable(town: Town, route: Route, ahead: [Stop], now: Int) -> Bo
 
 // Every load that's still to be emptied fits in the tank. What's aboard is part of the first.
 pub spec fn tank_holds(route: Route, ahead: [Stop]) -> Bool {
-  route.aboard.sum(drum => drum.liters) + first_load(ahead) <= route.shift.tank
-    and later_loads_fit(route.shift.tank, ahead)
+  loads_fit(route.shift.tank, route.aboard.sum(drum => drum.liters), ahead)
+}
+
+pub spec fn loads_fit(tank: Int, aboard: Int, stops: [Stop]) -> Bool {
+  aboard + first_load(stops) <= tank and later_loads_fit(tank, stops)
 }
 
 // The liters of the drums before the first unloading, or of them all if there's none.
@@ -264,7 +271,7 @@ spec fn door_of(stop: DrumStop) -> Spot {
   Spot { district: stop.district, restaurant_id: stop.restaurant_id[..] }
 }
 
-spec fn anywhere_in(district: DistrictId) -> Spot { Spot { district, restaurant_id: none } }
+pub spec fn anywhere_in(district: DistrictId) -> Spot { Spot { district, restaurant_id: none } }
 
 // Two stops at one restaurant, in one district, have no drive between them. The code panics if a
 // time is missing, so no claim rests on the second 0.

@@ -56,6 +56,10 @@ export query overview(staff: Staff, db: State, now: Now) -> Overview {
 }
 
 fn best_fit(db: State, trucks: [Truck], stop: DrumStop) -> BestFit? {
+  proved require every truck in trucks {
+    gaps.are_gaps_of(db.town, truck.route, truck.minute, truck.open)
+  }
+
   fits = trucks.filter_map(truck => {
     offer = try offers.best(db.town, truck.route, truck.minute, truck.open, stop)
     some(BestFit {

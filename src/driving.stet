@@ -97,6 +97,15 @@ export mutation collect(user: User, edit db: State, edit tx: Tx, drum_id: Text) 
 
   claim if succeeds { db.drums.row(drum_id) is none }
 
+  // Its oil is then aboard, once.
+  claim if is_valid(old db) and succeeds {
+    (old db).routes.row(user.id) is some(was)
+      and (old db).drums.row(drum_id) is some(drum)
+      and db.routes.row(user.id) is some(now)
+      and now.unloaded == was.unloaded
+      and liters_collected(now) == liters_collected(was) + drum.liters
+  }
+
   route = access.own_route(db, user)
   stop = access.stop_on(route, drum_id)
   var after = route.without(drum_id)
@@ -143,6 +152,11 @@ export mutation unload(user: User, edit db: State, edit tx: Tx, stop_id: Text) {
   var route = access.own_route(db, user)
   if route.ahead.first() != :unloading(stop_id) {
     fail calls.invalid("That unloading isn't your next stop.")
+  }
+
+  prove if is_valid(db) { route.ahead.count(stop => stop == :unloading(stop_id)) <= 1 }
+  prove if is_valid(db) {
+    route.ahead[1..].count(stop => stop == :unloading(stop_id)) == 0
   }
 
   minute = route.minute_at(tx.now)

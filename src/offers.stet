@@ -22,6 +22,10 @@ pub data Offer {
 // An unloading has no id until it's taken.
 pub fn stops_to_add(drum: DrumStop, unloading: NewUnloading, id: Str = "") -> List<Stop> {
   claim result == definitions.stops_with_id(drum, unloading, id)
+  claim every other: Text {
+    result.count(stop => stop.is_drum(other)) == (if other == drum.drum_id { 1 } else { 0 })
+      and result.count(stop => stop == :unloading(other)) <= (if other == id { 1 } else { 0 })
+  }
 
   var stops: List<Stop> = [:drum(drum)]
   if unloading is :after_drum { stops.push(:unloading(id)) }
@@ -30,11 +34,9 @@ pub fn stops_to_add(drum: DrumStop, unloading: NewUnloading, id: Str = "") -> Li
 }
 
 // The drums that fit, with the most liters per extra minute first. Ties keep their order.
-pub fn ranked(town: Town, route: Route, now: Int, drums: [DrumStop]) -> List<Offer> {
-  claim is_permutation(
-    result,
-    drums.filter_map(stop => best(town, route, now, gaps.find(town, route, now), stop)),
-  )
+pub fn ranked(town: Town, route: Route, now: Int, open: [Gap?], drums: [DrumStop]) -> List<Offer> {
+  proved require gaps.are_gaps_of(town, route, now, open)
+  claim is_permutation(result, drums.filter_map(stop => best(town, route, now, open, stop)))
   claim every stop in drums { is_offered_if_it_fits(town, route, now, stop, result) }
   claim every id: Text {
     result.count(offer => offer.stop.drum_id == id) <= drums.count(stop => stop.drum_id == id)
@@ -55,7 +57,6 @@ pub fn ranked(town: Town, route: Route, now: Int, drums: [DrumStop]) -> List<Off
     }
   }
 
-  open = gaps.find(town, route, now)
   var found = drums.filter_map(stop => best(town, route, now, open, stop))
   found.sort_with(pays_better)
   found
@@ -95,7 +96,7 @@ fn pays_better(a: Offer, b: Offer) -> Bool {
 // Tries the drum at every position, and only if it works at none, with a new unloading too. `open`
 // is what `gaps.find` gives, which serves for every drum.
 pub fn best(town: Town, route: Route, now: Int, open: [Gap?], stop: DrumStop) -> Offer? {
-  proved require open == gaps.find(town, route, now)
+  proved require gaps.are_gaps_of(town, route, now, open)
 
   // What's offered works, and its detour is exactly the change in the route's minutes.
   claim if result is some(offer) {
@@ -135,15 +136,35 @@ fn best_with(
   stop: DrumStop,
   unloading: NewUnloading,
 ) -> Offer? {
-  proved require open == gaps.find(town, route, now)
+  proved require gaps.are_gaps_of(town, route, now, open)
+
+  spec wanted = stops_for(stop, unloading)
+  claim if result is some(offer) {
+    offer.stop == stop
+      and offer.unloading == unloading
+      and fits_at(town, route, now, offer.position, wanted)
+      and offer.extra_minutes == added_minutes(town, route, offer.position, wanted)
+  }
+
+  claim every position in 0..=route.ahead.size {
+    if fits_at(town, route, now, position, wanted) {
+      result is some(offer) and offer.extra_minutes <= added_minutes(town, route, position, wanted)
+    }
+  }
 
   added = stops_to_add(stop, unloading)
   var found: Offer? = none
   for position, opening in open {
+    invariant every tried in 0..position {
+      if fits_at(town, route, now, tried, wanted) {
+        found is some(offer) and offer.extra_minutes <= added_minutes(town, route, tried, wanted)
+      }
+    }
+
     gap = opening else continue
     if not gap.has_room(route, added) { continue }
     :on_time(back_at) = gap.timing(town, route, added) else continue
-    extra_minutes = gap.detour(town, added)
+    extra_minutes = gap.detour(town, route, added)
     if found is some(earlier) and earlier.rank() < (extra_minutes, back_at, position) { continue }
     found = Offer { stop, position, unloading, extra_minutes, back_at }
   }

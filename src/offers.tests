@@ -7,6 +7,10 @@ fn offer_for(roads: Town, route: Route, now: Int, stop: DrumStop) -> Offer? {
   best(roads, route, now, gaps.find(roads, route, now), stop)
 }
 
+fn ranked_for(roads: Town, route: Route, drums: [DrumStop]) -> List<Offer> {
+  ranked(roads, route, 0, gaps.find(roads, route, 0), drums)
+}
+
 fn obstacle_to(route: Route, stop: DrumStop, now: Int = at("08:00")) -> Obstacle {
   obstacle(sample_town(), route, now, gaps.find(sample_town(), route, now), stop)
 }
@@ -37,7 +41,7 @@ test "nothing goes before the stop that the truck has set off for" {
 
 test "offers go by liters per extra minute, and not by liters or by minutes" {
   drums = [stop_at(hills, 270), stop_at(market, 62), stop_at(harbor, 208), stop_at(market, 93)]
-  offered = ranked(sample_town(), route_with([]), 0, drums)
+  offered = ranked_for(sample_town(), route_with([]), drums)
   expect offered.map(it => (Int(it.stop.liters), it.extra_minutes))
     == [(208, 52), (270, 90), (93, 31), (62, 31)]
 }
@@ -46,7 +50,7 @@ test "a drum that shortens the route is quoted as it is, and comes first" {
   var roads = sample_town()
   roads.travel_times[(town.depot, hills)] = 70
   drums = [stop_at(hills, 900), stop_at(market, 1)]
-  offered = ranked(roads, route_with([stop_at(hills, 100)]), 0, drums)
+  offered = ranked_for(roads, route_with([stop_at(hills, 100)]), drums)
   expect offered.map(it => it.extra_minutes) == [10 + 10 + 30 - 70, 10]
 }
 
@@ -54,7 +58,7 @@ test "of the drums that add no minutes, the fullest comes first" {
   var roads = sample_town()
   roads.travel_times[(town.depot, hills)] = 70
   drums = [stop_at(market, 1), stop_at(harbor, 500), stop_at(market, 500), stop_at(harbor, 900)]
-  offered = ranked(roads, route_with([stop_at(hills, 100)]), 0, drums)
+  offered = ranked_for(roads, route_with([stop_at(hills, 100)]), drums)
   expect offered.map(it => (Int(it.stop.liters), it.extra_minutes))
     == [(900, -5), (500, -20), (500, -5), (1, -20)]
 }

@@ -6,6 +6,8 @@ import server/store
 import ../share/clock { DayClock, Hours, minutes_in_day }
 import ./definitions
 import ./definitions { first_reaches, is_at_a_stop, is_on_time, is_within, is_workable }
+import ./lemmas
+import ./lemmas { Stops }
 import ./town { depot, DistrictId, DriveMinutes, Town }
 
 pub type Liters = Int where 1 <= it <= 100_000, "Enter whole liters, from 1 to 100,000."
@@ -98,8 +100,14 @@ pub fn Route.liters_aboard(self) -> Int { @aboard.sum(drum => drum.liters) }
 
 // The liters in each load that's still to be emptied. The first has what's aboard.
 pub fn Route.loads(self) -> List<Int> {
+  claim result.all(load => load <= @shift.tank) == definitions.tank_holds(self, @ahead)
+
   var loads = List<Int>(), liters = @liters_aboard()
-  for stop in @ahead {
+  for done, stop in @ahead {
+    invariant definitions.tank_holds(self, @ahead)
+      == (loads.all(load => load <= @shift.tank)
+        and definitions.loads_fit(@shift.tank, liters, @ahead[done..]))
+
     match stop {
       :drum(drum) => liters += drum.liters
       :unloading(_) => loads.push(replace(edit liters, 0))
@@ -298,10 +306,44 @@ pub fn Route.timetable(self, town: Town, now: Int) -> Timetable {
 
 // When the truck leaves the last of that many stops ahead, or none if it misses one of their doors.
 pub fn Route.departure_after(self, town: Town, now: Int, count: Int) -> Departure? {
-  require 0 <= count <= @ahead.size
+  require @first_open_position() <= count <= @ahead.size
+  claim if result is some(from) {
+    from.spot
+      == if count == 0 {
+        definitions.last_spot(self)
+      } else {
+        definitions.spot_of(@ahead[count - 1])
+      }
+  }
 
-  var from = @departure(town, now)
+  // Whatever stops come after those, the route is on time just if they are, starting from then.
+  spec deadline = first_reaches(@clock, @shift.hours.until)
+  claim every rest: Stops {
+    definitions.keeps_its_hours(town, self, @ahead[..count] + rest.list, now)
+      == (result is some(from)
+        and is_on_time(town, @clock, from.spot, from.minute, rest.list, deadline))
+  }
+
+  start = @departure(town, now)
+  var from = start
   for index in 0..count {
+    invariant if index == 0 {
+      from == start
+    } else {
+      from.spot == definitions.spot_of(@ahead[index - 1])
+    }
+
+    invariant (index == 0 and is_at_a_stop(self)) or every rest: Stops {
+      definitions.keeps_its_hours(town, self, @ahead[..count] + rest.list, now) == is_on_time(
+        town,
+        @clock,
+        from.spot,
+        from.minute,
+        @ahead[index..count] + rest.list,
+        deadline,
+      )
+    }
+
     from = Departure { spot: @ahead[index].spot(), minute: @visit(town, now, from, index).leaves }
     if @ahead[index].is_closed_by(@clock, from.minute) { return none }
   }
@@ -365,6 +407,15 @@ pub fn Route.with_stops(self, position: Int, added: [Stop]) -> Route {
   claim result.ahead == definitions.inserted(@ahead, position, added)
   claim if added.all(stop => not @ahead.has(stop)) { definitions.is_part_of(@ahead, result.ahead) }
   claim identical(self, Route { ..result, ahead: @ahead })
+  claim every id: Text {
+    result.ahead.count(stop => stop.is_drum(id))
+      == @ahead.count(stop => stop.is_drum(id)) + added.count(stop => stop.is_drum(id))
+  }
+
+  claim every id: Text {
+    result.ahead.count(stop => stop == :unloading(id))
+      == @ahead.count(stop => stop == :unloading(id)) + added.count(stop => stop == :unloading(id))
+  }
 
   Route { ..self, ahead: @ahead[..position] + added + @ahead[position..] }
 }
@@ -375,12 +426,18 @@ pub fn Route.without(take self, drum_id: Str) -> Route {
       == if id == drum_id { 0 } else { (old @ahead).count(stop => stop.is_drum(id)) }
   }
 
+  claim every id: Text {
+    result.ahead.count(stop => stop == :unloading(id))
+      == (old @ahead).count(stop => stop == :unloading(id))
+  }
+
   claim definitions.is_part_of(result.ahead, old @ahead)
   claim every kept in result.ahead { not kept.is_drum(drum_id) and (old @ahead).has(kept) }
   claim if definitions.tank_holds(old self, old @ahead) {
     definitions.tank_holds(result, result.ahead)
   }
 
+  proof lemmas.dropping_a_drum(@shift.tank, @ahead, drum_id)
   if @ahead.first() is some(next) and next.is_drum(drum_id) { @lose_stop_in(next.spot().district) }
   Route { ..self, ahead: @ahead.filter(stop => not stop.is_drum(drum_id)) }
 }

@@ -1,5 +1,6 @@
 // The tests behind `State.rules` and `State.invariants`, which give each one its name.
 import server/saved_state { Tx }
+import ./definitions
 import ./roles { Role }
 import ./route { Route }
 import ./state { Drum, State }
@@ -145,7 +146,9 @@ pub fn unloadings_differ(db: State, driver_id: Str) -> Bool {
   claim result == valid_state.unloadings_differ(db, driver_id)
 
   route = db.routes.get(driver_id) else return true
-  route.ahead.all(stop => stop is :drum(_) or route.ahead.count(other => other == stop) == 1)
+  route.ahead.all(
+    next => next is not :unloading(id) or route.ahead.count(stop => stop == :unloading(id)) <= 1
+  )
 }
 
 // The proof about a start needs a sum that can't overflow, whatever is saved.
@@ -154,7 +157,10 @@ pub fn tank_holds(db: State, driver_id: Str) -> Bool {
 
   route = db.routes.get(driver_id) else return true
   var liters = route.aboard.sum(drum => i128(drum.liters))
-  for stop in route.ahead {
+  for done, stop in route.ahead {
+    invariant valid_state.tank_holds(db, driver_id)
+      == definitions.loads_fit(route.shift.tank, liters, route.ahead[done..])
+
     if liters > route.shift.tank { return false }
     liters = if stop is :drum(drum) { liters + drum.liters } else { 0 }
   }

@@ -1,6 +1,8 @@
 // What's true of the saved rows between changes, written for the prover. None of this runs.
 // `State.invariants` tests the same things in its own way, so don't merge the two.
 import ./definitions
+import ./lemmas
+import ./lemmas { liters_at }
 import ./route { DrumStop, Route }
 import ./state { Drum, State }
 
@@ -55,5 +57,20 @@ pub proof fn two_trucks_never_come_for_one_drum(db: State, one: Text, other: Tex
         if a is :drum(x) and b is :drum(y) { x.drum_id != y.drum_id }
       }
     }
+  }
+}
+
+// This puts the tank's rule in other words, in case `definitions.loads_fit` has a slip.
+pub proof fn no_run_of_drums_overfills_a_tank(db: State, driver_id: Text, from: Int, until: Int) {
+  require is_valid(db)
+
+  claim if db.routes.row(driver_id) is some(route) and 0 <= from <= until <= route.ahead.size {
+    run = route.ahead[from..until]
+    aboard = if from == 0 { route.aboard.sum(drum => drum.liters) } else { 0 }
+    run.any(stop => stop is :unloading(_)) or aboard + run.sum(liters_at) <= route.shift.tank
+  }
+
+  if db.routes.row(driver_id) is some(route) and 0 <= from <= until <= route.ahead.size {
+    lemmas.a_run_is_part_of_a_load(route.shift.tank, route.ahead, from, until)
   }
 }

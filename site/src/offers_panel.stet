@@ -28,7 +28,8 @@ pub view OffersPanel(offered: Board, plan: Plan) {
     <OfferCard listing={listing} plan={plan} is_best={i == 0}/>
   }
   if offered.listings.size > always_drawn {
-    for listing in offered.listings[always_drawn..] key listing.quote.pickup.drum_id row_height 130 {
+    for listing in offered.listings[always_drawn..]
+        key listing.quote.pickup.drum_id row_height 130 {
       <OfferCard listing={listing} plan={plan} is_best={false}/>
     }
   }

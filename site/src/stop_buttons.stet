@@ -14,7 +14,9 @@ pub view StopButtons(plan: Plan, stop: PlannedStop, is_next: Bool) {
 
   <div class="row buttons" class.next={is_next}>
     if is_next {
-      <p class="caption">"Next, at {plan.clock.text_at(stop.visit.begins)}: " <b>{stop_title(stop)}</b></p>
+      <p class="caption">
+        "Next, at {plan.clock.text_at(stop.visit.begins)}: " <b>{stop_title(stop)}</b>
+      </p>
     }
     if is_next and plan.progress is :parked {
       <button aria-label="Set off for {@label}" on.click={await Server.driving.set_off(stop.id)}>
