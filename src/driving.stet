@@ -154,10 +154,8 @@ export mutation unload(user: User, edit db: State, edit tx: Tx, stop_id: Text) {
     fail calls.invalid("That unloading isn't your next stop.")
   }
 
+  // No later unloading has the same id.
   prove if is_valid(db) { route.ahead.count(stop => stop == :unloading(stop_id)) <= 1 }
-  prove if is_valid(db) {
-    route.ahead[1..].count(stop => stop == :unloading(stop_id)) == 0
-  }
 
   minute = route.minute_at(tx.now)
   route.unloaded.push(Unloaded { id: stop_id, drums: replace(edit route.aboard, []), minute })

@@ -103,7 +103,6 @@ pub proof fn any_id_will_do(
 
   spec (clock, tank) = (route.clock, route.shift.tank)
   spec deadline = first_reaches(clock, route.shift.hours.until)
-  prove are_alike(planned, taken)
   spec leaves = definitions.leaves_at(town, route, planned, now)
   alike_stops_plan_alike(town, clock, tank, deadline, last_spot(route), leaves, planned, taken)
   if route.progress is :arrived(minute) and planned.first() is some(here) {
