@@ -25,6 +25,10 @@ pub spec fn minutes_collecting(town: Town, drums: [DrumStop], to: Spot) -> Int {
   minutes_via(town, anywhere_in(depot), drums.map(drum => Stop.drum(drum)), to)
 }
 
+pub spec fn liters_at(stop: Stop) -> Int {
+  if stop is :drum(drum) { drum.liters } else { 0 }
+}
+
 pub spec fn liters_collected(route: Route) -> Int {
   route.unloaded.sum(load => load.drums.sum(drum => drum.liters))
     + route.aboard.sum(drum => drum.liters)

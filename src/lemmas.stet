@@ -3,8 +3,8 @@ import ../share/clock { DayClock }
 import ./definitions
 import ./definitions {
   anywhere_in, drive, first_load, first_reaches, inserted, is_workable, last_spot, stops_for,
-  stops_with_id, is_in_first_load, is_on_time, later_loads_fit, loads_fit, minutes_at, minutes_via,
-  spot_of,
+  stops_with_id, is_in_first_load, is_on_time, later_loads_fit, liters_at, loads_fit, minutes_at,
+  minutes_via, spot_of,
 }
 import ./offers { NewUnloading }
 import ./route { DrumStop, Route, Spot, Stop }
@@ -65,10 +65,6 @@ pub proof fn dropping_a_drum(tank: Int, stops: [Stop], drum_id: Text) {
   }
 
   if not stops.is_empty() { dropping_a_drum(tank, stops[1..], drum_id) }
-}
-
-pub spec fn liters_at(stop: Stop) -> Int {
-  if stop is :drum(drum) { drum.liters } else { 0 }
 }
 
 pub proof fn a_run_is_part_of_a_load(tank: Int, stops: [Stop], from: Int, until: Int) {

@@ -86,7 +86,7 @@ pub fn describe(db: State, user: User, driver_id: Str, route: Route, moment: Mom
     shift: route.shift,
     clock: route.clock,
     minutes: route.minutes(db.town),
-    liters: unloaded.sum(load => load.liters) + route.loads().sum(),
+    liters: route.liters(),
     liters_aboard: route.liters_aboard(),
     room: route.shift.tank - route.loads()[0],
     now,

@@ -64,11 +64,6 @@ pub data Route {
 // Every drum that it has collected, whether that's aboard or unloaded.
 pub fn Route.collected(self) -> List<DrumStop> { @unloaded.flat_map(load => load.drums) + @aboard }
 
-// The drums that are still to be collected.
-pub fn Route.drums_ahead(self) -> List<DrumStop> {
-  @ahead.filter_map(stop => if stop is :drum(drum) { some(copy drum) } else { none })
-}
-
 pub fn Route.empty(town: Town, date: Date, shift: Shift) -> Route {
   Route { date, closes_at: town.end_of(date), clock: town.clock_on(date), shift }
 }
@@ -95,6 +90,15 @@ pub fn Spot.drive_to(self, town: Town, to: Spot) -> DriveMinutes {
 }
 
 // ## Liters and minutes
+
+// Of every drum on the route, whether it's unloaded, aboard or ahead.
+pub fn Route.liters(self) -> Int {
+  claim result == definitions.liters_collected(self) + @ahead.sum(definitions.liters_at)
+
+  @unloaded.sum(load => load.drums.sum(drum => drum.liters))
+    + @liters_aboard()
+    + @ahead.sum(stop => if stop is :drum(drum) { Int(drum.liters) } else { 0 })
+}
 
 pub fn Route.liters_aboard(self) -> Int { @aboard.sum(drum => drum.liters) }
 

@@ -41,6 +41,10 @@ pub fn route_with(drums: [DrumStop], tank: Liters = 1000, until: Str = "16:00") 
   }
 }
 
+pub fn drums_ahead(route: Route) -> List<DrumStop> {
+  route.ahead.filter_map(stop => if stop is :drum(drum) { some(copy drum) } else { none })
+}
+
 fn visit_at(arrives: Str, begins: Str, leaves: Str) -> Visit {
   Visit { arrives: at(arrives), begins: at(begins), leaves: at(leaves) }
 }

@@ -2,7 +2,7 @@
 import time
 import ../share/clock { DayClock, hours }
 import ./assignments
-import ./route { DrumStop, Progress, route_with, stop_at, Unloaded }
+import ./route { drums_ahead, DrumStop, Progress, route_with, stop_at, Unloaded }
 import ./state { force_collect, force_take, refusal, sample_state }
 
 // Ann has collected two drums, and has set off for the first of two more.
@@ -87,7 +87,7 @@ test "dropping, shrinking, reordering or inventing a collected stop" {
   expect refusal_of_edit(user, role, it => it.aboard.truncate(each(0, 1))) == oil_rule
   expect refusal_of_edit(user, role, it => { it.aboard[0].liters = 1 }) == oil_rule
   expect refusal_of_edit(user, role, it => it.aboard.reverse()) == oil_rule
-  expect refusal_of_edit(user, role, it => it.aboard.push(it.drums_ahead()[0])) == oil_rule
+  expect refusal_of_edit(user, role, it => it.aboard.push(drums_ahead(it)[0])) == oil_rule
 
   bos_stop = DrumStop { ..stop_at(1, 80), drum_id: "gone" }
   expect refusal_of_edit(user, role, it => it.aboard.push(bos_stop)) == oil_rule
@@ -157,7 +157,7 @@ test "changing or undoing the time that a truck set off" {
 test "a truck is between places when the stop that it set off for goes, and only then" {
   (before, index) = (on_the_road(), each(0, 1))
   progress = each<Progress>(:parked, :set_off(0), :lost_its_stop)
-  stops = before.routes.get("ann")?.drums_ahead() else panic("it's in the sample")
+  stops = before.routes.get("ann").map(drums_ahead) else panic("it's in the sample")
   broken = refusal("dee", :dispatcher, before: before, db => {
     assignments.put_back(edit db, "ann", stops[index])
     _ = db.routes.update("ann", it => { it.progress = progress })
@@ -232,7 +232,7 @@ test "changing an arrival without giving a place" {
 
 test "a truck is in its stop's district when the stop that it has reached goes" {
   before = with_progress(:arrived(0))
-  stops = before.routes.get("ann")?.drums_ahead() else panic("it's in the sample")
+  stops = before.routes.get("ann").map(drums_ahead) else panic("it's in the sample")
   (place, progress, rule) = each<(Int?, Progress, Text?)>(
     (some(1), :parked, none),
     (some(1), :arrived(0), some(progress_rule)),

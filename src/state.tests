@@ -1,7 +1,7 @@
 // These tests break each rule in `State.rules` on purpose. The mutations never do, so nothing else
 // would notice if a rule were weakened or removed.
 import ../share/clock { hours }
-import ./route { route_with, sample_town, stop_at }
+import ./route { drums_ahead, route_with, sample_town, stop_at }
 
 // It's midnight. Ann and Bo work from 08:00 to 16:00, with tanks of 1,000 liters. Luigi has four
 // drums, and Ann has taken one.
@@ -204,7 +204,7 @@ test "shrinking a tank" {
 
 pub fn force_collect(edit db: State, driver_id: Str, liters: Liters) {
   _ = db.routes.update("ann", it => {
-    it.aboard.push(it.drums_ahead()[0])
+    it.aboard.push(drums_ahead(it)[0])
     _ = it.ahead.remove(0)
   })
 

@@ -1,8 +1,8 @@
 // What's true of the saved rows between changes, written for the prover. None of this runs.
 // `State.invariants` tests the same things in its own way, so don't merge the two.
 import ./definitions
+import ./definitions { liters_at }
 import ./lemmas
-import ./lemmas { liters_at }
 import ./route { DrumStop, Route }
 import ./state { Drum, State }
 
