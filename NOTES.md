@@ -70,7 +70,8 @@ An **unloading** is a stop at the depot that empties the tank. A **load** is the
 - A driver may collect their drums in any order, early or late. One that's beyond an unloading joins the current load, so it can only be collected if that has room, counting its stops still ahead. Otherwise they're told to unload first.
 - An unloading is shown as not needed while its two loads fit in the tank together. A driver can't finish with one ahead.
 - The driver and the dispatcher see each unloading's liters and time, among the stops and on the day's bar. That's when it begins, or once it's done, when it was marked. They also see the liters aboard, and the day's total.
-- On a phone, the next stop's buttons show without scrolling.
+- On a phone, the next stop's buttons stay just above the bottom bar while "Your stops" is open.
+- Past the first 20, offers are drawn as the driver scrolls to them, so a phone's Find may miss those.
 - A driver can't shrink their tank below a load that hasn't been emptied, and can only cut their hours if the route then works. One that's running late can still be given more time.
 - A driver who has finished a route can start another that day. Every route starts at the depot, with an empty tank. If a dispatcher or midnight ends a route that has oil aboard, its driver is told to empty the tank first.
 - At the depot's midnight, every route ends, and its uncollected drums go back on the board. A door's hours hold every day until its drum is collected.

@@ -1,55 +1,61 @@
 # Oil on Your Way
 
-A pickup board for used cooking oil, written in Stet. Restaurants post drums. Each driver is offered the ones that fit today's route, best liters per extra minute first, and takes, releases and collects them. A dispatcher keeps the travel times and watches the day. NOTES.md has the rules, and the questions that the spec leaves open.
+A pickup board for used cooking oil, written in Stet. Restaurants post drums. Each driver is offered the ones that fit today's route, best liters per extra minute first, and takes, releases and collects them. A drum that fits in no other way is offered with an unloading at the depot, so a route can have several loads. A dispatcher keeps the travel times and watches the day. NOTES.md has the rules, and the questions that the spec leaves open.
 
-The app doesn't track a truck. Its driver says when they set off, arrive and collect, and which district they're in. **Offers are only as true as the driver's last report.** One who drives off without saying so is still planned from where they were.
+The app doesn't track a truck. Its driver says when they set off, arrive, collect and unload, and which district they're in. **Offers are only as true as the driver's last report.** One who drives off without saying so is still planned from where they were.
+
+**Drivers: press "I've arrived" for each drum, even at one door.** Collect the first, and then press it again for the second. If you don't, the second can show as late near closing time.
 
 ## Starting it
 
     ADMIN_EMAIL=you@example.com ADMIN_PASSWORD=a-long-password stet run --watch
 
-That needs Node 22.15 or later, and prints any mail in place of sending it. Sign in at http://127.0.0.1:8081. Under Travel times, set the depot's time zone and add your districts, and under People, invite your restaurants and drivers. Nobody can join without that. Any admin can demote or disable another.
+That needs Node 22.15 or later, and prints any mail in place of sending it. Sign in at http://127.0.0.1:8081. Under Travel times, set the depot's time zone and the minutes to load and unload, and add your districts, and under People, invite your restaurants and drivers. Nobody can join without that. Any admin can demote or disable another.
 
 To check a change, run `stet prove --thorough` and `stet test --thorough --scripts`. Some tests need Chromium, and one needs Python.
 
 ## What's proved, and what's only tested
 
 **Proved of what a driver is sent and takes,** against src/definitions.stet and src/board_definitions.stet:
-- With a listed drum in it, their route keeps every stop ahead within its hours, doesn't overfill the tank, and ends on time, starting from their last report.
+- With a listed drum and any new unloading in it, their route keeps every stop ahead within its hours, has no load that overfills the tank, and ends on time, starting from their last report.
 - A truck that's between places is offered nothing, and can take nothing. No drum goes before a stop that a truck has set off for or reached.
-- For any other truck, every waiting drum that would work at any position still ahead is listed, once, with the smallest detour of those positions. The list is in order of liters per extra minute, and no drum is below one that's plainly worse, with no more liters for no fewer minutes. The other waiting drums are shown as not fitting.
-- A listed quote is accepted, if nothing has changed and no time has passed. The drum goes in at the quoted position, the other stops keep their order, and the route's minutes change by exactly the quote. Those minutes count a place that was given, and no drive between two stops in a row at one door.
-- A driver can release or collect any drum that they have, and no other.
-- A driver can say that they've arrived at their next stop, and at no other. If that leaves time to load, then until the door closes the stop isn't marked late, in the route that they and the dispatcher are shown or in its restaurant's arrival time. Passing those on to the screens is only tested.
+- For any other truck, every waiting drum that would work at any position still ahead is listed, once, with no new unloading, and with the smallest detour of those positions. One that works at none, but would with one unloading directly after it or before it, is listed with the smallest detour of those ways. The list is in order of liters per extra minute, and no drum is below one that's plainly worse, with no more liters for no fewer minutes. The other waiting drums are shown as not fitting.
+- A listed quote is accepted, if nothing has changed and no time has passed. The drum goes in at the quoted position, with just the unloading that was quoted, the other stops keep their order, and the route's minutes change by exactly the quote. Those minutes count each unloading and its drives, a place that was given, and no drive between two stops in a row at one door.
+- A driver can release any drum that they have, and no other, and their unloadings stay. They can collect one of theirs just when it's in the current load, or that load has room for it.
+- A driver can mark an unloading done just when it's their next stop. It's then no longer ahead, so a second press is refused. They can remove one just when every load fits without it.
+- In the route that they and the dispatcher are shown, the liters aboard and those of the finished unloadings add up to what's been collected.
+- A driver can say that they've arrived at their next stop, and at no other. If that leaves time to load a drum, then until its door closes the stop isn't marked late, in the route that they and the dispatcher are shown or in its restaurant's arrival time. Passing those on to the screens is only tested.
 
 **Proved of every mutation and job,** and checked on every write as well:
-- A taken drum is on its driver's route once, as it was posted, and on no other. No route's stops add up to more than its tank. A new version of the server won't start on rows that break either rule.
+- A taken drum is on its driver's route once, as it was posted, and on no other. No load that's still to be emptied is more than its tank, counting what's aboard. A new version of the server won't start on rows that break either rule.
 - A drum is only taken while it's waiting, by the person who gets it, and only if their route then works.
-- A route begins empty and keeps its day. Its stops ahead keep their order, and its collected stops only grow, by the one that its driver has just collected.
-- Only its driver says when a truck sets off or arrives, which counts for one drive, or gives its place, which holds until their next place or collection. If its next stop is withdrawn or released, a truck that had set off is between places, and one that had arrived has that district as its place.
+- A route begins empty and keeps its day. Its stops ahead keep their order, and while it lasts only its driver adds or removes an unloading.
+- Every drum that's collected on a route is aboard, or in exactly one finished unloading. What's aboard only grows, by the drum that its driver has just collected, until they finish their next unloading, which takes all of it. A finished unloading never changes.
+- Only its driver says when a truck sets off or arrives, which counts for one drive, or gives its place, which holds until their next place, collection or unloading. If its next stop is withdrawn, released or removed, a truck that had set off is between places, and one that had arrived has that district, or the depot, as its place.
 - A collection matches a drum that its driver had, and is never changed.
 - Only a restaurant changes its details, or posts or edits its drums. Only a route's driver sets its tank and hours, and its hours are only cut if it then works. Only a dispatcher changes the districts, the travel times or the depot's settings.
 - Before midnight, nobody who is signed in can release another driver's drum or end their route, unless they're a dispatcher. A restaurant can still withdraw its own drum.
 
 **Proved of private data:** only one function can read a restaurant's address, phone and directions. It answers only that restaurant, a dispatcher, or a driver with a stop ahead there.
 
-**Where the proofs stop.** They take a driver's reports to be true, and a new route's truck to be at the depot with an empty tank. They don't cover a call that panics. They count whole minutes, and ignore seconds. They take it as given when a route's day ends and how the clocks change in it, and they trust Stet's store.
+**Where the proofs stop.** They take a driver's reports to be true, and a new route's truck to be at the depot with an empty tank. They don't cover a call that panics, and that an unloading's id is new to the stops ahead is checked each time a drum is taken. They count whole minutes, and ignore seconds. They take it as given when a route's day ends and how the clocks change in it, and they trust Stet's store.
 
 **Only checked, on every write:** that every two districts have a travel time, that every drum, stop and given place is in a district that exists, that a drum is only posted by someone who is still a restaurant and a route only started by a driver, and that a job or a visitor doesn't end a route or free its drums early. Each rule, proved or not, is also tested by breaking it on purpose.
 
 **Only tested:**
 - Finding a day's end and its change of the clocks, which is tried around each of 2027's changes in every time zone, and ending routes at midnight.
 - That travel times, liters and hours are saved as they were entered.
-- That a press of Set off is saved, and that routes from the last release are read as they were.
-- The names, arrival times and reasons that are shown, the dispatcher's best fits, the warning about a door that's too short, how ties are broken, the news, and the whole page.
+- That a press of Set off is saved, and that routes from earlier releases are read as they were.
+- That a driver can't finish with an unloading ahead, and is only told to empty the tank if there's oil in it.
+- The names, arrival times and reasons that are shown, a planned unloading's liters and whether it's shown as needed, the dispatcher's best fits, the warning about a door that's too short, how ties are broken, the news, and the whole page.
 - That nobody joins without an invitation, or acts after they've been disabled.
 - That no other reply gives away an address, a phone, directions or an email address, and the rest of who may see and do what.
 
-The tests include races, stale screens, lost replies and crashes, and src/routes.tests compares the whole server with a plain list of drums. src/road.tests compares it with a plain model of where a truck is. test/busy_day.py runs the built server with 600 drums and 12 drivers at once.
+The tests include races, stale screens, lost replies and crashes, and src/routes.tests compares the whole server with a plain list of drums. src/road.tests compares it with a plain model of where a truck is and what it carries. test/busy_day.py runs the built server with 2,000 drums and 12 drivers at once.
 
 ## Reading the code
 
-- src/route.stet and src/offers.stet do the planning, as plain functions.
+- src/route.stet and src/offers.stet do the planning, as plain functions. src/gaps.stet sums up a route once, so that each drum can be tried quickly.
 - src/driving.stet has what a driver reports from the road.
 - src/state.stet has what's saved, src/rules.stet and src/route_rules.stet test each write, and src/access.stet says who may see and do what.
 - src/routes.stet lists the files whose queries and mutations the page calls. The page starts in site/src/app.stet.
@@ -59,7 +65,7 @@ The page uses Stet's look, data tables, dialogs, menus, tabs, toasts and combobo
 ## Putting it online
 Stet's pages are experimental, and `stet doc KNOWN.pages` lists their known bugs.
 
-This release saves routes in a new form. It opens older data, but going back to an older release takes a backup from before it.
+This release saves routes and the depot's settings in a new form. It opens older data, but going back to an older release takes a backup from before it.
 
 For a hosting service, run `stet release --verify --target x86_64-linux-gnu` and then `stet deploy docker`, which adds a Dockerfile and out/backup. Ship everything in out/, and give it these settings. `stet doc DEPLOY BACKUPS` has the rest.
 - HOST=0.0.0.0 serves other machines, and PORT is 8080 by default. HOSTS lists the names that people call it by, separated by commas, such as notes.example.com or a router's nas.lan or nas.fritz.box. The server refuses any other, apart from an address or a local name such as localhost.
