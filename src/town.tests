@@ -39,7 +39,7 @@ test "an hour that the clocks skip is no time to drive in" with scenarios, test_
       == ["200 L for +90 min", "Next stop, at 03:10 · back by 04:00"]
     tab.click("Take 200 L at luigi")
     expect tab.texts(css(".stops time")) == ["01:30", "03:10", "04:00"]
-    expect tab.texts(css(".stats dd"))[4..] == ["04:00", "0 min to spare"]
+    expect tab.texts(css(".stats dd"))[6..] == ["04:00", "0 min to spare"]
     expect tab.texts(css(".ticks small")) == ["01:00", "03:00"]
     expect luigi.open_tab("/").is_visible("ann is coming at about 03:10")
 
