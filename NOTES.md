@@ -1,8 +1,7 @@
 # Notes
 
 ## Open questions about the spec
-- **What is "the day's total"?** Here it's every drum on the route, whether unloaded, aboard or still ahead. A driver who finishes a route and starts another begins again at 0 L. The alternatives are to count only what's been collected, or to add in their earlier routes that day.
-- **Should a drum that has room be offered with an unloading?** Here it is, if it works in no other way, as the ticket's words have it. That takes travel times in which going by the depot, and unloading, is quicker than the direct drive. The unloading is then shown as not needed, since its loads fit together, though removing it makes the route late. The alternative is not to offer that drum.
+- **What if more was pumped than the load has room for?** The ticket allows more than was posted, but no load may exceed the tank, and that rule is kept. So the entry is refused, even if the oil is in the tank and it's only the load's drums still ahead that wouldn't fit. The driver is told to release one of those first, and can take it again afterwards if it's offered, as with an unloading. The alternative is to record the entry, and warn that the rest of the load no longer fits.
 
 ## Rules that must always hold
 
@@ -27,9 +26,11 @@
 
 ### Drums
 - When two drivers take the same drum, only one gets it, and the other is told.
-- A drum that's taken is on its driver's route, just as it was posted, and on nobody else's.
+- Until it's collected, a drum that's taken is on its driver's route, just as it was posted, and on nobody else's.
 - Every drum and stop is in a district that exists, and so is a truck's given place, unless it's the depot.
 - A collection is recorded once, and never changed.
+- Its liters are exactly those that its driver entered, and everyone who can see it sees the same figure.
+- If an entry is refused, the driver is told why, nothing is recorded, and the drum stays on their route.
 
 ### Routes
 - A route begins empty, on the depot's date, and keeps that day. Before midnight, only its driver or a dispatcher can end it.
@@ -40,8 +41,8 @@
 
 ### Loads
 An **unloading** is a stop at the depot that empties the tank. A **load** is the drums between two unloadings, or the route's ends.
-- No load that's still to be emptied exceeds the tank, whatever is taken, released, removed or collected out of order.
-- Every liter collected on a route is either aboard or in exactly one finished unloading.
+- No load that's still to be emptied exceeds the tank, whatever is taken, released, removed, pumped or collected out of order.
+- Every liter pumped on a route is either aboard or in exactly one finished unloading.
 - An unloading is only marked done when it's the next stop. That can't be undone, and a repeated press never marks another.
 - An unloading stays when the drums around it go. It can only be removed if its two loads fit in the tank together.
 
@@ -55,7 +56,7 @@ An **unloading** is a stop at the depot that empties the tank. A **load** is the
 - A driver who is between places is asked where they are, and the dispatcher sees that it isn't known. Any stops that they still have are timed from their last known place, and from now, and a cut in their hours is tested against those times.
 - A driver can give a place at any time, even one that makes their route late. It counts in the route's minutes like a stop with no loading. Giving the depot doesn't empty the tank.
 - Two stops in a row at one restaurant, in one district, have no drive between them. That also holds if the first is collected, unless a place has been given since.
-- A route's minutes are its driving, loading and unloading, from the depot back to the depot. Waiting isn't in them or in a detour, but it counts toward every deadline, and an offer says how long the wait at its door would be.
+- A route's minutes are its driving, loading and unloading, from the depot back to the depot. Their caption mentions unloading only if the route has one, done or ahead. Waiting isn't in the minutes or in a detour, but it counts toward every deadline, and an offer says how long the wait at its door would be.
 - The dispatcher sets one loading time for every drum, which starts at 10 minutes and may be 0. Loading has to begin and end while the door is open.
 - The dispatcher sets one unloading time, from 0 to 120 minutes, which starts at 20. The final return takes none.
 - While a waiting drum's door is open for less than the loading time, its restaurant is warned that no driver can be offered it, and is told the loading time. On a day when the clocks change, that goes by the door's real minutes.
@@ -67,9 +68,15 @@ An **unloading** is a stop at the depot that empties the tank. A **load** is the
 - An offer with an unloading says where that goes, and is ranked with the others. The dispatcher's best fit counts such offers, and marks them.
 - Travel times are used as they're entered, so a detour can be zero or less. Such drums are listed first, as Free, by their liters and then by the minutes that they save. Drums with the same rate are listed oldest first.
 - A driver also sees the drums that don't fit, each with a reason. One that's bigger than the tank would overfill it. One has "no room, and no time to unload" if no load ahead has room for it, or if the only positions where it would be on time have none.
-- A driver may collect their drums in any order, early or late. One that's beyond an unloading joins the current load, so it can only be collected if that has room, counting its stops still ahead. Otherwise they're told to unload first.
+- A driver may collect their drums in any order, early or late. One that's beyond an unloading joins the current load, so it can only be collected if that has room for what was pumped, counting its stops still ahead. Otherwise they're told to unload first.
+- A driver who marks a drum collected is asked for the liters pumped, which is a whole number from 1, and may be less or more than was posted. The box starts at the posted liters, so a right guess takes two presses, on a phone too.
+- An entry that the tank can't hold is refused, and the driver is told how much room it has. If it's only the rest of the load that wouldn't fit, they're told to release one of its drums first.
+- Once a drum is collected, the pumped liters stand for it among the stops, in what's aboard, in its unloading, in every total and in offers. Until then it counts as posted. Loading takes the same time, whatever is pumped.
+- The record shows the pumped liters, with the posted ones beside them if they differ. A collection from before drivers were asked has just its posted liters.
 - An unloading is shown as not needed while its two loads fit in the tank together. A driver can't finish with one ahead.
+- A drum that has room is still offered with an unloading if it works in no other way, as when going by the depot is quicker than the direct drive. That unloading is shown as not needed, though removing it makes the route late.
 - The driver and the dispatcher see each unloading's liters and time, among the stops and on the day's bar. That's when it begins, or once it's done, when it was marked. They also see the liters aboard, and the day's total.
+- The day's total is every drum on the route, whether unloaded, aboard or still ahead. It begins again at 0 L on a driver's next route.
 - On a phone, the next stop's buttons stay just above the bottom bar while "Your stops" is open.
 - Past the first 20, offers are drawn as the driver scrolls to them, so a phone's Find may miss those.
 - A driver can't shrink their tank below a load that hasn't been emptied, and can only cut their hours if the route then works. One that's running late can still be given more time.
