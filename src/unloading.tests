@@ -385,6 +385,23 @@ test "the driver and the dispatcher see each unloading, what's aboard and the da
   })
 }
 
+fn minutes_shown(client: TestClient) -> Text {
+  client.open_tab("/").texts(css(".stats dd"))[..2].join(" ")
+}
+
+test "the caption under a route's minutes mentions an unloading that's ahead or done"
+    with scenarios, test_tabs {
+  play(() => {
+    Morning { ann, first, second, .. } = one_load()
+    expect minutes_shown(ann) == "52 min driving and loading"
+    take_offer(ann, second)
+    expect minutes_shown(ann) == "103 min driving, loading and unloading"
+    ann.send(Server.driving.collect(first))
+    ann.send(Server.driving.unload(plan_of(ann).ahead[0].id))
+    expect minutes_shown(ann) == "103 min driving, loading and unloading"
+  })
+}
+
 test "a dispatcher's old screen can't end a route whose unloadings have changed" with scenarios {
   play(() => {
     Morning { admin, ann, first, .. } = two_loads()

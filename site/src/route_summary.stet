@@ -4,12 +4,14 @@ import ../../src/plans { DoneUnloading, Pickup, Plan, PlannedStop }
 
 pub view RouteFigures(plan: Plan) {
   live spare = plan.shift.hours.end(plan.clock) - plan.back_at
+  live has_unloading =
+    not plan.unloaded.is_empty() or plan.ahead.any(stop => stop.task is :unload(_, _))
 
   <dl class="stats">
     <div>
       <dt>"Route"</dt>
       <dd>"{plan.minutes} min"</dd>
-      <dd>"driving and loading"</dd>
+      <dd>if @has_unloading { "driving, loading and unloading" } else { "driving and loading" }</dd>
     </div>
     <div>
       <dt>"Aboard"</dt>
