@@ -82,7 +82,7 @@ test "a drum that's collected just as a dispatcher releases it isn't offered aga
     drum = post_drum(restaurant("luigi", harbor), 200)
     take_offer(ann, drum)
     is_collected = first_wins(
-      ann.new_call(Server.driving.collect(drum)),
+      ann.new_call(Server.driving.collect(drum, 200)),
       admin.new_call(Server.dispatch.release(plan_of(ann).driver_id, drum)),
     )
 

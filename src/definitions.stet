@@ -130,10 +130,11 @@ pub spec fn first_load(stops: [Stop]) -> Int {
   if stops.first() is some(:drum(drum)) { drum.liters + first_load(stops[1..]) } else { 0 }
 }
 
-// A drum can be collected if it's in the current load, or if that has room for it.
-pub spec fn may_collect(route: Route, drum_id: Str, liters: Int) -> Bool {
-  is_in_first_load(route.ahead, drum_id)
-    or route.aboard.sum(drum => drum.liters) + first_load(route.ahead) + liters <= route.shift.tank
+// A drum can be collected if the current load has room for what was pumped, beside what's aboard
+// and that load's other drums.
+pub spec fn may_collect(route: Route, drum_id: Str, pumped: Int) -> Bool {
+  others = first_load(route.ahead.filter(stop => not stop.is_drum(drum_id)))
+  route.aboard.sum(drum => drum.liters) + pumped + others <= route.shift.tank
 }
 
 pub spec fn is_in_first_load(stops: [Stop], drum_id: Str) -> Bool {

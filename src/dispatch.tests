@@ -36,7 +36,7 @@ test "a dispatcher reads the day, releases a drum, ends a route and withdraws a 
     (admin, luigi) = (open_town(), restaurant("luigi", harbor))
     (_, ann, first) = (driver("bo", tank: 500), driver("ann"), post_drum(luigi, 70))
     take_offer(ann, first)
-    ann.send(Server.driving.collect(first))
+    ann.send(Server.driving.collect(first, 70))
     take_offer(ann, post_drum(restaurant("wong", market), 200))
     _ = post_drum(luigi, 30)
     _ = post_drum(restaurant("peak", hills), 1500)
@@ -127,7 +127,7 @@ test "a dispatcher's yes does nothing if the drum or the route has changed since
       :taken | :taken_and_collected => take_offer(ann, id)
     }
 
-    if upset is :taken_and_collected { ann.send(Server.driving.collect(id)) }
+    if upset is :taken_and_collected { ann.send(Server.driving.collect(id, 20)) }
     wait(1s)
     expected = admin.send(Server.dispatch.overview())
     if tab.is_visible(answer) { tab.click(answer) }

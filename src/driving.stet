@@ -5,7 +5,7 @@ import server/backend { Tx, User }
 import ./access
 import ./definitions { liters_collected, may_collect, minutes_passed }
 import ./roles { Role }
-import ./route { Route, Unloaded }
+import ./route { DrumStop, Liters, Route, Unloaded }
 import ./state { Collection, State }
 import ./town { DistrictId }
 import ./valid_state { is_valid }
@@ -83,16 +83,15 @@ fn check_has_not_lost_its_stop(route: Route) {
 }
 
 // This records what has happened, so it isn't refused for being early, late or out of order. But
-// a drum from beyond an unloading joins the load that's aboard, which has to have room for it.
-export mutation collect(user: User, edit db: State, edit tx: Tx, drum_id: Text) {
+// the drum joins the load that's aboard, which has to have room for what was pumped.
+export mutation collect(user: User, edit db: State, edit tx: Tx, drum_id: Text, pumped: Liters) {
   spec is_theirs =
     user.role == Role.driver.rank() and (old db).drums.row(drum_id)?.driver_id == user.id
   claim if is_valid(old db) {
     succeeds
       == (is_theirs
         and (old db).routes.row(user.id) is some(was)
-        and (old db).drums.row(drum_id) is some(drum)
-        and may_collect(was, drum_id, drum.liters))
+        and may_collect(was, drum_id, pumped))
   }
 
   claim if succeeds { db.drums.row(drum_id) is none }
@@ -100,20 +99,19 @@ export mutation collect(user: User, edit db: State, edit tx: Tx, drum_id: Text) 
   // Its oil is then aboard, once.
   claim if is_valid(old db) and succeeds {
     (old db).routes.row(user.id) is some(was)
-      and (old db).drums.row(drum_id) is some(drum)
       and db.routes.row(user.id) is some(now)
       and now.unloaded == was.unloaded
-      and liters_collected(now) == liters_collected(was) + drum.liters
+      and liters_collected(now) == liters_collected(was) + pumped
   }
 
   route = access.own_route(db, user)
   stop = access.stop_on(route, drum_id)
   var after = route.without(drum_id)
-  after.aboard.push(stop)
+  after.aboard.push(DrumStop { ..stop, liters: pumped })
   after.place = none
   after.progress = :parked
   if not after.loads_fit() {
-    fail calls.invalid("There's no room for that drum in this load. Unload first.")
+    fail calls.invalid(why_no_room(route, stop, pumped), field: "pumped")
   }
 
   db.routes.put(user.id, after)
@@ -123,9 +121,25 @@ export mutation collect(user: User, edit db: State, edit tx: Tx, drum_id: Text) 
   db.collections.insert((now.date, drum_id), Collection {
     restaurant_id: stop.restaurant_id,
     driver_id: user.id,
-    liters: stop.liters,
+    liters: pumped,
     minute: now.minute,
+    posted_liters: stop.liters,
   })
+}
+
+fn why_no_room(route: Route, stop: DrumStop, pumped: Liters) -> Text {
+  next = route.ahead.first_where(it => it.is_drum(stop.drum_id) or it is :unloading(_))
+  if next is some(:unloading(_)) and pumped <= route.shift.tank {
+    return "There's no room for that drum in this load. Unload first."
+  }
+
+  room = route.shift.tank - route.liters_aboard()
+  if pumped > room {
+    return "Your tank only has room for {room.with_commas()} L. Check the figure, and your tank's size."
+  }
+
+  excess = route.loads()[0] - stop.liters + pumped - route.shift.tank
+  "With the drums still ahead, this load would be {excess.with_commas()} L too much for your tank. Release one of them first."
 }
 
 // It names the unloading, so that a second press can't mark the one after it.

@@ -63,14 +63,14 @@ test "a drum is collected once, by its own driver, in any order" with scenarios 
     (near, far) = (post_drum(restaurant("wong", harbor), 50), post_drum(luigi, 200))
     for drum in [copy near, copy far] { take_offer(ann, drum) }
     withdrawal = Server.drums.withdraw(Seen.of(first_drum(luigi)))
-    expect driver("bo").send(Server.driving.collect(far)) fails e and e.kind is :not_found
+    expect driver("bo").send(Server.driving.collect(far, 200)) fails e and e.kind is :not_found
     expect ann.send(Server.driving.set_off(far)) fails e and e.message.contains("next stop")
     expect ann.send(Server.driving.finish()) fails e and e.message.contains("stops ahead")
 
     ann.send(Server.driving.set_off(near))
-    ann.send(Server.driving.collect(far))
+    ann.send(Server.driving.collect(far, 200))
     expect plan_of(ann).ahead[0].drive_minutes == 37 and plan_of(ann).progress is :parked
-    expect ann.send(Server.driving.collect(far)) fails e and e.kind is :not_found
+    expect ann.send(Server.driving.collect(far, 200)) fails e and e.kind is :not_found
     expect ann.send(Server.board.release(far)) fails e and e.kind is :not_found
     expect luigi.send(withdrawal) fails e and e.message == "That drum is no longer on the board."
   })
@@ -81,7 +81,7 @@ test "a district isn't removed while a route has been through it" with scenarios
     (admin, luigi, ann) = (open_town(), restaurant("luigi", harbor), driver("ann"))
     drum = post_drum(luigi, 200)
     take_offer(ann, drum)
-    ann.send(Server.driving.collect(drum))
+    ann.send(Server.driving.collect(drum, 200))
     move_to(luigi, market)
     expect admin.send(Server.districts.remove(harbor)) fails e and e.message.contains("route")
     ann.send(Server.driving.finish())
@@ -130,7 +130,7 @@ test "a place cancels setting off, and is in the route until the next place or c
 
     give_place_in(tab, "Market")
     expect plan_of(ann).minutes == 10 + 14 + 10 + 22
-    ann.send(Server.driving.collect(drum))
+    ann.send(Server.driving.collect(drum, 200))
     expect route_of(ann) == "52 min, back by 09:37" and plan_of(ann).planned_from == "Harbor"
   })
 }
@@ -220,7 +220,7 @@ test "a driver's old screen can't take a drum, set off or undo that once their s
       expect ann.send(call) fails e and e.message.ends_with("so say where you are first.")
     }
 
-    ann.send(Server.driving.collect(far))
+    ann.send(Server.driving.collect(far, 200))
     expect offers_of(ann).size == 2
   })
 }
@@ -253,7 +253,7 @@ fn collect_in_hills() -> (TestClient, TestClient) {
   take_offer(ann, drum)
   ann.send(Server.driving.set_off(drum))
   wait(50m)
-  ann.send(Server.driving.collect(drum))
+  ann.send(Server.driving.collect(drum, 200))
   (peak, ann)
 }
 

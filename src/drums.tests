@@ -104,7 +104,7 @@ test "a restaurant sees who is coming and when, and keeps its usual hours"
     expect tab.texts(css(".drum .status")) == ["ann is coming at about 09:34"]
     expect not tab.is_visible("Edit 200 L") and tab.value("Back door closes") == "09:45"
 
-    ann.send(Server.driving.collect(first))
+    ann.send(Server.driving.collect(first, 50))
     ann.send(Server.driving.set_off(second))
     wait(1m)
     expect tab.texts(css(".drum .status")) == ["ann is on the way, due at 09:14"]

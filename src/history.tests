@@ -15,10 +15,10 @@ import ./town { Settings }
 pub fn collect_from(owner: TestClient, collector: TestClient, liters: Liters) {
   drum = post_drum(owner, liters, until: "23:59")
   take_offer(collector, drum)
-  collector.send(Server.driving.collect(drum))
+  collector.send(Server.driving.collect(drum, liters))
 }
 
-fn liters_listed(client: TestClient) -> List<Int> {
+pub fn liters_listed(client: TestClient) -> List<Int> {
   client.send(Server.history.ledger(none)).records.map(record => record.liters)
 }
 

@@ -287,7 +287,8 @@ fn Model.remove(edit self, cast: Cast, index: Int, how: Removal) {
   if @ahead[index].owner is none { return @end_unloading(cast, index, how is :collect) }
   if how is :collect
       and not @fits(@ahead[index..index + 1] + @ahead[..index] + @ahead[index + 1..]) {
-    expect cast.ann.send(Server.driving.collect(@ahead[index].id)) fails e and e.kind is :invalid
+    expect cast.ann.send(Server.driving.collect(@ahead[index].id, drum_liters)) fails e
+      and e.kind is :invalid
     return
   }
 
@@ -303,7 +304,7 @@ fn Model.remove(edit self, cast: Cast, index: Int, how: Removal) {
       owner.send(Server.drums.withdraw(Seen.of(shown else panic("it isn't listed"))))
     }
     :collect => {
-      cast.ann.send(Server.driving.collect(door.id))
+      cast.ann.send(Server.driving.collect(door.id, drum_liters))
       @done.push(door)
       return @park(none)
     }

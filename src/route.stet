@@ -16,6 +16,7 @@ pub data Shift { tank: Liters, hours: Hours }
 
 pub Shift is Json
 
+// `liters` is what was posted until the drum is collected, and from then on what was pumped.
 pub data DrumStop {
   drum_id: Text,
   restaurant_id: Text,

@@ -2,7 +2,7 @@
 // bent one would make room or time that the truck doesn't have.
 import server/saved_state { Tx }
 import ./roles { Role }
-import ./route { Route, Stop }
+import ./route { DrumStop, Route, Stop }
 import ./state { State }
 
 pub fn begins_empty_and_keeps_its_day(before: State, after: State, tx: Tx) -> Bool {
@@ -48,8 +48,10 @@ pub fn oil_stays_in_the_tank(before: State, after: State, tx: Tx) -> Bool {
     latest = now.aboard.last() else return false
     id == tx.user_id
       and now.aboard[..now.aboard.size - 1] == was.aboard
-      and was.ahead.has(:drum(latest))
-      and after.collections.has((after.town.time_at(tx.now).date, latest.drum_id))
+      and after.collections.get((after.town.time_at(tx.now).date, latest.drum_id)) is some(record)
+      and record.liters == latest.liters
+      and record.posted_liters is some(posted)
+      and was.ahead.has(:drum(DrumStop { ..latest, liters: posted }))
   })
 }
 

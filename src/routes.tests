@@ -159,12 +159,12 @@ fn Model.remove(edit self, cast: Cast, who: Driver, drum: ModelDrum, how: Remova
     :release => client.send(Server.board.release(drum.id))
     :collect => {
       if not truck.may_collect(drum) {
-        expect client.send(Server.driving.collect(drum.id)) fails e
+        expect client.send(Server.driving.collect(drum.id, drum.liters)) fails e
           and e.message.ends_with("Unload first.")
         return
       }
 
-      client.send(Server.driving.collect(drum.id))
+      client.send(Server.driving.collect(drum.id, drum.liters))
       truck.aboard.push(drum.id)
       truck.liters_aboard += drum.liters
       @ledger += drum.liters

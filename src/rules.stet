@@ -2,7 +2,7 @@
 import server/saved_state { Tx }
 import ./definitions
 import ./roles { Role }
-import ./route { Route }
+import ./route { DrumStop, Route }
 import ./state { Drum, State }
 import ./town { Town }
 import ./valid_state
@@ -76,9 +76,9 @@ pub fn collections_are_real(before: State, after: State, tx: Tx) -> Bool {
       and drum.driver_id == tx.user_id
       and record.driver_id == tx.user_id
       and record.restaurant_id == drum.restaurant_id
-      and record.liters == drum.liters
+      and record.posted_liters == drum.liters
       and after.routes.get(tx.user_id) is some(route)
-      and route.aboard.last() == drum.stop(key.1)
+      and route.aboard.last() == DrumStop { ..drum.stop(key.1), liters: record.liters }
   })
 }
 

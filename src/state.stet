@@ -65,8 +65,15 @@ pub RouteIndexes is store.Indexes<Text, Route> {
   fn add_keys(edit self, _id: Text, route: Route) { @closes.add(route.closes_at) }
 }
 
-// `minute` is on the depot's clock.
-pub data Collection { restaurant_id: Text, driver_id: Text, liters: Liters, minute: Int }
+pub data Collection {
+  restaurant_id: Text,
+  driver_id: Text,
+  liters: Liters,  // as pumped
+  minute: Int,     // on the depot's clock
+
+  // None if it's from before drivers were asked, when `liters` was what had been posted.
+  posted_liters: Liters? = none,
+}
 
 pub type State {
   // By user id. Show these to others, and not email addresses.

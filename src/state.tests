@@ -202,21 +202,28 @@ test "shrinking a tank" {
   expect refusal("ann", :driver, db => set_tank(edit db, 49)) == "no tank overfills"
 }
 
-pub fn force_collect(edit db: State, driver_id: Str, liters: Liters) {
+// The drum was posted as 50 L.
+pub fn force_collect(edit db: State, driver_id: Str, liters: Liters, posted: Liters? = 50) {
   _ = db.routes.update("ann", it => {
-    it.aboard.push(drums_ahead(it)[0])
+    it.aboard.push(DrumStop { ..drums_ahead(it)[0], liters })
     _ = it.ahead.remove(0)
   })
 
   db.drums.remove("taken")
-  record = Collection { restaurant_id: "luigi", driver_id, liters, minute: 0 }
+  record = Collection {
+    restaurant_id: "luigi",
+    driver_id,
+    liters,
+    minute: 0,
+    posted_liters: posted,
+  }
+
   db.collections.put((time.date(Moment.epoch()), "taken"), record)
 }
 
 test "recording a collection" {
   rule = "a collection records a drum that its driver had, once"
   expect refusal("ann", :driver, db => force_collect(edit db, "ann", 50)) is none
-  expect rule == refusal("ann", :driver, db => force_collect(edit db, "ann", 51))
   expect rule == refusal(each("ann", "bo"), :driver, db => force_collect(edit db, "bo", 50))
   expect rule == refusal("ann", :driver, db => {
     force_collect(edit db, "ann", 50)
@@ -226,6 +233,27 @@ test "recording a collection" {
   expect rule == refusal("ann", :driver, db => {
     force_collect(edit db, "ann", 50)
     _ = db.routes.update("ann", it => it.aboard.clear())
+  })
+}
+
+test "recording more or fewer liters than were posted" {
+  (rule, pumped) = ("a collection records a drum that its driver had, once", each(1, 51, 1000))
+  expect refusal("ann", :driver, db => force_collect(edit db, "ann", pumped)) is none
+  expect refusal("ann", :driver, db => force_collect(edit db, "ann", 1001)) == "no tank overfills"
+  for posted in [none, some(pumped)] {
+    expect rule == refusal("ann", :driver, db => force_collect(edit db, "ann", pumped, posted))
+  }
+
+  // The record and the tank have to agree.
+  expect rule == refusal("ann", :driver, db => {
+    force_collect(edit db, "ann", pumped)
+    _ = db.routes.update("ann", it => { it.aboard[0].liters = 50 })
+  })
+}
+
+test "correcting a collection's liters" {
+  expect "a collection records a drum that its driver had, once" == refusal("bo", :admin, db => {
+    _ = db.collections.update((time.date(Moment.epoch()), "gone"), it => { it.liters = 81 })
   })
 }
 

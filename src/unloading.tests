@@ -16,7 +16,7 @@ import ./shifts { change_shift, driver, plan_of }
 import ./town { Settings }
 
 // That drum's offer, or else why it has none.
-fn offer_of(client: TestClient, drum_id: Str) -> Text {
+pub fn offer_of(client: TestClient, drum_id: Str) -> Text {
   sent = client.send(Server.board.mine())
   if sent.misfits.first_where(it => it.pickup.drum_id == drum_id) is some(misfit) {
     return misfit.reason
@@ -62,7 +62,7 @@ test "case 1: a drum with no room is offered with an unloading, and ranked with 
 
 // `first` is Luigi's 800 L in Harbor, whose door closes at 09:30. `second` is Rosa's 300 L in
 // Market.
-data Morning {
+pub data Morning {
   admin: TestClient,
   ann: TestClient,
   luigi: TestClient,
@@ -72,7 +72,7 @@ data Morning {
 }
 
 // Ann has taken the first drum.
-fn one_load() -> Morning {
+pub fn one_load() -> Morning {
   (admin, ann) = (open_town(), driver("ann", from: "08:00"))
   (luigi, rosa) = (restaurant("luigi", harbor), restaurant("rosa", market))
   (first, second) = (post_drum(luigi, 800, until: "09:30"), post_drum(rosa, 300))
@@ -81,7 +81,7 @@ fn one_load() -> Morning {
 }
 
 // She has both, with an unloading between them.
-fn two_loads() -> Morning {
+pub fn two_loads() -> Morning {
   morning = one_load()
   take_offer(morning.ann, morning.second)
   morning
@@ -148,10 +148,10 @@ test "a drum beyond an unloading is collected early only if the current load has
   play(() => {
     Morning { ann, second, .. } = two_loads()
     change_shift(ann, 1099, "08:00", "16:00")
-    expect ann.send(Server.driving.collect(second)) fails e
+    expect ann.send(Server.driving.collect(second, 300)) fails e
       and e.message == "There's no room for that drum in this load. Unload first."
     change_shift(ann, 1100, "08:00", "16:00")
-    ann.send(Server.driving.collect(second))
+    ann.send(Server.driving.collect(second, 300))
     expect change_shift(ann, 1099, "08:00", "16:00") fails e
       and e.message == "Your route already has a load of 1,100 L."
   })
@@ -186,7 +186,7 @@ test "case 4: a driver sets off for an unloading, arrives and marks it done"
   play(() => {
     Morning { admin, ann, first, .. } = two_loads()
     wait(30m)
-    ann.send(Server.driving.collect(first))
+    ann.send(Server.driving.collect(first, 800))
     press(ann, ["Set off for the unloading", "I haven't left", "Set off for the unloading"])
     wait(10m)
     expect offer_of(ann, post_drum(restaurant("wong", harbor), 100))
@@ -224,7 +224,7 @@ fn unload_twice(morning: Morning) -> List<Text> {
   between = post_drum(morning.rosa, 701)
   take_offer(morning.ann, between)
   morning.ann.send(Server.board.release(between))
-  morning.ann.send(Server.driving.collect(morning.first))
+  morning.ann.send(Server.driving.collect(morning.first, 800))
   plan_of(morning.ann).ahead[..2].map(it => it.id)
 }
 
@@ -258,12 +258,12 @@ test "an unloading isn't a drum, and nobody else can mark it or remove it" with 
   play(() => {
     Morning { admin, ann, first, .. } = two_loads()
     expect ann.send(Server.driving.unload(first)) fails e and e.kind is :invalid
-    ann.send(Server.driving.collect(first))
+    ann.send(Server.driving.collect(first, 800))
     id = copy plan_of(ann).ahead[0].id
     expect driver("bo").send(Server.driving.unload(id)) fails e and e.kind is :invalid
     expect admin.send(Server.driving.unload(id)) fails e and e.kind is :forbidden
     expect driver("cy").send(Server.board.remove_unloading(id)) fails e and e.kind is :not_found
-    expect ann.send(Server.driving.collect(id)) fails e and e.kind is :not_found
+    expect ann.send(Server.driving.collect(id, 100)) fails e and e.kind is :not_found
     expect ann.send(Server.board.release(id)) fails e and e.kind is :not_found
     expect admin.send(Server.dispatch.release(plan_of(ann).driver_id, id)) fails e
       and e.kind is :not_found
@@ -274,9 +274,9 @@ test "a drum that's been unloaded keeps its district in use, but isn't in the ta
     with scenarios {
   play(() => {
     Morning { admin, ann, luigi, first, second, .. } = two_loads()
-    ann.send(Server.driving.collect(first))
+    ann.send(Server.driving.collect(first, 800))
     ann.send(Server.driving.unload(plan_of(ann).ahead[0].id))
-    ann.send(Server.driving.collect(second))
+    ann.send(Server.driving.collect(second, 300))
     move_to(luigi, market)
     expect admin.send(Server.districts.remove(harbor)) fails e and e.message.contains("routes")
     wait(15h + 1m)
@@ -292,7 +292,8 @@ test "case 5: an unloading stays when a drum goes, and can then be removed"
   play(() => {
     Morning { admin, ann, luigi, second, .. } = two_loads()
     id = copy plan_of(ann).ahead[1].id
-    expect ann.send(Server.driving.collect(second)) fails e and e.message.ends_with("Unload first.")
+    expect ann.send(Server.driving.collect(second, 300)) fails e
+      and e.message.ends_with("Unload first.")
     expect ann.send(Server.driving.unload(id)) fails e and e.message.contains("next stop")
     expect ann.send(Server.board.remove_unloading(id)) fails e and e.message.starts_with("You need")
     (tab, office) = (ann.open_tab("/"), admin.open_tab("/"))
@@ -320,7 +321,7 @@ test "case 7: removing an unloading that the truck has set off for or reached is
     expect plan_of(ann).ahead[1].task == :unload(600, true)
     expect route_of(ann) == "124 min, back by 11:04"
     wait(30m)
-    ann.send(Server.driving.collect(ids[0]))
+    ann.send(Server.driving.collect(ids[0], 600))
     ann.send(Server.driving.set_off(ids[1]))
     wait(10m)
     luigi.send(Server.drums.withdraw(Seen.of(first_drum(luigi))))
@@ -359,10 +360,10 @@ test "the driver and the dispatcher see each unloading, what's aboard and the da
     // The day is 200 minutes long, so two minutes are one percent.
     Morning { admin, ann, rosa, first, second, .. } = two_loads()
     change_shift(ann, 1000, "09:00", "12:20")
-    ann.send(Server.driving.collect(first))
+    ann.send(Server.driving.collect(first, 800))
     wait(40m)
     ann.send(Server.driving.unload(plan_of(ann).ahead[0].id))
-    ann.send(Server.driving.collect(second))
+    ann.send(Server.driving.collect(second, 300))
     take_offer(ann, post_drum(rosa, 650))
     take_offer(ann, post_drum(restaurant("peak", hills), 900))
     wait(1m)
@@ -396,7 +397,7 @@ test "the caption under a route's minutes mentions an unloading that's ahead or 
     expect minutes_shown(ann) == "52 min driving and loading"
     take_offer(ann, second)
     expect minutes_shown(ann) == "103 min driving, loading and unloading"
-    ann.send(Server.driving.collect(first))
+    ann.send(Server.driving.collect(first, 800))
     ann.send(Server.driving.unload(plan_of(ann).ahead[0].id))
     expect minutes_shown(ann) == "103 min driving, loading and unloading"
   })
@@ -405,7 +406,7 @@ test "the caption under a route's minutes mentions an unloading that's ahead or 
 test "a dispatcher's old screen can't end a route whose unloadings have changed" with scenarios {
   play(() => {
     Morning { admin, ann, first, .. } = two_loads()
-    ann.send(Server.driving.collect(first))
+    ann.send(Server.driving.collect(first, 800))
     plan = plan_of(ann)
     seen = dispatch.StopIds { collected: [first], ahead: plan.ahead.map(it => it.id) }
     ann.send(Server.driving.unload(plan.ahead[0].id))
@@ -426,7 +427,7 @@ test "on a phone the next stop's buttons show without scrolling, whatever comes 
     tab.reload()
     expect_buttons_in_sight(tab, 4)
 
-    ann.send(Server.driving.collect(first))
+    ann.send(Server.driving.collect(first, 800))
     tab.reload()
     expect_buttons_in_sight(tab, 3)
     expect tab.texts(css(".caption")) == ["Next, at 09:22: Unload at the depot · 800 L"]

@@ -11,7 +11,9 @@ pub view RouteFigures(plan: Plan) {
     <div>
       <dt>"Route"</dt>
       <dd>"{plan.minutes} min"</dd>
-      <dd>if @has_unloading { "driving, loading and unloading" } else { "driving and loading" }</dd>
+      <dd>
+        if @has_unloading { "driving, loading and unloading" } else { "driving and loading" }
+      </dd>
     </div>
     <div>
       <dt>"Aboard"</dt>

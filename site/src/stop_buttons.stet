@@ -65,7 +65,7 @@ view DrumButtons(pickup: Pickup, is_there: Bool) {
         detail: "This can't be undone.",
         accept: "Yes, it's in the tank",
       ) {
-        await Server.driving.collect(pickup.drum_id)
+        await Server.driving.collect(pickup.drum_id, pickup.liters)
       }
     }
   >

@@ -1,0 +1,165 @@
+// The liters that were really pumped, through the server and the page. The numbered cases are the
+// ticket's.
+import test_tabs { css }
+import server/scenarios { TestClient, kill, start, wait }
+import ./board { first_wins, quote_for, take_offer }
+import ./dispatch { end_route_of }
+import ./districts { harbor, market, open_town }
+import ./driving { route_of }
+import ./drums { post_drum }
+import ./history { liters_listed }
+import ./main { play }
+import ./news
+import ./restaurants { restaurant }
+import ./route { Liters }
+import ./shifts { driver, plan_of }
+import ./unloading { Morning, offer_of, two_loads }
+
+data Visit { admin: TestClient, ann: TestClient, luigi: TestClient, drum: Text }
+
+// Ann has taken Luigi's drum in Harbor, and it's 09:30.
+fn at_luigis(posted: Liters = 200) -> Visit {
+  (admin, luigi, ann) = (open_town(), restaurant("luigi", harbor), driver("ann", from: "08:00"))
+  drum = post_drum(luigi, posted)
+  take_offer(ann, drum)
+  wait(30m)
+  Visit { admin, ann, luigi, drum }
+}
+
+// ## What the liters stand for
+
+test "case 2: the pumped liters are in every total, and loading takes as long"
+    with scenarios, test_tabs {
+  play(() => {
+    Visit { admin, ann, drum, .. } = at_luigis()
+    ann.send(Server.driving.collect(drum, 170))
+    if each(false, true) {
+      kill()
+      start([])
+    }
+
+    (tab, office) = (ann.open_tab("/"), admin.open_tab("/"))
+    expect tab.texts(css(".done h3")) == ["luigi · 170 L"]
+    expect tab.texts(css(".stats dd"))[2..6]
+      == ["170 L", "room for 830 L in this load", "170 L", "170 L collected"]
+    expect office.texts(css(".stats dd"))[4..] == ["170 L", "so far today"]
+    expect office.texts(css(".route p"))
+      == ["170 of 1,000 L aboard · day's total 170 L · 52 min · 1 collected · back by 09:52"]
+
+    end_route_of(admin, ann)
+    expect ann.send(Server.news.mine()).map(it => it.text)
+      == ["Your route ended with 170 L in the tank. Empty it before you start another."]
+  })
+}
+
+test "case 6: offers are worked out from the pumped liters" with scenarios {
+  play(() => {
+    Visit { ann, drum, .. } = at_luigis(posted: 800)
+    waiting = post_drum(restaurant("rosa", market), 300)
+    (pumped, offer) = each(
+      (700, "+14 at 09:45, back by 10:06"),
+      (701, "+51 at 10:22, unloading at 09:52, back by 10:43"),
+    )
+
+    ann.send(Server.driving.collect(drum, pumped))
+    expect offer_of(ann, waiting) == offer
+  })
+}
+
+test "case 7: an unloading has the pumped liters, and may no longer be needed"
+    with scenarios, test_tabs {
+  play(() => {
+    Morning { ann, first, .. } = two_loads()
+    wait(30m)
+    ann.send(Server.driving.collect(first, 650))
+    tab = ann.open_tab("/")
+    expect tab.texts(css(".stops h3"))[1..4]
+      == ["luigi · 650 L", "Unload at the depot · 650 L", "rosa · 300 L"]
+    expect tab.texts(css(".stops time"))[0] == "09:52" and tab.is_visible("Not needed")
+    expect tab.texts(css(".stats dd"))[4] == "950 L" and route_of(ann) == "103 min, back by 10:43"
+
+    tab.click("Mark unloaded")
+    tab.click("Yes, the tank is empty")
+    expect tab.texts(css(".done h3")) == ["luigi · 650 L", "Unloaded at the depot · 650 L"]
+    expect tab.texts(css(".stats dd"))[2..5] == ["0 L", "room for 700 L in this load", "950 L"]
+  })
+}
+
+test "of two figures that are sent at once for one drum, one is recorded and aboard"
+    with scenarios {
+  set_time_limit(2m)
+  play(() => {
+    Visit { ann, luigi, drum, .. } = at_luigis()
+    is_first = first_wins(
+      ann.new_call(Server.driving.collect(drum, 170)),
+      ann.new_call(Server.driving.collect(drum, 190)),
+    )
+
+    pumped = if is_first { 170 } else { 190 }
+    expect liters_listed(luigi) == [pumped] and plan_of(ann).liters_aboard == pumped
+  })
+}
+
+// ## More than there's room for
+
+// Checks that nothing is recorded and that the route stays as it was, and returns the reason.
+fn refusal_of(client: TestClient, drum_id: Str, pumped: Liters) -> Text {
+  (plan, record) = (plan_of(client), liters_listed(client))
+  client.send(Server.driving.collect(drum_id, pumped)) catch e {
+    expect plan_of(client) == plan and liters_listed(client) == record
+    return "{e.message}"
+  }
+
+  panic("it was accepted")
+}
+
+test "an entry may fill the tank, and no more" with scenarios {
+  play(() => {
+    Visit { ann, luigi, drum, .. } = at_luigis()
+    ann.send(Server.driving.collect(drum, 170))
+    second = post_drum(luigi, 100)
+    take_offer(ann, second)
+    expect refusal_of(ann, second, each(831, 100_000))
+      == "Your tank only has room for 830 L. Check the figure, and your tank's size."
+    ann.send(Server.driving.collect(second, 830))
+    expect plan_of(ann).liters_aboard == 1000
+  })
+}
+
+test "an entry that leaves no room for the rest of its load is refused until a drum is released"
+    with scenarios {
+  play(() => {
+    Visit { ann, drum, .. } = at_luigis(posted: 700)
+    other = post_drum(restaurant("rosa", market), 300)
+    take_offer(ann, other)
+    expect refusal_of(ann, drum, 730)
+      == "With the drums still ahead, this load would be 30 L too much for your tank. Release one of them first."
+    ann.send(Server.board.release(other))
+    ann.send(Server.driving.collect(drum, 730))
+    expect offer_of(ann, other) == "+51 at 10:22, unloading at 09:52, back by 10:43"
+  })
+}
+
+test "a drum beyond an unloading needs room in this load for just what was pumped" with scenarios {
+  play(() => {
+    Morning { ann, second, .. } = two_loads()
+    expect refusal_of(ann, second, 201).ends_with("Unload first.")
+    expect refusal_of(ann, second, 1001).starts_with("Your tank only has room for 1,000 L.")
+    ann.send(Server.driving.collect(second, 200))
+    expect plan_of(ann).ahead[1].task == :unload(1000, false)
+  })
+}
+
+test "a driver who pumps extra just as they take a drum that needs the room can't do both"
+    with scenarios {
+  set_time_limit(2m)
+  play(() => {
+    Visit { ann, luigi, drum, .. } = at_luigis(posted: 700)
+    is_collected = first_wins(
+      ann.new_call(Server.driving.collect(drum, 701)),
+      ann.new_call(Server.board.take_drum(quote_for(ann, post_drum(luigi, 300)))),
+    )
+
+    expect plan_of(ann).liters == if is_collected { 701 } else { 1000 }
+  })
+}
