@@ -13,6 +13,7 @@ pub data Record {
   restaurant: Text,
   driver: Text,
   liters: Int,
+  posted_as: Int?,  // only if that isn't what was pumped
 }
 
 pub Record is fields.Fields
@@ -31,6 +32,7 @@ export query ledger(user: User, db: State, now: Now, wanted: YearMonth?) -> Ledg
     restaurant: db.restaurant_name(saved.restaurant_id),
     driver: account.name_of(db, saved.driver_id),
     liters: saved.liters,
+    posted_as: if saved.posted_liters == saved.liters { none } else { saved.posted_liters },
   })
 
   records.sort_by(record => (record.date.day_number(), record.minute))

@@ -85,6 +85,29 @@ test "case 7: an unloading has the pumped liters, and may no longer be needed"
   })
 }
 
+// ## The record
+
+fn record_shown(client: TestClient) -> List<Text> {
+  client.open_tab("/collected").texts(css(".stats dd, td"))
+}
+
+test "cases 1 to 3: everyone's record has the pumped liters, and the posted ones if they differ"
+    with scenarios, test_tabs {
+  play(() => {
+    Visit { admin, ann, luigi, drum } = at_luigis()
+    (pumped, shown) = each((200, "200"), (170, "170 posted as 200 L"), (230, "230 posted as 200 L"))
+    ann.send(Server.driving.collect(drum, pumped))
+    if each(false, true) {
+      kill()
+      start([])
+    }
+
+    for client in [ann, luigi, admin] {
+      expect record_shown(client) == ["{pumped} L", "1", "Mar 1, 09:30", "luigi", "ann", shown]
+    }
+  })
+}
+
 test "of two figures that are sent at once for one drum, one is recorded and aboard"
     with scenarios {
   set_time_limit(2m)

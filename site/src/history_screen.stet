@@ -35,7 +35,7 @@ view Records(records: List<Record>) {
     column("date", "When"),
     column("restaurant", "Restaurant", filter: true),
     column("driver", "Driver", filter: true),
-    column("liters", "Liters"),
+    column("liters", "Liters", cell_class: "wrap", also_shows: ["posted_as"]),
   ]
   live table = data_table.table(records, record => record.id, @columns)
   live matching = @table.matching_rows()
@@ -48,6 +48,12 @@ view Records(records: List<Record>) {
     view cell(record, field) {
       match field {
         "date" => "{locale.date(record.date, :month_and_day)}, {clock_text(record.minute)}"
+        "liters" => {
+          "{@table.cell_text(record, field)}"
+          if record.posted_as is some(posted) {
+            " " <small class="muted">"posted as {posted.with_commas()} L"</small>
+          }
+        }
         else => "{@table.cell_text(record, field)}"
       }
     }
