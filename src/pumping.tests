@@ -1,7 +1,7 @@
 // The liters that were really pumped, through the server and the page. The numbered cases are the
 // ticket's.
-import test_tabs { css }
-import server/scenarios { TestClient, kill, start, wait }
+import test_tabs { BrowserTab, css }
+import server/scenarios { TestClient, becomes_true, kill, start, wait }
 import ./board { first_wins, quote_for, take_offer }
 import ./dispatch { end_route_of }
 import ./districts { harbor, market, open_town }
@@ -24,6 +24,140 @@ fn at_luigis(posted: Liters = 200) -> Visit {
   take_offer(ann, drum)
   wait(30m)
   Visit { admin, ann, luigi, drum }
+}
+
+// ## Entering them
+
+const box = "Liters pumped"
+const yes = "Yes, it's in the tank"
+
+fn enter(tab: BrowserTab, typed: Str) {
+  tab.type(box, typed)
+  tab.click(yes)
+}
+
+test "case 1: a right guess takes two presses, and on a phone no scrolling or keyboard"
+    with scenarios, test_tabs {
+  set_time_limit(2m)
+  play(() => {
+    Visit { ann, luigi, .. } = at_luigis()
+    tab = ann.open_tab("/")
+    tab.resize(320, 568)
+    tab.click("Mark collected: 200 L at luigi")
+    button = tab.bounding_box(yes)
+    expect tab.value(box) == "200" and tab.is_focused(yes)
+    expect button.y >= 0.0 and button.y + button.height <= 568.0
+    tab.click(yes)
+    expect liters_listed(luigi) == [200] and tab.texts(css(".stats dd"))[2] == "200 L"
+  })
+}
+
+test "cases 2 and 3: what's entered is recorded once, even if the reply is lost"
+    with scenarios, test_tabs {
+  play(() => {
+    Visit { ann, luigi, .. } = at_luigis()
+    (tab, pumped) = (ann.open_tab("/"), each(170, 230))
+    tab.click("Mark collected: 200 L at luigi")
+    if each(false, true) { tab.set_network(:lost_reply(1)) }
+    enter(tab, "{pumped}")
+    wait(20s)
+    expect liters_listed(luigi) == [pumped] and tab.texts(css(".stats dd"))[2] == "{pumped} L"
+    expect not tab.is_visible(yes) and not tab.is_visible("Dismiss")
+  })
+}
+
+test "case 4: a refused entry is given a reason, and the drum stays" with scenarios, test_tabs {
+  play(() => {
+    Visit { ann, luigi, drum, .. } = at_luigis()
+    tab = ann.open_tab("/")
+    tab.click("Mark collected: 200 L at luigi")
+    for (typed, reason) in [
+      ("0", "Enter whole liters, from 1 to 100,000."),
+      ("-5", "Enter whole liters, from 1 to 100,000."),
+      ("12.5", "Enter a whole number."),
+      ("", "This is required."),
+      ("1001", "Your tank only has room for 1,000 L. Check the figure, and your tank's size."),
+    ] {
+      enter(tab, typed)
+      expect tab.texts(css(".field-error")) == [reason]
+      expect plan_of(ann).ahead[0].id == drum and liters_listed(luigi) == []
+    }
+
+    enter(tab, "1")
+    expect liters_listed(luigi) == [1]
+  })
+}
+
+test "case 4: the server refuses those too" with scenarios {
+  play(() => {
+    Visit { ann, luigi, drum, .. } = at_luigis()
+    for (rest, status) in [
+      (`,"pumped":0`, 400),
+      (`,"pumped":-5`, 400),
+      (`,"pumped":12.5`, 400),
+      (`,"pumped":null`, 400),
+      ("", 400),
+      (`,"pumped":170`, 200),
+    ] {
+      reply = ann.post("/_calls/driving/collect", "\{\"drum_id\":\"{drum}\"{rest}}")
+      expect reply.status() == status
+    }
+
+    expect liters_listed(luigi) == [170]
+  })
+}
+
+test "case 5: a second screen can't change the figure" with scenarios, test_tabs {
+  play(() => {
+    Visit { ann, luigi, drum, .. } = at_luigis()
+    tab = ann.open_tab("/")
+    tab.set_network(:offline)
+    ann.send(Server.driving.collect(drum, 170))
+    tab.click("Mark collected: 200 L at luigi")
+    enter(tab, "190")
+    tab.set_network(:ok)
+    expect becomes_true(20s, () => tab.is_visible("That drum is no longer on this route."))
+    expect liters_listed(luigi) == [170] and plan_of(ann).liters_aboard == 170
+  })
+}
+
+test "each box starts at its own drum's liters, and keeps what's typed as the route changes"
+    with scenarios, test_tabs {
+  play(() => {
+    Visit { ann, luigi, .. } = at_luigis()
+    take_offer(ann, post_drum(luigi, 300))
+    tab = ann.open_tab("/")
+    for liters in [200, 300, 200] {
+      tab.click("Mark collected: {liters} L at luigi")
+      expect tab.value(box) == "{liters}"
+      tab.type(box, "5")
+      tab.click("Cancel")
+    }
+
+    tab.click("Mark collected: 200 L at luigi")
+    tab.type(box, "170")
+    take_offer(ann, post_drum(restaurant("rosa", market), 50))
+    wait(1m)
+    tab.click(yes)
+    expect tab.texts(css(".done h3")) == ["luigi · 170 L"] and liters_listed(luigi) == [170]
+    tab.click("Mark collected: 300 L at luigi")
+    expect tab.value(box) == "300"
+  })
+}
+
+test "the box stays in sight when a phone is turned upright" with scenarios, test_tabs {
+  set_time_limit(2m)
+  play(() => {
+    (_, luigi, ann) = (open_town(), restaurant("luigi", harbor), driver("ann"))
+    _ = post_drum(luigi, 200)
+    tab = ann.open_tab("/")
+    tab.resize(844, 390)
+    tab.click("Take 200 L at luigi")
+    tab.click("Mark collected: 200 L at luigi")
+    tab.resize(390, 844)
+    enter(tab, "170")
+    expect liters_listed(luigi) == [170]
+  })
 }
 
 // ## What the liters stand for

@@ -5,9 +5,10 @@
   .switch { display: none }
 }
 
-/* A phone has room for one panel, and the tabs take the place of the headings. */
+/* A phone has room for one panel, and the tabs take the place of the headings. A panel
+   stays while its dialog is open, or turning the phone would hide that and leave the page locked. */
 @media not (min-width: 52rem) {
-  .panel:not(.chosen), .panel > hgroup { display: none }
+  .panel:not(.chosen, :has(:global(dialog[open]))), .panel > hgroup { display: none }
 }
 
 .news { display: flex; align-items: center; gap: 1rem }

@@ -5,6 +5,7 @@ import widgets/toasts
 import ../../src/board
 import ../../src/driving
 import ../../src/plans { Pickup, Plan, PlannedStop }
+import ./layout { Field }
 import ./route_summary { stop_title }
 
 pub view StopButtons(plan: Plan, stop: PlannedStop, is_next: Bool) {
@@ -54,20 +55,13 @@ pub view StopButtons(plan: Plan, stop: PlannedStop, is_next: Bool) {
 fn drum_label(pickup: Pickup) -> Text { "{pickup.liters} L at {pickup.restaurant}" }
 
 view DrumButtons(pickup: Pickup, is_there: Bool) {
+  var is_asking = false
   live label = drum_label(pickup)
 
   <button
     class.primary={is_there}
     aria-label="Mark collected: {@label}"
-    on.click={
-      if await dialog.confirm(
-        "Have you collected {@label}?",
-        detail: "This can't be undone.",
-        accept: "Yes, it's in the tank",
-      ) {
-        await Server.driving.collect(pickup.drum_id, pickup.liters)
-      }
-    }
+    on.click={@is_asking = true}
   >
     <Icon name={icons.check}/>"Mark collected"
   </button>
@@ -81,6 +75,36 @@ view DrumButtons(pickup: Pickup, is_there: Bool) {
   >
     "Release"
   </button>
+  if @is_asking {
+    <CollectDialog pickup={pickup} on.close={@is_asking = false}/>
+  }
+}
+
+// The box doesn't get the focus, since a phone's keyboard would then cover the button. Once the
+// drum is collected, this goes with its stop.
+view CollectDialog(pickup: Pickup, on.close) {
+  live question = "Have you collected the drum at {pickup.restaurant}?"
+
+  <dialog.AlertDialog aria-label={@question} on.close={on.close()}>
+    // allow(unchecked-edit): it adds a collection, and only suggests the posted liters.
+    <form on.submit={await Server.driving.collect(pickup.drum_id, form)}>
+      <h2>{@question}</h2>
+      <Field
+        label="Liters pumped"
+        name="pumped"
+        inputmode="numeric"
+        value="{pickup.liters}"
+        required
+      />
+      <p class="muted">
+        "It was posted as {pickup.liters.with_commas()} L. What you enter can't be changed later."
+      </p>
+      <footer>
+        <button type="button" on.click={on.close()}>"Cancel"</button>
+        <button class="primary" autofocus>"Yes, it's in the tank"</button>
+      </footer>
+    </form>
+  </dialog.AlertDialog>
 }
 
 view UnloadButton(id: Text, is_there: Bool) {
