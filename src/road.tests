@@ -15,7 +15,16 @@ import ./shifts { driver, plan_of }
 type Pick = Int where 0 <= it <= 5
 type Place = Int where 0 <= it <= hills
 type Minutes = Int where 1 <= it <= 25
-type Removal = release | withdraw | dispatchers_release | collect
+type Removal = release | withdraw | dispatchers_release | collect(Pumped)
+
+// Every drum is posted as 100 L.
+table Pumped | liters: Int {
+  as_posted  | 100
+  a_drop     | 1
+  half       | 50
+  just_over  | 101
+  double     | 200
+}
 
 type Tank = Int where 1 <= it <= 6  // in drums
 
@@ -34,8 +43,16 @@ data Step { action: Action, then_wait: Minutes }
 
 type Steps = List<Step> where it.size <= 12
 
-// `owner` is an index into the cast's restaurants, or none for an unloading.
-data Door { id: Text, owner: Int?, district: Int, opens: Int, closes: Int }
+// `owner` is an index into the cast's restaurants, or none for an unloading. `liters` is what was
+// pumped, once it's done.
+data Door {
+  id: Text,
+  owner: Int?,
+  district: Int,
+  opens: Int,
+  closes: Int,
+  liters: Int = drum_liters,
+}
 
 const unloading = Door { id: "", owner: none, district: 0, opens: 0, closes: 10_000 }
 
@@ -175,7 +192,7 @@ fn Model.drive(self, ahead: [Door]) -> Trip {
 fn loads_of(doors: [Door]) -> List<Int> {
   var loads: List<Int> = [0]
   for door in doors {
-    if door.owner is none { loads.push(0) } else { loads[loads.size - 1] += drum_liters }
+    if door.owner is none { loads.push(0) } else { loads[loads.size - 1] += door.liters }
   }
 
   loads
@@ -284,15 +301,18 @@ fn Model.take_drum(edit self, cast: Cast, index: Int) {
 }
 
 fn Model.remove(edit self, cast: Cast, index: Int, how: Removal) {
-  if @ahead[index].owner is none { return @end_unloading(cast, index, how is :collect) }
-  if how is :collect
-      and not @fits(@ahead[index..index + 1] + @ahead[..index] + @ahead[index + 1..]) {
-    expect cast.ann.send(Server.driving.collect(@ahead[index].id, drum_liters)) fails e
-      and e.kind is :invalid
-    return
+  if @ahead[index].owner is none { return @end_unloading(cast, index, how is :collect(_)) }
+  var door = copy @ahead[index]
+  if how is :collect(pumped) {
+    door.liters = pumped.liters
+    if not @fits([door] + @ahead[..index] + @ahead[index + 1..]) {
+      expect cast.ann.send(Server.driving.collect(door.id, door.liters)) fails e
+        and e.kind is :invalid
+      return
+    }
   }
 
-  door = @ahead.remove(index)
+  _ = @ahead.remove(index)
   match how {
     :release => cast.ann.send(Server.board.release(door.id))
     :dispatchers_release => {
@@ -303,8 +323,8 @@ fn Model.remove(edit self, cast: Cast, index: Int, how: Removal) {
       shown = owner.send(Server.drums.mine()).first_where(it => it.drum.id == door.id)?.drum
       owner.send(Server.drums.withdraw(Seen.of(shown else panic("it isn't listed"))))
     }
-    :collect => {
-      cast.ann.send(Server.driving.collect(door.id, drum_liters))
+    :collect(_) => {
+      cast.ann.send(Server.driving.collect(door.id, door.liters))
       @done.push(door)
       return @park(none)
     }
@@ -370,6 +390,7 @@ fn Model.compare(self, cast: Cast) {
 
   expect plan.ahead.map(it => it.id) == @ahead.map(it => it.id)
   expect plan.unloaded.map(it => it.liters) + [plan.liters_aboard] == loads_of(@done)
+  expect plan.liters == loads_of(@done + @ahead).sum()
 
   for i, door in @ahead {
     owner = door.owner else {

@@ -15,7 +15,16 @@ import ./shifts { driver, plan_of }
 
 type Driver = ann | bo
 type Pick = Int where 0 <= it <= 3
-type Removal = release | collect | withdraw | dispatchers_release
+type Removal = release | collect(Surplus) | withdraw | dispatchers_release
+
+// How much more is pumped than was posted.
+table Surplus | liters: Int {
+  nothing     | 0
+  less        | -49
+  one_more    | 1
+  more        | 50
+  much_more   | 250
+}
 
 // A Pick chooses among the waiting drums, or among the driver's stops.
 type Step =
@@ -47,7 +56,7 @@ data Truck {
 data Model {
   drums: List<ModelDrum> = [],
   trucks: List<Truck> = [Truck {}, Truck {}],
-  ledger: Int = 0,
+  ledger: List<(Text, Int, Int?)> = [],  // each drum's id, its pumped liters and any posted ones
 }
 
 data Cast { admin: TestClient, luigi: TestClient, drivers: List<TestClient> }
@@ -101,9 +110,12 @@ fn Truck.detour(self, liters: Int) -> Int {
   if @loads().has(0) { 52 } else { 72 }
 }
 
-fn Truck.may_collect(self, drum: ModelDrum) -> Bool {
-  next = @ahead.first_where(it => it.id == drum.id or it.liters is none)
-  next?.id == drum.id or @loads()[0] + drum.liters <= tank
+// The last words of the reason, or none if it's accepted.
+fn Truck.refusal(self, drum: ModelDrum, pumped: Int) -> Str? {
+  is_in_this_load = @ahead.first_where(it => it.id == drum.id or it.liters is none)?.id == drum.id
+  if @loads()[0] + pumped - (if is_in_this_load { drum.liters } else { 0 }) <= tank { return none }
+  if not is_in_this_load and pumped <= tank { return "Unload first." }
+  if @liters_aboard + pumped > tank { "your tank's size." } else { "Release one of them first." }
 }
 
 fn Model.give(edit self, id: Str, holder: Driver?) {
@@ -157,17 +169,18 @@ fn Model.remove(edit self, cast: Cast, who: Driver, drum: ModelDrum, how: Remova
   edit truck = @trucks[Int(who)]
   match how {
     :release => client.send(Server.board.release(drum.id))
-    :collect => {
-      if not truck.may_collect(drum) {
-        expect client.send(Server.driving.collect(drum.id, drum.liters)) fails e
-          and e.message.ends_with("Unload first.")
+    :collect(surplus) => {
+      pumped = drum.liters + surplus.liters
+      if truck.refusal(drum, pumped) is some(reason) {
+        expect client.send(Server.driving.collect(drum.id, pumped)) fails e
+          and e.message.ends_with(reason)
         return
       }
 
-      client.send(Server.driving.collect(drum.id, drum.liters))
+      client.send(Server.driving.collect(drum.id, pumped))
       truck.aboard.push(drum.id)
-      truck.liters_aboard += drum.liters
-      @ledger += drum.liters
+      truck.liters_aboard += pumped
+      @ledger.push((drum.id, pumped, if surplus is :nothing { none } else { some(drum.liters) }))
     }
     :withdraw => {
       shown = cast.luigi.send(Server.drums.mine()).first_where(it => it.drum.id == drum.id)?.drum
@@ -181,7 +194,7 @@ fn Model.remove(edit self, cast: Cast, who: Driver, drum: ModelDrum, how: Remova
   }
 
   truck.ahead.retain(it => it.id != drum.id)
-  if how is :collect | :withdraw {
+  if how is :collect(_) | :withdraw {
     @drums.retain(it => it.id != drum.id)
   } else {
     @give(drum.id, none)
@@ -193,7 +206,7 @@ fn Model.unload(edit self, cast: Cast, who: Driver) {
   index = @trucks[Int(who)].ahead.find_where(it => it.liters is none) else return
   stops = copy @trucks[Int(who)].ahead
   for drum in @held_by(who) {
-    if stops[..index].any(it => it.id == drum.id) { @remove(cast, who, drum, :collect) }
+    if stops[..index].any(it => it.id == drum.id) { @remove(cast, who, drum, :collect(:nothing)) }
   }
 
   edit truck = @trucks[Int(who)]
@@ -242,5 +255,9 @@ fn Model.compare(self, cast: Cast) {
     == @drums.map(it => "{it.id} {it.holder?.name else ""}")
   expect cast.admin.send(Server.dispatch.overview()).waiting.map(it => it.pickup.drum_id)
     == @held_by(none).map(it => it.id)
-  expect cast.luigi.send(Server.history.ledger(none)).records.sum(it => it.liters) == @ledger
+  for client in [cast.luigi, cast.admin] {
+    records = client.send(Server.history.ledger(none)).records
+    expect records.map(it => (it.id, it.liters, it.posted_as)).sorted_by(it => it.0)
+      == @ledger.sorted_by(it => it.0)
+  }
 }
