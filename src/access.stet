@@ -114,6 +114,8 @@ pub fn collections(db: State, user: User, month: YearMonth) -> List<((Date, Text
       or user.role >= Role.dispatcher.rank()
   }
 
+  claim every row in result { db.collections.row(row.0) == row.1 }
+
   days = month.first_day().through(month.last_day())
   days.flat_map(day => db.collections.all().under(day).to_list()).filter(((_, saved)) => {
     is_dispatcher(user) or saved.restaurant_id == user.id or saved.driver_id == user.id

@@ -3,7 +3,7 @@
 import calls
 import server/backend { Tx, User }
 import ./access
-import ./definitions { liters_collected, may_collect, minutes_passed }
+import ./definitions { is_in_first_load, liters_collected, may_collect, minutes_passed }
 import ./roles { Role }
 import ./route { DrumStop, Liters, Route, Unloaded }
 import ./state { Collection, State }
@@ -94,7 +94,26 @@ export mutation collect(user: User, edit db: State, edit tx: Tx, drum_id: Text, 
         and may_collect(was, drum_id, pumped))
   }
 
+  // Nobody is stuck at a drum of this load that held no more than was posted.
+  claim if is_valid(old db)
+      and is_theirs
+      and (old db).routes.row(user.id) is some(was)
+      and (old db).drums.row(drum_id) is some(drum) {
+    if is_in_first_load(was.ahead, drum_id) and pumped <= drum.liters { succeeds }
+  }
+
   claim if succeeds { db.drums.row(drum_id) is none }
+
+  // The record has just what they entered, beside what was posted.
+  spec key = ((old db).town.time_at((old tx).now).date, drum_id)
+  claim if is_valid(old db) and succeeds {
+    db.collections.row(key) is some(record)
+      and record.liters == pumped
+      and record.posted_liters == (old db).drums.row(drum_id)?.liters
+      and db.collections.differs_only_at((old db).collections, key)
+  }
+
+  claim if fails { identical(db, old db) }
 
   // Its oil is then aboard, once.
   claim if is_valid(old db) and succeeds {

@@ -23,6 +23,17 @@ pub data Ledger { month: YearMonth, is_latest: Bool, records: List<Record> }
 
 // With no month, it gives the one that it is at the depot.
 export query ledger(user: User, db: State, now: Now, wanted: YearMonth?) -> Ledger {
+  // Whoever asks is sent the liters that were saved, and the posted ones just if they differ.
+  claim if succeeds {
+    every shown in result.records {
+      db.collections.row((shown.date, shown.id)) is some(row)
+        and shown.liters == row.liters
+        and shown.posted_as != row.liters
+        and (shown.posted_as == row.posted_liters
+          or (shown.posted_as is none and row.posted_liters == row.liters))
+    }
+  }
+
   this_month = db.town.time_at(now).date.year_month()
   month = wanted else this_month
   var records = access.collections(db, user, month).map(((key, saved)) => Record {
