@@ -1,7 +1,8 @@
 #!/usr/bin/env python3
 """Runs the built server for a city of 30 districts and 2,000 drums. Twelve drivers race each other
-for their best offer until nothing fits, and each route is checked against the travel times here."""
-import json, os, random, re, subprocess, tempfile, time, urllib.error, urllib.request
+for their best offer until nothing fits, and each route is checked against the travel times here.
+Then they all drive their routes, pumping more or less than was posted, and the record is checked."""
+import itertools, json, os, random, re, subprocess, tempfile, time, urllib.error, urllib.request
 from concurrent.futures import ThreadPoolExecutor
 
 PASSWORD = "a-long-password"
@@ -105,6 +106,36 @@ def check_route(pickups, tank, quoted):
     assert pickups and clock - START - waited == quoted
 
 
+def drive_route(driver, tank):
+    """Returns the pumped liters of each drum, by its id, and the posted ones if they differ."""
+    meter, entered, aboard, unloaded = random.Random(tank), {}, 0, []
+    stops = driver.call("shifts/today")["plan"]["ahead"]
+    posted = [stop["task"]["collect"][0]["liters"] if "collect" in stop["task"] else None for stop in stops]
+    for i, stop in enumerate(stops):
+        if posted[i] is None:
+            driver.call("driving/unload", stop_id=stop["id"])
+            aboard, unloaded = 0, unloaded + [aboard]
+            continue
+        room = tank - aboard - sum(itertools.takewhile(bool, posted[i + 1:]))
+        try:
+            driver.call("driving/collect", drum_id=stop["id"], pumped=room + 1)
+            raise AssertionError("a load overfills its tank")
+        except urllib.error.HTTPError as refusal:
+            assert "your tank" in json.load(refusal)["message"]
+        pumped = min(room, posted[i] + meter.randint(-15, 15))
+        driver.call("driving/collect", drum_id=stop["id"], pumped=pumped)
+        entered[stop["id"]] = (pumped, None if pumped == posted[i] else posted[i])
+        aboard += pumped
+    plan = driver.call("shifts/today")["plan"]
+    assert (plan["liters_aboard"], [load["liters"] for load in plan["unloaded"]]) == (aboard, unloaded)
+    assert record_of(driver) == entered
+    return entered
+
+
+def record_of(client):
+    return {row["id"]: (row["liters"], row.get("posted_as")) for row in client.call("history/ledger")["records"]}
+
+
 def play(log):
     admin = Client()
     admin.call("account/sign_in", email="admin@example.com", password=PASSWORD)
@@ -134,6 +165,11 @@ def play(log):
         began = time.monotonic()
         client.call(export)
         print(f"With {len(taken)} drums taken, {export} took {time.monotonic() - began:.3f} s.")
+
+    with ThreadPoolExecutor(len(drivers)) as pool:
+        entered = {drum: liters for route in pool.map(drive_route, drivers, TANKS) for drum, liters in route.items()}
+    assert record_of(admin) == entered and sorted(entered) == sorted(taken)
+    assert admin.call("dispatch/overview")["liters_collected"] == sum(pumped for pumped, _ in entered.values())
 
 
 with tempfile.TemporaryDirectory() as folder, open(f"{folder}/log", "w") as output:
