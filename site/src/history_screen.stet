@@ -51,7 +51,7 @@ view Records(records: List<Record>) {
         "liters" => {
           "{@table.cell_text(record, field)}"
           if record.posted_as is some(posted) {
-            " " <small class="muted">"posted as {posted.with_commas()} L"</small>
+            " " <small class="muted">"posted as {posted} L"</small>
           }
         }
         else => "{@table.cell_text(record, field)}"
