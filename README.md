@@ -1,6 +1,6 @@
 # Oil on Your Way
 
-A pickup board for used cooking oil, written in Stet. Restaurants post drums. Each driver is offered the ones that fit today's route, best liters per extra minute first, and takes, releases and collects them. A drum that fits in no other way is offered with an unloading at the depot, so a route can have several loads. A dispatcher keeps the travel times and watches the day. NOTES.md has the rules, and the questions that the spec leaves open.
+A pickup board for used cooking oil, written in Stet. Restaurants post drums. Each driver is offered the ones that fit today's route, best liters per extra minute first, and takes, releases and collects them. A drum that fits in no other way is offered with an unloading at the depot, so a route can have several loads. On collecting a drum, its driver enters the liters that were really pumped, which stand for it from then on. A dispatcher keeps the travel times and watches the day. NOTES.md has the rules, and the questions that the spec leaves open.
 
 The app doesn't track a truck. Its driver says when they set off, arrive, collect and unload, and which district they're in. **Offers are only as true as the driver's last report.** One who drives off without saying so is still planned from where they were.
 
@@ -21,7 +21,8 @@ To check a change, run `stet prove --thorough` and `stet test --thorough --scrip
 - A truck that's between places is offered nothing, and can take nothing. No drum goes before a stop that a truck has set off for or reached.
 - For any other truck, every waiting drum that would work at any position still ahead is listed, once, with no new unloading, and with the smallest detour of those positions. One that works at none, but would with one unloading directly after it or before it, is listed with the smallest detour of those ways. The list is in order of liters per extra minute, and no drum is below one that's plainly worse, with no more liters for no fewer minutes. The other waiting drums are shown as not fitting.
 - A listed quote is accepted, if nothing has changed and no time has passed. The drum goes in at the quoted position, with just the unloading that was quoted, the other stops keep their order, and the route's minutes change by exactly the quote. Those minutes count each unloading and its drives, a place that was given, and no drive between two stops in a row at one door.
-- A driver can release any drum that they have, and no other, and their unloadings stay. They can collect one of theirs just when it's in the current load, or that load has room for it.
+- A driver can release any drum that they have, and no other, and their unloadings stay. They can collect one of theirs just when the current load has room for what was pumped, beside what's aboard and its other drums. So a drum in that load is never refused if it held no more than was posted.
+- A collection is saved with exactly the liters that the driver sent, and with the posted ones. The route's collected liters grow by just that much. A refused entry changes nothing.
 - A driver can mark an unloading done just when it's their next stop. It's then no longer ahead, so a second press is refused. They can remove one just when every load fits without it.
 - In the route that they and the dispatcher are shown, the liters aboard and those of the finished unloadings add up to what's been collected.
 - A driver can say that they've arrived at their next stop, and at no other. If that leaves time to load a drum, then until its door closes the stop isn't marked late, in the route that they and the dispatcher are shown or in its restaurant's arrival time. Passing those on to the screens is only tested.
@@ -32,9 +33,11 @@ To check a change, run `stet prove --thorough` and `stet test --thorough --scrip
 - A route begins empty and keeps its day. Its stops ahead keep their order, and while it lasts only its driver adds or removes an unloading.
 - Every drum that's collected on a route is aboard, or in exactly one finished unloading. What's aboard only grows, by the drum that its driver has just collected, until they finish their next unloading, which takes all of it. A finished unloading never changes.
 - Only its driver says when a truck sets off or arrives, which counts for one drive, or gives its place, which holds until their next place, collection or unloading. If its next stop is withdrawn, released or removed, a truck that had set off is between places, and one that had arrived has that district, or the depot, as its place.
-- A collection matches a drum that its driver had, and is never changed.
+- A collection matches a drum that its driver had, has the same liters that went aboard, and is never changed.
 - Only a restaurant changes its details, or posts or edits its drums. Only a route's driver sets its tank and hours, and its hours are only cut if it then works. Only a dispatcher changes the districts, the travel times or the depot's settings.
 - Before midnight, nobody who is signed in can release another driver's drum or end their route, unless they're a dispatcher. A restaurant can still withdraw its own drum.
+
+**Proved of the record:** whoever is sent a collection gets the pumped liters that were saved, and the posted ones just if they differ. That none of theirs is left out is only tested.
 
 **Proved of private data:** only one function can read a restaurant's address, phone and directions. It answers only that restaurant, a dispatcher, or a driver with a stop ahead there.
 
@@ -44,7 +47,9 @@ To check a change, run `stet prove --thorough` and `stet test --thorough --scrip
 
 **Only tested:**
 - Finding a day's end and its change of the clocks, which is tried around each of 2027's changes in every time zone, and ending routes at midnight.
-- That travel times, liters and hours are saved as they were entered.
+- That travel times, posted liters and hours are saved as they were entered.
+- That the box for pumped liters sends what was typed, that only a whole number from 1 gets through, and that loading takes as long whatever is pumped.
+- The record's totals, the dispatcher's liters collected today, and the liters that a driver is told are left in the tank.
 - That a press of Set off is saved, and that routes from earlier releases are read as they were.
 - That a driver can't finish with an unloading ahead, and is only told to empty the tank if there's oil in it.
 - The names, arrival times and reasons that are shown, a planned unloading's liters and whether it's shown as needed, the dispatcher's best fits, the warning about a door that's too short, how ties are broken, the news, and the whole page.
@@ -65,7 +70,7 @@ The page uses Stet's look, data tables, dialogs, menus, tabs, toasts and combobo
 ## Putting it online
 Stet's pages are experimental, and `stet doc KNOWN.pages` lists their known bugs.
 
-This release saves routes and the depot's settings in a new form. It opens older data, but going back to an older release takes a backup from before it.
+This release saves collections in a new form. It opens older data, but going back to an older release takes a backup from before it. A driver's page that was open before it has to be reloaded to collect a drum.
 
 For a hosting service, run `stet release --verify --target x86_64-linux-gnu` and then `stet deploy docker`, which adds a Dockerfile and out/backup. Ship everything in out/, and give it these settings. `stet doc DEPLOY BACKUPS` has the rest.
 - HOST=0.0.0.0 serves other machines, and PORT is 8080 by default. HOSTS lists the names that people call it by, separated by commas, such as notes.example.com or a router's nas.lan or nas.fritz.box. The server refuses any other, apart from an address or a local name such as localhost.
