@@ -16,40 +16,56 @@ To check a change, run `stet prove --thorough` and `stet test --thorough --scrip
 
 ## What's proved, and what's only tested
 
-**Proved of what a driver is sent and takes,** against src/definitions.stet and src/board_definitions.stet:
-- With a listed drum and any new unloading in it, their route keeps every stop ahead within its hours, has no load that overfills the tank, and ends on time, starting from their last report.
-- A truck that's between places is offered nothing, and can take nothing. No drum goes before a stop that a truck has set off for or reached.
-- For any other truck, every waiting drum that would work at any position still ahead is listed, once, with no new unloading, and with the smallest detour of those positions. One that works at none, but would with one unloading directly after it or before it, is listed with the smallest detour of those ways. The list is in order of liters per extra minute, and no drum is below one that's plainly worse, with no more liters for no fewer minutes. The other waiting drums are shown as not fitting.
-- A listed quote is accepted, if nothing has changed and no time has passed. The drum goes in at the quoted position, with just the unloading that was quoted, the other stops keep their order, and the route's minutes change by exactly the quote. Those minutes count each unloading and its drives, a place that was given, and no drive between two stops in a row at one door.
-- A driver can release any drum that they have, and no other, and their unloadings stay. They can collect one of theirs just when the current load has room for what was pumped, beside what's aboard and its other drums. So a drum in that load is never refused if it held no more than was posted.
-- A collection is saved with exactly the liters that the driver sent, and with the posted ones. The route's collected liters grow by just that much. A refused entry changes nothing.
-- A driver can mark an unloading done just when it's their next stop. It's then no longer ahead, so a second press is refused. They can remove one just when every load fits without it.
-- In the route that they and the dispatcher are shown, the liters aboard and those of the finished unloadings add up to what's been collected.
-- A driver can say that they've arrived at their next stop, and at no other. If that leaves time to load a drum, then until its door closes the stop isn't marked late, in the route that they and the dispatcher are shown or in its restaurant's arrival time. Passing those on to the screens is only tested.
+The proofs are about the server. What the page shows and sends is only tested. Below, a *load* is the drums that are in the tank together, and a truck is *between places* if it has set off for the depot to finish, or for a stop that has since left its route.
 
-**Proved of every mutation and job,** and checked on every write as well:
-- A taken drum is on its driver's route once, as it was posted, and on no other. No load that's still to be emptied is more than its tank, counting what's aboard. A new version of the server won't start on rows that break either rule.
+**Proved of offers,** against src/definitions.stet and src/board_definitions.stet:
+- A drum is only offered if, from the driver's last report, every stop ahead stays within its hours, no load overfills the tank, and the route ends on time.
+- Every waiting drum that fits somewhere ahead is offered, once, with its smallest detour. The others are listed as not fitting.
+- An offer adds an unloading, just before or after its drum, only if the drum fits nowhere without one.
+- Offers are in order of liters per extra minute. None is below one that's plainly worse, with no more liters for no fewer minutes.
+- A truck that's between places is offered nothing, and can take nothing. No drum goes before a stop that a truck has set off for or reached.
+- An offer can be taken if nothing has changed and no time has passed. The drum and any unloading go where it said, and the route's minutes change by exactly the quoted detour.
+- Those minutes count driving, loading, unloading and the way through a place that the driver has given. Two stops in a row at one door have no drive between them.
+
+**Proved of what a driver does:**
+- They can release any drum that they have, and no other. Their unloadings stay.
+- They can collect a drum of theirs if, and only if, what was pumped fits in the tank with what's aboard and the current load's other drums. So a drum in that load is never refused if it held no more than was posted.
+- A collection is saved with exactly the liters that they sent, and with the posted ones too. The liters that were sent are added to the route's collected liters. A refused entry changes nothing.
+- They can mark an unloading done if, and only if, it's their next stop, so a second press is refused. They can remove one if, and only if, every load fits without it.
+- They can say that they've arrived at their next stop, and at no other. If that leaves time to load its drum, the stop isn't marked late before its door closes, for them, the dispatcher or the restaurant.
+- The liters given as aboard and as unloaded add up to what the route has collected.
+
+**Proved of every change that's saved,** and checked on every write as well:
 - A drum is only taken while it's waiting, by the person who gets it, and only if their route then works.
+- A taken drum is on its driver's route once, as it was posted, and on no other. No load that's still to be emptied is more than its tank. A new version of the server won't start on data that breaks either rule.
 - A route begins empty and keeps its day. Its stops ahead keep their order, and while it lasts only its driver adds or removes an unloading.
-- Every drum that's collected on a route is aboard, or in exactly one finished unloading. What's aboard only grows, by the drum that its driver has just collected, until they finish their next unloading, which takes all of it. A finished unloading never changes.
-- Only its driver says when a truck sets off or arrives, which counts for one drive, or gives its place, which holds until their next place, collection or unloading. If its next stop is withdrawn, released or removed, a truck that had set off is between places, and one that had arrived has that district, or the depot, as its place.
-- A collection matches a drum that its driver had, has the same liters that went aboard, and is never changed.
-- Only a restaurant changes its details, or posts or edits its drums. Only a route's driver sets its tank and hours, and its hours are only cut if it then works. Only a dispatcher changes the districts, the travel times or the depot's settings.
+- While a route lasts, every drum that it has collected is aboard, or in exactly one finished unloading. Only collecting adds to what's aboard, and finishing an unloading takes all of it. A finished unloading never changes.
+- Only its driver says when a truck sets off or arrives, and that doesn't carry over to its next stop. Only they give its place, which holds until their next place, collection or unloading.
+- If a truck's next stop is withdrawn, released or removed, one that had set off is between places, and one that had arrived is planned from that district, or the depot.
+- A collection is of a drum that its driver had, has the liters that went aboard, and is never changed.
+- Only a restaurant changes its details, or posts or edits its drums. Only a dispatcher changes the districts, the travel times or the depot's settings.
+- Only a route's driver sets its tank and hours, and they can only cut the hours if the route then works.
 - Before midnight, nobody who is signed in can release another driver's drum or end their route, unless they're a dispatcher. A restaurant can still withdraw its own drum.
 
-**Proved of the record:** whoever is sent a collection gets the pumped liters that were saved, and the posted ones just if they differ. That none of theirs is left out is only tested.
+**Proved of the record:** whoever is sent a collection gets the pumped liters that were saved, and the posted ones if they differ. That they get each of their collections, once, is only tested.
 
-**Proved of private data:** only one function can read a restaurant's address, phone and directions. It answers only that restaurant, a dispatcher, or a driver with a stop ahead there.
+**Proved of private data:** only one function can read a restaurant's address, phone and directions. It answers only that restaurant, a dispatcher, or a driver with a stop ahead there. Any driver can become one, by taking a drum that they're offered.
 
-**Where the proofs stop.** They take a driver's reports to be true, and a new route's truck to be at the depot with an empty tank. They don't cover a call that panics, and that an unloading's id is new to the stops ahead is checked each time a drum is taken. They count whole minutes, and ignore seconds. They take it as given when a route's day ends and how the clocks change in it, and they trust Stet's store.
+**Where the proofs stop:**
+- They know only the oil that's been entered. A drum counts as posted until it's marked collected. If it leaves the route before then, as when it's withdrawn, any oil that was pumped from it is in no record and no load, so an offer could overfill the real tank.
+- They take the travel times and a driver's reports to be true, and a new route's truck to be at the depot with an empty tank.
+- They don't say that "I haven't left" or "Finish route" acts on the drive or the route that the screen showed. From a screen that's out of date, either can act on a later one (REVIEWS.md).
+- They count whole minutes, and ignore seconds. They take it as given when a route's day ends and how the clocks change in it.
+- They trust Stet's store, and don't cover a call that panics.
 
-**Only checked, on every write:** that every two districts have a travel time, that every drum, stop and given place is in a district that exists, that a drum is only posted by someone who is still a restaurant and a route only started by a driver, and that a job or a visitor doesn't end a route or free its drums early. Each rule, proved or not, is also tested by breaking it on purpose.
+**Only checked, on every write:** that every two districts have a travel time, that every drum, stop and given place is in a district that exists, that a drum is only posted by someone who is still a restaurant and a route only started by a driver, and that a job or a visitor doesn't end a route or free its drums early. That a new unloading's id isn't already among the stops ahead is checked each time a drum is taken. Each rule, proved or not, is also tested by breaking it on purpose.
 
 **Only tested:**
 - Finding a day's end and its change of the clocks, which is tried around each of 2027's changes in every time zone, and ending routes at midnight.
 - That travel times, posted liters and hours are saved as they were entered.
 - That the box for pumped liters sends what was typed, that only a whole number from 1 gets through, and that loading takes as long whatever is pumped.
-- The record's totals, the dispatcher's liters collected today, and the liters that a driver is told are left in the tank.
+- That the figures above reach each screen as they were worked out, and that a stop or a route that's late is marked as late.
+- The record's names, times and totals, the dispatcher's liters collected today, and the liters that a driver is told are left in the tank.
 - That a press of Set off is saved, and that routes from earlier releases are read as they were.
 - That a driver can't finish with an unloading ahead, and is only told to empty the tank if there's oil in it.
 - The names, arrival times and reasons that are shown, a planned unloading's liters and whether it's shown as needed, the dispatcher's best fits, the warning about a door that's too short, how ties are broken, the news, and the whole page.
