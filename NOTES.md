@@ -1,7 +1,7 @@
 # Notes
 
 ## Open questions about the spec
-- **What if more was pumped than the load has room for?** The ticket allows more than was posted, but no load may exceed the tank, and that rule is kept. So the entry is refused, even if the oil is in the tank and it's only the load's drums still ahead that wouldn't fit. The driver is told to release one of those first, and can take it again afterwards if it's offered, as with an unloading. The alternative is to record the entry, and warn that the rest of the load no longer fits.
+None.
 
 ## Rules that must always hold
 
@@ -70,7 +70,7 @@ An **unloading** is a stop at the depot that empties the tank. A **load** is the
 - A driver also sees the drums that don't fit, each with a reason. One that's bigger than the tank would overfill it. One has "no room, and no time to unload" if no load ahead has room for it, or if the only positions where it would be on time have none.
 - A driver may collect their drums in any order, early or late. One that's beyond an unloading joins the current load, so it can only be collected if that has room for what was pumped, counting its stops still ahead. Otherwise they're told to unload first.
 - A driver who marks a drum collected is asked for the liters pumped, which is a whole number from 1, and may be less or more than was posted. The box starts at the posted liters, so a right guess takes two presses, on a phone too.
-- An entry that the tank can't hold is refused, and the driver is told how much room it has. If it's only the rest of the load that wouldn't fit, they're told to release one of its drums first.
+- An entry that the tank can't hold is refused, and the driver is told how much room it has. If it's only the rest of the load that wouldn't fit, they're told to release one of its drums first, and can take it again afterwards if it's offered.
 - Once a drum is collected, the pumped liters stand for it among the stops, in what's aboard, in its unloading, in every total and in offers. Until then it counts as posted. Loading takes the same time, whatever is pumped.
 - The record shows the pumped liters, with the posted ones beside them if they differ. A collection from before drivers were asked has just its posted liters.
 - An unloading is shown as not needed while its two loads fit in the tank together. A driver can't finish with one ahead.
