@@ -1,0 +1,160 @@
+// A drum that its driver has arrived for, and may be pumping. The numbered cases are the ticket's.
+import calls { Seen }
+import test_tabs { css }
+import server/scenarios { TestClient, becomes_true, move_clock, wait }
+import ./board { first_wins, take_offer }
+import ./dispatch { end_route_of }
+import ./districts { harbor, market, open_town }
+import ./driving
+import ./drums { first_drum, post_drum }
+import ./history { liters_listed }
+import ./main { play }
+import ./news
+import ./people { id_of }
+import ./restaurants { restaurant }
+import ./shifts { driver, plan_of }
+import ./unloading { offer_of }
+
+data Trip { admin: TestClient, ann: TestClient, luigi: TestClient, drum: Text }
+
+// Ann has taken 800 L at Luigi's, and has set off for it.
+fn to_luigis() -> Trip {
+  (admin, luigi, ann) = (open_town(), restaurant("luigi", harbor), driver("ann", from: "08:00"))
+  drum = post_drum(luigi, 800)
+  take_offer(ann, drum)
+  ann.send(Server.driving.set_off(drum))
+  Trip { admin, ann, luigi, drum }
+}
+
+fn news_of(client: TestClient) -> List<Text> { client.send(Server.news.mine()).map(it => it.text) }
+
+// ## Keeping it on the route
+
+const she_is_there = "ann is at the door for that drum, so it stays on their route."
+
+test "case 1: a drum that's being pumped isn't withdrawn or released, even from an old screen"
+    with scenarios, test_tabs {
+  set_time_limit(2m)
+  play(() => {
+    Trip { admin, ann, luigi, drum } = to_luigis()
+    bo = driver("bo", from: "08:00")
+    wait(10m)
+    (kitchen, office) = (luigi.open_tab("/"), admin.open_tab("/"))
+    if each(false, true) {
+      for tab in [copy kitchen, copy office] { tab.set_network(:offline) }
+    }
+
+    wait(10m)
+    ann.send(Server.driving.arrive(drum))
+    second = post_drum(restaurant("rosa", market), 900)
+    wait(10m)
+    for (tab, question, answer) in [
+      (kitchen, "Withdraw 800 L", "Withdraw it"),
+      (office, "Release 800 L at luigi", "Release it"),
+    ] {
+      tab.click(question)
+      tab.click(answer)
+      tab.set_network(:ok)
+      expect becomes_true(10s, () => tab.is_visible(she_is_there))
+    }
+
+    expect bo.send(Server.board.mine()).listings.map(it => it.quote.pickup.liters) == [900]
+    ann.send(Server.driving.collect(drum, 800))
+    expect liters_listed(admin) == [800] and news_of(ann) == []
+    expect offer_of(ann, second) == "+51 at 10:22, unloading at 09:52, back by 10:43"
+  })
+}
+
+// Ann says at 09:20 that she has arrived for the first of two drums at Luigi's. Returns the other
+// too.
+fn at_two_drums() -> (Trip, Text) {
+  (admin, luigi, ann) = (open_town(), restaurant("luigi", harbor), driver("ann", from: "08:00"))
+  for liters in [300, 200] { take_offer(ann, post_drum(luigi, liters)) }
+  wait(20m)
+  ids = plan_of(ann).ahead.map(it => it.id)
+  ann.send(Server.driving.arrive(ids[0]))
+  (Trip { admin, ann, luigi, drum: ids[0] }, ids[1])
+}
+
+fn withdraw(owner: TestClient, id: Str) {
+  shown = owner.send(Server.drums.mine()).first_where(it => it.drum.id == id)?.drum
+  owner.send(Server.drums.withdraw(Seen.of(shown else panic("it isn't listed"))))
+}
+
+test "case 2: only the drum that she has arrived for is kept, and only until she gives a place"
+    with scenarios {
+  play(() => {
+    (Trip { admin, ann, luigi, drum }, other) = at_two_drums()
+    if each(false, true) {
+      admin.send(Server.dispatch.release(plan_of(ann).driver_id, other))
+    } else {
+      withdraw(luigi, other)
+    }
+
+    expect plan_of(ann).progress is :arrived(_) and plan_of(ann).ahead.map(it => it.id) == [drum]
+    expect withdraw(luigi, drum) fails e and e.message == she_is_there
+
+    ann.send(Server.driving.give_place(harbor))
+    withdraw(luigi, drum)
+    expect plan_of(ann).ahead.is_empty()
+    expect news_of(ann).map(it => it.contains("pumped")) == [false, false]
+  })
+}
+
+test "case 2: she can release it herself, and is then planned from there" with scenarios {
+  play(() => {
+    (Trip { ann, luigi, drum, .. }, _) = at_two_drums()
+    ann.send(Server.board.release(drum))
+    expect luigi.send(Server.drums.mine()).any(it => it.drum.id == drum and it.drum.driver is none)
+    expect plan_of(ann).planned_from == "Harbor" and news_of(ann) == []
+  })
+}
+
+test "of arriving for a drum and taking it away at the same moment, just one counts"
+    with scenarios {
+  set_time_limit(2m)
+  play(() => {
+    Trip { admin, ann, luigi, drum } = to_luigis()
+    taking_away = if each(false, true) {
+      admin.new_call(Server.dispatch.release(plan_of(ann).driver_id, drum))
+    } else {
+      luigi.new_call(Server.drums.withdraw(Seen.of(first_drum(luigi))))
+    }
+
+    has_arrived = first_wins(ann.new_call(Server.driving.arrive(drum)), taking_away)
+    expect plan_of(ann).ahead.size == if has_arrived { 1 } else { 0 }
+  })
+}
+
+// ## Losing it all the same
+
+const oil_warning = "Any oil pumped from it is in no record, and isn't counted in your tank."
+
+test "case 3: a driver whose route is ended is told of the oil only if she had arrived"
+    with scenarios, test_tabs {
+  play(() => {
+    Trip { admin, ann, luigi, drum } = to_luigis()
+    has_arrived = each(false, true)
+    wait(20m)
+    if has_arrived { ann.send(Server.driving.arrive(drum)) }
+    wait(10m)
+    end_route_of(admin, ann)
+    expect first_drum(luigi).driver is none and liters_listed(admin) == []
+    told = "800 L at luigi is off your route. A dispatcher ended the route."
+    expect ann.open_tab("/").texts(css(".news span"))
+      == [if has_arrived { "{told} {oil_warning}" } else { told }]
+  })
+}
+
+test "case 3: she's told the same if Luigi is disabled, and her route goes on from Harbor"
+    with scenarios {
+  play(() => {
+    Trip { admin, ann, drum, .. } = to_luigis()
+    wait(20m)
+    ann.send(Server.driving.arrive(drum))
+    wait(10m)
+    admin.send(Server.people.set_disabled(id_of(admin, "luigi"), true))
+    expect news_of(ann) == ["800 L at luigi is off your route. It was withdrawn. {oil_warning}"]
+    expect plan_of(ann).planned_from == "Harbor" and not plan_of(ann).is_between_places
+  })
+}
