@@ -3,6 +3,9 @@ import server/backend { User }
 import ./access
 import ./state { State }
 
+// For a drum that they had arrived for.
+pub const oil_warning = "Any oil pumped from it is in no record, and isn't counted in your tank."
+
 pub data NewsItem { key id: Text, text: Text }
 
 export query mine(user: User, db: State) -> List<NewsItem> {

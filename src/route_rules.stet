@@ -1,6 +1,7 @@
 // How a route may change, for `State.rules`. Offers are planned from these fields, so a write that
 // bent one would make room or time that the truck doesn't have.
 import server/saved_state { Tx }
+import ./news { oil_warning }
 import ./roles { Role }
 import ./route { DrumStop, Route, Stop }
 import ./state { State }
@@ -76,6 +77,32 @@ pub fn only_driver_changes_unloadings(before: State, after: State, tx: Tx) -> Bo
     id == tx.user_id
       or (was.ahead.all(stop => stop is :drum(_) or now.ahead.has(stop))
         and now.ahead.all(stop => stop is :drum(_) or was.ahead.has(stop)))
+  })
+}
+
+// The drum that the driver had arrived for, if this change takes it off their route.
+fn lost_at_its_door(old_route: Route?, new_route: Route?) -> DrumStop? {
+  was = try old_route
+  (:arrived(_), some(:drum(drum))) = (was.progress, was.ahead.first()) else return none
+  if new_route is some(now) and now.ahead.has(:drum(drum)) { none } else { drum }
+}
+
+// Its oil may already be in the tank.
+pub fn drum_stays_while_its_driver_is_there(before: State, after: State, tx: Tx) -> Bool {
+  after.routes.all_changes(before.routes, (id, old_route, new_route) => {
+    drum = lost_at_its_door(old_route, new_route) else return true
+    id == tx.user_id
+      or new_route is none
+      or (tx.members.get(drum.restaurant_id) is some(owner)
+        and (owner.disabled or owner.role != Role.restaurant.rank()))
+  })
+}
+
+pub fn driver_is_told_of_lost_oil(before: State, after: State, tx: Tx) -> Bool {
+  after.routes.all_changes(before.routes, (id, old_route, new_route) => {
+    drum = lost_at_its_door(old_route, new_route) else return true
+    id == tx.user_id
+      or (after.news.get((id, drum.drum_id)) is some(told) and told.ends_with(oil_warning))
   })
 }
 
