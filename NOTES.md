@@ -1,7 +1,7 @@
 # Notes
 
 ## Open questions about the spec
-None.
+- **How is a driver told about pumped oil if they're the one who was disabled or given another role?** Only a driver is shown news, and a restaurant may see nothing of another, so it waits until they can sign in as a driver again. That's before they can start a route. The alternative is to mail it.
 
 ## Rules that must always hold
 
@@ -27,6 +27,7 @@ None.
 ### Drums
 - When two drivers take the same drum, only one gets it, and the other is told.
 - Until it's collected, a drum that's taken is on its driver's route, just as it was posted, and on nobody else's.
+- Once a driver has said that they've arrived for a drum, nobody else takes it off their route, except by ending the route, or by disabling someone or changing their role. If one of those does, or midnight, the driver is told that any oil pumped from it is in no record and isn't counted in their tank.
 - Every drum and stop is in a district that exists, and so is a truck's given place, unless it's the depot.
 - A collection is recorded once, and never changed.
 - Its liters are exactly those that its driver entered, and everyone who can see it sees the same figure.
@@ -82,7 +83,8 @@ An **unloading** is a stop at the depot that empties the tank. A **load** is the
 - A driver can't shrink their tank below a load that hasn't been emptied, and can only cut their hours if the route then works. One that's running late can still be given more time.
 - A driver who has finished a route can start another that day. Every route starts at the depot, with an empty tank. If a dispatcher or midnight ends a route that has oil aboard, its driver is told to empty the tank first.
 - At the depot's midnight, every route ends, and its uncollected drums go back on the board. A door's hours hold every day until its drum is collected.
-- A drum that's taken can't be edited, but can be withdrawn. A driver is told whenever a drum leaves their route and it wasn't their doing. That stays until they dismiss it, or take the drum again.
+- A drum that's taken can't be edited, but can be withdrawn. While its driver has arrived for it, its restaurant's withdrawal and a dispatcher's release are refused, saying that they're there. The driver can still release it, and their other drums aren't held.
+- A driver is told whenever a drum leaves their route and it wasn't their doing. That stays until they dismiss it, or take the drum again.
 - A dispatcher's withdrawal of a drum, or ending of a route, is refused if the drum's liters or hours, or the route's stops, have changed since they were shown.
 - Disabling someone, or changing their role, ends their route and withdraws their drums.
 - A restaurant can have 20 drums on the board, and can't change district while it has any.

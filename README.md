@@ -6,6 +6,8 @@ The app doesn't track a truck. Its driver says when they set off, arrive, collec
 
 **Drivers: press "I've arrived" for each drum, even at one door.** Collect the first, and then press it again for the second. If you don't, the second can show as late near closing time.
 
+**Press it before you pump, too.** The restaurant then can't withdraw that drum, and a dispatcher can't release it. A driver who hasn't said that they've arrived isn't covered. The drum still goes if the route is ended, at midnight, or if its driver or its restaurant is disabled or given another role. Any oil pumped from it is then in no record and isn't counted in the tank, and the driver is told so.
+
 ## Starting it
 
     ADMIN_EMAIL=you@example.com ADMIN_PASSWORD=a-long-password stet run --watch
@@ -33,6 +35,7 @@ The proofs are about the server. What the page shows and sends is only tested. B
 - A collection is saved with exactly the liters that they sent, and with the posted ones too. The liters that were sent are added to the route's collected liters. A refused entry changes nothing.
 - They can mark an unloading done if, and only if, it's their next stop, so a second press is refused. They can remove one if, and only if, every load fits without it.
 - They can say that they've arrived at their next stop, and at no other. If that leaves time to load its drum, the stop isn't marked late before its door closes, for them, the dispatcher or the restaurant.
+- Once they've arrived at a stop, a restaurant's withdrawal or a dispatcher's release leaves them at it, with its drum on their route. A dispatcher can release any other.
 - The liters given as aboard and as unloaded add up to what the route has collected.
 
 **Proved of every change that's saved,** and checked on every write as well:
@@ -45,20 +48,20 @@ The proofs are about the server. What the page shows and sends is only tested. B
 - A collection is of a drum that its driver had, has the liters that went aboard, and is never changed.
 - Only a restaurant changes its details, or posts or edits its drums. Only a dispatcher changes the districts, the travel times or the depot's settings.
 - Only a route's driver sets its tank and hours, and they can only cut the hours if the route then works.
-- Before midnight, nobody who is signed in can release another driver's drum or end their route, unless they're a dispatcher. A restaurant can still withdraw its own drum.
+- Before midnight, nobody who is signed in can release another driver's drum or end their route, unless they're a dispatcher. A restaurant's withdrawal of its own drum doesn't count as that.
 
 **Proved of the record:** whoever is sent a collection gets the pumped liters that were saved, and the posted ones if they differ. That they get each of their collections, once, is only tested.
 
 **Proved of private data:** only one function can read a restaurant's address, phone and directions. It answers only that restaurant, a dispatcher, or a driver with a stop ahead there. Any driver can become one, by taking a drum that they're offered.
 
 **Where the proofs stop:**
-- They know only the oil that's been entered. A drum counts as posted until it's marked collected. If it leaves the route before then, as when it's withdrawn, any oil that was pumped from it is in no record and no load, so an offer could overfill the real tank.
+- They know only the oil that's been entered. A drum counts as posted until it's marked collected. If it leaves the route before then, as when the route is ended, any oil that was pumped from it is in no record and no load, so an offer could overfill the real tank.
 - They take the travel times and a driver's reports to be true, and a new route's truck to be at the depot with an empty tank.
 - They don't say that "I haven't left" or "Finish route" acts on the drive or the route that the screen showed. From a screen that's out of date, either can act on a later one (REVIEWS.md).
 - They count whole minutes, and ignore seconds. They take it as given when a route's day ends and how the clocks change in it.
 - They trust Stet's store, and don't cover a call that panics.
 
-**Only checked, on every write:** that every two districts have a travel time, that every drum, stop and given place is in a district that exists, that a drum is only posted by someone who is still a restaurant and a route only started by a driver, and that a job or a visitor doesn't end a route or free its drums early. That a new unloading's id isn't already among the stops ahead is checked each time a drum is taken. Each rule, proved or not, is also tested by breaking it on purpose.
+**Only checked, on every write:** that nobody else takes away a drum that its driver has arrived for in any other way, unless the route ends or the restaurant is disabled or has another role, and that the driver is then told about the oil. Also that every two districts have a travel time, that every drum, stop and given place is in a district that exists, that a drum is only posted by someone who is still a restaurant and a route only started by a driver, and that a job or a visitor doesn't end a route or free its drums early. That a new unloading's id isn't already among the stops ahead is checked each time a drum is taken. Each rule, proved or not, is also tested by breaking it on purpose.
 
 **Only tested:**
 - Finding a day's end and its change of the clocks, which is tried around each of 2027's changes in every time zone, and ending routes at midnight.

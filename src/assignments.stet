@@ -1,7 +1,10 @@
 // Taking drums off a route, which drivers, restaurants and dispatchers can all cause. A drum and
 // the route that it's on always change together.
+import calls
 import server/saved_state { Tx }
+import ./account
 import ./definitions { is_part_of }
+import ./news { oil_warning }
 import ./route { DrumStop, Route, Stop }
 import ./state { Drum, State }
 import ./valid_state { is_valid }
@@ -19,9 +22,23 @@ pub fn put_back(edit db: State, driver_id: Str, stop: DrumStop) {
 
 // The same, for when it isn't the driver's doing. They're told why.
 pub fn take_away(edit db: State, driver_id: Str, stop: DrumStop, why: Str) {
-  put_back(edit db, driver_id, stop)
   drum = "{stop.liters.with_commas()} L at {db.restaurant_name(stop.restaurant_id)}"
-  db.news.put((driver_id, stop.drum_id), "{drum} is off your route. {why}")
+  var told = "{drum} is off your route. {why}"
+  if is_there(db, driver_id, stop.drum_id) { told += " {oil_warning}" }
+  put_back(edit db, driver_id, stop)
+  db.news.put((driver_id, stop.drum_id), told)
+}
+
+// Once a driver has arrived for a drum, its oil may already be in their tank.
+pub fn check_driver_is_not_there(db: State, driver_id: Str, drum_id: Str) {
+  if is_there(db, driver_id, drum_id) {
+    name = account.name_of(db, driver_id)
+    fail calls.invalid("{name} is at the door for that drum, so it stays on their route.")
+  }
+}
+
+fn is_there(db: State, driver_id: Str, drum_id: Str) -> Bool {
+  db.routes.get(driver_id) is some(route) and route.has_arrived_for(drum_id)
 }
 
 pub fn withdraw(edit db: State, drum_id: Str) {

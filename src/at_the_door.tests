@@ -2,11 +2,12 @@
 import calls { Seen }
 import test_tabs { css }
 import server/scenarios { TestClient, becomes_true, move_clock, wait }
+import ./account { signed_in }
 import ./board { first_wins, take_offer }
 import ./dispatch { end_route_of }
 import ./districts { harbor, market, open_town }
 import ./driving
-import ./drums { first_drum, post_drum }
+import ./drums { first_drum, post_drum, withdraw_drum }
 import ./history { liters_listed }
 import ./main { play }
 import ./news
@@ -76,11 +77,6 @@ fn at_two_drums() -> (Trip, Text) {
   (Trip { admin, ann, luigi, drum: ids[0] }, ids[1])
 }
 
-fn withdraw(owner: TestClient, id: Str) {
-  shown = owner.send(Server.drums.mine()).first_where(it => it.drum.id == id)?.drum
-  owner.send(Server.drums.withdraw(Seen.of(shown else panic("it isn't listed"))))
-}
-
 test "case 2: only the drum that she has arrived for is kept, and only until she gives a place"
     with scenarios {
   play(() => {
@@ -88,14 +84,14 @@ test "case 2: only the drum that she has arrived for is kept, and only until she
     if each(false, true) {
       admin.send(Server.dispatch.release(plan_of(ann).driver_id, other))
     } else {
-      withdraw(luigi, other)
+      withdraw_drum(luigi, other)
     }
 
     expect plan_of(ann).progress is :arrived(_) and plan_of(ann).ahead.map(it => it.id) == [drum]
-    expect withdraw(luigi, drum) fails e and e.message == she_is_there
+    expect withdraw_drum(luigi, drum) fails e and e.message == she_is_there
 
     ann.send(Server.driving.give_place(harbor))
-    withdraw(luigi, drum)
+    withdraw_drum(luigi, drum)
     expect plan_of(ann).ahead.is_empty()
     expect news_of(ann).map(it => it.contains("pumped")) == [false, false]
   })
@@ -156,5 +152,40 @@ test "case 3: she's told the same if Luigi is disabled, and her route goes on fr
     admin.send(Server.people.set_disabled(id_of(admin, "luigi"), true))
     expect news_of(ann) == ["800 L at luigi is off your route. It was withdrawn. {oil_warning}"]
     expect plan_of(ann).planned_from == "Harbor" and not plan_of(ann).is_between_places
+  })
+}
+
+type Upheaval = midnight | route_ended | disabled(name: Text) | made_dispatcher(name: Text)
+
+test "whatever takes both of her drums, she's told of the oil in just the one that she was at"
+    with scenarios {
+  set_time_limit(2m)
+  play(() => {
+    (Trip { admin, ann, drum, .. }, other) = at_two_drums()
+    upheaval = each<Upheaval>(
+      :midnight,
+      :route_ended,
+      :disabled("luigi"),
+      :disabled("ann"),
+      :made_dispatcher("luigi"),
+      :made_dispatcher("ann"),
+    )
+
+    match upheaval {
+      :midnight => {
+        move_clock(15h)
+        expect becomes_true(2m, () => ann.send(Server.shifts.today()).plan is none)
+      }
+      :route_ended => end_route_of(admin, ann)
+      :disabled(name) => admin.send(Server.people.set_disabled(id_of(admin, name), true))
+      :made_dispatcher(name) => admin.send(Server.people.set_role(id_of(admin, name), :dispatcher))
+    }
+
+    // Only a driver who can sign in is shown news.
+    admin.send(Server.people.set_disabled(id_of(admin, "ann"), false))
+    admin.send(Server.people.set_role(id_of(admin, "ann"), :driver))
+    told = signed_in("ann").send(Server.news.mine())
+    expect told.map(it => (it.id, it.text.ends_with(oil_warning))).sorted()
+      == [(drum, true), (other, false)].sorted()
   })
 }

@@ -77,3 +77,12 @@ pub spec fn is_loading_in_time(town: Town, route: Route, moment: Moment) -> Bool
     and first_reaches(route.clock, route.shift.hours.from) <= latest_start
     and minutes_passed(route, moment) <= closes
 }
+
+// A driver who had arrived at a stop is still at it, since the same minute.
+pub spec fn keeps_any_stop_reached(before: State, after: State, driver_id: Str) -> Bool {
+  was = before.routes.row(driver_id) else return true
+  was.progress is not :arrived(_)
+    or (after.routes.row(driver_id) is some(now)
+      and now.progress == was.progress
+      and now.ahead.first() == was.ahead.first())
+}

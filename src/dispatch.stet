@@ -5,6 +5,7 @@ import server/backend { Now, Staff, User }
 import ./access
 import ./account
 import ./assignments
+import ./board_definitions { keeps_any_stop_reached }
 import ./drums
 import ./drums { Posting }
 import ./gaps
@@ -74,7 +75,17 @@ fn best_fit(db: State, trucks: [Truck], stop: DrumStop) -> BestFit? {
 
 // Naming the driver keeps a screen that's out of date from taking the drum off someone else.
 export mutation release(_: Staff, edit db: State, driver_id: Text, drum_id: Text) {
+  claim every id: Text { keeps_any_stop_reached(old db, db, id) }
+
+  // Any other drum on that route can be released.
+  claim if (old db).routes.row(driver_id) is some(was) {
+    succeeds
+      == (was.ahead.any(stop => stop.is_drum(drum_id))
+        and not (was.progress is :arrived(_) and was.ahead[0].is_drum(drum_id)))
+  }
+
   stop = access.stop_on(route_of(db, driver_id), drum_id)
+  assignments.check_driver_is_not_there(db, driver_id, drum_id)
   assignments.take_away(edit db, driver_id, stop, "A dispatcher released it.")
 }
 

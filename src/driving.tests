@@ -3,12 +3,14 @@ import tasks
 import test_tabs { BrowserTab, css }
 import server/scenarios { TestClient, becomes_true, wait }
 import ../share/clock { clock_text }
+import ./account { signed_in }
 import ./board { first_wins, quote_for, take_offer }
 import ./dispatch
 import ./districts { harbor, hills, market, open_town }
 import ./drums { first_drum, post_drum }
 import ./history { collect_from }
 import ./main { play }
+import ./people { id_of }
 import ./restaurants { move_to, restaurant }
 import ./shifts { driver, plan_of }
 
@@ -337,8 +339,8 @@ test "a driver who is loading isn't late until the door has closed" with scenari
 test "a truck whose stop is withdrawn as it loads is planned from that district"
     with scenarios, test_tabs {
   play(() => {
-    (luigi, ann) = load_in_harbor()
-    luigi.send(Server.drums.withdraw(Seen.of(first_drum(luigi))))
+    ((_, ann), admin) = (load_in_harbor(), signed_in("admin"))
+    admin.send(Server.people.set_disabled(id_of(admin, "luigi"), true))
     expect plan_of(ann).minutes == 42 and ann.open_tab("/").is_visible("Planned from Harbor.")
     expect offers_of(ann) == ["100 L for +14, at 09:40, back by 10:01"]
   })

@@ -5,7 +5,7 @@ import ../share/clock { DayClock, Hours }
 import ./access
 import ./account
 import ./assignments
-import ./board_definitions { is_loading_in_time }
+import ./board_definitions { is_loading_in_time, keeps_any_stop_reached }
 import ./route { Liters }
 import ./state { Drum, Restaurant, State }
 
@@ -78,8 +78,11 @@ export mutation update(user: User, edit db: State, id: Text, change: Edit<Postin
 }
 
 export mutation withdraw(user: User, edit db: State, seen: Seen<OwnDrum>) {
+  claim every driver_id: Text { keeps_any_stop_reached(old db, db, driver_id) }
+
   id = seen.value.id
   drum = access.own_drum(db, user, id)
+  if drum.driver_id is some(holder) { assignments.check_driver_is_not_there(db, holder, id) }
   seen.check_unchanged(shown(db, id, drum))
   assignments.withdraw(edit db, id)
 }

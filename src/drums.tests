@@ -23,6 +23,11 @@ pub fn post_drum(
 
 pub fn first_drum(owner: TestClient) -> OwnDrum { copy owner.send(Server.drums.mine())[0].drum }
 
+pub fn withdraw_drum(owner: TestClient, id: Str) {
+  shown = owner.send(Server.drums.mine()).first_where(it => it.drum.id == id)?.drum
+  owner.send(Server.drums.withdraw(Seen.of(shown else panic("it isn't listed"))))
+}
+
 pub fn set_liters(owner: TestClient, drum: OwnDrum, liters: Liters) {
   change = Edit.of(drum.posting, Posting { ..drum.posting, liters })
   _ = owner.send(Server.drums.update(drum.id, change))

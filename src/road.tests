@@ -7,7 +7,7 @@ import ./board { quote_for, Quote }
 import ./dispatch
 import ./districts { harbor, hills, market, open_town }
 import ./driving
-import ./drums { post_drum }
+import ./drums { post_drum, withdraw_drum }
 import ./main { play }
 import ./restaurants { restaurant }
 import ./shifts { driver, plan_of }
@@ -312,17 +312,15 @@ fn Model.remove(edit self, cast: Cast, index: Int, how: Removal) {
     }
   }
 
+  if how is :withdraw | :dispatchers_release and index == 0 and @arrived_at is not none {
+    expect cast.take_away(door, how) fails e and e.message.starts_with("ann is at the door")
+    return
+  }
+
   _ = @ahead.remove(index)
   match how {
     :release => cast.ann.send(Server.board.release(door.id))
-    :dispatchers_release => {
-      cast.admin.send(Server.dispatch.release(plan_of(cast.ann).driver_id, door.id))
-    }
-    :withdraw => {
-      owner = cast.owners[door.owner else panic("it's a drum")]
-      shown = owner.send(Server.drums.mine()).first_where(it => it.drum.id == door.id)?.drum
-      owner.send(Server.drums.withdraw(Seen.of(shown else panic("it isn't listed"))))
-    }
+    :withdraw | :dispatchers_release => cast.take_away(door, how)
     :collect(_) => {
       cast.ann.send(Server.driving.collect(door.id, door.liters))
       @done.push(door)
@@ -332,6 +330,14 @@ fn Model.remove(edit self, cast: Cast, index: Int, how: Removal) {
 
   if index == 0 { @lose_next_stop(door) }
   if how is not :withdraw { @waiting.push(door) }
+}
+
+fn Cast.take_away(self, door: Door, how: Removal) {
+  if how is :dispatchers_release {
+    return @admin.send(Server.dispatch.release(plan_of(@ann).driver_id, door.id))
+  }
+
+  withdraw_drum(@owners[door.owner else panic("it's a drum")], door.id)
 }
 
 fn Model.end_unloading(edit self, cast: Cast, index: Int, is_done: Bool) {

@@ -190,6 +190,10 @@ pub fn Route.is_between_places(self) -> Bool {
   @progress is :lost_its_stop or (@progress is :set_off(_) and @ahead.is_empty())
 }
 
+pub fn Route.has_arrived_for(self, drum_id: Str) -> Bool {
+  @progress is :arrived(_) and @ahead.first() is some(next) and next.is_drum(drum_id)
+}
+
 // The last place that its driver gave or collected this load in, or else the depot.
 pub fn Route.last_spot(self) -> Spot {
   claim result == definitions.last_spot(self)

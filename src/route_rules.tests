@@ -240,10 +240,38 @@ test "a truck is in its stop's district when the stop that it has reached goes" 
     (none, :parked, some(place_rule)),
   )
 
-  expect rule == refusal("dee", :dispatcher, before: before, db => {
+  expect rule == refusal("ann", :driver, before: before, db => {
     assignments.put_back(edit db, "ann", stops[0])
     _ = db.routes.update("ann", it => { it = Route { ..it, place, progress } })
   })
+}
+
+// Ann has arrived for Luigi's drum.
+fn at_the_door() -> State {
+  var db = with_progress(:arrived(0))
+  db.restaurants.put("luigi", state.Restaurant { name: "Luigi's", district: 1 })
+  db
+}
+
+test "taking away a drum that its driver has arrived for" {
+  (user, role) = each(("luigi", Role.restaurant), ("dee", Role.admin))
+  expect refusal(user, role, before: at_the_door(), db => assignments.withdraw(edit db, "taken"))
+    == "nobody else takes away a drum that its driver has arrived for, unless its route or restaurant goes"
+}
+
+test "ending a route at a door, and not telling its driver about the oil" {
+  expect refusal("dee", :dispatcher, before: at_the_door(), db => {
+    assignments.end_route(edit db, "ann")
+  }) is none
+
+  expect refusal("dee", :dispatcher, before: at_the_door(), db => {
+    assignments.end_route(edit db, "ann")
+    if each(false, true) {
+      db.news.remove(("ann", "taken"))
+    } else {
+      db.news.put(("ann", "taken"), "It's off your route.")
+    }
+  }) == "a driver who loses a drum that they had arrived for is told that its oil isn't counted"
 }
 
 // Ann has unloaded once, and has 150 L aboard. She has reached an unloading, and has another later.

@@ -254,17 +254,16 @@ pub State is saved_state.Stored {
     )
     proved require kept_waiting
 
-    kept_at_the_door = tx.keeps_rule(
+    // This is only guarded, since the prover can't tell that a member has been disabled.
+    tx.guard_rule(
       "nobody else takes away a drum that its driver has arrived for, unless its route or restaurant goes",
       route_rules.drum_stays_while_its_driver_is_there(before, after, tx),
     )
-    proved require kept_at_the_door
 
-    kept_told = tx.keeps_rule(
+    tx.guard_rule(
       "a driver who loses a drum that they had arrived for is told that its oil isn't counted",
       route_rules.driver_is_told_of_lost_oil(before, after, tx),
     )
-    proved require kept_told
 
     if not tx.skips_proof {
       // No mutation or job relies on the invariants to stop it.

@@ -102,7 +102,11 @@ view DrumCard(drum: OwnDrum, arrival: Arrival?, needs_minutes: Int?) {
         on.click={
           if await dialog.confirm(
             "Withdraw this {@size} drum?",
-            detail: if drum.driver is some(name) { "{name} will be told not to come." } else { "" },
+            detail: if drum.driver is some(name) and arrival?.is_there != true {
+              "{name} will be told not to come."
+            } else {
+              ""
+            },
             accept: "Withdraw it",
             is_destructive: true,
           ) {
