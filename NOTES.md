@@ -50,7 +50,7 @@ An **unloading** is a stop at the depot that empties the tank. A **load** is the
 ## Other rules that a user would notice
 - The rest of a route is planned from now, and from the place that its driver last gave, or else the last collection, or the depot if they've collected nothing since they left it or unloaded. The offers say which. Once the driver presses Set off, their next stop is fixed, and the time since then counts toward the drive. They lose that credit if they undo it, which they can't once that stop has left the route.
 - A driver with no stops ahead can set off for the depot, or undo that. The time since then counts toward the drive home. The page leaves that button out if the drive takes no time.
-- A driver can say that they've arrived at their next stop, with or without setting off. Nothing then goes before it, and its restaurant sees that they're there. Loading begins at the latest of that minute, the door's opening and the start of their hours. The truck leaves when loading ends, or now if that's later, and the stop is late only if that's after closing.
+- A driver can say that they've arrived at their next stop, with or without setting off. Nothing then goes before it, and its restaurant sees that they're there, as does the dispatcher, under that drum on the route's card. Loading begins at the latest of that minute, the door's opening and the start of their hours. The truck leaves when loading ends, or now if that's later, and the stop is late only if that's after closing.
 - An arrival counts for one drum. A driver with two at one door collects the first, and then says that they've arrived for the second.
 - A driver sets off for an unloading, undoes that and arrives, as for any stop. It begins as loading does, but the depot is always open. Marking it done ends their earlier reports, and leaves the truck at the depot, empty.
 - If a stop that the truck has arrived at is withdrawn, released or removed, its district, or the depot, counts as a place given. Collecting any drum ends an arrival. To undo one, a driver gives a place.

@@ -189,3 +189,19 @@ test "whatever takes both of her drums, she's told of the oil in just the one th
       == [(drum, true), (other, false)].sorted()
   })
 }
+
+// ## The dispatcher's card
+
+test "case 1: the dispatcher's card shows which drum she's at the door for, while she's there"
+    with scenarios, test_tabs {
+  play(() => {
+    (Trip { admin, ann, .. }, _) = at_two_drums()
+    tab = admin.open_tab("/")
+    expect tab.texts(css(".route li .status")) == ["ann is at the door"]
+    expect tab.texts(css(".route li")).map(it => it.contains("ann is at")) == [true, false]
+
+    ann.send(Server.driving.give_place(harbor))
+    ann.send(Server.driving.set_off(plan_of(ann).ahead[0].id))
+    expect becomes_true(5s, () => tab.count(css(".route li .status")) == 0)
+  })
+}

@@ -34,13 +34,15 @@ pub view RouteCard(plan: Plan) {
             <div class="grow">{done_title(load)}</div>
           </li>
         }
-        for stop in plan.ahead { <StopLine plan={plan} stop={stop}/> }
+        for i, stop in plan.ahead {
+          <StopLine plan={plan} stop={stop} is_there={i == 0 and plan.progress is :arrived(_)}/>
+        }
       </ul>
     }
   </article>
 }
 
-view StopLine(plan: Plan, stop: PlannedStop) {
+view StopLine(plan: Plan, stop: PlannedStop, is_there: Bool) {
   <li>
     <time class="number" class.danger={stop.is_late}>{plan.clock.text_at(stop.visit.begins)}</time>
     <div class="grow">
@@ -50,6 +52,7 @@ view StopLine(plan: Plan, stop: PlannedStop) {
           "{pickup.district} · door open {pickup.door.label()}"
           if entrance?.phone is some(phone) and not phone.is_blank() { " · {phone}" }
         </small>
+        if is_there { <p class="status success">"{plan.driver} is at the door"</p> }
       }
     </div>
     if stop.task is :unload(_, false) { <span class="badge warning">"Not needed"</span> }
