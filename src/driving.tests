@@ -14,6 +14,11 @@ import ./people { id_of }
 import ./restaurants { move_to, restaurant }
 import ./shifts { driver, plan_of }
 
+// These two do as a screen that's up to date would.
+pub fn undo_drive(client: TestClient) { client.send(Server.driving.undo_set_off()) }
+
+pub fn finish_route(client: TestClient) { client.send(Server.driving.finish()) }
+
 test "a driver sets off, collects, finishes and goes out again with an empty tank"
     with scenarios, test_tabs {
   play(() => {

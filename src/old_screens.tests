@@ -2,8 +2,9 @@
 import test_tabs { BrowserTab, css }
 import server/scenarios { TestClient, becomes_true, wait }
 import ./board { take_offer }
+import ./dispatch { end_route_of }
 import ./districts { harbor, market, open_town }
-import ./driving
+import ./driving { finish_route, undo_drive }
 import ./drums { post_drum }
 import ./history { collect_from }
 import ./main { play }
@@ -75,5 +76,101 @@ test "case 5: an old \"Yes, I'm back\" doesn't end the next route, whether or no
 
     press(ann, ["Finish route", "Yes, I'm back"])
     expect ann.send(Server.shifts.today()).plan is none
+  })
+}
+
+// ## Whatever has happened since
+
+// What Ann does on her first screen. No time passes, so a minute can't tell two drives apart.
+type Step = set_off | undo | arrive | give_place | take_drum | collect | start_again | is_ended
+type Steps = List<Step> where it.size <= 6
+
+table OldPress  | question: Str     | answer: Str? {
+  undo_to_stop  | "I haven't left"  | none
+  undo_to_depot | "I haven't left"  | none
+  finish        | "Finish route"    | "Yes, I'm back"
+  end_route     | "End ann's route" | "End it"
+}
+
+data Cast { admin: TestClient, luigi: TestClient, ann: TestClient }
+
+// Does nothing if her screen wouldn't have that button. Returns whether it began another route.
+fn Cast.take_step(self, step: Step) -> Bool {
+  plan = plan_of(@ann)
+  next = plan.ahead.first()
+  match step {
+    :set_off if plan.progress is :parked => @ann.send(
+      next.map(stop => Server.driving.set_off(stop.id)) else Server.driving.set_off_for_depot()
+    )
+    :undo if plan.progress is :set_off(_) => undo_drive(@ann)
+    :arrive if next is some(stop) => @ann.send(Server.driving.arrive(stop.id))
+    :give_place => @ann.send(Server.driving.give_place(market))
+    :take_drum if not plan.is_between_places => take_offer(@ann, post_drum(@luigi, 100))
+    :collect if next is some(stop) => @ann.send(Server.driving.collect(stop.id, 100))
+    :start_again if next is none => finish_route(@ann)
+    :is_ended => end_route_of(@admin, @ann)
+    else => {}
+  }
+
+  has_ended = @ann.send(Server.shifts.today()).plan is none
+  if has_ended { @ann.send(Server.shifts.start(plan.shift)) }
+  has_ended
+}
+
+fn check_old_press(old_press: OldPress, steps: [Step]) {
+  cast = Cast {
+    admin: open_town(),
+    luigi: restaurant("luigi", harbor),
+    ann: driver("ann", from: "08:00"),
+  }
+
+  if old_press is :undo_to_stop { _ = cast.take_step(:take_drum) }
+  _ = cast.take_step(:set_off)
+  presser = if old_press is :end_route { cast.admin } else { cast.ann }
+  stale = presser.open_tab("/", browser: "second")
+  stale.set_network(:offline)
+
+  var is_same_route = true, is_same_drive = true
+  for step in steps {
+    if cast.take_step(step) { is_same_route = false }
+    if plan_of(cast.ann).progress is not :set_off(_) { is_same_drive = false }
+  }
+
+  before = plan_of(cast.ann)
+  stale.click(old_press.question)
+  if old_press.answer is some(yes) { stale.click(yes) }
+  stale.set_network(:ok)
+  wait(10s)
+
+  counts = match old_press {
+    :undo_to_stop | :undo_to_depot => is_same_drive
+    :finish => is_same_route and before.ahead.is_empty()
+    :end_route => is_same_route and before.liters == 0
+  }
+
+  after = cast.ann.send(Server.shifts.today()).plan
+  expect stale.is_visible("Dismiss") == not counts
+  if not counts {
+    expect after == before
+  } else if old_press is :undo_to_stop | :undo_to_depot {
+    expect after?.progress == :parked
+  } else {
+    expect after is none
+  }
+}
+
+test "a press counts for just the drive or the route that its screen showed" (
+  old_press: OldPress,
+  steps: Steps,
+) with scenarios, test_tabs {
+  set_time_limit(5m)
+  play(() => check_old_press(old_press, steps))
+}
+
+test "a later drive or route that looks just the same is another one" with scenarios, test_tabs {
+  set_time_limit(2m)
+  play(() => {
+    steps = each<List<Step>>([:undo, :set_off], [:start_again, :set_off], [:is_ended, :set_off])
+    check_old_press(each(OldPress.all), steps)
   })
 }
