@@ -2,6 +2,7 @@
 
 ## Open questions about the spec
 - **How is a driver told about pumped oil if they're the one who was disabled or given another role?** Only a driver is shown news, and a restaurant may see nothing of another, so it waits until they can sign in as a driver again. That's before they can start a route. The alternative is to mail it.
+- **Should an old "Yes, I'm back" be refused if it's the same route, but has collected more since?** The ticket says that it counts for the route that its screen showed, so it ends that route, with whatever is now aboard. The alternative is to compare the stops too, as for a dispatcher.
 
 ## Rules that must always hold
 
@@ -38,6 +39,7 @@
 - A collected stop stays on its route until the route ends.
 - The stops ahead keep their order, whatever is added or removed.
 - Only its driver says when a truck sets off, undoes that, or says that it has arrived. Each counts only for the drive to the stop that was next, or to the depot if there was none.
+- Undoing a drive, or finishing or ending a route, counts only for the drive or the route that its screen showed. Otherwise it's refused with a reason, and changes nothing.
 - Only its driver gives a truck's place, which is a district or the depot. That cancels setting off or arriving, and holds until their next place, collection or unloading.
 
 ### Loads
@@ -49,6 +51,7 @@ An **unloading** is a stop at the depot that empties the tank. A **load** is the
 
 ## Other rules that a user would notice
 - The rest of a route is planned from now, and from the place that its driver last gave, or else the last collection, or the depot if they've collected nothing since they left it or unloaded. The offers say which. Once the driver presses Set off, their next stop is fixed, and the time since then counts toward the drive. They lose that credit if they undo it, which they can't once that stop has left the route.
+- Each setting off is a new drive, even to the same stop in the same minute. "I haven't left" is refused once its drive is over, as when they've arrived or have already undone it.
 - A driver with no stops ahead can set off for the depot, or undo that. The time since then counts toward the drive home. The page leaves that button out if the drive takes no time.
 - A driver can say that they've arrived at their next stop, with or without setting off. Nothing then goes before it, and its restaurant sees that they're there, as does the dispatcher, under that drum on the route's card. Loading begins at the latest of that minute, the door's opening and the start of their hours. The truck leaves when loading ends, or now if that's later, and the stop is late only if that's after closing.
 - An arrival counts for one drum. A driver with two at one door collects the first, and then says that they've arrived for the second.

@@ -36,12 +36,13 @@ The proofs are about the server. What the page shows and sends is only tested. B
 - They can mark an unloading done if, and only if, it's their next stop, so a second press is refused. They can remove one if, and only if, every load fits without it.
 - They can say that they've arrived at their next stop, and at no other. If that leaves time to load its drum, the stop isn't marked late before its door closes, for them, the dispatcher or the restaurant.
 - Once they've arrived at a stop, a restaurant's withdrawal or a dispatcher's release leaves them at it, with its drum on their route. A dispatcher can release any other.
+- They can undo a drive if, and only if, they're still on the one that their call names. They can finish a route if, and only if, it's the one that their call names and has no stops ahead. A refusal changes nothing. A dispatcher can only end the route that their call names, too.
 - The liters given as aboard and as unloaded add up to what the route has collected.
 
 **Proved of every change that's saved,** and checked on every write as well:
 - A drum is only taken while it's waiting, by the person who gets it, and only if their route then works.
 - A taken drum is on its driver's route once, as it was posted, and on no other. No load that's still to be emptied is more than its tank. A new version of the server won't start on data that breaks either rule.
-- A route begins empty and keeps its day. Its stops ahead keep their order, and while it lasts only its driver adds or removes an unloading.
+- A route begins empty and keeps its day and its id, and no two of its drives have one number. Its stops ahead keep their order, and while it lasts only its driver adds or removes an unloading.
 - While a route lasts, every drum that it has collected is aboard, or in exactly one finished unloading. Only collecting adds to what's aboard, and finishing an unloading takes all of it. A finished unloading never changes.
 - Only its driver says when a truck sets off or arrives, and that doesn't carry over to its next stop. Only they give its place, which holds until their next place, collection or unloading.
 - If a truck's next stop is withdrawn, released or removed, one that had set off is between places, and one that had arrived is planned from that district, or the depot.
@@ -57,7 +58,6 @@ The proofs are about the server. What the page shows and sends is only tested. B
 **Where the proofs stop:**
 - They know only the oil that's been entered. A drum counts as posted until it's marked collected. If it leaves the route before then, as when the route is ended, any oil that was pumped from it is in no record and no load, so an offer could overfill the real tank.
 - They take the travel times and a driver's reports to be true, and a new route's truck to be at the depot with an empty tank.
-- They don't say that "I haven't left" or "Finish route" acts on the drive or the route that the screen showed. From a screen that's out of date, either can act on a later one (REVIEWS.md).
 - They count whole minutes, and ignore seconds. They take it as given when a route's day ends and how the clocks change in it.
 - They trust Stet's store, and don't cover a call that panics.
 
@@ -69,6 +69,7 @@ The proofs are about the server. What the page shows and sends is only tested. B
 - That the box for pumped liters sends what was typed, that only a whole number from 1 gets through, and that loading takes as long whatever is pumped.
 - That the figures above reach each screen as they were worked out, and that a stop or a route that's late is marked as late.
 - The record's names, times and totals, the dispatcher's liters collected today, and the liters that a driver is told are left in the tank.
+- That a new route gets a new id, and that a press names the drive or the route that its screen showed.
 - That a press of Set off is saved, and that routes from earlier releases are read as they were.
 - That a driver can't finish with an unloading ahead, and is only told to empty the tank if there's oil in it.
 - The names, arrival times and reasons that are shown, a planned unloading's liters and whether it's shown as needed, the dispatcher's best fits, the warning about a door that's too short, how ties are broken, the news, and the whole page.
@@ -89,7 +90,7 @@ The page uses Stet's look, data tables, dialogs, menus, tabs, toasts and combobo
 ## Putting it online
 Stet's pages are experimental, and `stet doc KNOWN.pages` lists their known bugs.
 
-This release saves collections in a new form. It opens older data, but going back to an older release takes a backup from before it. A driver's page that was open before it has to be reloaded to collect a drum.
+This release saves routes in a new form. It opens older data, but going back to an older release takes a backup from before it. A page that was open before it has to be reloaded to undo a drive, or to finish or end a route.
 
 For a hosting service, run `stet release --verify --target x86_64-linux-gnu` and then `stet deploy docker`, which adds a Dockerfile and out/backup. Ship everything in out/, and give it these settings. `stet doc DEPLOY BACKUPS` has the rest.
 - HOST=0.0.0.0 serves other machines, and PORT is 8080 by default. HOSTS lists the names that people call it by, separated by commas, such as notes.example.com or a router's nas.lan or nas.fritz.box. The server refuses any other, apart from an address or a local name such as localhost.

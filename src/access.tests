@@ -16,7 +16,7 @@ import ./restaurants { move_to, profile, Profile, restaurant }
 import ./route { Shift }
 import ./shifts { change_shift, driver, plan_of }
 import ./state { Entrance }
-import ./driving
+import ./driving { finish_route }
 import ./dispatch
 import ./news
 import ./reset
@@ -99,7 +99,7 @@ fn work_a_morning(owner: TestClient, trucker: TestClient) {
   trucker.send(Server.driving.unload(add_unloading(owner, trucker)))
   shift = plan_of(trucker).shift
   trucker.send(Server.driving.set_off_for_depot())
-  trucker.send(Server.driving.finish())
+  finish_route(trucker)
   trucker.send(Server.shifts.start(shift))
   change_shift(trucker, 900, "10:00", "17:00")
   drum = post_drum(owner, 70)
@@ -178,7 +178,7 @@ test "a restaurant and the driver who has its drum can't make each other's calls
     (drum, shift, details) = (first_drum(luigi), plan_of(ann).shift, some(profile("ann", harbor)))
     expect luigi.send(Server.shifts.start(shift)) fails e and e.kind is :forbidden
     expect luigi.send(Server.shifts.update(Edit.of(shift, shift))) fails e and e.kind is :forbidden
-    expect luigi.send(Server.driving.finish()) fails e and e.kind is :forbidden
+    expect luigi.send(Server.driving.finish("any")) fails e and e.kind is :forbidden
     expect luigi.send(Server.driving.set_off_for_depot()) fails e and e.kind is :forbidden
     expect luigi.send(Server.driving.unload("any")) fails e and e.kind is :forbidden
     expect luigi.send(Server.board.remove_unloading("any")) fails e and e.kind is :forbidden

@@ -89,12 +89,15 @@ export mutation release(_: Staff, edit db: State, driver_id: Text, drum_id: Text
   assignments.take_away(edit db, driver_id, stop, "A dispatcher released it.")
 }
 
-// The ids of the drums that a route has collected, and of its stops ahead.
-pub data StopIds { collected: List<Text> = [], ahead: List<Text> = [] }
+// The ids of a route, of the drums that it has collected, and of its stops ahead.
+pub data StopIds { route_id: Text, collected: List<Text> = [], ahead: List<Text> = [] }
 
 export mutation end_route(_: Staff, edit db: State, driver_id: Text, seen: Seen<StopIds>) {
+  claim if succeeds { (old db).routes.row(driver_id)?.id == seen.value.route_id }
+
   route = route_of(db, driver_id)
   seen.check_unchanged(StopIds {
+    route_id: route.id,
     collected: route.collected().map(stop => stop.drum_id),
     ahead: route.ahead.map(stop => Text(stop.id())),
   })

@@ -16,6 +16,7 @@ import ./shifts { driver, plan_of }
 pub fn end_route_of(admin: TestClient, trucker: TestClient) {
   plan = plan_of(trucker)
   stops = StopIds {
+    route_id: plan.route_id,
     collected: (plan.unloaded.flat_map(it => it.drums) + plan.aboard).map(it => it.drum_id),
     ahead: plan.ahead.map(it => it.id),
   }
@@ -74,7 +75,8 @@ test "a dispatcher's old screen can't undo what a driver has done since" with sc
     take_offer(bo, drum)
     expect admin.send(Server.dispatch.release(plan_of(ann).driver_id, drum)) fails e
       and e.kind is :not_found
-    ending = Server.dispatch.end_route(plan_of(bo).driver_id, Seen.of(StopIds {}))
+    no_stops = StopIds { route_id: plan_of(bo).route_id }
+    ending = Server.dispatch.end_route(plan_of(bo).driver_id, Seen.of(no_stops))
     expect admin.send(ending) fails e and e.code == "changed_elsewhere"
     expect admin.send(withdrawal) fails e and e.message.contains("just taken")
     expect plan_of(bo).liters == 200

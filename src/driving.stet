@@ -40,17 +40,34 @@ export mutation set_off_for_depot(user: User, edit db: State, edit tx: Tx) {
 // A second press, as from another device, changes nothing.
 fn under_way(take route: Route, now: Moment) -> Route {
   check_has_not_lost_its_stop(route)
-  if route.progress is :parked { route.progress = :set_off(route.minute_at(now)) }
+  if route.progress is :parked {
+    route.progress = :set_off(route.minute_at(now))
+    route.drives += 1
+  }
+
   route
 }
 
 // For a press by mistake. The route is planned from where the truck last was again.
-export mutation undo_set_off(user: User, edit db: State) {
+export mutation undo_set_off(user: User, edit db: State, route_id: Text, drive_number: Int) {
   claim if (old db).routes.row(user.id)?.progress == :lost_its_stop { fails }
+  claim succeeds
+    == (user.role == Role.driver.rank()
+      and (old db).routes.row(user.id) is some(was)
+      and was.id == route_id
+      and was.drives == drive_number
+      and was.progress is :set_off(_))
+  claim if fails { identical(db, old db) }
 
   route = access.own_route(db, user)
   check_has_not_lost_its_stop(route)
-  if route.progress is :set_off(_) { db.routes.put(user.id, Route { ..route, progress: :parked }) }
+  if route.id != route_id or route.drives != drive_number or route.progress is not :set_off(_) {
+    fail calls.invalid(
+      "You're no longer on the drive that this screen showed, so nothing was undone."
+    )
+  }
+
+  db.routes.put(user.id, Route { ..route, progress: :parked })
 }
 
 // They needn't have set off. A second press doesn't begin the loading again.
@@ -197,8 +214,22 @@ export mutation unload(user: User, edit db: State, edit tx: Tx, stop_id: Text) {
 }
 
 // They can then start another route, with an empty tank.
-export mutation finish(user: User, edit db: State) {
-  check_has_no_stops(access.own_route(db, user))
+export mutation finish(user: User, edit db: State, route_id: Text) {
+  claim succeeds
+    == (user.role == Role.driver.rank()
+      and (old db).routes.row(user.id) is some(was)
+      and was.id == route_id
+      and was.ahead.is_empty())
+  claim if fails { identical(db, old db) }
+
+  route = access.own_route(db, user)
+  if route.id != route_id {
+    fail calls.invalid(
+      "The route that this screen showed has already ended, so nothing was changed."
+    )
+  }
+
+  check_has_no_stops(route)
   db.routes.remove(user.id)
 }
 

@@ -15,9 +15,14 @@ import ./restaurants { move_to, restaurant }
 import ./shifts { driver, plan_of }
 
 // These two do as a screen that's up to date would.
-pub fn undo_drive(client: TestClient) { client.send(Server.driving.undo_set_off()) }
+pub fn undo_drive(client: TestClient) {
+  plan = plan_of(client)
+  client.send(Server.driving.undo_set_off(plan.route_id, plan.drive_number))
+}
 
-pub fn finish_route(client: TestClient) { client.send(Server.driving.finish()) }
+pub fn finish_route(client: TestClient) {
+  client.send(Server.driving.finish(plan_of(client).route_id))
+}
 
 test "a driver sets off, collects, finishes and goes out again with an empty tank"
     with scenarios, test_tabs {
@@ -72,7 +77,7 @@ test "a drum is collected once, by its own driver, in any order" with scenarios 
     withdrawal = Server.drums.withdraw(Seen.of(first_drum(luigi)))
     expect driver("bo").send(Server.driving.collect(far, 200)) fails e and e.kind is :not_found
     expect ann.send(Server.driving.set_off(far)) fails e and e.message.contains("next stop")
-    expect ann.send(Server.driving.finish()) fails e and e.message.contains("stops ahead")
+    expect finish_route(ann) fails e and e.message.contains("stops ahead")
 
     ann.send(Server.driving.set_off(near))
     ann.send(Server.driving.collect(far, 200))
@@ -91,7 +96,7 @@ test "a district isn't removed while a route has been through it" with scenarios
     ann.send(Server.driving.collect(drum, 200))
     move_to(luigi, market)
     expect admin.send(Server.districts.remove(harbor)) fails e and e.message.contains("route")
-    ann.send(Server.driving.finish())
+    finish_route(ann)
     admin.send(Server.districts.remove(harbor))
   })
 }
@@ -222,8 +227,10 @@ test "a driver's old screen can't take a drum, set off or undo that once their s
     for drum in [copy near, copy far] { take_offer(ann, drum) }
     ann.send(Server.driving.set_off(near))
     taking = Server.board.take_drum(quote_for(ann, post_drum(restaurant("luigi", market), 70)))
-    admin.send(Server.dispatch.release(plan_of(ann).driver_id, near))
-    for call in [taking, Server.driving.set_off(far), Server.driving.undo_set_off()] {
+    shown = plan_of(ann)
+    undoing = Server.driving.undo_set_off(shown.route_id, shown.drive_number)
+    admin.send(Server.dispatch.release(shown.driver_id, near))
+    for call in [taking, Server.driving.set_off(far), undoing] {
       expect ann.send(call) fails e and e.message.ends_with("so say where you are first.")
     }
 
@@ -363,11 +370,8 @@ test "loading waits for the door and the driver's hours, and only a place cancel
     wait(3m)
 
     // These come from a screen that's out of date.
-    for call in [
-      Server.driving.arrive(drum),
-      Server.driving.set_off(drum),
-      Server.driving.undo_set_off(),
-    ] {
+    expect undo_drive(ann) fails e and e.kind is :invalid
+    for call in [Server.driving.arrive(drum), Server.driving.set_off(drum)] {
       ann.send(call)
       expect clock_text(plan_of(ann).ahead[0].visit.begins) == begins
     }

@@ -56,19 +56,17 @@ test "case 4: an old \"I haven't left\" doesn't cancel the next drive" with scen
   })
 }
 
-test "case 5: an old \"Yes, I'm back\" doesn't end the next route, whether or not it was offline"
-    with scenarios, test_tabs {
+test "case 5: an old \"Yes, I'm back\" doesn't end the next route" with scenarios, test_tabs {
   set_time_limit(2m)
   play(() => {
     (_, luigi, ann) = (open_town(), restaurant("luigi", harbor), driver("ann", from: "08:00"))
     wait(29m)
     stale = ann.open_tab("/", browser: "second")
     stale.click("Finish route")
-    if each(true, false) { stale.set_network(:offline) }
+    stale.set_network(:offline)
     press(ann, ["Finish route", "Yes, I'm back", "Start my route"])
     wait(1m)
     collect_from(luigi, ann, 900)
-    wait(2s)
 
     stale.click("Yes, I'm back")
     expect is_told_once_online(stale, route_is_over)
@@ -76,6 +74,24 @@ test "case 5: an old \"Yes, I'm back\" doesn't end the next route, whether or no
 
     press(ann, ["Finish route", "Yes, I'm back"])
     expect ann.send(Server.shifts.today()).plan is none
+  })
+}
+
+test "a question that stays open while its screen catches up is still about the old route"
+    with scenarios, test_tabs {
+  play(() => {
+    (_, luigi, ann) = (open_town(), restaurant("luigi", harbor), driver("ann", from: "08:00"))
+    collect_from(luigi, ann, 100)
+    stale = ann.open_tab("/", browser: "second")
+    stale.click("Finish route")
+    stale.set_network(:offline)
+    press(ann, ["Finish route", "Yes, I'm back", "Start my route"])
+    collect_from(luigi, ann, 900)
+    stale.set_network(:ok)
+    expect becomes_true(1m, () => stale.texts(css(".done h3")) == ["luigi · 900 L"])
+
+    stale.click("Yes, I'm back")
+    expect stale.is_visible(route_is_over) and plan_of(ann).liters_aboard == 900
   })
 }
 

@@ -23,6 +23,7 @@ pub data DoneUnloading { key id: Text, drums: List<Pickup>, liters: Int, minute:
 pub data Plan {
   key driver_id: Text,
   driver: Text,
+  route_id: Text,
   shift: Shift,
   clock: DayClock,
   minutes: Int,
@@ -36,6 +37,7 @@ pub data Plan {
   planned_from: Text,
   leaves: Int,
   progress: Progress,
+  drive_number: Int,  // of the drive that they last set off on
   is_between_places: Bool,
   ahead: List<PlannedStop>,
   drive_home: Int,
@@ -55,6 +57,7 @@ pub fn pickup(db: State, stop: DrumStop) -> Pickup {
 
 pub fn describe(db: State, user: User, driver_id: Str, route: Route, moment: Moment) -> Plan {
   claim if is_loading_in_time(db.town, route, moment) { not result.ahead[0].is_late }
+  claim result.route_id == route.id and result.drive_number == route.drives
   claim result.liters_aboard + result.unloaded.sum(load => load.liters) == liters_collected(route)
 
   now = route.minute_at(moment)
@@ -83,6 +86,7 @@ pub fn describe(db: State, user: User, driver_id: Str, route: Route, moment: Mom
   Plan {
     driver_id,
     driver: account.name_of(db, driver_id),
+    route_id: route.id,
     shift: route.shift,
     clock: route.clock,
     minutes: route.minutes(db.town),
@@ -96,6 +100,7 @@ pub fn describe(db: State, user: User, driver_id: Str, route: Route, moment: Mom
     planned_from: db.town.name_of(route.departure(db.town, now).spot.district),
     leaves: timetable.leaves,
     progress: route.progress,
+    drive_number: route.drives,
     is_between_places: route.is_between_places(),
     ahead,
     drive_home: timetable.back_at - left,

@@ -6,7 +6,7 @@ import ../share/clock { at, clock_text }
 import ./board { quote_for, Quote }
 import ./dispatch
 import ./districts { harbor, hills, market, open_town }
-import ./driving
+import ./driving { undo_drive }
 import ./drums { post_drum, withdraw_drum }
 import ./main { play }
 import ./restaurants { restaurant }
@@ -250,10 +250,10 @@ fn Model.act(edit self, cast: Cast, action: Action) {
         if @arrived_at is none { @left_at = @left_at else @now }
       }
     }
-    :undo_set_off => if @has_lost_its_stop {
-      expect cast.ann.send(Server.driving.undo_set_off()) fails e and e.kind is :invalid
+    :undo_set_off => if @left_at is none {
+      expect undo_drive(cast.ann) fails e and e.kind is :invalid
     } else {
-      cast.ann.send(Server.driving.undo_set_off())
+      undo_drive(cast.ann)
       @left_at = none
     }
     :arrive => if @ahead.first() is some(next) {

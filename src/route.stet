@@ -60,13 +60,18 @@ pub data Route {
   // Where its driver last said that the truck was, unless they've collected or unloaded since.
   place: DistrictId? = none,
   progress: Progress = :parked,
+
+  // A screen names the route and the drive that it shows by these. The id is "" if the route began
+  // before they had one, and `drives` counts each setting off.
+  id: Text = "",
+  drives: Int = 0,
 }
 
 // Every drum that it has collected, whether that's aboard or unloaded.
 pub fn Route.collected(self) -> List<DrumStop> { @unloaded.flat_map(load => load.drums) + @aboard }
 
-pub fn Route.empty(town: Town, date: Date, shift: Shift) -> Route {
-  Route { date, closes_at: town.end_of(date), clock: town.clock_on(date), shift }
+pub fn Route.empty(town: Town, id: Str, date: Date, shift: Shift) -> Route {
+  Route { id, date, closes_at: town.end_of(date), clock: town.clock_on(date), shift }
 }
 
 // ## Drives

@@ -15,10 +15,12 @@ pub fn begins_empty_and_keeps_its_day(before: State, after: State, tx: Tx) -> Bo
 
     today = after.town.time_at(tx.now).date
     now == Route {
+      id: now.id,
       date: today,
       closes_at: after.town.end_of(today),
       clock: after.town.clock_on(today),
       shift: now.shift,
+      drives: 0,
     }
   })
 }
@@ -145,6 +147,17 @@ fn may_report(was: Route, now: Route, minute: Int) -> Bool {
     (_, :parked) => now.place is not none
     else => false
   }
+}
+
+// With `reports_count_for_one_drive`, an id and a number then stand for one drive to one stop, for
+// good.
+pub fn each_drive_has_its_own_number(before: State, after: State) -> Bool {
+  after.routes.all_changes(before.routes, (_, old_route, new_route) => {
+    (some(was), some(now)) = (old_route, new_route) else return true
+    has_set_off = now.progress is :set_off(_) and now.progress != was.progress
+    now.id == was.id
+      and if has_set_off { now.drives > was.drives } else { now.drives == was.drives }
+  })
 }
 
 pub fn gains_no_stop_between_places(before: State, after: State) -> Bool {

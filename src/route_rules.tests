@@ -125,8 +125,10 @@ const progress_rule =
 
 test "setting off" {
   parked = sample_state()
-  expect refusal_of_edit("ann", :driver, before: parked, it => { it.progress = :set_off(5) })
-    is none
+  expect refusal_of_edit("ann", :driver, before: parked, it => {
+    it = Route { ..it, progress: :set_off(5), drives: 1 }
+  }) is none
+
   expect refusal_of_edit("ann", :driver, before: parked, it => {
     it.progress = :set_off(each(4, 6))
   }) == progress_rule
@@ -134,9 +136,19 @@ test "setting off" {
   expect refusal_of_edit("dee", :admin, before: parked, it => { it.progress = :set_off(5) })
     == progress_rule
 
-  going_home = Route { ..route_with([]), progress: :set_off(0) }
+  going_home = Route { ..route_with([]), progress: :set_off(0), drives: 1 }
   expect refusal("bo", :driver, db => db.routes.put("bo", going_home)) is none
   expect refusal("dee", :admin, db => db.routes.put("bo", going_home)) == progress_rule
+}
+
+test "giving a drive an earlier one's number, or a route another id" {
+  rule = "a route keeps its id, and each of its drives has a new number"
+  expect rule == refusal_of_edit("ann", :driver, before: sample_state(), it => {
+    it = Route { ..it, progress: :set_off(5), drives: each(-1, 0) }
+  })
+
+  expect refusal_of_edit("ann", :driver, it => { it.drives = each(-1, 1) }) == rule
+  expect refusal_of_edit("ann", :driver, it => { it.id = "another" }) == rule
 }
 
 test "taking a drum on the drive home" {

@@ -30,7 +30,7 @@ export mutation start(user: User, edit db: State, edit tx: Tx, shift: Shift) {
   }
 
   now = db.town.time_at(tx.now)
-  route = Route.empty(db.town, now.date, shift)
+  route = Route.empty(db.town, tx.new_id(), now.date, shift)
   if shift.hours.end(route.clock) <= route.minute_at(tx.now) {
     fail calls.invalid("Those hours are over. It's {clock_text(now.minute)} at the depot.")
   }

@@ -4,7 +4,7 @@ import ../share/clock { hours }
 import ./account { joined }
 import ./dispatch { end_route_of }
 import ./districts { open_town }
-import ./driving
+import ./driving { finish_route }
 import ./main { play }
 import ./people { invited }
 import ./route { Liters }
@@ -58,7 +58,7 @@ test "a dialog that was open on one route doesn't come back on the next" with sc
     tab.click("Change tank or hours")
     match each(Ending.dispatcher, Ending.other_device, Ending.midnight) {
       :dispatcher => end_route_of(admin, ann)
-      :other_device => ann.send(Server.driving.finish())
+      :other_device => finish_route(ann)
       :midnight => move_clock(15h)
     }
 

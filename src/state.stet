@@ -242,6 +242,12 @@ pub State is saved_state.Stored {
     )
     proved require kept_progress
 
+    kept_numbers = tx.keeps_rule(
+      "a route keeps its id, and each of its drives has a new number",
+      route_rules.each_drive_has_its_own_number(before, after),
+    )
+    proved require kept_numbers
+
     kept_place = tx.keeps_rule(
       "only its driver gives a truck's place, which holds until their next place or finished stop",
       route_rules.only_driver_gives_place(before, after, tx),

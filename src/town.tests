@@ -140,7 +140,7 @@ test "a route's minutes follow the real clock, around each of a year's changes i
 fn check_day(place: Town, during: Moment) {
   real = place.zone()
   date = real.to_local(during).date
-  route = Route.empty(place, date, Shift { tank: 1, hours: hours("00:00", "23:59") })
+  route = Route.empty(place, "any", date, Shift { tank: 1, hours: hours("00:00", "23:59") })
   var moment = real.start_of_day(date), passed = 0
   while real.to_local(moment).date == date {
     for (later, minute) in [(0m, passed), (30m - 1ms, passed + 29)] {

@@ -7,7 +7,7 @@ import ./board { first_wins, quote_for, take_offer }
 import ./depot
 import ./dispatch { end_route_of }
 import ./districts { harbor, hills, market, open_town }
-import ./driving { route_of }
+import ./driving { finish_route, route_of }
 import ./drums { first_drum, post_drum }
 import ./main { play }
 import ./news
@@ -326,7 +326,7 @@ test "case 7: removing an unloading that the truck has set off for or reached is
     wait(10m)
     luigi.send(Server.drums.withdraw(Seen.of(first_drum(luigi))))
     expect plan_of(ann).ahead.map(it => it.id) == ids[1..2] and not plan_of(ann).is_between_places
-    expect ann.send(Server.driving.finish()) fails e and e.message.contains("stops ahead")
+    expect finish_route(ann) fails e and e.message.contains("stops ahead")
 
     has_arrived = each(false, true)
     if has_arrived { ann.send(Server.driving.arrive(ids[1])) }
@@ -408,7 +408,12 @@ test "a dispatcher's old screen can't end a route whose unloadings have changed"
     Morning { admin, ann, first, .. } = two_loads()
     ann.send(Server.driving.collect(first, 800))
     plan = plan_of(ann)
-    seen = dispatch.StopIds { collected: [first], ahead: plan.ahead.map(it => it.id) }
+    seen = dispatch.StopIds {
+      route_id: plan.route_id,
+      collected: [first],
+      ahead: plan.ahead.map(it => it.id),
+    }
+
     ann.send(Server.driving.unload(plan.ahead[0].id))
     expect admin.send(Server.dispatch.end_route(plan.driver_id, Seen.of(seen))) fails e
       and e.code == "changed_elsewhere"

@@ -78,6 +78,7 @@ view ReleaseButton(plan: Plan, pickup: Pickup) {
 
 view EndButton(plan: Plan) {
   live decision = calls.deciding_on(StopIds {
+    route_id: plan.route_id,
     collected: collected(plan).map(pickup => pickup.drum_id),
     ahead: plan.ahead.map(stop => stop.id),
   })

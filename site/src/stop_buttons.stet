@@ -48,7 +48,7 @@ pub view StopButtons(plan: Plan, stop: PlannedStop, is_next: Bool) {
         }
       }
     }
-    if @is_on_the_way { <OnTheWay/> }
+    if @is_on_the_way { <OnTheWay plan={plan}/> }
   </div>
 }
 
@@ -134,24 +134,30 @@ pub view DepotButtons(plan: Plan) {
     }
     <button
       on.click={
+        route_id = copy plan.route_id  // The screen may show another by the time that they answer.
         if await dialog.confirm(
           "Are you back at the depot?",
           detail: "You can start another route once the tank is empty.",
           accept: "Yes, I'm back",
         ) {
-          await Server.driving.finish()
+          await Server.driving.finish(route_id)
         }
       }
     >
       "Finish route"
     </button>
-    if plan.progress is :set_off(_) { <OnTheWay/> }
+    if plan.progress is :set_off(_) { <OnTheWay plan={plan}/> }
   </div>
 }
 
-view OnTheWay() {
+view OnTheWay(plan: Plan) {
   <span class="row">
     <span class="badge success">"On the way"</span>
-    <button class="link" on.click={await Server.driving.undo_set_off()}>"I haven't left"</button>
+    <button
+      class="link"
+      on.click={await Server.driving.undo_set_off(plan.route_id, plan.drive_number)}
+    >
+      "I haven't left"
+    </button>
   </span>
 }
