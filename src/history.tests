@@ -1,6 +1,8 @@
 import calls { Edit }
-import test_tabs { css }
-import server/scenarios { TestClient, wait }
+import test_tabs { BrowserTab, css }
+import server/scenarios { TestClient, becomes_true, move_clock, wait }
+import ../share/clock { hours }
+import ./account { signed_in }
 import ./board { take_offer }
 import ./depot
 import ./districts { harbor, market, open_town }
@@ -8,7 +10,7 @@ import ./driving
 import ./drums { post_drum }
 import ./main { play }
 import ./restaurants { restaurant }
-import ./route { Liters }
+import ./route { Liters, Shift }
 import ./shifts { driver }
 import ./town { Settings }
 
@@ -49,5 +51,52 @@ test "each person sees their own collections, by the depot's months" with scenar
     expect tab.texts(css("td")) == ["Feb 28, 23:00", "wong", "ann", "40"]
     tab.visit("/dispatch")
     expect tab.texts(css(".stats dd"))[4] == "1,200 L"
+  })
+}
+
+// ## Searching and sorting
+
+pub fn search(tab: BrowserTab, typed: Str) {
+  tab.type("Search", typed)
+  wait(1s)
+}
+
+fn totals_for(tab: BrowserTab, typed: Str) -> Text {
+  search(tab, typed)
+  tab.texts(css(".stats dd")).join(" in ")
+}
+
+fn times_shown(tab: BrowserTab) -> List<Text> { tab.texts(css("td:first-child")) }
+
+test "case 6: the record's When is searched and sorted as it's shown" with scenarios, test_tabs {
+  set_time_limit(2m)
+  play(() => {
+    _ = (open_town(), restaurant("luigi", harbor), driver("ann"))
+    for (later, liters) in [(30m, 100), (1h, 200), (23h, 400), (24h * 18, 500)] {
+      move_clock(later)
+      ann = signed_in("ann")
+      if later > 1h {
+        expect becomes_true(2m, () => ann.send(Server.shifts.today()).plan is none)
+        ann.send(Server.shifts.start(Shift { tank: 1000, hours: hours("08:00", "16:00") }))
+      }
+
+      collect_from(signed_in("luigi"), ann, liters)
+    }
+
+    tab = signed_in("admin").open_tab("/collected")
+    expect ["Mar 1", "Mar 2", "Mar 20", "09:30", "luigi", "Mar 7", "2027"].map(
+      typed => totals_for(tab, typed)
+    )
+      == [
+        "300 L in 2", "400 L in 1", "500 L in 1", "1,000 L in 3", "1,200 L in 4", "0 L in 0",
+        "0 L in 0",
+      ]
+
+    search(tab, "")
+    oldest_first: List<Text> = ["Mar 1, 09:30", "Mar 1, 10:30", "Mar 2, 09:30", "Mar 20, 09:30"]
+    tab.click("When")
+    expect times_shown(tab) == oldest_first
+    tab.click("When")
+    expect times_shown(tab) == oldest_first.reversed()
   })
 }
