@@ -11,6 +11,7 @@ import ./drums { post_drum }
 import ./main { play }
 import ./restaurants { restaurant }
 import ./route { Liters, Shift }
+import ./searching { check_searches, hide_column, search }
 import ./shifts { driver }
 import ./town { Settings }
 
@@ -56,11 +57,6 @@ test "each person sees their own collections, by the depot's months" with scenar
 
 // ## Searching and sorting
 
-pub fn search(tab: BrowserTab, typed: Str) {
-  tab.type("Search", typed)
-  wait(1s)
-}
-
 fn totals_for(tab: BrowserTab, typed: Str) -> Text {
   search(tab, typed)
   tab.texts(css(".stats dd")).join(" in ")
@@ -68,19 +64,26 @@ fn totals_for(tab: BrowserTab, typed: Str) -> Text {
 
 fn times_shown(tab: BrowserTab) -> List<Text> { tab.texts(css("td:first-child")) }
 
+// Ann starts a route first, if midnight has ended hers.
+fn collect_after(later: Duration, name: Str, pumped: Liters, posted: Liters? = none) {
+  move_clock(later)
+  ann = signed_in("ann")
+  if later > 12h {
+    expect becomes_true(2m, () => ann.send(Server.shifts.today()).plan is none)
+    ann.send(Server.shifts.start(Shift { tank: 2000, hours: hours("08:00", "16:00") }))
+  }
+
+  drum = post_drum(signed_in(name), posted else pumped)
+  take_offer(ann, drum)
+  ann.send(Server.driving.collect(drum, pumped))
+}
+
 test "case 6: the record's When is searched and sorted as it's shown" with scenarios, test_tabs {
   set_time_limit(2m)
   play(() => {
     _ = (open_town(), restaurant("luigi", harbor), driver("ann"))
     for (later, liters) in [(30m, 100), (1h, 200), (23h, 400), (24h * 18, 500)] {
-      move_clock(later)
-      ann = signed_in("ann")
-      if later > 1h {
-        expect becomes_true(2m, () => ann.send(Server.shifts.today()).plan is none)
-        ann.send(Server.shifts.start(Shift { tank: 1000, hours: hours("08:00", "16:00") }))
-      }
-
-      collect_from(signed_in("luigi"), ann, liters)
+      collect_after(later, "luigi", liters)
     }
 
     tab = signed_in("admin").open_tab("/collected")
@@ -98,5 +101,66 @@ test "case 6: the record's When is searched and sorted as it's shown" with scena
     expect times_shown(tab) == oldest_first
     tab.click("When")
     expect times_shown(tab) == oldest_first.reversed()
+  })
+}
+
+// A name here has a day in it, and several days, times and liters have each other's digits.
+fn open_record() -> BrowserTab {
+  _ = (open_town(), restaurant("luigi", harbor), restaurant("Bar May 5", market), driver("ann"))
+  collect_after(12m, "luigi", 200)
+  collect_after(24h, "bar-may-5", 170, posted: 1210)
+  collect_after(1h, "luigi", 1000)
+  collect_after(24h * 10, "luigi", 21)
+  collect_after(24h * 9 - 1h, "bar-may-5", 2)
+  signed_in("admin").open_tab("/collected")
+}
+
+test "a search of the record finds just the rows that show it, whichever columns are hidden"
+    with scenarios, test_tabs {
+  set_time_limit(5m)
+  play(() => {
+    tab = open_record()
+    check_searches(tab)
+    hide_column(tab, each("Restaurant", "Driver", "Liters"))
+    check_searches(tab)
+  })
+}
+
+test "a search for any day finds just that day's rows" with scenarios, test_tabs {
+  set_time_limit(5m)
+  play(() => {
+    tab = open_record()
+    all = times_shown(tab)
+    for day in 1..=31 {
+      search(tab, "Mar {day}")
+      expect times_shown(tab) == all.filter(it => it.starts_with("Mar {day},"))
+    }
+
+    for (typed, totals) in [
+      ("  mar  2, ", "1,170 L in 2"),
+      ("Mar 2, 10:12", "1,000 L in 1"),
+      ("luigi Mar 2", "1,000 L in 1"),
+      ("May 5", "0 L in 0"),
+      ("Bar May 5", "172 L in 2"),
+    ] {
+      expect (typed, totals_for(tab, typed)) == (typed, totals)
+    }
+  })
+}
+
+test "a filter still holds on a day that it has no rows for" with scenarios, test_tabs {
+  set_time_limit(2m)
+  play(() => {
+    tab = open_record()
+    tab.click("Filter by Restaurant")
+    tab.click(css("label", showing: "Bar May 5"))
+    tab.press("escape")
+    expect ["Mar 2", "Mar 1", ""].map(typed => totals_for(tab, typed))
+      == ["170 L in 1", "0 L in 0", "172 L in 2"]
+
+    search(tab, "Mar 7")
+    expect not tab.is_visible("Nothing was collected in this month.")
+    tab.click("Clear filters")
+    expect times_shown(tab).size == 5
   })
 }
