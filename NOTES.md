@@ -49,6 +49,9 @@ An **unloading** is a stop at the depot that empties the tank. A **load** is the
 - An unloading is only marked done when it's the next stop. That can't be undone, and a repeated press never marks another.
 - An unloading stays when the drums around it go. It can only be removed if its two loads fit in the tank together.
 
+### Searches
+- A search never matches something that its row doesn't show. A column that has been hidden isn't searched.
+
 ## Other rules that a user would notice
 - The rest of a route is planned from now, and from the place that its driver last gave, or else the last collection, or the depot if they've collected nothing since they left it or unloaded. The offers say which. Once the driver presses Set off, their next stop is fixed, and the time since then counts toward the drive. They lose that credit if they undo it, which they can't once that stop has left the route.
 - Each setting off is a new drive, even to the same stop in the same minute. "I haven't left" is refused once its drive is over, as when they've arrived or have already undone it.
@@ -77,6 +80,8 @@ An **unloading** is a stop at the depot that empties the tank. A **load** is the
 - An entry that the tank can't hold is refused, and the driver is told how much room it has. If it's only the rest of the load that wouldn't fit, they're told to release one of its drums first, and can take it again afterwards if it's offered.
 - Once a drum is collected, the pumped liters stand for it among the stops, in what's aboard, in its unloading, in every total and in offers. Until then it counts as posted. Loading takes the same time, whatever is pumped.
 - The record shows the pumped liters, with the posted ones beside them if they differ. A collection from before drivers were asked has just its posted liters.
+- A search of the record for a day, as the record writes it, finds just that day's rows. Any other finds the rows that show each of its words. A day among other words, as in "luigi Mar 2", counts as that day too, unless the row has it in a name. The totals follow the search and the filters.
+- The record's When sorts by the day and then the time shown.
 - An unloading is shown as not needed while its two loads fit in the tank together. A driver can't finish with one ahead.
 - A drum that has room is still offered with an unloading if it works in no other way, as when going by the depot is quicker than the direct drive. That unloading is shown as not needed, though removing it makes the route late.
 - The driver and the dispatcher see each unloading's liters and time, among the stops and on the day's bar. That's when it begins, or once it's done, when it was marked. They also see the liters aboard, and the day's total.

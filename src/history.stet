@@ -1,5 +1,4 @@
 // What has been collected, a month at a time.
-import fields
 import time { Date, YearMonth }
 import server/backend { Now, User }
 import ./access
@@ -15,8 +14,6 @@ pub data Record {
   liters: Int,
   posted_as: Int?,  // only if that isn't what was pumped
 }
-
-pub Record is fields.Fields
 
 // The newest record is first.
 pub data Ledger { month: YearMonth, is_latest: Bool, records: List<Record> }

@@ -6,17 +6,18 @@ import widgets/menus
 import ../../src/people { Person }
 import ../../src/roles { Role }
 import ./layout { Field, Shell }
+import ./searched_columns { searched_if_shown }
 
 view PeopleScreen() at "/people" in Shell {
   live everyone = await Server.people.list()
   live choices = await Server.people.roles_to_give()
-  live columns = [
+  live shown = searched_if_shown([
     column("name", "Name"),
     column("email", "Email"),
     column("role", "Role", filter: true),
     data_table.actions_column("Change"),
-  ]
-  live table = data_table.table(@everyone, person => person.id, @columns, default_sort: "name")
+  ])
+  live table = data_table.table(@everyone, person => person.id, @shown.columns, default_sort: "name", choices: @shown.choices)
   var is_inviting = false
 
   <title>"People"</title>
