@@ -1,8 +1,8 @@
 import calls { Edit }
-import test_tabs { css }
+import test_tabs { BrowserTab, css }
 import server/scenarios { TestClient, wait }
 import ../share/clock { hours }
-import ./account { signed_in }
+import ./account { joined, signed_in }
 import ./board { take_offer }
 import ./districts { harbor, hills, market, open_town }
 import ./driving
@@ -10,8 +10,10 @@ import ./drums { first_drum, post_drum, Posting, set_liters }
 import ./history { collect_from }
 import ./main { play }
 import ./news
-import ./restaurants { restaurant }
+import ./restaurants { Profile, restaurant }
+import ./searching { search }
 import ./shifts { driver, plan_of }
+import ./state { Entrance }
 
 pub fn end_route_of(admin: TestClient, trucker: TestClient) {
   plan = plan_of(trucker)
@@ -149,5 +151,49 @@ test "the driver, the restaurant and the dispatcher are all given the time that 
       == ["2", "13:00", "13:32"]
     expect luigi.open_tab("/").is_visible("ann is coming at about 13:00")
     expect admin.open_tab("/").texts(css(".route time")) == ["13:00"]
+  })
+}
+
+// ## Searching the waiting drums
+
+// Only Ann has a route. Luigi has posted 20 L, and Rosa 300 L with a door from 11:00.
+fn open_waiting_drums() -> BrowserTab {
+  (admin, _) = (open_town(), driver("ann", from: "08:00"))
+  for (name, district, entrance, liters, opens) in [
+    ("luigi", harbor, Entrance { address: "1 Quay Lane", phone: "555 0100" }, 20, "08:00"),
+    (
+      "rosa",
+      market,
+      Entrance { address: "4 Corn Row", phone: "555 0188", directions: "Jinx 7" },
+      300,
+      "11:00",
+    ),
+  ] {
+    owner = joined(name)
+    profile = Profile { name, district, entrance }
+    _ = owner.send(Server.restaurants.save(Edit.of(none, some(profile))))
+    _ = post_drum(owner, liters, from: opens)
+  }
+
+  admin.open_tab("/")
+}
+
+test "case 7: a waiting drum is found by what its row shows" with scenarios, test_tabs {
+  play(() => {
+    tab = open_waiting_drums()
+    expect tab.texts(css(".fit")) == ["ann, +52 min", "ann, +31 min"]
+    for (typed, found) in [
+      ("corn", "rosa"),
+      ("0188", "rosa"),
+      ("11:00", "rosa"),
+      ("Mar", "rosa"),
+      ("20", "luigi"),
+      ("ann", "luigi rosa"),
+      ("555", "luigi rosa"),
+      ("2027", ""),
+    ] {
+      search(tab, typed)
+      expect (typed, tab.texts(css("td b")).join(" ")) == (typed, found)
+    }
   })
 }
