@@ -11,7 +11,7 @@ import ./history { collect_from }
 import ./main { play }
 import ./news
 import ./restaurants { Profile, restaurant }
-import ./searching { search }
+import ./searching { check_searches, hide_column, search }
 import ./shifts { driver, plan_of }
 import ./state { Entrance }
 
@@ -195,5 +195,23 @@ test "case 7: a waiting drum is found by what its row shows" with scenarios, tes
       search(tab, typed)
       expect (typed, tab.texts(css("td b")).join(" ")) == (typed, found)
     }
+  })
+}
+
+test "a search of the waiting drums goes by all that a row shows, but for when it was posted"
+    with scenarios, test_tabs {
+  set_time_limit(5m)
+  play(() => {
+    tab = open_waiting_drums()
+    peak = restaurant("peak", hills)
+    take_offer(signed_in("ann"), post_drum(peak, 800))
+    _ = post_drum(peak, 1500, until: "17:45")
+    wait(2s)
+    expect tab.texts(css(".fit"))
+      == ["ann, +25 min", "ann, +51 min, with an unloading", "Fits no route"]
+
+    hidden = each("", "District", "Liters", "Door open", "Smallest detour")
+    if hidden != "" { hide_column(tab, hidden) }
+    check_searches(tab, cells: "td:not(:has(time))")
   })
 }
