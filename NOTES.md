@@ -82,6 +82,7 @@ An **unloading** is a stop at the depot that empties the tank. A **load** is the
 - The record shows the pumped liters, with the posted ones beside them if they differ. A collection from before drivers were asked has just its posted liters.
 - A search of the record for a day, as the record writes it, finds just that day's rows. Any other finds the rows that show each of its words. A day among other words, as in "luigi Mar 2", counts as that day too, unless the row has it in a name. The totals follow the search and the filters.
 - The record's When sorts by the day and then the time shown.
+- A search of the waiting drums finds the rows that show each of its words in their restaurant, address, phone, district, liters, door hours or smallest detour.
 - An unloading is shown as not needed while its two loads fit in the tank together. A driver can't finish with one ahead.
 - A drum that has room is still offered with an unloading if it works in no other way, as when going by the depot is quicker than the direct drive. That unloading is shown as not needed, though removing it makes the route late.
 - The driver and the dispatcher see each unloading's liters and time, among the stops and on the day's bar. That's when it begins, or once it's done, when it was marked. They also see the liters aboard, and the day's total.

@@ -1,6 +1,5 @@
 // The dispatcher's view of the day, and what they can do when it goes wrong.
 import calls { Seen }
-import fields
 import server/backend { Now, Staff, User }
 import ./access
 import ./account
@@ -21,8 +20,6 @@ pub data BestFit { driver: Text, extra_minutes: Int, adds_unloading: Bool }
 
 // `best_fit` is the driver with the smallest detour, or none if it fits nobody's route.
 pub data WaitingDrum { pickup: Pickup, entrance: Entrance?, posted_at: Moment, best_fit: BestFit? }
-
-pub WaitingDrum is fields.Fields
 
 pub data Overview {
   now: DepotTime,

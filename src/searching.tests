@@ -17,10 +17,13 @@ pub fn hide_column(tab: BrowserTab, label: Str) {
   tab.press("escape")
 }
 
-// Each row's cells that `cells` selects, as one text.
+// Each row's cells that `cells` selects, as one text. A dash is typed as a hyphen.
 fn rows_shown(tab: BrowserTab, cells: Str) -> List<Text> {
   List.filled_by(tab.count(css("tbody tr")), i => {
-    tab.texts(css("tbody tr:nth-child({i + 1}) > {cells}")).join(" ").lower_ascii()
+    tab.texts(css("tbody tr:nth-child({i + 1}) > {cells}"))
+      .join(" ")
+      .lower_ascii()
+      .replace("–", "-")
   })
 }
 

@@ -114,7 +114,9 @@ fn on_any_day_named(rows: [Row], days: [Text], search: Str) -> List<Row> {
 }
 
 // Each word has one space on either side, so that one phrase only contains another's whole words.
-fn phrase(text: Str) -> Text { " {text_search.fold(text).replace(",", " ").words().list().join(" ")} " }
+fn phrase(text: Str) -> Text {
+  " {text_search.fold(text).replace(",", " ").words().list().join(" ")} "
+}
 
 fn days_of(year: time.Year) -> List<Text> {
   Date { year, month: 1, day: 1 }.through(Date { year, month: 12, day: 31 }).map(day_text)

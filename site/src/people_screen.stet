@@ -17,7 +17,13 @@ view PeopleScreen() at "/people" in Shell {
     column("role", "Role", filter: true),
     data_table.actions_column("Change"),
   ])
-  live table = data_table.table(@everyone, person => person.id, @shown.columns, default_sort: "name", choices: @shown.choices)
+  live table = data_table.table(
+    @everyone,
+    person => person.id,
+    @shown.columns,
+    default_sort: "name",
+    choices: @shown.choices,
+  )
   var is_inviting = false
 
   <title>"People"</title>

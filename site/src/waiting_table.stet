@@ -1,61 +1,84 @@
 // The drums that nobody has taken, and who could take each one most cheaply.
 import calls
+import fields
 import icons { Icon }
 import extra/data_table { DataTable, column }
 import widgets/dialog
 import widgets/relative_time { RelativeTime }
-import ../../src/dispatch { WaitingDrum }
+import ../../src/dispatch { BestFit, WaitingDrum }
 import ../../src/drums { Posting }
 import ../../src/plans { Pickup }
+import ../../src/state { Entrance }
 import ./offers_panel { detour_text }
+import ./searched_columns { searched_if_shown }
+
+// A table searches its rows' fields, and not what's drawn, so these have the texts that are shown.
+data Row {
+  pickup: Pickup,
+  contact: Text,
+  door: Text,
+  posted_at: Moment,
+  fit: Text,
+  is_misfit: Bool,
+}
+
+Row is fields.Fields
+
+fn row_of(drum: WaitingDrum) -> Row {
+  Row {
+    pickup: drum.pickup,
+    contact: drum.entrance.map(contact_text) else "",
+    door: drum.pickup.door.label(),
+    posted_at: drum.posted_at,
+    fit: drum.best_fit.map(fit_text) else "Fits no route",
+    is_misfit: drum.best_fit is none,
+  }
+}
+
+fn contact_text(entrance: Entrance) -> Text {
+  if entrance.phone.is_blank() { entrance.address } else { "{entrance.address} · {entrance.phone}" }
+}
+
+fn fit_text(fit: BestFit) -> Text {
+  unloading = if fit.adds_unloading { ", with an unloading" } else { "" }
+  "{fit.driver}, {detour_text(fit.extra_minutes)}{unloading}"
+}
 
 pub view WaitingTable(drums: List<WaitingDrum>) {
-  live columns = [
-    column("pickup.restaurant", "Restaurant", cell_class: "wrap"),
+  live rows = drums.map(row_of)
+  live shown = searched_if_shown([
+    column("pickup.restaurant", "Restaurant", cell_class: "wrap", also_shows: ["contact"]),
     column("pickup.district", "District", filter: true),
     column("pickup.liters", "Liters"),
-    column("door", "Door open", has_data: false),
-    column("posted_at", "Posted"),
-    column("fit", "Smallest detour", has_data: false),
+    column("door", "Door open", sortable: false),
+    column("posted_at", "Posted", searchable: false),
+    column("fit", "Smallest detour", sortable: false),
     data_table.actions_column("Withdraw"),
-  ]
-  live table =
-    data_table.table(drums, drum => drum.pickup.drum_id, @columns, default_sort: "posted_at")
+  ])
+  live table = data_table.table(
+    @rows,
+    row => row.pickup.drum_id,
+    @shown.columns,
+    default_sort: "posted_at",
+    choices: @shown.choices,
+  )
 
   <DataTable table={@table} label="Waiting drums" empty="No drums are waiting.">
-    view cell(drum, field) {
+    view cell(row, field) {
       match field {
-        "pickup.restaurant" => <Contact drum={drum}/>
-        "door" => "{drum.pickup.door.label()}"
-        "posted_at" => <RelativeTime at={drum.posted_at} is_past={true}/>
-        "fit" => <Fit drum={drum}/>
-        "actions" => <WithdrawButton pickup={drum.pickup}/>
-        else => "{@table.cell_text(drum, field)}"
+        "pickup.restaurant" => {
+          <b>{row.pickup.restaurant}</b>
+          <div><small class="muted">{row.contact}</small></div>
+        }
+        "posted_at" => <RelativeTime at={row.posted_at} is_past={true}/>
+        "fit" => <span class="fit" class.badge={row.is_misfit} class.warning={row.is_misfit}>
+          {row.fit}
+        </span>
+        "actions" => <WithdrawButton pickup={row.pickup}/>
+        else => "{@table.cell_text(row, field)}"
       }
     }
   </DataTable>
-}
-
-view Contact(drum: WaitingDrum) {
-  <b>{drum.pickup.restaurant}</b>
-  if drum.entrance is some(entrance) {
-    <div>
-      <small class="muted">
-        {entrance.address} if not entrance.phone.is_blank() { " · {entrance.phone}" }
-      </small>
-    </div>
-  }
-}
-
-view Fit(drum: WaitingDrum) {
-  if drum.best_fit is some(fit) {
-    <span class="fit">
-      "{fit.driver}, {detour_text(fit.extra_minutes)}"
-      if fit.adds_unloading { ", with an unloading" }
-    </span>
-  } else {
-    <span class="fit badge warning">"Fits no route"</span>
-  }
 }
 
 view WithdrawButton(pickup: Pickup) {
