@@ -1,11 +1,13 @@
-import test_tabs { css }
+import test_tabs { BrowserTab, css }
 import server/scenarios { TestClient }
 import ./account { joined, signed_in }
+import ./board { take_offer }
 import ./dispatch
 import ./districts { harbor, hills, market, open_town }
 import ./drums { post_drum }
 import ./main { play }
 import ./people { id_of }
+import ./shifts { driver }
 
 // Returns someone who has joined, and filled in their details.
 pub fn restaurant(name: UserName, district: DistrictId) -> TestClient {
@@ -143,5 +145,43 @@ test "a district can be removed just when nobody can post a drum in it" (steps: 
       if not (is_enabled and is_restaurant) { drums = 0 }
       expect admin.send(Server.dispatch.overview()).waiting.size == drums
     }
+  })
+}
+
+// ## Directions
+
+// Luigi saves those directions, and Ann takes his drum. Returns her screen.
+fn read_by_driver(directions: Str) -> BrowserTab {
+  (_, luigi, ann) = (open_town(), restaurant("luigi", harbor), driver("ann"))
+  form = luigi.open_tab("/restaurant")
+  form.type("How to find the back door (optional)", directions)
+  form.click("Save details")
+  form.close()
+  take_offer(ann, post_drum(luigi, 200))
+  ann.open_tab("/")
+}
+
+// The address above them takes one line.
+fn lines_of_directions(tab: BrowserTab, width: Int) -> F64 {
+  tab.resize(width, 800)
+  expect not tab.overflows_horizontally(css("html, .directions"))
+  boxes = tab.bounding_boxes(css(".directions p"))
+  (boxes[1].height / boxes[0].height).round()
+}
+
+test "case 8: a driver reads directions on the lines that they were entered on"
+    with scenarios, test_tabs {
+  set_time_limit(2m)
+  play(() => {
+    tab = read_by_driver("1. Green gate, code 4412\n2. Second door on the left")
+    expect [390, 1280].map(width => lines_of_directions(tab, width)) == [2.0, 2.0]
+  })
+}
+
+test "case 8: a line of 150 characters wraps, with spaces or without" with scenarios, test_tabs {
+  set_time_limit(2m)
+  play(() => {
+    tab = read_by_driver(each("past the bins, ", "0123456789abcde").repeat(10))
+    expect lines_of_directions(tab, 390) >= 4.0 and lines_of_directions(tab, 1280) >= 2.0
   })
 }
