@@ -185,3 +185,23 @@ test "case 8: a line of 150 characters wraps, with spaces or without" with scena
     expect lines_of_directions(tab, 390) >= 4.0 and lines_of_directions(tab, 1280) >= 2.0
   })
 }
+
+// Each is too short to wrap, so only a break that's kept can add a line.
+table Line | text: Str {
+  blank    | ""
+  code     | "4412"
+  indented | "  2. Left"
+}
+
+type Lines = List<Line> where it.size <= 8
+
+test "directions take as many lines as were entered, at any width" (middle: Lines)
+    with scenarios, test_tabs {
+  set_time_limit(5m)
+  play(() => {
+    tab = read_by_driver("Gate\n{middle.map(line => Text("{line.text}\n")).join("")}Ring")
+    for width in [320, 390, 1280] {
+      expect lines_of_directions(tab, width) == F64(middle.size + 2)
+    }
+  })
+}
