@@ -87,6 +87,7 @@ An **unloading** is a stop at the depot that empties the tank. A **load** is the
 - A drum that has room is still offered with an unloading if it works in no other way, as when going by the depot is quicker than the direct drive. That unloading is shown as not needed, though removing it makes the route late.
 - The driver and the dispatcher see each unloading's liters and time, among the stops and on the day's bar. That's when it begins, or once it's done, when it was marked. They also see the liters aboard, and the day's total.
 - The day's total is every drum on the route, whether unloaded, aboard or still ahead. It begins again at 0 L on a driver's next route.
+- A driver reads a restaurant's directions on the lines that they were entered on, and a long one wraps.
 - On a phone, the next stop's buttons stay just above the bottom bar while "Your stops" is open.
 - Past the first 20, offers are drawn as the driver scrolls to them, so a phone's Find may miss those.
 - A driver can't shrink their tank below a load that hasn't been emptied, and can only cut their hours if the route then works. One that's running late can still be given more time.

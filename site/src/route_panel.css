@@ -30,5 +30,5 @@ time { font-weight: 650; font-variant-numeric: tabular-nums }
 .done h3 { color: var(--muted-foreground) }
 
 .directions { margin-top: .5rem; padding: .5rem .7rem; border-radius: var(--radius); background: var(--muted) }
-.directions p { display: flex; gap: .5rem }
+.directions p { display: flex; gap: .5rem; white-space: pre-wrap }
 .directions :global(svg) { flex: none; margin-top: .2em; color: var(--muted-foreground) }
