@@ -73,10 +73,12 @@ The proofs are about the server. What the page shows and sends is only tested. B
 - That a press of Set off is saved, and that routes from earlier releases are read as they were.
 - That a driver can't finish with an unloading ahead, and is only told to empty the tank if there's oil in it.
 - The names, arrival times and reasons that are shown, a planned unloading's liters and whether it's shown as needed, the dispatcher's best fits, the warning about a door that's too short, how ties are broken, the news, and the whole page.
+- That a search finds just the rows that show what was typed, how the record is sorted, and that directions keep their lines.
+- That a restaurant can withdraw any drum that its driver hasn't arrived for, and that the dispatcher's card shows who is at a door.
 - That nobody joins without an invitation, or acts after they've been disabled.
 - That no other reply gives away an address, a phone, directions or an email address, and the rest of who may see and do what.
 
-The tests include races, stale screens, lost replies and crashes, and src/routes.tests compares the whole server with a plain list of drums. src/road.tests compares it with a plain model of where a truck is and what it carries. test/busy_day.py runs the built server with 2,000 drums and 12 drivers at once.
+The tests include races, stale screens, lost replies and crashes, and src/routes.tests compares the whole server with a plain list of drums. src/road.tests compares it with a plain model of where a truck is and what it carries. src/old_screens.tests presses an old screen's buttons after any steps, and src/searching.tests compares a table's search with the text on the screen. test/busy_day.py runs the built server with 2,000 drums and 12 drivers at once.
 
 ## Reading the code
 
