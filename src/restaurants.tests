@@ -186,22 +186,15 @@ test "case 8: a line of 150 characters wraps, with spaces or without" with scena
   })
 }
 
-// Each is too short to wrap, so only a break that's kept can add a line.
-table Line | text: Str {
-  blank    | ""
-  code     | "4412"
-  indented | "  2. Left"
-}
-
-type Lines = List<Line> where it.size <= 8
-
-test "directions take as many lines as were entered, at any width" (middle: Lines)
-    with scenarios, test_tabs {
-  set_time_limit(5m)
+test "directions take as many lines as were entered, at any width" with scenarios, test_tabs {
+  set_time_limit(2m)
   play(() => {
-    tab = read_by_driver("Gate\n{middle.map(line => Text("{line.text}\n")).join("")}Ring")
+    // Each kind of line follows each other. None is long enough to wrap.
+    kinds: List<Text> = ["", "4412", "  2. Left"]
+    lines = kinds.flat_map(first => kinds.flat_map(second => [first, second]))
+    tab = read_by_driver("Gate\n{lines.join("\n")}\nRing")
     for width in [320, 390, 1280] {
-      expect lines_of_directions(tab, width) == F64(middle.size + 2)
+      expect lines_of_directions(tab, width) == F64(lines.size + 2)
     }
   })
 }
