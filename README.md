@@ -49,7 +49,7 @@ The proofs are about the server. What the page shows and sends is only tested. B
 - A collection is of a drum that its driver had, has the liters that went aboard, and is never changed.
 - Only a restaurant changes its details, or posts or edits its drums. Only a dispatcher changes the districts, the travel times or the depot's settings.
 - Only a route's driver sets its tank and hours, and they can only cut the hours if the route then works.
-- Before midnight, nobody who is signed in can release another driver's drum or end their route, unless they're a dispatcher. A restaurant's withdrawal of its own drum doesn't count as that.
+- Before midnight, nobody who is signed in can release another driver's drum or end their route, unless they're a dispatcher. That doesn't cover a restaurant's withdrawal of its own drum.
 
 **Proved of the record:** whoever is sent a collection gets the pumped liters that were saved, and the posted ones if they differ. That they get each of their collections, once, is only tested.
 

@@ -149,7 +149,7 @@ fn may_report(was: Route, now: Route, minute: Int) -> Bool {
   }
 }
 
-// With `reports_count_for_one_drive`, an id and a number then stand for one drive to one stop, for
+// With `reports_count_for_one_drive`, an id and a number stand for one drive to one stop, for
 // good.
 pub fn each_drive_has_its_own_number(before: State, after: State) -> Bool {
   after.routes.all_changes(before.routes, (_, old_route, new_route) => {
