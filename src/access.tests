@@ -5,13 +5,13 @@ import server/access_test { Customer }
 import server/scenarios { Reply, TestClient, anonymous, checkpoint, wait }
 import server/two_worlds
 import ../share/clock { hours }
-import ./account { joined, mailed_code, signed_in }
+import ./account { mailed_code, signed_in }
 import ./board { take_offer }
 import ./districts { harbor, open_town }
 import ./drums { first_drum, post_drum, set_liters }
 import ./history { collect_from }
 import ./main { play }
-import ./people { invited }
+import ./people { id_of, invited }
 import ./restaurants { move_to, profile, Profile, restaurant }
 import ./route { Shift }
 import ./shifts { change_shift, driver, plan_of }
@@ -127,13 +127,13 @@ const for_restaurants = "/_calls/drums/* /_calls/restaurants/*"
 // prints a line to add here, and a release waits for that.
 fn set_up_users(name: Str) -> Customer {
   // Everyone comes first, so that they can all try each call that only works once.
-  (admin, owner, signed_out) = (signed_in("admin"), joined(name), joined("old-{name}"))
-  (trucker, _) = invited("driver-{name}", :driver)
-  ((clerk, _), (leaver, leaver_id)) =
-    (invited("clerk-{name}", :dispatcher), invited("left-{name}", :dispatcher))
-  (idle_user, (idle_trucker, _)) = (joined("idle-{name}"), invited("idle-driver-{name}", :driver))
-  (dismissed, dismissed_id) = invited("dismissed-{name}", :dispatcher)
-  admin.send(Server.people.set_disabled(dismissed_id, true))
+  (admin, owner, signed_out) = (signed_in("admin"), invited(name), invited("old-{name}"))
+  trucker = invited("driver-{name}", :driver)
+  (clerk, leaver) = (invited("clerk-{name}", :dispatcher), invited("left-{name}", :dispatcher))
+  (idle_user, idle_trucker) = (invited("idle-{name}"), invited("idle-driver-{name}", :driver))
+  dismissed = invited("dismissed-{name}", :dispatcher)
+  leaver_id = id_of(admin, "left-{name}")
+  admin.send(Server.people.set_disabled(id_of(admin, "dismissed-{name}"), true))
   expect signed_out.post("/_calls/sign_out", "").status() == 204
   owner.send(Server.account.change_password("a-password", "a-password"))
   user = signed_in(name)
@@ -208,7 +208,8 @@ test "a stranger can't create an account, by the page or by a call" with scenari
 test "a dispatcher who has been disabled can't withdraw a drum that they had seen"
     with scenarios, test_tabs {
   play_in_town(() => {
-    ((dee, dee_id), since) = (invited("dee", :dispatcher), checkpoint())
+    (dee, since) = (invited("dee", :dispatcher), checkpoint())
+    dee_id = id_of(dee, "dee")
     dee.send(Server.people.invite("luigi", "luigi@example.com", :restaurant))
     anonymous().send(Server.reset.set_password(mailed_code("luigi", since), "a-password"))
     luigi = signed_in("luigi")

@@ -2,13 +2,14 @@ import calls { Edit }
 import test_tabs { BrowserTab, css }
 import server/scenarios { TestClient, wait }
 import ../share/clock { hours }
-import ./account { joined, signed_in }
+import ./account { signed_in }
 import ./board { take_offer }
 import ./districts { harbor, hills, market, open_town }
 import ./driving
 import ./drums { first_drum, post_drum, Posting, set_liters }
 import ./history { collect_from }
 import ./main { play }
+import ./people { invited }
 import ./news
 import ./restaurants { Profile, restaurant }
 import ./searching { check_searches, hide_column, search }
@@ -169,7 +170,7 @@ fn open_waiting_drums() -> BrowserTab {
       "11:00",
     ),
   ] {
-    owner = joined(name)
+    owner = invited(name)
     profile = Profile { name, district, entrance }
     _ = owner.send(Server.restaurants.save(Edit.of(none, some(profile))))
     _ = post_drum(owner, liters, from: opens)

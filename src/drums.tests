@@ -1,7 +1,6 @@
 import test_tabs { css }
 import server/scenarios { TestClient, wait }
 import ../share/clock { hours }
-import ./account { joined }
 import ./board { take_offer }
 import ./districts { harbor, market, open_town }
 import ./main { play }
@@ -76,8 +75,8 @@ test "a drum is posted once, whatever the network does" with scenarios, test_tab
 test "only a restaurant with details can post, and only so many" with scenarios {
   play(() => {
     (_, luigi) = (open_town(), restaurant("luigi", harbor))
-    expect post_drum(invited("ann", :driver).0, 50) fails e and e.kind is :forbidden
-    expect post_drum(joined("wong"), 50) fails e and e.message.contains("details first")
+    expect post_drum(invited("ann", :driver), 50) fails e and e.kind is :forbidden
+    expect post_drum(invited("wong"), 50) fails e and e.message.contains("details first")
     for _ in 0..20 { _ = post_drum(luigi, 50) }
     expect post_drum(luigi, 50) fails e and e.message.contains("already have 20 drums")
   })
@@ -168,7 +167,7 @@ test "hours that end at 00:00 are refused, with what to enter for midnight"
     tab.click("Post drum")
     expect tab.has_text(css(".drum"), "Door open 17:00–23:59")
 
-    reply = invited("ann", :driver).0
+    reply = invited("ann", :driver)
       .post("/_calls/shifts/start", `{"shift":{"tank":9,"hours":{"from":"17:00","until":"00:00"}}}`)
     expect reply.status() == 400 and reply.contains(advice)
   })

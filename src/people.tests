@@ -2,7 +2,7 @@ import tasks
 import test_tabs { open_tab }
 import server/scenarios { Call, TestClient, anonymous, checkpoint }
 import ../share/clock { hours }
-import ./account { joined, mailed_code, signed_in }
+import ./account { mailed_code, signed_in }
 import ./dispatch
 import ./districts { harbor, open_town }
 import ./drums { Posting }
@@ -14,12 +14,12 @@ import ./roles { Role }
 import ./route { Shift }
 import ./shifts
 
-// Returns someone whom the admin has invited, and their account's id.
-pub fn invited(name: Str, role: Role = :restaurant) -> (TestClient, Text) {
+// Returns someone whom the admin has invited, and who has chosen a password and signed in.
+pub fn invited(name: Str, role: Role = :restaurant) -> TestClient {
   (admin, since) = (signed_in("admin"), checkpoint())
   admin.send(Server.people.invite(name, "{name}@example.com", role))
   anonymous().send(Server.reset.set_password(mailed_code(name, since), "a-password"))
-  (signed_in(name), id_of(admin, name))
+  signed_in(name)
 }
 
 pub fn id_of(staff: TestClient, name: Str) -> Text {
@@ -54,7 +54,7 @@ test "an admin invites someone as a dispatcher, demotes them, and disables them"
 
 test "a dispatcher can't appoint a dispatcher, or change their equals or an admin" with scenarios {
   play(() => {
-    ((ann, _), _) = (invited("ann", :dispatcher), invited("bo", :dispatcher))
+    (ann, _) = (invited("ann", :dispatcher), invited("bo", :dispatcher))
     inviting = Server.people.invite("cy", "cy@example.com", :dispatcher)
     expect ann.send(inviting) fails e and e.kind is :forbidden
     for person in ann.send(Server.people.list()) {
@@ -65,17 +65,18 @@ test "a dispatcher can't appoint a dispatcher, or change their equals or an admi
 
 test "an admin can disable another, even the first, but not themselves" with scenarios {
   play(() => {
-    ((ann, ann_id), first) = (invited("ann", :admin), signed_in("admin"))
+    (ann, first) = (invited("ann", :admin), signed_in("admin"))
     ann.send(Server.people.set_disabled(id_of(ann, "admin"), true))
     expect first.send(Server.people.list()) fails e and e.kind is :signed_out
-    expect ann.send(Server.people.set_disabled(ann_id, true)) fails e and e.kind is :forbidden
+    expect ann.send(Server.people.set_disabled(id_of(ann, "ann"), true)) fails e
+      and e.kind is :forbidden
   })
 }
 
 test "someone who is invited as a restaurant is one, until a dispatcher makes them a driver"
     with scenarios {
   play(() => {
-    ((dee, _), ann) = (invited("dee", :dispatcher), joined("ann"))
+    (dee, ann) = (invited("dee", :dispatcher), invited("ann"))
     ann_id = id_of(dee, "ann")
     expect ann.send(Server.account.me()).role is :restaurant
     expect ann.send(Server.people.set_role(ann_id, :driver)) fails e and e.kind is :forbidden
@@ -111,7 +112,8 @@ test "a restaurant that posts just as it's promoted or disabled leaves no drum" 
 test "a driver who starts just as their role changes is left with no route" with scenarios {
   set_time_limit(2m)
   play(() => {
-    (admin, (ann, id)) = (signed_in("admin"), invited("ann", :driver))
+    (admin, ann) = (signed_in("admin"), invited("ann", :driver))
+    id = id_of(admin, "ann")
     race(
       admin.new_call(Server.people.set_role(id, each(Role.dispatcher, Role.restaurant))),
       ann.new_call(Server.shifts.start(Shift { tank: 500, hours: hours("10:00", "16:00") })),

@@ -1,17 +1,17 @@
 import test_tabs { BrowserTab, css }
 import server/scenarios { TestClient }
-import ./account { joined, signed_in }
+import ./account { signed_in }
 import ./board { take_offer }
 import ./dispatch
 import ./districts { harbor, hills, market, open_town }
 import ./drums { post_drum }
 import ./main { play }
-import ./people { id_of }
+import ./people { id_of, invited }
 import ./shifts { driver }
 
-// Returns someone who has joined, and filled in their details.
+// Returns a restaurant that has filled in its details.
 pub fn restaurant(name: UserName, district: DistrictId) -> TestClient {
-  owner = joined(name.lower_ascii().replace(" ", "-"))
+  owner = invited(name.lower_ascii().replace(" ", "-"))
   _ = owner.send(Server.restaurants.save(Edit.of(none, some(profile(name, district)))))
   owner
 }
@@ -33,7 +33,7 @@ pub fn move_to(owner: TestClient, district: DistrictId) {
 
 test "a restaurant fills in its details, once there are districts" with scenarios, test_tabs {
   play(() => {
-    tab = joined("luigi").open_tab("/restaurant")
+    tab = invited("luigi").open_tab("/restaurant")
     expect tab.has_text(css(".empty"), "hasn't added any districts")
     _ = open_town()
     tab.reload()

@@ -4,8 +4,7 @@
 
 pub type Role = restaurant | driver | dispatcher | admin
 
-// Whoever joins starts at 0. The gaps are for later roles, since a saved rank can't change its
-// meaning.
+// The gaps are for later roles, since a saved rank can't change its meaning.
 pub table Role.rank(self) -> Int {
   :restaurant => 0
   :driver     => 1

@@ -42,7 +42,6 @@ pub fn add(edit router: backend.Router) {
   restaurants.add_routes(edit router)
   shifts.add_routes(edit router)
   backend.add_sign_out(edit router, database)
-  router.background(() => account_mail.send_codes(database))
   router.background(() => account_mail.send_links(database))
   router.background(() => {
     jobs.when_due(database, db => db.routes.times(it => it.closes), assignments.end_at_midnight)

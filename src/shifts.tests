@@ -1,7 +1,6 @@
 import test_tabs { css }
 import server/scenarios { TestClient, becomes_true, move_clock }
 import ../share/clock { hours }
-import ./account { joined }
 import ./dispatch { end_route_of }
 import ./districts { open_town }
 import ./driving { finish_route }
@@ -16,7 +15,7 @@ pub fn driver(
   from: Str = "10:00",
   until: Str = "16:00",
 ) -> TestClient {
-  (client, _) = invited(name, :driver)
+  client = invited(name, :driver)
   client.send(Server.shifts.start(Shift { tank, hours: hours(from, until) }))
   client
 }
@@ -32,7 +31,7 @@ pub fn change_shift(client: TestClient, tank: Liters, from: Str, until: Str) {
 
 test "a driver enters their tank and hours, and then changes them" with scenarios, test_tabs {
   play(() => {
-    tab = invited("ann", :driver).0.open_tab("/")
+    tab = invited("ann", :driver).open_tab("/")
     tab.type("Tank size in liters", "900")
     tab.type("Start work", "06:00")
     tab.type("Finish by", "08:30")
@@ -71,7 +70,7 @@ test "a dialog that was open on one route doesn't come back on the next" with sc
 test "only a driver has a route, and only one" with scenarios {
   play(() => {
     starting = Server.shifts.start(Shift { tank: 500, hours: hours("10:00", "12:00") })
-    for other in [open_town(), joined("luigi")] {
+    for other in [open_town(), invited("luigi")] {
       expect other.send(starting) fails e and e.message == "That's only for drivers."
     }
 
