@@ -5,21 +5,24 @@ import server/access_test { Customer }
 import server/scenarios { Reply, TestClient, anonymous, checkpoint, wait }
 import server/two_worlds
 import ../share/clock { hours }
-import ./account { mailed_code, signed_in }
-import ./board { take_offer }
-import ./districts { harbor, open_town }
-import ./drums { first_drum, post_drum, set_liters }
-import ./history { collect_from }
-import ./main { play }
-import ./people { id_of, invited }
-import ./restaurants { move_to, profile, Profile, restaurant }
-import ./route { Shift }
-import ./shifts { change_shift, driver, plan_of }
-import ./state { Entrance }
-import ./driving { finish_route }
+import ./account
+import ./board
 import ./dispatch
+import ./driving
+import ./drums
+import ./helpers/scenes {
+  change_shift, collect_from, driver, finish_route, first_drum, harbor, id_of, invited, mailed_code,
+  open_town, plan_of, post_drum, profile, restaurant, set_liters, signed_in, take_offer,
+}
+import ./history
+import ./main { play }
 import ./news
+import ./people
 import ./reset
+import ./restaurants { Profile }
+import ./route { Shift }
+import ./shifts
+import ./state { Entrance }
 
 // This fails if a user can see or change what's another's, or use what's only for dispatchers. It
 // finds each export by itself.

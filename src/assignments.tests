@@ -1,18 +1,19 @@
 import calls { Edit, Seen }
 import test_tabs { css }
 import server/scenarios { becomes_true, kill, start, wait }
-import ./board { take_offer }
-import ./districts { harbor, open_town }
-import ./drums { first_drum, post_drum }
-import ./history { collect_from }
-import ./main { play }
-import ./people { id_of }
-import ./restaurants { restaurant }
-import ./shifts { driver, plan_of }
-import ./town { Settings }
-import ./news
+import ./board
 import ./depot
-import ./dispatch { end_route_of }
+import ./dispatch
+import ./drums
+import ./helpers/scenes {
+  collect_from, driver, end_route_of, first_drum, harbor, id_of, open_town, plan_of, post_drum,
+  restaurant, take_offer,
+}
+import ./main { play }
+import ./news
+import ./people
+import ./shifts
+import ./town { Settings }
 
 test "a driver is told when a restaurant withdraws one of their stops" with scenarios, test_tabs {
   play(() => {

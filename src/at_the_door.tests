@@ -2,19 +2,18 @@
 import calls { Seen }
 import test_tabs { css }
 import server/scenarios { TestClient, becomes_true, move_clock, wait }
-import ./account { signed_in }
-import ./board { first_wins, take_offer }
-import ./dispatch { end_route_of }
-import ./districts { harbor, market, open_town }
+import ./board
+import ./dispatch
 import ./driving
-import ./drums { first_drum, post_drum, withdraw_drum }
-import ./history { liters_listed }
+import ./drums
+import ./helpers/scenes {
+  driver, end_route_of, first_drum, first_wins, harbor, id_of, liters_listed, market, offer_of,
+  open_town, plan_of, post_drum, restaurant, signed_in, take_offer, withdraw_drum,
+}
 import ./main { play }
 import ./news
-import ./people { id_of }
-import ./restaurants { restaurant }
-import ./shifts { driver, plan_of }
-import ./unloading { offer_of }
+import ./people
+import ./shifts
 
 data Trip { admin: TestClient, ann: TestClient, luigi: TestClient, drum: Text }
 

@@ -1,26 +1,15 @@
 import calls { Edit }
 import tasks
 import test_tabs { css }
-import server/scenarios { Call, TestClient, becomes_true, kill, start, wait }
-import ./districts { harbor, hills, market, open_town, set_depot_drive }
-import ./drums { first_drum, post_drum, set_liters }
-import ./main { play }
-import ./restaurants { restaurant }
-import ./shifts { change_shift, driver, plan_of }
-import ./driving
+import server/scenarios { becomes_true, kill, start, wait }
 import ./dispatch
-
-pub fn quote_for(client: TestClient, drum_id: Str) -> Seen<Quote> {
-  listings = client.send(Server.board.mine()).listings
-  Seen.of(
-    listings.first_where(it => it.quote.pickup.drum_id == drum_id)?.quote
-      else panic("it isn't offered")
-  )
+import ./driving
+import ./drums
+import ./helpers/scenes {
+  change_shift, driver, first_drum, first_wins, harbor, hills, market, open_town, plan_of,
+  post_drum, quote_for, restaurant, set_depot_drive, set_liters, take_offer,
 }
-
-pub fn take_offer(client: TestClient, drum_id: Str) {
-  client.send(Server.board.take_drum(quote_for(client, drum_id)))
-}
+import ./main { play }
 
 test "of four drivers who take a drum at once, one gets it and the rest are told" with scenarios {
   set_time_limit(2m)
@@ -33,14 +22,6 @@ test "of four drivers who take a drum at once, one gets it and the rest are told
     expect drivers.map(it => plan_of(it).ahead.size == 1) == replies.map(it => it.status() == 200)
     expect drivers.sum(it => plan_of(it).liters) == 200
   })
-}
-
-// Sends two calls at once. Just one has to be accepted, and the other refused with a reason.
-pub fn first_wins(first: Call, second: Call) -> Bool {
-  (both, starter) = ([first, second], each(0, 1))
-  replies = simulate(only: [], () => tasks.map_index(2, i => both[(starter + i) % 2].send()))
-  expect replies.count(it => it.status() == 200) == 1 and replies.all(it => it.status() < 500)
-  replies[starter].status() == 200
 }
 
 test "a driver who takes two drums at once can't overfill their tank" with scenarios {

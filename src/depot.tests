@@ -1,8 +1,7 @@
 import test_tabs { css }
 import server/scenarios
-import ./account { signed_in }
+import ./helpers/scenes { driver, signed_in }
 import ./main { play }
-import ./shifts { driver }
 
 test "a dispatcher sets the depot's clock and the loading time" with scenarios, test_tabs {
   play(() => {

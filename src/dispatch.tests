@@ -1,31 +1,18 @@
 import calls { Edit }
 import test_tabs { BrowserTab, css }
-import server/scenarios { TestClient, wait }
+import server/scenarios { wait }
 import ../share/clock { hours }
-import ./account { signed_in }
-import ./board { take_offer }
-import ./districts { harbor, hills, market, open_town }
 import ./driving
-import ./drums { first_drum, post_drum, Posting, set_liters }
-import ./history { collect_from }
-import ./main { play }
-import ./people { invited }
-import ./news
-import ./restaurants { Profile, restaurant }
-import ./searching { check_searches, hide_column, search }
-import ./shifts { driver, plan_of }
-import ./state { Entrance }
-
-pub fn end_route_of(admin: TestClient, trucker: TestClient) {
-  plan = plan_of(trucker)
-  stops = StopIds {
-    route_id: plan.route_id,
-    collected: (plan.unloaded.flat_map(it => it.drums) + plan.aboard).map(it => it.drum_id),
-    ahead: plan.ahead.map(it => it.id),
-  }
-
-  admin.send(Server.dispatch.end_route(plan.driver_id, Seen.of(stops)))
+import ./drums { Posting }
+import ./helpers/scenes {
+  collect_from, driver, first_drum, harbor, hills, invited, market, open_town, plan_of, post_drum,
+  restaurant, set_liters, signed_in, take_offer,
 }
+import ./helpers/screens { check_searches, hide_column, search }
+import ./main { play }
+import ./news
+import ./restaurants { Profile }
+import ./state { Entrance }
 
 test "a new board tells its dispatcher how to begin" with scenarios, test_tabs {
   play(() => {

@@ -1,47 +1,7 @@
 import test_tabs { BrowserTab, css }
-import server/scenarios { TestClient, wait }
-import ./account { signed_in }
+import server/scenarios { wait }
+import ./helpers/scenes { harbor, market, new_district, open_town, saved_details, signed_in }
 import ./main { play }
-
-// The ids that `open_town` gives its districts.
-pub const harbor = 1
-pub const market = 2
-pub const hills = 3
-
-// Returns the admin, who has entered these travel times. No two pairs share a time, and most differ
-// by direction, so that a wrong leg gives a wrong total.
-//
-//     from \ to  Depot  Harbor  Market  Hills
-//     Depot          0      20      10     40
-//     Harbor        22       4      15     35
-//     Market        11      14       5     30
-//     Hills         40      37      30      8
-pub fn open_town() -> TestClient {
-  admin = signed_in("admin")
-  _ = admin.send(Server.districts.add(district("Harbor", 4, [(22, 20)])))
-  _ = admin.send(Server.districts.add(district("Market", 5, [(11, 10), (14, 15)])))
-  _ = admin.send(Server.districts.add(district("Hills", 8, [(40, 40), (37, 35), (30, 30)])))
-  admin
-}
-
-// `times` are there and back, for the depot and then each district in turn.
-fn district(name: DistrictName, within: DriveMinutes, times: [(Int, Int)]) -> Details {
-  legs = List.filled_by(times.size, i => Leg { other: i, there: times[i].0, back: times[i].1 })
-  Details { name, within, legs }
-}
-
-fn saved_details(admin: TestClient, id: DistrictId) -> Details {
-  rows = admin.send(Server.districts.travel_times())
-  rows.first_where(row => row.district.id == id)?.details else panic("there's no such district")
-}
-
-// Sets the time between a district and the depot, in both directions.
-pub fn set_depot_drive(admin: TestClient, id: DistrictId, minutes: DriveMinutes) {
-  seen = saved_details(admin, id)
-  var changed = copy seen
-  changed.legs[0] = Leg { other: depot, there: minutes }
-  _ = admin.send(Server.districts.update(id, Edit.of(seen, changed)))
-}
 
 test "a dispatcher adds districts, and the table shows each direction" with scenarios, test_tabs {
   play(() => {
@@ -92,7 +52,7 @@ test "a dispatcher edits one district and removes another" with scenarios, test_
 test "a form that's out of date can't leave a gap, or undo someone's change" with scenarios {
   play(() => {
     admin = open_town()
-    expect admin.send(Server.districts.add(district("Docks", 4, [(9, 9)]))) fails e
+    expect admin.send(Server.districts.add(new_district("Docks", 4, [(9, 9)]))) fails e
       and e.message.contains("just added or removed a district")
 
     seen = saved_details(admin, harbor)
@@ -142,7 +102,7 @@ test "a district's form keeps what was typed, whichever districts come and go"
     (gains_one, removed) =
       each<(Bool, Int?)>((true, none), (false, some(harbor)), (true, some(market)))
     if gains_one {
-      _ = admin.send(Server.districts.add(district("Zoo", 9, [(9, 9), (9, 9), (9, 9), (9, 9)])))
+      _ = admin.send(Server.districts.add(new_district("Zoo", 9, [(9, 9), (9, 9), (9, 9), (9, 9)])))
     }
 
     if removed is some(id) { admin.send(Server.districts.remove(id)) }

@@ -3,26 +3,17 @@ import tasks
 import test_tabs { BrowserTab, css }
 import server/scenarios { TestClient, becomes_true, wait }
 import ../share/clock { clock_text }
-import ./account { signed_in }
-import ./board { first_wins, quote_for, take_offer }
+import ./board
 import ./dispatch
-import ./districts { harbor, hills, market, open_town }
-import ./drums { first_drum, post_drum }
-import ./history { collect_from }
+import ./districts
+import ./drums
+import ./helpers/scenes {
+  collect_from, driver, finish_route, first_drum, first_wins, harbor, hills, id_of, market, move_to,
+  offers_of, open_town, plan_of, post_drum, quote_for, restaurant, route_of, signed_in, take_offer,
+  undo_drive,
+}
 import ./main { play }
-import ./people { id_of }
-import ./restaurants { move_to, restaurant }
-import ./shifts { driver, plan_of }
-
-// These two do as a screen that's up to date would.
-pub fn undo_drive(client: TestClient) {
-  plan = plan_of(client)
-  client.send(Server.driving.undo_set_off(plan.route_id, plan.drive_number))
-}
-
-pub fn finish_route(client: TestClient) {
-  client.send(Server.driving.finish(plan_of(client).route_id))
-}
+import ./people
 
 test "a driver sets off, collects, finishes and goes out again with an empty tank"
     with scenarios, test_tabs {
@@ -102,20 +93,6 @@ test "a district isn't removed while a route has been through it" with scenarios
 }
 
 // ## Giving a place
-
-// Each offer's liters and detour, when its loading would begin, and when they'd be back.
-fn offers_of(client: TestClient) -> List<Text> {
-  client.send(Server.board.mine()).listings.map(it => {
-    times = "at {clock_text(it.visit.begins)}, back by {clock_text(it.back_at)}"
-    Text("{it.quote.pickup.liters} L for +{it.quote.extra_minutes}, {times}")
-  })
-}
-
-// The route's minutes, and when they'll be back.
-pub fn route_of(client: TestClient) -> Text {
-  plan = plan_of(client)
-  "{plan.minutes} min, back by {clock_text(plan.back_at)}"
-}
 
 fn give_place_in(tab: BrowserTab, place: Str) {
   tab.type("Where you are now", place)

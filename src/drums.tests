@@ -1,36 +1,13 @@
 import test_tabs { css }
-import server/scenarios { TestClient, wait }
-import ../share/clock { hours }
-import ./board { take_offer }
-import ./districts { harbor, market, open_town }
-import ./main { play }
-import ./people { invited }
-import ./restaurants { move_to, restaurant }
-import ./shifts { driver }
-import ./town { Settings }
+import server/scenarios { wait }
 import ./depot
 import ./driving
-
-pub fn post_drum(
-  owner: TestClient,
-  liters: Liters,
-  from: Str = "08:00",
-  until: Str = "18:00",
-) -> Text {
-  owner.send(Server.drums.post(Posting { liters, door: hours(from, until) }))
+import ./helpers/scenes {
+  driver, first_drum, harbor, invited, market, move_to, open_town, post_drum, restaurant,
+  set_liters, take_offer,
 }
-
-pub fn first_drum(owner: TestClient) -> OwnDrum { copy owner.send(Server.drums.mine())[0].drum }
-
-pub fn withdraw_drum(owner: TestClient, id: Str) {
-  shown = owner.send(Server.drums.mine()).first_where(it => it.drum.id == id)?.drum
-  owner.send(Server.drums.withdraw(Seen.of(shown else panic("it isn't listed"))))
-}
-
-pub fn set_liters(owner: TestClient, drum: OwnDrum, liters: Liters) {
-  change = Edit.of(drum.posting, Posting { ..drum.posting, liters })
-  _ = owner.send(Server.drums.update(drum.id, change))
-}
+import ./main { play }
+import ./town { Settings }
 
 test "a restaurant posts a drum, corrects it and withdraws it" with scenarios, test_tabs {
   play(() => {

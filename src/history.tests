@@ -1,29 +1,18 @@
 import calls { Edit }
 import test_tabs { BrowserTab, css }
-import server/scenarios { TestClient, becomes_true, move_clock, wait }
+import server/scenarios { becomes_true, move_clock, wait }
 import ../share/clock { hours }
-import ./account { signed_in }
-import ./board { take_offer }
 import ./depot
-import ./districts { harbor, market, open_town }
 import ./driving
-import ./drums { post_drum }
+import ./helpers/scenes {
+  collect_from, driver, harbor, liters_listed, market, open_town, post_drum, restaurant, signed_in,
+  take_offer,
+}
+import ./helpers/screens { check_searches, hide_column, search }
 import ./main { play }
-import ./restaurants { restaurant }
 import ./route { Liters, Shift }
-import ./searching { check_searches, hide_column, search }
-import ./shifts { driver }
+import ./shifts
 import ./town { Settings }
-
-pub fn collect_from(owner: TestClient, collector: TestClient, liters: Liters) {
-  drum = post_drum(owner, liters, until: "23:59")
-  take_offer(collector, drum)
-  collector.send(Server.driving.collect(drum, liters))
-}
-
-pub fn liters_listed(client: TestClient) -> List<Int> {
-  client.send(Server.history.ledger(none)).records.map(record => record.liters)
-}
 
 test "each person sees their own collections, by the depot's months" with scenarios, test_tabs {
   play(() => {

@@ -1,6 +1,6 @@
 import time { TimeOfDay }
 import ../share/clock { at, Hours }
-import ./districts { harbor, hills, market }
+import ./helpers/scenes { harbor, hills, market }
 import ./route { route_with, sample_town, stop_at, town_with, two_loads }
 
 fn offer_for(roads: Town, route: Route, now: Int, stop: DrumStop) -> Offer? {

@@ -1,16 +1,15 @@
 // Presses on a screen that shows an earlier drive or route. The numbered cases are the ticket's.
 import test_tabs { BrowserTab, css }
 import server/scenarios { TestClient, becomes_true, wait }
-import ./board { take_offer }
-import ./dispatch { end_route_of }
-import ./districts { harbor, market, open_town }
-import ./driving { finish_route, undo_drive }
-import ./drums { post_drum }
-import ./history { collect_from }
+import ./board
+import ./driving
+import ./helpers/scenes {
+  collect_from, driver, end_route_of, finish_route, harbor, market, offer_of, open_town, plan_of,
+  post_drum, restaurant, take_offer, undo_drive,
+}
+import ./helpers/screens { press }
 import ./main { play }
-import ./restaurants { restaurant }
-import ./shifts { driver, plan_of }
-import ./unloading { offer_of }
+import ./shifts
 
 const drive_is_over =
   "You're no longer on the drive that this screen showed, so nothing was undone."
@@ -20,13 +19,6 @@ const route_is_over = "The route that this screen showed has already ended, so n
 fn is_told_once_online(tab: BrowserTab, message: Str) -> Bool {
   tab.set_network(:ok)
   becomes_true(10s, () => tab.is_visible(message))
-}
-
-// Presses those buttons on a screen that's up to date.
-fn press(client: TestClient, buttons: [Str]) {
-  tab = client.open_tab("/")
-  for button in buttons { tab.click(button) }
-  tab.close()
 }
 
 test "case 4: an old \"I haven't left\" doesn't cancel the next drive" with scenarios, test_tabs {

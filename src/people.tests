@@ -1,31 +1,19 @@
 import tasks
 import test_tabs { open_tab }
-import server/scenarios { Call, TestClient, anonymous, checkpoint }
+import server/scenarios { Call, anonymous, checkpoint }
 import ../share/clock { hours }
-import ./account { mailed_code, signed_in }
 import ./dispatch
-import ./districts { harbor, open_town }
 import ./drums { Posting }
+import ./helpers/scenes {
+  driver, harbor, id_of, invited, mailed_code, open_town, restaurant, signed_in,
+}
+import ./helpers/screens { check_searches, hide_column }
 import ./main { play }
 import ./people
 import ./reset
-import ./restaurants { restaurant }
 import ./roles { Role }
 import ./route { Shift }
 import ./shifts
-
-// Returns someone whom the admin has invited, and who has chosen a password and signed in.
-pub fn invited(name: Str, role: Role = :restaurant) -> TestClient {
-  (admin, since) = (signed_in("admin"), checkpoint())
-  admin.send(Server.people.invite(name, "{name}@example.com", role))
-  anonymous().send(Server.reset.set_password(mailed_code(name, since), "a-password"))
-  signed_in(name)
-}
-
-pub fn id_of(staff: TestClient, name: Str) -> Text {
-  everyone = staff.send(Server.people.list())
-  copy (everyone.first_where(it => it.email == "{name}@example.com") else panic("not listed")).id
-}
 
 test "an admin invites someone as a dispatcher, demotes them, and disables them"
     with scenarios, test_tabs {
@@ -120,5 +108,15 @@ test "a driver who starts just as their role changes is left with no route" with
     )
 
     expect admin.send(Server.dispatch.overview()).plans.is_empty()
+  })
+}
+
+test "a search of the people goes by the columns that are shown" with scenarios, test_tabs {
+  set_time_limit(5m)
+  play(() => {
+    (admin, _, _) = (open_town(), restaurant("luigi", harbor), driver("ann"))
+    tab = admin.open_tab("/people")
+    hide_column(tab, each("Email", "Role"))
+    check_searches(tab)
   })
 }

@@ -2,18 +2,16 @@
 // ticket's.
 import test_tabs { BrowserTab, css }
 import server/scenarios { TestClient, becomes_true, kill, start, wait }
-import ./board { first_wins, quote_for, take_offer }
-import ./dispatch { end_route_of }
-import ./districts { harbor, market, open_town }
-import ./driving { route_of }
-import ./drums { post_drum }
-import ./history { liters_listed }
+import ./board
+import ./driving
+import ./helpers/scenes {
+  driver, end_route_of, first_wins, harbor, liters_listed, market, offer_of, open_town, plan_of,
+  post_drum, quote_for, restaurant, route_of, take_offer,
+}
 import ./main { play }
 import ./news
-import ./restaurants { restaurant }
 import ./route { Liters }
-import ./shifts { driver, plan_of }
-import ./unloading { Morning, offer_of, two_loads }
+import ./unloading { Morning, two_loads }
 
 data Visit { admin: TestClient, ann: TestClient, luigi: TestClient, drum: Text }
 

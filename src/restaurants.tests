@@ -1,35 +1,13 @@
 import test_tabs { BrowserTab, css }
-import server/scenarios { TestClient }
-import ./account { signed_in }
-import ./board { take_offer }
+import server/scenarios
 import ./dispatch
-import ./districts { harbor, hills, market, open_town }
-import ./drums { post_drum }
+import ./districts
+import ./helpers/scenes {
+  driver, harbor, hills, id_of, invited, market, move_to, open_town, post_drum, restaurant,
+  signed_in, take_offer,
+}
 import ./main { play }
-import ./people { id_of, invited }
-import ./shifts { driver }
-
-// Returns a restaurant that has filled in its details.
-pub fn restaurant(name: UserName, district: DistrictId) -> TestClient {
-  owner = invited(name.lower_ascii().replace(" ", "-"))
-  _ = owner.send(Server.restaurants.save(Edit.of(none, some(profile(name, district)))))
-  owner
-}
-
-pub fn profile(name: UserName, district: DistrictId, gate_code: Int = 1234) -> Profile {
-  entrance = Entrance {
-    address: "1 {name} Street",
-    phone: "555 0100",
-    directions: "Gate {gate_code}",
-  }
-
-  Profile { name, district, entrance }
-}
-
-pub fn move_to(owner: TestClient, district: DistrictId) {
-  seen = owner.send(Server.restaurants.mine())
-  _ = owner.send(Server.restaurants.save(Edit.of(seen, seen.map(it => Profile { ..it, district }))))
-}
+import ./people
 
 test "a restaurant fills in its details, once there are districts" with scenarios, test_tabs {
   play(() => {

@@ -3,14 +3,15 @@
 import calls { Seen }
 import server/scenarios { TestClient, wait }
 import ../share/clock { at, clock_text }
-import ./board { quote_for, Quote }
+import ./board { Quote }
 import ./dispatch
-import ./districts { harbor, hills, market, open_town }
-import ./driving { undo_drive }
-import ./drums { post_drum, withdraw_drum }
+import ./driving
+import ./drums
+import ./helpers/scenes {
+  driver, harbor, hills, market, open_town, plan_of, post_drum, quote_for, restaurant, undo_drive,
+  withdraw_drum,
+}
 import ./main { play }
-import ./restaurants { restaurant }
-import ./shifts { driver, plan_of }
 
 type Pick = Int where 0 <= it <= 5
 type Place = Int where 0 <= it <= hills

@@ -1,5 +1,5 @@
 import ../share/clock { at, hours }
-import ./districts { harbor, hills, market }
+import ./helpers/scenes { harbor, hills, market }
 
 // The same travel times as `districts.open_town` has, and ten minutes to load.
 pub fn sample_town() -> Town {

@@ -4,14 +4,11 @@
 import calls { Seen }
 import server/scenarios { TestClient, kill, start, wait }
 import ../share/clock { hours }
-import ./board { quote_for }
-import ./dispatch { end_route_of }
-import ./districts { harbor, open_town }
-import ./drums { post_drum }
+import ./helpers/scenes {
+  driver, end_route_of, harbor, open_town, plan_of, post_drum, quote_for, restaurant,
+}
 import ./main { play }
-import ./restaurants { restaurant }
 import ./route { Shift }
-import ./shifts { driver, plan_of }
 
 type Driver = ann | bo
 type Pick = Int where 0 <= it <= 3

@@ -1,33 +1,8 @@
 import test_tabs { css }
-import server/scenarios { TestClient, becomes_true, move_clock }
+import server/scenarios { becomes_true, move_clock }
 import ../share/clock { hours }
-import ./dispatch { end_route_of }
-import ./districts { open_town }
-import ./driving { finish_route }
+import ./helpers/scenes { driver, end_route_of, finish_route, invited, open_town }
 import ./main { play }
-import ./people { invited }
-import ./route { Liters }
-
-// Returns a driver who has started a route. A scene begins at 09:00.
-pub fn driver(
-  name: Str,
-  tank: Liters = 1000,
-  from: Str = "10:00",
-  until: Str = "16:00",
-) -> TestClient {
-  client = invited(name, :driver)
-  client.send(Server.shifts.start(Shift { tank, hours: hours(from, until) }))
-  client
-}
-
-pub fn plan_of(client: TestClient) -> Plan {
-  client.send(Server.shifts.today()).plan else panic("they have no route")
-}
-
-pub fn change_shift(client: TestClient, tank: Liters, from: Str, until: Str) {
-  change = Edit.of(plan_of(client).shift, Shift { tank, hours: hours(from, until) })
-  _ = client.send(Server.shifts.update(change))
-}
 
 test "a driver enters their tank and hours, and then changes them" with scenarios, test_tabs {
   play(() => {

@@ -3,14 +3,15 @@ import calls { Edit }
 import test_tabs { css }
 import server/scenarios { becomes_true, move_clock, wait }
 import ../share/clock { hours }
-import ./board { take_offer }
-import ./districts { hills, market, open_town }
-import ./drums { post_drum }
-import ./main { play }
-import ./restaurants { restaurant }
-import ./route { Route, Shift }
-import ./shifts { driver, plan_of }
+import ./board
 import ./depot
+import ./drums
+import ./helpers/scenes {
+  driver, hills, market, open_town, plan_of, post_drum, restaurant, take_offer,
+}
+import ./main { play }
+import ./route { Route, Shift }
+import ./shifts
 
 fn moment_of(text: Str) -> Moment { time.parse(text) else panic("that isn't a moment") }
 

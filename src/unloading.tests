@@ -2,31 +2,20 @@
 import calls { Edit, Seen }
 import test_tabs { BrowserTab, css }
 import server/scenarios { TestClient, becomes_true, wait }
-import ../share/clock { clock_text }
-import ./board { first_wins, quote_for, take_offer }
+import ./board
 import ./depot
-import ./dispatch { end_route_of }
-import ./districts { harbor, hills, market, open_town }
-import ./driving { finish_route, route_of }
-import ./drums { first_drum, post_drum }
+import ./dispatch
+import ./districts
+import ./driving
+import ./drums
+import ./helpers/scenes {
+  change_shift, driver, end_route_of, finish_route, first_drum, first_wins, harbor, hills, market,
+  move_to, offer_of, open_town, plan_of, post_drum, quote_for, restaurant, route_of, take_offer,
+}
+import ./helpers/screens { press }
 import ./main { play }
 import ./news
-import ./restaurants { move_to, restaurant }
-import ./shifts { change_shift, driver, plan_of }
 import ./town { Settings }
-
-// That drum's offer, or else why it has none.
-pub fn offer_of(client: TestClient, drum_id: Str) -> Text {
-  sent = client.send(Server.board.mine())
-  if sent.misfits.first_where(it => it.pickup.drum_id == drum_id) is some(misfit) {
-    return misfit.reason
-  }
-
-  listing = sent.listings.first_where(it => it.quote.pickup.drum_id == drum_id)
-    else panic("it isn't waiting")
-  unloading = listing.unloads_at.map(minute => Text(", unloading at {clock_text(minute)}")) else ""
-  "+{listing.quote.extra_minutes} at {clock_text(listing.visit.begins)}{unloading}, back by {clock_text(listing.back_at)}"
-}
 
 // ## Offers
 
@@ -211,12 +200,6 @@ test "case 4: a driver sets off for an unloading, arrives and marks it done"
     expect ann.send(Server.news.mine()).map(it => it.text)
       == ["300 L at rosa is off your route. A dispatcher ended the route."]
   })
-}
-
-fn press(client: TestClient, buttons: [Str]) {
-  tab = client.open_tab("/")
-  for button in buttons { tab.click(button) }
-  tab.close()
 }
 
 // Ann has collected 800 L, and has two unloadings in a row before her last drum. Returns their ids.

@@ -1,10 +1,21 @@
-// Checks a table's search against the text that's on the screen.
+// What a scene does in a browser's tab.
 import test_tabs { BrowserTab, css, role }
-import server/scenarios { wait }
-import ./districts { harbor, open_town }
-import ./main { play }
-import ./restaurants { restaurant }
-import ./shifts { driver }
+import server/scenarios { TestClient, wait }
+
+pub fn sign_in_by_form(tab: BrowserTab, name: Str, password: Str) {
+  tab.type("Email", "{name}@example.com")
+  tab.type("Password", password)
+  tab.click("Sign in")
+}
+
+// Presses those buttons on a screen that's up to date.
+pub fn press(client: TestClient, buttons: [Str]) {
+  tab = client.open_tab("/")
+  for button in buttons { tab.click(button) }
+  tab.close()
+}
+
+// ## Tables
 
 pub fn search(tab: BrowserTab, typed: Str) {
   tab.type("Search", typed)
@@ -45,14 +56,4 @@ pub fn check_searches(tab: BrowserTab, cells: Str = "td") {
   }
 
   search(tab, "")
-}
-
-test "a search of the people goes by the columns that are shown" with scenarios, test_tabs {
-  set_time_limit(5m)
-  play(() => {
-    (admin, _, _) = (open_town(), restaurant("luigi", harbor), driver("ann"))
-    tab = admin.open_tab("/people")
-    hide_column(tab, each("Email", "Role"))
-    check_searches(tab)
-  })
 }
