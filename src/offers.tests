@@ -1,7 +1,7 @@
 import time { TimeOfDay }
 import ../share/clock { at, Hours }
+import ./helpers/samples { route_of_two_loads, route_with, sample_town, stop_at, town_with }
 import ./helpers/scenes { harbor, hills, market }
-import ./route { route_with, sample_town, stop_at, town_with, two_loads }
 
 fn offer_for(roads: Town, route: Route, now: Int, stop: DrumStop) -> Offer? {
   best(roads, route, now, gaps.find(roads, route, now), stop)
@@ -74,7 +74,7 @@ test "a drum that doesn't fit has a reason" {
 }
 
 test "a drum has no room if it's only on time in a load that's full, or that's being unloaded" {
-  route = Route { ..two_loads(800, 300), shift: route_with([], until: "10:00").shift }
+  route = Route { ..route_of_two_loads(800, 300), shift: route_with([], until: "10:00").shift }
   expect obstacle_to(route, stop_at(market, 201, until: "08:19")) is :own_door
   expect obstacle_to(route, stop_at(market, 201, until: "08:20")) is :no_time_to_unload
 

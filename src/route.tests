@@ -1,49 +1,6 @@
-import ../share/clock { at, hours }
+import ../share/clock { at }
+import ./helpers/samples { route_of_two_loads, route_with, sample_town, stop_at }
 import ./helpers/scenes { harbor, hills, market }
-
-// The same travel times as `districts.open_town` has, and ten minutes to load.
-pub fn sample_town() -> Town {
-  town_with([0, 20, 10, 40, 22, 4, 15, 35, 11, 14, 5, 30, 40, 37, 30, 8], 10)
-}
-
-// `minutes` has four rows of four, with the depot's first.
-pub fn town_with(minutes: [Int], loading_minutes: Int) -> Town {
-  var made = Town { settings: town.Settings { loading_minutes } }
-  for id in 1..4 {
-    made.districts.push(town.District { id, name: "District {id}" })
-  }
-
-  for i in 1..16 { made.travel_times[(i / 4, i % 4)] = minutes[i] }
-  made
-}
-
-pub fn stop_at(
-  district: DistrictId,
-  liters: Liters,
-  from: Str = "08:00",
-  until: Str = "18:00",
-) -> DrumStop {
-  DrumStop {
-    drum_id: "{liters}",
-    restaurant_id: "luigi",
-    district,
-    liters,
-    door: hours(from, until),
-  }
-}
-
-pub fn route_with(drums: [DrumStop], tank: Liters = 1000, until: Str = "16:00") -> Route {
-  Route {
-    date: time.date(Moment.epoch()),
-    closes_at: Moment.epoch() + 24h,
-    shift: Shift { tank, hours: hours("08:00", until) },
-    ahead: drums.map(drum => Stop.drum(drum)),
-  }
-}
-
-pub fn drums_ahead(route: Route) -> List<DrumStop> {
-  route.ahead.filter_map(stop => if stop is :drum(drum) { some(copy drum) } else { none })
-}
 
 fn visit_at(arrives: Str, begins: Str, leaves: Str) -> Visit {
   Visit { arrives: at(arrives), begins: at(begins), leaves: at(leaves) }
@@ -94,18 +51,8 @@ test "yesterday's route has no time left, even if it hasn't been closed yet" {
   expect not route.works(sample_town(), Moment.epoch() + 24h + 9h)
 }
 
-// Harbor, an unloading and then Market.
-pub fn two_loads(first: Liters, second: Liters) -> Route {
-  ahead: List<Stop> = [
-    :drum(stop_at(harbor, first)),
-    :unloading("u"),
-    :drum(stop_at(market, second)),
-  ]
-  Route { ..route_with([]), ahead }
-}
-
 test "an unloading takes its time and its drives, and the final return takes only the drive" {
-  route = two_loads(800, 300)
+  route = route_of_two_loads(800, 300)
   expect route.minutes(sample_town()) == 20 + 10 + 22 + 20 + 10 + 10 + 11
   expect route.timetable(sample_town(), at("09:00")).visits[1]
     == visit_at("09:52", "09:52", "10:12")
@@ -113,9 +60,10 @@ test "an unloading takes its time and its drives, and the final return takes onl
 }
 
 test "the tank limits each load, and what's aboard is part of the first" {
-  expect two_loads(1000, 1000).loads_fit()
-  expect not two_loads(1001, 1).loads_fit() and not two_loads(1, 1001).loads_fit()
-  expect Route { ..two_loads(800, 300), aboard: [stop_at(hills, 201)] }.loads() == [1001, 300]
+  expect route_of_two_loads(1000, 1000).loads_fit()
+  expect not route_of_two_loads(1001, 1).loads_fit() and not route_of_two_loads(1, 1001).loads_fit()
+  expect Route { ..route_of_two_loads(800, 300), aboard: [stop_at(hills, 201)] }.loads()
+    == [1001, 300]
 }
 
 test "a route that an earlier release saved keeps its stops, its clock and its reports" {

@@ -2,8 +2,9 @@
 import time
 import ../share/clock { DayClock, hours }
 import ./assignments
-import ./route { drums_ahead, DrumStop, Progress, route_with, stop_at, Unloaded }
-import ./state { force_collect, force_take, refusal, sample_state }
+import ./helpers/samples { drums_ahead, route_with, stop_at }
+import ./helpers/writes { force_collect, force_take, refusal, sample_state }
+import ./route { DrumStop, Progress, Unloaded }
 
 // Ann has collected two drums, and has set off for the first of two more.
 fn on_the_road() -> State {
