@@ -13,6 +13,7 @@ import ./drums
 import ./helpers/scenes {
   change_shift, collect_from, driver, finish_route, first_drum, harbor, id_of, invited, mailed_code,
   open_town, plan_of, post_drum, profile, restaurant, set_liters, signed_in, take_offer,
+  withdraw_drum,
 }
 import ./history
 import ./main { play }
@@ -108,7 +109,7 @@ fn work_a_morning(owner: TestClient, trucker: TestClient) {
   drum = post_drum(owner, 70)
   set_liters(owner, first_drum(owner), 75)
   take_offer(trucker, drum)
-  owner.send(Server.drums.withdraw(Seen.of(first_drum(owner))))
+  withdraw_drum(owner, drum)
   take_offer(trucker, post_drum(owner, 80))
   _ = post_drum(owner, 120)
   _ = owner.send(Server.history.ledger(time.YearMonth.parse("2027-03")))
@@ -118,7 +119,7 @@ fn work_a_morning(owner: TestClient, trucker: TestClient) {
 fn add_unloading(owner: TestClient, trucker: TestClient) -> Text {
   drum = post_drum(owner, 1000)
   take_offer(trucker, drum)
-  owner.send(Server.drums.withdraw(Seen.of(first_drum(owner))))
+  withdraw_drum(owner, drum)
   trucker.send(Server.news.dismiss(drum))
   copy plan_of(trucker).ahead[0].id
 }

@@ -1,31 +1,27 @@
-import calls { Edit, Seen }
 import test_tabs { css }
 import server/scenarios { becomes_true, kill, start, wait }
 import ./board
-import ./depot
 import ./dispatch
-import ./drums
 import ./helpers/scenes {
-  collect_from, driver, end_route_of, first_drum, harbor, id_of, open_town, plan_of, post_drum,
-  restaurant, take_offer,
+  collect_from, driver, end_route_of, harbor, has_route, id_of, news_of, open_town, plan_of,
+  post_drum, restaurant, set_up_depot, take_offer, withdraw_drum,
 }
 import ./main { play }
-import ./news
 import ./people
-import ./shifts
 import ./town { Settings }
 
 test "a driver is told when a restaurant withdraws one of their stops" with scenarios, test_tabs {
   play(() => {
     (_, luigi, ann) = (open_town(), restaurant("luigi", harbor), driver("ann"))
-    take_offer(ann, post_drum(luigi, 200))
+    drum = post_drum(luigi, 200)
+    take_offer(ann, drum)
     tab = ann.open_tab("/")
-    luigi.send(Server.drums.withdraw(Seen.of(first_drum(luigi))))
+    withdraw_drum(luigi, drum)
     expect becomes_true(
       5s,
       () => tab.is_visible("200 L at luigi is off your route. It was withdrawn."),
     )
-    expect driver("bo").send(Server.news.mine()).is_empty()
+    expect news_of(driver("bo")).is_empty()
     tab.click("Got it")
     expect tab.count(css(".alert, .stops")) == 0
   })
@@ -38,7 +34,7 @@ test "a driver who takes a drum again is no longer told that it's off their rout
     take_offer(ann, drum)
     admin.send(Server.dispatch.release(plan_of(ann).driver_id, drum))
     take_offer(ann, drum)
-    expect ann.send(Server.news.mine()).is_empty()
+    expect news_of(ann).is_empty()
   })
 }
 
@@ -47,7 +43,7 @@ test "a driver whose route is ended for them is told to empty the tank" with sce
     (admin, ann) = (open_town(), driver("ann"))
     collect_from(restaurant("luigi", harbor), ann, 700)
     end_route_of(admin, ann)
-    expect ann.send(Server.news.mine()).map(it => it.text)
+    expect news_of(ann)
       == ["Your route ended with 700 L in the tank. Empty it before you start another."]
   })
 }
@@ -57,9 +53,7 @@ test "what's left on a route is offered again at the depot's midnight, even afte
   set_time_limit(2m)
   play(() => {
     admin = open_town()
-    _ = admin.send(
-      Server.depot.save_settings(Edit.of(Settings {}, Settings { zone: "Pacific/Auckland" }))
-    )
+    set_up_depot(admin, Settings { zone: "Pacific/Auckland" })
 
     // It's 22:00 there.
     ann = driver("ann", until: "23:59")
@@ -72,8 +66,8 @@ test "what's left on a route is offered again at the depot's midnight, even afte
     if is_down { kill() }
     wait(2m)
     if is_down { start([]) }
-    expect becomes_true(5s, () => ann.send(Server.shifts.today()).plan is none)
-    expect ann.send(Server.news.mine())[0].text.ends_with("It wasn't collected by midnight.")
+    expect becomes_true(5s, () => not has_route(ann))
+    expect news_of(ann)[0].ends_with("It wasn't collected by midnight.")
     take_offer(driver("bo"), drum)
   })
 }

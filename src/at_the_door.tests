@@ -7,13 +7,13 @@ import ./dispatch
 import ./driving
 import ./drums
 import ./helpers/scenes {
-  driver, end_route_of, first_drum, first_wins, harbor, id_of, liters_listed, market, offer_of,
-  open_town, plan_of, post_drum, restaurant, signed_in, take_offer, withdraw_drum,
+  driver, end_route_of, first_drum, first_wins, harbor, has_route, id_of, liters_listed, market,
+  news_of, offer_of, open_town, plan_of, post_drum, restaurant, signed_in, take_offer,
+  withdraw_drum,
 }
 import ./main { play }
 import ./news
 import ./people
-import ./shifts
 
 data Trip { admin: TestClient, ann: TestClient, luigi: TestClient, drum: Text }
 
@@ -25,8 +25,6 @@ fn to_luigis() -> Trip {
   ann.send(Server.driving.set_off(drum))
   Trip { admin, ann, luigi, drum }
 }
-
-fn news_of(client: TestClient) -> List<Text> { client.send(Server.news.mine()).map(it => it.text) }
 
 // ## Keeping it on the route
 
@@ -173,7 +171,7 @@ test "whatever takes both of her drums, she's told of the oil in just the one th
     match upheaval {
       :midnight => {
         move_clock(15h)
-        expect becomes_true(2m, () => ann.send(Server.shifts.today()).plan is none)
+        expect becomes_true(2m, () => not has_route(ann))
       }
       :route_ended => end_route_of(admin, ann)
       :disabled(name) => admin.send(Server.people.set_disabled(id_of(admin, name), true))

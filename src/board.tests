@@ -7,7 +7,7 @@ import ./driving
 import ./drums
 import ./helpers/scenes {
   change_shift, driver, first_drum, first_wins, harbor, hills, market, open_town, plan_of,
-  post_drum, quote_for, restaurant, set_depot_drive, set_liters, take_offer,
+  post_drum, quote_for, restaurant, set_depot_drive, set_liters, take_offer, withdraw_drum,
 }
 import ./main { play }
 
@@ -140,13 +140,14 @@ test "neither a driver nor a restaurant can edit a route into one that doesn't w
     with scenarios {
   play(() => {
     (_, luigi, ann) = (open_town(), restaurant("luigi", harbor), driver("ann"))
-    take_offer(ann, post_drum(luigi, 200))
+    drum = post_drum(luigi, 200)
+    take_offer(ann, drum)
     expect set_liters(luigi, first_drum(luigi), 5000) fails e and e.message.contains("has taken")
     expect change_shift(ann, 199, "10:00", "16:00") fails e and e.field == "tank"
     expect change_shift(ann, 200, "10:00", "10:51") fails e and e.message.contains("doesn't fit")
     change_shift(ann, 200, "10:00", "10:52")
 
-    luigi.send(Server.drums.withdraw(Seen.of(first_drum(luigi))))
+    withdraw_drum(luigi, drum)
     expect plan_of(ann).ahead.is_empty()
   })
 }

@@ -1,6 +1,6 @@
 import test_tabs { css }
 import server/scenarios
-import ./helpers/scenes { driver, signed_in }
+import ./helpers/scenes { driver, set_up_depot, signed_in }
 import ./main { play }
 
 test "a dispatcher sets the depot's clock and the loading time" with scenarios, test_tabs {
@@ -25,8 +25,7 @@ test "a dispatcher sets the depot's clock and the loading time" with scenarios, 
 test "the clock can't be moved under a driver's route" with scenarios {
   play(() => {
     (admin, _) = (signed_in("admin"), driver("ann"))
-    change = Edit.of(Settings {}, Settings { zone: "Asia/Tokyo" })
-    expect admin.send(Server.depot.save_settings(change)) fails e and e.field == "zone"
+    expect set_up_depot(admin, Settings { zone: "Asia/Tokyo" }) fails e and e.field == "zone"
   })
 }
 

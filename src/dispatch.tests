@@ -5,12 +5,11 @@ import ../share/clock { hours }
 import ./driving
 import ./drums { Posting }
 import ./helpers/scenes {
-  collect_from, driver, first_drum, harbor, hills, invited, market, open_town, plan_of, post_drum,
-  restaurant, set_liters, signed_in, take_offer,
+  collect_from, driver, first_drum, harbor, hills, invited, market, news_of, open_town, plan_of,
+  post_drum, restaurant, set_liters, signed_in, take_offer,
 }
 import ./helpers/screens { check_searches, hide_column, search }
 import ./main { play }
-import ./news
 import ./restaurants { Profile }
 import ./state { Entrance }
 
@@ -46,8 +45,7 @@ test "a dispatcher reads the day, releases a drum, ends a route and withdraws a 
 
     tab.click("Release 200 L at wong")
     tab.click("Release it")
-    expect ann.send(Server.news.mine())[0].text
-      == "200 L at wong is off your route. A dispatcher released it."
+    expect news_of(ann)[0] == "200 L at wong is off your route. A dispatcher released it."
     tab.click("End ann's route")
     tab.click("End it")
     tab.click("Withdraw 1500 L at peak")

@@ -1,5 +1,4 @@
 import calls { Seen }
-import tasks
 import test_tabs { BrowserTab, css }
 import server/scenarios { TestClient, becomes_true, wait }
 import ../share/clock { clock_text }
@@ -9,8 +8,8 @@ import ./districts
 import ./drums
 import ./helpers/scenes {
   collect_from, driver, finish_route, first_drum, first_wins, harbor, hills, id_of, market, move_to,
-  offers_of, open_town, plan_of, post_drum, quote_for, restaurant, route_of, signed_in, take_offer,
-  undo_drive,
+  offers_of, open_town, plan_of, post_drum, quote_for, race, restaurant, route_of, signed_in,
+  take_offer, undo_drive, withdraw_drum,
 }
 import ./main { play }
 import ./people
@@ -159,7 +158,7 @@ fn lose_stop_in_hills() -> (TestClient, TestClient) {
   take_offer(ann, drum)
   ann.send(Server.driving.set_off(drum))
   wait(39m)
-  peak.send(Server.drums.withdraw(Seen.of(first_drum(peak))))
+  withdraw_drum(peak, drum)
   wong = restaurant("wong", market)
   _ = (post_drum(wong, 100, until: "10:00"), post_drum(wong, 150))
   (admin, ann)
@@ -223,15 +222,12 @@ test "a driver who sets off just as that stop is released is between places, or 
     (admin, ann) = (open_town(), driver("ann"))
     drum = post_drum(restaurant("luigi", harbor), 200)
     take_offer(ann, drum)
-    both = [
+    (has_set_off, is_released) = race(
       ann.new_call(Server.driving.set_off(drum)),
       admin.new_call(Server.dispatch.release(plan_of(ann).driver_id, drum)),
-    ]
+    )
 
-    starter = each(0, 1)
-    replies = simulate(only: [], () => tasks.map_index(2, i => both[(starter + i) % 2].send()))
-    expect replies[1 - starter].status() == 200 and replies[starter].status() < 500
-    expect offers_of(ann).is_empty() == (replies[starter].status() == 200)
+    expect is_released and offers_of(ann).is_empty() == has_set_off
   })
 }
 

@@ -1,10 +1,9 @@
 import test_tabs { css }
 import server/scenarios { wait }
-import ./depot
 import ./driving
 import ./helpers/scenes {
   driver, first_drum, harbor, invited, market, move_to, open_town, post_drum, restaurant,
-  set_liters, take_offer,
+  set_liters, set_up_depot, take_offer, withdraw_drum,
 }
 import ./main { play }
 import ./town { Settings }
@@ -67,7 +66,7 @@ test "a restaurant can't touch another's drum, or move away from its own" with s
     expect set_liters(wong, drum, 1) fails e and e.kind is :not_found
     expect wong.send(Server.drums.withdraw(Seen.of(drum))) fails e and e.kind is :not_found
     expect move_to(luigi, market) fails e and e.field == "district"
-    luigi.send(Server.drums.withdraw(Seen.of(drum)))
+    withdraw_drum(luigi, drum.id)
     move_to(luigi, market)
   })
 }
@@ -116,10 +115,9 @@ test "a restaurant is warned while a waiting drum's door is too short to load it
     expect tab.texts(css(".drum:first-of-type .alert")) == tab.texts(css(".alert"))
     expect tab.texts(css(".alert")) == [too_short(10)]
 
-    longer = Edit.of(Settings {}, Settings { loading_minutes: 11 })
     is_taken = each(false, true)
     if is_taken { take_offer(ann, just_fits) }
-    _ = admin.send(Server.depot.save_settings(longer))
+    set_up_depot(admin, Settings { loading_minutes: 11 })
     wait(2s)
     expect tab.texts(css(".alert")) == List.filled(if is_taken { 1 } else { 2 }, too_short(11))
   })

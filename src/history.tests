@@ -1,12 +1,10 @@
-import calls { Edit }
 import test_tabs { BrowserTab, css }
 import server/scenarios { becomes_true, move_clock, wait }
 import ../share/clock { hours }
-import ./depot
 import ./driving
 import ./helpers/scenes {
-  collect_from, driver, harbor, liters_listed, market, open_town, post_drum, restaurant, signed_in,
-  take_offer,
+  collect_from, driver, harbor, has_route, liters_listed, market, open_town, post_drum, restaurant,
+  set_up_depot, signed_in, take_offer,
 }
 import ./helpers/screens { check_searches, hide_column, search }
 import ./main { play }
@@ -19,9 +17,7 @@ test "each person sees their own collections, by the depot's months" with scenar
     (admin, luigi, wong) = (open_town(), restaurant("luigi", harbor), restaurant("wong", market))
 
     // There it's 23:00 on the last day of February.
-    _ = admin.send(
-      Server.depot.save_settings(Edit.of(Settings {}, Settings { zone: "Pacific/Honolulu" }))
-    )
+    set_up_depot(admin, Settings { zone: "Pacific/Honolulu" })
     collect_from(wong, driver("ann", until: "23:59"), 40)
     wait(2h)
     (bo, cy) = (driver("bo"), driver("cy"))
@@ -58,7 +54,7 @@ fn collect_after(later: Duration, name: Str, pumped: Liters, posted: Liters? = n
   move_clock(later)
   ann = signed_in("ann")
   if later > 12h {
-    expect becomes_true(2m, () => ann.send(Server.shifts.today()).plan is none)
+    expect becomes_true(2m, () => not has_route(ann))
     ann.send(Server.shifts.start(Shift { tank: 2000, hours: hours("08:00", "16:00") }))
   }
 

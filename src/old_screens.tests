@@ -4,8 +4,8 @@ import server/scenarios { TestClient, becomes_true, wait }
 import ./board
 import ./driving
 import ./helpers/scenes {
-  collect_from, driver, end_route_of, finish_route, harbor, market, offer_of, open_town, plan_of,
-  post_drum, restaurant, take_offer, undo_drive,
+  collect_from, driver, end_route_of, finish_route, harbor, has_route, market, offer_of, open_town,
+  plan_of, post_drum, restaurant, take_offer, undo_drive,
 }
 import ./helpers/screens { press }
 import ./main { play }
@@ -65,7 +65,7 @@ test "case 5: an old \"Yes, I'm back\" doesn't end the next route" with scenario
     expect plan_of(ann).liters_aboard == 900
 
     press(ann, ["Finish route", "Yes, I'm back"])
-    expect ann.send(Server.shifts.today()).plan is none
+    expect not has_route(ann)
   })
 }
 
@@ -120,7 +120,7 @@ fn Cast.take_step(self, step: Step) -> Bool {
     else => {}
   }
 
-  has_ended = @ann.send(Server.shifts.today()).plan is none
+  has_ended = not has_route(@ann)
   if has_ended { @ann.send(Server.shifts.start(plan.shift)) }
   has_ended
 }

@@ -1,11 +1,10 @@
-import tasks
 import test_tabs { open_tab }
-import server/scenarios { Call, anonymous, checkpoint }
+import server/scenarios { anonymous, checkpoint }
 import ../share/clock { hours }
 import ./dispatch
 import ./drums { Posting }
 import ./helpers/scenes {
-  driver, harbor, id_of, invited, mailed_code, open_town, restaurant, signed_in,
+  driver, harbor, id_of, invited, mailed_code, open_town, race, restaurant, signed_in,
 }
 import ./helpers/screens { check_searches, hide_column }
 import ./main { play }
@@ -74,26 +73,19 @@ test "someone who is invited as a restaurant is one, until a dispatcher makes th
   })
 }
 
-// Sends a person's own call just as the admin changes their account.
-fn race(admins_call: Call, own_call: Call) {
-  (both, starter) = ([admins_call, own_call], each(0, 1))
-  replies = simulate(only: [], () => tasks.map_index(2, i => both[(starter + i) % 2].send()))
-  expect replies[starter].status() == 200 and replies.all(it => it.status() < 500)
-}
-
 test "a restaurant that posts just as it's promoted or disabled leaves no drum" with scenarios {
   set_time_limit(2m)
   play(() => {
     (admin, luigi) = (open_town(), restaurant("luigi", harbor))
     id = id_of(admin, "luigi")
-    race(
+    (is_changed, _) = race(
       admin.new_call(
         each(Server.people.set_role(id, :driver), Server.people.set_disabled(id, true))
       ),
       luigi.new_call(Server.drums.post(Posting { liters: 50, door: hours("08:00", "18:00") })),
     )
 
-    expect admin.send(Server.dispatch.overview()).waiting.is_empty()
+    expect is_changed and admin.send(Server.dispatch.overview()).waiting.is_empty()
   })
 }
 
@@ -102,12 +94,12 @@ test "a driver who starts just as their role changes is left with no route" with
   play(() => {
     (admin, ann) = (signed_in("admin"), invited("ann", :driver))
     id = id_of(admin, "ann")
-    race(
+    (is_changed, _) = race(
       admin.new_call(Server.people.set_role(id, each(Role.dispatcher, Role.restaurant))),
       ann.new_call(Server.shifts.start(Shift { tank: 500, hours: hours("10:00", "16:00") })),
     )
 
-    expect admin.send(Server.dispatch.overview()).plans.is_empty()
+    expect is_changed and admin.send(Server.dispatch.overview()).plans.is_empty()
   })
 }
 

@@ -5,11 +5,10 @@ import server/scenarios { TestClient, becomes_true, kill, start, wait }
 import ./board
 import ./driving
 import ./helpers/scenes {
-  driver, end_route_of, first_wins, harbor, liters_listed, market, offer_of, open_town, plan_of,
-  post_drum, quote_for, restaurant, route_of, take_offer,
+  driver, end_route_of, first_wins, harbor, liters_listed, market, news_of, offer_of, open_town,
+  plan_of, post_drum, quote_for, restaurant, route_of, take_offer,
 }
 import ./main { play }
-import ./news
 import ./route { Liters }
 import ./unloading { Morning, two_loads }
 
@@ -179,7 +178,7 @@ test "case 2: the pumped liters are in every total, and loading takes as long"
       == ["170 of 1,000 L aboard · day's total 170 L · 52 min · 1 collected · back by 09:52"]
 
     end_route_of(admin, ann)
-    expect ann.send(Server.news.mine()).map(it => it.text)
+    expect news_of(ann)
       == ["Your route ended with 170 L in the tank. Empty it before you start another."]
   })
 }

@@ -1,11 +1,11 @@
 // The whole server against a plain list of drums. The proofs say nothing of a call that panics, of
 // what restaurants and dispatchers are shown, or of the news, so this looks at those after each
 // step.
-import calls { Seen }
 import server/scenarios { TestClient, kill, start, wait }
 import ../share/clock { hours }
 import ./helpers/scenes {
-  driver, end_route_of, harbor, open_town, plan_of, post_drum, quote_for, restaurant,
+  driver, end_route_of, harbor, news_of, open_town, plan_of, post_drum, quote_for, restaurant,
+  withdraw_drum,
 }
 import ./main { play }
 import ./route { Shift }
@@ -180,8 +180,7 @@ fn Model.remove(edit self, cast: Cast, who: Driver, drum: ModelDrum, how: Remova
       @ledger.push((drum.id, pumped, if surplus is :nothing { none } else { some(drum.liters) }))
     }
     :withdraw => {
-      shown = cast.luigi.send(Server.drums.mine()).first_where(it => it.drum.id == drum.id)?.drum
-      cast.luigi.send(Server.drums.withdraw(Seen.of(shown else panic("it isn't listed"))))
+      withdraw_drum(cast.luigi, drum.id)
       truck.lost.push(drum.liters)
     }
     :dispatchers_release => {
@@ -238,8 +237,7 @@ fn Model.compare(self, cast: Cast) {
 
     told = truck.lost.map(liters => Text("{liters} L at luigi is off your route"))
       + truck.left_aboard.map(liters => Text("Your route ended with {liters} L in the tank"))
-    expect client.send(Server.news.mine()).map(it => Text(it.text.cut('.').0)).sorted()
-      == told.sorted()
+    expect news_of(client).map(it => Text(it.cut('.').0)).sorted() == told.sorted()
 
     // Each detour divides 4,680, so the rates are compared exactly.
     offered = @held_by(none).sorted_by(it => -it.liters * 4680 / truck.detour(it.liters))

@@ -1,25 +1,22 @@
 // Routes on the days when the depot's clocks change.
-import calls { Edit }
 import test_tabs { css }
 import server/scenarios { becomes_true, move_clock, wait }
 import ../share/clock { hours }
 import ./board
-import ./depot
 import ./drums
 import ./helpers/scenes {
-  driver, hills, market, open_town, plan_of, post_drum, restaurant, take_offer,
+  driver, has_route, hills, market, open_town, plan_of, post_drum, restaurant, set_up_depot,
+  take_offer,
 }
 import ./main { play }
 import ./route { Route, Shift }
-import ./shifts
 
 fn moment_of(text: Str) -> Moment { time.parse(text) else panic("that isn't a moment") }
 
 fn play_at(zone_name: Str, start: Str, scene: fn()) {
   play(() => {
     move_clock(moment_of(start) - Clock.now())
-    change = Edit.of(Settings {}, Settings { zone: zone_name })
-    _ = open_town().send(Server.depot.save_settings(change))
+    set_up_depot(open_town(), Settings { zone: zone_name })
     scene()
   })
 }
@@ -115,7 +112,7 @@ test "a route ends with its date, however long that day is" with scenarios {
     wait(moment_of(end) - moment_of(start) - 1m)
     expect plan_of(ann).liters == 200
     wait(1m)
-    expect becomes_true(5s, () => ann.send(Server.shifts.today()).plan is none)
+    expect becomes_true(5s, () => not has_route(ann))
     take_offer(driver("bo"), drum)
   })
 }

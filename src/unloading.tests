@@ -1,20 +1,18 @@
 // Routes with several loads, through the server and the page. The numbered cases are the ticket's.
-import calls { Edit, Seen }
+import calls { Seen }
 import test_tabs { BrowserTab, css }
 import server/scenarios { TestClient, becomes_true, wait }
 import ./board
-import ./depot
 import ./dispatch
 import ./districts
 import ./driving
-import ./drums
 import ./helpers/scenes {
-  change_shift, driver, end_route_of, finish_route, first_drum, first_wins, harbor, hills, market,
-  move_to, offer_of, open_town, plan_of, post_drum, quote_for, restaurant, route_of, take_offer,
+  change_shift, driver, end_route_of, finish_route, first_wins, harbor, hills, market, move_to,
+  news_of, offer_of, open_town, plan_of, post_drum, quote_for, restaurant, route_of, set_up_depot,
+  take_offer, withdraw_drum,
 }
 import ./helpers/screens { press }
 import ./main { play }
-import ./news
 import ./town { Settings }
 
 // ## Offers
@@ -92,8 +90,7 @@ test "case 2: a quote is refused once the unloading time has changed" with scena
   play(() => {
     Morning { admin, ann, second, .. } = one_load()
     taking = Server.board.take_drum(quote_for(ann, second))
-    slower = Edit.of(Settings {}, Settings { unloading_minutes: 30 })
-    _ = admin.send(Server.depot.save_settings(slower))
+    set_up_depot(admin, Settings { unloading_minutes: 30 })
     expect ann.send(taking) fails e and e.message.contains("has just changed")
     expect plan_of(ann).ahead.size == 1
     expect offer_of(ann, second) == "+61 at 10:32, unloading at 09:52, back by 10:53"
@@ -197,8 +194,7 @@ test "case 4: a driver sets off for an unloading, arrives and marks it done"
     change_shift(ann, 300, "08:00", "16:00")
 
     end_route_of(admin, ann)
-    expect ann.send(Server.news.mine()).map(it => it.text)
-      == ["300 L at rosa is off your route. A dispatcher ended the route."]
+    expect news_of(ann) == ["300 L at rosa is off your route. A dispatcher ended the route."]
   })
 }
 
@@ -263,7 +259,7 @@ test "a drum that's been unloaded keeps its district in use, but isn't in the ta
     move_to(luigi, market)
     expect admin.send(Server.districts.remove(harbor)) fails e and e.message.contains("routes")
     wait(15h + 1m)
-    expect ann.send(Server.news.mine()).map(it => it.text)
+    expect news_of(ann)
       == ["Your route ended with 300 L in the tank. Empty it before you start another."]
   })
 }
@@ -273,7 +269,7 @@ test "a drum that's been unloaded keeps its district in use, but isn't in the ta
 test "case 5: an unloading stays when a drum goes, and can then be removed"
     with scenarios, test_tabs {
   play(() => {
-    Morning { admin, ann, luigi, second, .. } = two_loads()
+    Morning { admin, ann, luigi, first, second, .. } = two_loads()
     id = copy plan_of(ann).ahead[1].id
     expect ann.send(Server.driving.collect(second, 300)) fails e
       and e.message.ends_with("Unload first.")
@@ -282,7 +278,7 @@ test "case 5: an unloading stays when a drum goes, and can then be removed"
     (tab, office) = (ann.open_tab("/"), admin.open_tab("/"))
     expect not tab.is_visible("Not needed") and not tab.is_visible("Mark unloaded")
 
-    luigi.send(Server.drums.withdraw(Seen.of(first_drum(luigi))))
+    withdraw_drum(luigi, first)
     expect becomes_true(5s, () => tab.is_visible("Not needed") and office.is_visible("Not needed"))
     expect plan_of(ann).minutes == 51
     tab.click("Remove the unloading at 09:00")
@@ -307,7 +303,7 @@ test "case 7: removing an unloading that the truck has set off for or reached is
     ann.send(Server.driving.collect(ids[0], 600))
     ann.send(Server.driving.set_off(ids[1]))
     wait(10m)
-    luigi.send(Server.drums.withdraw(Seen.of(first_drum(luigi))))
+    withdraw_drum(luigi, ids[2])
     expect plan_of(ann).ahead.map(it => it.id) == ids[1..2] and not plan_of(ann).is_between_places
     expect finish_route(ann) fails e and e.message.contains("stops ahead")
 

@@ -9,11 +9,13 @@ import server/scenarios {
 import ../../share/clock { clock_text, hours }
 import ../account { UserName }
 import ../board { Quote }
+import ../depot
 import ../dispatch { StopIds }
 import ../districts { Details, Leg }
 import ../driving
 import ../drums { OwnDrum, Posting }
 import ../history
+import ../news
 import ../people
 import ../plans { Plan }
 import ../reset
@@ -22,7 +24,7 @@ import ../roles { Role }
 import ../route { Liters, Shift }
 import ../shifts
 import ../state { Entrance }
-import ../town { depot, DistrictId, DistrictName, DriveMinutes }
+import ../town { DistrictId, DistrictName, DriveMinutes, Settings }
 
 // ## People
 
@@ -91,8 +93,13 @@ pub fn saved_details(admin: TestClient, id: DistrictId) -> Details {
 pub fn set_depot_drive(admin: TestClient, id: DistrictId, minutes: DriveMinutes) {
   seen = saved_details(admin, id)
   var changed = copy seen
-  changed.legs[0] = Leg { other: depot, there: minutes }
+  changed.legs[0] = Leg { other: town.depot, there: minutes }
   _ = admin.send(Server.districts.update(id, Edit.of(seen, changed)))
+}
+
+// The depot has to have the settings that it began with.
+pub fn set_up_depot(admin: TestClient, settings: Settings) {
+  _ = admin.send(Server.depot.save_settings(Edit.of(Settings {}, settings)))
 }
 
 // ## Restaurants and their drums
@@ -142,8 +149,6 @@ pub fn withdraw_drum(owner: TestClient, id: Str) {
 
 // ## Drivers
 
-// These act as a screen that's up to date would.
-
 // Returns a driver who has started a route. A scene begins at 09:00.
 pub fn driver(
   name: Str,
@@ -179,6 +184,7 @@ pub fn collect_from(owner: TestClient, collector: TestClient, liters: Liters) {
   collector.send(Server.driving.collect(drum, liters))
 }
 
+// These three do as a screen that's up to date would.
 pub fn undo_drive(client: TestClient) {
   plan = plan_of(client)
   client.send(Server.driving.undo_set_off(plan.route_id, plan.drive_number))
@@ -200,6 +206,8 @@ pub fn end_route_of(admin: TestClient, trucker: TestClient) {
 }
 
 // ## What people are shown
+
+pub fn has_route(client: TestClient) -> Bool { client.send(Server.shifts.today()).plan is not none }
 
 pub fn plan_of(client: TestClient) -> Plan {
   client.send(Server.shifts.today()).plan else panic("they have no route")
@@ -232,16 +240,28 @@ pub fn offers_of(client: TestClient) -> List<Text> {
   })
 }
 
+pub fn news_of(client: TestClient) -> List<Text> {
+  client.send(Server.news.mine()).map(it => it.text)
+}
+
 pub fn liters_listed(client: TestClient) -> List<Int> {
   client.send(Server.history.ledger(none)).records.map(record => record.liters)
 }
 
 // ## Races
 
-// Sends two calls at once. Just one has to be accepted, and the other refused with a reason.
-pub fn first_wins(first: Call, second: Call) -> Bool {
+// Sends two calls at once, and says of each whether it was accepted. If not, it has to have been
+// refused with a reason.
+pub fn race(first: Call, second: Call) -> (Bool, Bool) {
   (both, starter) = ([first, second], each(0, 1))
   replies = simulate(only: [], () => tasks.map_index(2, i => both[(starter + i) % 2].send()))
-  expect replies.count(it => it.status() == 200) == 1 and replies.all(it => it.status() < 500)
-  replies[starter].status() == 200
+  expect replies.all(it => it.status() < 500)
+  (replies[starter].status() == 200, replies[1 - starter].status() == 200)
+}
+
+// For a race in which just one call can be accepted.
+pub fn first_wins(first: Call, second: Call) -> Bool {
+  (first_won, second_won) = race(first, second)
+  expect first_won != second_won
+  first_won
 }
