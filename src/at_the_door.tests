@@ -1,29 +1,26 @@
 // A drum that its driver has arrived for, and may be pumping. The numbered cases are the ticket's.
 import calls { Seen }
 import test_tabs { css }
-import server/scenarios { TestClient, becomes_true, move_clock, wait }
+import server/scenarios { becomes_true, move_clock, wait }
 import ./board
 import ./dispatch
 import ./driving
 import ./drums
+import ./helpers/openings { ann_and_luigi, Cast }
 import ./helpers/scenes {
   driver, end_route_of, first_drum, first_wins, harbor, has_route, id_of, liters_listed, market,
-  news_of, offer_of, open_town, plan_of, post_drum, restaurant, signed_in, take_offer,
-  withdraw_drum,
+  news_of, offer_of, plan_of, post_drum, restaurant, signed_in, withdraw_drum,
 }
 import ./main { play }
 import ./news
 import ./people
 
-data Trip { admin: TestClient, ann: TestClient, luigi: TestClient, drum: Text }
-
-// Ann has taken 800 L at Luigi's, and has set off for it.
-fn to_luigis() -> Trip {
-  (admin, luigi, ann) = (open_town(), restaurant("luigi", harbor), driver("ann", from: "08:00"))
-  drum = post_drum(luigi, 800)
-  take_offer(ann, drum)
-  ann.send(Server.driving.set_off(drum))
-  Trip { admin, ann, luigi, drum }
+// Ann has taken 800 L at Luigi's, and has set off for it. Returns that drum too.
+fn to_luigis() -> (Cast, Text) {
+  cast = ann_and_luigi()
+  drum = cast.take_at_luigis(800)
+  cast.ann.send(Server.driving.set_off(drum))
+  (cast, drum)
 }
 
 // ## Keeping it on the route
@@ -34,7 +31,7 @@ test "case 1: a drum that's being pumped isn't withdrawn or released, even from 
     with scenarios, test_tabs {
   set_time_limit(2m)
   play(() => {
-    Trip { admin, ann, luigi, drum } = to_luigis()
+    (Cast { admin, ann, luigi }, drum) = to_luigis()
     bo = driver("bo", from: "08:00")
     wait(10m)
     (kitchen, office) = (luigi.open_tab("/"), admin.open_tab("/"))
@@ -63,21 +60,21 @@ test "case 1: a drum that's being pumped isn't withdrawn or released, even from 
   })
 }
 
-// Ann says at 09:20 that she has arrived for the first of two drums at Luigi's. Returns the other
-// too.
-fn at_two_drums() -> (Trip, Text) {
-  (admin, luigi, ann) = (open_town(), restaurant("luigi", harbor), driver("ann", from: "08:00"))
-  for liters in [300, 200] { take_offer(ann, post_drum(luigi, liters)) }
+// Ann says at 09:20 that she has arrived for the first of two drums at Luigi's. Returns that drum,
+// and the other.
+fn at_two_drums() -> (Cast, Text, Text) {
+  cast = ann_and_luigi()
+  for liters in [300, 200] { _ = cast.take_at_luigis(liters) }
   wait(20m)
-  ids = plan_of(ann).ahead.map(it => it.id)
-  ann.send(Server.driving.arrive(ids[0]))
-  (Trip { admin, ann, luigi, drum: ids[0] }, ids[1])
+  ids = plan_of(cast.ann).ahead.map(it => it.id)
+  cast.ann.send(Server.driving.arrive(ids[0]))
+  (cast, ids[0], ids[1])
 }
 
 test "case 2: only the drum that she has arrived for is kept, and only until she gives a place"
     with scenarios {
   play(() => {
-    (Trip { admin, ann, luigi, drum }, other) = at_two_drums()
+    (Cast { admin, ann, luigi }, drum, other) = at_two_drums()
     if each(false, true) {
       admin.send(Server.dispatch.release(plan_of(ann).driver_id, other))
     } else {
@@ -96,7 +93,7 @@ test "case 2: only the drum that she has arrived for is kept, and only until she
 
 test "case 2: she can release it herself, and is then planned from there" with scenarios {
   play(() => {
-    (Trip { ann, luigi, drum, .. }, _) = at_two_drums()
+    (Cast { ann, luigi, .. }, drum, _) = at_two_drums()
     ann.send(Server.board.release(drum))
     expect luigi.send(Server.drums.mine()).any(it => it.drum.id == drum and it.drum.driver is none)
     expect plan_of(ann).planned_from == "Harbor" and news_of(ann) == []
@@ -107,7 +104,7 @@ test "of arriving for a drum and taking it away at the same moment, just one cou
     with scenarios {
   set_time_limit(2m)
   play(() => {
-    Trip { admin, ann, luigi, drum } = to_luigis()
+    (Cast { admin, ann, luigi }, drum) = to_luigis()
     taking_away = if each(false, true) {
       admin.new_call(Server.dispatch.release(plan_of(ann).driver_id, drum))
     } else {
@@ -126,7 +123,7 @@ const oil_warning = "Any oil pumped from it is in no record, and isn't counted i
 test "case 3: a driver whose route is ended is told of the oil only if she had arrived"
     with scenarios, test_tabs {
   play(() => {
-    Trip { admin, ann, luigi, drum } = to_luigis()
+    (Cast { admin, ann, luigi }, drum) = to_luigis()
     has_arrived = each(false, true)
     wait(20m)
     if has_arrived { ann.send(Server.driving.arrive(drum)) }
@@ -142,7 +139,7 @@ test "case 3: a driver whose route is ended is told of the oil only if she had a
 test "case 3: she's told the same if Luigi is disabled, and her route goes on from Harbor"
     with scenarios {
   play(() => {
-    Trip { admin, ann, drum, .. } = to_luigis()
+    (Cast { admin, ann, .. }, drum) = to_luigis()
     wait(20m)
     ann.send(Server.driving.arrive(drum))
     wait(10m)
@@ -158,7 +155,7 @@ test "whatever takes both of her drums, she's told of the oil in just the one th
     with scenarios {
   set_time_limit(2m)
   play(() => {
-    (Trip { admin, ann, drum, .. }, other) = at_two_drums()
+    (Cast { admin, ann, .. }, drum, other) = at_two_drums()
     upheaval = each<Upheaval>(
       :midnight,
       :route_ended,
@@ -192,7 +189,7 @@ test "whatever takes both of her drums, she's told of the oil in just the one th
 test "case 1: the dispatcher's card shows which drum she's at the door for, while she's there"
     with scenarios, test_tabs {
   play(() => {
-    (Trip { admin, ann, .. }, _) = at_two_drums()
+    (Cast { admin, ann, .. }, _, _) = at_two_drums()
     tab = admin.open_tab("/")
     expect tab.texts(css(".route li .status")) == ["ann is at the door"]
     expect tab.texts(css(".route li")).map(it => it.contains("ann is at")) == [true, false]

@@ -6,6 +6,7 @@ import ./board
 import ./dispatch
 import ./districts
 import ./drums
+import ./helpers/openings { ann_and_luigi, Cast }
 import ./helpers/scenes {
   collect_from, driver, finish_route, first_drum, first_wins, harbor, hills, id_of, market, move_to,
   offers_of, open_town, plan_of, post_drum, quote_for, race, restaurant, route_of, signed_in,
@@ -17,7 +18,7 @@ import ./people
 test "a driver sets off, collects, finishes and goes out again with an empty tank"
     with scenarios, test_tabs {
   play(() => {
-    (_, luigi, ann) = (open_town(), restaurant("luigi", harbor), driver("ann", from: "08:00"))
+    Cast { ann, luigi, .. } = ann_and_luigi()
     take_offer(ann, post_drum(luigi, 600))
     _ = post_drum(luigi, 500)
     tab = ann.open_tab("/")
@@ -287,7 +288,7 @@ test "a driver can undo setting off for the depot, and can't do it with a stop a
 // Ann sets off for a door in Harbor that closes at 09:30, and says at 09:20 that she's there. It's
 // then 09:25, and Market has 100 L. Returns that door's restaurant, and Ann.
 fn load_in_harbor() -> (TestClient, TestClient) {
-  (_, luigi, ann) = (open_town(), restaurant("luigi", harbor), driver("ann", from: "08:00"))
+  Cast { ann, luigi, .. } = ann_and_luigi()
   drum = post_drum(luigi, 200, until: "09:30")
   take_offer(ann, drum)
   ann.send(Server.driving.set_off(drum))
@@ -361,7 +362,7 @@ test "loading waits for the door and the driver's hours, and only a place cancel
 
 test "a second drum at the same door costs only its loading" with scenarios, test_tabs {
   play(() => {
-    (_, luigi, ann) = (open_town(), restaurant("luigi", harbor), driver("ann", from: "08:00"))
+    Cast { ann, luigi, .. } = ann_and_luigi()
     drums = [0, 1].map(_ => post_drum(luigi, 200, from: "09:20", until: "09:40"))
     expect quote_for(ann, drums[0]).value.extra_minutes == 52
     take_offer(ann, drums[0])
@@ -380,7 +381,7 @@ type Since = nothing | place_given | restaurant_moved
 
 test "a truck stays at the door of its last collection, until a place is given" with scenarios {
   play(() => {
-    (_, luigi, ann) = (open_town(), restaurant("luigi", harbor), driver("ann", from: "08:00"))
+    Cast { ann, luigi, .. } = ann_and_luigi()
     collect_from(luigi, ann, 200)
     (since, offer) = each(
       (Since.nothing, "50 L for +10, at 09:00, back by 09:32"),

@@ -1,6 +1,7 @@
 import test_tabs { css }
 import server/scenarios { wait }
 import ./driving
+import ./helpers/openings { ann_and_luigi, Cast }
 import ./helpers/scenes {
   driver, first_drum, harbor, invited, market, move_to, open_town, post_drum, restaurant,
   set_liters, set_up_depot, take_offer, withdraw_drum,
@@ -74,7 +75,7 @@ test "a restaurant can't touch another's drum, or move away from its own" with s
 test "a restaurant sees who is coming and when, and keeps its usual hours"
     with scenarios, test_tabs {
   play(() => {
-    (_, luigi, ann) = (open_town(), restaurant("luigi", harbor), driver("ann", from: "08:00"))
+    Cast { ann, luigi, .. } = ann_and_luigi()
     (first, second) =
       (post_drum(restaurant("wong", market), 50), post_drum(luigi, 200, until: "09:45"))
     take_offer(ann, first)

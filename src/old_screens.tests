@@ -1,11 +1,12 @@
 // Presses on a screen that shows an earlier drive or route. The numbered cases are the ticket's.
 import test_tabs { BrowserTab, css }
-import server/scenarios { TestClient, becomes_true, wait }
+import server/scenarios { becomes_true, wait }
 import ./board
 import ./driving
+import ./helpers/openings { ann_and_luigi, Cast }
 import ./helpers/scenes {
-  collect_from, driver, end_route_of, finish_route, harbor, has_route, market, offer_of, open_town,
-  plan_of, post_drum, restaurant, take_offer, undo_drive,
+  collect_from, end_route_of, finish_route, has_route, market, offer_of, plan_of, post_drum,
+  restaurant, take_offer, undo_drive,
 }
 import ./helpers/screens { press }
 import ./main { play }
@@ -24,7 +25,7 @@ fn is_told_once_online(tab: BrowserTab, message: Str) -> Bool {
 test "case 4: an old \"I haven't left\" doesn't cancel the next drive" with scenarios, test_tabs {
   set_time_limit(2m)
   play(() => {
-    (_, luigi, ann) = (open_town(), restaurant("luigi", harbor), driver("ann", from: "08:00"))
+    Cast { ann, luigi, .. } = ann_and_luigi()
     wait(30m)
     first = post_drum(restaurant("rosa", market), 300, until: "09:55")
     second = post_drum(luigi, 200)
@@ -51,7 +52,7 @@ test "case 4: an old \"I haven't left\" doesn't cancel the next drive" with scen
 test "case 5: an old \"Yes, I'm back\" doesn't end the next route" with scenarios, test_tabs {
   set_time_limit(2m)
   play(() => {
-    (_, luigi, ann) = (open_town(), restaurant("luigi", harbor), driver("ann", from: "08:00"))
+    Cast { ann, luigi, .. } = ann_and_luigi()
     wait(29m)
     stale = ann.open_tab("/", browser: "second")
     stale.click("Finish route")
@@ -72,7 +73,7 @@ test "case 5: an old \"Yes, I'm back\" doesn't end the next route" with scenario
 test "a question that stays open while its screen catches up is still about the old route"
     with scenarios, test_tabs {
   play(() => {
-    (_, luigi, ann) = (open_town(), restaurant("luigi", harbor), driver("ann", from: "08:00"))
+    Cast { ann, luigi, .. } = ann_and_luigi()
     collect_from(luigi, ann, 100)
     stale = ann.open_tab("/", browser: "second")
     stale.click("Finish route")
@@ -100,47 +101,41 @@ table OldPress  | question: Str     | answer: Str? {
   end_route     | "End ann's route" | "End it"
 }
 
-data Cast { admin: TestClient, luigi: TestClient, ann: TestClient }
-
 // Does nothing if her screen wouldn't have that button. Returns whether it began another route.
-fn Cast.take_step(self, step: Step) -> Bool {
-  plan = plan_of(@ann)
+fn take_step(cast: Cast, step: Step) -> Bool {
+  Cast { admin, ann, .. } = cast
+  plan = plan_of(ann)
   next = plan.ahead.first()
   match step {
-    :set_off if plan.progress is :parked => @ann.send(
+    :set_off if plan.progress is :parked => ann.send(
       next.map(stop => Server.driving.set_off(stop.id)) else Server.driving.set_off_for_depot()
     )
-    :undo if plan.progress is :set_off(_) => undo_drive(@ann)
-    :arrive if next is some(stop) => @ann.send(Server.driving.arrive(stop.id))
-    :give_place => @ann.send(Server.driving.give_place(market))
-    :take_drum if not plan.is_between_places => take_offer(@ann, post_drum(@luigi, 100))
-    :collect if next is some(stop) => @ann.send(Server.driving.collect(stop.id, 100))
-    :start_again if next is none => finish_route(@ann)
-    :is_ended => end_route_of(@admin, @ann)
+    :undo if plan.progress is :set_off(_) => undo_drive(ann)
+    :arrive if next is some(stop) => ann.send(Server.driving.arrive(stop.id))
+    :give_place => ann.send(Server.driving.give_place(market))
+    :take_drum if not plan.is_between_places => _ = cast.take_at_luigis(100)
+    :collect if next is some(stop) => ann.send(Server.driving.collect(stop.id, 100))
+    :start_again if next is none => finish_route(ann)
+    :is_ended => end_route_of(admin, ann)
     else => {}
   }
 
-  has_ended = not has_route(@ann)
-  if has_ended { @ann.send(Server.shifts.start(plan.shift)) }
+  has_ended = not has_route(ann)
+  if has_ended { ann.send(Server.shifts.start(plan.shift)) }
   has_ended
 }
 
 fn check_old_press(old_press: OldPress, steps: [Step]) {
-  cast = Cast {
-    admin: open_town(),
-    luigi: restaurant("luigi", harbor),
-    ann: driver("ann", from: "08:00"),
-  }
-
-  if old_press is :undo_to_stop { _ = cast.take_step(:take_drum) }
-  _ = cast.take_step(:set_off)
+  cast = ann_and_luigi()
+  if old_press is :undo_to_stop { _ = take_step(cast, :take_drum) }
+  _ = take_step(cast, :set_off)
   presser = if old_press is :end_route { cast.admin } else { cast.ann }
   stale = presser.open_tab("/", browser: "second")
   stale.set_network(:offline)
 
   var is_same_route = true, is_same_drive = true
   for step in steps {
-    if cast.take_step(step) { is_same_route = false }
+    if take_step(cast, step) { is_same_route = false }
     if plan_of(cast.ann).progress is not :set_off(_) { is_same_drive = false }
   }
 

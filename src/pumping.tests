@@ -4,23 +4,20 @@ import test_tabs { BrowserTab, css }
 import server/scenarios { TestClient, becomes_true, kill, start, wait }
 import ./board
 import ./driving
+import ./helpers/openings { ann_and_luigi, Cast, Morning, two_loads }
 import ./helpers/scenes {
   driver, end_route_of, first_wins, harbor, liters_listed, market, news_of, offer_of, open_town,
   plan_of, post_drum, quote_for, restaurant, route_of, take_offer,
 }
 import ./main { play }
 import ./route { Liters }
-import ./unloading { Morning, two_loads }
 
-data Visit { admin: TestClient, ann: TestClient, luigi: TestClient, drum: Text }
-
-// Ann has taken Luigi's drum in Harbor, and it's 09:30.
-fn at_luigis(posted: Liters = 200) -> Visit {
-  (admin, luigi, ann) = (open_town(), restaurant("luigi", harbor), driver("ann", from: "08:00"))
-  drum = post_drum(luigi, posted)
-  take_offer(ann, drum)
+// Ann has taken Luigi's drum, and it's 09:30. Returns that drum too.
+fn at_luigis(posted: Liters = 200) -> (Cast, Text) {
+  cast = ann_and_luigi()
+  drum = cast.take_at_luigis(posted)
   wait(30m)
-  Visit { admin, ann, luigi, drum }
+  (cast, drum)
 }
 
 // ## Entering them
@@ -37,7 +34,7 @@ test "case 1: a right guess takes two presses, and on a phone no scrolling or ke
     with scenarios, test_tabs {
   set_time_limit(2m)
   play(() => {
-    Visit { ann, luigi, .. } = at_luigis()
+    (Cast { ann, luigi, .. }, _) = at_luigis()
     tab = ann.open_tab("/")
     tab.resize(320, 568)
     tab.click("Mark collected: 200 L at luigi")
@@ -52,7 +49,7 @@ test "case 1: a right guess takes two presses, and on a phone no scrolling or ke
 test "cases 2 and 3: what's entered is recorded once, even if the reply is lost"
     with scenarios, test_tabs {
   play(() => {
-    Visit { ann, luigi, .. } = at_luigis()
+    (Cast { ann, luigi, .. }, _) = at_luigis()
     (tab, pumped) = (ann.open_tab("/"), each(170, 230))
     tab.click("Mark collected: 200 L at luigi")
     if each(false, true) { tab.set_network(:lost_reply(1)) }
@@ -65,7 +62,7 @@ test "cases 2 and 3: what's entered is recorded once, even if the reply is lost"
 
 test "case 4: a refused entry is given a reason, and the drum stays" with scenarios, test_tabs {
   play(() => {
-    Visit { ann, luigi, drum, .. } = at_luigis()
+    (Cast { ann, luigi, .. }, drum) = at_luigis()
     tab = ann.open_tab("/")
     tab.click("Mark collected: 200 L at luigi")
     for (typed, reason) in [
@@ -87,7 +84,7 @@ test "case 4: a refused entry is given a reason, and the drum stays" with scenar
 
 test "case 4: the server refuses those too" with scenarios {
   play(() => {
-    Visit { ann, luigi, drum, .. } = at_luigis()
+    (Cast { ann, luigi, .. }, drum) = at_luigis()
     for (rest, status) in [
       (`,"pumped":0`, 400),
       (`,"pumped":-5`, 400),
@@ -106,7 +103,7 @@ test "case 4: the server refuses those too" with scenarios {
 
 test "case 5: a second screen can't change the figure" with scenarios, test_tabs {
   play(() => {
-    Visit { ann, luigi, drum, .. } = at_luigis()
+    (Cast { ann, luigi, .. }, drum) = at_luigis()
     tab = ann.open_tab("/")
     tab.set_network(:offline)
     ann.send(Server.driving.collect(drum, 170))
@@ -121,7 +118,7 @@ test "case 5: a second screen can't change the figure" with scenarios, test_tabs
 test "each box starts at its own drum's liters, and keeps what's typed as the route changes"
     with scenarios, test_tabs {
   play(() => {
-    Visit { ann, luigi, .. } = at_luigis()
+    (Cast { ann, luigi, .. }, _) = at_luigis()
     take_offer(ann, post_drum(luigi, 300))
     tab = ann.open_tab("/")
     for liters in [200, 300, 200] {
@@ -162,7 +159,7 @@ test "the box stays in sight when a phone is turned upright" with scenarios, tes
 test "case 2: the pumped liters are in every total, and loading takes as long"
     with scenarios, test_tabs {
   play(() => {
-    Visit { admin, ann, drum, .. } = at_luigis()
+    (Cast { admin, ann, .. }, drum) = at_luigis()
     ann.send(Server.driving.collect(drum, 170))
     if each(false, true) {
       kill()
@@ -185,7 +182,7 @@ test "case 2: the pumped liters are in every total, and loading takes as long"
 
 test "case 6: offers are worked out from the pumped liters" with scenarios {
   play(() => {
-    Visit { ann, drum, .. } = at_luigis(posted: 800)
+    (Cast { ann, .. }, drum) = at_luigis(posted: 800)
     waiting = post_drum(restaurant("rosa", market), 300)
     (pumped, offer) = each(
       (700, "+14 at 09:45, back by 10:06"),
@@ -225,7 +222,7 @@ fn record_shown(client: TestClient) -> List<Text> {
 test "cases 1 to 3: everyone's record has the pumped liters, and the posted ones if they differ"
     with scenarios, test_tabs {
   play(() => {
-    Visit { admin, ann, luigi, drum } = at_luigis()
+    (Cast { admin, ann, luigi }, drum) = at_luigis()
     (pumped, shown) = each((200, "200"), (170, "170 posted as 200 L"), (230, "230 posted as 200 L"))
     ann.send(Server.driving.collect(drum, pumped))
     if each(false, true) {
@@ -243,7 +240,7 @@ test "of two figures that are sent at once for one drum, one is recorded and abo
     with scenarios {
   set_time_limit(2m)
   play(() => {
-    Visit { ann, luigi, drum, .. } = at_luigis()
+    (Cast { ann, luigi, .. }, drum) = at_luigis()
     is_first = first_wins(
       ann.new_call(Server.driving.collect(drum, 170)),
       ann.new_call(Server.driving.collect(drum, 190)),
@@ -269,7 +266,7 @@ fn refusal_of(client: TestClient, drum_id: Str, pumped: Liters) -> Text {
 
 test "an entry may fill the tank, and no more" with scenarios {
   play(() => {
-    Visit { ann, luigi, drum, .. } = at_luigis()
+    (Cast { ann, luigi, .. }, drum) = at_luigis()
     ann.send(Server.driving.collect(drum, 170))
     second = post_drum(luigi, 100)
     take_offer(ann, second)
@@ -283,7 +280,7 @@ test "an entry may fill the tank, and no more" with scenarios {
 test "an entry that leaves no room for the rest of its load is refused until a drum is released"
     with scenarios {
   play(() => {
-    Visit { ann, drum, .. } = at_luigis(posted: 700)
+    (Cast { ann, .. }, drum) = at_luigis(posted: 700)
     other = post_drum(restaurant("rosa", market), 300)
     take_offer(ann, other)
     expect refusal_of(ann, drum, 730)
@@ -308,7 +305,7 @@ test "a driver who pumps extra just as they take a drum that needs the room can'
     with scenarios {
   set_time_limit(2m)
   play(() => {
-    Visit { ann, luigi, drum, .. } = at_luigis(posted: 700)
+    (Cast { ann, luigi, .. }, drum) = at_luigis(posted: 700)
     is_collected = first_wins(
       ann.new_call(Server.driving.collect(drum, 701)),
       ann.new_call(Server.board.take_drum(quote_for(ann, post_drum(luigi, 300)))),

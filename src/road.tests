@@ -44,7 +44,7 @@ data Step { action: Action, then_wait: Minutes }
 
 type Steps = List<Step> where it.size <= 12
 
-// `owner` is an index into the cast's restaurants, or none for an unloading. `liters` is what was
+// `owner` is an index into the clients' restaurants, or none for an unloading. `liters` is what was
 // pumped, once it's done.
 data Door {
   id: Text,
@@ -70,7 +70,7 @@ data Model {
   has_lost_its_stop: Bool = false,
 }
 
-data Cast { admin: TestClient, ann: TestClient, owners: List<TestClient> }
+data Clients { admin: TestClient, ann: TestClient, owners: List<TestClient> }
 
 const travel = [[0, 20, 10, 40], [22, 4, 15, 35], [11, 14, 5, 30], [40, 37, 30, 8]]
 const place_names: [Str] = ["Depot", "Harbor", "Market", "Hills"]
@@ -91,7 +91,7 @@ test "a driver is planned from just what they've reported" (
       tank: tank * drum_liters,
     }
 
-    cast = Cast {
+    clients = Clients {
       admin,
       ann: driver(
         "ann",
@@ -110,7 +110,7 @@ test "a driver is planned from just what they've reported" (
       (0, "09:20", "10:10"),
       (2, "08:00", "18:00"),
     ] {
-      id = post_drum(cast.owners[owner], drum_liters, from: from, until: until)
+      id = post_drum(clients.owners[owner], drum_liters, from: from, until: until)
       model.waiting.push(Door {
         id,
         owner,
@@ -120,14 +120,14 @@ test "a driver is planned from just what they've reported" (
       })
     }
 
-    model.act(cast, :take_drum(0))
-    if tank == 1 { model.act(cast, :take_drum(2)) }  // which adds an unloading
+    model.act(clients, :take_drum(0))
+    if tank == 1 { model.act(clients, :take_drum(2)) }  // which adds an unloading
     for step in steps {
-      model.act(cast, step.action)
-      model.compare(cast)
+      model.act(clients, step.action)
+      model.compare(clients)
       wait(1m * step.then_wait)
       model.now += step.then_wait
-      model.compare(cast)
+      model.compare(clients)
     }
   })
 }
@@ -232,33 +232,33 @@ fn Model.best_of(self, ways: [List<Door>]) -> Offer? {
 
 // ## Acting
 
-fn Model.act(edit self, cast: Cast, action: Action) {
+fn Model.act(edit self, clients: Clients, action: Action) {
   match action {
-    :take_drum(pick) => if not @waiting.is_empty() { @take_drum(cast, pick % @waiting.size) }
-    :remove(pick, how) => if not @ahead.is_empty() { @remove(cast, pick % @ahead.size, how) }
-    :remove_next(how) => if not @ahead.is_empty() { @remove(cast, 0, how) }
+    :take_drum(pick) => if not @waiting.is_empty() { @take_drum(clients, pick % @waiting.size) }
+    :remove(pick, how) => if not @ahead.is_empty() { @remove(clients, pick % @ahead.size, how) }
+    :remove_next(how) => if not @ahead.is_empty() { @remove(clients, 0, how) }
     :give_place(place) => {
-      cast.ann.send(Server.driving.give_place(place))
+      clients.ann.send(Server.driving.give_place(place))
       @park(place)
     }
     :set_off => {
       setting_off = @ahead.first().map(next => Server.driving.set_off(next.id))
         else Server.driving.set_off_for_depot()
       if @has_lost_its_stop {
-        expect cast.ann.send(setting_off) fails e and e.kind is :invalid
+        expect clients.ann.send(setting_off) fails e and e.kind is :invalid
       } else {
-        cast.ann.send(setting_off)
+        clients.ann.send(setting_off)
         if @arrived_at is none { @left_at = @left_at else @now }
       }
     }
     :undo_set_off => if @left_at is none {
-      expect undo_drive(cast.ann) fails e and e.kind is :invalid
+      expect undo_drive(clients.ann) fails e and e.kind is :invalid
     } else {
-      undo_drive(cast.ann)
+      undo_drive(clients.ann)
       @left_at = none
     }
     :arrive => if @ahead.first() is some(next) {
-      cast.ann.send(Server.driving.arrive(next.id))
+      clients.ann.send(Server.driving.arrive(next.id))
       since = @arrived_at else @now
       @park(@given)
       @arrived_at = since
@@ -273,10 +273,11 @@ fn Model.park(edit self, given: Int?) {
   @has_lost_its_stop = false
 }
 
-fn Model.take_drum(edit self, cast: Cast, index: Int) {
+fn Model.take_drum(edit self, clients: Clients, index: Int) {
   id = copy @waiting[index].id
   if @offer(@waiting[index]) is none {
-    misfit = cast.ann.send(Server.board.mine()).misfits.first_where(it => it.pickup.drum_id == id)
+    misfit =
+      clients.ann.send(Server.board.mine()).misfits.first_where(it => it.pickup.drum_id == id)
     forged = Quote {
       pickup: misfit?.pickup else panic("it's offered"),
       position: 0,
@@ -284,16 +285,16 @@ fn Model.take_drum(edit self, cast: Cast, index: Int) {
       extra_minutes: 0,
     }
 
-    expect cast.ann.send(Server.board.take_drum(Seen.of(forged))) fails e
+    expect clients.ann.send(Server.board.take_drum(Seen.of(forged))) fails e
       and e.message.starts_with("That drum no longer fits.")
     return
   }
 
-  (seen, minutes_before) = (quote_for(cast.ann, id), @minutes(@ahead))
-  cast.ann.send(Server.board.take_drum(seen))
+  (seen, minutes_before) = (quote_for(clients.ann, id), @minutes(@ahead))
+  clients.ann.send(Server.board.take_drum(seen))
   door = @waiting.remove(index)
   @ahead = @offer(door)?.ahead else panic("it's offered")
-  for i, shown in plan_of(cast.ann).ahead {
+  for i, shown in plan_of(clients.ann).ahead {
     if @ahead[i].id == "" { @ahead[i].id = shown.id }
   }
 
@@ -301,29 +302,29 @@ fn Model.take_drum(edit self, cast: Cast, index: Int) {
   expect not @drive(@ahead).are_late.has(true)
 }
 
-fn Model.remove(edit self, cast: Cast, index: Int, how: Removal) {
-  if @ahead[index].owner is none { return @end_unloading(cast, index, how is :collect(_)) }
+fn Model.remove(edit self, clients: Clients, index: Int, how: Removal) {
+  if @ahead[index].owner is none { return @end_unloading(clients, index, how is :collect(_)) }
   var door = copy @ahead[index]
   if how is :collect(pumped) {
     door.liters = pumped.liters
     if not @fits([door] + @ahead[..index] + @ahead[index + 1..]) {
-      expect cast.ann.send(Server.driving.collect(door.id, door.liters)) fails e
+      expect clients.ann.send(Server.driving.collect(door.id, door.liters)) fails e
         and e.kind is :invalid
       return
     }
   }
 
   if how is :withdraw | :dispatchers_release and index == 0 and @arrived_at is not none {
-    expect cast.take_away(door, how) fails e and e.message.starts_with("ann is at the door")
+    expect clients.take_away(door, how) fails e and e.message.starts_with("ann is at the door")
     return
   }
 
   _ = @ahead.remove(index)
   match how {
-    :release => cast.ann.send(Server.board.release(door.id))
-    :withdraw | :dispatchers_release => cast.take_away(door, how)
+    :release => clients.ann.send(Server.board.release(door.id))
+    :withdraw | :dispatchers_release => clients.take_away(door, how)
     :collect(_) => {
-      cast.ann.send(Server.driving.collect(door.id, door.liters))
+      clients.ann.send(Server.driving.collect(door.id, door.liters))
       @done.push(door)
       return @park(none)
     }
@@ -333,7 +334,7 @@ fn Model.remove(edit self, cast: Cast, index: Int, how: Removal) {
   if how is not :withdraw { @waiting.push(door) }
 }
 
-fn Cast.take_away(self, door: Door, how: Removal) {
+fn Clients.take_away(self, door: Door, how: Removal) {
   if how is :dispatchers_release {
     return @admin.send(Server.dispatch.release(plan_of(@ann).driver_id, door.id))
   }
@@ -341,15 +342,15 @@ fn Cast.take_away(self, door: Door, how: Removal) {
   withdraw_drum(@owners[door.owner else panic("it's a drum")], door.id)
 }
 
-fn Model.end_unloading(edit self, cast: Cast, index: Int, is_done: Bool) {
+fn Model.end_unloading(edit self, clients: Clients, index: Int, is_done: Bool) {
   id = copy @ahead[index].id
   call = if is_done { Server.driving.unload(id) } else { Server.board.remove_unloading(id) }
   if (is_done and index > 0) or (not is_done and @needs_unloading(index)) {
-    expect cast.ann.send(call) fails e and e.kind is :invalid
+    expect clients.ann.send(call) fails e and e.kind is :invalid
     return
   }
 
-  cast.ann.send(call)
+  clients.ann.send(call)
   door = @ahead.remove(index)
   if is_done {
     @done.push(door)
@@ -370,24 +371,24 @@ fn Model.lose_next_stop(edit self, door: Door) {
 
 // ## Comparing
 
-fn Model.compare(self, cast: Cast) {
+fn Model.compare(self, clients: Clients) {
   offered = @waiting
     .filter_map(
       door => @offer(door).map(it => (door.id, it.detour, it.ahead.size > @ahead.size + 1))
     )
     .sorted()
-  listings = cast.ann.send(Server.board.mine()).listings
+  listings = clients.ann.send(Server.board.mine()).listings
   expect listings
       .map(it => (it.quote.pickup.drum_id, it.quote.extra_minutes, it.unloads_at is not none))
       .sorted()
     == offered
 
-  waiting = cast.admin.send(Server.dispatch.overview()).waiting
+  waiting = clients.admin.send(Server.dispatch.overview()).waiting
   expect waiting.filter_map(
     it => it.best_fit.map(fit => (it.pickup.drum_id, fit.extra_minutes, fit.adds_unloading))
   ) == offered
 
-  (plan, trip) = (plan_of(cast.ann), @drive(@ahead))
+  (plan, trip) = (plan_of(clients.ann), @drive(@ahead))
   expect (plan.now, plan.minutes, plan.back_at) == (@now, @minutes(@ahead), trip.back_at)
   expect plan.is_between_places == @is_between_places()
   expect plan.planned_from
@@ -406,7 +407,7 @@ fn Model.compare(self, cast: Cast) {
       continue
     }
 
-    shown = cast.owners[owner].send(Server.drums.mine()).first_where(it => it.drum.id == door.id)
+    shown = clients.owners[owner].send(Server.drums.mine()).first_where(it => it.drum.id == door.id)
     expect shown?.arrival.map(it => (it.minute, it.is_late, it.is_there))
       == (trip.begins[i], trip.are_late[i], i == 0 and @arrived_at is not none)
   }

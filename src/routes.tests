@@ -56,7 +56,7 @@ data Model {
   ledger: List<(Text, Int, Int?)> = [],  // each drum's id, its pumped liters and any posted ones
 }
 
-data Cast { admin: TestClient, luigi: TestClient, drivers: List<TestClient> }
+data Clients { admin: TestClient, luigi: TestClient, drivers: List<TestClient> }
 
 // The hours are long enough that every drum fits, if only with an unloading.
 const tank = 500
@@ -65,7 +65,7 @@ const until = "23:00"
 test "everyone's screen agrees with a plain list of drums" (steps: Steps) with scenarios {
   set_time_limit(5m)
   play(() => {
-    cast = Cast {
+    clients = Clients {
       admin: open_town(),
       luigi: restaurant("luigi", harbor),
       drivers: Driver.all.map(who => driver(who.name, tank: tank, until: until)),
@@ -73,7 +73,7 @@ test "everyone's screen agrees with a plain list of drums" (steps: Steps) with s
 
     var model = Model {}
     for liters in [50, 100, 150, 200, 250, 300, 350] {
-      model.drums.push(ModelDrum { id: post_drum(cast.luigi, liters, until: until), liters })
+      model.drums.push(ModelDrum { id: post_drum(clients.luigi, liters, until: until), liters })
     }
 
     opening: List<Step> = [
@@ -81,8 +81,8 @@ test "everyone's screen agrees with a plain list of drums" (steps: Steps) with s
       :take_drum(:ann, 2),
     ]
     for step in opening + steps {
-      model.take_step(cast, step)
-      model.compare(cast)
+      model.take_step(clients, step)
+      model.compare(clients)
     }
   })
 }
@@ -123,18 +123,18 @@ fn Model.give(edit self, id: Str, holder: Driver?) {
 
 fn picked(drums: [ModelDrum], pick: Pick) -> ModelDrum? { drums.get(min(pick, drums.size - 1)) }
 
-fn Model.take_step(edit self, cast: Cast, step: Step) {
+fn Model.take_step(edit self, clients: Clients, step: Step) {
   match step {
     :take_drum(who, pick) => if picked(@held_by(none), pick) is some(drum) {
-      @take_drum(cast, who, drum)
+      @take_drum(clients, who, drum)
     }
     :remove(who, pick, how) => if picked(@held_by(who), pick) is some(drum) {
-      @remove(cast, who, drum, how)
+      @remove(clients, who, drum, how)
     }
-    :unload(who) => @unload(cast, who)
+    :unload(who) => @unload(clients, who)
     :end_route(who) => {
-      end_route_of(cast.admin, cast.drivers[Int(who)])
-      @start_again(cast, who)
+      end_route_of(clients.admin, clients.drivers[Int(who)])
+      @start_again(clients, who)
     }
     :crash => {
       kill()
@@ -142,13 +142,13 @@ fn Model.take_step(edit self, cast: Cast, step: Step) {
     }
     :midnight => {
       wait(24h)
-      for who in Driver.all { @start_again(cast, who) }
+      for who in Driver.all { @start_again(clients, who) }
     }
   }
 }
 
-fn Model.take_drum(edit self, cast: Cast, who: Driver, drum: ModelDrum) {
-  client = cast.drivers[Int(who)]
+fn Model.take_drum(edit self, clients: Clients, who: Driver, drum: ModelDrum) {
+  client = clients.drivers[Int(who)]
   seen = quote_for(client, drum.id)
   client.send(Server.board.take_drum(seen))
   @give(drum.id, who)
@@ -161,8 +161,8 @@ fn Model.take_drum(edit self, cast: Cast, who: Driver, drum: ModelDrum) {
   }
 }
 
-fn Model.remove(edit self, cast: Cast, who: Driver, drum: ModelDrum, how: Removal) {
-  client = cast.drivers[Int(who)]
+fn Model.remove(edit self, clients: Clients, who: Driver, drum: ModelDrum, how: Removal) {
+  client = clients.drivers[Int(who)]
   edit truck = @trucks[Int(who)]
   match how {
     :release => client.send(Server.board.release(drum.id))
@@ -180,11 +180,11 @@ fn Model.remove(edit self, cast: Cast, who: Driver, drum: ModelDrum, how: Remova
       @ledger.push((drum.id, pumped, if surplus is :nothing { none } else { some(drum.liters) }))
     }
     :withdraw => {
-      withdraw_drum(cast.luigi, drum.id)
+      withdraw_drum(clients.luigi, drum.id)
       truck.lost.push(drum.liters)
     }
     :dispatchers_release => {
-      cast.admin.send(Server.dispatch.release(plan_of(client).driver_id, drum.id))
+      clients.admin.send(Server.dispatch.release(plan_of(client).driver_id, drum.id))
       truck.lost.push(drum.liters)
     }
   }
@@ -198,31 +198,33 @@ fn Model.remove(edit self, cast: Cast, who: Driver, drum: ModelDrum, how: Remova
 }
 
 // Collects whatever comes before their first unloading, and marks that done.
-fn Model.unload(edit self, cast: Cast, who: Driver) {
+fn Model.unload(edit self, clients: Clients, who: Driver) {
   index = @trucks[Int(who)].ahead.find_where(it => it.liters is none) else return
   stops = copy @trucks[Int(who)].ahead
   for drum in @held_by(who) {
-    if stops[..index].any(it => it.id == drum.id) { @remove(cast, who, drum, :collect(:nothing)) }
+    if stops[..index].any(it => it.id == drum.id) {
+      @remove(clients, who, drum, :collect(:nothing))
+    }
   }
 
   edit truck = @trucks[Int(who)]
-  cast.drivers[Int(who)].send(Server.driving.unload(truck.ahead.remove(0).id))
+  clients.drivers[Int(who)].send(Server.driving.unload(truck.ahead.remove(0).id))
   truck.unloaded.push(truck.liters_aboard)
   truck = Truck { ..truck, aboard: [], liters_aboard: 0 }
 }
 
-fn Model.start_again(edit self, cast: Cast, who: Driver) {
+fn Model.start_again(edit self, clients: Clients, who: Driver) {
   lost = @held_by(who)
   for drum in lost { @give(drum.id, none) }
   edit truck = @trucks[Int(who)]
   if truck.liters_aboard > 0 { truck.left_aboard.push(truck.liters_aboard) }
   truck = Truck { lost: truck.lost + lost.map(it => it.liters), left_aboard: truck.left_aboard }
-  cast.drivers[Int(who)].send(Server.shifts.start(Shift { tank, hours: hours("10:00", until) }))
+  clients.drivers[Int(who)].send(Server.shifts.start(Shift { tank, hours: hours("10:00", until) }))
 }
 
-fn Model.compare(self, cast: Cast) {
+fn Model.compare(self, clients: Clients) {
   for who in Driver.all {
-    (client, truck) = (cast.drivers[Int(who)], @trucks[Int(who)])
+    (client, truck) = (clients.drivers[Int(who)], @trucks[Int(who)])
     plan = plan_of(client)
     expect plan.ahead.map(it => it.id) == truck.ahead.map(it => it.id)
     expect plan.aboard.map(it => it.drum_id) == truck.aboard
@@ -246,11 +248,11 @@ fn Model.compare(self, cast: Cast) {
       == offered.map(it => (it.id, truck.detour(it.liters)))
   }
 
-  expect cast.luigi.send(Server.drums.mine()).map(it => "{it.drum.id} {it.drum.driver else ""}")
+  expect clients.luigi.send(Server.drums.mine()).map(it => "{it.drum.id} {it.drum.driver else ""}")
     == @drums.map(it => "{it.id} {it.holder?.name else ""}")
-  expect cast.admin.send(Server.dispatch.overview()).waiting.map(it => it.pickup.drum_id)
+  expect clients.admin.send(Server.dispatch.overview()).waiting.map(it => it.pickup.drum_id)
     == @held_by(none).map(it => it.id)
-  for client in [cast.luigi, cast.admin] {
+  for client in [clients.luigi, clients.admin] {
     records = client.send(Server.history.ledger(none)).records
     expect records.map(it => (it.id, it.liters, it.posted_as)).sorted_by(it => it.0)
       == @ledger.sorted_by(it => it.0)

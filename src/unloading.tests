@@ -6,6 +6,7 @@ import ./board
 import ./dispatch
 import ./districts
 import ./driving
+import ./helpers/openings { ann_and_luigi, Cast, Morning, one_load, two_loads }
 import ./helpers/scenes {
   change_shift, driver, end_route_of, finish_route, first_wins, harbor, hills, market, move_to,
   news_of, offer_of, open_town, plan_of, post_drum, quote_for, restaurant, route_of, set_up_depot,
@@ -45,33 +46,6 @@ test "case 1: a drum with no room is offered with an unloading, and ranked with 
     expect tab.texts(css(".stops time")) == ["09:00", "09:10", "09:31", "10:11", "10:43"]
     expect route_of(ann) == "103 min, back by 10:43"
   })
-}
-
-// `first` is Luigi's 800 L in Harbor, whose door closes at 09:30. `second` is Rosa's 300 L in
-// Market.
-pub data Morning {
-  admin: TestClient,
-  ann: TestClient,
-  luigi: TestClient,
-  rosa: TestClient,
-  first: Text,
-  second: Text,
-}
-
-// Ann has taken the first drum.
-pub fn one_load() -> Morning {
-  (admin, ann) = (open_town(), driver("ann", from: "08:00"))
-  (luigi, rosa) = (restaurant("luigi", harbor), restaurant("rosa", market))
-  (first, second) = (post_drum(luigi, 800, until: "09:30"), post_drum(rosa, 300))
-  take_offer(ann, first)
-  Morning { admin, ann, luigi, rosa, first, second }
-}
-
-// She has both, with an unloading between them.
-pub fn two_loads() -> Morning {
-  morning = one_load()
-  take_offer(morning.ann, morning.second)
-  morning
 }
 
 test "case 2: an unloading goes before the drum, if there's time for it" with scenarios, test_tabs {
@@ -289,7 +263,7 @@ test "case 5: an unloading stays when a drum goes, and can then be removed"
 test "case 7: removing an unloading that the truck has set off for or reached is like a release"
     with scenarios {
   play(() => {
-    (_, luigi, ann) = (open_town(), restaurant("luigi", harbor), driver("ann", from: "08:00"))
+    Cast { ann, luigi, .. } = ann_and_luigi()
     for detour in [52, 72] {
       drum = post_drum(luigi, 600)
       expect quote_for(ann, drum).value.extra_minutes == detour
