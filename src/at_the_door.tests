@@ -1,4 +1,4 @@
-// A drum that its driver has arrived for, and may be pumping. The numbered cases are the ticket's.
+// A drum that its driver has arrived for, and may be pumping.
 import calls { Seen }
 import test_tabs { css }
 import server/scenarios { becomes_true, move_clock, wait }
@@ -27,7 +27,7 @@ fn to_luigis() -> (Cast, Text) {
 
 const she_is_there = "ann is at the door for that drum, so it stays on their route."
 
-test "case 1: a drum that's being pumped isn't withdrawn or released, even from an old screen"
+test "a drum that's being pumped isn't withdrawn or released, even from an old screen"
     with scenarios, test_tabs {
   set_time_limit(2m)
   play(() => {
@@ -71,7 +71,7 @@ fn at_two_drums() -> (Cast, Text, Text) {
   (cast, ids[0], ids[1])
 }
 
-test "case 2: only the drum that she has arrived for is kept, and only until she gives a place"
+test "only the drum that a driver has arrived for is kept, and only until she gives a place"
     with scenarios {
   play(() => {
     (Cast { admin, ann, luigi }, drum, other) = at_two_drums()
@@ -91,7 +91,8 @@ test "case 2: only the drum that she has arrived for is kept, and only until she
   })
 }
 
-test "case 2: she can release it herself, and is then planned from there" with scenarios {
+test "a driver can release the drum that she has arrived for, and is then planned from there"
+    with scenarios {
   play(() => {
     (Cast { ann, luigi, .. }, drum, _) = at_two_drums()
     ann.send(Server.board.release(drum))
@@ -120,7 +121,7 @@ test "of arriving for a drum and taking it away at the same moment, just one cou
 
 const oil_warning = "Any oil pumped from it is in no record, and isn't counted in your tank."
 
-test "case 3: a driver whose route is ended is told of the oil only if she had arrived"
+test "a driver whose route is ended is told of the oil only if she had arrived"
     with scenarios, test_tabs {
   play(() => {
     (Cast { admin, ann, luigi }, drum) = to_luigis()
@@ -136,7 +137,7 @@ test "case 3: a driver whose route is ended is told of the oil only if she had a
   })
 }
 
-test "case 3: she's told the same if Luigi is disabled, and her route goes on from Harbor"
+test "a driver is told of the oil if its restaurant is disabled, and goes on from its district"
     with scenarios {
   play(() => {
     (Cast { admin, ann, .. }, drum) = to_luigis()
@@ -186,7 +187,7 @@ test "whatever takes both of her drums, she's told of the oil in just the one th
 
 // ## The dispatcher's card
 
-test "case 1: the dispatcher's card shows which drum she's at the door for, while she's there"
+test "the dispatcher's card shows which drum a driver is at the door for, while she's there"
     with scenarios, test_tabs {
   play(() => {
     (Cast { admin, ann, .. }, _, _) = at_two_drums()

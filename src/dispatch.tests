@@ -164,7 +164,7 @@ fn open_waiting_drums() -> BrowserTab {
   admin.open_tab("/")
 }
 
-test "case 7: a waiting drum is found by what its row shows" with scenarios, test_tabs {
+test "a waiting drum is found by what its row shows" with scenarios, test_tabs {
   play(() => {
     tab = open_waiting_drums()
     expect tab.texts(css(".fit")) == ["ann, +52 min", "ann, +31 min"]

@@ -63,7 +63,7 @@ fn collect_after(later: Duration, name: Str, pumped: Liters, posted: Liters? = n
   ann.send(Server.driving.collect(drum, pumped))
 }
 
-test "case 6: the record's When is searched and sorted as it's shown" with scenarios, test_tabs {
+test "the record's When is searched and sorted as it's shown" with scenarios, test_tabs {
   set_time_limit(2m)
   play(() => {
     _ = (open_town(), restaurant("luigi", harbor), driver("ann"))

@@ -1,4 +1,5 @@
-// Scenes run the real main on a simulated network, disk and clock. items.tests has examples.
+// Scenes run the real main on a simulated network, disk and clock. Their helpers are in helpers/,
+// and board.tests has examples.
 import server/scenarios
 import ./helpers/scenes { invited }  // so that stet eval has it
 

@@ -1,4 +1,4 @@
-// Presses on a screen that shows an earlier drive or route. The numbered cases are the ticket's.
+// Presses on a screen that shows an earlier drive or route.
 import test_tabs { BrowserTab, css }
 import server/scenarios { becomes_true, wait }
 import ./board
@@ -22,7 +22,7 @@ fn is_told_once_online(tab: BrowserTab, message: Str) -> Bool {
   becomes_true(10s, () => tab.is_visible(message))
 }
 
-test "case 4: an old \"I haven't left\" doesn't cancel the next drive" with scenarios, test_tabs {
+test "an old \"I haven't left\" doesn't cancel the next drive" with scenarios, test_tabs {
   set_time_limit(2m)
   play(() => {
     Cast { ann, luigi, .. } = ann_and_luigi()
@@ -49,7 +49,7 @@ test "case 4: an old \"I haven't left\" doesn't cancel the next drive" with scen
   })
 }
 
-test "case 5: an old \"Yes, I'm back\" doesn't end the next route" with scenarios, test_tabs {
+test "an old \"Yes, I'm back\" doesn't end the next route" with scenarios, test_tabs {
   set_time_limit(2m)
   play(() => {
     Cast { ann, luigi, .. } = ann_and_luigi()

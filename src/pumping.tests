@@ -1,5 +1,4 @@
-// The liters that were really pumped, through the server and the page. The numbered cases are the
-// ticket's.
+// The liters that were really pumped, through the server and the page.
 import test_tabs { BrowserTab, css }
 import server/scenarios { TestClient, becomes_true, kill, start, wait }
 import ./board
@@ -30,7 +29,7 @@ fn enter(tab: BrowserTab, typed: Str) {
   tab.click(yes)
 }
 
-test "case 1: a right guess takes two presses, and on a phone no scrolling or keyboard"
+test "a right guess takes two presses, and on a phone no scrolling or keyboard"
     with scenarios, test_tabs {
   set_time_limit(2m)
   play(() => {
@@ -46,8 +45,7 @@ test "case 1: a right guess takes two presses, and on a phone no scrolling or ke
   })
 }
 
-test "cases 2 and 3: what's entered is recorded once, even if the reply is lost"
-    with scenarios, test_tabs {
+test "what's entered is recorded once, even if the reply is lost" with scenarios, test_tabs {
   play(() => {
     (Cast { ann, luigi, .. }, _) = at_luigis()
     (tab, pumped) = (ann.open_tab("/"), each(170, 230))
@@ -60,7 +58,7 @@ test "cases 2 and 3: what's entered is recorded once, even if the reply is lost"
   })
 }
 
-test "case 4: a refused entry is given a reason, and the drum stays" with scenarios, test_tabs {
+test "a refused entry is given a reason, and the drum stays" with scenarios, test_tabs {
   play(() => {
     (Cast { ann, luigi, .. }, drum) = at_luigis()
     tab = ann.open_tab("/")
@@ -82,7 +80,8 @@ test "case 4: a refused entry is given a reason, and the drum stays" with scenar
   })
 }
 
-test "case 4: the server refuses those too" with scenarios {
+test "the server refuses an entry that isn't a whole number from 1, whatever the page sends"
+    with scenarios {
   play(() => {
     (Cast { ann, luigi, .. }, drum) = at_luigis()
     for (rest, status) in [
@@ -101,7 +100,7 @@ test "case 4: the server refuses those too" with scenarios {
   })
 }
 
-test "case 5: a second screen can't change the figure" with scenarios, test_tabs {
+test "a second screen can't change the liters that were entered" with scenarios, test_tabs {
   play(() => {
     (Cast { ann, luigi, .. }, drum) = at_luigis()
     tab = ann.open_tab("/")
@@ -156,8 +155,7 @@ test "the box stays in sight when a phone is turned upright" with scenarios, tes
 
 // ## What the liters stand for
 
-test "case 2: the pumped liters are in every total, and loading takes as long"
-    with scenarios, test_tabs {
+test "the pumped liters are in every total, and loading takes as long" with scenarios, test_tabs {
   play(() => {
     (Cast { admin, ann, .. }, drum) = at_luigis()
     ann.send(Server.driving.collect(drum, 170))
@@ -180,7 +178,7 @@ test "case 2: the pumped liters are in every total, and loading takes as long"
   })
 }
 
-test "case 6: offers are worked out from the pumped liters" with scenarios {
+test "offers are worked out from the pumped liters" with scenarios {
   play(() => {
     (Cast { ann, .. }, drum) = at_luigis(posted: 800)
     waiting = post_drum(restaurant("rosa", market), 300)
@@ -194,8 +192,7 @@ test "case 6: offers are worked out from the pumped liters" with scenarios {
   })
 }
 
-test "case 7: an unloading has the pumped liters, and may no longer be needed"
-    with scenarios, test_tabs {
+test "an unloading has the pumped liters, and may no longer be needed" with scenarios, test_tabs {
   play(() => {
     Morning { ann, first, .. } = two_loads()
     wait(30m)
@@ -219,7 +216,7 @@ fn record_shown(client: TestClient) -> List<Text> {
   client.open_tab("/collected").texts(css(".stats dd, td"))
 }
 
-test "cases 1 to 3: everyone's record has the pumped liters, and the posted ones if they differ"
+test "everyone's record has the pumped liters, and the posted ones if they differ"
     with scenarios, test_tabs {
   play(() => {
     (Cast { admin, ann, luigi }, drum) = at_luigis()

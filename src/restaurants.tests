@@ -147,8 +147,7 @@ fn lines_of_directions(tab: BrowserTab, width: Int) -> F64 {
   (boxes[1].height / boxes[0].height).round()
 }
 
-test "case 8: a driver reads directions on the lines that they were entered on"
-    with scenarios, test_tabs {
+test "a driver reads directions on the lines that they were entered on" with scenarios, test_tabs {
   set_time_limit(2m)
   play(() => {
     tab = read_by_driver("1. Green gate, code 4412\n2. Second door on the left")
@@ -156,7 +155,7 @@ test "case 8: a driver reads directions on the lines that they were entered on"
   })
 }
 
-test "case 8: a line of 150 characters wraps, with spaces or without" with scenarios, test_tabs {
+test "a line of 150 characters wraps, with spaces or without" with scenarios, test_tabs {
   set_time_limit(2m)
   play(() => {
     tab = read_by_driver(each("past the bins, ", "0123456789abcde").repeat(10))

@@ -1,4 +1,4 @@
-// Routes with several loads, through the server and the page. The numbered cases are the ticket's.
+// Routes with several loads, through the server and the page.
 import calls { Seen }
 import test_tabs { BrowserTab, css }
 import server/scenarios { TestClient, becomes_true, wait }
@@ -18,7 +18,7 @@ import ./town { Settings }
 
 // ## Offers
 
-test "case 1: a drum with no room is offered with an unloading, and ranked with the others"
+test "a drum with no room is offered with an unloading, and ranked with the others"
     with scenarios, test_tabs {
   play(() => {
     (admin, ann) = (open_town(), driver("ann", from: "08:00"))
@@ -48,7 +48,7 @@ test "case 1: a drum with no room is offered with an unloading, and ranked with 
   })
 }
 
-test "case 2: an unloading goes before the drum, if there's time for it" with scenarios, test_tabs {
+test "an unloading goes before the drum, if there's time for it" with scenarios, test_tabs {
   play(() => {
     Morning { ann, second, .. } = one_load()
     expect ann.open_tab("/").texts(css(".slot, .unloads"))
@@ -60,7 +60,7 @@ test "case 2: an unloading goes before the drum, if there's time for it" with sc
   })
 }
 
-test "case 2: a quote is refused once the unloading time has changed" with scenarios {
+test "a quote is refused once the unloading time has changed" with scenarios {
   play(() => {
     Morning { admin, ann, second, .. } = one_load()
     taking = Server.board.take_drum(quote_for(ann, second))
@@ -81,7 +81,7 @@ test "a quote whose unloading isn't the true one is refused" with scenarios {
   })
 }
 
-test "case 3: a drum goes into any load that has room, before an unloading is added"
+test "a drum goes into any load that has room, before an unloading is added"
     with scenarios, test_tabs {
   play(() => {
     Morning { ann, rosa, .. } = two_loads()
@@ -117,7 +117,7 @@ test "a drum beyond an unloading is collected early only if the current load has
   })
 }
 
-test "case 6: of two drivers who take a drum at once, one gets both stops and the other neither"
+test "of two drivers who take a drum at once, one gets both stops and the other neither"
     with scenarios {
   set_time_limit(2m)
   play(() => {
@@ -141,8 +141,7 @@ test "case 6: of two drivers who take a drum at once, one gets both stops and th
 
 // ## On the road
 
-test "case 4: a driver sets off for an unloading, arrives and marks it done"
-    with scenarios, test_tabs {
+test "a driver sets off for an unloading, arrives and marks it done" with scenarios, test_tabs {
   play(() => {
     Morning { admin, ann, first, .. } = two_loads()
     wait(30m)
@@ -240,8 +239,7 @@ test "a drum that's been unloaded keeps its district in use, but isn't in the ta
 
 // ## Removing an unloading
 
-test "case 5: an unloading stays when a drum goes, and can then be removed"
-    with scenarios, test_tabs {
+test "an unloading stays when a drum goes, and can then be removed" with scenarios, test_tabs {
   play(() => {
     Morning { admin, ann, luigi, first, second, .. } = two_loads()
     id = copy plan_of(ann).ahead[1].id
@@ -260,7 +258,7 @@ test "case 5: an unloading stays when a drum goes, and can then be removed"
   })
 }
 
-test "case 7: removing an unloading that the truck has set off for or reached is like a release"
+test "removing an unloading that the truck has set off for or reached is like a release"
     with scenarios {
   play(() => {
     Cast { ann, luigi, .. } = ann_and_luigi()
