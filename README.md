@@ -78,7 +78,7 @@ The proofs are about the server. What the page shows and sends is only tested. B
 - That nobody joins without an invitation, or acts after they've been disabled.
 - That no other reply gives away an address, a phone, directions or an email address, and the rest of who may see and do what.
 
-The tests include races, stale screens, lost replies and crashes, and src/routes.tests compares the whole server with a plain list of drums. src/road.tests compares it with a plain model of where a truck is and what it carries. src/old_screens.tests presses an old screen's buttons after any steps, and src/searching.tests compares a table's search with the text on the screen. test/busy_day.py runs the built server with 2,000 drums and 12 drivers at once.
+The tests include races, stale screens, lost replies and crashes, and src/models/drum_list.tests compares the whole server with a plain list of drums. src/models/truck.tests compares it with a plain model of where a truck is and what it carries. src/old_screens.tests presses an old screen's buttons after any steps, and src/searching.tests compares a table's search with the text on the screen. test/busy_day.py runs the built server with 2,000 drums and 12 drivers at once.
 
 ## Reading the code
 

@@ -1,4 +1,4 @@
-// The server's routes.
+// The server's addresses and its background jobs. A driver's route is in route.stet.
 import server/backend
 import server/http
 import server/jobs

@@ -2,16 +2,16 @@
 // follows the words of NOTES.md, and shares nothing with the planner or its definitions.
 import calls { Seen }
 import server/scenarios { TestClient, wait }
-import ../share/clock { at, clock_text }
-import ./board { Quote }
-import ./dispatch
-import ./driving
-import ./drums
-import ./helpers/scenes {
+import ../../share/clock { at, clock_text }
+import ../board { Quote }
+import ../dispatch
+import ../driving
+import ../drums
+import ../helpers/scenes {
   driver, harbor, hills, market, open_town, plan_of, post_drum, quote_for, restaurant, undo_drive,
   withdraw_drum,
 }
-import ./main { play }
+import ../main { play }
 
 type Pick = Int where 0 <= it <= 5
 type Place = Int where 0 <= it <= hills

@@ -2,13 +2,19 @@
 // what restaurants and dispatchers are shown, or of the news, so this looks at those after each
 // step.
 import server/scenarios { TestClient, kill, start, wait }
-import ../share/clock { hours }
-import ./helpers/scenes {
+import ../../share/clock { hours }
+import ../board
+import ../dispatch
+import ../driving
+import ../drums
+import ../helpers/scenes {
   driver, end_route_of, harbor, news_of, open_town, plan_of, post_drum, quote_for, restaurant,
   withdraw_drum,
 }
-import ./main { play }
-import ./route { Shift }
+import ../history
+import ../main { play }
+import ../route { Shift }
+import ../shifts
 
 type Driver = ann | bo
 type Pick = Int where 0 <= it <= 3
