@@ -6,11 +6,12 @@ import ./board
 import ./dispatch
 import ./driving
 import ./drums
-import ./helpers/openings { ann_and_luigi, Cast }
+import ./helpers/openings { ann_and_luigi, Cast, Morning, two_loads }
 import ./helpers/scenes {
   driver, end_route_of, first_drum, first_wins, harbor, has_route, id_of, liters_listed, market,
-  news_of, offer_of, plan_of, post_drum, restaurant, signed_in, withdraw_drum,
+  news_of, offer_of, plan_of, post_drum, restaurant, route_of, signed_in, withdraw_drum,
 }
+import ./helpers/screens { press }
 import ./main { play }
 import ./news
 import ./people
@@ -198,5 +199,45 @@ test "the dispatcher's card shows which drum a driver is at the door for, while 
     ann.send(Server.driving.give_place(harbor))
     ann.send(Server.driving.set_off(plan_of(ann).ahead[0].id))
     expect becomes_true(5s, () => tab.count(css(".route li .status")) == 0)
+  })
+}
+
+test "a driver who has arrived for an unloading is at no door, and the drum after it can be released"
+    with scenarios, test_tabs {
+  play(() => {
+    Morning { admin, ann, rosa, first, .. } = two_loads()
+    wait(30m)
+    ann.send(Server.driving.collect(first, 800))
+    wait(22m)
+    press(ann, ["I've arrived for the unloading"])
+    office = admin.open_tab("/")
+    expect office.count(css(".route li")) == 2 and office.count(css(".route li .status")) == 0
+    expect rosa.open_tab("/").texts(css(".drum .status")) == ["ann is coming at about 10:22"]
+
+    office.click("Release 300 L at rosa")
+    office.click("Release it")
+    expect news_of(ann) == ["300 L at rosa is off your route. A dispatcher released it."]
+    tab = ann.open_tab("/")
+    expect tab.is_visible("Not needed")
+    expect tab.texts(css(".leg"))[0] == "Arrived at 09:52 · leaving at 10:12"
+    expect route_of(ann) == "72 min, back by 10:12"
+  })
+}
+
+// ## The restaurant's screen
+
+test "a restaurant reads that a driver is here for one drum, and still coming for the other"
+    with scenarios, test_tabs {
+  play(() => {
+    (Cast { luigi, .. }, _, _) = at_two_drums()
+    tab = luigi.open_tab("/")
+    expect tab.texts(css(".drum h3, .drum .status"))
+      == ["300 L", "ann is coming at about 09:30", "200 L", "ann is here"]
+    for (liters, is_told) in [(300, true), (200, false)] {
+      tab.click("Withdraw {liters} L")
+      expect tab.is_visible("Withdraw this {liters} L drum?")
+      expect tab.is_visible("ann will be told not to come.") == is_told
+      tab.click("Cancel")
+    }
   })
 }

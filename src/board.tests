@@ -1,10 +1,11 @@
 import calls { Edit }
 import tasks
 import test_tabs { css }
-import server/scenarios { becomes_true, kill, start, wait }
+import server/scenarios { TestClient, becomes_true, kill, start, wait }
 import ./dispatch
 import ./driving
 import ./drums
+import ./helpers/openings { ann_and_luigi }
 import ./helpers/scenes {
   change_shift, driver, first_drum, first_wins, harbor, hills, market, open_town, plan_of,
   post_drum, quote_for, restaurant, set_depot_drive, set_liters, take_offer, withdraw_drum,
@@ -302,4 +303,31 @@ test "a route that's running late can't have its hours cut" with scenarios {
     (from, until) = each(("20:00", "20:01"), ("08:00", "09:59"))
     expect change_shift(ann, 1000, from, until) fails e and e.message.contains("doesn't fit")
   })
+}
+
+test "a driver reads why each drum doesn't fit, until the route itself is out of time"
+    with scenarios, test_tabs {
+  play(() => {
+    cast = ann_and_luigi()
+    change_shift(cast.ann, 1000, "08:00", "10:05")
+    _ = cast.take_at_luigis(200, until: "09:30")
+    _ = post_drum(restaurant("rosa", market), 100, until: "09:20")
+    _ = post_drum(restaurant("wong", market), 100)
+    expect misfits_shown(cast.ann) == [
+      "Market, 08:00–09:20. You'd miss the door at another stop.",
+      "Market, 08:00–18:00. You'd be back after your hours.",
+    ]
+
+    wait(1m)
+    expect misfits_shown(cast.ann) == [
+      "Market, 08:00–09:20. Your route is already out of time.",
+      "Market, 08:00–18:00. Your route is already out of time.",
+    ]
+  })
+}
+
+fn misfits_shown(client: TestClient) -> List<Text> {
+  tab = client.open_tab("/")
+  tab.click("2 drums don't fit")
+  tab.texts(css("details small"))
 }

@@ -1,13 +1,17 @@
+import calls { Edit }
 import test_tabs { BrowserTab, css }
 import server/scenarios { becomes_true, move_clock, wait }
 import ../share/clock { hours }
 import ./driving
+import ./helpers/openings { ann_and_luigi, Cast }
 import ./helpers/scenes {
-  collect_from, driver, harbor, has_route, liters_listed, market, open_town, post_drum, restaurant,
-  set_up_depot, signed_in, take_offer,
+  change_shift, collect_from, driver, harbor, has_route, id_of, liters_listed, market, open_town,
+  post_drum, profile, restaurant, set_up_depot, signed_in, take_offer,
 }
 import ./helpers/screens { check_searches, hide_column, search }
 import ./main { play }
+import ./people
+import ./restaurants
 import ./route { Liters, Shift }
 import ./shifts
 import ./town { Settings }
@@ -37,6 +41,22 @@ test "each person sees their own collections, by the depot's months" with scenar
     expect tab.texts(css("td")) == ["Feb 28, 23:00", "wong", "ann", "40"]
     tab.visit("/dispatch")
     expect tab.texts(css(".stats dd"))[4] == "1,200 L"
+  })
+}
+
+test "the record has a restaurant's present name, and a former driver keeps theirs"
+    with scenarios, test_tabs {
+  play(() => {
+    (Cast { admin, ann, .. }, rosa) = (ann_and_luigi(), restaurant("rosa", market))
+    wait(20m)
+    collect_from(rosa, ann, 300)
+    renaming = Edit.of(some(profile("rosa", market)), some(profile("Corn Grill", market)))
+    _ = rosa.send(Server.restaurants.save(renaming))
+    admin.send(Server.people.set_role(id_of(admin, "ann"), :restaurant))
+    for client in [admin, ann] {
+      expect client.open_tab("/collected").texts(css("td"))
+        == ["Mar 1, 09:20", "Corn Grill", "ann", "300"]
+    }
   })
 }
 
@@ -147,5 +167,29 @@ test "a filter still holds on a day that it has no rows for" with scenarios, tes
     expect not tab.is_visible("Nothing was collected in this month.")
     tab.click("Clear filters")
     expect times_shown(tab).size == 5
+  })
+}
+
+test "the waiting drums and the record are sorted by their liters as numbers"
+    with scenarios, test_tabs {
+  play(() => {
+    Cast { admin, ann, luigi } = ann_and_luigi()
+    change_shift(ann, 2000, "08:00", "16:00")
+    posted = [200, 1000, 90].map(liters => post_drum(luigi, liters))
+    tab = admin.open_tab("/")
+    tab.click("Liters")
+    expect tab.texts(css("td:nth-child(3)")) == ["90", "200", "1000"]
+
+    for i, pumped in [70, 1000, 90] {
+      take_offer(ann, posted[i])
+      ann.send(Server.driving.collect(posted[i], pumped))
+    }
+
+    tab.visit("/collected")
+    fewest_first: List<Text> = ["70 posted as 200 L", "90", "1000"]
+    tab.click("Liters")
+    expect tab.texts(css("td:last-child")) == fewest_first
+    tab.click("Liters")
+    expect tab.texts(css("td:last-child")) == fewest_first.reversed()
   })
 }

@@ -5,8 +5,8 @@ import ./board
 import ./driving
 import ./helpers/openings { ann_and_luigi, Cast }
 import ./helpers/scenes {
-  collect_from, end_route_of, finish_route, has_route, market, offer_of, plan_of, post_drum,
-  restaurant, take_offer, undo_drive,
+  collect_from, end_route_of, finish_route, has_route, liters_listed, market, news_of, offer_of,
+  plan_of, post_drum, restaurant, take_offer, undo_drive,
 }
 import ./helpers/screens { press }
 import ./main { play }
@@ -67,6 +67,25 @@ test "an old \"Yes, I'm back\" doesn't end the next route" with scenarios, test_
 
     press(ann, ["Finish route", "Yes, I'm back"])
     expect not has_route(ann)
+  })
+}
+
+test "an old \"Yes, I'm back\" ends the same route, whatever that has collected since"
+    with scenarios, test_tabs {
+  play(() => {
+    cast = ann_and_luigi()
+    stale = cast.ann.open_tab("/", browser: "second")
+    stale.click("Finish route")
+    expect stale.is_visible("Are you back at the depot?")
+    stale.set_network(:offline)
+    drum = cast.take_at_luigis(900)
+    wait(30m)
+    cast.ann.send(Server.driving.collect(drum, 900))
+
+    stale.click("Yes, I'm back")
+    stale.set_network(:ok)
+    expect becomes_true(10s, () => not has_route(cast.ann))
+    expect news_of(cast.ann) == [] and liters_listed(cast.admin) == [900]
   })
 }
 

@@ -298,6 +298,29 @@ test "a drum beyond an unloading needs room in this load for just what was pumpe
   })
 }
 
+test "a driver who is told to unload first, with an empty tank, can release a drum instead"
+    with scenarios, test_tabs {
+  play(() => {
+    cast = ann_and_luigi()
+    (ann, drum) = (cast.ann, cast.take_at_luigis(800))
+    other = post_drum(restaurant("rosa", market), 300)
+    take_offer(ann, other)
+    wait(30m)
+    tab = ann.open_tab("/")
+    expect tab.texts(css(".stops h3"))[1..4]
+      == ["rosa · 300 L", "Unload at the depot · 300 L", "luigi · 800 L"]
+    expect refusal_of(ann, drum, 800) == "There's no room for that drum in this load. Unload first."
+
+    tab.click("Release 300 L at rosa")
+    tab.click("Mark collected: 800 L at luigi")
+    enter(tab, "800")
+    expect tab.texts(css(".stops h3"))[1..3] == ["luigi · 800 L", "Unload at the depot · 800 L"]
+    expect tab.texts(css(".stops time"))[0] == "09:52" and tab.is_visible("Not needed")
+    expect tab.texts(css(".deal, .slot"))
+      == ["300 L for +31 min", "After the depot, at 10:22 · back by 10:43"]
+  })
+}
+
 test "a driver who pumps extra just as they take a drum that needs the room can't do both"
     with scenarios {
   set_time_limit(2m)
