@@ -1,5 +1,5 @@
-// What the spec's words mean, written for the prover. None of this runs. The claims in route.stet
-// and offers.stet hold the code to it, so don't merge the two.
+// What the spec's words mean, written for the prover. None of this runs. The claims in route/,
+// gaps.stet and offers.stet hold the code to it, so don't merge the two.
 import time { TimeOfDay }
 import ../share/clock { DayClock }
 import ./offers { NewUnloading }
