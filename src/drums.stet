@@ -111,8 +111,8 @@ fn arrival(db: State, id: Str, drum: Drum, now: Moment) -> Arrival? {
   visit = route.timetable(db.town, route.minute_at(now)).visits[index]
   Arrival {
     minute: route.clock.shows(visit.begins),
-    is_on_the_way: index == 0 and route.progress is :set_off(_),
-    is_there: index == 0 and route.progress is :arrived(_),
-    is_late: visit.leaves > drum.door.end(route.clock),
+    is_on_the_way: route.progress.is_on_the_way_to(index),
+    is_there: route.progress.is_at(index),
+    is_late: route.ahead[index].is_closed_by(route.clock, visit.leaves),
   }
 }

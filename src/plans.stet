@@ -1,11 +1,12 @@
 // A route as its driver or a dispatcher is shown it, with names and times.
 import server/backend { User }
 import ../share/clock { DayClock, Hours }
+import ../share/progress { Progress }
 import ./access
 import ./account
 import ./board_definitions { is_loading_in_time }
 import ./definitions { liters_collected }
-import ./route { DrumStop, Progress, Route, Shift, Visit }
+import ./route { DrumStop, Route, Shift, Visit }
 import ./state { Entrance, State }
 
 pub data Pickup { key drum_id: Text, restaurant: Text, district: Text, liters: Int, door: Hours }

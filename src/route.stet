@@ -4,6 +4,7 @@ import json { Json }
 import time { Date }
 import server/store
 import ../share/clock { DayClock, Hours, minutes_in_day }
+import ../share/progress { Progress }
 import ./definitions
 import ./definitions { first_reaches, is_at_a_stop, is_on_time, is_within, is_workable }
 import ./lemmas
@@ -42,13 +43,6 @@ pub fn Stop.is_drum(self, drum_id: Str) -> Bool { self is :drum(drum) and drum.d
 
 // An unloading that's done, with the drums that it emptied, and the minute when it was marked.
 pub data Unloaded { id: Text, drums: List<DrumStop>, minute: Int }
-
-// How far the truck has got with its next drive. A minute is the one in which its driver said so.
-pub type Progress =
-  | parked
-  | set_off(minute: Int)  // for the first stop ahead, or for the depot if there's none
-  | arrived(minute: Int)  // at the first stop ahead
-  | lost_its_stop         // It had set off for a stop that has since left the route.
 
 pub data Route {
   date: Date,
@@ -107,7 +101,7 @@ pub fn Route.is_between_places(self) -> Bool {
 }
 
 pub fn Route.has_arrived_for(self, drum_id: Str) -> Bool {
-  @progress is :arrived(_) and @ahead.first() is some(next) and next.is_drum(drum_id)
+  @progress.is_at(0) and @ahead.first() is some(next) and next.is_drum(drum_id)
 }
 
 // The last place that its driver gave or collected this load in, or else the depot.

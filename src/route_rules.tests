@@ -1,10 +1,11 @@
 // These break each rule on purpose, as state.tests does.
 import time
 import ../share/clock { DayClock, hours }
+import ../share/progress { Progress }
 import ./assignments
 import ./helpers/samples { drums_ahead, route_with, stop_at }
 import ./helpers/writes { force_collect, force_take, refusal, sample_state }
-import ./route { DrumStop, Progress, Unloaded }
+import ./route { DrumStop, Unloaded }
 
 // Ann has collected two drums, and has set off for the first of two more.
 fn on_the_road() -> State {

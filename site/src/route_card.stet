@@ -35,7 +35,7 @@ pub view RouteCard(plan: Plan) {
           </li>
         }
         for i, stop in plan.ahead {
-          <StopLine plan={plan} stop={stop} is_there={i == 0 and plan.progress is :arrived(_)}/>
+          <StopLine plan={plan} stop={stop} is_there={plan.progress.is_at(i)}/>
         }
       </ul>
     }

@@ -80,14 +80,14 @@ view StopRow(plan: Plan, index: Int, stop: PlannedStop) {
         if entrance is some(way_in) { <Directions entrance={way_in}/> }
       }
       if stop.task is :unload(_, false) { <span class="badge warning">"Not needed"</span> }
-      <StopButtons plan={plan} stop={stop} is_next={index == 0}/>
+      <StopButtons plan={plan} index={index} stop={stop}/>
     </div>
     <time class.danger={stop.is_late}>{plan.clock.text_at(stop.visit.begins)}</time>
   </li>
 }
 
 fn leg_text(plan: Plan, index: Int, stop: PlannedStop) -> Text {
-  if index == 0 and plan.progress is :arrived(minute) {
+  if plan.progress.arrival_at(index) is some(minute) {
     return "Arrived at {plan.clock.text_at(minute)} · leaving at {plan.clock.text_at(stop.visit.leaves)}"
   }
 

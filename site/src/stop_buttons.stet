@@ -8,23 +8,24 @@ import ../../src/plans { Pickup, Plan, PlannedStop }
 import ./layout { Field }
 import ./route_summary { stop_title }
 
-pub view StopButtons(plan: Plan, stop: PlannedStop, is_next: Bool) {
-  live is_on_the_way = is_next and plan.progress is :set_off(_)
-  live is_there = is_next and plan.progress is :arrived(_)
+pub view StopButtons(plan: Plan, index: Int, stop: PlannedStop) {
+  live is_next = index == 0
+  live is_on_the_way = plan.progress.is_on_the_way_to(index)
+  live is_there = plan.progress.is_at(index)
   live label = if stop.task is :collect(pickup, _) { drum_label(pickup) } else { "the unloading" }
 
-  <div class="row buttons" class.next={is_next}>
-    if is_next {
+  <div class="row buttons" class.next={@is_next}>
+    if @is_next {
       <p class="caption">
         "Next, at {plan.clock.text_at(stop.visit.begins)}: " <b>{stop_title(stop)}</b>
       </p>
     }
-    if is_next and plan.progress is :parked {
+    if @is_next and plan.progress is :parked {
       <button aria-label="Set off for {@label}" on.click={await Server.driving.set_off(stop.id)}>
         <Icon name={icons.navigation}/>"Set off"
       </button>
     }
-    if is_next and not @is_there {
+    if @is_next and not @is_there {
       <button
         class.primary={@is_on_the_way}
         aria-label="I've arrived for {@label}"
@@ -36,7 +37,7 @@ pub view StopButtons(plan: Plan, stop: PlannedStop, is_next: Bool) {
     match stop.task {
       :collect(pickup, _) => <DrumButtons pickup={pickup} is_there={@is_there}/>
       :unload(_, is_needed) => {
-        if is_next { <UnloadButton id={stop.id} is_there={@is_there}/> }
+        if @is_next { <UnloadButton id={stop.id} is_there={@is_there}/> }
         if not is_needed {
           <button
             class="ghost"

@@ -50,7 +50,7 @@ pub fn Route.departure(self, town: Town, now: Int) -> Departure {
 // `index` is among the stops ahead.
 fn Route.visit(self, town: Town, now: Int, from: Departure, index: Int) -> Visit {
   stop = @ahead[index]
-  is_there = index == 0 and @progress is :arrived(_)
+  is_there = @progress.is_at(index)
   arrives = from.minute + if is_there { 0 } else { from.spot.drive_to(town, stop.spot()) }
   begins = stop.once_open(@clock, arrives)
   loaded = begins + stop.minutes(town)
