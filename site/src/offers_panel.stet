@@ -4,6 +4,7 @@ import icons { Icon }
 import widgets/toasts
 import ../../src/board { Board, Listing, Misfit, Quote }
 import ../../src/plans { Plan }
+import ./drum_text { door_text, drum_label, drum_title }
 import ./route_summary { stop_name }
 
 // Nearly every drum fits with an unloading, so past this many, only the offers in sight are drawn.
@@ -54,7 +55,7 @@ view OfferCard(listing: Listing, plan: Plan, is_best: Bool) {
     </div>
     <button
       class.primary={is_best}
-      aria-label="Take {@pickup.liters} L at {@pickup.restaurant}"
+      aria-label="Take {drum_label(@pickup)}"
       on.click={
         restaurant = @pickup.restaurant
         // allow(unchecked-edit): offers change as the driver watches, and the server checks this one.
@@ -65,7 +66,7 @@ view OfferCard(listing: Listing, plan: Plan, is_best: Bool) {
       "Take"
     </button>
     <div class="terms muted">
-      <p>"{@pickup.district} · door open {@pickup.door.label()}"</p>
+      <p>{door_text(@pickup)}</p>
       <p class="slot">
         "{place_text(plan, @quote)}, at {plan.clock.text_at(listing.visit.begins)} · back by {plan.clock.text_at(listing.back_at)}"
       </p>
@@ -90,7 +91,7 @@ view Misfits(misfits: [Misfit]) {
         pickup = misfit.pickup
         <li>
           <div>
-            "{pickup.restaurant} · {pickup.liters.with_commas()} L"
+            {drum_title(pickup)}
             <small>"{pickup.district}, {pickup.door.label()}. {misfit.reason}"</small>
           </div>
         </li>

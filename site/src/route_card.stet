@@ -5,6 +5,7 @@ import widgets/dialog
 import ../../src/dispatch { StopIds }
 import ../../src/plans { Pickup, Plan, PlannedStop }
 import ./day_bar { DayBar }
+import ./drum_text { door_text, drum_label }
 import ./route_summary { collected, done_title, RouteWarning, stop_title }
 
 pub view RouteCard(plan: Plan) {
@@ -49,7 +50,7 @@ view StopLine(plan: Plan, stop: PlannedStop, is_there: Bool) {
       {stop_title(stop)}
       if stop.task is :collect(pickup, entrance) {
         <small>
-          "{pickup.district} · door open {pickup.door.label()}"
+          {door_text(pickup)}
           if entrance?.phone is some(phone) and not phone.is_blank() { " · {phone}" }
         </small>
         if is_there { <p class="status success">"{plan.driver} is at the door"</p> }
@@ -61,7 +62,7 @@ view StopLine(plan: Plan, stop: PlannedStop, is_there: Bool) {
 }
 
 view ReleaseButton(plan: Plan, pickup: Pickup) {
-  live label = "{pickup.liters} L at {pickup.restaurant}"
+  live label = drum_label(pickup)
 
   <button
     class="ghost small"

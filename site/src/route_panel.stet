@@ -2,6 +2,7 @@
 import icons { Icon }
 import ../../src/plans { Pickup, Plan, PlannedStop }
 import ../../src/state { Entrance }
+import ./drum_text { door_text, drum_title }
 import ./route_summary { collected, done_title, stop_title }
 import ./stop_buttons { DepotButtons, StopButtons }
 
@@ -56,7 +57,7 @@ pub view RoutePanel(plan: Plan) {
 view CollectedRow(pickup: Pickup) {
   <li class="done">
     <span class="marker"><Icon name={icons.check}/></span>
-    <div class="grow"><h3>"{pickup.restaurant} · {pickup.liters.with_commas()} L"</h3></div>
+    <div class="grow"><h3>{drum_title(pickup)}</h3></div>
     <span class="muted">"Collected"</span>
   </li>
 }
@@ -74,7 +75,7 @@ view StopRow(plan: Plan, index: Int, stop: PlannedStop) {
       <p class="muted leg">{leg_text(plan, index, stop)}</p>
       if stop.task is :collect(pickup, entrance) {
         <p class="door" class.danger={stop.is_late}>
-          "{pickup.district} · door open {pickup.door.label()}"
+          {door_text(pickup)}
           if stop.is_late { " · closes before you'd be done" }
         </p>
         if entrance is some(way_in) { <Directions entrance={way_in}/> }

@@ -1,6 +1,7 @@
 // A route at a glance, for its driver or a dispatcher.
 import locale
 import ../../src/plans { DoneUnloading, Pickup, Plan, PlannedStop }
+import ./drum_text { drum_title }
 
 pub view RouteFigures(plan: Plan) {
   live spare = plan.shift.hours.end(plan.clock) - plan.back_at
@@ -56,7 +57,7 @@ pub fn stop_name(stop: PlannedStop) -> Text {
 
 pub fn stop_title(stop: PlannedStop) -> Text {
   match stop.task {
-    :collect(pickup, _) => "{pickup.restaurant} · {pickup.liters.with_commas()} L"
+    :collect(pickup, _) => drum_title(pickup)
     :unload(liters, _) => "Unload at the depot · {liters.with_commas()} L"
   }
 }

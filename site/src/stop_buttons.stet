@@ -5,6 +5,7 @@ import widgets/toasts
 import ../../src/board
 import ../../src/driving
 import ../../src/plans { Pickup, Plan, PlannedStop }
+import ./drum_text { drum_label }
 import ./layout { Field }
 import ./route_summary { stop_title }
 
@@ -52,8 +53,6 @@ pub view StopButtons(plan: Plan, index: Int, stop: PlannedStop) {
     if @is_on_the_way { <OnTheWay plan={plan}/> }
   </div>
 }
-
-fn drum_label(pickup: Pickup) -> Text { "{pickup.liters} L at {pickup.restaurant}" }
 
 view DrumButtons(pickup: Pickup, is_there: Bool) {
   var is_asking = false

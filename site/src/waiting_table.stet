@@ -9,6 +9,7 @@ import ../../src/dispatch { BestFit, WaitingDrum }
 import ../../src/drums { Posting }
 import ../../src/plans { Pickup }
 import ../../src/state { Entrance }
+import ./drum_text { drum_label }
 import ./offers_panel { detour_text }
 import ./searched_columns { searched_if_shown }
 
@@ -83,7 +84,7 @@ pub view WaitingTable(drums: List<WaitingDrum>) {
 
 view WithdrawButton(pickup: Pickup) {
   live decision = calls.deciding_on(Posting { liters: pickup.liters, door: pickup.door })
-  live label = "Withdraw {pickup.liters} L at {pickup.restaurant}"
+  live label = "Withdraw {drum_label(pickup)}"
 
   <button
     class="ghost icon small"
