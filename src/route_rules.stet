@@ -6,20 +6,29 @@ import ./roles { Role }
 import ./route { DrumStop, Route, Stop }
 import ./state { State }
 
+// Tests each route that the change has edited, and not one that it began or ended. `holds` is given
+// its driver's id, the route as it was, and the new one.
+fn all_edits(before: State, after: State, holds: fn(Str, Route, Route) -> Bool) -> Bool {
+  after.routes.all_changes(before.routes, (id, old_route, new_route) => {
+    (some(was), some(new)) = (old_route, new_route) else return true
+    holds(id, was, new)
+  })
+}
+
 pub fn begins_empty_and_keeps_its_day(before: State, after: State, tx: Tx) -> Bool {
   after.routes.all_changes(before.routes, (_, old_route, new_route) => {
-    now = new_route else return true
+    new = new_route else return true
     if old_route is some(was) {
-      return now.date == was.date and now.closes_at == was.closes_at and now.clock == was.clock
+      return new.date == was.date and new.closes_at == was.closes_at and new.clock == was.clock
     }
 
     today = after.town.time_at(tx.now).date
-    now == Route {
-      id: now.id,
+    new == Route {
+      id: new.id,
       date: today,
       closes_at: after.town.end_of(today),
       clock: after.town.clock_on(today),
-      shift: now.shift,
+      shift: new.shift,
       drives: 0,
     }
   })
@@ -27,13 +36,12 @@ pub fn begins_empty_and_keeps_its_day(before: State, after: State, tx: Tx) -> Bo
 
 // Hours are cut if they end sooner, or if they make the truck leave later.
 pub fn hours_are_only_cut_if_it_works(before: State, after: State, tx: Tx) -> Bool {
-  after.routes.all_changes(before.routes, (_, old_route, new_route) => {
-    (some(was), some(now)) = (old_route, new_route) else return true
-    if now.shift.hours == was.shift.hours { return true }
+  all_edits(before, after, (_, was, new) => {
+    if new.shift.hours == was.shift.hours { return true }
     minute = was.minute_at(tx.now)
-    now.works(after.town, tx.now)
-      or (now.departure(after.town, minute).minute <= was.departure(before.town, minute).minute
-        and now.shift.hours.end(now.clock) >= was.shift.hours.end(was.clock))
+    new.works(after.town, tx.now)
+      or (new.departure(after.town, minute).minute <= was.departure(before.town, minute).minute
+        and new.shift.hours.end(new.clock) >= was.shift.hours.end(was.clock))
   })
 }
 
@@ -45,12 +53,11 @@ pub fn ended_only_by_right(before: State, after: State, tx: Tx) -> Bool {
 }
 
 pub fn oil_stays_in_the_tank(before: State, after: State, tx: Tx) -> Bool {
-  after.routes.all_changes(before.routes, (id, old_route, new_route) => {
-    (some(was), some(now)) = (old_route, new_route) else return true
-    if now.aboard == was.aboard or now.unloaded != was.unloaded { return true }
-    latest = now.aboard.last() else return false
+  all_edits(before, after, (id, was, new) => {
+    if new.aboard == was.aboard or new.unloaded != was.unloaded { return true }
+    latest = new.aboard.last() else return false
     id == tx.user_id
-      and now.aboard[..now.aboard.size - 1] == was.aboard
+      and new.aboard[..new.aboard.size - 1] == was.aboard
       and after.collections.get((after.town.time_at(tx.now).date, latest.drum_id)) is some(record)
       and record.liters == latest.liters
       and record.posted_liters is some(posted)
@@ -59,26 +66,24 @@ pub fn oil_stays_in_the_tank(before: State, after: State, tx: Tx) -> Bool {
 }
 
 pub fn unloads_what_is_aboard(before: State, after: State, tx: Tx) -> Bool {
-  after.routes.all_changes(before.routes, (id, old_route, new_route) => {
-    (some(was), some(now)) = (old_route, new_route) else return true
-    if now.unloaded == was.unloaded { return true }
-    latest = now.unloaded.last() else return false
+  all_edits(before, after, (id, was, new) => {
+    if new.unloaded == was.unloaded { return true }
+    latest = new.unloaded.last() else return false
     id == tx.user_id
-      and now.unloaded[..now.unloaded.size - 1] == was.unloaded
+      and new.unloaded[..new.unloaded.size - 1] == was.unloaded
       and was.ahead.first() == :unloading(latest.id)
-      and now.ahead == was.ahead[1..]
+      and new.ahead == was.ahead[1..]
       and latest.minute == was.minute_at(tx.now)
       and latest.drums == was.aboard
-      and now.aboard.is_empty()
+      and new.aboard.is_empty()
   })
 }
 
 pub fn only_driver_changes_unloadings(before: State, after: State, tx: Tx) -> Bool {
-  after.routes.all_changes(before.routes, (id, old_route, new_route) => {
-    (some(was), some(now)) = (old_route, new_route) else return true
+  all_edits(before, after, (id, was, new) => {
     id == tx.user_id
-      or (was.ahead.all(stop => stop is :drum(_) or now.ahead.has(stop))
-        and now.ahead.all(stop => stop is :drum(_) or was.ahead.has(stop)))
+      or (was.ahead.all(stop => stop is :drum(_) or new.ahead.has(stop))
+        and new.ahead.all(stop => stop is :drum(_) or was.ahead.has(stop)))
   })
 }
 
@@ -86,7 +91,7 @@ pub fn only_driver_changes_unloadings(before: State, after: State, tx: Tx) -> Bo
 fn lost_at_its_door(old_route: Route?, new_route: Route?) -> DrumStop? {
   was = try old_route
   (:arrived(_), some(:drum(drum))) = (was.progress, was.ahead.first()) else return none
-  if new_route is some(now) and now.ahead.has(:drum(drum)) { none } else { drum }
+  if new_route is some(new) and new.ahead.has(:drum(drum)) { none } else { drum }
 }
 
 // Its oil may already be in the tank.
@@ -108,43 +113,41 @@ pub fn driver_is_told_of_lost_oil(before: State, after: State, tx: Tx) -> Bool {
   })
 }
 
-fn has_finished_a_stop(was: Route, now: Route) -> Bool {
-  now.aboard != was.aboard or now.unloaded != was.unloaded
+fn has_finished_a_stop(was: Route, new: Route) -> Bool {
+  new.aboard != was.aboard or new.unloaded != was.unloaded
 }
 
 // The rules about drums say who may add a stop or remove one.
 pub fn stops_keep_their_order(before: State, after: State) -> Bool {
-  after.routes.all_changes(before.routes, (_, old_route, new_route) => {
-    (some(was), some(now)) = (old_route, new_route) else return true
-    now.ahead == was.ahead.filter(stop => now.ahead.has(stop))
-      or was.ahead == now.ahead.filter(stop => was.ahead.has(stop))
+  all_edits(before, after, (_, was, new) => {
+    new.ahead == was.ahead.filter(stop => new.ahead.has(stop))
+      or was.ahead == new.ahead.filter(stop => was.ahead.has(stop))
   })
 }
 
 pub fn reports_count_for_one_drive(before: State, after: State, tx: Tx) -> Bool {
-  after.routes.all_changes(before.routes, (id, old_route, new_route) => {
-    (some(was), some(now)) = (old_route, new_route) else return true
-    if has_finished_a_stop(was, now) { return now.progress is :parked }
-    if now.ahead.first() != was.ahead.first() {
+  all_edits(before, after, (id, was, new) => {
+    if has_finished_a_stop(was, new) { return new.progress is :parked }
+    if new.ahead.first() != was.ahead.first() {
       return match was.progress {
-        :set_off(_) | :lost_its_stop => now.progress is :lost_its_stop
-        :parked | :arrived(_) => now.progress is :parked
+        :set_off(_) | :lost_its_stop => new.progress is :lost_its_stop
+        :parked | :arrived(_) => new.progress is :parked
       }
     }
 
-    now.progress == was.progress
-      or (id == tx.user_id and may_report(was, now, was.minute_at(tx.now)))
+    new.progress == was.progress
+      or (id == tx.user_id and may_report(was, new, was.minute_at(tx.now)))
   })
 }
 
-fn may_report(was: Route, now: Route, minute: Int) -> Bool {
-  match (was.progress, now.progress) {
+fn may_report(was: Route, new: Route, minute: Int) -> Bool {
+  match (was.progress, new.progress) {
     (:parked, :set_off(left)) => left == minute
     (:parked | :set_off(_) | :lost_its_stop, :arrived(since)) => {
-      since == minute and not now.ahead.is_empty()
+      since == minute and not new.ahead.is_empty()
     }
     (:set_off(_), :parked) => true
-    (_, :parked) => now.place is not none
+    (_, :parked) => new.place is not none
     else => false
   }
 }
@@ -152,32 +155,29 @@ fn may_report(was: Route, now: Route, minute: Int) -> Bool {
 // With `reports_count_for_one_drive`, an id and a number stand for one drive to one stop, for
 // good.
 pub fn each_drive_has_its_own_number(before: State, after: State) -> Bool {
-  after.routes.all_changes(before.routes, (_, old_route, new_route) => {
-    (some(was), some(now)) = (old_route, new_route) else return true
-    has_set_off = now.progress is :set_off(_) and now.progress != was.progress
-    now.id == was.id
-      and if has_set_off { now.drives > was.drives } else { now.drives == was.drives }
+  all_edits(before, after, (_, was, new) => {
+    has_set_off = new.progress is :set_off(_) and new.progress != was.progress
+    new.id == was.id
+      and if has_set_off { new.drives > was.drives } else { new.drives == was.drives }
   })
 }
 
 pub fn gains_no_stop_between_places(before: State, after: State) -> Bool {
-  after.routes.all_changes(before.routes, (_, old_route, new_route) => {
-    (some(was), some(now)) = (old_route, new_route) else return true
-    not was.is_between_places() or now.ahead.all(stop => was.ahead.has(stop))
+  all_edits(before, after, (_, was, new) => {
+    not was.is_between_places() or new.ahead.all(stop => was.ahead.has(stop))
   })
 }
 
 pub fn only_driver_gives_place(before: State, after: State, tx: Tx) -> Bool {
-  after.routes.all_changes(before.routes, (id, old_route, new_route) => {
-    (some(was), some(now)) = (old_route, new_route) else return true
-    if has_finished_a_stop(was, now) { return now.place is none }
+  all_edits(before, after, (id, was, new) => {
+    if has_finished_a_stop(was, new) { return new.place is none }
 
     // By arriving, they've given that stop's district.
-    if was.progress is :arrived(_) and now.ahead.first() != was.ahead.first() {
-      return now.place == was.ahead.first()?.spot().district
+    if was.progress is :arrived(_) and new.ahead.first() != was.ahead.first() {
+      return new.place == was.ahead.first()?.spot().district
     }
 
-    now.place == was.place
-      or (id == tx.user_id and now.place is not none and now.progress is :parked)
+    new.place == was.place
+      or (id == tx.user_id and new.place is not none and new.progress is :parked)
   })
 }

@@ -10,7 +10,7 @@ import ./valid_state
 // A driver's quote rests on what was posted, so a drum that's taken can only be withdrawn
 // or collected.
 pub fn only_restaurant_edits(before: State, after: State, tx: Tx) -> Bool {
-  after.drums.all_changes(before.drums, (id, was, now) => match (was, now) {
+  after.drums.all_changes(before.drums, (id, was, new) => match (was, new) {
     (some(old_drum), some(new_drum)) => {
       Drum { ..new_drum, driver_id: old_drum.driver_id } == old_drum
         or (old_drum.driver_id is none
@@ -29,8 +29,8 @@ pub fn only_restaurant_edits(before: State, after: State, tx: Tx) -> Bool {
 
 // This goes by the role that's saved now. `tx.role` is the one that the call arrived with.
 pub fn added_only_for_own_role(before: State, after: State, tx: Tx) -> Bool {
-  after.drums.all_changes(before.drums, (_, was, now) => {
-    (none, some(drum)) = (was, now) else return true
+  after.drums.all_changes(before.drums, (_, was, new) => {
+    (none, some(drum)) = (was, new) else return true
     not has_another_role(tx, drum.restaurant_id, :restaurant)
   })
     and after.routes.all_changes(before.routes, (id, was, _) => {
@@ -43,23 +43,23 @@ fn has_another_role(tx: Tx, id: Str, role: Role) -> Bool {
 }
 
 pub fn taken_only_while_waiting(before: State, after: State, tx: Tx) -> Bool {
-  after.drums.all_changes(before.drums, (_, was, now) => {
-    taker = new_driver(was, now) else return true
+  after.drums.all_changes(before.drums, (_, was, new) => {
+    taker = new_driver(was, new) else return true
     was is some(drum) and drum.driver_id is none and taker == tx.user_id
   })
 }
 
 pub fn taken_only_if_route_works(before: State, after: State, tx: Tx) -> Bool {
-  after.drums.all_changes(before.drums, (_, was, now) => {
-    taker = new_driver(was, now) else return true
+  after.drums.all_changes(before.drums, (_, was, new) => {
+    taker = new_driver(was, new) else return true
     after.routes.get(taker) is some(route) and route.works(after.town, tx.now)
   })
 }
 
 pub fn released_only_by_right(before: State, after: State, tx: Tx) -> Bool {
-  after.drums.all_changes(before.drums, (_, was, now) => {
+  after.drums.all_changes(before.drums, (_, was, new) => {
     holder = was?.driver_id else return true
-    drum = now else return true
+    drum = new else return true
     drum.driver_id == holder
       or holder == tx.user_id
       or tx.role >= Role.dispatcher.rank()
@@ -68,8 +68,8 @@ pub fn released_only_by_right(before: State, after: State, tx: Tx) -> Bool {
 }
 
 pub fn collections_are_real(before: State, after: State, tx: Tx) -> Bool {
-  after.collections.all_changes(before.collections, (key, _, now) => {
-    record = now else return true
+  after.collections.all_changes(before.collections, (key, _, new) => {
+    record = new else return true
     drum = before.drums.get(key.1) else return false
     not after.drums.has(key.1)
       and key.0 == after.town.time_at(tx.now).date
@@ -83,8 +83,8 @@ pub fn collections_are_real(before: State, after: State, tx: Tx) -> Bool {
 }
 
 // Who has the drum now, if they didn't before.
-fn new_driver(was: Drum?, now: Drum?) -> Text? {
-  if now?.driver_id == was?.driver_id { none } else { now?.driver_id }
+fn new_driver(was: Drum?, new: Drum?) -> Text? {
+  if new?.driver_id == was?.driver_id { none } else { new?.driver_id }
 }
 
 // A drum names one driver, so it follows that no two routes have the same drum.
@@ -131,8 +131,8 @@ pub fn districts_in_use_exist(before: State, after: State) -> Bool {
   }
 
   drums.all_new_values(before.drums, drum => drum.district, id => town.has_district(id))
-    and routes.all_changes(before.routes, (_, _, now) => {
-      now is not some(route) or has_its_districts(town, route)
+    and routes.all_changes(before.routes, (_, _, new) => {
+      new is not some(route) or has_its_districts(town, route)
     })
 }
 

@@ -184,8 +184,8 @@ pub State is saved_state.Stored {
     proved require kept_workable
 
     only_own_shift = usual_shifts.all_changes(before.usual_shifts, (id, _, _) => id == tx.user_id)
-      and routes.all_changes(before.routes, (id, was, now) => {
-        id == tx.user_id or now is none or now?.shift == was?.shift
+      and routes.all_changes(before.routes, (id, was, new) => {
+        id == tx.user_id or new is none or new?.shift == was?.shift
       })
 
     kept_shifts = tx.keeps_rule("only its driver sets a route's tank and hours", only_own_shift)
