@@ -84,7 +84,7 @@ The tests include races, stale screens, lost replies and crashes, and src/models
 
 - src/route.stet and src/offers.stet do the planning, as plain functions. src/gaps.stet sums up a route once, so that each drum can be tried quickly.
 - src/driving.stet has what a driver reports from the road.
-- src/state.stet has what's saved, src/rules.stet and src/route_rules.stet test each write, and src/access.stet says who may see and do what.
+- src/state.stet has what's saved, src/rules.stet, src/route_rules.stet and src/invariants.stet test each write, and src/access.stet says who may see and do what.
 - src/routes.stet lists the files whose queries and mutations the page calls. The page starts in site/src/app.stet.
 
 The page uses Stet's look, data tables, dialogs, menus, tabs, toasts and combobox. It leaves out extra/sortable, since the planner decides the order of the stops, and the data table's grid, since a district's times are checked and saved together, in one form.

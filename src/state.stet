@@ -7,6 +7,7 @@ import server/private_rows { Private }
 import server/saved_state
 import server/store
 import ../share/clock { Hours }
+import ./invariants
 import ./roles { Role }
 import ./route { DrumStop, Liters, Route, Shift }
 import ./route_rules
@@ -109,7 +110,7 @@ pub const store_options: saved_state.Options = saved_state.Options {
     token_transport: :cookie,
     names: :confirmed_emails,
     // So that an admin who leaves can be removed by another. Any admin can then demote or disable
-    // the rest, so say that in your README.
+    // the rest.
     top_role: Role.admin.rank(),
   },
 }
@@ -119,167 +120,37 @@ pub State is saved_state.Stored {
   keeps_jobs = true
   staff_role = Role.dispatcher.rank()  // The lowest rank for an export that takes `Staff`.
 
-  // This runs after every change, whichever mutation, job or sign-up made it. If a rule is broken,
-  // nothing is saved.
+  // This runs after every change, whichever mutation or job made it. If a rule is broken, nothing
+  // is saved. Each rule is in one of three forms, which shows how much of it is proved:
+  // - `keeps_rule`, and then `proved require`: it's proved of every change.
+  // - `guard_rule`, and then `proved require if`: it's proved of the changes that meet that
+  //   condition. `invariants` below keeps the rows valid.
+  // - `guard_rule` alone: it's only guarded, and its comment says why.
   fn rules(before: State, after: State, edit tx: saved_state.Tx) {
+    // A new table won't compile until it's listed here, so give it its rules then.
     State {
-      names,
+      names: _,
       town: _,
-      restaurants,
-      entrances,
+      restaurants: _,
+      entrances: _,
       drums: _,
-      routes,
-      usual_shifts,
+      routes: _,
+      usual_shifts: _,
       news: _,
-      collections,
+      collections: _,
     } = after
 
-    is_dispatcher = tx.role >= Role.dispatcher.rank()
+    rules.check_details(before, after, edit tx)
+    rules.check_drums(before, after, edit tx)
+    rules.check_collections(before, after, edit tx)
+    route_rules.check_days(before, after, edit tx)
+    route_rules.check_loads_and_stops(before, after, edit tx)
+    route_rules.check_reports(before, after, edit tx)
+    route_rules.check_doors(before, after, edit tx)
 
-    only_own_name = names.all_changes(before.names, (id, _, _) => id == tx.user_id)
-    kept_names =
-      tx.keeps_rule("only a dispatcher sets someone else's name", only_own_name or is_dispatcher)
-    proved require kept_names
-
-    kept_town = tx.keeps_rule(
-      "only a dispatcher changes the town",
-      is_dispatcher or after.town == before.town,
-    )
-    proved require kept_town
-
-    only_own_details = restaurants.all_changes(before.restaurants, (id, _, _) => id == tx.user_id)
-      and entrances.all_changes(before.entrances, (id, _, _) => id == tx.user_id)
-    kept_details = tx.keeps_rule("only a restaurant changes its own details", only_own_details)
-    proved require kept_details
-
-    kept_postings = tx.keeps_rule(
-      "only its restaurant posts or edits a drum, and no stranger withdraws it",
-      rules.only_restaurant_edits(before, after, tx),
-    )
-    proved require kept_postings
-
-    // A call that was on its way when its sender was promoted gets past access.stet.
-    tx.guard_rule(
-      "only someone who is a restaurant now posts a drum, and only a driver starts a route",
-      rules.added_only_for_own_role(before, after, tx),
-      message: "Your role has just changed, so that wasn't saved.",
-    )
-
-    released_by_right = rules.released_only_by_right(before, after, tx)
-    tx.guard_rule(
-      "only its driver or a dispatcher releases a drum before midnight",
-      released_by_right,
-    )
-
-    kept_one_taker = tx.keeps_rule(
-      "a drum is only taken while it's waiting, by the driver who gets it",
-      rules.taken_only_while_waiting(before, after, tx),
-    )
-    proved require kept_one_taker
-
-    kept_workable = tx.keeps_rule(
-      "a drum is only taken if the route then works",
-      rules.taken_only_if_route_works(before, after, tx),
-    )
-    proved require kept_workable
-
-    only_own_shift = usual_shifts.all_changes(before.usual_shifts, (id, _, _) => id == tx.user_id)
-      and routes.all_changes(before.routes, (id, was, new) => {
-        id == tx.user_id or new is none or new?.shift == was?.shift
-      })
-
-    kept_shifts = tx.keeps_rule("only its driver sets a route's tank and hours", only_own_shift)
-    proved require kept_shifts
-
-    kept_hours = tx.keeps_rule(
-      "a route's hours are only cut if it then works",
-      route_rules.hours_are_only_cut_if_it_works(before, after, tx),
-    )
-    proved require kept_hours
-
-    collections_are_real = rules.collections_are_real(before, after, tx)
-    tx.guard_rule("a collection records a drum that its driver had, once", collections_are_real)
-
-    kept_collections = tx.keeps_rule(
-      "a collection is never changed",
-      collections.all_old_rows(before.collections, _ => false),
-    )
-    proved require kept_collections
-
-    kept_day = tx.keeps_rule(
-      "a route begins empty, on the depot's date, and keeps that day",
-      route_rules.begins_empty_and_keeps_its_day(before, after, tx),
-    )
-    proved require kept_day
-
-    ended_by_right = route_rules.ended_only_by_right(before, after, tx)
-    tx.guard_rule("only its driver or a dispatcher ends a route before midnight", ended_by_right)
-
-    kept_oil = tx.keeps_rule(
-      "until it's unloaded, what's aboard only grows, by the drum that's just been collected",
-      route_rules.oil_stays_in_the_tank(before, after, tx),
-    )
-    proved require kept_oil
-
-    kept_unloadings = tx.keeps_rule(
-      "only its driver finishes an unloading, when it's next, and it takes just what was aboard",
-      route_rules.unloads_what_is_aboard(before, after, tx),
-    )
-    proved require kept_unloadings
-
-    kept_own_unloadings = tx.keeps_rule(
-      "only its driver adds or removes an unloading",
-      route_rules.only_driver_changes_unloadings(before, after, tx),
-    )
-    proved require kept_own_unloadings
-
-    in_order = route_rules.stops_keep_their_order(before, after)
-    tx.guard_rule("the stops ahead keep their order", in_order)
-
-    kept_progress = tx.keeps_rule(
-      "only its driver says when a truck sets off or arrives, and that counts for one drive",
-      route_rules.reports_count_for_one_drive(before, after, tx),
-    )
-    proved require kept_progress
-
-    kept_numbers = tx.keeps_rule(
-      "a route keeps its id, and each of its drives has a new number",
-      route_rules.each_drive_has_its_own_number(before, after),
-    )
-    proved require kept_numbers
-
-    kept_place = tx.keeps_rule(
-      "only its driver gives a truck's place, which holds until their next place or finished stop",
-      route_rules.only_driver_gives_place(before, after, tx),
-    )
-    proved require kept_place
-
-    kept_waiting = tx.keeps_rule(
-      "a truck that's between places takes no drum",
-      route_rules.gains_no_stop_between_places(before, after),
-    )
-    proved require kept_waiting
-
-    // This is only guarded, since the prover can't tell that a member has been disabled.
-    tx.guard_rule(
-      "nobody else takes away a drum that its driver has arrived for, unless its route or restaurant goes",
-      route_rules.drum_stays_while_its_driver_is_there(before, after, tx),
-    )
-
-    tx.guard_rule(
-      "a driver who loses a drum that they had arrived for is told that its oil isn't counted",
-      route_rules.driver_is_told_of_lost_oil(before, after, tx),
-    )
-
+    // No mutation or job relies on the invariants to stop it.
     if not tx.skips_proof {
-      // No mutation or job relies on the invariants to stop it.
       proved require if is_valid(before) { is_valid(after) }
-      proved require if is_valid(before) { collections_are_real }
-      proved require if is_valid(before) { in_order }
-
-      // The job has no user, and the prover isn't told that it only runs once a route has closed.
-      proved require if tx.user_id != "" and is_valid(before) { released_by_right }
-      proved require if tx.user_id != "" { ended_by_right }
     }
   }
 
@@ -292,17 +163,18 @@ pub State is saved_state.Stored {
 
     checks.guard_rule(
       "every drum, stop and truck is in a district that exists",
-      rules.districts_in_use_exist(before, after),
+      invariants.districts_in_use_exist(before, after),
     )
 
-    are_in_step = rules.routes_match_drums(before, after)
+    are_in_step = invariants.routes_match_drums(before, after)
     checks.guard_rule("a taken drum is on its driver's route, and on no other", are_in_step)
 
-    tanks_hold = after.routes.all_changes(before.routes, (id, _, _) => rules.tank_holds(after, id))
+    tanks_hold =
+      after.routes.all_changes(before.routes, (id, _, _) => invariants.tank_holds(after, id))
     checks.guard_rule("no tank overfills", tanks_hold)
 
     ids_differ =
-      after.routes.all_changes(before.routes, (id, _, _) => rules.unloadings_differ(after, id))
+      after.routes.all_changes(before.routes, (id, _, _) => invariants.unloadings_differ(after, id))
     checks.guard_rule("an unloading is on its route once", ids_differ)
 
     // Those three tests are enough, so a release only starts on valid rows, whichever one saved
