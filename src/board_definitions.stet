@@ -1,12 +1,11 @@
-// What a driver is promised, written for the prover, as definitions.stet is for the planner. These
-// read the saved rows themselves, so that they share no helper with board.stet.
+// What a driver's offers promise, written for the prover, as definitions.stet is for the planner.
+// These read the saved rows themselves, so that they share no helper with board.stet.
 import ./board { Board, Quote }
-import ./definitions { added_minutes, first_reaches, may_be_offered, minutes_passed, stops_for }
+import ./definitions { added_minutes, may_be_offered, minutes_passed, stops_for }
 import ./offers { NewUnloading }
 import ./plans { Pickup }
 import ./route { DrumStop, Route }
 import ./state { State }
-import ./town { Town }
 
 // It's none unless that drum is on the board, and nobody has taken it.
 pub spec fn waiting_stop(db: State, drum_id: Text) -> DrumStop? {
@@ -65,24 +64,4 @@ pub spec fn is_plainly_better(first: Quote, second: Quote) -> Bool {
   first.pickup.liters >= second.pickup.liters
     and first.extra_minutes <= second.extra_minutes
     and (first.pickup.liters, first.extra_minutes) != (second.pickup.liters, second.extra_minutes)
-}
-
-// A driver who has arrived with time to load is on time for as long as the door stays open.
-pub spec fn is_loading_in_time(town: Town, route: Route, moment: Moment) -> Bool {
-  (:arrived(minute), some(:drum(here))) = (route.progress, route.ahead.first()) else return false
-  closes = first_reaches(route.clock, here.door.until)
-  latest_start = closes - town.settings.loading_minutes
-  minute <= latest_start
-    and first_reaches(route.clock, here.door.from) <= latest_start
-    and first_reaches(route.clock, route.shift.hours.from) <= latest_start
-    and minutes_passed(route, moment) <= closes
-}
-
-// A driver who had arrived at a stop is still at it, since the same minute.
-pub spec fn keeps_any_stop_reached(before: State, after: State, driver_id: Str) -> Bool {
-  was = before.routes.row(driver_id) else return true
-  was.progress is not :arrived(_)
-    or (after.routes.row(driver_id) is some(now)
-      and now.progress == was.progress
-      and now.ahead.first() == was.ahead.first())
 }

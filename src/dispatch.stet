@@ -3,8 +3,8 @@ import calls { Seen }
 import server/backend { Now, Staff, User }
 import ./access
 import ./account
+import ./arrival_definitions { keeps_any_stop_reached }
 import ./assignments
-import ./board_definitions { keeps_any_stop_reached }
 import ./drums
 import ./drums { Posting }
 import ./gaps
@@ -87,13 +87,13 @@ export mutation release(_: Staff, edit db: State, driver_id: Text, drum_id: Text
 }
 
 // The ids of a route, of the drums that it has collected, and of its stops ahead.
-pub data StopIds { route_id: Text, collected: List<Text> = [], ahead: List<Text> = [] }
+pub data RouteAndStops { route_id: Text, collected: List<Text> = [], ahead: List<Text> = [] }
 
-export mutation end_route(_: Staff, edit db: State, driver_id: Text, seen: Seen<StopIds>) {
+export mutation end_route(_: Staff, edit db: State, driver_id: Text, seen: Seen<RouteAndStops>) {
   claim if succeeds { (old db).routes.row(driver_id)?.id == seen.value.route_id }
 
   route = route_of(db, driver_id)
-  seen.check_unchanged(StopIds {
+  seen.check_unchanged(RouteAndStops {
     route_id: route.id,
     collected: route.collected().map(stop => stop.drum_id),
     ahead: route.ahead.map(stop => Text(stop.id())),

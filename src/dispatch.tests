@@ -63,7 +63,7 @@ test "a dispatcher's old screen can't undo what a driver has done since" with sc
     take_offer(bo, drum)
     expect admin.send(Server.dispatch.release(plan_of(ann).driver_id, drum)) fails e
       and e.kind is :not_found
-    no_stops = StopIds { route_id: plan_of(bo).route_id }
+    no_stops = RouteAndStops { route_id: plan_of(bo).route_id }
     ending = Server.dispatch.end_route(plan_of(bo).driver_id, Seen.of(no_stops))
     expect admin.send(ending) fails e and e.code == "changed_elsewhere"
     expect admin.send(withdrawal) fails e and e.message.contains("just taken")

@@ -50,7 +50,6 @@ fn under_way(take route: Route, now: Moment) -> Route {
 
 // For a press by mistake. The route is planned from where the truck last was again.
 export mutation undo_set_off(user: User, edit db: State, route_id: Text, drive_number: Int) {
-  claim if (old db).routes.row(user.id)?.progress == :lost_its_stop { fails }
   claim succeeds
     == (user.role == Role.driver.rank()
       and (old db).routes.row(user.id) is some(was)

@@ -4,8 +4,8 @@ import server/backend { Now, Tx, User }
 import ../share/clock { DayClock, Hours }
 import ./access
 import ./account
+import ./arrival_definitions { is_loading_in_time, keeps_any_stop_reached }
 import ./assignments
-import ./board_definitions { is_loading_in_time, keeps_any_stop_reached }
 import ./route { Liters }
 import ./state { Drum, Restaurant, State }
 

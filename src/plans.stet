@@ -4,7 +4,7 @@ import ../share/clock { DayClock, Hours }
 import ../share/progress { Progress }
 import ./access
 import ./account
-import ./board_definitions { is_loading_in_time }
+import ./arrival_definitions { is_loading_in_time }
 import ./definitions { liters_collected }
 import ./route { DrumStop, Route, Shift, Visit }
 import ./state { Entrance, State }

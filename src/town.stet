@@ -11,7 +11,9 @@ pub type DistrictName = Text
   where not it.is_blank() and it.char_count() <= 40, "Enter a name of up to 40 characters."
 
 pub type DriveMinutes = Int where 0 <= it <= 1440, "Enter whole minutes, from 0 to 1,440."
-pub type LoadingMinutes = Int where 0 <= it <= 120, "Enter whole minutes, from 0 to 120."
+
+// How long it takes to load a drum, or to unload.
+pub type StopMinutes = Int where 0 <= it <= 120, "Enter whole minutes, from 0 to 120."
 
 // The depot has travel times as a district does, but no restaurant is in it.
 pub const depot: DistrictId = 0
@@ -20,8 +22,8 @@ pub data District { key id: DistrictId, name: DistrictName }
 
 pub data Settings {
   zone: Text = "UTC",
-  loading_minutes: LoadingMinutes = 10,
-  unloading_minutes: LoadingMinutes = 20,
+  loading_minutes: StopMinutes = 10,
+  unloading_minutes: StopMinutes = 20,
 }
 
 pub data Town {

@@ -359,7 +359,7 @@ test "a dispatcher's old screen can't end a route whose unloadings have changed"
     Morning { admin, ann, first, .. } = two_loads()
     ann.send(Server.driving.collect(first, 800))
     plan = plan_of(ann)
-    seen = dispatch.StopIds {
+    seen = dispatch.RouteAndStops {
       route_id: plan.route_id,
       collected: [first],
       ahead: plan.ahead.map(it => it.id),

@@ -35,7 +35,11 @@ view HistoryScreen(month: YearMonth? = none) at "/collected" in Shell {
 // A table searches its rows' fields, and not what's drawn, so these are the texts that are shown.
 data Row {
   id: Text,
-  order: Moment,  // the day and the time, as if the depot were on UTC
+
+  // The When column sorts by this: the day and the time, as if the depot were on UTC. It's made up,
+  // since a collection doesn't save its real moment. `when` is text in the reader's own format,
+  // and the table would lay out an Int as a column of figures.
+  order: Moment,
   day: Text,
   when: Text,
   restaurant: Text,
@@ -118,6 +122,8 @@ fn phrase(text: Str) -> Text {
   " {text_search.fold(text).replace(",", " ").words().list().join(" ")} "
 }
 
+// A day that has no rows, even one in another month, still has to be known as a day. Its search
+// then finds nothing, and not the rows that happen to show its words.
 fn days_of(year: time.Year) -> List<Text> {
   Date { year, month: 1, day: 1 }.through(Date { year, month: 12, day: 31 }).map(day_text)
 }

@@ -2,7 +2,7 @@
 import avatar { Avatar }
 import calls
 import widgets/dialog
-import ../../src/dispatch { StopIds }
+import ../../src/dispatch { RouteAndStops }
 import ../../src/plans { Pickup, Plan, PlannedStop }
 import ./day_bar { DayBar }
 import ./drum_text { door_text, drum_label }
@@ -78,7 +78,7 @@ view ReleaseButton(plan: Plan, pickup: Pickup) {
 }
 
 view EndButton(plan: Plan) {
-  live decision = calls.deciding_on(StopIds {
+  live decision = calls.deciding_on(RouteAndStops {
     route_id: plan.route_id,
     collected: collected(plan).map(pickup => pickup.drum_id),
     ahead: plan.ahead.map(stop => stop.id),

@@ -10,7 +10,7 @@ import ../../share/clock { clock_text, hours }
 import ../account { UserName }
 import ../board { Quote }
 import ../depot
-import ../dispatch { StopIds }
+import ../dispatch { RouteAndStops }
 import ../districts { Details, Leg }
 import ../driving
 import ../drums { OwnDrum, Posting }
@@ -196,7 +196,7 @@ pub fn finish_route(client: TestClient) {
 
 pub fn end_route_of(admin: TestClient, trucker: TestClient) {
   plan = plan_of(trucker)
-  stops = StopIds {
+  stops = RouteAndStops {
     route_id: plan.route_id,
     collected: (plan.unloaded.flat_map(it => it.drums) + plan.aboard).map(it => it.drum_id),
     ahead: plan.ahead.map(it => it.id),
