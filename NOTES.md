@@ -40,7 +40,7 @@ An **unloading** is a stop at the depot that empties the tank. A **load** is the
 - A truck is **between places** if it has set off for the depot and that hasn't been undone, or had set off for a stop that was then withdrawn, released or removed, by anyone. It has no offers, can't take a drum or set off, and is nobody's best fit, until its driver gives a place, arrives, collects or unloads.
 - **Arriving** covers the next stop alone, and needs no setting off.
   - Loading begins at the latest of that minute, the door's opening and the start of the driver's hours. The truck leaves when loading ends, or now if that's later, and the stop is late only if that's after closing. So a driver who arrives and loads within a door's hours, and says so, is never shown as late for it.
-  - The restaurant and the dispatcher see that the driver is there, and are told so if they try to withdraw or release that drum. Nobody but the driver takes it off the route, except by ending the route, or by disabling someone or changing their role.
+  - The restaurant and the dispatcher see that the driver is there, and their withdrawal or release of that drum is refused, saying so. Nobody but the driver takes it off the route, except by ending the route, or by disabling someone or changing their role.
   - If one of those does, or midnight, the driver is told that any oil pumped from it is in no record and isn't counted in their tank. If it's they who were disabled or given another role, that waits until they can sign in as a driver.
   - An arrival ends when the driver collects any drum, unloads or gives a place. It also ends if its stop leaves the route, and that stop's district, or the depot, then counts as a place given.
 

@@ -8,11 +8,11 @@ It's a web app with its own server, written in Stet. SPEC.md is the owner's brie
 
 You need Stet, and Node 22.15 or later. Start the server from this folder:
 
-    ADMIN_EMAIL=you@example.com ADMIN_PASSWORD=a-long-password stet run --watch
+    ADMIN_EMAIL=you@example.com ADMIN_PASSWORD=a-long-password stet run
 
 It saves its data in data/, and prints any mail in place of sending it. The steps below work from 00:00 until 22:30 on the depot's clock, since a route has to end before midnight. That clock is on UTC until you change it. If it's later than that, choose a time zone where it's daytime, under Travel times, before step 5.
 
-1. **Sign in** at http://127.0.0.1:8081, as you@example.com with the password a-long-password.
+1. **Sign in** at http://127.0.0.1:8080 once the server says that it's listening, as you@example.com with the password a-long-password.
 2. **Add a district.** Under Travel times, press "Add a district". Name it Harbor, and enter 4 minutes between its stops, 22 to Depot and 20 back from Depot. Press "Save district".
 3. **Invite a restaurant and a driver,** since nobody can join without an invitation. Under People, press "Invite someone", and invite Luigi, at luigi@example.com, as a restaurant. Then invite Ann, at ann@example.com, as a driver. The server prints a mail with a link for each.
 4. **Post a drum as Luigi.** Open his link, set the password a-long-password, press "Sign in with it" and sign in as luigi@example.com. Enter the name Luigi's, the district Harbor and the address 1 Quay Lane, and press "Save details". Then enter 200 liters, with a back door that opens at 00:00 and closes at 23:59, and press "Post drum".
@@ -87,6 +87,8 @@ The tests include races, old screens, lost replies and crashes, and they break e
 ## Working on it
 
 To check a change, run `stet prove --thorough` and then `stet test --thorough --scripts`. Some tests need Chromium, and one needs Python. AGENTS.md has what to watch for.
+
+`stet run --watch` shows your edits as you make them, at http://127.0.0.1:8081. A mailed link still names port 8080 then, so change that to 8081 before you open it.
 
 - src/route.stet has a driver's route, and its parts in src/route/ work out its liters, minutes and timetable. src/offers.stet finds where a drum fits, with src/gaps.stet, which sums up a route once so that each drum can be tried quickly.
 - src/routes.stet lists the files whose queries and mutations the page calls. Among them, src/board.stet has the offers, and src/driving.stet has what a driver reports from the road.
